@@ -1,0 +1,114 @@
+// The shape of the sand. The bottle is sealed, so sand that's piled up in one place has to come
+// from the rest of the beach.
+import ./glass
+import ./grid { columns }
+import ./vector { Vector }
+
+// The area under the sand's surface, in cells.
+const sand_area = 3400.0
+
+// The birds need room to fly over the tallest dune.
+const tallest_dune = 44.0
+
+// Sand slides down anything steeper than this.
+const steepest_slope = 0.75
+const brush_radius = 13.0
+
+// Each outline gives heights at even steps from the shoulder to the base.
+pub table Shape | label: Str    | outline: [F64; 12] {
+  strand        | "Long strand" | [2.0, 2.0, 3.0, 6.0, 11.0, 16.5, 21.5, 25.0, 27.5, 30.0, 33.0, 36.0]
+  bank          | "Steep bank"  | [2.0, 2.0, 2.0, 2.0, 4.0, 13.0, 23.0, 29.5, 32.0, 33.0, 35.0, 38.0]
+  sandbar       | "Sandbar"     | [2.0, 2.0, 9.0, 19.0, 15.0, 9.0, 13.0, 21.0, 26.0, 29.0, 32.0, 35.0]
+  island        | "Island"      | [2.0, 3.0, 10.0, 19.0, 26.5, 31.0, 33.0, 31.0, 26.0, 18.0, 9.0, 4.0]
+}
+
+// The height of the sand at the middle of each column, or of the glass where that's bare.
+pub type Beach { pub readonly heights: List<F64> }
+
+pub fn Beach.new(shape: Shape) -> Beach {
+  var beach = Beach { heights: List.filled_by(columns, column => outline_at(shape, column)) }
+  for _ in 0..12 { beach.smooth() }
+  beach.settle()
+  beach
+}
+
+fn outline_at(shape: Shape, column: Int) -> F64 {
+  place = max(F64(column) - glass.shoulder, 0.0) / (F64(columns) - glass.shoulder) * 11.0
+  before = place.floor().to_int_clamped(0, 10)
+  blend(shape.outline[before], shape.outline[before + 1], place - F64(before))
+}
+
+fn blend(from: F64, to: F64, share: F64) -> F64 { from + (to - from) * share }
+
+pub fn Beach.height_at(self, x: F64) -> F64 {
+  place = (x - 0.5).clamp(0.0, F64(columns - 1))
+  before = place.floor().to_int_clamped(0, columns - 2)
+  blend(@heights[before], @heights[before + 1], place - F64(before))
+}
+
+// Draws the sand near a finger a little way toward it.
+pub fn Beach.pull_toward(edit self, finger: Vector) {
+  goal = finger.y.clamp(0.0, tallest_dune)
+  for column, edit height in @heights {
+    offset = (F64(column) + 0.5 - finger.x) / brush_radius
+    nearness = max(1.0 - offset * offset, 0.0)
+    height += ((goal - height) * 0.2).clamp(-0.6, 0.6) * nearness * nearness
+  }
+
+  @settle()
+}
+
+// Returns true once the beach has taken the other one's shape.
+pub fn Beach.drift_toward(edit self, goal: Beach) -> Bool {
+  var widest_gap = 0.0
+  for column, height in @heights {
+    widest_gap = max(widest_gap, (goal.heights[column] - height).abs())
+  }
+
+  share = 0.15 / max(widest_gap, 0.15)
+  for column, edit height in @heights { height = blend(height, goal.heights[column], share) }
+  share == 1.0
+}
+
+fn Beach.smooth(edit self) {
+  before = copy @heights
+  for column in 1..columns - 1 {
+    @heights[column] = (before[column - 1] + before[column] + before[column + 1]) / 3.0
+  }
+}
+
+// Lets steep sand slide, and then raises or lowers the whole beach to the right amount of sand.
+fn Beach.settle(edit self) {
+  for _ in 0..12 {
+    for column in first_sandy_column..columns {
+      drop = @heights[column] - @heights[column - 1]
+      slide = (drop - drop.clamp(-steepest_slope, steepest_slope)) / 2.0
+      @heights[column] -= slide
+      @heights[column - 1] += slide
+    }
+  }
+
+  var low = -tallest_dune, high = tallest_dune
+  for _ in 0..30 {
+    middle = (low + high) / 2.0
+    if @raised_by(middle).sum() < sand_area { low = middle } else { high = middle }
+  }
+
+  @heights = @raised_by(high)
+}
+
+fn Beach.raised_by(self, lift: F64) -> List<F64> {
+  List.filled_by(
+    columns,
+    column => (@heights[column] + lift).clamp(lowest[column], highest[column]),
+  )
+}
+
+// No sand lies in the neck or on the shoulder.
+const first_sandy_column = glass.shoulder.to_int_clamped()
+const lowest = List.filled_by(columns, column => glass.bottom_at(F64(column) + 0.5))
+
+const highest = List.filled_by(columns, column => {
+  rise = F64(max(column - first_sandy_column, 0)) * steepest_slope
+  min(lowest[column] + rise, tallest_dune)
+})
