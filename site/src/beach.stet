@@ -5,10 +5,10 @@ import ./grid { columns }
 import ./vector { Vector }
 
 // The area under the sand's surface, in cells.
-const sand_area = 3400.0
+const sand_area = 3200.0
 
 // The birds need room to fly over the tallest dune.
-const tallest_dune = 44.0
+const tallest_dune = 47.0
 
 // Sand slides down anything steeper than this.
 const steepest_slope = 0.75
@@ -16,10 +16,10 @@ const brush_radius = 13.0
 
 // Each outline gives heights at even steps from the shoulder to the base.
 pub table Shape | label: Str    | outline: [F64; 12] {
-  strand        | "Long strand" | [2.0, 2.0, 3.0, 6.0, 11.0, 16.5, 21.5, 25.0, 27.5, 30.0, 33.0, 36.0]
-  bank          | "Steep bank"  | [2.0, 2.0, 2.0, 2.0, 4.0, 13.0, 23.0, 29.5, 32.0, 33.0, 35.0, 38.0]
-  sandbar       | "Sandbar"     | [2.0, 2.0, 9.0, 19.0, 15.0, 9.0, 13.0, 21.0, 26.0, 29.0, 32.0, 35.0]
-  island        | "Island"      | [2.0, 3.0, 10.0, 19.0, 26.5, 31.0, 33.0, 31.0, 26.0, 18.0, 9.0, 4.0]
+  strand        | "Long strand" | [2.0, 2.0, 2.0, 4.0, 9.0, 15.0, 21.0, 26.5, 31.5, 36.5, 41.0, 44.0]
+  bank          | "Steep bank"  | [2.0, 2.0, 2.0, 2.0, 2.0, 9.0, 20.0, 31.0, 38.0, 41.0, 43.0, 45.0]
+  sandbar       | "Sandbar"     | [2.0, 2.0, 7.0, 18.0, 13.0, 8.0, 13.0, 22.0, 29.0, 35.0, 40.0, 44.0]
+  island        | "Island"      | [2.0, 2.0, 8.0, 17.0, 26.0, 34.0, 39.0, 37.0, 29.0, 20.0, 10.0, 3.0]
 }
 
 // The height of the sand at the middle of each column, or of the glass where that's bare.
@@ -91,11 +91,13 @@ fn Beach.settle(edit self) {
   var low = -tallest_dune, high = tallest_dune
   for _ in 0..30 {
     middle = (low + high) / 2.0
-    if @raised_by(middle).sum() < sand_area { low = middle } else { high = middle }
+    if area_under(@raised_by(middle)) < sand_area { low = middle } else { high = middle }
   }
 
   @heights = @raised_by(high)
 }
+
+fn area_under(heights: [F64]) -> F64 { heights[first_sandy_column..base_column].sum() }
 
 fn Beach.raised_by(self, lift: F64) -> List<F64> {
   List.filled_by(
@@ -105,7 +107,8 @@ fn Beach.raised_by(self, lift: F64) -> List<F64> {
 }
 
 // No sand lies in the neck or on the shoulder.
-const first_sandy_column = glass.shoulder.to_int_clamped()
+pub const first_sandy_column = glass.shoulder.to_int_clamped()
+pub const base_column = glass.base.to_int_clamped()
 const lowest = List.filled_by(columns, column => glass.bottom_at(F64(column) + 0.5))
 
 const highest = List.filled_by(columns, column => {

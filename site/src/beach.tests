@@ -2,8 +2,8 @@ type Across = Int where -20 <= it <= 230
 type Height = Int where -20 <= it <= 90
 
 fn is_sound(beach: Beach) -> Bool {
-  beach.heights.sum().is_near(sand_area, 0.01)
-    and every column in 0..columns { lowest[column] - 1e-9 <= beach.heights[column] <= 44.0 }
+  area_under(beach.heights).is_near(sand_area, 0.01)
+    and every column in 0..columns { lowest[column] - 1e-9 <= beach.heights[column] <= 47.0 }
 }
 
 test "every ready-made beach has the same amount of sand" {

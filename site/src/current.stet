@@ -8,8 +8,8 @@
 import ./grid { Cell, across, cell_at, cell_count, column_at, columns, row_at, rows, up }
 import ./vector { Vector }
 
-const viscosity = 0.006
-const drag = 0.0007
+const viscosity = 0.001
+const drag = 0.0005
 
 // Anything faster would jump over cells, so a current that reaches this is held back.
 pub const top_speed = 0.6

@@ -1,0 +1,110 @@
+// What's in each cell of the bottle: sand, or else some water and some oil.
+import ./beach { Beach, base_column, first_sandy_column }
+import ./glass
+import ./grid { Cell, Column, Row, cell_at, cell_count, center_of, rows }
+import ./liquid { Liquid, units_per_cell }
+
+pub const sea_level = 27.0
+
+// The water fades into the oil over a few cells. This sets how many.
+pub const boundary_thickness = 0.5
+
+pub type Sea {
+  // A cell is open unless it's glass or sand.
+  pub readonly is_open: List<Bool>,
+  pub readonly water: Liquid,
+  pub readonly oil: Liquid,
+}
+  claim @is_open.size == cell_count
+  // No liquid is ever buried, where it would be counted but couldn't be seen.
+  claim every cell in 0..cell_count {
+    @is_open[cell] or (@water.cells[cell] == 0 and @oil.cells[cell] == 0)
+  }
+
+// A calm sea beside this beach.
+pub fn Sea.new(beach: Beach) -> Sea {
+  is_open = List.filled_by(cell_count, cell => {
+    glass.holds(cell) and center_of(cell).y > bed_under(beach, cell / rows)
+  })
+
+  water = List.filled_by(cell_count, cell => if is_open[cell] { calm_water(cell) } else { 0 })
+  oil = List.filled_by(cell_count, cell => if is_open[cell] {
+    units_per_cell - water[cell]
+  } else {
+    0
+  })
+
+  Sea { is_open, water: Liquid(water), oil: Liquid(oil) }
+}
+
+// The steps that the cells make are kept just under the smooth sand that's drawn.
+fn bed_under(beach: Beach, column: Column) -> F64 { beach.heights[column] - 0.5 }
+
+fn calm_water(cell: Cell) -> Int {
+  share = 1.0 / (1.0 + ((center_of(cell).y - sea_level) / boundary_thickness).exp())
+  (share * F64(units_per_cell)).round().to_int_clamped(0, units_per_cell)
+}
+
+// What the bottle was sealed with. Each Liquid's own claim says that it still has just that.
+pub fn Sea.sealed(self) -> (Int, Int) { (@water.sealed, @oil.sealed) }
+
+pub inline fn Sea.units_in(self, cell: Int) -> Int { @water.cells[cell] + @oil.cells[cell] }
+
+// The share of a cell's liquid that's water.
+pub inline fn Sea.wetness(self, cell: Int) -> F64 {
+  F64(@water.cells[cell]) / F64(max(@units_in(cell), 1))
+}
+
+// Sends `total` units from one cell to another, of which as near to `water` as can be are water.
+pub fn Sea.pour(edit self, from: Cell, to: Cell, total: Int, water: Int) {
+  claim @sealed() == old @sealed() and @is_open == old @is_open
+
+  if from == to or not @is_open[from] or not @is_open[to] { return }
+  enough = water.clamp(total - @oil.cells[from], total + @oil.cells[to])
+  possible = enough.clamp(-@water.cells[to], @water.cells[from])
+  @water.pour(from, to, possible)
+  @oil.pour(from, to, total - possible)
+}
+
+// The lowest open row of a column. A column with none is solid to the top.
+pub fn Sea.floor_of(self, column: Column) -> Row {
+  var row: Row = 0
+  while row < rows - 1 and not @is_open[cell_at(column, row)] { row += 1 }
+  row
+}
+
+// Moves one cell of sand from where the beach has sunk most to where it has risen most. Returns
+// false if the cells are already as near to the beach's shape as they can be.
+pub fn Sea.follow(edit self, beach: Beach) -> Bool {
+  claim @sealed() == old @sealed()
+
+  (from, to) = @next_slide(beach) else return false
+  @move_sand(from, to)
+  true
+}
+
+fn Sea.next_slide(self, beach: Beach) -> (Cell, Cell)? {
+  var from: Cell = 0, to: Cell = 0, most = -1.0, least = 1.0
+  for column in first_sandy_column..base_column {
+    floor = @floor_of(column)
+    excess = F64(floor) - bed_under(beach, column)
+    if excess > most and glass.holds(cell_at(column, floor - 1)) {
+      (from, most) = (cell_at(column, floor - 1), excess)
+    }
+
+    if excess < least { (to, least) = (cell_at(column, floor), excess) }
+  }
+
+  if most - least > 1.05 { (from, to) } else { none }
+}
+
+// The sand trades places with the liquid that was in its way.
+fn Sea.move_sand(edit self, from: Cell, to: Cell) {
+  claim @sealed() == old @sealed()
+  claim @is_open.count(is_open => is_open) == old @is_open.count(is_open => is_open)
+
+  if @is_open[from] or not @is_open[to] { return }
+  @water.pour(to, from, @water.cells[to])
+  @oil.pour(to, from, @oil.cells[to])
+  @is_open.swap(from, to)
+}

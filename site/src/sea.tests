@@ -1,0 +1,33 @@
+import ./beach { Shape }
+
+const deep = cell_at(60, 10)
+const high = cell_at(60, 50)
+
+test "a calm sea has water under oil, and every open cell is full" {
+  sea = Sea(Beach(:strand))
+  expect sea.wetness(deep) == 1.0 and sea.wetness(high) == 0.0
+  for cell, is_open in sea.is_open {
+    expect sea.units_in(cell) == if is_open { units_per_cell } else { 0 }
+  }
+}
+
+test "a cell with no oil sends water in its place" {
+  var sea = Sea(Beach(:strand))
+  sea.pour(deep, high, 500, 200)
+  expect sea.water.cells[high] == 500 and sea.oil.cells[high] == units_per_cell
+}
+
+test "nothing can be poured into the sand" {
+  var sea = Sea(Beach(:strand))
+  sea.pour(deep, cell_at(200, 20), 500, 500)
+  expect sea.units_in(deep) == units_per_cell
+}
+
+test "the cells of sand follow the beach into a new shape" {
+  var sea = Sea(Beach(:strand))
+  beach = Beach(each(Shape.bank, Shape.island))
+  while sea.follow(beach) {}
+  for column in 42..197 {
+    expect F64(sea.floor_of(column)).is_near(beach.heights[column] - 0.5, 0.75)
+  }
+}
