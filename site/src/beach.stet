@@ -46,6 +46,8 @@ pub fn Beach.height_at(self, x: F64) -> F64 {
   blend(@heights[before], @heights[before + 1], place - F64(before))
 }
 
+pub fn Beach.slope_at(self, x: F64) -> F64 { (@height_at(x + 1.0) - @height_at(x - 1.0)) / 2.0 }
+
 // Draws the sand near a finger a little way toward it.
 pub fn Beach.pull_toward(edit self, finger: Vector) {
   goal = finger.y.clamp(0.0, tallest_dune)

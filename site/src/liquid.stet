@@ -49,15 +49,19 @@ pub fn Liquid.pour(edit self, from: Cell, to: Cell, units: Int) {
   @cells[to] += moved
 }
 
-// Makes a droplet of some of a cell's units, if it has any.
-pub fn Liquid.shed(edit self, cell: Cell, units: Int, position: Vector) {
+// Makes a droplet of all that's in these cells, if they have anything.
+pub fn Liquid.shed(edit self, cells: [Cell], position: Vector) {
   claim @sealed == old @sealed
   claim every other in 0..cell_count { @cells[other] <= old @cells[other] }
 
-  taken = min(units, @cells[cell])
-  if taken <= 0 { return }
-  @cells[cell] -= taken
-  @droplets.push(Droplet { units: taken, position })
+  var units = 0
+  for cell in cells {
+    invariant units >= 0 and @cells.sum() + units == old @cells.sum()
+
+    units += replace(edit @cells[cell], 0)
+  }
+
+  if units > 0 { @droplets.push(Droplet { units, position }) }
 }
 
 pub fn Liquid.move_droplet(edit self, index: Int, position: Vector) {

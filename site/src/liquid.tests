@@ -12,15 +12,15 @@ test "a cell can't give more than it has, in either direction" {
 
 test "a droplet carries its units from one cell to another" {
   var water = puddle()
-  water.shed(1, 30, Vector {})
-  expect water.units_in_cells() == 170 and water.units_in_droplets() == 30
+  water.shed([1, 2, 1], Vector {})
+  expect water.units_in_cells() == 100 and water.units_in_droplets() == 100
   water.rejoin(0, 2)
-  expect water.cells[..3] == [100, 70, 30] and water.droplets.is_empty()
+  expect water.cells[..3] == [100, 0, 100] and water.droplets.is_empty()
 }
 
 test "an empty cell sheds no droplet" {
   var water = puddle()
-  water.shed(2, 30, Vector {})
+  water.shed([2], Vector {})
   expect water.droplets.is_empty()
 }
 

@@ -3,11 +3,14 @@ import ./beach { Beach, base_column, first_sandy_column }
 import ./glass
 import ./grid { Cell, Column, Row, cell_at, cell_count, center_of, rows }
 import ./liquid { Liquid, units_per_cell }
+import ./vector { Vector }
 
 pub const sea_level = 27.0
 
 // The water fades into the oil over a few cells. This sets how many.
 pub const boundary_thickness = 0.5
+
+pub type Kind = water | oil
 
 pub type Sea {
   // A cell is open unless it's glass or sand.
@@ -64,6 +67,43 @@ pub fn Sea.pour(edit self, from: Cell, to: Cell, total: Int, water: Int) {
   possible = enough.clamp(-@water.cells[to], @water.cells[from])
   @water.pour(from, to, possible)
   @oil.pour(from, to, total - possible)
+}
+
+pub fn Sea.liquid(self, kind: Kind) -> read Liquid {
+  match kind {
+    :water => @water
+    :oil => @oil
+  }
+}
+
+// Gathers all that these cells have of one liquid into a droplet.
+pub fn Sea.condense(edit self, kind: Kind, cells: [Cell], position: Vector) {
+  claim @sealed() == old @sealed()
+
+  match kind {
+    :water => @water.shed(cells, position)
+    :oil => @oil.shed(cells, position)
+  }
+}
+
+pub fn Sea.move_droplet(edit self, kind: Kind, index: Int, position: Vector) {
+  claim @sealed() == old @sealed()
+
+  match kind {
+    :water => @water.move_droplet(index, position)
+    :oil => @oil.move_droplet(index, position)
+  }
+}
+
+// Empties a droplet into a cell, unless that's solid.
+pub fn Sea.rejoin(edit self, kind: Kind, index: Int, cell: Cell) {
+  claim @sealed() == old @sealed()
+
+  if not @is_open[cell] { return }
+  match kind {
+    :water => @water.rejoin(index, cell)
+    :oil => @oil.rejoin(index, cell)
+  }
 }
 
 // The lowest open row of a column. A column with none is solid to the top.

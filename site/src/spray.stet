@@ -1,0 +1,81 @@
+// Droplets. A wisp of one liquid that's torn too thin for the grid beads up, drifts, and slowly
+// sinks or rises until it meets its own side again.
+import ./beach { Beach }
+import ./current { Current }
+import ./glass
+import ./grid { Cell, across, cell_count, cell_under, center_of, up }
+import ./liquid { Droplet }
+import ./sea { Kind, Sea }
+import ./vector { Vector }
+
+// A cell is part of a wisp if the liquid's share of it is in this range.
+const faintest_wisp = 0.04
+const thickest_wisp = 0.56
+
+// These ages are in steps. A new droplet gets time to drift clear of where it came from, and one
+// that's stranded in a hollow in the end joins any others there to make a pool.
+const youngest_to_rejoin = 40
+const oldest_stranded = 1500
+
+const around = [-across - up, -across, up - across, -up, up, across - up, across, across + up]
+
+fn share_of(kind: Kind, wetness: F64) -> F64 {
+  if kind == :water { wetness } else { 1.0 - wetness }
+}
+
+pub fn bead_up(edit sea: Sea, wetness: [F64], kind: Kind) {
+  claim sea.sealed() == old sea.sealed()
+
+  for cell in across + up..cell_count - across - up {
+    if not faintest_wisp < share_of(kind, wetness[cell]) < thickest_wisp { continue }
+    if not sea.is_open[cell] or not is_peak(sea, wetness, kind, cell) { continue }
+    sea.condense(kind, patch_around(cell), center_of(cell))
+  }
+}
+
+// The margin keeps the level edge of a calm sea from being taken for a wisp.
+fn is_peak(sea: Sea, wetness: [F64], kind: Kind, cell: Cell) -> Bool {
+  peak = share_of(kind, wetness[cell]) - 0.004
+  around.all(step => not sea.is_open[cell + step] or share_of(kind, wetness[cell + step]) < peak)
+}
+
+fn patch_around(cell: Cell) -> List<Cell> {
+  var patch: List<Cell> = [cell]
+  for step in around { patch.push(cell + step) }
+  patch
+}
+
+// `down` has a length of 1.
+pub fn drift(edit sea: Sea, kind: Kind, current: Current, beach: Beach, down: Vector) {
+  claim sea.sealed() == old sea.sealed()
+
+  homeward = if kind == :water { down } else { down * -1.0 }
+  for index in reverse 0..sea.liquid(kind).droplets.size {
+    droplet = copy sea.liquid(kind).droplets[index]
+    position = next_position(droplet, current, beach, homeward)
+    sea.move_droplet(kind, index, position)
+
+    cell = cell_under(position)
+    is_home = droplet.age >= youngest_to_rejoin and share_of(kind, sea.wetness(cell)) > 0.7
+    is_stranded = droplet.age >= oldest_stranded and is_aground(droplet, beach)
+    if is_home or is_stranded { sea.rejoin(kind, index, cell) }
+  }
+}
+
+fn next_position(droplet: Droplet, current: Current, beach: Beach, homeward: Vector) -> Vector {
+  radius = droplet.radius()
+  var position = droplet.position + current.velocity_at(droplet.position)
+  position += homeward * (0.018 + 0.03 * radius)
+  if is_aground(droplet, beach) {
+    position.x += 0.3 * (homeward.x + homeward.y * beach.slope_at(position.x))
+  }
+
+  x = position.x.clamp(glass.cork + 1.0, glass.base - 1.0)
+  Vector { x, y: position.y.clamp(resting_height(beach, x, radius), glass.top_at(x) - 1.0) }
+}
+
+fn resting_height(beach: Beach, x: F64, radius: F64) -> F64 { beach.height_at(x) + radius * 0.7 }
+
+fn is_aground(droplet: Droplet, beach: Beach) -> Bool {
+  droplet.position.y < resting_height(beach, droplet.position.x, droplet.radius()) + 0.2
+}

@@ -1,0 +1,50 @@
+import ./grid { cell_at }
+
+const down = Vector { y: -1.0 }
+
+fn bead_up_both(edit sea: Sea) {
+  wetness = List.filled_by(cell_count, cell => sea.wetness(cell))
+  for kind in Kind.all { bead_up(edit sea, wetness, kind) }
+}
+
+// Trades a little of the deep water for oil, which leaves a wisp of each in the other.
+fn sea_with_wisps(water_at: Cell) -> Sea {
+  var sea = Sea(Beach(:strand))
+  sea.pour(cell_at(70, 12), water_at, 0, 3000)
+  bead_up_both(edit sea)
+  sea
+}
+
+fn steps_to_rejoin(edit sea: Sea, kind: Kind) -> Int {
+  (current, beach) = (Current(sea.is_open), Beach(:strand))
+  var steps = 0
+  while not sea.liquid(kind).droplets.is_empty() and steps < 5000 {
+    drift(edit sea, kind, current, beach, down)
+    steps += 1
+  }
+
+  steps
+}
+
+test "a calm sea sheds nothing" {
+  var sea = Sea(Beach(:strand))
+  bead_up_both(edit sea)
+  expect sea.water.droplets.is_empty() and sea.oil.droplets.is_empty()
+}
+
+test "a wisp of either liquid becomes one droplet, with all of its units" {
+  sea = sea_with_wisps(cell_at(70, 42))
+  expect sea.water.droplets == [Droplet { units: 3000, position: Vector { x: 70.5, y: 42.5 } }]
+  expect sea.oil.droplets == [Droplet { units: 3000, position: Vector { x: 70.5, y: 12.5 } }]
+}
+
+test "water sinks and oil rises, and each takes seconds to get home" {
+  var sea = sea_with_wisps(cell_at(70, 42))
+  expect 480 < steps_to_rejoin(edit sea, each(Kind.water, Kind.oil)) < 720
+}
+
+test "a droplet that lands on the dunes rolls back to the sea" {
+  var sea = sea_with_wisps(cell_at(190, 46))
+  expect steps_to_rejoin(edit sea, :water) < oldest_stranded
+  expect sea.water.cells[cell_at(155, 0)..].sum() < 1000
+}
