@@ -1,0 +1,96 @@
+// The beach as a bird meets it: which sand is covered, and what can be seen from where.
+import ./beach { Beach }
+import ./grid { Column, cell_at, columns, row_at, rows }
+import ./sea { Sea }
+
+// Heights are whole tenths of a cell here, so that a line of sight is exact.
+pub type Tenths = Int where 0 <= it <= rows * 10
+
+pub fn tenths(height: F64) -> Tenths { (height * 10.0).round().to_int_clamped(0, rows * 10) }
+
+// The crest is the top of the column's water, or of its sand if it has none.
+pub data Spot { sand: Tenths, crest: Tenths, is_covered: Bool }
+pub data Shore { spots: [Spot; columns] }
+
+pub table Side | step: Int {
+  left         | -1
+  right        | 1
+}
+
+pub fn Side.opposite(self) -> Side {
+  if self == :left { :right } else { :left }
+}
+
+// The near edge of some water, and how many columns away it is.
+pub data Front { column: Column, side: Side, distance: Int }
+
+pub const sight_range = 60
+
+// Water this close above the sand counts as covering it, even if there's a film of oil between.
+const headroom = 3
+
+pub fn Shore.survey(sea: Sea, beach: Beach) -> Shore {
+  var spots = [Spot { sand: 0, crest: 0, is_covered: false }; columns]
+  for column in 0..columns { spots[column] = spot_at(sea, column, beach.heights[column]) }
+  Shore { spots }
+}
+
+fn spot_at(sea: Sea, column: Column, sand: F64) -> Spot {
+  var spot = Spot { sand: tenths(sand), crest: tenths(sand), is_covered: false }
+  surface = row_at(sand)
+  for row in surface..rows {
+    if sea.wetness(cell_at(column, row)) < 0.5 { continue }
+    spot.crest = (row + 1) * 10
+    if row <= surface + headroom { spot.is_covered = true }
+  }
+
+  spot
+}
+
+pub fn Shore.is_covered(self, column: Int) -> Bool {
+  0 <= column < columns and @spots[column].is_covered
+}
+
+pub fn Shore.is_dry_around(self, column: Column, reach: Int) -> Bool {
+  every other in column - reach..=column + reach { not @is_covered(other) }
+}
+
+// Whether an eye above one column sees water on another, over all the sand that's between them.
+pub fn Shore.shows_water(self, from: Column, eye: Tenths, to: Int) -> Bool {
+  distance = (to - from).abs()
+  if distance > sight_range or not @is_covered(to) { return false }
+  every between in min(from, to) + 1..max(from, to) {
+    (@spots[between].sand - eye) * distance <= (@spots[to].crest - eye) * (between - from).abs()
+  }
+}
+
+// The nearest water that an eye can see.
+pub fn Shore.front_seen(self, from: Column, eye: Tenths) -> Front? {
+  claim if result is some(front) {
+    @shows_water(from, eye, front.column)
+      and front.distance >= 0
+      and front.column == from + front.side.step * front.distance
+  }
+
+  claim every other in 0..columns {
+    if @shows_water(from, eye, other) {
+      result is some(front) and front.distance <= (other - from).abs()
+    }
+  }
+
+  for distance in 0..=sight_range {
+    invariant every other in from - distance + 1..from + distance {
+      not @shows_water(from, eye, other)
+    }
+
+    if @shows_water(from, eye, from - distance) {
+      return Front { column: from - distance, side: :left, distance }
+    }
+
+    if @shows_water(from, eye, from + distance) {
+      return Front { column: from + distance, side: :right, distance }
+    }
+  }
+
+  none
+}

@@ -1,0 +1,33 @@
+import ./helpers { flat_shore, with_dune }
+
+const eye = 130
+
+test "a calm sea covers the sand that's below its level, and no more" {
+  shore = Shore.survey(Sea(Beach(:strand)), Beach(:strand))
+  for spot in shore.spots[2..206] {
+    expect spot.is_covered == (spot.sand < 270) or spot.sand == 270
+    expect spot.crest == max(spot.sand, 270)
+  }
+}
+
+test "the nearer of two fronts is the one that's seen" {
+  shore = flat_shore(column => column <= 100 or column >= 140)
+  expect shore.front_seen(110, eye) == Front { column: 100, side: :left, distance: 10 }
+  expect shore.front_seen(135, eye) == Front { column: 140, side: :right, distance: 5 }
+}
+
+test "water that's too far off isn't seen" {
+  shore = flat_shore(column => column <= 100)
+  expect shore.front_seen(160, eye) is not none and shore.front_seen(161, eye) is none
+}
+
+test "a dune hides low water, but not a wave that towers over it" {
+  var shore = with_dune(flat_shore(column => column <= 100), 105)
+  expect shore.front_seen(110, eye) is none
+
+  // The line from the eye over the dune rises 6 tenths a column, so it's at 220 by column 95.
+  shore.spots[95].crest = 219
+  expect shore.front_seen(110, eye) is none
+  shore.spots[95].crest = 220
+  expect shore.front_seen(110, eye)?.column == 95
+}
