@@ -55,6 +55,25 @@ pub fn Shore.is_dry_around(self, column: Column, reach: Int) -> Bool {
   every other in column - reach..=column + reach { not @is_covered(other) }
 }
 
+// The nearest column from `first` to `last` that has dry sand for `reach` columns on each side.
+pub fn Shore.nearest_dry(self, from: Column, reach: Int, first: Column, last: Column) -> Column? {
+  var nearest: Column? = none, dry_run = 0
+  for edge in first - reach..=last + reach {
+    dry_run = if @is_covered(edge) { 0 } else { dry_run + 1 }
+    if dry_run <= 2 * reach { continue }
+    middle = edge - reach
+    if nearest is some(best) and (best - from).abs() <= (middle - from).abs() { break }
+    nearest = middle
+  }
+
+  nearest
+}
+
+pub fn Shore.downhill_from(self, column: Column) -> Side {
+  (before, after) = (max(column - 4, 0), min(column + 4, columns - 1))
+  if @spots[after].sand < @spots[before].sand { :right } else { :left }
+}
+
 // Whether an eye above one column sees water on another, over all the sand that's between them.
 pub fn Shore.shows_water(self, from: Column, eye: Tenths, to: Int) -> Bool {
   distance = (to - from).abs()

@@ -31,3 +31,11 @@ test "a dune hides low water, but not a wave that towers over it" {
   shore.spots[95].crest = 220
   expect shore.front_seen(110, eye)?.column == 95
 }
+
+test "the nearest dry sand has room on both sides" {
+  shore = flat_shore(column => column <= 100 or 108 <= column <= 120)
+  expect shore.nearest_dry(90, 3, 42, 200) == 104
+  expect shore.nearest_dry(90, 4, 42, 200) == 125
+  expect shore.nearest_dry(150, 4, 42, 200) == 150
+  expect flat_shore(_ => true).nearest_dry(90, 4, 42, 200) is none
+}

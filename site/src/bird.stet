@@ -1,0 +1,191 @@
+// One sandpiper. It looks, then it decides, and then it moves. Times are in seconds.
+import ./glass
+import ./grid { Column, column_at }
+import ./shore { Front, Shore, Side, tenths }
+import ./vector { Vector }
+
+// A bird, from its tail to the tip of its bill, spans this many columns on each side of its feet.
+pub const reach = 3
+pub const eye_height = 4.0
+
+pub const leftmost = glass.shoulder
+pub const rightmost = glass.base - 5.0
+
+pub table Activity | speed: F64 {
+  watching         | 0.0
+  feeding          | 0.0
+  strolling        | 7.0
+  chasing          | 17.0
+  running          | 25.0
+  flying           | 24.0
+}
+
+// The margin is how near a bird lets still water come, in columns. From moving water it keeps as
+// much further off as that would come in its lead time.
+pub type Margin = Int where reach < it <= 30
+pub data Temper { margin: Margin, lead_time: F64, probe_time: F64 }
+
+pub data Bird {
+  temper: Temper,
+  position: Vector,
+  facing: Side = :left,
+  activity: Activity = :watching,
+  activity_time: F64 = 0.0,
+
+  // All that it knows of the waves: the front that it sees, and how fast that's coming.
+  front: Front? = none,
+  front_speed: F64 = 0.0,
+}
+
+pub fn Bird.column(self) -> Column { column_at(@position.x) }
+
+pub fn Bird.is_on_dry_sand(self, shore: Shore) -> Bool { shore.is_dry_around(@column(), reach) }
+
+// A bird that's already fleeing wants more room before it stops.
+pub fn Bird.alarm_distance(self) -> Int {
+  claim result >= @temper.margin
+
+  lead = (@front_speed * @temper.lead_time).to_int_clamped(0, 40)
+  @temper.margin + lead + if @activity is :running | :flying { 4 } else { 0 }
+}
+
+// This is given no shore, so water that the bird can't see can't alarm it.
+pub fn Bird.is_alarmed(self) -> Bool {
+  @front is some(front) and front.distance <= @alarm_distance()
+}
+
+// The bird after it has looked for the waves.
+pub fn Bird.looking(self, shore: Shore, seconds: F64) -> Bird {
+  front = shore.front_seen(@column(), tenths(@position.y + eye_height))
+  var glimpsed_speed = 0.0
+  if front is some(now) and @front is some(before) and now.side == before.side {
+    // A long jump is another patch of water, and says little about the speed of either.
+    glimpsed_speed = F64(((before.column - now.column) * now.side.step).clamp(-2, 2)) / seconds
+  }
+
+  front_speed = @front_speed + (glimpsed_speed - @front_speed) * min(4.0 * seconds, 1.0)
+  Bird { ..self, front, front_speed }
+}
+
+pub fn Bird.choose(self, shore: Shore) -> Activity {
+  // It runs only from a front that it sees, and one that's too near always makes it run or fly.
+  claim if result == :running { @is_alarmed() }
+  claim if @is_alarmed() { result is :running | :flying }
+  claim if result == :feeding { @is_on_dry_sand(shore) }
+
+  // It never just stands there under a wave.
+  claim if shore.is_covered(@column()) { result == :flying }
+
+  if shore.is_covered(@column()) { return :flying }
+  if @activity == :flying and not @has_landed(shore) { return :flying }
+  if @is_alarmed() {
+    return if @has_way_out(shore) { :running } else { :flying }
+  }
+
+  if not @is_on_dry_sand(shore) { return :watching }
+  @pastime()
+}
+
+fn Bird.has_landed(self, shore: Shore) -> Bool {
+  tenths(@position.y) <= shore.spots[@column()].sand + 2
+}
+
+fn Bird.has_way_out(self, shore: Shore) -> Bool {
+  front = @front else return true
+  away = front.side.opposite().step
+  is_cornered = not leftmost < @position.x + F64(away) < rightmost
+  not (is_cornered or shore.is_covered(@column() + away * reach))
+}
+
+// What a bird does while it feels safe.
+fn Bird.pastime(self) -> Activity {
+  claim result is not :running | :flying
+
+  if @activity == :feeding and @activity_time < @temper.probe_time { return :feeding }
+  if @front is some(front) {
+    slack = front.distance - @alarm_distance()
+    if @front_speed > 6.0 and slack < 10 { return :watching }
+    if @front_speed < 2.0 and slack > if @activity == :chasing { 2 } else { 7 } { return :chasing }
+  }
+
+  match @activity {
+    :feeding => :strolling
+    :strolling if @activity_time < 0.3 * @temper.probe_time => :strolling
+    :running | :flying => :watching
+    :watching if @activity_time < 0.3 => :watching
+    else => :feeding
+  }
+}
+
+pub fn Bird.advance(edit self, shore: Shore, seconds: F64) {
+  spec looked = (old self).looking(shore, seconds)
+  claim @front == shore.front_seen(old @column(), tenths(old @position.y + eye_height))
+  claim @activity == looked.choose(shore)
+  claim if @activity == :feeding { @is_on_dry_sand(shore) }
+
+  // It never runs toward the water that it's running from.
+  claim if @activity == :running { @front is some(front) and @facing != front.side }
+
+  self = @looking(shore, seconds)
+  activity = @choose(shore)
+  @activity_time = if activity == @activity { @activity_time + seconds } else { 0.0 }
+  @activity = activity
+  @facing = @heading(shore)
+  match activity {
+    :watching | :feeding => @position.y = @ground(shore)
+    :strolling | :chasing | :running => @walk(shore, seconds)
+    :flying => @fly(shore, seconds)
+  }
+}
+
+fn Bird.heading(self, shore: Shore) -> Side {
+  if @activity is :feeding | :flying { return @facing }
+  front = @front else return shore.downhill_from(@column())
+  is_too_near = front.distance < @alarm_distance() + 4
+  match @activity {
+    :running => front.side.opposite()
+    :strolling if @activity_time > 0.0 => @facing
+    :strolling if is_too_near => front.side.opposite()
+    else => front.side
+  }
+}
+
+fn Bird.ground(self, shore: Shore) -> F64 { F64(shore.spots[@column()].sand) / 10.0 }
+
+fn Bird.go_forward(edit self, seconds: F64) {
+  stride = F64(@facing.step) * @activity.speed * seconds
+  @position.x = (@position.x + stride).clamp(leftmost, rightmost)
+}
+
+fn Bird.walk(edit self, shore: Shore, seconds: F64) {
+  @go_forward(seconds)
+  @position.y = @ground(shore)
+}
+
+// A bird in the air makes for the nearest sand where it would feel safe. If there's none, it flies
+// to and fro above the waves.
+fn Bird.fly(edit self, shore: Shore, seconds: F64) {
+  (first, last) = (column_at(leftmost), column_at(rightmost))
+  refuge = shore.nearest_dry(@column(), @alarm_distance() + 1, first, last)
+  gap = refuge.map(column => column - @column())
+  if gap is some(columns) {
+    if columns != 0 {
+      @facing = if columns < 0 { :left } else { :right }
+    }
+  } else if @position.x >= rightmost - F64(@temper.margin) {
+    @facing = :left
+  } else if @position.x <= rightmost - 70.0 {
+    @facing = :right
+  }
+
+  if gap != 0 { @go_forward(seconds) }
+  is_landing = gap is some(columns) and columns.abs() <= reach
+  climb = if is_landing { -13.0 } else { @climb_over_waves(shore) }
+  ceiling = glass.top_at(@position.x) - 7.0
+  @position.y = max(min(@position.y + climb * seconds, ceiling), @ground(shore))
+}
+
+fn Bird.climb_over_waves(self, shore: Shore) -> F64 {
+  cruising = F64(shore.spots[@column()].crest) / 10.0 + 3.0 + F64(@temper.margin) / 4.0
+  (6.0 * (cruising - @position.y)).clamp(-6.0, 30.0)
+}

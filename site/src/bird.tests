@@ -1,0 +1,79 @@
+import ./helpers { flat_shore, with_dune }
+
+const frame = 1.0 / 60.0
+const bold = Temper { margin: 5, lead_time: 0.3, probe_time: 0.6 }
+const timid = Temper { margin: 12, lead_time: 0.8, probe_time: 0.6 }
+
+fn bird_at(x: F64, temper: Temper) -> Bird { Bird { temper, position: Vector { x, y: 10.0 } } }
+
+fn water_up_to(edge: Int) -> Shore { flat_shore(column => column <= edge) }
+
+// A wave comes in from column 100 at 20 columns a second. Returns how near it gets before the bird
+// runs.
+fn distance_at_alarm(take bird: Bird) -> Int {
+  for tick in 0..300 {
+    bird.advance(water_up_to(100 + tick / 3), frame)
+    if bird.activity == :running {
+      return bird.front?.distance else panic("it ran from nothing")
+    }
+  }
+
+  panic("the bird never ran")
+}
+
+test "each bird judges a wave for itself, by its margin and the wave's speed" {
+  // That's 5 + 0.3 × 20 columns for one, and 12 + 0.8 × 20 for the other.
+  expect 10 <= distance_at_alarm(bird_at(150.0, bold)) <= 11
+  expect 26 <= distance_at_alarm(bird_at(150.0, timid)) <= 28
+}
+
+test "a bird outruns a wave, and keeps its feet dry" {
+  var bird = bird_at(120.0, bold)
+  for tick in 0..200 {
+    bird.advance(water_up_to(100 + tick / 3), frame)
+    expect bird.activity != :flying and bird.column() > 100 + tick / 3
+  }
+}
+
+test "a bird chases a wave as it goes out, and feeds where it was" {
+  var bird = bird_at(160.0, bold)
+  var seen = Set<Activity>()
+  for tick in 0..300 {
+    bird.advance(water_up_to(max(150 - tick / 5, 110)), frame)
+    seen.add(bird.activity)
+  }
+
+  expect seen.has(:chasing) and seen.has(:feeding) and not seen.has(:running)
+  expect 115 < bird.column() <= 123
+}
+
+test "a bird doesn't run from water that a dune hides" {
+  var hidden = bird_at(110.5, timid), exposed = bird_at(110.5, timid)
+  hidden.advance(with_dune(water_up_to(100), 105), frame)
+  exposed.advance(water_up_to(100), frame)
+  expect hidden.activity == :watching and exposed.activity == :running
+}
+
+test "a bird runs to the left from a wave on its right" {
+  var bird = bird_at(110.5, bold)
+  bird.advance(flat_shore(column => column >= 114), frame)
+  expect bird.activity == :running and bird.position.x < 110.5
+}
+
+test "a bird that's caught flies to dry sand and lands" {
+  var bird = bird_at(110.0, bold)
+  shore = water_up_to(140)
+  for _ in 0..40 { bird.advance(shore, frame) }
+  expect bird.activity == :flying and bird.position.y > 15.0
+  for _ in 0..200 { bird.advance(shore, frame) }
+  expect bird.activity != :flying and bird.column() > 145 and bird.position.y == 10.0
+}
+
+test "with no sand to stand on, a bird stays in the air and inside the glass" {
+  var bird = bird_at(190.0, timid)
+  shore = flat_shore(_ => true)
+  for _ in 0..900 {
+    bird.advance(shore, frame)
+    expect bird.activity == :flying and leftmost <= bird.position.x <= rightmost
+  }
+}
