@@ -1,0 +1,29 @@
+import ./helpers { flat_shore }
+
+const frame = 1.0 / 60.0
+
+fn wait_beside(edit flock: Flock, edge: Int, seconds: Int) {
+  shore = flat_shore(column => column <= edge)
+  for _ in 0..seconds * 60 { flock.advance(shore, frame) }
+}
+
+fn new_flock() -> Flock { Flock(flat_shore(column => column <= 140)) }
+
+test "beside a calm sea the birds keep their own distances, and find nothing" {
+  var flock = new_flock()
+  wait_beside(edit flock, 140, 10)
+  for member in flock.members {
+    expect member.name.margin < member.bird.column() - 140 <= member.name.margin + 9
+    expect member.morsels == 0
+  }
+}
+
+test "a wave that goes out leaves a meal for every bird, but not for long" {
+  var flock = new_flock()
+  wait_beside(edit flock, 140, 1)
+  wait_beside(edit flock, 105, 10)
+  expect flock.members.all(member => member.morsels > 0)
+  eaten = flock.members.map(member => member.morsels)
+  wait_beside(edit flock, 105, 5)
+  expect flock.members.map(member => member.morsels) == eaten
+}
