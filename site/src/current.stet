@@ -17,6 +17,13 @@ pub const top_speed = 0.6
 const sweeps = 8
 const overshoot = 1.93
 
+// Perfectly smooth layers would slide past each other forever. This unevenness along the bottle
+// stands for the small flaws from which real curls grow.
+const ripples = List.filled_by(columns, column => {
+  x = F64(column)
+  0.3 * (x * 0.27).sin() + 0.22 * (x * 0.37 + 1.0).sin() + 0.12 * (x * 0.19 + 2.0).sin()
+})
+
 // These are the corners that are far enough from the grid's edge to have two neighbors each way.
 const first_corner = 2 * across
 const last_corner = cell_count - 2 * across
@@ -73,9 +80,10 @@ pub fn Current.velocity_at(self, point: Vector) -> Vector {
 }
 
 // `wetness` is the share of each cell that's water, and `gravity` is the pull on water in oil.
-pub fn Current.advance(edit self, wetness: [F64], gravity: Vector) {
+// `unrest` is how far that is from its pull at rest.
+pub fn Current.advance(edit self, wetness: [F64], gravity: Vector, unrest: F64 = 0.0) {
   @carry_spin()
-  @twist(wetness, gravity)
+  @twist(wetness, gravity, unrest)
   for _ in 0..sweeps { @relax_stream() }
   @limit_speed()
 }
@@ -108,11 +116,12 @@ inline fn upstream(values: [F64], corner: Int, stride: Int, speed: F64) -> F64 {
   here + distance * (behind - here) - curve / 6.0 + viscosity * bend
 }
 
-fn Current.twist(edit self, wetness: [F64], gravity: Vector) {
+fn Current.twist(edit self, wetness: [F64], gravity: Vector, unrest: F64) {
   for corner in @free_corners {
     rising = wetness[corner] - wetness[corner - across - up]
     falling = wetness[corner - up] - wetness[corner - across]
-    torque = (gravity.y * (rising + falling) - gravity.x * (rising - falling)) / 2.0
+    sideways = gravity.x + unrest * ripples[corner / rows]
+    torque = (gravity.y * (rising + falling) - sideways * (rising - falling)) / 2.0
     @spin[corner] = @spin[corner] * (1.0 - drag) + torque
   }
 }

@@ -7,14 +7,14 @@ import ./vector { Vector }
 // They're listed from the boldest to the most timid.
 pub table Name | title: Str | margin: bird.Margin | lead_time: F64 | probe_time: F64 {
   pip          | "Pip"      | 4                   | 0.3            | 0.55
-  skiff        | "Skiff"    | 8                   | 0.4            | 0.75
-  dot          | "Dot"      | 12                  | 0.5            | 0.65
-  wick         | "Wick"     | 16                  | 0.6            | 0.9
-  moth         | "Moth"     | 20                  | 0.7            | 0.8
+  skiff        | "Skiff"    | 7                   | 0.4            | 0.75
+  dot          | "Dot"      | 10                  | 0.5            | 0.65
+  wick         | "Wick"     | 13                  | 0.6            | 0.9
+  moth         | "Moth"     | 16                  | 0.7            | 0.8
 }
 
 // A wave strands morsels, which burrow out of reach within this many seconds.
-const morsel_life = 9.0
+pub const morsel_life = 9.0
 
 pub data Member { name: Name, bird: Bird, morsels: Int = 0 }
 

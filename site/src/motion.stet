@@ -2,7 +2,7 @@
 import math { tau }
 import ./vector { Vector }
 
-pub const steepest_tilt = 0.27
+pub const steepest_tilt = 0.25
 pub const furthest_slide = 9.0
 
 // This is a little quicker than the sea's own slosh, so each wave meets the last one's backwash.
@@ -10,8 +10,8 @@ const rocking_period = 7.0
 pub const shake_time = 2.6
 
 // An acceleration of this many cells a second squared feels as strong as gravity.
-const one_gravity = 130.0
-const hardest_jolt = 6.0
+const one_gravity = 80.0
+const hardest_jolt = 9.0
 
 // A positive tilt lifts the base, where the beach is.
 pub data Pose { tilt: F64 = 0.0, offset: Vector = Vector {} }

@@ -40,8 +40,9 @@ pub fn Sea.new(beach: Beach) -> Sea {
   Sea { is_open, water: Liquid(water), oil: Liquid(oil) }
 }
 
-// The steps that the cells make are kept just under the smooth sand that's drawn.
-fn bed_under(beach: Beach, column: Column) -> F64 { beach.heights[column] - 0.5 }
+// The steps that the cells make are kept under the smooth sand that's drawn. So the last thin film
+// of a wave drains away through the top of the sand.
+fn bed_under(beach: Beach, column: Column) -> F64 { beach.heights[column] - 1.4 }
 
 fn calm_water(cell: Cell) -> Int {
   share = 1.0 / (1.0 + ((center_of(cell).y - sea_level) / boundary_thickness).exp())

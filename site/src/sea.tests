@@ -25,9 +25,9 @@ test "nothing can be poured into the sand" {
 
 test "the cells of sand follow the beach into a new shape" {
   var sea = Sea(Beach(:strand))
-  beach = Beach(each(Shape.bank, Shape.island))
+  beach = Beach(each(Shape.sandbar, Shape.island))
   while sea.follow(beach) {}
-  for column in 42..197 {
-    expect F64(sea.floor_of(column)).is_near(beach.heights[column] - 0.5, 0.75)
+  for column in 80..197 {
+    expect F64(sea.floor_of(column)).is_near(beach.heights[column] - 1.4, 0.75)
   }
 }

@@ -1,0 +1,30 @@
+// What passes between the page and the world in the bottle, once a frame.
+import ./flock { Member }
+import ./liquid { Droplet }
+import ./motion { Pose, Swell }
+import ./shore { Shore }
+import ./vector { Vector }
+
+pub type Hand = away | holding(Pose) | shaping(Vector)
+pub data Controls { hand: Hand = :away, swell: Swell = :still }
+
+// The units of one liquid, as they were just counted.
+pub data Count { in_layer: Int = 0, in_droplets: Int = 0, droplets: Int = 0 }
+
+pub fn Count.total(self) -> Int { @in_layer + @in_droplets }
+
+pub data Scene {
+  seconds: F64,
+  pose: Pose,
+  sand: List<F64>,
+  water_edges: List<List<Vector>>,
+  water_droplets: List<Droplet>,
+  oil_droplets: List<Droplet>,
+  water: Count,
+  oil: Count,
+  shore: Shore,
+  members: List<Member>,
+
+  // From 1 where the water has just been, down to 0 where the sand has dried.
+  dampness: List<F64>,
+}

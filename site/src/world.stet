@@ -1,0 +1,130 @@
+// Everything in the bottle, moved on together. The page runs this module as Wasm.
+import ./beach { Beach, Shape }
+import ./boundary { Boundary }
+import ./current { Current }
+import ./flock { Flock }
+import ./liquid { Liquid }
+import ./motion { Motion }
+import ./outline
+import ./scene { Controls, Count, Scene }
+import ./sea { Kind, Sea }
+import ./shore { Shore }
+import ./spray
+import ./vector { Vector }
+
+const step_time = 1.0 / 120.0
+
+// On a device that can't keep up, the surf slows down and the page stays responsive.
+const most_steps_a_frame = 4
+
+// The water is so little heavier than the oil that it falls this slowly, in cells a step squared.
+const weight_of_water = 0.005
+
+pub unique type World {
+  sea: Sea,
+  beach: Beach,
+  boundary: Boundary,
+  current: Current,
+  flock: Flock,
+  motion: Motion = Motion(),
+
+  // The shape that the sand is sliding into, if one was chosen.
+  next_beach: Beach? = none,
+  steps: Int = 0,
+  unspent_time: F64 = 0.0,
+}
+
+export fn new_world() -> World {
+  beach = Beach(:strand)
+  sea = Sea(beach)
+  (boundary, current) = (Boundary(sea), Current(sea.is_open))
+  World { flock: Flock(Shore.survey(sea, beach)), boundary, current, sea, beach }
+}
+
+export fn World.shake(edit self) {
+  claim identical(@sea, old @sea)
+
+  @motion.shake()
+}
+
+export fn World.choose_beach(edit self, shape: Shape) {
+  claim identical(@sea, old @sea)
+
+  @next_beach = Beach(shape)
+}
+
+export fn World.advance(edit self, controls: Controls, seconds: F64) {
+  claim @sea.sealed() == old @sea.sealed()
+
+  @unspent_time = min(@unspent_time + seconds, F64(most_steps_a_frame) * step_time)
+  steps = (@unspent_time / step_time).round().to_int_clamped(0, most_steps_a_frame)
+  if steps == 0 { return }
+  @unspent_time -= F64(steps) * step_time
+  for _ in 0..steps { @step(controls) }
+
+  // The birds go last, so that they're drawn beside the very water that they saw.
+  @flock.advance(Shore.survey(@sea, @beach), F64(steps) * step_time)
+}
+
+fn World.step(edit self, controls: Controls) {
+  claim @sea.sealed() == old @sea.sealed()
+
+  held = if controls.hand is :holding(pose) { pose } else { none }
+  @motion.advance(held, controls.swell, step_time)
+  if @steps % 2 == 0 { @move_sand(controls) }
+  @boundary.measure(@sea)
+  gravity = @motion.gravity()
+  unrest = (gravity - Vector { y: -1.0 }).length()
+  @current.advance(@boundary.wetness, gravity * weight_of_water, unrest: unrest * weight_of_water)
+  @boundary.carry(edit @sea, @current)
+  for kind in Kind.all {
+    if @steps % 4 == 0 { spray.bead_up(edit @sea, @boundary.wetness, kind) }
+    spray.drift(edit @sea, kind, @current, @beach, gravity.limited_to(1.0))
+  }
+
+  @steps += 1
+}
+
+fn World.move_sand(edit self, controls: Controls) {
+  claim @sea.sealed() == old @sea.sealed()
+
+  if controls.hand is :shaping(finger) {
+    @next_beach = none
+    @beach.pull_toward(finger)
+  } else if @next_beach is some(goal) {
+    if @beach.drift_toward(goal) { @next_beach = none }
+  } else {
+    return
+  }
+
+  while @sea.follow(@beach) {}
+  @current.fit_to(@sea.is_open)
+}
+
+export fn World.scene(self) -> Scene {
+  // The totals that the page is given are the ones that the bottle was sealed with.
+  claim (result.water.total(), result.oil.total()) == @sea.sealed()
+
+  wetness = List.filled_by(@sea.is_open.size, cell => @sea.wetness(cell))
+  Scene {
+    seconds: F64(@steps) * step_time,
+    pose: @motion.pose,
+    sand: @beach.heights,
+    water_edges: outline.trace(wetness, @sea.is_open),
+    water_droplets: @sea.water.droplets,
+    oil_droplets: @sea.oil.droplets,
+    water: count(@sea.water),
+    oil: count(@sea.oil),
+    shore: @flock.shore,
+    members: @flock.members,
+    dampness: @flock.food.map(time_left => time_left / flock.morsel_life),
+  }
+}
+
+fn count(liquid: Liquid) -> Count {
+  Count {
+    in_layer: liquid.units_in_cells(),
+    in_droplets: liquid.units_in_droplets(),
+    droplets: liquid.droplets.size,
+  }
+}

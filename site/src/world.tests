@@ -1,0 +1,51 @@
+import ./bird { Activity }
+import ./scene { Hand }
+
+const frame = 1.0 / 60.0
+
+fn play(edit world: World, controls: Controls, seconds: Int, watch: fn(Scene)) {
+  for _ in 0..seconds * 60 {
+    world.advance(controls, frame)
+    watch(world.scene())
+  }
+}
+
+fn waterline(scene: Scene) -> Int {
+  scene.shore.spots.find_last_where(spot => spot.is_covered) else 0
+}
+
+fn droplets_in(scene: Scene) -> Int { scene.water.droplets + scene.oil.droplets }
+
+test "the cradle sends surf up the beach, and the birds chase it, feed and run" {
+  set_time_limit(120s)
+  var world = new_world()
+  var seen = Set<Activity>(), highest = 0, lowest = 999, most_droplets = 0
+  play(edit world, Controls { swell: :surf }, 21, scene => {
+    for member in scene.members { seen.add(member.bird.activity) }
+    (lowest, highest) = (min(lowest, waterline(scene)), max(highest, waterline(scene)))
+    most_droplets = max(most_droplets, droplets_in(scene))
+  })
+
+  expect lowest < 135 and highest > 170 and most_droplets > 10
+  expect seen.has(:chasing) and seen.has(:feeding) and seen.has(:running)
+  expect world.scene().members.all(member => member.morsels > 0)
+}
+
+test "a shake breaks the sea into droplets, and they find their way back" {
+  set_time_limit(120s)
+  var world = new_world(), most_droplets = 0
+  world.shake()
+  play(edit world, Controls {}, 6, scene => most_droplets = max(most_droplets, droplets_in(scene)))
+  expect most_droplets > 100
+  play(edit world, Controls {}, 30, _ => {})
+  expect droplets_in(world.scene()) < 5
+}
+
+test "the world keeps time at any frame rate, and skips a long gap" {
+  var world = new_world()
+  rate = each(30, 60, 144)
+  for _ in 0..rate / 2 { world.advance(Controls {}, 1.0 / F64(rate)) }
+  expect world.scene().seconds.is_near(0.5, 0.01)
+  world.advance(Controls {}, 3600.0)
+  expect world.scene().seconds < 0.55
+}
