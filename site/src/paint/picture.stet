@@ -1,0 +1,50 @@
+// Paints one frame, from the back to the front.
+import ../camera { Camera, Shot, pivot }
+import ../scene { Scene }
+import ../vector { Vector }
+import ./bottle
+import ./cradle
+import ./drawing { Pen, apart }
+import ./sand
+import ./water
+import browser
+
+// More pixels than this cost time on a phone, and look no sharper.
+const finest_pixel_ratio = 2.0
+
+pub fn paint(canvas: HTMLCanvasElement, scene: Scene, shot: Shot) {
+  size = Vector { x: F64(canvas.client_width), y: F64(canvas.client_height) }
+  if size.x == 0.0 or size.y == 0.0 { return }
+  pen = fresh_pen(canvas, size) else return
+  camera = Camera(shot, size)
+  origin = camera.on_canvas(Vector {})
+  pen.transform(camera.scale, 0, 0, -camera.scale, origin.x, origin.y)
+  cradle.paint_sill(pen)
+  cradle.paint(pen, scene.pose.tilt)
+
+  pen.translate(scene.pose.offset.x, scene.pose.offset.y)
+  pen.rotate(scene.pose.tilt)
+  pen.translate(-pivot.x, -pivot.y)
+  bottle.paint_back(pen)
+  apart(pen, () => {
+    pen.clip(bottle.inside())
+    water.paint(pen, scene)
+    sand.paint(pen, scene)
+  })
+
+  bottle.paint_front(pen)
+}
+
+// Wipes the canvas, and returns a pen that draws on it in CSS pixels.
+fn fresh_pen(canvas: HTMLCanvasElement, size: Vector) -> Pen? {
+  ratio = min(window.device_pixel_ratio, finest_pixel_ratio)
+  (width, height) = ((size.x * ratio).to_int_clamped(), (size.y * ratio).to_int_clamped())
+  if canvas.width != width { canvas.width = width }
+  if canvas.height != height { canvas.height = height }
+  pen = try canvas.get_context("2d")
+  pen.set_transform(ratio, 0, 0, ratio, 0, 0)
+  pen.clear_rect(0, 0, size.x, size.y)
+  pen.line_cap = :round
+  pen.line_join = :round
+  pen
+}

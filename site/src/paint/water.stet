@@ -1,0 +1,57 @@
+// The water and the droplets, in the bottle's cells.
+import ../liquid { Droplet }
+import ../scene { Scene }
+import ../vector { Vector }
+import ./drawing { Pen, add_circle, apart, fill, stroke, upright_gradient }
+import browser
+
+pub fn paint(pen: Pen, scene: Scene) {
+  body = rounded(scene.water_edges)
+  pen.fill_style = upright_gradient(pen, 0.0, 48.0, [
+    (0.0, "#082f6b"),
+    (0.3, "#0b5cab"),
+    (0.58, "#1490cf"),
+    (1.0, "#3cc0dc"),
+  ])
+
+  pen.fill(body)
+
+  // Light comes through wherever the water is thin, as at the lip of a wave.
+  apart(pen, () => {
+    pen.clip(body)
+    for width in [9.0, 6.0, 3.6, 1.8] { stroke(pen, body, "rgb(110 235 235 / 0.15)", width) }
+  })
+
+  stroke(pen, body, "rgb(240 255 255 / 0.9)", 0.3)
+  paint_droplets(pen, scene.oil_droplets, "rgb(255 243 208 / 0.72)")
+  paint_droplets(pen, scene.water_droplets, "#1a93d2")
+}
+
+// Each loop is drawn as a curve through the middles of its sides, which hides the grid.
+fn rounded(loops: [List<Vector>]) -> Path2D {
+  path = Path2D()
+  for points in loops {
+    start = (points[points.size - 1] + points[0]) / 2.0
+    path.move_to(start.x, start.y)
+    for i, point in points {
+      end = (point + points[(i + 1) % points.size]) / 2.0
+      path.quadratic_curve_to(point.x, point.y, end.x, end.y)
+    }
+
+    path.close_path()
+  }
+
+  path
+}
+
+fn paint_droplets(pen: Pen, droplets: [Droplet], color: Str) {
+  (bodies, glints) = (Path2D(), Path2D())
+  for droplet in droplets {
+    radius = droplet.radius()
+    add_circle(bodies, droplet.position, radius)
+    add_circle(glints, droplet.position + Vector { x: -0.3, y: 0.35 } * radius, 0.28 * radius)
+  }
+
+  fill(pen, bodies, color)
+  fill(pen, glints, "rgb(255 255 255 / 0.85)")
+}
