@@ -18,7 +18,10 @@ pub fn in_bottle(in_room: Vector, pose: Pose) -> Vector {
 pub data Shot { center: Vector, size: Vector }
 pub Shot is vector
 
-pub const whole_bottle = Shot { center: Vector { x: -20.0, y: 29.0 }, size: Vector { x: 264.0, y: 118.0 } }
+pub const whole_bottle = Shot {
+  center: Vector { x: -20.0, y: 29.0 },
+  size: Vector { x: 264.0, y: 118.0 },
+}
 
 // A shot fitted to a canvas. The scale is in pixels a cell.
 pub data Camera { center: Vector, scale: F64, canvas_size: Vector }

@@ -5,12 +5,13 @@ import ./shore { Shore }
 import ./vector { Vector }
 
 // They're listed from the boldest to the most timid.
-pub table Name | title: Str | margin: bird.Margin | lead_time: F64 | probe_time: F64 {
-  pip          | "Pip"      | 4                   | 0.3            | 0.55
-  skiff        | "Skiff"    | 7                   | 0.4            | 0.75
-  dot          | "Dot"      | 10                  | 0.5            | 0.65
-  wick         | "Wick"     | 13                  | 0.6            | 0.9
-  moth         | "Moth"     | 16                  | 0.7            | 0.8
+pub table Name | title: Str | plumage: Literal | margin: bird.Margin | lead_time: F64
+    | probe_time: F64 {
+  pip   | "Pip"   | "#c0692f" | 4  | 0.3 | 0.55
+  skiff | "Skiff" | "#7c8794" | 7  | 0.4 | 0.75
+  dot   | "Dot"   | "#c19a55" | 10 | 0.5 | 0.65
+  wick  | "Wick"  | "#75553f" | 13 | 0.6 | 0.9
+  moth  | "Moth"  | "#a8968c" | 16 | 0.7 | 0.8
 }
 
 // A wave strands morsels, which burrow out of reach within this many seconds.

@@ -1,22 +1,20 @@
 // The glass, its cork and the oil that fills it, in the bottle's cells.
+import browser
 import ../glass { axis, base, body_radius, neck_radius }
 import ../vector { Vector }
 import ./drawing { Pen, fill, fill_shape, line_through, stroke, upright_gradient }
-import browser
 
 const wall = 1.7
 const mouth = -17.0
 
 // Closer together where the glass curves most.
-const stations =
-  List.filled_by(41, i => glass.cork + F64(i))
-    + List.filled_by(25, i => base - 9.0 + 9.0 * (F64(i) / 24.0 * 1.5708).sin())
+const stations = List.filled_by(41, i => glass.cork + F64(i))
+  + List.filled_by(25, i => base - 9.0 + 9.0 * (F64(i) / 24.0 * 1.5708).sin())
 
-const inside_edge =
-  [Vector { x: mouth, y: axis + neck_radius }]
-    + stations.map(x => Vector { x, y: glass.top_at(x) })
-    + stations.reversed().map(x => Vector { x, y: glass.bottom_at(x) })
-    + [Vector { x: mouth, y: axis - neck_radius }]
+const inside_edge = [Vector { x: mouth, y: axis + neck_radius }]
+  + stations.map(x => Vector { x, y: glass.top_at(x) })
+  + stations.reversed().map(x => Vector { x, y: glass.bottom_at(x) })
+  + [Vector { x: mouth, y: axis - neck_radius }]
 
 pub fn inside() -> Path2D { line_through(inside_edge) }
 
@@ -59,7 +57,9 @@ fn paint_cork(pen: Pen) {
     (1.0, "#b88752"),
   ])
 
-  pen.fill(Path2D("M2 24.5 V43.5 H-17 L-25 44.2 q-1.6 0 -1.6 -1.6 V25.4 q0 -1.6 1.6 -1.6 L-17 24.5"))
+  pen.fill(
+    Path2D("M2 24.5 V43.5 H-17 L-25 44.2 q-1.6 0 -1.6 -1.6 V25.4 q0 -1.6 1.6 -1.6 L-17 24.5")
+  )
   pores = Path2D()
   for i in 0..46 {
     (x, y) = ((F64(i) * 0.618).floor_mod(1.0), (F64(i * i) * 0.377).floor_mod(1.0))

@@ -1,11 +1,12 @@
 // The windowsill and the cradle that rocks on it, in the room's cells.
-import ./drawing { Pen, apart, dot, fill_shape, stroke, upright_gradient }
 import browser
+import ./drawing { Pen, apart, dot, fill_shape, stroke, upright_gradient }
 
 const sill = -19.0
 
 pub fn paint_sill(pen: Pen) {
-  pen.fill_style = upright_gradient(pen, sill - 12.0, sill, [(0.0, "#2b1d1a"), (0.5, "#573625"), (1.0, "#a8703f")])
+  pen.fill_style =
+    upright_gradient(pen, sill - 12.0, sill, [(0.0, "#2b1d1a"), (0.5, "#573625"), (1.0, "#a8703f")])
   pen.fill_rect(-2000, sill - 2000.0, 4000, 2000)
 
   // The light that comes through the bottle lands on the sill as a blue pool.
@@ -27,7 +28,11 @@ pub fn paint(pen: Pen, tilt: F64) {
     stroke(pen, Path2D("M-51 4.9 H51"), "#a8703f", 0.7)
   })
 
-  fill_shape(pen, "M-4.5 1 a4.6 4.6 0 0 0 9 0 C6 -10 10 -17 20 -20 H-20 C-10 -17 -6 -10 -4.5 1", "#523020")
+  fill_shape(
+    pen,
+    "M-4.5 1 a4.6 4.6 0 0 0 9 0 C6 -10 10 -17 20 -20 H-20 C-10 -17 -6 -10 -4.5 1",
+    "#523020",
+  )
   fill_shape(pen, "M-29 -24 v2.4 q0 2 2 2 h54 q2 0 2 -2 v-2.4", "#3f2418")
   stroke(pen, Path2D("M-27 -19.8 H27"), "#8a5833", 0.4)
   dot(pen, 0.0, 0.0, 2.3, "#d9a94e")

@@ -1,7 +1,7 @@
 // Short ways to draw the shapes that every part of the picture uses.
-import ../vector { Vector }
 import browser
 import math { tau }
+import ../vector { Vector }
 
 pub type Pen = CanvasRenderingContext2D
 

@@ -1,13 +1,15 @@
 // Paints one frame, from the back to the front.
+import browser
 import ../camera { Camera, Shot, pivot }
 import ../scene { Scene }
 import ../vector { Vector }
 import ./bottle
+import ./birds
 import ./cradle
+import ./dunes
 import ./drawing { Pen, apart }
 import ./sand
 import ./water
-import browser
 
 // More pixels than this cost time on a phone, and look no sharper.
 const finest_pixel_ratio = 2.0
@@ -28,8 +30,10 @@ pub fn paint(canvas: HTMLCanvasElement, scene: Scene, shot: Shot) {
   bottle.paint_back(pen)
   apart(pen, () => {
     pen.clip(bottle.inside())
+    dunes.paint(pen, scene)
     water.paint(pen, scene)
     sand.paint(pen, scene)
+    birds.paint(pen, scene)
   })
 
   bottle.paint_front(pen)

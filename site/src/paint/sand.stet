@@ -1,10 +1,10 @@
 // The beach, in the bottle's cells.
+import browser
+import random
 import ../grid { columns }
 import ../scene { Scene }
 import ../vector { Vector }
 import ./drawing { Pen, apart, fill, gradient, line_through, stroke, upright_gradient }
-import browser
-import random
 
 const grains = scattered(900)
 
@@ -14,10 +14,12 @@ fn scattered(count: Int) -> List<Vector> {
 }
 
 pub fn paint(pen: Pen, scene: Scene) {
-  surface = List.filled_by(columns, column => Vector { x: F64(column) + 0.5, y: scene.sand[column] })
+  surface =
+    List.filled_by(columns, column => Vector { x: F64(column) + 0.5, y: scene.sand[column] })
   edge = line_through(surface[40..])
   body = line_through(surface[40..] + [Vector { x: F64(columns) }, Vector { x: 40.0 }])
-  pen.fill_style = upright_gradient(pen, 0.0, 44.0, [(0.0, "#c08f56"), (0.5, "#e2bb80"), (1.0, "#f3d9a4")])
+  pen.fill_style =
+    upright_gradient(pen, 0.0, 44.0, [(0.0, "#c08f56"), (0.5, "#e2bb80"), (1.0, "#f3d9a4")])
   pen.fill(body)
   apart(pen, () => {
     pen.clip(body)
@@ -41,7 +43,10 @@ fn paint_layers(pen: Pen, surface: [Vector]) {
 
 fn paint_grains(pen: Pen) {
   (dark, light) = (Path2D(), Path2D())
-  for i, grain in grains { (if i % 2 == 0 { dark } else { light }).rect(grain.x, grain.y, 0.3, 0.3) }
+  for i, grain in grains {
+    (if i % 2 == 0 { dark } else { light }).rect(grain.x, grain.y, 0.3, 0.3)
+  }
+
   fill(pen, dark, "rgb(110 70 30 / 0.4)")
   fill(pen, light, "rgb(255 250 235 / 0.6)")
 }

@@ -1,9 +1,9 @@
 // The water and the droplets, in the bottle's cells.
+import browser
 import ../liquid { Droplet }
 import ../scene { Scene }
 import ../vector { Vector }
 import ./drawing { Pen, add_circle, apart, fill, stroke, upright_gradient }
-import browser
 
 pub fn paint(pen: Pen, scene: Scene) {
   body = rounded(scene.water_edges)
