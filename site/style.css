@@ -5,6 +5,7 @@
 :root {
   --wood: #2b1d1a;
   --cream: #f8ecd9;
+  --faded: #c7ab91;
   --font-heading: "Iowan Old Style", "Palatino Linotype", Palatino, Georgia, serif;
 }
 
@@ -14,6 +15,7 @@ main {
   display: grid;
   grid-template: minmax(20rem, 1fr) auto / minmax(0, 1fr);
   min-height: 100dvh;
+  background: var(--wood);
   color: var(--cream);
 }
 
@@ -21,9 +23,62 @@ main {
 .stage {
   position: relative;
   overflow: hidden;
-  background: linear-gradient(#5d84ab, #a9a9bd 34%, #f0bfa4 64%, #ffd99b 88%);
+  background: linear-gradient(#41699a, #a3a3bd 34%, #f0bfa4 64%, #ffd99b 88%);
 }
 
-.stage canvas { position: absolute; inset: 0; width: 100%; height: 100% }
-.stage header { position: absolute; top: 1.1rem; left: 1.6rem }
-h1 { margin: 0; font-size: 1.9rem; font-weight: 500; font-style: italic }
+canvas { position: absolute; inset: 0; width: 100%; height: 100%; touch-action: none }
+.tool-tip { cursor: grab }
+.tool-tip.gripped { cursor: grabbing }
+.tool-shape { cursor: crosshair }
+
+/* A press goes through the header to the picture, except on its buttons. */
+.stage header {
+  position: absolute;
+  inset: 0 0 auto;
+  display: flex;
+  justify-content: space-between;
+  align-items: start;
+  gap: 1rem;
+  padding: 1rem 1.5rem;
+  pointer-events: none;
+  user-select: none;
+}
+
+h1 { margin: 0; font-size: 1.9rem; font-weight: 500; font-style: italic; color: #fffaf0 }
+hgroup p { margin: 0; color: #fffaf0 }
+
+.toolbar { display: flex; gap: 0.4rem; pointer-events: auto }
+
+.toolbar button {
+  border: 0;
+  border-radius: 2rem;
+  background: rgb(24 38 66 / 0.45);
+  box-shadow: none;
+  color: #fffaf0;
+}
+
+.toolbar button:hover { background: rgb(24 38 66 / 0.7) }
+.toolbar button[aria-pressed="true"] { background: var(--cream); color: var(--wood) }
+
+.sill { display: grid; gap: 0.9rem; padding: 0 1.5rem 1rem }
+
+.controls {
+  display: flex;
+  flex-wrap: wrap;
+  justify-content: center;
+  align-items: end;
+  gap: 0.7rem 1.6rem;
+}
+
+.group { display: grid; gap: 0.25rem }
+
+.caption {
+  font-size: 0.7rem;
+  letter-spacing: 0.1em;
+  text-transform: uppercase;
+  color: var(--faded);
+}
+
+.segmented { background: rgb(255 255 255 / 0.08) }
+.segmented button { color: var(--cream) }
+.segmented button[aria-pressed="true"] { background: var(--cream); color: var(--wood) }

@@ -1,35 +1,47 @@
-import browser
 import site
-import ./camera
-import ./paint/picture
-import ./scene { Controls }
-import ./world
+import ./controls { Controls, Toolbar }
+import ./grip { Tool }
+import ./shore { Side }
+import ./stage { Picture }
+import ./state
 
 const config = site.Config { base: "./", wasm: ["site/src/world"] }
 
-fn animate(canvas: HTMLCanvasElement) {
-  var bottle = world.new_world()
-  var last_frame = await Window.next_frame()
-  loop {
-    now = await Window.next_frame()
-    bottle.advance(Controls { swell: :surf }, (now - last_frame) / 1000.0)
-    last_frame = now
-    picture.paint(canvas, bottle.scene(), camera.whole_bottle)
-  }
+table hint(tool: Tool) -> Str {
+  :tip   => "Drag either end up or down to send a wave."
+  :shape => "Hold and drag in the bottle, and the sand follows."
+}
+
+table arrow(key: Str) -> Side? {
+  "ArrowLeft"  => :left
+  "ArrowRight" => :right
+  else         => none
+}
+
+fn press_key(event: KeyEvent) {
+  // With a modifier, an arrow is the browser's, as for going back.
+  if event.alt or event.ctrl or event.meta { return }
+  side = arrow(event.key) else return
+  event.prevent_default()
+  state.hold_arrow(side)
 }
 
 view Page() {
-  <main class="dark">
+  <main
+    class="dark"
+    on.keydown={press_key(event)}
+    on.keyup={if arrow(event.key) is some(side) { state.release_arrow(side) }}
+  >
     <div class="stage">
+      <Picture/>
       <header>
-        <h1>"Surf in a Bottle"</h1>
+        <hgroup>
+          <h1>"Surf in a Bottle"</h1>
+          <p>{hint(state.tool)}</p>
+        </hgroup>
+        <Toolbar/>
       </header>
-      <canvas
-        id="bottle"
-        role="img"
-        aria-label="The bottle"
-        on.mount={await animate(element)}
-      ></canvas>
     </div>
+    <div class="sill"><Controls/></div>
   </main>
 }

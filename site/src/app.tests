@@ -1,10 +1,114 @@
 import test_tabs { css, open_tab, wait }
+import ./page { is_chosen, on_picture, open_calm, picture, point_at_cell, stuff_at }
 
 with test_tabs
 
-test "the page draws blue water under pale oil" {
+const level = "The bottle, lying level"
+
+test "a calm bottle shows water up to its level, oil above that, and sand at the base" {
+  tab = open_calm()
+  expect stuff_at(tab, 70.0, 26.0) == :water and stuff_at(tab, 70.0, 28.0) == :oil
+  expect stuff_at(tab, 120.0, 19.0) == :water and stuff_at(tab, 120.0, 15.0) == :sand
+  expect stuff_at(tab, 190.0, 36.0) == :sand
+}
+
+test "the cradle rocks from the start" {
   tab = open_tab("/")
-  wait(100ms)
-  water = tab.color_at(css("#bottle"), 500.0, 400.0)
-  expect water.b > water.r + 100
+  tab.set_frame_rate(30)
+  wait(1s)
+  expect is_chosen(tab, "Surf")
+    and tab.name_of(picture) == "The bottle, with its base tipped down 4°"
+}
+
+test "someone who asks for less motion has to start the cradle" {
+  tab = open_calm()
+  wait(1s)
+  expect is_chosen(tab, "Still") and tab.name_of(picture) == level
+  tab.click("Storm")
+  wait(1s)
+  expect tab.name_of(picture) == "The bottle, with its base tipped down 11°"
+}
+
+test "dragging the base down sends the water up the beach, and letting go levels the bottle" {
+  set_time_limit(60s)
+  tab = open_calm()
+  point_at_cell(tab, 192.0, 55.0)
+  tab.pointer_down()
+
+  // That's 14 cells down at 80 from the pivot, or 10°.
+  point_at_cell(tab, 192.0, 41.0)
+  wait(2500ms)
+  expect tab.name_of(picture) == "The bottle, with its base tipped down 10°"
+  tab.pointer_up()
+  wait(1200ms)
+  expect tab.name_of(picture) == level
+  expect stuff_at(tab, 158.0, 33.0) == :water and stuff_at(tab, 40.0, 24.0) == :oil
+}
+
+test "the arrow keys tip the bottle while they're held, and cancel each other" {
+  tab = open_calm()
+  tab.key_down("left")
+  wait(1200ms)
+  expect tab.name_of(picture) == "The bottle, with its neck tipped down 14°"
+  tab.key_down("right")
+  wait(1200ms)
+  expect tab.name_of(picture) == level
+}
+
+test "a second finger doesn't take the bottle, and a canceled touch lets go of it" {
+  tab = open_calm()
+  (base, lower, neck) =
+    (on_picture(tab, 192.0, 55.0), on_picture(tab, 192.0, 41.0), on_picture(tab, 20.0, 40.0))
+  tab.finger_down(picture, base.x, base.y)
+  tab.finger_move(picture, lower.x, lower.y)
+  tab.finger_down(picture, neck.x, neck.y, finger: 2)
+  tab.finger_move(picture, neck.x, neck.y + 60.0, finger: 2)
+  tab.finger_up(finger: 2)
+  wait(1200ms)
+  expect tab.name_of(picture) == "The bottle, with its base tipped down 10°"
+  tab.cancel_touch()
+  wait(1200ms)
+  expect tab.name_of(picture) == level
+}
+
+test "leaving the window lets go of a held key" {
+  tab = open_calm()
+  tab.key_down("left")
+  wait(300ms)
+  expect tab.name_of(picture) != level
+  tab.hide()
+  tab.show()
+  wait(1200ms)
+  expect tab.name_of(picture) == level
+}
+
+test "a pause holds everything, until the bottle is touched" {
+  tab = open_calm()
+  tab.click("Storm")
+  wait(300ms)
+  tab.click("Pause")
+  held_at = tab.name_of(picture)
+  wait(500ms)
+  expect tab.name_of(picture) == held_at and tab.is_visible("Play")
+  tab.click("Shake")
+  wait(500ms)
+  expect tab.name_of(picture) != held_at and tab.is_visible("Pause")
+}
+
+test "the sand follows a finger, and a ready-made beach takes its place" {
+  set_time_limit(60s)
+  tab = open_calm()
+  tab.click("Shape sand")
+  point_at_cell(tab, 100.0, 24.0)
+  expect stuff_at(tab, 100.0, 19.0) == :water
+  tab.pointer_down()
+  wait(1500ms)
+  tab.pointer_up()
+  expect stuff_at(tab, 100.0, 19.0) == :sand and tab.name_of(picture) == level
+  expect not is_chosen(tab, "Strand")
+
+  tab.click("Bank")
+  wait(2500ms)
+  expect is_chosen(tab, "Bank")
+  expect stuff_at(tab, 100.0, 10.0) == :water and stuff_at(tab, 160.0, 34.0) == :sand
 }

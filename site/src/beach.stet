@@ -15,11 +15,11 @@ const steepest_slope = 0.75
 const brush_radius = 13.0
 
 // Each outline gives heights at even steps from the shoulder to the base.
-pub table Shape | label: Str    | outline: [F64; 12] {
-  strand        | "Long strand" | [2.0, 2.0, 2.0, 4.0, 9.0, 15.0, 21.0, 26.5, 31.5, 36.5, 41.0, 44.0]
-  bank          | "Steep bank"  | [2.0, 2.0, 2.0, 2.0, 2.0, 9.0, 20.0, 31.0, 38.0, 41.0, 43.0, 45.0]
-  sandbar       | "Sandbar"     | [2.0, 2.0, 7.0, 18.0, 13.0, 8.0, 13.0, 22.0, 29.0, 35.0, 40.0, 44.0]
-  island        | "Island"      | [2.0, 2.0, 8.0, 17.0, 26.0, 34.0, 39.0, 37.0, 29.0, 20.0, 10.0, 3.0]
+pub table Shape | label: Str | outline: [F64; 12] {
+  strand        | "Strand"   | [2.0, 2.0, 2.0, 4.0, 9.0, 15.0, 21.0, 26.5, 31.5, 36.5, 41.0, 44.0]
+  bank          | "Bank"     | [2.0, 2.0, 2.0, 2.0, 2.0, 9.0, 20.0, 31.0, 38.0, 41.0, 43.0, 45.0]
+  sandbar       | "Sandbar"  | [2.0, 2.0, 7.0, 18.0, 13.0, 8.0, 13.0, 22.0, 29.0, 35.0, 40.0, 44.0]
+  island        | "Island"   | [2.0, 2.0, 8.0, 17.0, 26.0, 34.0, 39.0, 37.0, 29.0, 20.0, 10.0, 3.0]
 }
 
 // The height of the sand at the middle of each column, or of the glass where that's bare.

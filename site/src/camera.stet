@@ -7,11 +7,11 @@ import ./vector { Vector }
 pub const pivot = Vector { x: 112.0, y: -5.0 }
 
 pub fn in_room(in_bottle: Vector, pose: Pose) -> Vector {
-  (in_bottle - pivot).turned(pose.tilt) + pose.offset
+  (in_bottle - pivot + pose.offset).turned(pose.tilt)
 }
 
 pub fn in_bottle(in_room: Vector, pose: Pose) -> Vector {
-  (in_room - pose.offset).turned(-pose.tilt) + pivot
+  in_room.turned(-pose.tilt) - pose.offset + pivot
 }
 
 // The part of the room that has to be in view.
@@ -28,7 +28,10 @@ pub data Camera { center: Vector, scale: F64, canvas_size: Vector }
 
 pub fn Camera.new(shot: Shot, canvas_size: Vector) -> Camera {
   scale = min(canvas_size.x / shot.size.x, canvas_size.y / shot.size.y)
-  Camera { center: shot.center, scale, canvas_size }
+
+  // Spare height is mostly given to the sky.
+  spare = canvas_size.y / scale - shot.size.y
+  Camera { center: shot.center + Vector { y: 0.35 * spare }, scale, canvas_size }
 }
 
 pub fn Camera.on_canvas(self, in_room: Vector) -> Vector {

@@ -13,7 +13,8 @@ pub const shake_time = 2.6
 const one_gravity = 80.0
 const hardest_jolt = 9.0
 
-// A positive tilt lifts the base, where the beach is.
+// A positive tilt lifts the base, where the beach is. The offset is along the tilted cradle, and
+// up from it.
 pub data Pose { tilt: F64 = 0.0, offset: Vector = Vector {} }
 pub Pose is vector
 
@@ -68,5 +69,5 @@ fn shaken(time_left: F64) -> Pose {
 // In the bottle's own directions, as a multiple of the gravity that it feels at rest.
 pub fn Motion.gravity(self) -> Vector {
   jolt = (@acceleration / one_gravity).limited_to(hardest_jolt)
-  (Vector { y: -1.0 } - jolt).turned(-@pose.tilt)
+  Vector { y: -1.0 }.turned(-@pose.tilt) - jolt
 }

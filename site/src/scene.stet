@@ -5,8 +5,9 @@ import ./motion { Pose, Swell }
 import ./shore { Shore }
 import ./vector { Vector }
 
-pub type Hand = away | holding(Pose) | shaping(Vector)
-pub data Controls { hand: Hand = :away, swell: Swell = :still }
+// The cradle rocks the bottle unless it's held. The sand is drawn toward the finger, if there is
+// one.
+pub data Controls { swell: Swell = :still, held: Pose? = none, finger: Vector? = none }
 
 // The units of one liquid, as they were just counted.
 pub data Count { in_layer: Int = 0, in_droplets: Int = 0, droplets: Int = 0 }

@@ -121,7 +121,32 @@ pub fn Sea.follow(edit self, beach: Beach) -> Bool {
 
   (from, to) = @next_slide(beach) else return false
   @move_sand(from, to)
+
+  // The displaced liquid is passed up one column and down the other. So one column sinks and the
+  // other rises, and no oil is left on the sea bed or water on a dune.
+  var carrier = from
+  for cell in @open_cells_above(from) + @open_cells_above(to).reversed() {
+    @trade(carrier, cell)
+    carrier = cell
+  }
+
   true
+}
+
+fn Sea.open_cells_above(self, cell: Cell) -> List<Cell> {
+  var cells = List<Cell>()
+  for above in cell + 1..cell_count {
+    if not @is_open[above] { break }
+    cells.push(above)
+  }
+
+  cells
+}
+
+fn Sea.trade(edit self, one: Cell, other: Cell) {
+  claim @sealed() == old @sealed()
+
+  @pour(one, other, @units_in(one) - @units_in(other), @water.cells[one] - @water.cells[other])
 }
 
 fn Sea.next_slide(self, beach: Beach) -> (Cell, Cell)? {

@@ -31,3 +31,11 @@ test "the cells of sand follow the beach into a new shape" {
     expect F64(sea.floor_of(column)).is_near(beach.heights[column] - 1.4, 0.75)
   }
 }
+
+test "moving the sand leaves each column with the water that it had" {
+  var sea = Sea(Beach(:strand))
+  before = sea.water.cells.chunks(rows).map(column => column.sum())
+  while sea.follow(Beach(:bank)) {}
+  expect sea.water.cells.chunks(rows).map(column => column.sum()) == before
+  expect sea.wetness(cell_at(100, 4)) == 1.0
+}

@@ -69,8 +69,7 @@ export fn World.advance(edit self, controls: Controls, seconds: F64) {
 fn World.step(edit self, controls: Controls) {
   claim @sea.sealed() == old @sea.sealed()
 
-  held = if controls.hand is :holding(pose) { pose } else { none }
-  @motion.advance(held, controls.swell, step_time)
+  @motion.advance(controls.held, controls.swell, step_time)
   if @steps % 2 == 0 { @move_sand(controls) }
   @boundary.measure(@sea)
   gravity = @motion.gravity()
@@ -88,7 +87,7 @@ fn World.step(edit self, controls: Controls) {
 fn World.move_sand(edit self, controls: Controls) {
   claim @sea.sealed() == old @sea.sealed()
 
-  if controls.hand is :shaping(finger) {
+  if controls.finger is some(finger) {
     @next_beach = none
     @beach.pull_toward(finger)
   } else if @next_beach is some(goal) {

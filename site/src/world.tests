@@ -1,5 +1,4 @@
 import ./bird { Activity }
-import ./scene { Hand }
 
 const frame = 1.0 / 60.0
 

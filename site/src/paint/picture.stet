@@ -24,9 +24,8 @@ pub fn paint(canvas: HTMLCanvasElement, scene: Scene, shot: Shot) {
   cradle.paint_sill(pen)
   cradle.paint(pen, scene.pose.tilt)
 
-  pen.translate(scene.pose.offset.x, scene.pose.offset.y)
   pen.rotate(scene.pose.tilt)
-  pen.translate(-pivot.x, -pivot.y)
+  pen.translate(scene.pose.offset.x - pivot.x, scene.pose.offset.y - pivot.y)
   bottle.paint_back(pen)
   apart(pen, () => {
     pen.clip(bottle.inside())

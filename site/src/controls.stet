@@ -1,0 +1,51 @@
+// The buttons under the picture.
+import icons { Icon }
+import ./beach { Shape }
+import ./motion { Swell }
+import ./state
+
+pub view Controls() {
+  <div class="controls">
+    <Group label="Your hand">
+      <button aria-pressed={state.tool == :tip} on.click={state.choose_tool(:tip)}>
+        <Icon name={icons.hand}/>"Tip"
+      </button>
+      <button aria-pressed={state.tool == :shape} on.click={state.choose_tool(:shape)}>
+        <Icon name={icons.shovel}/>"Shape sand"
+      </button>
+    </Group>
+    <button class="primary" on.click={state.shake()}><Icon name={icons.vibrate}/>"Shake"</button>
+    <Group label="Cradle">
+      for swell in Swell.all {
+        <button aria-pressed={state.swell == swell} on.click={state.choose_swell(swell)}>
+          {swell.label}
+        </button>
+      }
+    </Group>
+    <Group label="Beach">
+      for shape in Shape.all {
+        <button aria-pressed={state.shape == shape} on.click={state.choose_beach(shape)}>
+          {shape.label}
+        </button>
+      }
+    </Group>
+  </div>
+}
+
+view Group(label: Str, children: view()) {
+  <div class="group" role="group" aria-label={label}>
+    <span class="caption" aria-hidden="true">{label}</span>
+    <div class="segmented">children()</div>
+  </div>
+}
+
+pub view Toolbar() {
+  <div class="toolbar">
+    <button on.click={state.toggle_pause()}>
+      <Icon name={if state.is_paused { icons.play } else { icons.pause }}/>
+      <span>
+        if state.is_paused { "Play" } else { "Pause" }
+      </span>
+    </button>
+  </div>
+}

@@ -1,0 +1,28 @@
+// A press on the picture, from when it begins until it's let go.
+import ./camera { Camera, in_bottle }
+import ./motion { Pose }
+import ./vector { Vector }
+
+pub type Tool = tip | shape
+
+// Near the pivot a tiny drag would swing the bottle wildly, so it acts as if it were this far out.
+const shortest_lever = 60.0
+
+// The camera and the pose are those at the press. Going by later ones would let the bottle's own
+// movement count as the pointer's. The two points are on the canvas.
+pub data Grip { pointer: Int, tool: Tool, camera: Camera, pose: Pose, start: Vector, now: Vector }
+
+// Dragging up or down tips the end that was taken, and dragging sideways slides the bottle. It's
+// held steady while its sand is being shaped.
+pub fn Grip.held_pose(self) -> Pose {
+  if @tool == :shape { return @pose }
+  start = @camera.in_room(@start)
+  drag = @camera.in_room(@now) - start
+  lever = max(start.x.abs(), shortest_lever).copysign(start.x)
+  @pose + Pose { tilt: drag.y / lever, offset: Vector { x: drag.x } }
+}
+
+// Where the sand is being drawn to, in the bottle's cells.
+pub fn Grip.finger(self) -> Vector? {
+  if @tool == :shape { in_bottle(@camera.in_room(@now), @pose) } else { none }
+}

@@ -1,0 +1,53 @@
+// Helpers for the tests that open the page.
+import test_tabs { BrowserTab, TestColor, css, open_blank_tab, wait }
+import ./camera { Camera, in_room, whole_bottle }
+import ./motion { Pose }
+import ./vector { Vector }
+
+pub const picture = css("#bottle")
+
+// The cradle starts still for someone who asks for less motion. A small, slow screen paints
+// quickly.
+pub fn open_calm() -> BrowserTab {
+  tab = open_blank_tab()
+  tab.resize(900, 560)
+  tab.set_frame_rate(30)
+  tab.set_reduced_motion(true)
+  tab.visit("/")
+  wait(100ms)
+  tab
+}
+
+// Where a cell is drawn while the bottle is level.
+pub fn on_picture(tab: BrowserTab, x: F64, y: F64) -> Vector {
+  box = tab.bounding_box(picture)
+  Camera(whole_bottle, Vector { x: box.width, y: box.height })
+    .on_canvas(in_room(Vector { x, y }, Pose {}))
+}
+
+pub fn point_at_cell(tab: BrowserTab, x: F64, y: F64) {
+  point = on_picture(tab, x, y)
+  tab.point_at(picture, point.x, point.y)
+}
+
+pub fn color_of_cell(tab: BrowserTab, x: F64, y: F64) -> TestColor {
+  point = on_picture(tab, x, y)
+  tab.color_at(picture, point.x, point.y)
+}
+
+pub type Stuff = water | sand | oil
+
+pub fn stuff_at(tab: BrowserTab, x: F64, y: F64) -> Stuff {
+  color = color_of_cell(tab, x, y)
+  if color.b > color.r + 50 {
+    :water
+  } else if color.r > color.b + 72 or color.b < 150 {
+    :sand
+  } else {
+    :oil
+  }
+}
+
+pub fn is_chosen(tab: BrowserTab, button: Str) -> Bool {
+  tab.attribute(button, "aria-pressed") == "true"
+}

@@ -1,0 +1,107 @@
+// What the page knows, and everything that a person can do to it.
+import ./beach { Shape }
+import ./camera { Camera, Shot }
+import ./grip { Grip, Tool }
+import ./motion { Pose, Swell }
+import ./scene { Controls, Scene }
+import ./shore { Side }
+import ./vector { Vector }
+import ./world { World }
+
+// The world stays in Wasm, where a var can't hold it, so these wait for the next frame.
+var wants_shake = false
+var wanted_shape: Shape? = none
+
+pub var pose = Pose {}
+
+pub var swell: Swell = if Window.matches_media("(prefers-reduced-motion: reduce)") {
+  :still
+} else {
+  :surf
+}
+
+pub var tool = Tool.tip
+pub var is_paused = false
+
+// This is none once the sand has been shaped by hand.
+pub var shape: Shape? = :strand
+
+pub var grip: Grip? = none
+var held_arrows = Set<Side>()
+
+pub fn advance(edit bottle: World, seconds: F64) -> Scene {
+  if replace(edit @wants_shake, false) { bottle.shake() }
+  if @wanted_shape.take() is some(wanted) { bottle.choose_beach(wanted) }
+  if not @is_paused { bottle.advance(controls(), seconds) }
+  latest = bottle.scene()
+  @pose = latest.pose
+  latest
+}
+
+fn controls() -> Controls {
+  if @grip is some(grip) {
+    return Controls { held: grip.held_pose(), finger: grip.finger() }
+  }
+
+  if @held_arrows.is_empty() { return Controls { swell: @swell } }
+  var tilt = 0.0
+  for side in @held_arrows { tilt -= F64(side.step) * motion.steepest_tilt }
+  Controls { held: Pose { tilt } }
+}
+
+pub fn toggle_pause() { @is_paused = not @is_paused }
+
+// Whatever is done to the bottle ends a pause, since otherwise nothing would seem to happen.
+pub fn shake() {
+  @is_paused = false
+  @wants_shake = true
+}
+
+pub fn choose_swell(chosen: Swell) {
+  @is_paused = false
+  @swell = chosen
+}
+
+pub fn choose_beach(chosen: Shape) {
+  @is_paused = false
+  @shape = chosen
+  @wanted_shape = chosen
+}
+
+pub fn choose_tool(chosen: Tool) { @tool = chosen }
+
+// A second finger is ignored until the first lets go.
+pub fn press(event: PointerEvent, shot: Shot) {
+  if event.button != 0 or @grip is not none { return }
+  @is_paused = false
+  if @tool == :shape { @shape = none }
+  start = Vector { x: event.x, y: event.y }
+  lens = Camera(shot, Vector { x: event.width, y: event.height })
+  @grip = Grip { pointer: event.id, tool: @tool, camera: lens, pose: @pose, start, now: start }
+}
+
+pub fn drag(event: PointerEvent) {
+  if edit @grip is some(grip) and grip.pointer == event.id {
+    grip.now = Vector { x: event.x, y: event.y }
+  }
+}
+
+pub fn release(event: PointerEvent) {
+  if @grip?.pointer == event.id { @grip = none }
+}
+
+pub fn hold_arrow(side: Side) {
+  @is_paused = false
+  @held_arrows.add(side)
+}
+
+pub fn release_arrow(side: Side) { @held_arrows.swap_remove(side) }
+
+// A key or a button that's let go in another window is never reported.
+task let_go {
+  loop {
+    await Window.wait_for(["blur"])
+    @grip = none
+    @held_arrows = Set<Side>()
+  }
+}
