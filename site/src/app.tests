@@ -17,7 +17,7 @@ test "the cradle rocks from the start" {
   tab.set_frame_rate(30)
   wait(1s)
   expect is_chosen(tab, "Surf")
-    and tab.name_of(picture) == "The bottle, with its base tipped down 4°"
+    and tab.name_of(picture) == "The bottle, with its neck tipped down 3°"
 }
 
 test "someone who asks for less motion has to start the cradle" {
@@ -26,7 +26,7 @@ test "someone who asks for less motion has to start the cradle" {
   expect is_chosen(tab, "Still") and tab.name_of(picture) == level
   tab.click("Storm")
   wait(1s)
-  expect tab.name_of(picture) == "The bottle, with its base tipped down 11°"
+  expect tab.name_of(picture) == "The bottle, with its neck tipped down 11°"
 }
 
 test "dragging the base down sends the water up the beach, and letting go levels the bottle" {

@@ -21,7 +21,8 @@ pub table Activity | speed: F64 {
 }
 
 // The margin is how near a bird lets still water come, in columns. From moving water it keeps as
-// much further off as that would come in its lead time.
+// much further off as that would come in its lead time, and it dares follow a retreating wave
+// closer.
 pub type Margin = Int where reach < it <= 30
 pub data Temper { margin: Margin, lead_time: F64, probe_time: F64 }
 
@@ -41,12 +42,21 @@ pub fn Bird.column(self) -> Column { column_at(@position.x) }
 
 pub fn Bird.is_on_dry_sand(self, shore: Shore) -> Bool { shore.is_dry_around(@column(), reach) }
 
-// A bird that's already fleeing wants more room before it stops.
+// How near the front may come before the bird flees. One that's already fleeing wants more room.
 pub fn Bird.alarm_distance(self) -> Int {
-  claim result >= @temper.margin
+  claim result > reach
 
-  lead = (@front_speed * @temper.lead_time).to_int_clamped(0, 40)
-  @temper.margin + lead + if @activity is :running | :flying { 4 } else { 0 }
+  lead = (@front_speed * @temper.lead_time).to_int_clamped(-@temper.margin / 2, 40)
+  wanted = min(@temper.margin + lead, @share_of_sand())
+  max(wanted, reach + 1) + if @activity is :running | :flying { 4 } else { 0 }
+}
+
+// As the dry sand runs short every bird lets the water come closer, so that they spread out over
+// what's left and don't all pile up against the glass.
+fn Bird.share_of_sand(self) -> Int {
+  front = @front else return shore.sight_range
+  far_end = if front.side == :left { rightmost } else { leftmost }
+  (column_at(far_end) - front.column).abs() * (@temper.margin + 6) / 36
 }
 
 // This is given no shore, so water that the bird can't see can't alarm it.
@@ -102,6 +112,9 @@ fn Bird.pastime(self) -> Activity {
   claim result is not :running | :flying
 
   if @activity == :feeding and @activity_time < @temper.probe_time { return :feeding }
+
+  // It goes after a wave in short dashes, with a stab at the sand between them.
+  if @activity == :chasing and @activity_time > 1.2 * @temper.probe_time { return :feeding }
   if @front is some(front) {
     slack = front.distance - @alarm_distance()
     if @front_speed > 6.0 and slack < 10 { return :watching }
@@ -186,6 +199,6 @@ fn Bird.fly(edit self, shore: Shore, seconds: F64) {
 }
 
 fn Bird.climb_over_waves(self, shore: Shore) -> F64 {
-  cruising = F64(shore.spots[@column()].crest) / 10.0 + 3.0 + F64(@temper.margin) / 4.0
+  cruising = F64(shore.highest_crest_near(@column())) / 10.0 + 3.0 + F64(@temper.margin) / 5.0
   (6.0 * (cruising - @position.y)).clamp(-6.0, 30.0)
 }

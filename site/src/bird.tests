@@ -27,6 +27,13 @@ test "each bird judges a wave for itself, by its margin and the wave's speed" {
   expect 26 <= distance_at_alarm(bird_at(150.0, timid)) <= 28
 }
 
+test "a bird lets the water come closer when there's little sand left" {
+  // With 60 columns left it wants its whole margin of 12, and with 16 it makes do with half of
+  // them.
+  expect bird_at(195.0, timid).looking(water_up_to(141), frame).alarm_distance() == 12
+  expect bird_at(195.0, timid).looking(water_up_to(185), frame).alarm_distance() == 8
+}
+
 test "a bird outruns a wave, and keeps its feet dry" {
   var bird = bird_at(120.0, bold)
   for tick in 0..200 {

@@ -7,15 +7,15 @@ import ./vector { Vector }
 // They're listed from the boldest to the most timid.
 pub table Name | title: Str | plumage: Literal | margin: bird.Margin | lead_time: F64
     | probe_time: F64 {
-  pip   | "Pip"   | "#c0692f" | 4  | 0.3 | 0.55
-  skiff | "Skiff" | "#7c8794" | 7  | 0.4 | 0.75
-  dot   | "Dot"   | "#c19a55" | 10 | 0.5 | 0.65
-  wick  | "Wick"  | "#75553f" | 13 | 0.6 | 0.9
-  moth  | "Moth"  | "#a8968c" | 16 | 0.7 | 0.8
+  pip   | "Pip"   | "#c0692f" | 4  | 0.3 | 0.45
+  skiff | "Skiff" | "#7c8794" | 8  | 0.4 | 0.6
+  dot   | "Dot"   | "#c19a55" | 12 | 0.5 | 0.5
+  wick  | "Wick"  | "#75553f" | 16 | 0.6 | 0.7
+  moth  | "Moth"  | "#a8968c" | 20 | 0.7 | 0.55
 }
 
 // A wave strands morsels, which burrow out of reach within this many seconds.
-pub const morsel_life = 9.0
+pub const morsel_life = 13.0
 
 pub data Member { name: Name, bird: Bird, morsels: Int = 0 }
 

@@ -21,7 +21,7 @@ test "beside a calm sea the birds keep their own distances, and find nothing" {
 test "a wave that goes out leaves a meal for every bird, but not for long" {
   var flock = new_flock()
   wait_beside(edit flock, 140, 1)
-  wait_beside(edit flock, 105, 10)
+  wait_beside(edit flock, 105, 14)
   expect flock.members.all(member => member.morsels > 0)
   eaten = flock.members.map(member => member.morsels)
   wait_beside(edit flock, 105, 5)

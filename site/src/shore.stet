@@ -69,6 +69,15 @@ pub fn Shore.nearest_dry(self, from: Column, reach: Int, first: Column, last: Co
   nearest
 }
 
+pub fn Shore.highest_crest_near(self, column: Column) -> Tenths {
+  var highest: Tenths = 0
+  for spot in @spots[max(column - 12, 0)..min(column + 13, columns)] {
+    highest = max(highest, spot.crest)
+  }
+
+  highest
+}
+
 pub fn Shore.downhill_from(self, column: Column) -> Side {
   (before, after) = (max(column - 4, 0), min(column + 4, columns - 1))
   if @spots[after].sand < @spots[before].sand { :right } else { :left }
