@@ -82,3 +82,28 @@ hgroup p { margin: 0; color: #fffaf0 }
 .segmented { background: rgb(255 255 255 / 0.08) }
 .segmented button { color: var(--cream) }
 .segmented button[aria-pressed="true"] { background: var(--cream); color: var(--wood) }
+
+.readout {
+  display: flex;
+  flex-wrap: wrap;
+  justify-content: center;
+  gap: 0.8rem 2.5rem;
+  padding-top: 0.8rem;
+  border-top: 1px solid rgb(255 255 255 / 0.1);
+  font-size: 0.85rem;
+  font-variant-numeric: tabular-nums;
+}
+
+.counts, .flock { display: flex; flex-wrap: wrap; gap: 0.6rem 1rem; margin: 0; padding: 0 }
+
+/* Each has a fixed width, so that nothing shifts as the figures change. */
+.counts > div, .flock li { display: flex; flex-wrap: wrap; align-items: center; gap: 0 0.4rem; margin: 0 }
+.counts > div { width: 11.5rem }
+.flock li { width: 7.4rem }
+.counts dt, .flock b { display: flex; align-items: center; gap: 0.4rem; font-weight: 600; color: inherit }
+.counts dd { margin: 0 }
+.detail { flex-basis: 100%; padding-left: 1.1rem; color: var(--faded) }
+
+.swatch { width: 0.7rem; height: 0.7rem; border-radius: 50% }
+.water .swatch { background: #1fa0dc }
+.oil .swatch { background: #ffe9bd }

@@ -1,6 +1,7 @@
 import site
 import ./controls { Controls, Toolbar }
 import ./grip { Tool }
+import ./readout { Readout }
 import ./shore { Side }
 import ./stage { Picture }
 import ./state
@@ -42,6 +43,9 @@ view Page() {
         <Toolbar/>
       </header>
     </div>
-    <div class="sill"><Controls/></div>
+    <div class="sill">
+      <Controls/>
+      <Readout/>
+    </div>
   </main>
 }

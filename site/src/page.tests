@@ -6,17 +6,19 @@ import ./vector { Vector }
 
 pub const picture = css("#bottle")
 
-// The cradle starts still for someone who asks for less motion. A small, slow screen paints
-// quickly.
-pub fn open_calm() -> BrowserTab {
+// A small, slow screen paints quickly.
+pub fn open_small(wants_less_motion: Bool = false) -> BrowserTab {
   tab = open_blank_tab()
   tab.resize(900, 560)
   tab.set_frame_rate(30)
-  tab.set_reduced_motion(true)
+  tab.set_reduced_motion(wants_less_motion)
   tab.visit("/")
   wait(100ms)
   tab
 }
+
+// The cradle starts still for someone who asks for less motion.
+pub fn open_calm() -> BrowserTab { open_small(wants_less_motion: true) }
 
 // Where a cell is drawn while the bottle is level.
 pub fn on_picture(tab: BrowserTab, x: F64, y: F64) -> Vector {

@@ -3,7 +3,8 @@ import ./beach { Shape }
 import ./camera { Camera, Shot }
 import ./grip { Grip, Tool }
 import ./motion { Pose, Swell }
-import ./scene { Controls, Scene }
+import ./scene { Controls, Count, Scene }
+import ./flock { Member }
 import ./shore { Side }
 import ./vector { Vector }
 import ./world { World }
@@ -13,6 +14,18 @@ var wants_shake = false
 var wanted_shape: Shape? = none
 
 pub var pose = Pose {}
+
+// The figures are brought up to date only this often, since they couldn't be read at every frame.
+const report_interval = 0.25
+
+pub data Report {
+  seconds: F64 = 0.0,
+  water: Count = Count {},
+  oil: Count = Count {},
+  members: List<Member> = [],
+}
+
+pub var report = Report {}
 
 pub var swell: Swell = if Window.matches_media("(prefers-reduced-motion: reduce)") {
   :still
@@ -35,6 +48,17 @@ pub fn advance(edit bottle: World, seconds: F64) -> Scene {
   if not @is_paused { bottle.advance(controls(), seconds) }
   latest = bottle.scene()
   @pose = latest.pose
+  if @is_paused
+      or @report.members.is_empty()
+      or latest.seconds >= @report.seconds + report_interval {
+    @report = Report {
+      seconds: latest.seconds,
+      water: latest.water,
+      oil: latest.oil,
+      members: latest.members,
+    }
+  }
+
   latest
 }
 

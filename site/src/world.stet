@@ -58,12 +58,8 @@ export fn World.advance(edit self, controls: Controls, seconds: F64) {
 
   @unspent_time = min(@unspent_time + seconds, F64(most_steps_a_frame) * step_time)
   steps = (@unspent_time / step_time).round().to_int_clamped(0, most_steps_a_frame)
-  if steps == 0 { return }
   @unspent_time -= F64(steps) * step_time
   for _ in 0..steps { @step(controls) }
-
-  // The birds go last, so that they're drawn beside the very water that they saw.
-  @flock.advance(Shore.survey(@sea, @beach), F64(steps) * step_time)
 }
 
 fn World.step(edit self, controls: Controls) {
@@ -81,6 +77,8 @@ fn World.step(edit self, controls: Controls) {
     spray.drift(edit @sea, kind, @current, @beach, gravity.limited_to(1.0))
   }
 
+  // The birds go last, so that they're drawn beside the very water that they saw.
+  @flock.advance(Shore.survey(@sea, @beach), step_time)
   @steps += 1
 }
 

@@ -1,0 +1,67 @@
+import test_tabs { BrowserTab, css, wait }
+import ./beach { Beach }
+import ./page { open_calm, open_small }
+import ./scene { Controls, Scene }
+import ./world
+import ./sea { Sea }
+
+with test_tabs
+
+fn totals(tab: BrowserTab) -> List<Text> { tab.texts(css(".total")) }
+
+test "the counts are those of a new bottle, and a shake and a new beach don't change them" {
+  set_time_limit(120s)
+  sea = Sea(Beach(:strand))
+  sealed = [sea.water, sea.oil].map(liquid => "{liquid.cells.sum().with_commas()} units")
+  tab = open_calm()
+  expect totals(tab) == sealed
+  expect tab.texts(css(".counts .detail")) == ["none in droplets", "none in droplets"]
+
+  tab.click("Shake")
+  tab.click("Island")
+  for _ in 0..6 {
+    wait(500ms)
+    expect totals(tab) == sealed
+  }
+
+  expect tab.texts(css(".counts .detail")).all(detail => not detail.starts_with("none"))
+}
+
+// What the readout should say of a scene, from its droplets and its birds themselves.
+fn figures_of(scene: Scene) -> List<Text> {
+  droplets = [scene.water_droplets, scene.oil_droplets].map(droplets => {
+    units = droplets.sum(droplet => droplet.units).with_commas()
+    if droplets.is_empty() {
+      "none in droplets"
+    } else {
+      "{units} in {droplets.size.with_noun("droplet", "droplets")}"
+    }
+  })
+
+  droplets + scene.members.flat_map(member => {
+    [
+      "{member.name.title}",
+      "{member.bird.activity.name}",
+      member.morsels.with_noun("morsel", "morsels"),
+    ]
+  })
+}
+
+// Nothing in the world is random, so the page's steps can be played again here.
+test "a paused page shows the droplets and the birds of the moment when it stopped" {
+  set_time_limit(120s)
+  tab = open_small()
+  wait(4500ms)
+  tab.click("Pause")
+  wait(100ms)
+  shown = tab.texts(css(".detail, .flock b, .activity"))
+
+  var bottle = world.new_world(), moments = List<List<Text>>()
+  for step in 0..560 {
+    bottle.advance(Controls { swell: :surf }, 1.0 / 120.0)
+    if step >= 530 { moments.push(figures_of(bottle.scene())) }
+  }
+
+  expect moments.has(shown)
+  expect shown[0] != "none in droplets" and shown[4] != "0 morsels"
+}
