@@ -19,6 +19,7 @@ pub data Scene {
   pose: Pose,
   sand: List<F64>,
   water_edges: List<List<Vector>>,
+  water_colors: List<u8>,
   water_droplets: List<Droplet>,
   oil_droplets: List<Droplet>,
   water: Count,

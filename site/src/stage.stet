@@ -6,13 +6,14 @@ import ./state
 import ./world
 
 task animate {
+  painter = picture.Painter()
   var bottle = world.new_world()
   var last_frame = await Window.next_frame()
   loop {
     now = await Window.next_frame()
     scene = state.advance(edit bottle, (now - last_frame) / 1000.0)
     last_frame = now
-    picture.paint(document.element("canvas#bottle"), scene, camera.whole_bottle)
+    painter.paint(document.element("canvas#bottle"), scene, camera.whole_bottle)
   }
 }
 

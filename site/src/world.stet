@@ -3,6 +3,7 @@ import ./beach { Beach, Shape }
 import ./boundary { Boundary }
 import ./current { Current }
 import ./flock { Flock }
+import ./light
 import ./liquid { Liquid }
 import ./motion { Motion }
 import ./outline
@@ -108,6 +109,7 @@ export fn World.scene(self) -> Scene {
     pose: @motion.pose,
     sand: @beach.heights,
     water_edges: outline.trace(wetness, @sea.is_open),
+    water_colors: light.water_colors(wetness, @sea.is_open),
     water_droplets: @sea.water.droplets,
     oil_droplets: @sea.oil.droplets,
     water: count(@sea.water),

@@ -1,6 +1,7 @@
 // Paints one frame, from the back to the front.
 import browser
 import ../camera { Camera, Shot, pivot }
+import ../grid
 import ../scene { Scene }
 import ../vector { Vector }
 import ./bottle
@@ -14,7 +15,14 @@ import ./water
 // More pixels than this cost time on a phone, and look no sharper.
 const finest_pixel_ratio = 2.0
 
-pub fn paint(canvas: HTMLCanvasElement, scene: Scene, shot: Shot) {
+// What's made once, and kept from frame to frame.
+pub type Painter { swatch: OffscreenCanvas, grains: sand.Grains }
+
+pub fn Painter.new() -> Painter {
+  Painter { swatch: OffscreenCanvas(grid.columns, grid.rows), grains: sand.Grains() }
+}
+
+pub fn Painter.paint(self, canvas: HTMLCanvasElement, scene: Scene, shot: Shot) {
   size = Vector { x: F64(canvas.client_width), y: F64(canvas.client_height) }
   if size.x == 0.0 or size.y == 0.0 { return }
   pen = fresh_pen(canvas, size) else return
@@ -30,8 +38,8 @@ pub fn paint(canvas: HTMLCanvasElement, scene: Scene, shot: Shot) {
   apart(pen, () => {
     pen.clip(bottle.inside())
     dunes.paint(pen, scene)
-    water.paint(pen, scene)
-    sand.paint(pen, scene)
+    water.paint(pen, scene, @swatch)
+    sand.paint(pen, scene, @grains)
     birds.paint(pen, scene)
   })
 

@@ -3,25 +3,15 @@ import browser
 import ../liquid { Droplet }
 import ../scene { Scene }
 import ../vector { Vector }
-import ./drawing { Pen, add_circle, apart, fill, stroke, upright_gradient }
+import ./drawing { Pen, add_circle, fill, stroke }
 
-pub fn paint(pen: Pen, scene: Scene) {
+// `swatch` has a pixel for each cell. The browser smooths it as it's stretched over the water.
+pub fn paint(pen: Pen, scene: Scene, swatch: OffscreenCanvas) {
+  colors = ImageData(Uint8ClampedArray(scene.water_colors), swatch.width, swatch.height)
+  swatch.get_context("2d")?.put_image_data(colors, 0, 0)
+  pen.fill_style = pen.create_pattern(swatch, "no-repeat") else panic("the swatch has a size")
   body = rounded(scene.water_edges)
-  pen.fill_style = upright_gradient(pen, 0.0, 48.0, [
-    (0.0, "#082f6b"),
-    (0.3, "#0b5cab"),
-    (0.58, "#1490cf"),
-    (1.0, "#3cc0dc"),
-  ])
-
   pen.fill(body)
-
-  // Light comes through wherever the water is thin, as at the lip of a wave.
-  apart(pen, () => {
-    pen.clip(body)
-    for width in [9.0, 6.0, 3.6, 1.8] { stroke(pen, body, "rgb(110 235 235 / 0.15)", width) }
-  })
-
   stroke(pen, body, "rgb(240 255 255 / 0.9)", 0.3)
   paint_droplets(pen, scene.oil_droplets, "rgb(255 243 208 / 0.72)")
   paint_droplets(pen, scene.water_droplets, "#1a93d2")
