@@ -5,8 +5,8 @@ import ./grid { across, cell_at, cell_count, columns, rows, up }
 data Color { red: F64, green: F64, blue: F64 }
 Color is vector
 
-const thinnest = Color { red: 128.0, green: 236.0, blue: 232.0 }
-const shallow = Color { red: 22.0, green: 160.0, blue: 214.0 }
+const thinnest = Color { red: 78.0, green: 212.0, blue: 232.0 }
+const shallow = Color { red: 18.0, green: 146.0, blue: 212.0 }
 const deepest = Color { red: 6.0, green: 44.0, blue: 122.0 }
 
 // No light gets further than this many cells.
@@ -69,5 +69,5 @@ test "the water darkens steadily with depth" {
   wetness = List.filled_by(cell_count, cell => if cell % rows < 30 { 1.0 } else { 0.0 })
   pixels = water_colors(wetness, List.filled(cell_count, true))
   greens = List.filled_by(30, row => pixels[(row * columns + 100) * 4 + 1])
-  expect greens == greens.sorted() and greens[0] < 50 and greens[29] > 200
+  expect greens == greens.sorted() and greens[0] < 50 and greens[29] > 180
 }

@@ -1,5 +1,6 @@
 // What passes between the page and the world in the bottle, once a frame.
 import ./flock { Member }
+import ./foam { Fleck }
 import ./liquid { Droplet }
 import ./motion { Pose, Swell }
 import ./shore { Shore }
@@ -22,6 +23,7 @@ pub data Scene {
   water_colors: List<u8>,
   water_droplets: List<Droplet>,
   oil_droplets: List<Droplet>,
+  flecks: List<Fleck>,
   water: Count,
   oil: Count,
   shore: Shore,

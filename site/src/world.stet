@@ -3,6 +3,7 @@ import ./beach { Beach, Shape }
 import ./boundary { Boundary }
 import ./current { Current }
 import ./flock { Flock }
+import ./foam { Foam }
 import ./light
 import ./liquid { Liquid }
 import ./motion { Motion }
@@ -27,6 +28,7 @@ pub unique type World {
   boundary: Boundary,
   current: Current,
   flock: Flock,
+  foam: Foam = Foam(),
   motion: Motion = Motion(),
 
   // The shape that the sand is sliding into, if one was chosen.
@@ -78,6 +80,9 @@ fn World.step(edit self, controls: Controls) {
     spray.drift(edit @sea, kind, @current, @beach, gravity.limited_to(1.0))
   }
 
+  if @steps % 4 == 2 { @foam.whip_up(@boundary.wetness, @current) }
+  @foam.drift(@boundary.wetness, @current)
+
   // The birds go last, so that they're drawn beside the very water that they saw.
   @flock.advance(Shore.survey(@sea, @beach), step_time)
   @steps += 1
@@ -112,6 +117,7 @@ export fn World.scene(self) -> Scene {
     water_colors: light.water_colors(wetness, @sea.is_open),
     water_droplets: @sea.water.droplets,
     oil_droplets: @sea.oil.droplets,
+    flecks: @foam.flecks,
     water: count(@sea.water),
     oil: count(@sea.oil),
     shore: @flock.shore,

@@ -35,9 +35,10 @@ test "a shake breaks the sea into droplets, and they find their way back" {
   var world = new_world(), most_droplets = 0
   world.shake()
   play(edit world, Controls {}, 6, scene => most_droplets = max(most_droplets, droplets_in(scene)))
-  expect most_droplets > 100
+  expect most_droplets > 100 and world.scene().flecks.count(fleck => fleck.size > 0.12) > 100
   play(edit world, Controls {}, 30, _ => {})
   expect droplets_in(world.scene()) < 5
+  expect world.scene().flecks.count(fleck => fleck.size > 0.12) < 5
 }
 
 test "the world keeps time at any frame rate, and skips a long gap" {

@@ -13,6 +13,9 @@ pub fn paint(pen: Pen, scene: Scene, swatch: OffscreenCanvas) {
   body = rounded(scene.water_edges)
   pen.fill(body)
   stroke(pen, body, "rgb(240 255 255 / 0.9)", 0.3)
+  flecks = Path2D()
+  for fleck in scene.flecks { add_circle(flecks, fleck.position, fleck.radius()) }
+  fill(pen, flecks, "rgb(255 255 255 / 0.85)")
   paint_droplets(pen, scene.oil_droplets, "rgb(255 243 208 / 0.72)")
   paint_droplets(pen, scene.water_droplets, "#1a93d2")
 }
