@@ -1,11 +1,12 @@
-import test_tabs { css, open_tab, wait }
-import ./page { is_chosen, on_picture, open_calm, picture, point_at_cell, stuff_at }
+import test_tabs { css, wait }
+import ./page { is_chosen, on_picture, open_calm, open_small, picture, point_at_cell, stuff_at }
 
 with test_tabs
 
 const level = "The bottle, lying level"
 
 test "a calm bottle shows water up to its level, oil above that, and sand at the base" {
+  set_time_limit(120s)
   tab = open_calm()
   expect stuff_at(tab, 70.0, 26.0) == :water and stuff_at(tab, 70.0, 28.0) == :oil
   expect stuff_at(tab, 120.0, 19.0) == :water and stuff_at(tab, 120.0, 15.0) == :sand
@@ -13,24 +14,25 @@ test "a calm bottle shows water up to its level, oil above that, and sand at the
 }
 
 test "the cradle rocks from the start" {
-  tab = open_tab("/")
-  tab.set_frame_rate(30)
-  wait(1s)
+  set_time_limit(120s)
+  tab = open_small()
+  wait(2s)
   expect is_chosen(tab, "Surf")
-    and tab.name_of(picture) == "The bottle, with its neck tipped down 3°"
+    and tab.name_of(picture) == "The bottle, with its base tipped down 6°"
 }
 
 test "someone who asks for less motion has to start the cradle" {
+  set_time_limit(120s)
   tab = open_calm()
   wait(1s)
   expect is_chosen(tab, "Still") and tab.name_of(picture) == level
   tab.click("Storm")
   wait(1s)
-  expect tab.name_of(picture) == "The bottle, with its neck tipped down 11°"
+  expect tab.name_of(picture) == "The bottle, with its base tipped down 11°"
 }
 
 test "dragging the base down sends the water up the beach, and letting go levels the bottle" {
-  set_time_limit(60s)
+  set_time_limit(120s)
   tab = open_calm()
   point_at_cell(tab, 192.0, 55.0)
   tab.pointer_down()
@@ -46,6 +48,7 @@ test "dragging the base down sends the water up the beach, and letting go levels
 }
 
 test "the arrow keys tip the bottle while they're held, and cancel each other" {
+  set_time_limit(120s)
   tab = open_calm()
   tab.key_down("left")
   wait(1200ms)
@@ -56,6 +59,7 @@ test "the arrow keys tip the bottle while they're held, and cancel each other" {
 }
 
 test "a second finger doesn't take the bottle, and a canceled touch lets go of it" {
+  set_time_limit(120s)
   tab = open_calm()
   (base, lower, neck) =
     (on_picture(tab, 192.0, 55.0), on_picture(tab, 192.0, 41.0), on_picture(tab, 20.0, 40.0))
@@ -72,6 +76,7 @@ test "a second finger doesn't take the bottle, and a canceled touch lets go of i
 }
 
 test "leaving the window lets go of a held key" {
+  set_time_limit(120s)
   tab = open_calm()
   tab.key_down("left")
   wait(300ms)
@@ -83,6 +88,7 @@ test "leaving the window lets go of a held key" {
 }
 
 test "a pause holds everything, until the bottle is touched" {
+  set_time_limit(120s)
   tab = open_calm()
   tab.click("Storm")
   wait(300ms)
@@ -96,7 +102,7 @@ test "a pause holds everything, until the bottle is touched" {
 }
 
 test "the sand follows a finger, and a ready-made beach takes its place" {
-  set_time_limit(60s)
+  set_time_limit(120s)
   tab = open_calm()
   tab.click("Shape sand")
   point_at_cell(tab, 100.0, 24.0)

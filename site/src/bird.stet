@@ -187,7 +187,7 @@ fn Bird.fly(edit self, shore: Shore, seconds: F64) {
     }
   } else if @position.x >= rightmost - F64(@temper.margin) {
     @facing = :left
-  } else if @position.x <= rightmost - 70.0 {
+  } else if @position.x <= rightmost - 30.0 - 2.5 * F64(@temper.margin) {
     @facing = :right
   }
 

@@ -6,7 +6,7 @@ pub const steepest_tilt = 0.25
 pub const furthest_slide = 9.0
 
 // This is a little quicker than the sea's own slosh, so each wave meets the last one's backwash.
-const rocking_period = 6.7
+const rocking_period = 6.8
 pub const shake_time = 2.6
 
 // An acceleration of this many cells a second squared feels as strong as gravity.
@@ -22,7 +22,7 @@ pub Pose is vector
 pub table Swell | label: Str | tilt: F64 {
   still         | "Still"    | 0.0
   lapping       | "Lapping"  | 0.06
-  surf          | "Surf"     | 0.1
+  surf          | "Surf"     | 0.105
   storm         | "Storm"    | 0.2
 }
 
@@ -42,7 +42,7 @@ pub fn Motion.shake(edit self) { @shake_left = shake_time }
 pub fn Motion.advance(edit self, held: Pose?, swell: Swell, seconds: F64) {
   @rocking_time += seconds
   @shake_left = max(@shake_left - seconds, 0.0)
-  rocked = Pose { tilt: swell.tilt * (tau * @rocking_time / rocking_period).sin() }
+  rocked = Pose { tilt: -swell.tilt * (tau * @rocking_time / rocking_period).sin() }
   goal = within_reach(held else rocked) + shaken(@shake_left)
 
   // These are springs that are just damped enough not to bounce.

@@ -17,9 +17,9 @@ test "a hand can't turn the bottle over, and it comes level when it's let go" {
   expect after(held, 360, none, :still).pose.tilt.is_near(0.0, 0.001)
 }
 
-test "the cradle lifts the beach first, and dips it half a period later" {
-  expect after(Motion(), 240, none, :surf).pose.tilt.is_near(0.1, 0.005)
-  expect after(Motion(), 642, none, :surf).pose.tilt.is_near(-0.1, 0.005)
+test "the cradle dips the beach first, and lifts it half a period later" {
+  expect after(Motion(), 244, none, :surf).pose.tilt.is_near(-0.105, 0.005)
+  expect after(Motion(), 652, none, :surf).pose.tilt.is_near(0.105, 0.005)
 }
 
 test "a shake turns gravity upside down for a moment, and then it's over" {

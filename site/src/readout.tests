@@ -57,6 +57,7 @@ test "a paused page shows the droplets and the birds of the moment when it stopp
   shown = tab.texts(css(".detail, .flock b, .activity"))
 
   var bottle = world.new_world(), moments = List<List<Text>>()
+  bottle.nudge()
   for step in 0..560 {
     bottle.advance(Controls { swell: :surf }, 1.0 / 120.0)
     if step >= 530 { moments.push(figures_of(bottle.scene())) }

@@ -8,6 +8,7 @@ import ./world
 task animate {
   painter = picture.Painter()
   var bottle = world.new_world()
+  if state.swell != :still { bottle.nudge() }
   var last_frame = await Window.next_frame()
   loop {
     now = await Window.next_frame()

@@ -44,6 +44,14 @@ export fn new_world() -> World {
   World { flock: Flock(Shore.survey(sea, beach)), boundary, current, sea, beach }
 }
 
+// One sharp push along the bottle, as if it had just been set down. The layers slide, and the whole
+// surface rolls up toward the beach.
+export fn World.nudge(edit self) {
+  claim identical(@sea, old @sea)
+
+  @current.advance(@boundary.wetness, Vector { x: -0.26 }, unrest: 0.55)
+}
+
 export fn World.shake(edit self) {
   claim identical(@sea, old @sea)
 

@@ -1,4 +1,5 @@
 import ./bird { Activity }
+import ./grid { cell_at }
 
 const frame = 1.0 / 60.0
 
@@ -39,6 +40,24 @@ test "a shake breaks the sea into droplets, and they find their way back" {
   play(edit world, Controls {}, 30, _ => {})
   expect droplets_in(world.scene()) < 5
   expect world.scene().flecks.count(fleck => fleck.size > 0.12) < 5
+}
+
+// Whether some column has water, then oil over it, and then water again, out where it's deep.
+fn has_overhang(world: World) -> Bool {
+  any column in 45..110 {
+    any row in 15..60 {
+      world.sea.wetness(cell_at(column, row)) < 0.5
+        and world.sea.wetness(cell_at(column, row + 1)) > 0.5
+    }
+  }
+}
+
+test "layers that slide past each other curl over, and layers at rest don't" {
+  var world = new_world()
+  is_nudged = each(false, true)
+  if is_nudged { world.nudge() }
+  play(edit world, Controls {}, 1, _ => {})
+  expect has_overhang(world) == is_nudged
 }
 
 test "the world keeps time at any frame rate, and skips a long gap" {
