@@ -26,7 +26,9 @@ main {
   background: linear-gradient(#41699a, #a3a3bd 34%, #f0bfa4 64%, #ffd99b 88%);
 }
 
-canvas { position: absolute; inset: 0; width: 100%; height: 100%; touch-action: none }
+canvas { position: absolute; inset: 0; width: 100%; height: 100% }
+#bottle { touch-action: none }
+.stage.inset { display: none }
 .tool-tip { cursor: grab }
 .tool-tip.gripped { cursor: grabbing }
 .tool-shape { cursor: crosshair }
@@ -39,13 +41,25 @@ canvas { position: absolute; inset: 0; width: 100%; height: 100%; touch-action: 
   justify-content: space-between;
   align-items: start;
   gap: 1rem;
-  padding: 1rem 1.5rem;
+  padding: 1rem 1.5rem 2rem;
+  background: linear-gradient(rgb(40 72 118 / 0.6), transparent);
   pointer-events: none;
   user-select: none;
 }
 
 h1 { margin: 0; font-size: 1.9rem; font-weight: 500; font-style: italic; color: #fffaf0 }
-hgroup p { margin: 0; color: #fffaf0 }
+
+.hint {
+  position: absolute;
+  bottom: 0.6rem;
+  left: 1.5rem;
+  margin: 0;
+  padding: 0.15rem 0.8rem;
+  border-radius: 1rem;
+  background: rgb(43 29 26 / 0.75);
+  pointer-events: none;
+  user-select: none;
+}
 
 .toolbar { display: flex; gap: 0.4rem; pointer-events: auto }
 
@@ -60,7 +74,7 @@ hgroup p { margin: 0; color: #fffaf0 }
 .toolbar button:hover { background: rgb(24 38 66 / 0.7) }
 .toolbar button[aria-pressed="true"] { background: var(--cream); color: var(--wood) }
 
-.sill { display: grid; gap: 0.9rem; padding: 0 1.5rem 1rem }
+.sill { display: grid; gap: 0.7rem; padding: 0.5rem 1.5rem 0.8rem }
 
 .controls {
   display: flex;
@@ -107,3 +121,29 @@ hgroup p { margin: 0; color: #fffaf0 }
 .swatch { width: 0.7rem; height: 0.7rem; border-radius: 50% }
 .water .swatch { background: #1fa0dc }
 .oil .swatch { background: #ffe9bd }
+
+@media (orientation: portrait) {
+  main { grid-template-rows: calc(47vw + 5rem) minmax(13rem, 1fr) auto }
+  .stage.inset { display: block; margin: 0 0.75rem 0.8rem; border-radius: 0.8rem }
+}
+
+@media (max-width: 52rem) {
+  .stage header { padding: 0.6rem 0.75rem; gap: 0.4rem }
+  h1 { font-size: 1.35rem; line-height: 2rem; white-space: nowrap }
+  .toolbar { gap: 0.25rem }
+  .toolbar button { width: 2.3rem; min-height: 2.3rem; padding: 0 }
+  .toolbar span { position: absolute; clip-path: inset(50%); width: 1px; overflow: hidden }
+  .hint { left: 0; right: 0; bottom: 0; border-radius: 0; text-align: center; font-size: 0.8rem }
+  .sill { padding: 0 0.75rem 1rem }
+  .controls { gap: 0.6rem 0.8rem }
+  .group, .segmented button { flex-grow: 1 }
+  .segmented { display: flex; width: 100% }
+  .counts, .flock { justify-content: center; gap: 0.6rem 0.4rem }
+  .counts > div { width: 11rem }
+  .flock li { width: 7.2rem }
+}
+
+/* On a phone that's turned sideways the bottle fills the screen, and the rest is below it. */
+@media (orientation: landscape) and (max-height: 32rem) {
+  main { grid-template-rows: 86dvh auto }
+}

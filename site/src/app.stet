@@ -3,14 +3,15 @@ import ./controls { Controls, Toolbar }
 import ./grip { Tool }
 import ./readout { Readout }
 import ./shore { Side }
-import ./stage { Picture }
+import ./stage { CloseUp, Picture }
 import ./state
 
 const config = site.Config { base: "./", wasm: ["site/src/world"] }
 
-table hint(tool: Tool) -> Str {
-  :tip   => "Drag either end up or down to send a wave."
-  :shape => "Hold and drag in the bottle, and the sand follows."
+table hint(tool: Tool, shows_sight: Bool) -> Str {
+  :shape | _     => "Hold and drag in the bottle, and the sand follows."
+  :tip   | true  => "A bird runs when the water it sees reaches its flag."
+  :tip   | false => "Drag either end up or down to send a wave."
 }
 
 table arrow(key: Str) -> Side? {
@@ -36,13 +37,12 @@ view Page() {
     <div class="stage">
       <Picture/>
       <header>
-        <hgroup>
-          <h1>"Surf in a Bottle"</h1>
-          <p>{hint(state.tool)}</p>
-        </hgroup>
+        <h1>"Surf in a Bottle"</h1>
         <Toolbar/>
       </header>
+      <p class="hint">{hint(state.tool, state.shows_sight)}</p>
     </div>
+    <CloseUp/>
     <div class="sill">
       <Controls/>
       <Readout/>

@@ -41,6 +41,14 @@ view Group(label: Str, children: view()) {
 
 pub view Toolbar() {
   <div class="toolbar">
+    <button aria-pressed={state.is_close} on.click={state.toggle_close_up()}>
+      <Icon name={icons.zoom_in}/>
+      <span>"Close-up"</span>
+    </button>
+    <button aria-pressed={state.shows_sight} on.click={state.toggle_sight()}>
+      <Icon name={icons.eye}/>
+      <span>"What birds see"</span>
+    </button>
     <button on.click={state.toggle_pause()}>
       <Icon name={if state.is_paused { icons.play } else { icons.pause }}/>
       <span>

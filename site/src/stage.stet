@@ -1,6 +1,5 @@
 // The picture of the bottle, and the loop that keeps it moving.
 import browser
-import ./camera
 import ./paint/picture
 import ./state
 import ./world
@@ -14,7 +13,9 @@ task animate {
     now = await Window.next_frame()
     scene = state.advance(edit bottle, (now - last_frame) / 1000.0)
     last_frame = now
-    painter.paint(document.element("canvas#bottle"), scene, camera.whole_bottle)
+    (shot, close_up) = (state.viewpoint.shot(scene.pose), state.viewpoint.close_up(scene.pose))
+    painter.paint(document.element("canvas#bottle"), scene, shot, state.shows_sight)
+    painter.paint(document.element("canvas#close-up"), scene, close_up, state.shows_sight)
   }
 }
 
@@ -32,9 +33,16 @@ pub view Picture() {
     class.gripped={state.grip is not none}
     role="img"
     aria-label={describe(@degrees)}
-    on.pointerdown={state.press(event, camera.whole_bottle)}
+    on.pointerdown={state.press(event)}
     on.pointermove={state.drag(event)}
     on.pointerup={state.release(event)}
     on.pointercancel={state.release(event)}
   ></canvas>
+}
+
+// The style sheet shows this only on an upright screen, where the whole bottle is small.
+pub view CloseUp() {
+  <div class="stage inset">
+    <canvas id="close-up" role="img" aria-label="The birds at the water's edge"></canvas>
+  </div>
 }

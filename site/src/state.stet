@@ -1,12 +1,13 @@
 // What the page knows, and everything that a person can do to it.
 import ./beach { Shape }
-import ./camera { Camera, Shot }
+import ./camera { Camera }
 import ./grip { Grip, Tool }
 import ./motion { Pose, Swell }
 import ./scene { Controls, Count, Scene }
 import ./flock { Member }
 import ./shore { Side }
 import ./vector { Vector }
+import ./viewpoint { Viewpoint }
 import ./world { World }
 
 // The world stays in Wasm, where a var can't hold it, so these wait for the next frame.
@@ -35,6 +36,9 @@ pub var swell: Swell = if Window.matches_media("(prefers-reduced-motion: reduce)
 
 pub var tool = Tool.tip
 pub var is_paused = false
+pub var is_close = false
+pub var shows_sight = false
+pub var viewpoint = Viewpoint {}
 
 // This is none once the sand has been shaped by hand.
 pub var shape: Shape? = :strand
@@ -48,6 +52,9 @@ pub fn advance(edit bottle: World, seconds: F64) -> Scene {
   if not @is_paused { bottle.advance(controls(), seconds) }
   latest = bottle.scene()
   @pose = latest.pose
+
+  // The camera keeps still under a pointer, or the sand would be shaped in the wrong place.
+  if @grip is none { @viewpoint.follow(latest, @is_close, seconds) }
   if @is_paused
       or @report.members.is_empty()
       or latest.seconds >= @report.seconds + report_interval {
@@ -74,6 +81,8 @@ fn controls() -> Controls {
 }
 
 pub fn toggle_pause() { @is_paused = not @is_paused }
+pub fn toggle_close_up() { @is_close = not @is_close }
+pub fn toggle_sight() { @shows_sight = not @shows_sight }
 
 // Whatever is done to the bottle ends a pause, since otherwise nothing would seem to happen.
 pub fn shake() {
@@ -95,12 +104,12 @@ pub fn choose_beach(chosen: Shape) {
 pub fn choose_tool(chosen: Tool) { @tool = chosen }
 
 // A second finger is ignored until the first lets go.
-pub fn press(event: PointerEvent, shot: Shot) {
+pub fn press(event: PointerEvent) {
   if event.button != 0 or @grip is not none { return }
   @is_paused = false
   if @tool == :shape { @shape = none }
   start = Vector { x: event.x, y: event.y }
-  lens = Camera(shot, Vector { x: event.width, y: event.height })
+  lens = Camera(@viewpoint.shot(@pose), Vector { x: event.width, y: event.height })
   @grip = Grip { pointer: event.id, tool: @tool, camera: lens, pose: @pose, start, now: start }
 }
 

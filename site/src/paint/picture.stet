@@ -10,6 +10,7 @@ import ./cradle
 import ./dunes
 import ./drawing { Pen, apart }
 import ./sand
+import ./sight
 import ./water
 
 // More pixels than this cost time on a phone, and look no sharper.
@@ -22,7 +23,7 @@ pub fn Painter.new() -> Painter {
   Painter { swatch: OffscreenCanvas(grid.columns, grid.rows), grains: sand.Grains() }
 }
 
-pub fn Painter.paint(self, canvas: HTMLCanvasElement, scene: Scene, shot: Shot) {
+pub fn Painter.paint(self, canvas: HTMLCanvasElement, scene: Scene, shot: Shot, shows_sight: Bool) {
   size = Vector { x: F64(canvas.client_width), y: F64(canvas.client_height) }
   if size.x == 0.0 or size.y == 0.0 { return }
   pen = fresh_pen(canvas, size) else return
@@ -40,6 +41,7 @@ pub fn Painter.paint(self, canvas: HTMLCanvasElement, scene: Scene, shot: Shot) 
     dunes.paint(pen, scene)
     water.paint(pen, scene, @swatch)
     sand.paint(pen, scene, @grains)
+    if shows_sight { sight.paint(pen, scene) }
     birds.paint(pen, scene)
   })
 
