@@ -23,8 +23,12 @@ main {
 .stage {
   position: relative;
   overflow: hidden;
-  background: linear-gradient(#41699a, #a3a3bd 34%, #f0bfa4 64%, #ffd99b 88%);
+  background:
+    radial-gradient(circle at 41% 44%, #fffdf2 4.2vmin, rgb(255 236 190 / 0.7) 4.6vmin, transparent 24vmin),
+    linear-gradient(#41699a, #a3a3bd 34%, #f0bfa4 64%, #ffd99b 88%);
 }
+
+.skyline { position: absolute; bottom: 0; width: 100%; height: 42% }
 
 canvas { position: absolute; inset: 0; width: 100%; height: 100% }
 #bottle { touch-action: none }

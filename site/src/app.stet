@@ -3,6 +3,7 @@ import ./controls { Controls, Toolbar }
 import ./grip { Tool }
 import ./readout { Readout }
 import ./shore { Side }
+import ./skyline { Skyline }
 import ./stage { CloseUp, Picture }
 import ./state
 
@@ -35,6 +36,7 @@ view Page() {
     on.keyup={if arrow(event.key) is some(side) { state.release_arrow(side) }}
   >
     <div class="stage">
+      <Skyline/>
       <Picture/>
       <header>
         <h1>"Surf in a Bottle"</h1>

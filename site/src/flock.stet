@@ -14,8 +14,16 @@ pub table Name | title: Str | plumage: Literal | margin: bird.Margin | lead_time
   moth  | "Moth"  | "#a8968c" | 20 | 0.7 | 0.55
 }
 
-// A wave strands morsels, which burrow out of reach within this many seconds.
-pub const morsel_life = 13.0
+// A wave strands a morsel in each column, which burrows out of reach once the sand has dried.
+const drying_time = 13.0
+
+// Dampness runs from 1 under the water down to 0.
+pub data Patch { dampness: F64 = 0.0, has_morsel: Bool = false }
+
+fn Patch.advance(edit self, is_covered: Bool, seconds: F64) {
+  @dampness = if is_covered { 1.0 } else { max(@dampness - seconds / drying_time, 0.0) }
+  @has_morsel = is_covered or (@has_morsel and @dampness > 0.0)
+}
 
 pub data Member { name: Name, bird: Bird, morsels: Int = 0 }
 
@@ -23,8 +31,7 @@ pub type Flock {
   pub readonly shore: Shore,
   pub readonly members: List<Member>,
 
-  // How many seconds are left to catch the morsel in each column.
-  pub readonly food: List<F64>,
+  pub readonly patches: List<Patch>,
 }
   // A bird feeds only where the sand is uncovered, from its tail to the tip of its bill.
   claim every member in @members {
@@ -35,7 +42,7 @@ pub fn Flock.new(shore: Shore) -> Flock {
   Flock {
     members: Name.all.map(name => newcomer(name, shore)),
     shore,
-    food: List.filled(columns, 0.0),
+    patches: List.filled(columns, Patch {}),
   }
 }
 
@@ -54,23 +61,20 @@ pub fn Flock.advance(edit self, shore: Shore, seconds: F64) {
     member.morsels == old @members[i].morsels or member.bird.is_on_dry_sand(shore)
   }
 
-  for column, edit time_left in @food {
-    time_left = if shore.is_covered(column) { morsel_life } else { max(time_left - seconds, 0.0) }
-  }
-
-  for edit member in @members { member.advance(shore, edit @food, seconds) }
+  for column, edit patch in @patches { patch.advance(shore.is_covered(column), seconds) }
+  for edit member in @members { member.advance(shore, edit @patches, seconds) }
   @shore = shore
 }
 
-fn Member.advance(edit self, shore: Shore, edit food: List<F64>, seconds: F64) {
+fn Member.advance(edit self, shore: Shore, edit patches: List<Patch>, seconds: F64) {
   claim @bird.activity != :feeding or @bird.is_on_dry_sand(shore)
   claim @morsels == old @morsels or @bird.is_on_dry_sand(shore)
 
   @bird.advance(shore, seconds)
   is_probing_deep = @bird.activity == :feeding and @bird.activity_time >= 0.25
   bill = @bird.column() + @bird.facing.step * bird.reach
-  if is_probing_deep and food[bill] > 0.0 {
-    food[bill] = 0.0
+  if is_probing_deep and patches[bill].has_morsel {
+    patches[bill].has_morsel = false
     @morsels += 1
   }
 }

@@ -27,3 +27,12 @@ test "a wave that goes out leaves a meal for every bird, but not for long" {
   wait_beside(edit flock, 105, 5)
   expect flock.members.map(member => member.morsels) == eaten
 }
+
+test "each morsel is eaten once, and the sand that it was in stays damp" {
+  var flock = new_flock()
+  wait_beside(edit flock, 140, 1)
+  wait_beside(edit flock, 105, 5)
+  emptied = flock.patches[..141].filter(patch => not patch.has_morsel)
+  expect emptied.size > 0 and emptied.size == flock.members.sum(member => member.morsels)
+  expect emptied.all(patch => patch.dampness > 0.6)
+}

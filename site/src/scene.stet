@@ -1,5 +1,5 @@
 // What passes between the page and the world in the bottle, once a frame.
-import ./flock { Member }
+import ./flock { Member, Patch }
 import ./foam { Fleck }
 import ./liquid { Droplet }
 import ./motion { Pose, Swell }
@@ -28,7 +28,5 @@ pub data Scene {
   oil: Count,
   shore: Shore,
   members: List<Member>,
-
-  // From 1 where the water has just been, down to 0 where the sand has dried.
-  dampness: List<F64>,
+  patches: List<Patch>,
 }

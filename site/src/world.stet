@@ -130,7 +130,7 @@ export fn World.scene(self) -> Scene {
     oil: count(@sea.oil),
     shore: @flock.shore,
     members: @flock.members,
-    dampness: @flock.food.map(time_left => time_left / flock.morsel_life),
+    patches: @flock.patches,
   }
 }
 
