@@ -170,6 +170,13 @@ fn Bird.go_forward(edit self, seconds: F64) {
   @position.x = (@position.x + stride).clamp(leftmost, rightmost)
 }
 
+// A bird that's standing or feeding holds its ground.
+pub fn Bird.sidestep(edit self, distance: F64) {
+  if @activity.speed > 0.0 {
+    @position.x = (@position.x + distance).clamp(leftmost, rightmost)
+  }
+}
+
 fn Bird.walk(edit self, shore: Shore, seconds: F64) {
   @go_forward(seconds)
   @position.y = @ground(shore)

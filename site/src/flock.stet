@@ -14,6 +14,8 @@ pub table Name | title: Str | plumage: Literal | margin: bird.Margin | lead_time
   moth  | "Moth"  | "#a8968c" | 20 | 0.7 | 0.55
 }
 
+const elbow_room = 6.0
+
 // A wave strands a morsel in each column, which burrows out of reach once the sand has dried.
 const drying_time = 13.0
 
@@ -62,8 +64,25 @@ pub fn Flock.advance(edit self, shore: Shore, seconds: F64) {
   }
 
   for column, edit patch in @patches { patch.advance(shore.is_covered(column), seconds) }
-  for edit member in @members { member.advance(shore, edit @patches, seconds) }
+  places = @members.map(member => member.bird.position.x)
+  for i, edit member in @members {
+    member.bird.sidestep(crowding(places, i) * seconds)
+    member.advance(shore, edit @patches, seconds)
+  }
+
   @shore = shore
+}
+
+// How fast, and which way, a bird edges away from any others that are on top of it.
+fn crowding(places: [F64], index: Int) -> F64 {
+  var push = 0.0
+  for other, place in places {
+    gap = places[index] - place
+    if other == index or gap.abs() >= elbow_room { continue }
+    push += if gap > 0.0 or (gap == 0.0 and index > other) { 1.0 } else { -1.0 }
+  }
+
+  6.5 * push.clamp(-1.0, 1.0)
 }
 
 fn Member.advance(edit self, shore: Shore, edit patches: List<Patch>, seconds: F64) {

@@ -36,3 +36,8 @@ test "each morsel is eaten once, and the sand that it was in stays damp" {
   expect emptied.size > 0 and emptied.size == flock.members.sum(member => member.morsels)
   expect emptied.all(patch => patch.dampness > 0.6)
 }
+
+test "birds edge apart, even from the very same spot, unless they're hemmed in" {
+  places = [100.0, 100.0, 120.0, 124.0, 128.0, 150.0]
+  expect List.filled_by(6, index => crowding(places, index)) == [-6.5, 6.5, -6.5, 0.0, 6.5, 0.0]
+}

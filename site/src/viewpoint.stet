@@ -5,17 +5,17 @@ import ./motion { Pose }
 import ./scene { Scene }
 import ./vector { Vector }
 
-const close_up_size = Vector { x: 84.0, y: 50.0 }
+const close_up_size = Vector { x: 100.0, y: 54.0 }
 
 // The focus is in the bottle's cells. Closeness runs from 0 for the whole bottle to 1.
-pub data Viewpoint { focus: Vector = Vector { x: 150.0, y: 36.0 }, closeness: F64 = 0.0 }
+pub data Viewpoint { focus: Vector = Vector { x: 145.0, y: 33.0 }, closeness: F64 = 0.0 }
 
 pub fn Viewpoint.follow(edit self, scene: Scene, is_close: Bool, seconds: F64) {
   birds_at = scene.members.sum(member => member.bird.position.x) / F64(scene.members.size)
 
   // It looks a little out to sea, to catch the wave before it arrives.
-  x = (birds_at - 14.0).clamp(70.0, 170.0)
-  @focus += (Vector { x, y: scene.sand[column_at(x)] + 9.0 } - @focus) * eased(seconds, 1.4)
+  x = (birds_at - 18.0).clamp(70.0, 158.0)
+  @focus += (Vector { x, y: scene.sand[column_at(x)] + 7.0 } - @focus) * eased(seconds, 1.4)
   @closeness += ((if is_close { 1.0 } else { 0.0 }) - @closeness) * eased(seconds, 0.2)
 }
 
