@@ -33,6 +33,9 @@ pub data Bird {
   activity: Activity = :watching,
   activity_time: F64 = 0.0,
 
+  // This rises toward 1 in flight. A weary bird settles for less room, such as a small island.
+  weariness: F64 = 0.0,
+
   // All that it knows of the waves: the front that it sees, and how fast that's coming.
   front: Front? = none,
   front_speed: F64 = 0.0,
@@ -48,7 +51,8 @@ pub fn Bird.alarm_distance(self) -> Int {
 
   lead = (@front_speed * @temper.lead_time).to_int_clamped(-@temper.margin / 2, 40)
   wanted = min(@temper.margin + lead, @share_of_sand())
-  max(wanted, reach + 1) + if @activity is :running | :flying { 4 } else { 0 }
+  settled_for = (F64(wanted) * (1.0 - @weariness)).round().to_int_clamped(0, 100)
+  max(settled_for, reach + 1) + if @activity is :running | :flying { 4 } else { 0 }
 }
 
 // As the dry sand runs short every bird lets the water come closer, so that they spread out over
@@ -104,7 +108,8 @@ fn Bird.has_way_out(self, shore: Shore) -> Bool {
   front = @front else return true
   away = front.side.opposite().step
   is_cornered = not leftmost < @position.x + F64(away) < rightmost
-  not (is_cornered or shore.is_covered(@column() + away * reach))
+  is_between_waves = @activity == :running and @facing == front.side
+  not (is_cornered or is_between_waves or shore.is_covered(@column() + away * reach))
 }
 
 // What a bird does while it feels safe.
@@ -143,6 +148,8 @@ pub fn Bird.advance(edit self, shore: Shore, seconds: F64) {
   activity = @choose(shore)
   @activity_time = if activity == @activity { @activity_time + seconds } else { 0.0 }
   @activity = activity
+  tiring = if activity == :flying { 0.08 } else { -0.03 }
+  @weariness = (@weariness + tiring * seconds).clamp(0.0, 1.0)
   @facing = @heading(shore)
   match activity {
     :watching | :feeding => @position.y = @ground(shore)

@@ -84,3 +84,18 @@ test "with no sand to stand on, a bird stays in the air and inside the glass" {
     expect bird.activity == :flying and leftmost <= bird.position.x <= rightmost
   }
 }
+
+test "a timid bird on a small island doesn't dither between two shores, or fly forever" {
+  var bird = bird_at(110.0, timid)
+  shore = flat_shore(column => not 100 < column < 123)
+  var turns_on_the_run = 0, frames_feeding = 0
+  for _ in 0..1800 {
+    before = copy bird
+    bird.advance(shore, frame)
+    is_still_running = before.activity == :running and bird.activity == :running
+    if is_still_running and bird.facing != before.facing { turns_on_the_run += 1 }
+    if bird.activity == :feeding { frames_feeding += 1 }
+  }
+
+  expect turns_on_the_run == 0 and frames_feeding > 300
+}
