@@ -1,6 +1,7 @@
 // The buttons under the picture.
 import icons { Icon }
 import ./beach { Shape }
+import ./hush
 import ./motion { Swell }
 import ./state
 
@@ -48,6 +49,10 @@ pub view Toolbar() {
     <button aria-pressed={state.shows_sight} on.click={state.toggle_sight()}>
       <Icon name={icons.eye}/>
       <span>"What birds see"</span>
+    </button>
+    <button aria-pressed={hush.is_on} on.click={hush.toggle()}>
+      <Icon name={if hush.is_on { icons.volume_2 } else { icons.volume_x }}/>
+      <span>"Sound"</span>
     </button>
     <button on.click={state.toggle_pause()}>
       <Icon name={if state.is_paused { icons.play } else { icons.pause }}/>

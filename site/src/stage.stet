@@ -1,5 +1,6 @@
 // The picture of the bottle, and the loop that keeps it moving.
 import browser
+import ./hush
 import ./paint/picture
 import ./state
 import ./world
@@ -13,6 +14,7 @@ task animate {
     now = await Window.next_frame()
     scene = state.advance(edit bottle, (now - last_frame) / 1000.0)
     last_frame = now
+    if not state.is_paused { hush.play(scene) }
     (shot, close_up) = (state.viewpoint.shot(scene.pose), state.viewpoint.close_up(scene.pose))
     painter.paint(document.element("canvas#bottle"), scene, shot, state.shows_sight)
     painter.paint(document.element("canvas#close-up"), scene, close_up, state.shows_sight)
