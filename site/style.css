@@ -126,6 +126,10 @@ h1 { margin: 0; font-size: 1.9rem; font-weight: 500; font-style: italic; color: 
 .water .swatch { background: #1fa0dc }
 .oil .swatch { background: #ffe9bd }
 
+.about { width: min(34rem, 100% - 1.5rem); background: var(--wood); color: var(--cream) }
+.about p { color: inherit }
+.about h2 { font-size: 1.5rem; font-style: italic; font-weight: 500 }
+
 @media (orientation: portrait) {
   main { grid-template-rows: calc(47vw + 5rem) minmax(13rem, 1fr) auto }
   .stage.inset { display: block; margin: 0 0.75rem 0.8rem; border-radius: 0.8rem }
@@ -133,18 +137,20 @@ h1 { margin: 0; font-size: 1.9rem; font-weight: 500; font-style: italic; color: 
 
 @media (max-width: 52rem) {
   .stage header { padding: 0.6rem 0.75rem; gap: 0.4rem }
-  h1 { font-size: 1.35rem; line-height: 2rem; white-space: nowrap }
+  h1 { font-size: clamp(1rem, 4.9vw, 1.6rem); line-height: 2rem; white-space: nowrap }
   .toolbar { gap: 0.25rem }
-  .toolbar button { width: 2.3rem; min-height: 2.3rem; padding: 0 }
+  .toolbar button { width: 2.15rem; min-height: 2.15rem; padding: 0 }
   .toolbar span { position: absolute; clip-path: inset(50%); width: 1px; overflow: hidden }
   .hint { left: 0; right: 0; bottom: 0; border-radius: 0; text-align: center; font-size: 0.8rem }
   .sill { padding: 0 0.75rem 1rem }
   .controls { gap: 0.6rem 0.8rem }
   .group, .segmented button { flex-grow: 1 }
   .segmented { display: flex; width: 100% }
-  .counts, .flock { justify-content: center; gap: 0.6rem 0.4rem }
-  .counts > div { width: 11rem }
-  .flock li { width: 7.2rem }
+  .readout { font-size: 0.78rem }
+  .counts, .flock { display: grid; width: 100%; gap: 0.6rem 0 }
+  .counts { grid-template-columns: repeat(auto-fit, minmax(10.4rem, 1fr)) }
+  .flock { grid-template-columns: repeat(auto-fit, minmax(6.9rem, 1fr)) }
+  .counts > div, .flock li { width: auto }
 }
 
 /* On a phone that's turned sideways the bottle fills the screen, and the rest is below it. */

@@ -2,7 +2,8 @@ import site
 import ./controls { Controls, Toolbar }
 import ./grip { Tool }
 import ./readout { Readout }
-import ./shore { Side }
+import ./about { About }
+import ./keys
 import ./skyline { Skyline }
 import ./stage { CloseUp, Picture }
 import ./state
@@ -15,26 +16,8 @@ table hint(tool: Tool, shows_sight: Bool) -> Str {
   :tip   | false => "Drag either end up or down to send a wave."
 }
 
-table arrow(key: Str) -> Side? {
-  "ArrowLeft"  => :left
-  "ArrowRight" => :right
-  else         => none
-}
-
-fn press_key(event: KeyEvent) {
-  // With a modifier, an arrow is the browser's, as for going back.
-  if event.alt or event.ctrl or event.meta { return }
-  side = arrow(event.key) else return
-  event.prevent_default()
-  state.hold_arrow(side)
-}
-
 view Page() {
-  <main
-    class="dark"
-    on.keydown={press_key(event)}
-    on.keyup={if arrow(event.key) is some(side) { state.release_arrow(side) }}
-  >
+  <main class="dark" on.keydown={keys.press(event)} on.keyup={keys.release(event)}>
     <div class="stage">
       <Skyline/>
       <Picture/>
@@ -49,5 +32,6 @@ view Page() {
       <Controls/>
       <Readout/>
     </div>
+    if state.shows_about { <About on.close={state.show_about(false)}/> }
   </main>
 }

@@ -101,6 +101,22 @@ test "a pause holds everything, until the bottle is touched" {
   expect tab.name_of(picture) != held_at and tab.is_visible("Pause")
 }
 
+test "a beach that's chosen while a finger is in the sand doesn't stay marked as chosen" {
+  set_time_limit(120s)
+  tab = open_calm()
+  tab.click("Shape sand")
+  point_at_cell(tab, 100.0, 24.0)
+  tab.pointer_down()
+  tab.press_in("Bank", "enter")
+  wait(100ms)
+  expect tab.is_focused("Bank") and not is_chosen(tab, "Bank")
+}
+
+test "nothing that's pressed at random breaks the page" {
+  set_time_limit(240s)
+  open_small().run_random_steps(30)
+}
+
 test "the sand follows a finger, and a ready-made beach takes its place" {
   set_time_limit(120s)
   tab = open_calm()

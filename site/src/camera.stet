@@ -19,8 +19,8 @@ pub data Shot { center: Vector, size: Vector }
 pub Shot is vector
 
 pub const whole_bottle = Shot {
-  center: Vector { x: -20.0, y: 29.0 },
-  size: Vector { x: 264.0, y: 118.0 },
+  center: Vector { x: -20.0, y: 31.5 },
+  size: Vector { x: 264.0, y: 123.0 },
 }
 
 // A shot fitted to a canvas. The scale is in pixels a cell.

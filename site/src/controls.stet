@@ -60,5 +60,9 @@ pub view Toolbar() {
         if state.is_paused { "Play" } else { "Pause" }
       </span>
     </button>
+    <button on.click={state.show_about(true)}>
+      <Icon name={icons.info}/>
+      <span>"About"</span>
+    </button>
   </div>
 }

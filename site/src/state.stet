@@ -38,6 +38,7 @@ pub var tool = Tool.tip
 pub var is_paused = false
 pub var is_close = false
 pub var shows_sight = false
+pub var shows_about = false
 pub var viewpoint = Viewpoint {}
 
 // This is none once the sand has been shaped by hand.
@@ -49,6 +50,7 @@ var held_arrows = Set<Side>()
 pub fn advance(edit bottle: World, seconds: F64) -> Scene {
   if replace(edit @wants_shake, false) { bottle.shake() }
   if @wanted_shape.take() is some(wanted) { bottle.choose_beach(wanted) }
+  if @grip?.tool == :shape { @shape = none }
   if not @is_paused { bottle.advance(controls(), seconds) }
   latest = bottle.scene()
   @pose = latest.pose
@@ -82,6 +84,7 @@ fn controls() -> Controls {
 
 pub fn toggle_pause() { @is_paused = not @is_paused }
 pub fn toggle_close_up() { @is_close = not @is_close }
+pub fn show_about(is_shown: Bool) { @shows_about = is_shown }
 pub fn toggle_sight() { @shows_sight = not @shows_sight }
 
 // Whatever is done to the bottle ends a pause, since otherwise nothing would seem to happen.
@@ -103,11 +106,11 @@ pub fn choose_beach(chosen: Shape) {
 
 pub fn choose_tool(chosen: Tool) { @tool = chosen }
 
-// A second finger is ignored until the first lets go.
+// A second finger is ignored until the first lets go. The same pointer may press again, since a
+// menu can swallow its release.
 pub fn press(event: PointerEvent) {
-  if event.button != 0 or @grip is not none { return }
+  if event.button != 0 or (@grip is some(held) and held.pointer != event.id) { return }
   @is_paused = false
-  if @tool == :shape { @shape = none }
   start = Vector { x: event.x, y: event.y }
   lens = Camera(@viewpoint.shot(@pose), Vector { x: event.width, y: event.height })
   @grip = Grip { pointer: event.id, tool: @tool, camera: lens, pose: @pose, start, now: start }

@@ -1,0 +1,52 @@
+// The keyboard. The arrows act for as long as they're held, and the other keys at a press.
+import widgets/shortcuts { Command }
+import ./hush
+import ./shore { Side }
+import ./state
+
+pub type Action = shake | switch_tool | close_up | sight | sound | pause | about
+
+pub const commands: List<Command<Action>> = [
+  Command { id: :shake, label: "Shake", keys: "s" },
+  Command { id: :switch_tool, label: "Switch between tipping and shaping", keys: "t" },
+  Command { id: :close_up, label: "Close-up", keys: "c" },
+  Command { id: :sight, label: "What birds see", keys: "b" },
+  Command { id: :sound, label: "Sound", keys: "m" },
+  Command { id: :pause, label: "Pause or play", keys: "p" },
+  Command { id: :about, label: "About", keys: "?" },
+]
+
+var listener = shortcuts.Listener()
+
+table arrow(key: Str) -> Side? {
+  "ArrowLeft"  => :left
+  "ArrowRight" => :right
+  else         => none
+}
+
+pub fn press(event: KeyEvent) {
+  // With a modifier a key is the browser's, as for going back.
+  if event.alt or event.ctrl or event.meta { return }
+  if arrow(event.key) is some(side) {
+    event.prevent_default()
+    state.hold_arrow(side)
+  } else if not event.repeat and @listener.press(event, commands) is some(chosen) {
+    run(chosen)
+  }
+}
+
+pub fn release(event: KeyEvent) {
+  if arrow(event.key) is some(side) { state.release_arrow(side) }
+}
+
+fn run(chosen: Action) {
+  match chosen {
+    :shake => state.shake()
+    :switch_tool => state.choose_tool(if state.tool == :tip { :shape } else { :tip })
+    :close_up => state.toggle_close_up()
+    :sight => state.toggle_sight()
+    :sound => hush.toggle()
+    :pause => state.toggle_pause()
+    :about => state.show_about(true)
+  }
+}

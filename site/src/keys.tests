@@ -1,0 +1,37 @@
+import test_tabs { wait }
+import ./page { is_chosen, open_calm, picture }
+
+with test_tabs
+
+test "each key does what its button does, and only once if it's held" {
+  set_time_limit(120s)
+  tab = open_calm()
+  for (key, button) in [
+    ("t", "Shape sand"), ("c", "Close-up"), ("b", "What birds see"), ("m", "Sound"),
+  ] {
+    tab.key_down(key)
+    tab.key_repeat(key)
+    tab.key_up(key)
+    expect is_chosen(tab, button)
+    tab.press(key)
+    expect not is_chosen(tab, button)
+  }
+
+  tab.press("p")
+  expect tab.is_visible("Play")
+  tab.press("s")
+  expect tab.is_visible("Pause")
+}
+
+test "an arrow that's let go while About is open doesn't leave the bottle tipped" {
+  set_time_limit(120s)
+  tab = open_calm()
+  tab.key_down("left")
+  tab.press("?")
+  expect tab.is_visible("Back to the shore")
+  tab.key_up("left")
+  tab.click("Back to the shore")
+  wait(1s)
+  expect not tab.is_visible("Back to the shore")
+  expect tab.name_of(picture) == "The bottle, lying level"
+}
