@@ -83,8 +83,14 @@ pub fn Bird.looking(self, shore: Shore, seconds: F64) -> Bird {
 
 pub fn Bird.choose(self, shore: Shore) -> Activity {
   // It runs only from a front that it sees, and one that's too near always makes it run or fly.
-  claim if result == :running { @is_alarmed() }
-  claim if @is_alarmed() { result is :running | :flying }
+  claim if result == :running {
+    @front is some(front) and front.distance <= @alarm_distance()
+  }
+
+  claim if @front is some(front) and front.distance <= @alarm_distance() {
+    result is :running | :flying
+  }
+
   claim if result == :feeding { @is_on_dry_sand(shore) }
 
   // It never just stands there under a wave.
@@ -141,7 +147,7 @@ pub fn Bird.advance(edit self, shore: Shore, seconds: F64) {
   claim @activity == looked.choose(shore)
   claim if @activity == :feeding { @is_on_dry_sand(shore) }
 
-  // It never runs toward the water that it's running from.
+  // It never runs facing the water that it's running from.
   claim if @activity == :running { @front is some(front) and @facing != front.side }
 
   self = @looking(shore, seconds)

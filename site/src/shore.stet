@@ -52,6 +52,9 @@ pub fn Shore.is_covered(self, column: Int) -> Bool {
 }
 
 pub fn Shore.is_dry_around(self, column: Column, reach: Int) -> Bool {
+  claim result
+    == every other, spot in @spots { (other - column).abs() > reach or not spot.is_covered }
+
   every other in column - reach..=column + reach { not @is_covered(other) }
 }
 
@@ -85,8 +88,14 @@ pub fn Shore.downhill_from(self, column: Column) -> Side {
 
 // Whether an eye above one column sees water on another, over all the sand that's between them.
 pub fn Shore.shows_water(self, from: Column, eye: Tenths, to: Int) -> Bool {
+  claim if result { 0 <= to < columns and @spots[to].is_covered }
+
+  // Nothing can hide the water that's right beside it.
+  claim if @is_covered(to) and (to - from).abs() <= 1 { result }
+
+  if not @is_covered(to) { return false }
   distance = (to - from).abs()
-  if distance > sight_range or not @is_covered(to) { return false }
+  if distance > sight_range { return false }
   every between in min(from, to) + 1..max(from, to) {
     (@spots[between].sand - eye) * distance <= (@spots[to].crest - eye) * (between - from).abs()
   }

@@ -1,5 +1,7 @@
+import random
 import ./bird { Activity }
 import ./grid { cell_at }
+import ./motion { Pose }
 
 const frame = 1.0 / 60.0
 
@@ -16,11 +18,41 @@ fn waterline(scene: Scene) -> Int {
 
 fn droplets_in(scene: Scene) -> Int { scene.water.droplets + scene.oil.droplets }
 
+// Whether a point is drawn blue, by how many of the water's edges are above it.
+fn is_under_water(scene: Scene, point: Vector) -> Bool {
+  var crossings = 0
+  for edge in scene.water_edges {
+    for i, start in edge {
+      end = edge[(i + 1) % edge.size]
+      if (start.x <= point.x) == (end.x <= point.x) { continue }
+      if start.y + (end.y - start.y) * (point.x - start.x) / (end.x - start.x) > point.y {
+        crossings += 1
+      }
+    }
+  }
+
+  crossings % 2 == 1
+}
+
+fn expect_diners_are_dry(scene: Scene) {
+  for member in scene.members {
+    if member.bird.activity != :feeding { continue }
+    for column in member.bird.column() - 2..=member.bird.column() + 2 {
+      expect not is_under_water(scene, Vector {
+        x: F64(column) + 0.51,
+        y: scene.sand[column] + 0.6,
+      })
+    }
+  }
+}
+
 test "the cradle sends surf up the beach, and the birds chase it, feed and run" {
-  set_time_limit(120s)
+  set_time_limit(240s)
   var world = new_world()
   var seen = Set<Activity>(), highest = 0, lowest = 999, most_droplets = 0
   play(edit world, Controls { swell: :surf }, 21, scene => {
+    expect_diners_are_dry(scene)
+    expect is_under_water(scene, Vector { x: 60.2, y: 4.0 })
     for member in scene.members { seen.add(member.bird.activity) }
     (lowest, highest) = (min(lowest, waterline(scene)), max(highest, waterline(scene)))
     most_droplets = max(most_droplets, droplets_in(scene))
@@ -32,7 +64,7 @@ test "the cradle sends surf up the beach, and the birds chase it, feed and run" 
 }
 
 test "a shake breaks the sea into droplets, and they find their way back" {
-  set_time_limit(120s)
+  set_time_limit(240s)
   var world = new_world(), most_droplets = 0
   world.shake()
   play(edit world, Controls {}, 6, scene => most_droplets = max(most_droplets, droplets_in(scene)))
@@ -58,6 +90,27 @@ test "layers that slide past each other curl over, and layers at rest don't" {
   if is_nudged { world.nudge() }
   play(edit world, Controls {}, 1, _ => {})
   expect has_overhang(world) == is_nudged
+}
+
+test "through rough handling, the counts hold and no bird is drawn feeding under water" {
+  set_time_limit(240s)
+  var world = new_world(), rng = random.new(each(1, 2))
+  (water, oil) = (world.scene().water.total(), world.scene().oil.total())
+  for round in 0..8 {
+    if round % 3 == 0 { world.shake() }
+    if round == 4 { world.choose_beach(:island) }
+    finger = Vector { x: 280.0 * rng.float() - 40.0, y: 110.0 * rng.float() - 20.0 }
+    held = Pose { tilt: rng.float() - 0.5 }
+    play(
+      edit world,
+      Controls { held, finger: if round % 2 == 1 { finger } else { none } },
+      1,
+      scene => {
+        expect scene.water.total() == water and scene.oil.total() == oil
+        expect_diners_are_dry(scene)
+      },
+    )
+  }
 }
 
 test "the world keeps time at any frame rate, and skips a long gap" {
