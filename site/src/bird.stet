@@ -60,7 +60,10 @@ pub fn Bird.alarm_distance(self) -> Int {
 fn Bird.share_of_sand(self) -> Int {
   front = @front else return shore.sight_range
   far_end = if front.side == :left { rightmost } else { leftmost }
-  (column_at(far_end) - front.column).abs() * (@temper.margin + 6) / 36
+  sand_left = (column_at(far_end) - front.column).abs()
+
+  // The most timid bird that there could be would want all of it.
+  sand_left * (@temper.margin + 6) / 36
 }
 
 // This is given no shore, so water that the bird can't see can't alarm it.
@@ -128,8 +131,10 @@ fn Bird.pastime(self) -> Activity {
   if @activity == :chasing and @activity_time > 1.2 * @temper.probe_time { return :feeding }
   if @front is some(front) {
     slack = front.distance - @alarm_distance()
-    if @front_speed > 6.0 and slack < 10 { return :watching }
-    if @front_speed < 2.0 and slack > if @activity == :chasing { 2 } else { 7 } { return :chasing }
+    (is_surging, is_spent) = (@front_speed > 6.0, @front_speed < 2.0)
+    worth_chasing = if @activity == :chasing { 2 } else { 7 }
+    if is_surging and slack < 10 { return :watching }
+    if is_spent and slack > worth_chasing { return :chasing }
   }
 
   match @activity {

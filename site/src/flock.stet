@@ -1,17 +1,16 @@
 // The birds together, and the food that the waves leave for them.
-import ./bird { Bird, Temper }
+import ./bird { Bird, Margin, Temper }
 import ./grid { columns }
 import ./shore { Shore }
 import ./vector { Vector }
 
 // They're listed from the boldest to the most timid.
-pub table Name | title: Str | plumage: Literal | margin: bird.Margin | lead_time: F64
-    | probe_time: F64 {
-  pip   | "Pip"   | "#c0692f" | 4  | 0.3 | 0.45
-  skiff | "Skiff" | "#7c8794" | 8  | 0.4 | 0.6
-  dot   | "Dot"   | "#c19a55" | 12 | 0.5 | 0.5
-  wick  | "Wick"  | "#75553f" | 16 | 0.6 | 0.7
-  moth  | "Moth"  | "#a8968c" | 20 | 0.7 | 0.55
+pub table Name | title: Str | plumage: Literal | margin: Margin | lead_time: F64 | probe_time: F64 {
+  pip          | "Pip"      | "#c0692f"        | 4              | 0.3            | 0.45
+  skiff        | "Skiff"    | "#7c8794"        | 8              | 0.4            | 0.6
+  dot          | "Dot"      | "#c19a55"        | 12             | 0.5            | 0.5
+  wick         | "Wick"     | "#75553f"        | 16             | 0.6            | 0.7
+  moth         | "Moth"     | "#a8968c"        | 20             | 0.7            | 0.55
 }
 
 const elbow_room = 6.0
@@ -32,7 +31,6 @@ pub data Member { name: Name, bird: Bird, morsels: Int = 0 }
 pub type Flock {
   pub readonly shore: Shore,
   pub readonly members: List<Member>,
-
   pub readonly patches: List<Patch>,
 }
   // A bird feeds only where the sand is uncovered, from its tail to the tip of its bill.

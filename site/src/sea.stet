@@ -150,7 +150,7 @@ fn Sea.trade(edit self, one: Cell, other: Cell) {
 }
 
 fn Sea.next_slide(self, beach: Beach) -> (Cell, Cell)? {
-  var from: Cell = 0, to: Cell = 0, most = -1.0, least = 1.0
+  var from: Cell = 0, to: Cell = 0, most = F64.min_value(), least = F64.max_value()
   for column in first_sandy_column..base_column {
     floor = @floor_of(column)
     excess = F64(floor) - bed_under(beach, column)

@@ -32,6 +32,17 @@ test "the cells of sand follow the beach into a new shape" {
   }
 }
 
+test "heaping all the sand at one end takes none from the glass" {
+  var beach = Beach(:strand), sea = Sea(beach)
+  finger = Vector { x: each(75.0, 140.0, 200.0), y: 60.0 }
+  for _ in 0..400 {
+    beach.pull_toward(finger)
+    while sea.follow(beach) {}
+  }
+
+  for cell, is_open in sea.is_open { expect not is_open or glass.holds(cell) }
+}
+
 test "moving the sand leaves each column with the water that it had" {
   var sea = Sea(Beach(:strand))
   before = sea.water.cells.chunks(rows).map(column => column.sum())

@@ -1,10 +1,10 @@
 // What the page knows, and everything that a person can do to it.
 import ./beach { Shape }
 import ./camera { Camera }
+import ./flock { Member }
 import ./grip { Grip, Tool }
 import ./motion { Pose, Swell }
 import ./scene { Controls, Count, Scene }
-import ./flock { Member }
 import ./shore { Side }
 import ./vector { Vector }
 import ./viewpoint { Viewpoint }
@@ -57,18 +57,13 @@ pub fn advance(edit bottle: World, seconds: F64) -> Scene {
 
   // The camera keeps still under a pointer, or the sand would be shaped in the wrong place.
   if @grip is none { @viewpoint.follow(latest, @is_close, seconds) }
-  if @is_paused
-      or @report.members.is_empty()
-      or latest.seconds >= @report.seconds + report_interval {
-    @report = Report {
-      seconds: latest.seconds,
-      water: latest.water,
-      oil: latest.oil,
-      members: latest.members,
-    }
-  }
-
+  is_due = @report.members.is_empty() or latest.seconds >= @report.seconds + report_interval
+  if is_due or @is_paused { @report = report_of(latest) }
   latest
+}
+
+fn report_of(latest: Scene) -> Report {
+  Report { seconds: latest.seconds, water: latest.water, oil: latest.oil, members: latest.members }
 }
 
 fn controls() -> Controls {
