@@ -27,7 +27,7 @@ pub type Beach { pub readonly heights: List<F64> }
 
 pub fn Beach.new(shape: Shape) -> Beach {
   var beach = Beach { heights: List.filled_by(columns, column => outline_at(shape, column)) }
-  for _ in 0..12 { beach.smooth() }
+  for _ in 0..12 { beach.smooth(_ => 1.0) }
   beach.settle()
   beach
 }
@@ -52,12 +52,18 @@ pub fn Beach.slope_at(self, x: F64) -> F64 { (@height_at(x + 1.0) - @height_at(x
 pub fn Beach.pull_toward(edit self, finger: Vector) {
   goal = finger.y.clamp(0.0, tallest_dune)
   for column, edit height in @heights {
-    offset = (F64(column) + 0.5 - finger.x) / brush_radius
-    nearness = max(1.0 - offset * offset, 0.0)
-    height += ((goal - height) * 0.2).clamp(-0.6, 0.6) * nearness * nearness
+    pull = ((goal - height) * 0.2).clamp(-0.6, 0.6)
+    height += pull * nearness(column, finger, brush_radius)
   }
 
+  @smooth(column => nearness(column, finger, 3.5 * brush_radius))
   @settle()
+}
+
+// This is 1 at the finger, and fades to 0 at the radius.
+fn nearness(column: Int, finger: Vector, radius: F64) -> F64 {
+  offset = (F64(column) + 0.5 - finger.x) / radius
+  max(1.0 - offset * offset, 0.0).powi(2)
 }
 
 // Returns true once the beach has taken the other one's shape.
@@ -72,10 +78,12 @@ pub fn Beach.drift_toward(edit self, goal: Beach) -> Bool {
   share == 1.0
 }
 
-fn Beach.smooth(edit self) {
+// Rounds off the corners, by a strength from 0 to 1 in each column.
+fn Beach.smooth(edit self, strength: fn(Int) -> F64) {
   before = copy @heights
   for column in 1..columns - 1 {
-    @heights[column] = (before[column - 1] + before[column] + before[column + 1]) / 3.0
+    average = (before[column - 1] + before[column] + before[column + 1]) / 3.0
+    @heights[column] = blend(before[column], average, strength(column))
   }
 }
 

@@ -20,11 +20,11 @@ pub fn open_small(wants_less_motion: Bool = false) -> BrowserTab {
 // The cradle starts still for someone who asks for less motion.
 pub fn open_calm() -> BrowserTab { open_small(wants_less_motion: true) }
 
-// Where a cell is drawn while the bottle is level.
-pub fn on_picture(tab: BrowserTab, x: F64, y: F64) -> Vector {
+// Where a cell is drawn. The bottle is level unless a pose is given.
+pub fn on_picture(tab: BrowserTab, x: F64, y: F64, pose: Pose = Pose {}) -> Vector {
   box = tab.bounding_box(picture)
   Camera(whole_bottle, Vector { x: box.width, y: box.height })
-    .on_canvas(in_room(Vector { x, y }, Pose {}))
+    .on_canvas(in_room(Vector { x, y }, pose))
 }
 
 pub fn point_at_cell(tab: BrowserTab, x: F64, y: F64) {
@@ -32,8 +32,8 @@ pub fn point_at_cell(tab: BrowserTab, x: F64, y: F64) {
   tab.point_at(picture, point.x, point.y)
 }
 
-pub fn color_of_cell(tab: BrowserTab, x: F64, y: F64) -> TestColor {
-  point = on_picture(tab, x, y)
+pub fn color_of_cell(tab: BrowserTab, x: F64, y: F64, pose: Pose = Pose {}) -> TestColor {
+  point = on_picture(tab, x, y, pose: pose)
   tab.color_at(picture, point.x, point.y)
 }
 

@@ -1,6 +1,6 @@
 import test_tabs { BrowserTab, css, wait }
 import ./beach { Beach }
-import ./page { open_calm, open_small }
+import ./page { color_of_cell, open_calm, open_small }
 import ./scene { Controls, Scene }
 import ./world
 import ./sea { Sea }
@@ -56,13 +56,25 @@ test "a paused page shows the droplets and the birds of the moment when it stopp
   wait(100ms)
   shown = tab.texts(css(".detail, .flock b, .activity"))
 
-  var bottle = world.new_world(), moments = List<List<Text>>()
+  var bottle = world.new_world(), moments = List<Scene>()
   bottle.nudge()
   for step in 0..560 {
     bottle.advance(Controls { swell: :surf }, 1.0 / 120.0)
-    if step >= 530 { moments.push(figures_of(bottle.scene())) }
+    if step >= 530 { moments.push(bottle.scene()) }
   }
 
-  expect moments.has(shown)
+  scene = moments.first_where(moment => figures_of(moment) == shown)
+    else panic("no moment has {shown.join(", ")}")
   expect shown[0] != "none in droplets" and shown[4] != "0 morsels"
+
+  // The oil lets the sky through, and a bird doesn't.
+  for member in scene.members {
+    (x, y) = (member.bird.position.x, member.bird.position.y)
+    expect color_of_cell(tab, x - 0.5, y + 2.8, pose: scene.pose).a == 255
+    expect color_of_cell(tab, x, y + 12.0, pose: scene.pose).a < 255
+  }
+
+  largest = scene.water_droplets.max_by(droplet => droplet.units) else panic("there's no droplet")
+  color = color_of_cell(tab, largest.position.x, largest.position.y, pose: scene.pose)
+  expect color.b > color.r + 50
 }
