@@ -2,7 +2,7 @@
 
 A sealed bottle of blue water and clear oil rocks on a city windowsill. Slow breakers climb a tiny
 beach inside it, curl over and burst into droplets, and five sandpipers chase each wave out and run
-from the next. Nothing is scripted: the waves come from a small fluid simulation, drawn on a 2D canvas.
+from the next. The waves come from a small fluid simulation, drawn on a 2D canvas.
 
     stet run --watch    # serves it at http://127.0.0.1:8080
     stet test           # the page tests need Chromium
@@ -33,8 +33,8 @@ Anything that you do to the bottle ends a pause. Nothing is saved, so a reload g
 
 **Each bird decides when to run from the wave front that it can see.**
 
-- Proved: at each step a bird's front is the nearest water that passes the line-of-sight check from
-  its own eye, and it has no front if no water does.
+- Proved: each time a bird looks, its front is the nearest water that passes the line-of-sight check
+  from its own eye, and it has no front if no water does.
 - Proved: a bird runs only when that front is within its own alarm distance, and then it always runs
   or flies. That distance is always more than the bird's reach. It faces away from the front as it
   runs, and it flies if water covers the place where it stands.

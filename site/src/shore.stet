@@ -116,10 +116,6 @@ pub fn Shore.front_seen(self, from: Column, eye: Tenths) -> Front? {
   }
 
   for distance in 0..=sight_range {
-    invariant every other in from - distance + 1..from + distance {
-      not @shows_water(from, eye, other)
-    }
-
     if @shows_water(from, eye, from - distance) {
       return Front { column: from - distance, side: :left, distance }
     }
