@@ -7,12 +7,15 @@ const timid = Temper { margin: 12, lead_time: 0.8, probe_time: 0.6 }
 fn bird_at(x: F64, temper: Temper) -> Bird { Bird { temper, position: Vector { x, y: 10.0 } } }
 
 fn water_up_to(edge: Int) -> Shore { flat_shore(column => column <= edge) }
+fn water_from(edge: Int) -> Shore { flat_shore(column => column >= edge) }
 
-// A wave comes in from column 100 at 20 columns a second. Returns how near it gets before the bird
-// runs.
-fn distance_at_alarm(take bird: Bird) -> Int {
+// A wave comes in at 20 columns a second, from 50 columns away. Returns how near it gets before the
+// bird runs.
+fn distance_at_alarm(temper: Temper, side: Side) -> Int {
+  var bird = bird_at(if side == :left { 150.0 } else { 93.99 }, temper)
   for tick in 0..300 {
-    bird.advance(water_up_to(100 + tick / 3), frame)
+    shore = if side == :left { water_up_to(100 + tick / 3) } else { water_from(143 - tick / 3) }
+    bird.advance(shore, frame)
     if bird.activity == :running {
       return bird.front?.distance else panic("it ran from nothing")
     }
@@ -22,9 +25,11 @@ fn distance_at_alarm(take bird: Bird) -> Int {
 }
 
 test "each bird judges a wave for itself, by its margin and the wave's speed" {
+  side = each(Side.left, Side.right)
+
   // That's 5 + 0.3 × 20 columns for one, and 12 + 0.8 × 20 for the other.
-  expect 10 <= distance_at_alarm(bird_at(150.0, bold)) <= 11
-  expect 26 <= distance_at_alarm(bird_at(150.0, timid)) <= 28
+  expect 10 <= distance_at_alarm(bold, side) <= 11
+  expect 26 <= distance_at_alarm(timid, side) <= 28
 }
 
 test "a bird lets the water come closer when there's little sand left" {
@@ -32,6 +37,8 @@ test "a bird lets the water come closer when there's little sand left" {
   // them.
   expect bird_at(195.0, timid).looking(water_up_to(141), frame).alarm_distance() == 12
   expect bird_at(195.0, timid).looking(water_up_to(185), frame).alarm_distance() == 8
+  expect bird_at(48.0, timid).looking(water_from(102), frame).alarm_distance() == 12
+  expect bird_at(48.0, timid).looking(water_from(58), frame).alarm_distance() == 8
 }
 
 test "a bird outruns a wave, and keeps its feet dry" {
@@ -59,6 +66,17 @@ test "a bird doesn't run from water that a dune hides" {
   hidden.advance(with_dune(water_up_to(100), 105), frame)
   exposed.advance(water_up_to(100), frame)
   expect hidden.activity == :watching and exposed.activity == :running
+}
+
+test "a bird's eye is four cells up, so it sees over a ridge that's below its line of sight" {
+  // The line falls from 140 tenths to the water's 120, so it's at 130 half way.
+  var shore = water_up_to(100)
+  shore.spots[105].sand = 130
+  expect bird_at(110.5, timid).looking(shore, frame).front?.column == 100
+
+  // The lines to the next two columns pass the ridge at 130.9 and 131.7.
+  shore.spots[105].sand = 131
+  expect bird_at(110.5, timid).looking(shore, frame).front?.column == 98
 }
 
 test "a bird runs to the left from a wave on its right" {

@@ -86,12 +86,41 @@ pub fn Shore.downhill_from(self, column: Column) -> Side {
   if @spots[after].sand < @spots[before].sand { :right } else { :left }
 }
 
+// Whether the sand on a column rises above the straight line from an eye to a crest. The line's
+// height there is an average of its two ends, in which the nearer end counts for more.
+spec fn Shore.blocks(self, between: Column, from: Column, eye: Tenths, to: Column) -> Bool {
+  (sand, crest) = (@spots[between].sand, @spots[to].crest)
+  if from < between < to {
+    sand * (to - from) > eye * (to - between) + crest * (between - from)
+  } else if to < between < from {
+    sand * (from - to) > eye * (between - to) + crest * (from - between)
+  } else {
+    false
+  }
+}
+
 // Whether an eye above one column sees water on another, over all the sand that's between them.
 pub fn Shore.shows_water(self, from: Column, eye: Tenths, to: Int) -> Bool {
+  spec is_water_in_range = 0 <= to < columns and @spots[to].is_covered and -60 <= to - from <= 60
   claim if result { 0 <= to < columns and @spots[to].is_covered }
+  claim result
+    == (is_water_in_range and every between in 0..columns { not @blocks(between, from, eye, to) })
 
   // Nothing can hide the water that's right beside it.
   claim if @is_covered(to) and (to - from).abs() <= 1 { result }
+
+  // A bird is never blind to a wave across low sand, and it never sees through a dune.
+  claim if is_water_in_range and not result {
+    any between in min(from, to) + 1..max(from, to) {
+      @spots[between].sand > min(eye, @spots[to].crest)
+    }
+  }
+
+  claim if result {
+    every between in min(from, to) + 1..max(from, to) {
+      @spots[between].sand <= max(eye, @spots[to].crest)
+    }
+  }
 
   if not @is_covered(to) { return false }
   distance = (to - from).abs()

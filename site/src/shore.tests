@@ -32,6 +32,29 @@ test "a dune hides low water, but not a wave that towers over it" {
   expect shore.front_seen(110, eye)?.column == 95
 }
 
+test "a dune on the right hides just what one on the left does" {
+  var shore = with_dune(flat_shore(column => column >= 120), 115)
+  expect shore.front_seen(110, eye) is none
+  shore.spots[125].crest = 219
+  expect shore.front_seen(110, eye) is none
+  shore.spots[125].crest = 220
+  expect shore.front_seen(110, eye) == Front { column: 125, side: :right, distance: 15 }
+}
+
+test "on the island, an eye on either slope sees the water's edge at the foot of that slope" {
+  beach = Beach(:island)
+  shore = Shore.survey(Sea(beach), beach)
+  first_dry = (shore.spots[42..].find_where(spot => not spot.is_covered) else panic("no sand")) + 42
+  last_dry = shore.spots[..200].find_last_where(spot => not spot.is_covered) else panic("no sand")
+  (left, right) = (first_dry + 12, last_dry - 12)
+  expect shore.front_seen(left, shore.spots[left].sand + 40)?.column == first_dry - 1
+  expect shore.front_seen(right, shore.spots[right].sand + 40)?.column == last_dry + 1
+
+  // The top of the island is between each eye and the other shore.
+  expect not shore.shows_water(left, shore.spots[left].sand + 40, last_dry + 1)
+  expect not shore.shows_water(right, shore.spots[right].sand + 40, first_dry - 1)
+}
+
 test "the nearest dry sand has room on both sides" {
   shore = flat_shore(column => column <= 100 or 108 <= column <= 120)
   expect shore.nearest_dry(90, 3, 42, 200) == 104
