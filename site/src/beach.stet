@@ -24,6 +24,7 @@ pub table Shape | label: Str | outline: [F64; 12] {
 
 // The height of the sand at the middle of each column, or of the glass where that's bare.
 pub type Beach { pub readonly heights: List<F64> }
+  claim @heights.size == columns
 
 pub fn Beach.new(shape: Shape) -> Beach {
   var beach = Beach { heights: List.filled_by(columns, column => outline_at(shape, column)) }

@@ -59,6 +59,11 @@ pub inline fn Sea.wetness(self, cell: Int) -> F64 {
   F64(@water.cells[cell]) / F64(max(@units_in(cell), 1))
 }
 
+// This is where the wetness is at least a half, which is the part of the sea that's drawn blue.
+pub inline fn Sea.is_mostly_water(self, cell: Cell) -> Bool {
+  @water.cells[cell] >= max(@oil.cells[cell], 1)
+}
+
 // Sends `total` units from one cell to another, of which as near to `water` as can be are water.
 pub fn Sea.pour(edit self, from: Cell, to: Cell, total: Int, water: Int) {
   claim @sealed() == old @sealed() and @is_open == old @is_open

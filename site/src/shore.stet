@@ -29,17 +29,56 @@ pub const sight_range = 60
 // Water this close above the sand counts as covering it, even if there's a film of oil between.
 const headroom = 3
 
+// The rule that a survey has to follow, in the units themselves. Half and half counts as water.
+spec fn has_water(sea: Sea, column: Column, row: Int) -> Bool {
+  cell = column * rows + row
+  0 <= row < rows and sea.water.cells[cell] > 0 and sea.water.cells[cell] >= sea.oil.cells[cell]
+}
+
+// Whether there's mostly water in any of the four cells from the sand's surface up.
+pub spec fn is_under_water(sea: Sea, column: Column, sand: F64) -> Bool {
+  any row in row_at(sand)..row_at(sand) + 4 { has_water(sea, column, row) }
+}
+
+// Whether a crest is the top of the highest water below `end_row`, or of the sand if there's none.
+spec fn is_crest(crest: Tenths, sea: Sea, column: Column, sand: F64, end_row: Int) -> Bool {
+  is_on_water = crest % 10 == 0 and has_water(sea, column, crest / 10 - 1)
+  is_clear = every row in row_at(sand)..end_row {
+    (row + 1) * 10 <= crest or not has_water(sea, column, row)
+  }
+
+  is_clear and (crest == tenths(sand) or (is_on_water and crest > row_at(sand) * 10))
+}
+
+spec fn Spot.describes(self, sea: Sea, column: Column, sand: F64) -> Bool {
+  @sand == tenths(sand)
+    and @is_covered == is_under_water(sea, column, sand)
+    and is_crest(@crest, sea, column, sand, rows)
+}
+
+pub spec fn Shore.describes(self, sea: Sea, beach: Beach) -> Bool {
+  every column, spot in @spots { spot.describes(sea, column, beach.heights[column]) }
+}
+
 pub fn Shore.survey(sea: Sea, beach: Beach) -> Shore {
+  claim result.describes(sea, beach)
+
   var spots = [Spot { sand: 0, crest: 0, is_covered: false }; columns]
   for column in 0..columns { spots[column] = spot_at(sea, column, beach.heights[column]) }
   Shore { spots }
 }
 
 fn spot_at(sea: Sea, column: Column, sand: F64) -> Spot {
+  claim result.describes(sea, column, sand)
+
   var spot = Spot { sand: tenths(sand), crest: tenths(sand), is_covered: false }
   surface = row_at(sand)
   for row in surface..rows {
-    if sea.wetness(cell_at(column, row)) < 0.5 { continue }
+    invariant spot.sand == tenths(sand) and is_crest(spot.crest, sea, column, sand, row)
+    invariant spot.is_covered
+      == any below in surface..min(row, surface + 4) { has_water(sea, column, below) }
+
+    if not sea.is_mostly_water(cell_at(column, row)) { continue }
     spot.crest = (row + 1) * 10
     if row <= surface + headroom { spot.is_covered = true }
   }

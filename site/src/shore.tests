@@ -1,4 +1,5 @@
 import ./helpers { flat_shore, with_dune }
+import ./vector { Vector }
 
 const eye = 130
 
@@ -8,6 +9,29 @@ test "a calm sea covers the sand that's below its level, and no more" {
     expect spot.is_covered == (spot.sand < 270) or spot.sand == 270
     expect spot.crest == max(spot.sand, 270)
   }
+}
+
+// A calm sea, with some of its deep water traded for the oil in one cell above the dry beach.
+fn survey_with(units: Int, column: Column, rows_up: Int) -> Shore {
+  beach = Beach(:strand)
+  var sea = Sea(beach)
+  sea.pour(cell_at(60, 10), cell_at(column, row_at(beach.heights[column]) + rows_up), 0, units)
+  Shore.survey(sea, beach)
+}
+
+test "a cell that's half water covers the sand, if it's one of the four from the surface up" {
+  (column, rows_up) = (each(165, 180, 203), each(0..6))
+  expect survey_with(5000, column, rows_up).is_covered(column) == (rows_up < 4)
+  expect not survey_with(4999, column, rows_up).is_covered(column)
+}
+
+test "the survey and the picture agree on which cells are water" (water: u16, oil: u16) {
+  var sea = Sea(Beach(:strand))
+  (deep, high, cell) = (cell_at(60, 10), cell_at(60, 50), cell_at(61, 50))
+  sea.condense(:oil, [cell], Vector {})
+  sea.pour(deep, cell, Int(water) % 10_001, Int(water) % 10_001)
+  sea.pour(high, cell, Int(oil) % 10_001, 0)
+  expect sea.is_mostly_water(cell) == (sea.wetness(cell) >= 0.5)
 }
 
 test "the nearer of two fronts is the one that's seen" {

@@ -46,12 +46,29 @@ fn expect_diners_are_dry(scene: Scene) {
   }
 }
 
+// Sand that's drawn under more than a film of water is covered, and sand that's covered has water
+// drawn in one of its four cells.
+fn expect_survey_matches_outline(scene: Scene) {
+  for column in 42..205 {
+    (x, sand) = (F64(column) + 0.5, scene.sand[column])
+    if scene.shore.is_covered(column) {
+      // The outline goes right through the center of a cell that's exactly half water.
+      expect [0.499, 0.501].any(part => any row in 0..4 {
+        is_under_water(scene, Vector { x, y: sand.floor() + F64(row) + part })
+      })
+    } else {
+      expect not is_under_water(scene, Vector { x, y: sand + 0.6 })
+    }
+  }
+}
+
 test "the cradle sends surf up the beach, and the birds chase it, feed and run" {
   set_time_limit(240s)
   var world = new_world()
   var seen = Set<Activity>(), highest = 0, lowest = 999, most_droplets = 0
   play(edit world, Controls { swell: :surf }, 21, scene => {
     expect_diners_are_dry(scene)
+    expect_survey_matches_outline(scene)
     expect is_under_water(scene, Vector { x: 60.2, y: 4.0 })
     for member in scene.members { seen.add(member.bird.activity) }
     (lowest, highest) = (min(lowest, waterline(scene)), max(highest, waterline(scene)))
@@ -108,6 +125,7 @@ test "through rough handling, the counts hold and no bird is drawn feeding under
       scene => {
         expect scene.water.total() == water and scene.oil.total() == oil
         expect_diners_are_dry(scene)
+        expect_survey_matches_outline(scene)
       },
     )
   }
