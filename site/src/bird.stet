@@ -99,6 +99,16 @@ pub fn Bird.choose(self, shore: Shore) -> Activity {
   // It never just stands there under a wave.
   claim if shore.is_covered(@column()) { result == :flying }
 
+  // Water that it can't see never makes it take off, unless that's over its own feet.
+  claim if result == :flying and @activity != :flying {
+    shore.is_covered(@column()) or @is_alarmed()
+  }
+
+  // If it's standing with a clear beach behind it, it runs and doesn't fly.
+  claim if @is_alarmed() and @activity is not :running | :flying and @has_room_behind(shore) {
+    result == :running
+  }
+
   if shore.is_covered(@column()) { return :flying }
   if @activity == :flying and not @has_landed(shore) { return :flying }
   if @is_alarmed() {
@@ -107,6 +117,12 @@ pub fn Bird.choose(self, shore: Shore) -> Activity {
 
   if not @is_on_dry_sand(shore) { return :watching }
   @pastime()
+}
+
+spec fn Bird.has_room_behind(self, shore: Shore) -> Bool {
+  front = @front else return false
+  leftmost + 2.0 <= @position.x <= rightmost - 2.0
+    and every behind in 0..=reach { not shore.is_covered(@column() - front.side.step * behind) }
 }
 
 fn Bird.has_landed(self, shore: Shore) -> Bool {
@@ -146,6 +162,26 @@ fn Bird.pastime(self) -> Activity {
   }
 }
 
+// The whole rule about running, for a bird that was `before` and has since looked at this shore.
+pub spec fn Bird.has_heeded(self, before: Bird, shore: Shore, seconds: F64) -> Bool {
+  alarm_distance = before.looking(shore, seconds).alarm_distance()
+  is_too_near = @front is some(front) and front.distance <= alarm_distance
+  is_caught = shore.is_covered(before.column())
+  @front == shore.front_seen(before.column(), tenths(before.position.y + eye_height))
+    and identical(@temper, before.temper)
+    and match @activity {
+      :running => is_too_near and not is_caught and @has_gained_ground(before, seconds)
+      :flying => is_too_near or is_caught or before.activity == :flying
+      else => not is_too_near and not is_caught
+    }
+}
+
+// Whether it has moved the way that it faces. The world's steps are well inside these limits.
+spec fn Bird.has_gained_ground(self, before: Bird, seconds: F64) -> Bool {
+  if not 0.001 <= seconds <= 1.0 { return true }
+  if @facing == :right { @position.x > before.position.x } else { @position.x < before.position.x }
+}
+
 pub fn Bird.advance(edit self, shore: Shore, seconds: F64) {
   spec looked = (old self).looking(shore, seconds)
   claim @front == shore.front_seen(old @column(), tenths(old @position.y + eye_height))
@@ -154,6 +190,7 @@ pub fn Bird.advance(edit self, shore: Shore, seconds: F64) {
 
   // It never runs facing the water that it's running from.
   claim if @activity == :running { @front is some(front) and @facing != front.side }
+  claim @has_heeded(old self, shore, seconds)
 
   self = @looking(shore, seconds)
   activity = @choose(shore)
@@ -184,15 +221,20 @@ fn Bird.heading(self, shore: Shore) -> Side {
 fn Bird.ground(self, shore: Shore) -> F64 { F64(shore.spots[@column()].sand) / 10.0 }
 
 fn Bird.go_forward(edit self, seconds: F64) {
+  spec has_room = leftmost < old @position.x + F64(old @facing.step) < rightmost
+  claim if @activity == :running and has_room { @has_gained_ground(old self, seconds) }
+
   stride = F64(@facing.step) * @activity.speed * seconds
   @position.x = (@position.x + stride).clamp(leftmost, rightmost)
 }
 
 // A bird that's standing or feeding holds its ground.
-pub fn Bird.sidestep(edit self, distance: F64) {
-  if @activity.speed > 0.0 {
-    @position.x = (@position.x + distance).clamp(leftmost, rightmost)
-  }
+pub fn Bird.sidestepping(self, distance: F64) -> Bird {
+  claim identical(result, Bird { ..self, position: Vector { ..@position, x: result.position.x } })
+
+  if @activity.speed == 0.0 { return self }
+  x = (@position.x + distance).clamp(leftmost, rightmost)
+  Bird { ..self, position: Vector { ..@position, x } }
 }
 
 fn Bird.walk(edit self, shore: Shore, seconds: F64) {

@@ -85,6 +85,20 @@ test "a bird runs to the left from a wave on its right" {
   expect bird.activity == :running and bird.position.x < 110.5
 }
 
+test "a bird flies when the glass or more water is at its back" {
+  var cornered = bird_at(rightmost, bold), hemmed_in = bird_at(110.5, bold)
+  cornered.advance(water_up_to(198), frame)
+  hemmed_in.advance(flat_shore(column => column <= 108 or column >= 113), frame)
+  expect cornered.activity == :flying and hemmed_in.activity == :flying
+}
+
+test "a bird stops feeding when water comes within its reach unseen, but it doesn't run" {
+  var bird = Bird { ..bird_at(110.5, bold), activity: :feeding }
+  edge = each(106, 107)
+  bird.advance(with_dune(water_up_to(edge), 108), frame)
+  expect bird.front is none and bird.activity == if edge == 106 { :feeding } else { :watching }
+}
+
 test "a bird that's caught flies to dry sand and lands" {
   var bird = bird_at(110.0, bold)
   shore = water_up_to(140)

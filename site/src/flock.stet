@@ -37,6 +37,13 @@ pub type Flock {
   claim every member in @members {
     member.bird.activity != :feeding or member.bird.is_on_dry_sand(@shore)
   }
+  // A bird runs only with its back to water that's really there.
+  claim every member in @members {
+    member.bird.activity != :running
+      or (member.bird.front is some(front)
+        and @shore.is_covered(front.column)
+        and member.bird.facing != front.side)
+  }
 
 pub fn Flock.new(shore: Shore) -> Flock {
   Flock {
@@ -53,8 +60,18 @@ fn newcomer(name: Name, shore: Shore) -> Member {
   Member { name, bird: Bird { temper, position } }
 }
 
+// Whether each bird edged away from its neighbors, looked at the shore from there, and heeded it.
+pub spec fn Flock.has_heeded(self, before: Flock, seconds: F64) -> Bool {
+  places = before.members.map(member => member.bird.position.x)
+  @members.size == before.members.size and every i, member in @members {
+    looker = before.members[i].bird.sidestepping(crowding(places, i) * seconds)
+    member.name == before.members[i].name and member.bird.has_heeded(looker, @shore, seconds)
+  }
+}
+
 pub fn Flock.advance(edit self, shore: Shore, seconds: F64) {
   claim @shore == shore and @members.size == old @members.size
+  claim @has_heeded(old self, seconds)
 
   // No morsel is ever taken from under the water.
   claim every i, member in @members {
@@ -64,7 +81,7 @@ pub fn Flock.advance(edit self, shore: Shore, seconds: F64) {
   for column, edit patch in @patches { patch.advance(shore.is_covered(column), seconds) }
   places = @members.map(member => member.bird.position.x)
   for i, edit member in @members {
-    member.bird.sidestep(crowding(places, i) * seconds)
+    member.bird = member.bird.sidestepping(crowding(places, i) * seconds)
     member.advance(shore, edit @patches, seconds)
   }
 
@@ -73,6 +90,8 @@ pub fn Flock.advance(edit self, shore: Shore, seconds: F64) {
 
 // How fast, and which way, a bird edges away from any others that are on top of it.
 fn crowding(places: [F64], index: Int) -> F64 {
+  claim result.abs() <= 6.5
+
   var push = 0.0
   for other, place in places {
     gap = places[index] - place
@@ -86,6 +105,7 @@ fn crowding(places: [F64], index: Int) -> F64 {
 fn Member.advance(edit self, shore: Shore, edit patches: List<Patch>, seconds: F64) {
   claim @bird.activity != :feeding or @bird.is_on_dry_sand(shore)
   claim @morsels == old @morsels or @bird.is_on_dry_sand(shore)
+  claim @name == old @name and @bird.has_heeded(old @bird, shore, seconds)
 
   @bird.advance(shore, seconds)
   is_probing_deep = @bird.activity == :feeding and @bird.activity_time >= 0.25

@@ -37,6 +37,21 @@ test "each morsel is eaten once, and the sand that it was in stays damp" {
   expect emptied.all(patch => patch.dampness > 0.6)
 }
 
+test "the flock runs from a rising sea, unless a dune hides it" {
+  var flock = new_flock(), runners = Set<Name>()
+  is_hidden = each(false, true)
+  for tick in 0..180 {
+    var shore = flat_shore(column => column <= 112 + tick / 6)
+    if is_hidden { shore.spots[143].sand = 300 }
+    flock.advance(shore, frame)
+    for member in flock.members {
+      if member.bird.activity is :running | :flying { runners.add(member.name) }
+    }
+  }
+
+  expect runners.size == if is_hidden { 0 } else { 5 }
+}
+
 test "birds edge apart, even from the very same spot, unless they're hemmed in" {
   places = [100.0, 100.0, 120.0, 124.0, 128.0, 150.0]
   expect List.filled_by(6, index => crowding(places, index)) == [-6.5, 6.5, -6.5, 0.0, 6.5, 0.0]
