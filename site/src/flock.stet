@@ -33,6 +33,7 @@ pub type Flock {
   pub readonly members: List<Member>,
   pub readonly patches: List<Patch>,
 }
+  claim @patches.size == columns
   // A bird feeds only where the sand is uncovered, from its tail to the tip of its bill.
   claim every member in @members {
     member.bird.activity != :feeding or member.bird.is_on_dry_sand(@shore)
@@ -73,9 +74,16 @@ pub fn Flock.advance(edit self, shore: Shore, seconds: F64) {
   claim @shore == shore and @members.size == old @members.size
   claim @has_heeded(old self, seconds)
 
-  // No morsel is ever taken from under the water.
+  // No morsel is ever taken from under the water, or by a bird that has water within its reach.
+  claim every column, patch in @patches { patch.has_morsel or not shore.is_covered(column) }
   claim every i, member in @members {
     member.morsels == old @members[i].morsels or member.bird.is_on_dry_sand(shore)
+  }
+
+  // A bird catches one at a time, and only while it's feeding.
+  claim every i, member in @members {
+    member.morsels == old @members[i].morsels
+      or (member.morsels == old @members[i].morsels + 1 and member.bird.activity == :feeding)
   }
 
   for column, edit patch in @patches { patch.advance(shore.is_covered(column), seconds) }
@@ -106,6 +114,23 @@ fn Member.advance(edit self, shore: Shore, edit patches: List<Patch>, seconds: F
   claim @bird.activity != :feeding or @bird.is_on_dry_sand(shore)
   claim @morsels == old @morsels or @bird.is_on_dry_sand(shore)
   claim @name == old @name and @bird.has_heeded(old @bird, shore, seconds)
+
+  // Each morsel that it gains has gone from an uncovered column within its reach.
+  claim if @morsels == old @morsels {
+    identical(patches, old patches)
+  } else {
+    @morsels == old @morsels + 1 and @bird.activity == :feeding and any column in 0..patches.size {
+      (column - @bird.column()).abs() <= bird.reach
+        and not shore.is_covered(column)
+        and old patches[column].has_morsel
+        and not patches[column].has_morsel
+    }
+  }
+
+  claim patches.size == old patches.size
+  claim every column, patch in patches {
+    identical(patch, old patches[column]) or not shore.is_covered(column)
+  }
 
   @bird.advance(shore, seconds)
   is_probing_deep = @bird.activity == :feeding and @bird.activity_time >= 0.25

@@ -1,4 +1,5 @@
 import ./helpers { flat_shore }
+import ./shore { Side }
 
 const frame = 1.0 / 60.0
 
@@ -35,6 +36,16 @@ test "each morsel is eaten once, and the sand that it was in stays damp" {
   emptied = flock.patches[..141].filter(patch => not patch.has_morsel)
   expect emptied.size > 0 and emptied.size == flock.members.sum(member => member.morsels)
   expect emptied.all(patch => patch.dampness > 0.6)
+}
+
+test "a bird takes the morsel that's three columns ahead of its feet" {
+  (shore, facing) = (flat_shore(_ => false), each(Side.left, Side.right))
+  var member = newcomer(:dot, shore), patches = List.filled(columns, Patch { has_morsel: true })
+  member.bird = Bird { ..member.bird, facing, activity: :feeding, activity_time: 0.25 }
+  member.bird.position.x = 120.5
+  member.advance(shore, edit patches, frame)
+  expect member.morsels == 1 and patches.count(patch => not patch.has_morsel) == 1
+  expect not patches[if facing == :left { 117 } else { 123 }].has_morsel
 }
 
 test "the flock runs from a rising sea, unless a dune hides it" {
