@@ -15,6 +15,10 @@ pub data Count { in_layer: Int = 0, in_droplets: Int = 0, droplets: Int = 0 }
 
 pub fn Count.total(self) -> Int { @in_layer + @in_droplets }
 
+pub spec fn Count.tallies(self, droplets: [Droplet]) -> Bool {
+  @droplets == droplets.size and @in_droplets == droplets.sum(droplet => droplet.units)
+}
+
 pub data Scene {
   seconds: F64,
   pose: Pose,

@@ -23,6 +23,11 @@ pub type Sea {
   claim every cell in 0..cell_count {
     @is_open[cell] or (@water.cells[cell] == 0 and @oil.cells[cell] == 0)
   }
+  // No method, even one that's added later, changes the amount of either liquid or of solid.
+  claim every method {
+    @sealed() == old @sealed()
+      and @is_open.count(is_open => is_open) == old @is_open.count(is_open => is_open)
+  }
 
 // A calm sea beside this beach.
 pub fn Sea.new(beach: Beach) -> Sea {

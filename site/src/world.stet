@@ -4,6 +4,7 @@ import ./boundary { Boundary }
 import ./current { Current }
 import ./flock { Flock }
 import ./foam { Foam }
+import ./grid { columns }
 import ./light
 import ./liquid { Liquid }
 import ./motion { Motion }
@@ -36,6 +37,10 @@ pub unique type World {
   steps: Int = 0,
   unspent_time: F64 = 0.0,
 }
+  // The birds always go by the water and the sand that are in the bottle now.
+  claim @flock.shore.describes(@sea, @beach)
+  // Nothing that's done to the bottle changes how much of either liquid it has.
+  claim every method { @sea.sealed() == old @sea.sealed() }
 
 export fn new_world() -> World {
   beach = Beach(:strand)
@@ -75,9 +80,14 @@ export fn World.advance(edit self, controls: Controls, seconds: F64) {
 
 fn World.step(edit self, controls: Controls) {
   claim @sea.sealed() == old @sea.sealed()
+  claim @flock.has_heeded(old @flock, step_time)
 
   @motion.advance(controls.held, controls.swell, step_time)
-  if @steps % 2 == 0 { @move_sand(controls) }
+  if @steps % 2 == 0 and shape_sand(edit @beach, edit @next_beach, controls.finger) {
+    while @sea.follow(@beach) {}
+    @current.fit_to(@sea.is_open)
+  }
+
   @boundary.measure(@sea)
   gravity = @motion.gravity()
   unrest = (gravity - Vector { y: -1.0 }).length()
@@ -96,25 +106,37 @@ fn World.step(edit self, controls: Controls) {
   @steps += 1
 }
 
-fn World.move_sand(edit self, controls: Controls) {
-  claim @sea.sealed() == old @sea.sealed()
-
-  if controls.finger is some(finger) {
-    @next_beach = none
-    @beach.pull_toward(finger)
-  } else if @next_beach is some(goal) {
-    if @beach.drift_toward(goal) { @next_beach = none }
-  } else {
-    return
+// Returns false if there's nothing to move the sand.
+fn shape_sand(edit beach: Beach, edit next_beach: Beach?, finger: Vector?) -> Bool {
+  if finger is some(point) {
+    next_beach = none
+    beach.pull_toward(point)
+    return true
   }
 
-  while @sea.follow(@beach) {}
-  @current.fit_to(@sea.is_open)
+  goal = next_beach else return false
+  if beach.drift_toward(goal) { next_beach = none }
+  true
 }
 
 export fn World.scene(self) -> Scene {
   // The totals that the page is given are the ones that the bottle was sealed with.
   claim (result.water.total(), result.oil.total()) == @sea.sealed()
+
+  // Every droplet that's counted is handed over to be drawn, as the right liquid.
+  claim identical(result.water_droplets, @sea.water.droplets)
+    and identical(result.oil_droplets, @sea.oil.droplets)
+  claim result.water.tallies(result.water_droplets) and result.oil.tallies(result.oil_droplets)
+
+  // The page gets the real birds, and none of them is feeding with water over the sand that's
+  // drawn.
+  claim identical(result.members, @flock.members) and result.shore == @flock.shore
+  claim every member in result.members {
+    member.bird.activity != :feeding or every column in 0..columns {
+      (column - member.bird.column()).abs() > 3
+        or not shore.is_under_water(@sea, column, result.sand[column])
+    }
+  }
 
   wetness = List.filled_by(@sea.is_open.size, cell => @sea.wetness(cell))
   Scene {

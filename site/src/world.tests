@@ -2,6 +2,7 @@ import random
 import ./bird { Activity }
 import ./grid { cell_at }
 import ./motion { Pose }
+import ./shore { Side }
 
 const frame = 1.0 / 60.0
 
@@ -46,16 +47,20 @@ fn expect_diners_are_dry(scene: Scene) {
   }
 }
 
+// The outline goes right through the center of a cell that's exactly half water.
+fn is_in_outline(scene: Scene, center: Vector) -> Bool {
+  is_under_water(scene, center) or scene.water_edges.any(edge => edge.has(center))
+}
+
 // Sand that's drawn under more than a film of water is covered, and sand that's covered has water
 // drawn in one of its four cells.
 fn expect_survey_matches_outline(scene: Scene) {
   for column in 42..205 {
     (x, sand) = (F64(column) + 0.5, scene.sand[column])
     if scene.shore.is_covered(column) {
-      // The outline goes right through the center of a cell that's exactly half water.
-      expect [0.499, 0.501].any(part => any row in 0..4 {
-        is_under_water(scene, Vector { x, y: sand.floor() + F64(row) + part })
-      })
+      expect any row in 0..4 {
+        is_in_outline(scene, Vector { x, y: sand.floor() + F64(row) + 0.5 })
+      }
     } else {
       expect not is_under_water(scene, Vector { x, y: sand + 0.6 })
     }
@@ -129,6 +134,24 @@ test "through rough handling, the counts hold and no bird is drawn feeding under
       },
     )
   }
+}
+
+test "a chosen beach slides into place, and the birds find the water on both sides of the island" {
+  set_time_limit(240s)
+  var world = new_world(), sides = Set<Side>()
+  world.choose_beach(:island)
+  play(edit world, Controls { swell: :surf }, 14, scene => {
+    expect_diners_are_dry(scene)
+    expect_survey_matches_outline(scene)
+    for member in scene.members {
+      if member.bird.activity == :running { sides.add(member.bird.facing) }
+    }
+  })
+
+  expect world.next_beach is none
+  island = Beach(:island)
+  for column, height in world.scene().sand { expect height.is_near(island.heights[column], 1e-9) }
+  expect sides.size == 2
 }
 
 test "the world keeps time at any frame rate, and skips a long gap" {
