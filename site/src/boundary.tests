@@ -1,5 +1,6 @@
 import ./beach { Beach }
 import ./grid { cell_at, rows }
+import ./helpers { level_at }
 import ./vector { Vector }
 
 fn sea_after(steps: Int, gravity: Vector) -> Sea {
@@ -12,11 +13,6 @@ fn sea_after(steps: Int, gravity: Vector) -> Sea {
   }
 
   sea
-}
-
-fn level_at(sea: Sea, column: Int) -> F64 {
-  water = sea.water.cells[column * rows..(column + 1) * rows].sum()
-  F64(sea.floor_of(column)) + F64(water) / F64(units_per_cell)
 }
 
 test "a level sea stays where it is" {

@@ -1,4 +1,6 @@
-import ./grid { columns }
+import ./grid { Column, columns, rows }
+import ./liquid { units_per_cell }
+import ./sea { Sea }
 import ./shore { Shore, Spot }
 
 // Level sand ten cells up, under two cells of water wherever `is_covered` says.
@@ -16,4 +18,15 @@ pub fn flat_shore(is_covered: fn(Int) -> Bool) -> Shore {
 pub fn with_dune(take shore: Shore, column: Int) -> Shore {
   shore.spots[column] = Spot { sand: 160, crest: 160, is_covered: false }
   shore
+}
+
+// How high a column's water would stand if it all lay on the bed.
+pub fn level_at(sea: Sea, column: Column) -> F64 {
+  water = sea.water.cells[column * rows..(column + 1) * rows].sum()
+  F64(sea.floor_of(column)) + F64(water) / F64(units_per_cell)
+}
+
+// How steeply the water falls toward the beach, as it does at the face of a wave that's coming in.
+pub fn face_slope(sea: Sea, column: Column) -> F64 {
+  (level_at(sea, column - 2) - level_at(sea, column + 2)) / 4.0
 }

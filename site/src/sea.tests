@@ -1,4 +1,7 @@
 import ./beach { Shape }
+import ./boundary { Boundary }
+import ./current { Current }
+import ./helpers { face_slope, level_at }
 
 const deep = cell_at(60, 10)
 const high = cell_at(60, 50)
@@ -49,4 +52,55 @@ test "moving the sand leaves each column with the water that it had" {
   while sea.follow(Beach(:bank)) {}
   expect sea.water.cells.chunks(rows).map(column => column.sum()) == before
   expect sea.wetness(cell_at(100, 4)) == 1.0
+}
+
+// A sea at rest, but for a hump of water six cells high by the bottle's shoulder.
+fn sea_with_hump(is_open: List<Bool>) -> Sea {
+  water = List.filled_by(cell_count, cell => {
+    center = center_of(cell)
+    level = sea_level + 6.0 * (-((center.x - 55.0) / 14.0).powi(2)).exp()
+    share = 1.0 / (1.0 + ((center.y - level) / boundary_thickness).exp())
+    if is_open[cell] {
+      (share * F64(units_per_cell)).round().to_int_clamped(0, units_per_cell)
+    } else {
+      0
+    }
+  })
+
+  oil = List.filled_by(cell_count, cell => if is_open[cell] {
+    units_per_cell - water[cell]
+  } else {
+    0
+  })
+
+  Sea { is_open, water: Liquid(water), oil: Liquid(oil) }
+}
+
+data Wave { height: F64 = 0.0, steepness: F64 = 0.0 }
+
+// Lets the hump go, and measures the wave that it sends past column 138, near the strand's
+// waterline.
+fn wave_from_hump(is_open: List<Bool>) -> Wave {
+  var sea = sea_with_hump(is_open), wave = Wave {}
+  var boundary = Boundary(sea), current = Current(is_open)
+  for _ in 0..560 {
+    current.advance(boundary.wetness, Vector { y: -0.005 })
+    boundary.carry(edit sea, current)
+    boundary.measure(sea)
+    wave.height = max(wave.height, level_at(sea, 138) - sea_level)
+    wave.steepness = max(wave.steepness, face_slope(sea, 138))
+  }
+
+  wave
+}
+
+test "a wave is taller and steeper on the slope than the same wave in a bottle with no sand" {
+  set_time_limit(120s)
+  on_slope = wave_from_hump(Sea(Beach(:strand)).is_open)
+  in_the_deep = wave_from_hump(List.filled_by(cell_count, cell => glass.holds(cell)))
+  expect in_the_deep.height > 1.0 and in_the_deep.steepness > 0.02
+
+  // Both are about half as much again.
+  expect on_slope.height > 1.3 * in_the_deep.height
+  expect on_slope.steepness > 1.3 * in_the_deep.steepness
 }

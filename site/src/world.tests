@@ -1,6 +1,7 @@
 import random
 import ./bird { Activity }
 import ./grid { cell_at }
+import ./helpers { face_slope }
 import ./motion { Pose }
 import ./shore { Side }
 
@@ -83,6 +84,26 @@ test "the cradle sends surf up the beach, and the birds chase it, feed and run" 
   expect lowest < 135 and highest > 170 and most_droplets > 10
   expect seen.has(:chasing) and seen.has(:feeding) and seen.has(:running)
   expect world.scene().members.all(member => member.morsels > 0)
+}
+
+fn steepest_face(world: World, first: Int, last: Int) -> F64 {
+  var steepest = 0.0
+  for column in first..=last { steepest = max(steepest, face_slope(world.sea, column)) }
+  steepest
+}
+
+// The strand's sand begins to rise at about column 85, and a calm sea meets it at 147.
+test "the cradle's wave is gentle in deep water, and steepens on the slope" {
+  set_time_limit(240s)
+  var world = new_world(), in_the_deep = 0.0, on_slope = 0.0
+  for _ in 0..11 * 60 {
+    world.advance(Controls { swell: :surf }, frame)
+    in_the_deep = max(in_the_deep, steepest_face(world, 50, 80))
+    on_slope = max(on_slope, steepest_face(world, 110, 140))
+  }
+
+  // That's under 22° in one place, and over 55° in the other.
+  expect 0.1 < in_the_deep < 0.4 and on_slope > 1.5
 }
 
 test "a shake breaks the sea into droplets, and they find their way back" {
