@@ -1,7 +1,9 @@
 import ./grid { Column, columns, rows }
 import ./liquid { units_per_cell }
+import ./scene { Scene }
 import ./sea { Sea }
 import ./shore { Shore, Spot }
+import ./vector { Vector }
 
 // Level sand ten cells up, under two cells of water wherever `is_covered` says.
 pub fn flat_shore(is_covered: fn(Int) -> Bool) -> Shore {
@@ -29,4 +31,20 @@ pub fn level_at(sea: Sea, column: Column) -> F64 {
 // How steeply the water falls toward the beach, as it does at the face of a wave that's coming in.
 pub fn face_slope(sea: Sea, column: Column) -> F64 {
   (level_at(sea, column - 2) - level_at(sea, column + 2)) / 4.0
+}
+
+// Whether a point is drawn blue, by how many of the water's edges are above it.
+pub fn is_under_water(scene: Scene, point: Vector) -> Bool {
+  var crossings = 0
+  for edge in scene.water_edges {
+    for i, start in edge {
+      end = edge[(i + 1) % edge.size]
+      if (start.x <= point.x) == (end.x <= point.x) { continue }
+      if start.y + (end.y - start.y) * (point.x - start.x) / (end.x - start.x) > point.y {
+        crossings += 1
+      }
+    }
+  }
+
+  crossings % 2 == 1
 }

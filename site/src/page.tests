@@ -2,6 +2,7 @@
 import test_tabs { BrowserTab, TestColor, css, open_blank_tab, wait }
 import ./camera { Camera, in_room, whole_bottle }
 import ./motion { Pose }
+import ./scene { Scene }
 import ./vector { Vector }
 
 pub const picture = css("#bottle")
@@ -53,3 +54,25 @@ pub fn stuff_at(tab: BrowserTab, x: F64, y: F64) -> Stuff {
 pub fn is_chosen(tab: BrowserTab, button: Str) -> Bool {
   tab.attribute(button, "aria-pressed") == "true"
 }
+
+// What the readout should say of a scene, from its droplets and its birds themselves.
+pub fn figures_of(scene: Scene) -> List<Text> {
+  droplets = [scene.water_droplets, scene.oil_droplets].map(droplets => {
+    units = droplets.sum(droplet => droplet.units).with_commas()
+    if droplets.is_empty() {
+      "none in droplets"
+    } else {
+      "{units} in {droplets.size.with_noun("droplet", "droplets")}"
+    }
+  })
+
+  droplets + scene.members.flat_map(member => {
+    [
+      "{member.name.title}",
+      "{member.bird.activity.name}",
+      member.morsels.with_noun("morsel", "morsels"),
+    ]
+  })
+}
+
+pub fn figures_on(tab: BrowserTab) -> List<Text> { tab.texts(css(".detail, .flock b, .activity")) }

@@ -1,6 +1,6 @@
 import test_tabs { BrowserTab, css, wait }
 import ./beach { Beach }
-import ./page { color_of_cell, open_calm, open_small }
+import ./page { color_of_cell, figures_of, figures_on, open_calm, open_small }
 import ./scene { Controls, Scene }
 import ./world
 import ./sea { Sea }
@@ -27,26 +27,6 @@ test "the counts are those of a new bottle, and a shake and a new beach don't ch
   expect tab.texts(css(".counts .detail")).all(detail => not detail.starts_with("none"))
 }
 
-// What the readout should say of a scene, from its droplets and its birds themselves.
-fn figures_of(scene: Scene) -> List<Text> {
-  droplets = [scene.water_droplets, scene.oil_droplets].map(droplets => {
-    units = droplets.sum(droplet => droplet.units).with_commas()
-    if droplets.is_empty() {
-      "none in droplets"
-    } else {
-      "{units} in {droplets.size.with_noun("droplet", "droplets")}"
-    }
-  })
-
-  droplets + scene.members.flat_map(member => {
-    [
-      "{member.name.title}",
-      "{member.bird.activity.name}",
-      member.morsels.with_noun("morsel", "morsels"),
-    ]
-  })
-}
-
 // Nothing in the world is random, so the page's steps can be played again here.
 test "a paused page shows the droplets and the birds of the moment when it stopped" {
   set_time_limit(120s)
@@ -54,7 +34,7 @@ test "a paused page shows the droplets and the birds of the moment when it stopp
   wait(4500ms)
   tab.click("Pause")
   wait(100ms)
-  shown = tab.texts(css(".detail, .flock b, .activity"))
+  shown = figures_on(tab)
 
   var bottle = world.new_world(), moments = List<Scene>()
   bottle.nudge()

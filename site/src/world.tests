@@ -1,7 +1,8 @@
 import random
 import ./bird { Activity }
-import ./grid { cell_at }
-import ./helpers { face_slope }
+import ./glass
+import ./grid { cell_at, center_of, column_at }
+import ./helpers { face_slope, is_under_water }
 import ./motion { Pose }
 import ./shore { Side }
 
@@ -19,22 +20,6 @@ fn waterline(scene: Scene) -> Int {
 }
 
 fn droplets_in(scene: Scene) -> Int { scene.water.droplets + scene.oil.droplets }
-
-// Whether a point is drawn blue, by how many of the water's edges are above it.
-fn is_under_water(scene: Scene, point: Vector) -> Bool {
-  var crossings = 0
-  for edge in scene.water_edges {
-    for i, start in edge {
-      end = edge[(i + 1) % edge.size]
-      if (start.x <= point.x) == (end.x <= point.x) { continue }
-      if start.y + (end.y - start.y) * (point.x - start.x) / (end.x - start.x) > point.y {
-        crossings += 1
-      }
-    }
-  }
-
-  crossings % 2 == 1
-}
 
 fn expect_diners_are_dry(scene: Scene) {
   for member in scene.members {
@@ -117,6 +102,18 @@ test "a shake breaks the sea into droplets, and they find their way back" {
   expect world.scene().flecks.count(fleck => fleck.size > 0.12) < 5
 }
 
+test "the outline of a shaken sea goes around just the cells that are mostly water" {
+  set_time_limit(240s)
+  var world = new_world()
+  world.shake()
+  play(edit world, Controls {}, 3, _ => {})
+  scene = world.scene()
+  expect scene.water_edges.size > 10
+  for cell, is_open in world.sea.is_open {
+    expect not is_open or is_in_outline(scene, center_of(cell)) == world.sea.is_mostly_water(cell)
+  }
+}
+
 // Whether some column has water, then oil over it, and then water again, out where it's deep.
 fn has_overhang(world: World) -> Bool {
   any column in 45..110 {
@@ -133,6 +130,17 @@ test "layers that slide past each other curl over, and layers at rest don't" {
   if is_nudged { world.nudge() }
   play(edit world, Controls {}, 1, _ => {})
   expect has_overhang(world) == is_nudged
+}
+
+// The sand is painted over the droplets, and the glass cuts them off.
+fn expect_droplets_in_view(scene: Scene) {
+  for droplet in scene.water_droplets + scene.oil_droplets {
+    (x, y) = (droplet.position.x, droplet.position.y)
+    expect glass.cork < x < glass.base and glass.bottom_at(x) < y < glass.top_at(x)
+
+    // The steepest sand is this much lower at a column's edge than at its middle.
+    expect y + droplet.radius() > scene.sand[column_at(x)] - 0.4
+  }
 }
 
 test "through rough handling, the counts hold and no bird is drawn feeding under water" {
@@ -152,6 +160,7 @@ test "through rough handling, the counts hold and no bird is drawn feeding under
         expect scene.water.total() == water and scene.oil.total() == oil
         expect_diners_are_dry(scene)
         expect_survey_matches_outline(scene)
+        expect_droplets_in_view(scene)
       },
     )
   }

@@ -1,0 +1,109 @@
+// Nothing in the world is random. So these tests pause the page, play its steps again to get the
+// scene that it's showing, and compare that with the pixels.
+import test_tabs { BrowserTab, TestColor, wait }
+import ../glass
+import ../helpers { is_under_water }
+import ../liquid { Droplet }
+import ../motion { Swell }
+import ../page { color_of_cell, figures_of, figures_on, open_calm }
+import ../scene { Controls }
+import ../world { World }
+
+with test_tabs
+
+const frame = 1.0 / 30.0
+
+// A cell is then about twelve pixels wide.
+fn pause_and_enlarge(tab: BrowserTab) {
+  tab.click("Pause")
+  tab.resize(1600, 1000, pixel_ratio: 2.0)
+  wait(100ms)
+}
+
+// Plays on until the figures are those on the page, which takes about this many frames.
+fn catch_up(tab: BrowserTab, edit bottle: World, swell: Swell, frames: Int) -> Scene? {
+  shown = figures_on(tab)
+  for played in 0..frames + 4 {
+    bottle.advance(Controls { swell }, frame)
+    if played >= frames - 4 and figures_of(bottle.scene()) == shown { return bottle.scene() }
+  }
+
+  none
+}
+
+fn open_shaken() -> (BrowserTab, Scene) {
+  tab = open_calm()
+  tab.click("Shake")
+  wait(4s)
+  pause_and_enlarge(tab)
+  for calm_frames in [2, 1, 3] {
+    var bottle = world.new_world()
+    for _ in 0..calm_frames { bottle.advance(Controls {}, frame) }
+    bottle.shake()
+    if catch_up(tab, edit bottle, :still, 120) is some(scene) { return (tab, scene) }
+  }
+
+  panic("no moment has the page's figures")
+}
+
+fn color_of(tab: BrowserTab, scene: Scene, point: Vector) -> TestColor {
+  color_of_cell(tab, point.x, point.y, pose: scene.pose)
+}
+
+fn is_blue(color: TestColor) -> Bool { color.b > color.r + 100 }
+
+// Oil that's drawn over water is pale, and less blue than foam is.
+fn is_oily(color: TestColor) -> Bool { color.r > 170 and color.g > color.r and color.b < 225 }
+
+fn droplets_near(scene: Scene, point: Vector) -> Int {
+  (scene.water_droplets + scene.oil_droplets).count(
+    droplet => (droplet.position - point).length() < droplet.radius() + 0.15
+  )
+}
+
+// Whether a point is well clear of the glass, the sand, the birds, the foam and the water's edge.
+fn is_in_the_open(scene: Scene, point: Vector) -> Bool {
+  glass.bottom_at(point.x) + 5.0 < point.y < glass.top_at(point.x) - 7.0
+    and 4.0 < point.x < 145.0
+    and point.y > scene.sand[grid.column_at(point.x)] + 1.0
+    and scene.flecks.all(fleck => (fleck.position - point).length() > fleck.radius() + 0.15)
+    and scene.water_edges.all(edge => edge.all(corner => (corner - point).length() > 0.9))
+}
+
+// The middle of a droplet, and a point near its rim that's away from its glint.
+fn points_on(scene: Scene, droplets: [Droplet]) -> List<Vector> {
+  droplets
+    .filter(droplet => droplet.radius() > 0.4)
+    .flat_map(
+      droplet => [0.15, 0.7].map(
+        out => droplet.position + Vector { x: 0.6, y: -0.8 } * out * droplet.radius()
+      )
+    )
+    .filter(point => is_in_the_open(scene, point) and droplets_near(scene, point) == 1)
+}
+
+test "after a shake, the picture has each droplet of both liquids, and blue just where there's water" {
+  set_time_limit(240s)
+  (tab, scene) = open_shaken()
+
+  // A droplet stands out only against the other liquid.
+  on_water =
+    points_on(scene, scene.water_droplets).filter(point => not is_under_water(scene, point))
+  on_oil = points_on(scene, scene.oil_droplets).filter(point => is_under_water(scene, point))
+  expect on_water.size > 40 and on_oil.size > 20
+  for point in on_water { expect is_blue(color_of(tab, scene, point)) }
+  for point in on_oil { expect is_oily(color_of(tab, scene, point)) }
+
+  var wet = 0, dry = 0
+  for x in 6..145 by 4 {
+    for y in 8..46 by 3 {
+      point = Vector { x: F64(x), y: F64(y) }
+      if not is_in_the_open(scene, point) or droplets_near(scene, point) > 0 { continue }
+      is_wet = is_under_water(scene, point)
+      expect is_blue(color_of(tab, scene, point)) == is_wet
+      if is_wet { wet += 1 } else { dry += 1 }
+    }
+  }
+
+  expect wet > 50 and dry > 50
+}
