@@ -21,10 +21,11 @@ fn waterline(scene: Scene) -> Int {
 
 fn droplets_in(scene: Scene) -> Int { scene.water.droplets + scene.oil.droplets }
 
+// A bill is drawn 3.7 cells from the feet, so its tip can be over the fourth column.
 fn expect_diners_are_dry(scene: Scene) {
   for member in scene.members {
     if member.bird.activity != :feeding { continue }
-    for column in member.bird.column() - 2..=member.bird.column() + 2 {
+    for column in member.bird.column() - 4..=member.bird.column() + 4 {
       expect not is_under_water(scene, Vector {
         x: F64(column) + 0.51,
         y: scene.sand[column] + 0.6,

@@ -5,7 +5,7 @@ import ../glass
 import ../helpers { is_under_water }
 import ../liquid { Droplet }
 import ../motion { Swell }
-import ../page { color_of_cell, figures_of, figures_on, open_calm }
+import ../page { color_of_cell, figures_of, figures_on, open_calm, open_small }
 import ../scene { Controls }
 import ../world { World }
 
@@ -20,15 +20,21 @@ fn pause_and_enlarge(tab: BrowserTab) {
   wait(100ms)
 }
 
-// Plays on until the figures are those on the page, which takes about this many frames.
+// Plays about this many frames, and returns the one that has the page's figures.
 fn catch_up(tab: BrowserTab, edit bottle: World, swell: Swell, frames: Int) -> Scene? {
-  shown = figures_on(tab)
+  var moments = List<Scene>()
   for played in 0..frames + 4 {
     bottle.advance(Controls { swell }, frame)
-    if played >= frames - 4 and figures_of(bottle.scene()) == shown { return bottle.scene() }
+    if played >= frames - 4 { moments.push(bottle.scene()) }
   }
 
-  none
+  shown = figures_on(tab)
+  moments.retain(moment => figures_of(moment) == shown)
+  if moments.size > 1 {
+    panic("several frames have these figures, so pause at another time")
+  }
+
+  moments.pop()
 }
 
 fn open_shaken() -> (BrowserTab, Scene) {
@@ -106,4 +112,66 @@ test "after a shake, the picture has each droplet of both liquids, and blue just
   }
 
   expect wet > 50 and dry > 50
+}
+
+// A wave is on its way up. At the first time all the birds are running from it, and at the second
+// all but one have turned to watch.
+const all_running = 4000ms
+const some_watching = 4300ms
+
+fn open_in_surf(time: Duration) -> (BrowserTab, Scene) {
+  tab = open_small()
+  wait(time)
+  pause_and_enlarge(tab)
+  var bottle = world.new_world()
+  bottle.nudge()
+  scene = catch_up(tab, edit bottle, :surf, time.ms() * 30 / 1000 + 2)
+    else panic("no moment has the page's figures")
+  (tab, scene)
+}
+
+test "each bird is drawn with its head the way that it faces" {
+  set_time_limit(240s)
+  (tab, scene) = open_in_surf(some_watching)
+  expect Set.of(scene.members.map(member => member.bird.facing)).size == 2
+  for member in scene.members {
+    bird = member.bird
+    feet = Vector { x: bird.position.x, y: scene.sand[bird.column()] }
+
+    // It leans with the beach. The oil lets the sky through, and a bird doesn't.
+    ahead = Vector { x: 1.4 * F64(bird.facing.step), y: 4.45 }
+    behind = Vector { x: -ahead.x, y: ahead.y + 0.2 }
+    expect color_of(tab, scene, feet + ahead.turned(0.23)).a == 255
+    expect color_of(tab, scene, feet + behind.turned(0.23)).a < 255
+  }
+}
+
+test "each bird's flag is at its alarm distance, and the front is red once it's alarmed" {
+  set_time_limit(240s)
+  time = each(all_running, some_watching)
+  (tab, scene) = open_in_surf(time)
+  tab.click("What birds see")
+  wait(100ms)
+  for member in scene.members {
+    front = member.bird.front else panic("it can't see the wave")
+    column = member.bird.column() + front.side.step * member.bird.alarm_distance()
+    pennant = Vector {
+      x: F64(column) + 1.2,
+      y: scene.sand[column] + 5.1 + F64(member.name.margin) / 4.0,
+    }
+
+    color = color_of(tab, scene, pennant)
+    expect "#{color.r.hex(2)}{color.g.hex(2)}{color.b.hex(2)}" == member.name.plumage
+  }
+
+  // The last bird's mark is painted over the others'.
+  last = scene.members.last()?.bird else panic("there are no birds")
+  front = last.front else panic("it can't see the wave")
+  color = color_of(tab, scene, Vector {
+    x: F64(front.column) + 0.5,
+    y: F64(scene.shore.spots[front.column].crest) / 10.0,
+  })
+
+  expect last.is_alarmed() == (time == all_running)
+  expect color.g < 100 and (color.r > 200) == last.is_alarmed()
 }
