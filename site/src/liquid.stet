@@ -77,6 +77,7 @@ pub fn Liquid.rejoin(edit self, index: Int, cell: Cell) {
   require 0 <= index < @droplets.size
   claim @sealed == old @sealed
   claim every other in 0..cell_count { other == cell or @cells[other] == old @cells[other] }
+  claim @cells[cell] == old @cells[cell] + old @droplets[index].units
 
   @cells[cell] += @droplets.swap_remove(index).units
 }

@@ -109,6 +109,10 @@ pub fn Sea.move_droplet(edit self, kind: Kind, index: Int, position: Vector) {
 // Empties a droplet into a cell, unless that's solid.
 pub fn Sea.rejoin(edit self, kind: Kind, index: Int, cell: Cell) {
   claim @sealed() == old @sealed()
+  claim if @is_open[cell] {
+    @liquid(kind).cells[cell]
+      == old @liquid(kind).cells[cell] + old @liquid(kind).droplets[index].units
+  }
 
   if not @is_open[cell] { return }
   match kind {

@@ -49,6 +49,15 @@ fn patch_around(cell: Cell) -> List<Cell> {
 pub fn drift(edit sea: Sea, kind: Kind, current: Current, beach: Beach, down: Vector) {
   claim sea.sealed() == old sea.sealed()
 
+  // A droplet melts only into its own liquid, and never at once, unless it has long been stranded.
+  claim before Sea.rejoin(now, melting, index, cell) {
+    age = now.liquid(melting).droplets[index].age
+    age > 1500
+      or if now.wetness(cell) returns wetness {
+        age > 40 and if melting == :water { wetness > 0.5 } else { wetness < 0.5 }
+      }
+  }
+
   homeward = if kind == :water { down } else { down * -1.0 }
   for index in reverse 0..sea.liquid(kind).droplets.size {
     droplet = copy sea.liquid(kind).droplets[index]

@@ -48,3 +48,23 @@ test "a droplet that lands on the dunes rolls back to the sea" {
   expect steps_to_rejoin(edit sea, :water) < oldest_stranded
   expect sea.water.cells[cell_at(155, 0)..].sum() < 1000
 }
+
+// A droplet that's been adrift for longer than one that's stranded would wait.
+fn sea_with_old_droplet(position: Vector) -> Sea {
+  var sea = sea_with_wisps(cell_at(70, 42))
+  for _ in 0..oldest_stranded { sea.move_droplet(:water, 0, position) }
+  sea
+}
+
+test "an old droplet makes a pool if it's lying on the sand, and not if it's still falling" {
+  beach = Beach(:strand)
+  is_on_sand = each(false, true)
+  var sea = sea_with_old_droplet(Vector {
+    x: 190.5,
+    y: if is_on_sand { beach.height_at(190.5) } else { 55.0 },
+  })
+
+  drift(edit sea, :water, Current(sea.is_open), beach, down)
+  expect sea.water.droplets.is_empty() == is_on_sand
+  expect sea.water.cells[cell_at(185, 0)..].sum() == if is_on_sand { 3000 } else { 0 }
+}
