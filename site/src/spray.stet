@@ -52,10 +52,8 @@ pub fn drift(edit sea: Sea, kind: Kind, current: Current, beach: Beach, down: Ve
   // A droplet melts only into its own liquid, and never at once, unless it has long been stranded.
   claim before Sea.rejoin(now, melting, index, cell) {
     age = now.liquid(melting).droplets[index].age
-    age > 1500
-      or if now.wetness(cell) returns wetness {
-        age > 40 and if melting == :water { wetness > 0.5 } else { wetness < 0.5 }
-      }
+    is_own_side = if melting == :water { now.wetness(cell) > 0.5 } else { now.wetness(cell) < 0.5 }
+    age > 1500 or (age > 40 and is_own_side)
   }
 
   homeward = if kind == :water { down } else { down * -1.0 }

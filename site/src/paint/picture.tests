@@ -37,16 +37,19 @@ fn catch_up(tab: BrowserTab, edit bottle: World, swell: Swell, frames: Int) -> S
   moments.pop()
 }
 
-fn open_shaken() -> (BrowserTab, Scene) {
+// Presses a button on a calm page, and pauses after a time. `act` does what that button does.
+fn open_after(button: Str, time: Duration, act: fn(edit World)) -> (BrowserTab, Scene) {
   tab = open_calm()
-  tab.click("Shake")
-  wait(4s)
+  tab.click(button)
+  wait(time)
   pause_and_enlarge(tab)
   for calm_frames in [2, 1, 3] {
     var bottle = world.new_world()
     for _ in 0..calm_frames { bottle.advance(Controls {}, frame) }
-    bottle.shake()
-    if catch_up(tab, edit bottle, :still, 120) is some(scene) { return (tab, scene) }
+    act(edit bottle)
+    if catch_up(tab, edit bottle, :still, time.ms() * 30 / 1000) is some(scene) {
+      return (tab, scene)
+    }
   }
 
   panic("no moment has the page's figures")
@@ -76,21 +79,22 @@ fn is_in_the_open(scene: Scene, point: Vector) -> Bool {
     and scene.water_edges.all(edge => edge.all(corner => (corner - point).length() > 0.9))
 }
 
-// The middle of a droplet, and a point near its rim that's away from its glint.
+// A point on each droplet that's away from its glint, and another near the rim of a large one. The
+// very smallest droplets are too few pixels across to have a color of their own.
 fn points_on(scene: Scene, droplets: [Droplet]) -> List<Vector> {
-  droplets
-    .filter(droplet => droplet.radius() > 0.4)
-    .flat_map(
-      droplet => [0.15, 0.7].map(
-        out => droplet.position + Vector { x: 0.6, y: -0.8 } * out * droplet.radius()
-      )
-    )
-    .filter(point => is_in_the_open(scene, point) and droplets_near(scene, point) == 1)
+  var points = List<Vector>()
+  for droplet in droplets {
+    to_rim = Vector { x: 0.6, y: -0.8 } * droplet.radius()
+    if droplet.radius() > 0.2 { points.push(droplet.position + to_rim * 0.25) }
+    if droplet.radius() > 0.4 { points.push(droplet.position + to_rim * 0.7) }
+  }
+
+  points.filter(point => is_in_the_open(scene, point) and droplets_near(scene, point) == 1)
 }
 
 test "after a shake, the picture has each droplet of both liquids, and blue just where there's water" {
   set_time_limit(240s)
-  (tab, scene) = open_shaken()
+  (tab, scene) = open_after("Shake", 4s, (edit bottle) => bottle.shake())
 
   // A droplet stands out only against the other liquid.
   on_water =
@@ -174,4 +178,15 @@ test "each bird's flag is at its alarm distance, and the front is red once it's 
 
   expect last.is_alarmed() == (time == all_running)
   expect color.g < 100 and (color.r > 200) == last.is_alarmed()
+}
+
+test "birds whose beach sinks into the sea are drawn flying above it" {
+  set_time_limit(240s)
+  (tab, scene) = open_after("Island", 6900ms, (edit bottle) => bottle.choose_beach(:island))
+  for member in scene.members {
+    bird = member.bird
+    expect bird.activity == :flying and bird.position.y > scene.sand[bird.column()] + 4.0
+    body = color_of(tab, scene, bird.position + Vector { y: 2.6 })
+    expect body.a == 255 and not is_blue(body)
+  }
 }
