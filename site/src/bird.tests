@@ -32,6 +32,16 @@ test "each bird judges a wave for itself, by its margin and the wave's speed" {
   expect 26 <= distance_at_alarm(timid, side) <= 28
 }
 
+test "a bird dares go nearer to a wave that's going out, and wants more room once it's running" {
+  watcher = bird_at(120.5, timid).looking(water_up_to(100), frame)
+  expect watcher.alarm_distance() == 12
+
+  // That's 0.8 × 5 columns nearer, but it never gives up more than half of its margin.
+  expect Bird { ..watcher, front_speed: -5.0 }.alarm_distance() == 8
+  expect Bird { ..watcher, front_speed: -50.0 }.alarm_distance() == 6
+  expect Bird { ..watcher, activity: :running }.alarm_distance() == 16
+}
+
 test "a bird lets the water come closer when there's little sand left" {
   // With 60 columns left it wants its whole margin of 12, and with 16 it makes do with half of
   // them.
@@ -115,6 +125,19 @@ test "with no sand to stand on, a bird stays in the air and inside the glass" {
     bird.advance(shore, frame)
     expect bird.activity == :flying and leftmost <= bird.position.x <= rightmost
   }
+}
+
+test "over a sea that nearly fills the bottle, a bird's wings stay under the glass" {
+  var bird = bird_at(190.0, timid), shore = flat_shore(_ => true)
+  for edit spot in shore.spots { spot.crest = 640 }
+  for _ in 0..600 {
+    bird.advance(shore, frame)
+
+    // A raised wing is under seven cells above the feet.
+    expect bird.position.y + 7.0 <= glass.top_at(bird.position.x)
+  }
+
+  expect bird.position.y > 55.0
 }
 
 test "a timid bird on a small island doesn't dither between two shores, or fly forever" {

@@ -63,6 +63,14 @@ test "the flock runs from a rising sea, unless a dune hides it" {
   expect runners.size == if is_hidden { 0 } else { 5 }
 }
 
+test "each bird of the flock has its own temper" {
+  for member in new_flock().members {
+    (name, temper) = (member.name, member.bird.temper)
+    expect temper
+      == Temper { margin: name.margin, lead_time: name.lead_time, probe_time: name.probe_time }
+  }
+}
+
 test "birds edge apart, even from the very same spot, unless they're hemmed in" {
   places = [100.0, 100.0, 120.0, 124.0, 128.0, 150.0]
   expect List.filled_by(6, index => crowding(places, index)) == [-6.5, 6.5, -6.5, 0.0, 6.5, 0.0]
