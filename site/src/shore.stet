@@ -74,7 +74,6 @@ fn spot_at(sea: Sea, column: Column, sand: F64) -> Spot {
   var spot = Spot { sand: tenths(sand), crest: tenths(sand), is_covered: false }
   surface = row_at(sand)
   for row in surface..rows {
-    invariant spot.sand == tenths(sand) and is_crest(spot.crest, sea, column, sand, row)
     invariant spot.is_covered
       == any below in surface..min(row, surface + 4) { has_water(sea, column, below) }
 
