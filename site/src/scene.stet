@@ -13,7 +13,11 @@ pub data Controls { swell: Swell = :still, held: Pose? = none, finger: Vector? =
 // The units of one liquid, as they were just counted.
 pub data Count { in_layer: Int = 0, in_droplets: Int = 0, droplets: Int = 0 }
 
-pub fn Count.total(self) -> Int { @in_layer + @in_droplets }
+pub fn Count.total(self) -> Int {
+  claim result == @in_layer + @in_droplets
+
+  @in_layer + @in_droplets
+}
 
 pub spec fn Count.tallies(self, droplets: [Droplet]) -> Bool {
   @droplets == droplets.size and @in_droplets == droplets.sum(droplet => droplet.units)

@@ -121,7 +121,8 @@ fn shape_sand(edit beach: Beach, edit next_beach: Beach?, finger: Vector?) -> Bo
 
 export fn World.scene(self) -> Scene {
   // The totals that the page is given are the ones that the bottle was sealed with.
-  claim (result.water.total(), result.oil.total()) == @sea.sealed()
+  claim result.water.in_layer + result.water.in_droplets == @sea.water.sealed
+  claim result.oil.in_layer + result.oil.in_droplets == @sea.oil.sealed
 
   // Every droplet that's counted is handed over to be drawn, as the right liquid.
   claim identical(result.water_droplets, @sea.water.droplets)
