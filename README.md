@@ -23,37 +23,74 @@ Anything that you do to the bottle ends a pause. Nothing is saved, so a reload g
 
 ## The rules
 
+The proofs reach as far as the scene that the world hands to the page for each frame. What the page
+then prints and paints is only tested. It isn't proved that a step ends or that it never panics, and
+some indexes and sums are checked at run time.
+
 **Oil and water each keep their exact count of units, including the droplets.**
 
 - Proved: each liquid's cells and droplets always add up to what the bottle was sealed with, and no
-  step, shake or change of beach alters that amount. The totals that are handed to the page are
-  counted afresh, and equal it.
+  method of the world alters that amount. The totals that are handed to the page equal it.
+- Proved: every droplet is handed to the page as its own liquid, and the figures for droplets count
+  just those.
 - Proved: no cell holds less than nothing, no droplet is empty, and no solid cell holds any liquid.
-- Only tested: that the page prints those totals, and that the picture matches the cells and droplets.
+- Only tested: that the page prints those totals, that the water's outline follows the cells, and
+  that droplets stay inside the glass and above the sand. One picture of a shaken sea is compared
+  with its outline and with the droplets of both liquids, apart from the very smallest and any that
+  something else overlaps.
 
 **Each bird decides when to run from the wave front that it can see.**
 
-- Proved: each time a bird looks, its front is the nearest water that passes the line-of-sight check
-  from its own eye, and it has no front if no water does.
-- Proved: a bird runs only when that front is within its own alarm distance, and then it always runs
-  or flies. That distance is always more than the bird's reach. It faces away from the front as it
-  runs, and it flies if water covers the place where it stands.
-- Only tested: the line-of-sight check itself, in which dunes hide low water, and how the alarm
-  distance follows a bird's temper and the wave's speed.
+- Proved: an eye sees covered sand on either side just when that's within 60 columns, and no sand in
+  between rises above the straight line from the eye to the water's crest.
+- Proved, for each of the world's birds at each step:
+  - Its front is the nearest water that it can see, and it has no front if it sees none.
+  - It runs only when that front is within its own alarm distance, and then it always runs or flies.
+    That distance is always more than the bird's reach.
+  - It runs with its back to the front, and gets further from it.
+  - It flies if water covers the place where it stood as it looked. Only that or an alarm makes it
+    take off.
+- Proved, of the choice that a bird makes: one that takes alarm on the ground runs and doesn't fly,
+  if it has dry sand under it and for three columns behind, and is clear of the beach's ends.
+- Only tested: how the alarm distance follows a bird's temper and the wave's speed, the height of
+  its eye, the sidestep that it takes from its neighbors before it looks, and how it flies and
+  lands. So are the way that it's drawn facing, and its flag.
 
 **A bird feeds only on uncovered sand.**
 
-- Proved: whenever a bird is feeding or catches a morsel, the latest survey of the shore has no water
-  on its column or on the three to each side.
-- Only tested: that the survey matches the water that's drawn, and that the birds do chase and eat.
+Sand counts as covered when at least half of the liquid is water in any of the four cells from its
+surface up. A loose droplet doesn't cover it, and nor does the last film of a wave as it drains
+through the sand.
 
-Sand counts as covered when there's mostly water in any of the four cells from its surface up. A
-loose droplet doesn't cover it, and nor does the last film of a wave as it drains through the sand.
+- Proved: the survey that the birds go by is always of the water and sand that are in the bottle
+  now. It marks just the covered columns, and each crest is the top of that column's highest water,
+  or of its sand if there's no water from the surface up.
+- Proved: whenever a bird is feeding, its column and the three to each side are uncovered.
+- Proved: a bird catches a morsel only while it's feeding, and no morsel is ever taken from under
+  the water. A bird's own step takes each one from an uncovered column within that reach.
+- Only tested: the rounding of a place to its column, row and tenths of a cell, which these claims
+  share with the code. So are that the survey agrees with the water's outline, that a bill is never
+  over drawn water while it feeds, and that the birds do chase and eat.
 
-**The rest is only tested:** that waves run up the beach, that sliding layers curl, that droplets
-form and rejoin their own side, that the amount of sand stays the same, and the controls. How a wave
-steepens, and how it all looks, were judged by eye. The sound is tested only for playing without an
-error, and nobody has listened to it.
+**Waves steepen on the slope, curl, and break into droplets that slowly rejoin their own side.**
+
+- Proved: a drifting droplet melts only into a cell that's mostly its own liquid, and not in its
+  first third of a second, unless it's over 12.5 seconds old. All its units go into that cell. This
+  assumes that working out a cell's share of water returns, which the code does itself just before.
+- Only tested: that the cradle's wave is gentle in deep water and steep on the slope, and that a
+  wave is taller and steeper there than the same wave with no sand. So are that waves run up the
+  beach, that sliding layers curl, that droplets form and do find their way back, and that an old
+  droplet makes a pool only when it's lying on the sand.
+
+**The amount of sand stays the same.** It's proved that no method of the sea changes the number of
+solid cells. That the beach which is drawn keeps its area, and that the cells follow it, are only
+tested.
+
+**The controls** are only tested, and how it all looks was judged by eye. The sound is tested only
+for playing without an error, and nobody has listened to it.
+
+The surf is chaotic, and the tests in world.tests and paint/picture.tests look at particular moments
+of it. After retuning the physics or the birds, those moments may have to be chosen again.
 
 ## The code
 

@@ -92,7 +92,7 @@ fn points_on(scene: Scene, droplets: [Droplet]) -> List<Vector> {
   points.filter(point => is_in_the_open(scene, point) and droplets_near(scene, point) == 1)
 }
 
-test "after a shake, the picture has each droplet of both liquids, and blue just where there's water" {
+test "a shaken sea is drawn with both kinds of droplet, and is blue just where there's water" {
   set_time_limit(240s)
   (tab, scene) = open_after("Shake", 4s, (edit bottle) => bottle.shake())
 
