@@ -92,6 +92,12 @@ test "the cradle's wave is gentle in deep water, and steepens on the slope" {
   expect 0.1 < in_the_deep < 0.4 and on_slope > 1.5
 }
 
+test "a bottle that nobody touches throws no spray" {
+  set_time_limit(240s)
+  var world = new_world()
+  play(edit world, Controls {}, 6, scene => { expect droplets_in(scene) == 0 })
+}
+
 test "a shake breaks the sea into droplets, and they find their way back" {
   set_time_limit(240s)
   var world = new_world(), most_droplets = 0
