@@ -2,6 +2,7 @@ import ./beach { Shape }
 import ./boundary { Boundary }
 import ./current { Current }
 import ./helpers { face_slope, level_at }
+import ./spray
 
 const deep = cell_at(60, 10)
 const high = cell_at(60, 50)
@@ -54,12 +55,11 @@ test "moving the sand leaves each column with the water that it had" {
   expect sea.wetness(cell_at(100, 4)) == 1.0
 }
 
-// A sea at rest, but for a hump of water six cells high by the bottle's shoulder.
-fn sea_with_hump(is_open: List<Bool>) -> Sea {
+// A sea at rest, whose surface has this height at each place along the bottle.
+fn sea_up_to(is_open: List<Bool>, level: fn(F64) -> F64) -> Sea {
   water = List.filled_by(cell_count, cell => {
     center = center_of(cell)
-    level = sea_level + 6.0 * (-((center.x - 55.0) / 14.0).powi(2)).exp()
-    share = 1.0 / (1.0 + ((center.y - level) / boundary_thickness).exp())
+    share = 1.0 / (1.0 + ((center.y - level(center.x)) / boundary_thickness).exp())
     if is_open[cell] {
       (share * F64(units_per_cell)).round().to_int_clamped(0, units_per_cell)
     } else {
@@ -76,12 +76,29 @@ fn sea_with_hump(is_open: List<Bool>) -> Sea {
   Sea { is_open, water: Liquid(water), oil: Liquid(oil) }
 }
 
+test "a level sea sheds no droplet, on any beach and wherever in a cell its surface lies" {
+  set_time_limit(240s)
+  is_open = Sea(Beach(each(Shape.all))).is_open
+  level = sea_level + F64(each(0..5)) / 5.0
+  var sea = sea_up_to(is_open, _ => level)
+  var boundary = Boundary(sea), current = Current(is_open)
+  for _ in 0..900 {
+    current.advance(boundary.wetness, Vector { y: -0.005 })
+    boundary.carry(edit sea, current)
+    boundary.measure(sea)
+    for kind in Kind.all { spray.bead_up(edit sea, boundary.wetness, kind) }
+  }
+
+  expect sea.water.droplets.is_empty() and sea.oil.droplets.is_empty()
+}
+
 data Wave { height: F64 = 0.0, steepness: F64 = 0.0 }
 
-// Lets the hump go, and measures the wave that it sends past column 138, near the strand's
-// waterline.
+// Lets go of a hump of water six cells high by the bottle's shoulder, and measures the wave that it
+// sends past column 138, near the strand's waterline.
 fn wave_from_hump(is_open: List<Bool>) -> Wave {
-  var sea = sea_with_hump(is_open), wave = Wave {}
+  var sea = sea_up_to(is_open, x => sea_level + 6.0 * (-((x - 55.0) / 14.0).powi(2)).exp())
+  var wave = Wave {}
   var boundary = Boundary(sea), current = Current(is_open)
   for _ in 0..560 {
     current.advance(boundary.wetness, Vector { y: -0.005 })
