@@ -31,7 +31,7 @@ test "the counts are those of a new bottle, and a shake and a new beach don't ch
 test "a paused page shows the droplets and the birds of the moment when it stopped" {
   set_time_limit(120s)
   tab = open_small()
-  wait(4500ms)
+  wait(4534ms)
   tab.click("Pause")
   wait(100ms)
   shown = figures_on(tab)

@@ -12,6 +12,9 @@ import ./vector { Vector }
 const faintest_wisp = 0.04
 const thickest_wisp = 0.56
 
+// A streak that lies level for this many columns is the edge of the sea, and not a wisp.
+const shortest_level_edge = 6
+
 // These ages are in steps. A new droplet gets time to drift clear of where it came from, and one
 // that's stranded in a hollow in the end joins any others there to make a pool.
 const youngest_to_rejoin = 40
@@ -29,6 +32,7 @@ pub fn bead_up(edit sea: Sea, wetness: [F64], kind: Kind) {
   for cell in across + up..cell_count - across - up {
     if not faintest_wisp < share_of(kind, wetness[cell]) < thickest_wisp { continue }
     if not sea.is_open[cell] or not is_peak(sea, wetness, kind, cell) { continue }
+    if is_sea_edge(sea, wetness, kind, cell) { continue }
     sea.condense(kind, patch_around(cell), center_of(cell))
   }
 }
@@ -37,6 +41,19 @@ pub fn bead_up(edit sea: Sea, wetness: [F64], kind: Kind) {
 fn is_peak(sea: Sea, wetness: [F64], kind: Kind, cell: Cell) -> Bool {
   peak = share_of(kind, wetness[cell]) - 0.004
   around.all(step => not sea.is_open[cell + step] or share_of(kind, wetness[cell + step]) < peak)
+}
+
+// That edge does bunch up into a peak where it runs into the sand. But it goes on level from there,
+// and the film that a wave leaves behind follows the slope.
+fn is_sea_edge(sea: Sea, wetness: [F64], kind: Kind, cell: Cell) -> Bool {
+  if sea.is_open[cell - up] { return false }
+  faintest_edge = share_of(kind, wetness[cell]) / 8.0
+  [-across, across].any(step => {
+    every distance in 1..=shortest_level_edge {
+      beside = cell + distance * step
+      sea.is_open[beside] and share_of(kind, wetness[beside]) > faintest_edge
+    }
+  })
 }
 
 fn patch_around(cell: Cell) -> List<Cell> {

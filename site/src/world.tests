@@ -177,7 +177,7 @@ test "a chosen beach slides into place, and the birds find the water on both sid
   set_time_limit(240s)
   var world = new_world(), sides = Set<Side>()
   world.choose_beach(:island)
-  play(edit world, Controls { swell: :surf }, 14, scene => {
+  play(edit world, Controls { swell: :surf }, 19, scene => {
     expect_diners_are_dry(scene)
     expect_survey_matches_outline(scene)
     for member in scene.members {

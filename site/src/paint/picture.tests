@@ -119,9 +119,9 @@ test "a shaken sea is drawn with both kinds of droplet, and is blue just where t
 }
 
 // A wave is on its way up. At the first time all the birds are running from it, and at the second
-// all but one have turned to watch.
-const all_running = 4000ms
-const some_watching = 4300ms
+// some have turned to watch.
+const all_running = 3900ms
+const some_watching = 4200ms
 
 fn open_in_surf(time: Duration) -> (BrowserTab, Scene) {
   tab = open_small()
@@ -182,7 +182,7 @@ test "each bird's flag is at its alarm distance, and the front is red once it's 
 
 test "birds whose beach sinks into the sea are drawn flying above it" {
   set_time_limit(240s)
-  (tab, scene) = open_after("Island", 6900ms, (edit bottle) => bottle.choose_beach(:island))
+  (tab, scene) = open_after("Island", 6934ms, (edit bottle) => bottle.choose_beach(:island))
   for member in scene.members {
     bird = member.bird
     expect bird.activity == :flying and bird.position.y > scene.sand[bird.column()] + 4.0
