@@ -50,16 +50,16 @@ test "a droplet that lands on the dunes rolls back to the sea" {
 }
 
 // A droplet that's been adrift for longer than one that's stranded would wait.
-fn sea_with_old_droplet(position: Vector) -> Sea {
+fn sea_with_old_droplet(kind: Kind, position: Vector) -> Sea {
   var sea = sea_with_wisps(cell_at(70, 42))
-  for _ in 0..oldest_stranded { sea.move_droplet(:water, 0, position) }
+  for _ in 0..oldest_stranded { sea.move_droplet(kind, 0, position) }
   sea
 }
 
 test "an old droplet makes a pool if it's lying on the sand, and not if it's still falling" {
   beach = Beach(:strand)
   is_on_sand = each(false, true)
-  var sea = sea_with_old_droplet(Vector {
+  var sea = sea_with_old_droplet(:water, Vector {
     x: 190.5,
     y: if is_on_sand { beach.height_at(190.5) } else { 55.0 },
   })
@@ -67,4 +67,10 @@ test "an old droplet makes a pool if it's lying on the sand, and not if it's sti
   drift(edit sea, :water, Current(sea.is_open), beach, down)
   expect sea.water.droplets.is_empty() == is_on_sand
   expect sea.water.cells[cell_at(185, 0)..].sum() == if is_on_sand { 3000 } else { 0 }
+}
+
+test "an old droplet of oil that touches the sea bed still rises to the oil" {
+  var sea = sea_with_old_droplet(:oil, Vector { x: 100.5, y: Beach(:strand).height_at(100.5) })
+  expect steps_to_rejoin(edit sea, :oil) > 480
+  expect sea.oil.cells[cell_at(100, 0)..cell_at(100, 20)].sum() == 0
 }
