@@ -66,11 +66,15 @@ fn patch_around(cell: Cell) -> List<Cell> {
 pub fn drift(edit sea: Sea, kind: Kind, current: Current, beach: Beach, down: Vector) {
   claim sea.sealed() == old sea.sealed()
 
-  // A droplet melts only into its own liquid, and never at once, unless it has long been stranded.
+  // A droplet melts only into its own liquid, and never at once. Only water can be trapped away
+  // from its own side, so only water may start a new pool, and not until it's old.
   claim before Sea.rejoin(now, melting, index, cell) {
     age = now.liquid(melting).droplets[index].age
-    is_own_side = if melting == :water { now.wetness(cell) > 0.5 } else { now.wetness(cell) < 0.5 }
-    age > 1500 or (age > 40 and is_own_side)
+    (water, oil) = (now.water.cells[cell], now.oil.cells[cell])
+    age > 40 and match melting {
+      :water => water > oil or age > 1500
+      :oil => oil > water
+    }
   }
 
   homeward = if kind == :water { down } else { down * -1.0 }
