@@ -15,8 +15,8 @@ const thickest_wisp = 0.56
 // A streak that lies level for this many columns is the edge of the sea, and not a wisp.
 const shortest_level_edge = 6
 
-// These ages are in steps. A new droplet gets time to drift clear of where it came from, and one
-// that's stranded in a hollow in the end joins any others there to make a pool.
+// These ages are in steps. A new droplet gets time to drift clear of where it came from, and water
+// that's stranded in a hollow in the end joins any other there to make a pool.
 const youngest_to_rejoin = 40
 const oldest_stranded = 1500
 
@@ -84,8 +84,9 @@ pub fn drift(edit sea: Sea, kind: Kind, current: Current, beach: Beach, down: Ve
     sea.move_droplet(kind, index, position)
 
     cell = cell_under(position)
-    is_home = droplet.age >= youngest_to_rejoin and share_of(kind, sea.wetness(cell)) > 0.7
-    is_stranded = droplet.age >= oldest_stranded and is_aground(droplet, beach)
+    is_own_side = 10 * sea.liquid(kind).cells[cell] > 7 * sea.units_in(cell)
+    is_home = droplet.age >= youngest_to_rejoin and is_own_side
+    is_stranded = kind == :water and droplet.age >= oldest_stranded and is_aground(droplet, beach)
     if is_home or is_stranded { sea.rejoin(kind, index, cell) }
   }
 }

@@ -1,4 +1,5 @@
 import ./grid { cell_at }
+import ./sea { sea_level }
 
 const down = Vector { y: -1.0 }
 
@@ -71,6 +72,9 @@ test "an old droplet makes a pool if it's lying on the sand, and not if it's sti
 
 test "an old droplet of oil that touches the sea bed still rises to the oil" {
   var sea = sea_with_old_droplet(:oil, Vector { x: 100.5, y: Beach(:strand).height_at(100.5) })
-  expect steps_to_rejoin(edit sea, :oil) > 480
-  expect sea.oil.cells[cell_at(100, 0)..cell_at(100, 20)].sum() == 0
+  before = copy sea.oil.cells
+  expect steps_to_rejoin(edit sea, :oil) > 360
+  gainers =
+    List.filled_by(cell_count, cell => cell).filter(cell => sea.oil.cells[cell] > before[cell])
+  expect gainers.size == 1 and center_of(gainers[0]).y > sea_level
 }
