@@ -191,6 +191,21 @@ test "a chosen beach slides into place, and the birds find the water on both sid
   expect sides.size == 2
 }
 
+test "no bird feeds in a pit that's been dug down to the glass" {
+  set_time_limit(240s)
+  var world = new_world(), frames_on_glass = 0
+  play(edit world, Controls { finger: Vector { x: 185.0, y: 0.0 } }, 12, scene => {
+    for member in scene.members {
+      column = member.bird.column()
+      is_bare = scene.sand[column] < glass.bottom_at(F64(column) + 0.5) + 0.1
+      expect not (is_bare and member.bird.activity == :feeding)
+      if is_bare and member.bird.activity != :flying { frames_on_glass += 1 }
+    }
+  })
+
+  expect frames_on_glass > 30
+}
+
 test "the world keeps time at any frame rate, and skips a long gap" {
   var world = new_world()
   rate = each(30, 60, 144)
