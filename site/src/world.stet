@@ -4,6 +4,7 @@ import ./boundary { Boundary }
 import ./current { Current }
 import ./flock { Flock }
 import ./foam { Foam }
+import ./glass
 import ./grid { columns }
 import ./light
 import ./liquid { Liquid }
@@ -11,7 +12,7 @@ import ./motion { Motion }
 import ./outline
 import ./scene { Controls, Count, Scene }
 import ./sea { Kind, Sea }
-import ./shore { Shore }
+import ./shore { Shore, tenths }
 import ./spray
 import ./vector { Vector }
 
@@ -136,6 +137,14 @@ export fn World.scene(self) -> Scene {
     member.bird.activity != :feeding or every column in 0..columns {
       (column - member.bird.column()).abs() > 3
         or not shore.is_under_water(@sea, column, result.sand[column])
+    }
+  }
+
+  // Nor is any of them feeding on bare glass. There's at least 0.7 of a cell of sand under it.
+  claim every member in result.members {
+    member.bird.activity != :feeding or every column in 0..columns {
+      (column - member.bird.column()).abs() > 3
+        or tenths(result.sand[column]) >= tenths(glass.bottom_at(F64(column) + 0.5)) + 7
     }
   }
 
