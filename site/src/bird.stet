@@ -43,7 +43,9 @@ pub data Bird {
 
 pub fn Bird.column(self) -> Column { column_at(@position.x) }
 
-pub fn Bird.is_on_dry_sand(self, shore: Shore) -> Bool { shore.is_dry_around(@column(), reach) }
+pub fn Bird.is_on_dry_sand(self, shore: Shore) -> Bool {
+  shore.is_dry_around(@column(), reach) and shore.is_sandy_around(@column(), reach)
+}
 
 // How near the front may come before the bird flees. One that's already fleeing wants more room.
 pub fn Bird.alarm_distance(self) -> Int {
@@ -115,8 +117,12 @@ pub fn Bird.choose(self, shore: Shore) -> Activity {
     return if @has_way_out(shore) { :running } else { :flying }
   }
 
-  if not @is_on_dry_sand(shore) { return :watching }
-  @pastime()
+  if not shore.is_dry_around(@column(), reach) { return :watching }
+  pastime = @pastime()
+  if pastime != :feeding or @is_on_dry_sand(shore) { return pastime }
+
+  // There's nothing to probe for in bare glass, so it paces about.
+  if @activity == :strolling { :watching } else { :strolling }
 }
 
 spec fn Bird.has_room_behind(self, shore: Shore) -> Bool {

@@ -109,6 +109,22 @@ test "a bird stops feeding when water comes within its reach unseen, but it does
   expect bird.front is none and bird.activity == if edge == 106 { :feeding } else { :watching }
 }
 
+test "a bird feeds only with sand all the way under it, and crosses bare glass to chase a wave" {
+  var shore = water_up_to(100), bird = bird_at(150.0, bold), places = List<Int>()
+
+  // The glass is at 20 tenths.
+  for column, edit spot in shore.spots {
+    spot.sand = if 125 <= column < 145 { 26 } else { 27 }
+  }
+
+  for _ in 0..600 {
+    bird.advance(shore, frame)
+    if bird.activity == :feeding { places.push(bird.column()) }
+  }
+
+  expect places.any(column => column < 122) and not places.any(column => 122 <= column < 148)
+}
+
 test "a bird that's caught flies to dry sand and lands" {
   var bird = bird_at(110.0, bold)
   shore = water_up_to(140)

@@ -1,5 +1,6 @@
 // The beach as a bird meets it: which sand is covered, and what can be seen from where.
 import ./beach { Beach }
+import ./glass
 import ./grid { Column, cell_at, columns, row_at, rows }
 import ./sea { Sea }
 
@@ -28,6 +29,9 @@ pub const sight_range = 60
 
 // Water this close above the sand counts as covering it, even if there's a film of oil between.
 const headroom = 3
+
+// Any less sand than this is hidden by the glass's rim, so the glass counts as bare.
+const thinnest_sand: Tenths = 7
 
 // The rule that a survey has to follow, in the units themselves. Half and half counts as water.
 spec fn has_water(sea: Sea, column: Column, row: Int) -> Bool {
@@ -94,6 +98,12 @@ pub fn Shore.is_dry_around(self, column: Column, reach: Int) -> Bool {
     == every other, spot in @spots { (other - column).abs() > reach or not spot.is_covered }
 
   every other in column - reach..=column + reach { not @is_covered(other) }
+}
+
+pub fn Shore.is_sandy_around(self, column: Column, reach: Int) -> Bool {
+  every other in max(column - reach, 0)..min(column + reach + 1, columns) {
+    @spots[other].sand >= tenths(glass.bottom_at(F64(other) + 0.5)) + thinnest_sand
+  }
 }
 
 // The nearest column from `first` to `last` that has dry sand for `reach` columns on each side.
