@@ -1,4 +1,7 @@
+import ./beach { Beach }
+import ./grid { cell_at, cell_under }
 import ./helpers { flat_shore, with_dune }
+import ./sea { Sea }
 
 const frame = 1.0 / 60.0
 const bold = Temper { margin: 5, lead_time: 0.3, probe_time: 0.6 }
@@ -123,6 +126,15 @@ test "a bird feeds only with sand all the way under it, and crosses bare glass t
   }
 
   expect places.any(column => column < 122) and not places.any(column => 122 <= column < 148)
+}
+
+test "a bird takes off when the lip of a wave is over its head, though its feet are dry" {
+  beach = Beach(:strand)
+  feet = Vector { x: 180.5, y: beach.heights[180] }
+  var sea = Sea(beach), bird = Bird { temper: bold, position: feet, activity: :feeding }
+  sea.pour(cell_at(60, 10), cell_under(feet + Vector { y: each(eye_height, 5.0) }), 0, 10_000)
+  bird.advance(Shore.survey(sea, beach), frame)
+  expect bird.activity == :flying
 }
 
 test "a bird that's caught flies to dry sand and lands" {
