@@ -6,6 +6,9 @@ import ./vector { Vector }
 
 // A bird, from its tail to the tip of its bill, spans this many columns on each side of its feet.
 pub const reach = 3
+
+// These are in cells, up from its feet.
+pub const height = 5
 pub const eye_height = 4.0
 
 pub const leftmost = glass.shoulder

@@ -1,11 +1,12 @@
 // Everything in the bottle, moved on together. The page runs this module as Wasm.
 import ./beach { Beach, Shape }
+import ./bird
 import ./boundary { Boundary }
 import ./current { Current }
 import ./flock { Flock }
 import ./foam { Foam }
 import ./glass
-import ./grid { columns }
+import ./grid { cell_at, columns, row_at, rows }
 import ./light
 import ./liquid { Liquid }
 import ./motion { Motion }
@@ -137,6 +138,16 @@ export fn World.scene(self) -> Scene {
     member.bird.activity != :feeding or every column in 0..columns {
       (column - member.bird.column()).abs() > 3
         or not shore.is_under_water(@sea, column, result.sand[column])
+    }
+  }
+
+  // None of them is feeding with water in any cell that's as low as its head.
+  claim every member in result.members {
+    member.bird.activity != :feeding or every column in 0..columns {
+      (column - member.bird.column()).abs() > 3 or every row in 0..rows {
+        not 0 <= row - row_at(result.sand[column]) <= bird.height
+          or not @sea.is_mostly_water(cell_at(column, row))
+      }
     }
   }
 
