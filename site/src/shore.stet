@@ -27,21 +27,22 @@ pub data Front { column: Column, side: Side, distance: Int }
 
 pub const sight_range = 60
 
-// Water this close above the sand counts as covering it, even if there's a film of oil between.
-const headroom = 3
+// Water this close above the sand counts as covering it, even if there's oil between, since it
+// would be over a bird's head.
+const headroom = 5
 
 // Any less sand than this is hidden by the glass's rim, so the glass counts as bare.
 const thinnest_sand: Tenths = 7
 
 // The rule that a survey has to follow, in the units themselves. Half and half counts as water.
-spec fn has_water(sea: Sea, column: Column, row: Int) -> Bool {
+pub spec fn has_water(sea: Sea, column: Column, row: Int) -> Bool {
   cell = column * rows + row
   0 <= row < rows and sea.water.cells[cell] > 0 and sea.water.cells[cell] >= sea.oil.cells[cell]
 }
 
-// Whether there's mostly water in any of the four cells from the sand's surface up.
-pub spec fn is_under_water(sea: Sea, column: Column, sand: F64) -> Bool {
-  any row in row_at(sand)..row_at(sand) + 4 { has_water(sea, column, row) }
+// Whether there's mostly water in any of the six cells from the sand's surface up.
+spec fn is_under_water(sea: Sea, column: Column, sand: F64) -> Bool {
+  any row in row_at(sand)..row_at(sand) + 6 { has_water(sea, column, row) }
 }
 
 // Whether a crest is the top of the highest water below `end_row`, or of the sand if there's none.
@@ -79,7 +80,7 @@ fn spot_at(sea: Sea, column: Column, sand: F64) -> Spot {
   surface = row_at(sand)
   for row in surface..rows {
     invariant spot.is_covered
-      == any below in surface..min(row, surface + 4) { has_water(sea, column, below) }
+      == any below in surface..min(row, surface + 6) { has_water(sea, column, below) }
 
     if not sea.is_mostly_water(cell_at(column, row)) { continue }
     spot.crest = (row + 1) * 10

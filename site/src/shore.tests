@@ -19,9 +19,9 @@ fn survey_with(units: Int, column: Column, rows_up: Int) -> Shore {
   Shore.survey(sea, beach)
 }
 
-test "a cell that's half water covers the sand, if it's one of the four from the surface up" {
-  (column, rows_up) = (each(165, 180, 203), each(0..6))
-  expect survey_with(5000, column, rows_up).is_covered(column) == (rows_up < 4)
+test "a cell that's half water covers the sand, if it's one of the six from the surface up" {
+  (column, rows_up) = (each(165, 180, 203), each(0..8))
+  expect survey_with(5000, column, rows_up).is_covered(column) == (rows_up < 6)
   expect not survey_with(4999, column, rows_up).is_covered(column)
 }
 

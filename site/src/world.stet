@@ -6,14 +6,14 @@ import ./current { Current }
 import ./flock { Flock }
 import ./foam { Foam }
 import ./glass
-import ./grid { cell_at, columns, row_at, rows }
+import ./grid { columns, row_at, rows }
 import ./light
 import ./liquid { Liquid }
 import ./motion { Motion }
 import ./outline
 import ./scene { Controls, Count, Scene }
 import ./sea { Kind, Sea }
-import ./shore { Shore, tenths }
+import ./shore { Shore, has_water, tenths }
 import ./spray
 import ./vector { Vector }
 
@@ -131,22 +131,14 @@ export fn World.scene(self) -> Scene {
     and identical(result.oil_droplets, @sea.oil.droplets)
   claim result.water.tallies(result.water_droplets) and result.oil.tallies(result.oil_droplets)
 
-  // The page gets the real birds, and none of them is feeding with water over the sand that's
-  // drawn.
+  // The page gets the real birds, and none of them is feeding with water in any cell from the sand
+  // that's drawn up to its head.
   claim identical(result.members, @flock.members) and result.shore == @flock.shore
-  claim every member in result.members {
-    member.bird.activity != :feeding or every column in 0..columns {
-      (column - member.bird.column()).abs() > 3
-        or not shore.is_under_water(@sea, column, result.sand[column])
-    }
-  }
-
-  // None of them is feeding with water in any cell that's as low as its head.
   claim every member in result.members {
     member.bird.activity != :feeding or every column in 0..columns {
       (column - member.bird.column()).abs() > 3 or every row in 0..rows {
         not 0 <= row - row_at(result.sand[column]) <= bird.height
-          or not @sea.is_mostly_water(cell_at(column, row))
+          or not has_water(@sea, column, row)
       }
     }
   }

@@ -40,12 +40,12 @@ fn is_in_outline(scene: Scene, center: Vector) -> Bool {
 }
 
 // Sand that's drawn under more than a film of water is covered, and sand that's covered has water
-// drawn in one of its four cells.
+// drawn in one of its six cells.
 fn expect_survey_matches_outline(scene: Scene) {
   for column in 42..205 {
     (x, sand) = (F64(column) + 0.5, scene.sand[column])
     if scene.shore.is_covered(column) {
-      expect any row in 0..4 {
+      expect any row in 0..6 {
         is_in_outline(scene, Vector { x, y: sand.floor() + F64(row) + 0.5 })
       }
     } else {
