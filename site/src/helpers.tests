@@ -1,3 +1,4 @@
+import ./bird { Bird }
 import ./grid { Column, columns, rows }
 import ./liquid { units_per_cell }
 import ./scene { Scene }
@@ -47,4 +48,18 @@ pub fn is_under_water(scene: Scene, point: Vector) -> Bool {
   }
 
   crossings % 2 == 1
+}
+
+// Given a bird at each 120th of a second, checks that it never turns around three times in a fifth
+// of a second, and that no flight is over as soon as that.
+pub fn expect_no_dithering(steps: [Bird]) {
+  var turns = List<Int>(), took_off = 0
+  for step in 1..steps.size {
+    (before, now) = (steps[step - 1], steps[step])
+    if now.facing != before.facing { turns.push(step) }
+    if now.activity == :flying and before.activity != :flying { took_off = step }
+    if now.activity != :flying and before.activity == :flying { expect step - took_off > 24 }
+  }
+
+  for turn in 2..turns.size { expect turns[turn] - turns[turn - 2] > 24 }
 }

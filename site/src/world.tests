@@ -1,9 +1,10 @@
 import random
 import ./bird { Activity }
+import ./flock { Member }
 import ./glass
 import ./grid { cell_at, center_of, column_at }
-import ./helpers { face_slope, is_under_water }
-import ./motion { Pose }
+import ./helpers { expect_no_dithering, face_slope, is_under_water }
+import ./motion { Pose, Swell }
 import ./shore { Side }
 
 const frame = 1.0 / 60.0
@@ -189,6 +190,19 @@ test "a chosen beach slides into place, and the birds find the water on both sid
   island = Beach(:island)
   for column, height in world.scene().sand { expect height.is_near(island.heights[column], 1e-9) }
   expect sides.size == 2
+}
+
+test "the birds don't dither in the surf, or when their beach sinks between two waves" {
+  set_time_limit(240s)
+  var world = new_world(), flocks = List<List<Member>>()
+  swell = each(Swell.still, Swell.surf)
+  if swell == :still { world.choose_beach(:island) }
+  for _ in 0..17 * 120 {
+    world.advance(Controls { swell }, step_time)
+    flocks.push(world.flock.members)
+  }
+
+  for i in 0..5 { expect_no_dithering(flocks.map(members => members[i].bird)) }
 }
 
 test "no bird feeds in a pit that's been dug down to the glass" {
