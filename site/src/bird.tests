@@ -1,7 +1,8 @@
 import ./beach { Beach }
 import ./grid { cell_at, cell_under }
-import ./helpers { flat_shore, with_dune }
+import ./helpers { expect_no_dithering, flat_shore, with_dune }
 import ./sea { Sea }
+import ./shore { Spot }
 
 const frame = 1.0 / 60.0
 const bold = Temper { margin: 5, lead_time: 0.3, probe_time: 0.6 }
@@ -181,4 +182,34 @@ test "a timid bird on a small island doesn't dither between two shores, or fly f
   }
 
   expect turns_on_the_run == 0 and frames_feeding > 300
+}
+
+// Speeds are in columns a second, toward the bird. An edge wobbles by a few columns as it moves.
+type Gap = Int where 1 <= it <= 80
+type Speed = Int where -10 <= it <= 25
+type Wobble = Int where 0 <= it <= 3
+type Slope = Int where -7 <= it <= 7
+data Wave { gap: Gap, speed: Speed, wobble: Wobble }
+
+fn Wave.gap_at(self, step: Int) -> Int { @gap - @speed * step / 120 + @wobble * (step / 4 % 2) }
+
+test "no bird dithers, whatever waves come at it, on a ridge or in a hollow" (
+  margin: Margin,
+  left: Wave,
+  right: Wave,
+  slope: Slope,
+) {
+  var bird = bird_at(120.5, Temper { ..bold, margin }), steps = List<Bird>()
+  for step in 0..360 {
+    var shore = flat_shore(column => not -left.gap_at(step) < column - 120 < right.gap_at(step))
+    for column, edit spot in shore.spots {
+      rise = slope * min((column - 120).abs(), 10)
+      spot = Spot { ..spot, sand: spot.sand + rise, crest: spot.crest + rise }
+    }
+
+    bird.advance(shore, 1.0 / 120.0)
+    steps.push(bird)
+  }
+
+  expect_no_dithering(steps)
 }
