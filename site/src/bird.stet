@@ -14,6 +14,9 @@ pub const eye_height = 4.0
 pub const leftmost = glass.shoulder
 pub const rightmost = glass.base - 5.0
 
+// A bird keeps to a choice for this long, or it would buzz between two that are nearly as good.
+const resolve_time = 0.25
+
 pub table Activity | speed: F64 {
   watching         | 0.0
   feeding          | 0.0
@@ -33,6 +36,7 @@ pub data Bird {
   temper: Temper,
   position: Vector,
   facing: Side = :left,
+  facing_time: F64 = resolve_time,
   activity: Activity = :watching,
   activity_time: F64 = 0.0,
 
@@ -135,7 +139,7 @@ spec fn Bird.has_room_behind(self, shore: Shore) -> Bool {
 }
 
 fn Bird.has_landed(self, shore: Shore) -> Bool {
-  tenths(@position.y) <= shore.spots[@column()].sand + 2
+  @activity_time >= resolve_time and tenths(@position.y) <= shore.spots[@column()].sand + 2
 }
 
 fn Bird.has_way_out(self, shore: Shore) -> Bool {
@@ -201,22 +205,35 @@ pub fn Bird.advance(edit self, shore: Shore, seconds: F64) {
   claim if @activity == :running { @front is some(front) and @facing != front.side }
   claim @has_heeded(old self, shore, seconds)
 
+  // It doesn't turn again within a quarter of a second except to run, or land as soon as that.
+  claim if @facing == old @facing {
+    identical(@facing_time, old @facing_time + seconds)
+  } else {
+    @facing_time == 0.0 and (@activity == :running or not old @facing_time + seconds < 0.25)
+  }
+
+  claim if old @activity == :flying and old @activity_time < 0.25 { @activity == :flying }
+
   self = @looking(shore, seconds)
   activity = @choose(shore)
   @activity_time = if activity == @activity { @activity_time + seconds } else { 0.0 }
   @activity = activity
   tiring = if activity == :flying { 0.08 } else { -0.03 }
   @weariness = (@weariness + tiring * seconds).clamp(0.0, 1.0)
-  @facing = @heading(shore)
-  match activity {
-    :watching | :feeding => @position.y = @ground(shore)
-    :strolling | :chasing | :running => @walk(shore, seconds)
-    :flying => @fly(shore, seconds)
-  }
+  @facing_time += seconds
+  if activity == :flying { @fly(shore, seconds) } else { @walk(shore, seconds) }
+}
+
+// Only an alarm makes a bird turn again at once.
+fn Bird.turn_to(edit self, side: Side) {
+  if side == @facing or (@facing_time < resolve_time and @activity != :running) { return }
+  @facing = side
+  @facing_time = 0.0
 }
 
 fn Bird.heading(self, shore: Shore) -> Side {
-  if @activity is :feeding | :flying { return @facing }
+  is_pausing = @activity == :watching and @activity_time < resolve_time
+  if @activity == :feeding or is_pausing { return @facing }
   front = @front else return shore.downhill_from(@column())
   is_too_near = front.distance < @alarm_distance() + 4
   match @activity {
@@ -247,7 +264,9 @@ pub fn Bird.sidestepping(self, distance: F64) -> Bird {
 }
 
 fn Bird.walk(edit self, shore: Shore, seconds: F64) {
-  @go_forward(seconds)
+  heading = @heading(shore)
+  @turn_to(heading)
+  if @facing == heading and @activity.speed > 0.0 { @go_forward(seconds) }
   @position.y = @ground(shore)
 }
 
@@ -257,17 +276,20 @@ fn Bird.fly(edit self, shore: Shore, seconds: F64) {
   (first, last) = (column_at(leftmost), column_at(rightmost))
   refuge = shore.nearest_dry(@column(), @alarm_distance() + 1, first, last)
   gap = refuge.map(column => column - @column())
+  var heading = @facing
   if gap is some(columns) {
     if columns != 0 {
-      @facing = if columns < 0 { :left } else { :right }
+      heading = if columns < 0 { :left } else { :right }
     }
   } else if @position.x >= rightmost - F64(@temper.margin) {
-    @facing = :left
+    heading = :left
   } else if @position.x <= rightmost - 30.0 - 2.5 * F64(@temper.margin) {
-    @facing = :right
+    heading = :right
   }
 
-  if gap != 0 { @go_forward(seconds) }
+  // It hovers until it can turn.
+  @turn_to(heading)
+  if @facing == heading and gap != 0 { @go_forward(seconds) }
   is_landing = gap is some(columns) and columns.abs() <= reach
   climb = if is_landing { -13.0 } else { @climb_over_waves(shore) }
   ceiling = glass.top_at(@position.x) - 7.0

@@ -118,8 +118,9 @@ test "a shaken sea is drawn with both kinds of droplet, and is blue just where t
   expect wet > 50 and dry > 50
 }
 
-// A wave is on its way up. At the first time all the birds are running from it, and at the second
-// some have turned to watch.
+// A wave is on its way up. At the first time one bird has yet to turn and run, at the second all
+// are running, and at the third some have stopped to watch.
+const one_left_behind = 3400ms
 const all_running = 3900ms
 const some_watching = 4200ms
 
@@ -136,7 +137,7 @@ fn open_in_surf(time: Duration) -> (BrowserTab, Scene) {
 
 test "each bird is drawn with its head the way that it faces" {
   set_time_limit(240s)
-  (tab, scene) = open_in_surf(some_watching)
+  (tab, scene) = open_in_surf(one_left_behind)
   expect Set.of(scene.members.map(member => member.bird.facing)).size == 2
   for member in scene.members {
     bird = member.bird
