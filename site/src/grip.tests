@@ -1,3 +1,6 @@
+import ./camera { in_room }
+import ./motion { Motion }
+
 // The pivot is at the middle of this canvas, and a cell is two pixels.
 fn dragged(tool: Tool, from_x: F64, by: Vector) -> Grip {
   camera = Camera { center: Vector {}, scale: 2.0, canvas_size: Vector { x: 600.0, y: 400.0 } }
@@ -19,4 +22,20 @@ test "only the shaping tool touches the sand, and it doesn't move the bottle" {
   grip = dragged(:shape, 340.0, Vector { y: 20.0 })
   expect grip.finger() == Vector { x: 132.0, y: 35.0 } and grip.held_pose() == Pose {}
   expect dragged(:tip, 340.0, Vector { y: 20.0 }).finger() is none
+}
+
+// How many cells the sand is shaped from the pointer, once the bottle has come to rest in the hand.
+fn miss_after_press_at(pose: Pose) -> F64 {
+  grip = Grip { ..dragged(:shape, 340.0, Vector { y: 20.0 }), pose }
+  var motion = Motion()
+  for _ in 0..480 { motion.advance(grip.held_pose(), :still, 1.0 / 120.0) }
+  finger = grip.finger() else panic("it's the shaping tool")
+  (in_room(finger, motion.pose) - grip.camera.in_room(grip.now)).length()
+}
+
+test "sand is shaped under the pointer, even if it was pressed at the top of a shake" {
+  var motion = Motion()
+  motion.shake()
+  while motion.pose.offset.y < 12.0 { motion.advance(none, :still, 1.0 / 120.0) }
+  expect miss_after_press_at(motion.pose) < 0.01
 }
