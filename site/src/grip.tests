@@ -39,3 +39,12 @@ test "sand is shaped under the pointer, even if it was pressed at the top of a s
   while motion.pose.offset.y < 12.0 { motion.advance(none, :still, 1.0 / 120.0) }
   expect miss_after_press_at(motion.pose) < 0.01
 }
+
+test "sand is shaped under the pointer, wherever the bottle was at the press" (
+  tilt: i8,
+  x: i8,
+  y: i8,
+) {
+  offset = Vector { x: F64(x), y: F64(y) } / 4.0
+  expect miss_after_press_at(Pose { tilt: F64(tilt) / 300.0, offset }) < 0.01
+}
