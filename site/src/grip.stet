@@ -1,6 +1,6 @@
 // A press on the picture, from when it begins until it's let go.
 import ./camera { Camera, in_bottle }
-import ./motion { Pose }
+import ./motion { Pose, within_reach }
 import ./vector { Vector }
 
 pub type Tool = tip | shape
@@ -22,7 +22,8 @@ pub fn Grip.held_pose(self) -> Pose {
   @pose + Pose { tilt: drag.y / lever, offset: Vector { x: drag.x } }
 }
 
-// Where the sand is being drawn to, in the bottle's cells.
+// Where the sand is being drawn to, in the bottle's cells. A shake may have thrown the bottle
+// further than it can be held.
 pub fn Grip.finger(self) -> Vector? {
-  if @tool == :shape { in_bottle(@camera.in_room(@now), @pose) } else { none }
+  if @tool == :shape { in_bottle(@camera.in_room(@now), within_reach(@pose)) } else { none }
 }

@@ -53,7 +53,8 @@ pub fn Motion.advance(edit self, held: Pose?, swell: Swell, seconds: F64) {
   @pose += @velocity * seconds
 }
 
-fn within_reach(pose: Pose) -> Pose {
+// As near to a pose as a hand can hold the bottle.
+pub fn within_reach(pose: Pose) -> Pose {
   Pose {
     tilt: pose.tilt.clamp(-steepest_tilt, steepest_tilt),
     offset: pose.offset.limited_to(furthest_slide),
