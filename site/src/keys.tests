@@ -1,5 +1,5 @@
 import test_tabs { wait }
-import ./page { is_chosen, open_calm, picture }
+import ./page { is_chosen, open_calm, picture, stuff_at }
 
 with test_tabs
 
@@ -34,4 +34,16 @@ test "an arrow that's let go while About is open doesn't leave the bottle tipped
   wait(1s)
   expect not tab.is_visible("Back to the shore")
   expect tab.name_of(picture) == "The bottle, lying level"
+}
+
+// The trowel starts at column 124, where the strand is 18 cells high.
+test "the sand can be heaped up with only a keyboard" {
+  set_time_limit(120s)
+  tab = open_calm()
+  tab.press("t")
+  expect stuff_at(tab, 124.0, 22.0) == :water
+  tab.key_down("up")
+  wait(1s)
+  tab.key_up("up")
+  expect stuff_at(tab, 124.0, 22.0) == :sand and not is_chosen(tab, "Strand")
 }
