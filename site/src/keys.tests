@@ -47,3 +47,20 @@ test "the sand can be heaped up with only a keyboard" {
   tab.key_up("up")
   expect stuff_at(tab, 124.0, 22.0) == :sand and not is_chosen(tab, "Strand")
 }
+
+test "the keys can heap sand up or dig it away, on either side, and don't tip the bottle" {
+  set_time_limit(240s)
+  (way, time, x, sand) = each(("left", 500ms, 104.0, 10.4), ("right", 1s, 164.0, 32.6))
+  (key, y) = each(("up", sand + 9.0), ("down", sand - 4.0))
+  tab = open_calm()
+  tab.click("Shape sand")
+  tab.key_down(way)
+  wait(time)
+  tab.key_up(way)
+  expect tab.name_of(picture) == "The bottle, lying level" and is_chosen(tab, "Strand")
+  expect (stuff_at(tab, x, y) == :sand) == (key == "down")
+  tab.key_down(key)
+  wait(1500ms)
+  tab.key_up(key)
+  expect (stuff_at(tab, x, y) == :sand) == (key == "up")
+}
