@@ -19,6 +19,10 @@ pub view About(on.close) {
     </p>
     <h3>"Keys"</h3>
     <p>"Hold " <kbd>"←"</kbd> " or " <kbd>"→"</kbd> " to tip that end down."</p>
+    <p>
+      "With Shape sand, those move a trowel. Hold " <kbd>"↑"</kbd> " to heap the sand there, or "
+      <kbd>"↓"</kbd> " to dig."
+    </p>
     <shortcuts.Sheet commands={keys.commands}/>
     <footer><button class="primary" on.click={on.close()}>"Back to the shore"</button></footer>
   </dialog.Dialog>

@@ -11,7 +11,7 @@ import ./state
 const config = site.Config { base: "./", wasm: ["site/src/world"] }
 
 table hint(tool: Tool, shows_sight: Bool) -> Str {
-  :shape | _     => "Hold and drag in the bottle, and the sand follows."
+  :shape | _     => "Drag the sand up or down, or use the arrow keys."
   :tip   | true  => "A bird runs when the water it sees reaches its flag."
   :tip   | false => "Drag either end up or down to send a wave."
 }

@@ -1,8 +1,7 @@
 // The keyboard. The arrows act for as long as they're held, and the other keys at a press.
 import widgets/shortcuts { Command }
 import ./hush
-import ./shore { Side }
-import ./state
+import ./state { Arrow }
 
 pub type Action = shake | switch_tool | close_up | sight | sound | pause | about
 
@@ -18,25 +17,20 @@ pub const commands: List<Command<Action>> = [
 
 var listener = shortcuts.Listener()
 
-table arrow(key: Str) -> Side? {
-  "ArrowLeft"  => :left
-  "ArrowRight" => :right
-  else         => none
-}
+fn arrow_of(event: KeyEvent) -> Arrow? { Arrow.all.first_where(arrow => arrow.key == event.key) }
 
 pub fn press(event: KeyEvent) {
   // With a modifier a key is the browser's, as for going back.
   if event.alt or event.ctrl or event.meta { return }
-  if arrow(event.key) is some(side) {
-    event.prevent_default()
-    state.hold_arrow(side)
+  if arrow_of(event) is some(arrow) {
+    if state.hold_arrow(arrow) { event.prevent_default() }
   } else if not event.repeat and @listener.press(event, commands) is some(chosen) {
     run(chosen)
   }
 }
 
 pub fn release(event: KeyEvent) {
-  if arrow(event.key) is some(side) { state.release_arrow(side) }
+  if arrow_of(event) is some(arrow) { state.release_arrow(arrow) }
 }
 
 fn run(chosen: Action) {

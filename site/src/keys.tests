@@ -1,5 +1,5 @@
 import test_tabs { wait }
-import ./page { is_chosen, open_calm, picture, stuff_at }
+import ./page { color_of_cell, is_chosen, open_calm, picture, stuff_at }
 
 with test_tabs
 
@@ -58,9 +58,24 @@ test "the keys can heap sand up or dig it away, on either side, and don't tip th
   wait(time)
   tab.key_up(way)
   expect tab.name_of(picture) == "The bottle, lying level" and is_chosen(tab, "Strand")
-  expect (stuff_at(tab, x, y) == :sand) == (key == "down")
+
+  // These look just beside the trowel, which would hide the sand.
+  expect (stuff_at(tab, x + 3.0, y) == :sand) == (key == "down")
   tab.key_down(key)
   wait(1500ms)
   tab.key_up(key)
-  expect (stuff_at(tab, x, y) == :sand) == (key == "up")
+  expect (stuff_at(tab, x + 3.0, y) == :sand) == (key == "up")
+}
+
+test "the trowel shows where the keys will shape the sand, until the other tool is chosen" {
+  set_time_limit(120s)
+  tab = open_calm()
+  tab.press("t")
+  tab.key_down("left")
+  wait(500ms)
+  tab.key_up("left")
+  expect color_of_cell(tab, 104.0, 13.8).r > 200
+  tab.press("t")
+  wait(100ms)
+  expect stuff_at(tab, 104.0, 13.8) == :water
 }

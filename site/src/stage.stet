@@ -16,8 +16,9 @@ task animate {
     last_frame = now
     if not state.is_paused { hush.play(scene) }
     (shot, close_up) = (state.viewpoint.shot(scene.pose), state.viewpoint.close_up(scene.pose))
-    painter.paint(document.element("canvas#bottle"), scene, shot, state.shows_sight)
-    painter.paint(document.element("canvas#close-up"), scene, close_up, state.shows_sight)
+    marks = picture.Marks { shows_sight: state.shows_sight, trowel: state.trowel }
+    painter.paint(document.element("canvas#bottle"), scene, shot, marks)
+    painter.paint(document.element("canvas#close-up"), scene, close_up, marks)
   }
 }
 

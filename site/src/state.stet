@@ -5,7 +5,7 @@ import ./flock { Member }
 import ./grip { Grip, Tool }
 import ./motion { Pose, Swell }
 import ./scene { Controls, Count, Scene }
-import ./shore { Side }
+import ./trowel { Trowel }
 import ./vector { Vector }
 import ./viewpoint { Viewpoint }
 import ./world { World }
@@ -45,13 +45,28 @@ pub var viewpoint = Viewpoint {}
 pub var shape: Shape? = :strand
 
 pub var grip: Grip? = none
-var held_arrows = Set<Side>()
+
+pub table Arrow | key: Str     | x: F64 | y: F64 {
+  left          | "ArrowLeft"  | -1.0   | 0.0
+  right         | "ArrowRight" | 1.0    | 0.0
+  up            | "ArrowUp"    | 0.0    | 1.0
+  down          | "ArrowDown"  | 0.0    | -1.0
+}
+
+var held_arrows = Set<Arrow>()
+
+// This shows once an arrow has been pressed with the shaping tool, until the pointer takes over.
+pub var trowel: Trowel? = none
 
 pub fn advance(edit bottle: World, seconds: F64) -> Scene {
   if replace(edit @wants_shake, false) { bottle.shake() }
   if @wanted_shape.take() is some(wanted) { bottle.choose_beach(wanted) }
-  if @grip?.tool == :shape { @shape = none }
-  if not @is_paused { bottle.advance(controls(), seconds) }
+  if controls().finger is not none { @shape = none }
+  if not @is_paused {
+    if edit @trowel is some(trowel) { trowel.slide(arrows_push(), seconds) }
+    bottle.advance(controls(), seconds)
+  }
+
   latest = bottle.scene()
   @pose = latest.pose
 
@@ -71,10 +86,18 @@ fn controls() -> Controls {
     return Controls { held: grip.held_pose(), finger: grip.finger() }
   }
 
-  if @held_arrows.is_empty() { return Controls { swell: @swell } }
-  var tilt = 0.0
-  for side in @held_arrows { tilt -= F64(side.step) * motion.steepest_tilt }
-  Controls { held: Pose { tilt } }
+  if @trowel is some(trowel) {
+    return Controls { swell: @swell, finger: trowel.finger(arrows_push()) }
+  }
+
+  if @tool == :shape or @held_arrows.is_empty() { return Controls { swell: @swell } }
+  Controls { held: Pose { tilt: -arrows_push().x * motion.steepest_tilt } }
+}
+
+fn arrows_push() -> Vector {
+  var push = Vector {}
+  for arrow in @held_arrows { push += Vector { x: arrow.x, y: arrow.y } }
+  push
 }
 
 pub fn toggle_pause() { @is_paused = not @is_paused }
@@ -99,13 +122,20 @@ pub fn choose_beach(chosen: Shape) {
   @wanted_shape = chosen
 }
 
-pub fn choose_tool(chosen: Tool) { @tool = chosen }
+// The arrows mean something else to each tool, so a change lets go of them.
+pub fn choose_tool(chosen: Tool) {
+  if chosen == @tool { return }
+  @tool = chosen
+  @trowel = none
+  @held_arrows = Set<Arrow>()
+}
 
 // A second finger is ignored until the first lets go. The same pointer may press again, since a
 // menu can swallow its release.
 pub fn press(event: PointerEvent) {
   if event.button != 0 or (@grip is some(held) and held.pointer != event.id) { return }
   @is_paused = false
+  @trowel = none
   start = Vector { x: event.x, y: event.y }
   lens = Camera(@viewpoint.shot(@pose), Vector { x: event.width, y: event.height })
   @grip = Grip { pointer: event.id, tool: @tool, camera: lens, pose: @pose, start, now: start }
@@ -121,18 +151,22 @@ pub fn release(event: PointerEvent) {
   if @grip?.pointer == event.id { @grip = none }
 }
 
-pub fn hold_arrow(side: Side) {
+// Returns false if the tool has no use for this arrow.
+pub fn hold_arrow(arrow: Arrow) -> Bool {
+  if @tool == :tip and arrow is :up | :down { return false }
+  if @tool == :shape and @trowel is none { @trowel = Trowel {} }
   @is_paused = false
-  @held_arrows.add(side)
+  @held_arrows.add(arrow)
+  true
 }
 
-pub fn release_arrow(side: Side) { @held_arrows.swap_remove(side) }
+pub fn release_arrow(arrow: Arrow) { @held_arrows.swap_remove(arrow) }
 
 // A key or a button that's let go in another window is never reported.
 task let_go {
   loop {
     await Window.wait_for(["blur"])
     @grip = none
-    @held_arrows = Set<Side>()
+    @held_arrows = Set<Arrow>()
   }
 }

@@ -3,6 +3,7 @@ import browser
 import ../camera { Camera, Shot, pivot }
 import ../grid
 import ../scene { Scene }
+import ../trowel { Trowel }
 import ../vector { Vector }
 import ./bottle
 import ./birds
@@ -16,6 +17,9 @@ import ./water
 // More pixels than this cost time on a phone, and look no sharper.
 const finest_pixel_ratio = 2.0
 
+// What's drawn to help the person, and isn't in the bottle.
+pub data Marks { shows_sight: Bool, trowel: Trowel? }
+
 // What's made once, and kept from frame to frame.
 pub type Painter { swatch: OffscreenCanvas, grains: sand.Grains }
 
@@ -23,7 +27,7 @@ pub fn Painter.new() -> Painter {
   Painter { swatch: OffscreenCanvas(grid.columns, grid.rows), grains: sand.Grains() }
 }
 
-pub fn Painter.paint(self, canvas: HTMLCanvasElement, scene: Scene, shot: Shot, shows_sight: Bool) {
+pub fn Painter.paint(self, canvas: HTMLCanvasElement, scene: Scene, shot: Shot, marks: Marks) {
   size = Vector { x: F64(canvas.client_width), y: F64(canvas.client_height) }
   if size.x == 0.0 or size.y == 0.0 { return }
   pen = fresh_pen(canvas, size) else return
@@ -41,8 +45,9 @@ pub fn Painter.paint(self, canvas: HTMLCanvasElement, scene: Scene, shot: Shot, 
     dunes.paint(pen, scene)
     water.paint(pen, scene, @swatch)
     sand.paint(pen, scene, @grains)
-    if shows_sight { sight.paint(pen, scene) }
+    if marks.shows_sight { sight.paint(pen, scene) }
     birds.paint(pen, scene)
+    if marks.trowel is some(trowel) { sand.paint_trowel(pen, scene, trowel.x) }
   })
 
   bottle.paint_front(pen)

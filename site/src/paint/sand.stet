@@ -2,7 +2,7 @@
 import browser
 import random
 import ../flock { Patch }
-import ../grid { columns }
+import ../grid { column_at, columns }
 import ../scene { Scene }
 import ../vector { Vector }
 import ./drawing {
@@ -48,6 +48,17 @@ pub fn paint(pen: Pen, scene: Scene, grains: Grains) {
   })
 
   stroke(pen, edge, "rgb(150 108 60 / 0.6)", 0.25)
+}
+
+// It stands with its point in the sand.
+pub fn paint_trowel(pen: Pen, scene: Scene, x: F64) {
+  apart(pen, () => {
+    pen.translate(x, scene.sand[column_at(x)])
+    blade = Path2D("M0 -0.5 L2.2 4 Q0 5.6 -2.2 4 Z")
+    stroke(pen, Path2D("M0 4 V9"), "#523020", 1.2)
+    stroke(pen, blade, "#fffdf7", 0.6)
+    fill(pen, blade, "#e0332b")
+  })
 }
 
 fn paint_layers(pen: Pen, surface: [Vector]) {
