@@ -213,6 +213,10 @@ pub fn Bird.advance(edit self, shore: Shore, seconds: F64) {
   }
 
   claim if old @activity == :flying and old @activity_time < 0.25 { @activity == :flying }
+  claim identical(
+    @activity_time,
+    if @activity == old @activity { old @activity_time + seconds } else { 0.0 },
+  )
 
   self = @looking(shore, seconds)
   activity = @choose(shore)
