@@ -10,11 +10,32 @@ from the next. The waves come from a small fluid simulation, drawn on a 2D canva
 
 It's written in Stet, whose pages are experimental. It has been tried only in Chromium.
 
+## Questions for the owner
+
+The spec doesn't settle these. Each says what the page does now, and then the alternative.
+
+1. **Should a droplet count as covering the sand?** It doesn't, so birds feed among falling spray. In
+   rough handling a feeding bird has a droplet within three cells of its feet nearly half the time.
+   Counting droplets would keep the birds from feeding for some seconds after each breaker.
+2. **Should a bird watch both sides?** It watches only the nearest water that it can see. With a still
+   pool 16 columns behind it, a timid bird lets a wave come within 13 columns, where it would
+   otherwise run at 27. It could keep a front and a speed for each side.
+3. **Should a bird see water that's high overhead?** A lip more than six cells above dry sand isn't a
+   front until it comes lower. Counting it would make birds flee from all high spray too.
+4. **May water make a pool away from the sea?** A droplet of water that's over 12.5 seconds old melts
+   where it touches the sand, which is how a hollow fills. Otherwise it would lie there as a bead
+   until a wave fetched it.
+5. **Should birds land on a very small island?** They need 19 dry columns, or 10 against the base,
+   and fly for as long as there are fewer. They could settle for their own length, which is 7.
+6. **Does the keyboard need a way to jostle the bottle?** It can tip, shake and shape, but only a
+   pointer can slide the bottle sideways or hold it at part of a tilt.
+
 ## How to use it
 
 - **Tip** it by dragging either end up or down, or by holding ← or →. Drag sideways to jostle it, or
   press **Shake**. When you let go, the **cradle** rocks it, from Still to Storm.
-- **Shape sand** draws the sand toward your pointer. There are also four ready-made beaches.
+- **Shape sand** draws the sand toward your pointer. With this tool ← and → move a trowel instead,
+  and ↑ and ↓ heap or dig where it stands. There are also four ready-made beaches.
 - **Close-up** follows the birds. **What birds see** draws each one's line of sight, and a flag where
   the water would make it run. **About** lists the keys.
 
@@ -52,35 +73,39 @@ some indexes and sums are checked at run time.
     take off.
 - Proved, of the choice that a bird makes: one that takes alarm on the ground runs and doesn't fly,
   if it has dry sand under it and for three columns behind, and is clear of the beach's ends.
+- Proved, of a bird's own step: it doesn't turn again within a quarter of a second unless it's to
+  run, and no flight is shorter than that. Ahead of a steady wave it still runs in short dashes.
 - Only tested: how the alarm distance follows a bird's temper and the wave's speed, the height of
   its eye, the sidestep that it takes from its neighbors before it looks, and how it flies and
   lands. So are the way that it's drawn facing, and its flag.
 
 **A bird feeds only on uncovered sand.**
 
-Sand counts as covered when at least half of the liquid is water in any of the four cells from its
-surface up. A loose droplet doesn't cover it, and nor does the last film of a wave as it drains
-through the sand.
+Sand counts as covered when at least half of the liquid is water in any of the six cells from its
+surface up, which are those that a bird stands in. A loose droplet doesn't cover it, and nor does the
+last film of a wave as it drains through the sand. Where there's less than 0.7 of a cell of sand,
+the glass counts as bare, and a bird only paces about on it.
 
 - Proved: the survey that the birds go by is always of the water and sand that are in the bottle
   now. It marks just the covered columns, and each crest is the top of that column's highest water,
   or of its sand if there's no water from the surface up.
-- Proved: whenever a bird is feeding, its column and the three to each side are uncovered.
+- Proved: whenever a bird is feeding, its column and the three to each side are uncovered, and none
+  of them is bare glass.
 - Proved: a bird catches a morsel only while it's feeding, and no morsel is ever taken from under
   the water. A bird's own step takes each one from an uncovered column within that reach.
-- Only tested: the rounding of a place to its column, row and tenths of a cell, which these claims
-  share with the code. So are that the survey agrees with the water's outline, that a bill is never
-  over drawn water while it feeds, and that the birds do chase and eat.
+- Only tested: the rounding of a place to its column, row and tenths of a cell, and the shape of the
+  glass, which these claims share with the code. So are that the survey agrees with the water's
+  outline, that a bill is never over drawn water while it feeds, and that the birds do chase and eat.
 
 **Waves steepen on the slope, curl, and break into droplets that slowly rejoin their own side.**
 
-- Proved: a drifting droplet melts only into a cell that's mostly its own liquid, and not in its
-  first third of a second, unless it's over 12.5 seconds old. All its units go into that cell. This
-  assumes that working out a cell's share of water returns, which the code does itself just before.
+- Proved: a drifting droplet never melts in its first third of a second, and then only into a cell
+  that's mostly its own liquid. The one exception is water that's over 12.5 seconds old. All its
+  units go into that cell. Counting its age is only tested.
 - Only tested: that the cradle's wave is gentle in deep water and steep on the slope, and that a
   wave is taller and steeper there than the same wave with no sand. So are that waves run up the
-  beach, that sliding layers curl, that droplets form and do find their way back, and that an old
-  droplet makes a pool only when it's lying on the sand.
+  beach, that sliding layers curl, that droplets form and do find their way back, that a level sea
+  sheds none, and that old water makes a pool only when it's lying on the sand.
 
 **The amount of sand stays the same.** It's proved that no method of the sea changes the number of
 solid cells. That the beach which is drawn keeps its area, and that the cells follow it, are only
@@ -89,8 +114,9 @@ tested.
 **The controls** are only tested, and how it all looks was judged by eye. The sound is tested only
 for playing without an error, and nobody has listened to it.
 
-The surf is chaotic, and the tests in world.tests and paint/picture.tests look at particular moments
-of it. After retuning the physics or the birds, those moments may have to be chosen again.
+The surf is chaotic, and the tests in world.tests, readout.tests and paint/picture.tests look at
+particular moments of it. After retuning the physics or the birds, those moments may have to be
+chosen again.
 
 ## The code
 
@@ -102,7 +128,7 @@ It's all in site/src. The first three groups have no vars or views, and run as W
 | The physics | `current` is the flow, `boundary` carries the liquids with it, and `spray` makes the droplets. `beach`, `glass` and `motion` are the sand, the bottle and its rocking. |
 | The birds | `shore` is what can be seen, `bird` decides, and `flock` feeds them. |
 | One frame | `world` steps it all 120 times a second and gives a `scene`, with help from `outline`, `light` and `foam`. |
-| The page | `state` has what a person can do, `stage` has the frame loop, and paint/ draws. |
+| The page | `state` has what a person can do, with `grip` and `trowel`, `stage` has the frame loop, and paint/ draws. |
 
 The liquids share one current, as liquids of nearly equal weight do, and have no surface tension. A
 fixed unevenness along the bottle gives curls somewhere to start. Foam is only decoration. Below 30
