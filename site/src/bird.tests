@@ -193,12 +193,7 @@ data Wave { gap: Gap, speed: Speed, wobble: Wobble }
 
 fn Wave.gap_at(self, step: Int) -> Int { @gap - @speed * step / 120 + @wobble * (step / 4 % 2) }
 
-test "no bird dithers, whatever waves come at it, on a ridge or in a hollow" (
-  margin: Margin,
-  left: Wave,
-  right: Wave,
-  slope: Slope,
-) {
+fn steps_between(margin: Margin, left: Wave, right: Wave, slope: Slope) -> List<Bird> {
   var bird = bird_at(120.5, Temper { ..bold, margin }), steps = List<Bird>()
   for step in 0..360 {
     var shore = flat_shore(column => not -left.gap_at(step) < column - 120 < right.gap_at(step))
@@ -211,5 +206,19 @@ test "no bird dithers, whatever waves come at it, on a ridge or in a hollow" (
     steps.push(bird)
   }
 
-  expect_no_dithering(steps)
+  steps
+}
+
+test "no bird dithers, whatever waves come at it, on a ridge or in a hollow" (
+  margin: Margin,
+  left: Wave,
+  right: Wave,
+  slope: Slope,
+) {
+  expect_no_dithering(steps_between(margin, left, right, slope))
+}
+
+test "a bird doesn't dither when it stops running from one wave just as it meets another" {
+  (left, right) = (Wave { gap: 24, speed: 8, wobble: 3 }, Wave { gap: 39, speed: 23, wobble: 2 })
+  expect_no_dithering(steps_between(7, left, right, 6))
 }
