@@ -72,9 +72,10 @@ some indexes and sums are checked at run time.
   - It flies if water covers the place where it stood as it looked. Only that or an alarm makes it
     take off.
 - Proved, of the choice that a bird makes: one that takes alarm on the ground runs and doesn't fly,
-  if it has dry sand under it and for three columns behind, and is clear of the beach's ends.
-- Proved, of a bird's own step: it doesn't turn again within a quarter of a second unless it's to
-  run, and no flight is shorter than that. Ahead of a steady wave it still runs in short dashes.
+  if it has dry sand under it and for three columns behind, is clear of the beach's ends, and
+  hasn't turned in the last quarter of a second to run from water on that side.
+- Proved, of a bird's own step: it doesn't turn again within a quarter of a second, except once to
+  run, and no flight is shorter than that. Ahead of a steady wave it runs in short dashes.
 - Only tested: how the alarm distance follows a bird's temper and the wave's speed, the height of
   its eye, the sidestep that it takes from its neighbors before it looks, and how it flies and
   lands. So are the way that it's drawn facing, and its flag.

@@ -37,6 +37,7 @@ pub data Bird {
   position: Vector,
   facing: Side = :left,
   facing_time: F64 = resolve_time,
+  has_turned_to_run: Bool = false,
   activity: Activity = :watching,
   activity_time: F64 = 0.0,
 
@@ -132,11 +133,15 @@ pub fn Bird.choose(self, shore: Shore) -> Activity {
   if @activity == :strolling { :watching } else { :strolling }
 }
 
+// A wave that it has only just turned to run from is still behind it.
 spec fn Bird.has_room_behind(self, shore: Shore) -> Bool {
   front = @front else return false
   leftmost + 2.0 <= @position.x <= rightmost - 2.0
+    and not (@has_turned_to_run and @facing_time < 0.25 and @facing == front.side)
     and every behind in 0..=reach { not shore.is_covered(@column() - front.side.step * behind) }
 }
+
+fn Bird.has_just_bolted(self) -> Bool { @has_turned_to_run and @facing_time < resolve_time }
 
 fn Bird.has_landed(self, shore: Shore) -> Bool {
   @activity_time >= resolve_time and tenths(@position.y) <= shore.spots[@column()].sand + 2
@@ -146,7 +151,7 @@ fn Bird.has_way_out(self, shore: Shore) -> Bool {
   front = @front else return true
   away = front.side.opposite().step
   is_cornered = not leftmost < @position.x + F64(away) < rightmost
-  is_between_waves = @activity == :running and @facing == front.side
+  is_between_waves = (@activity == :running or @has_just_bolted()) and @facing == front.side
   not (is_cornered or is_between_waves or shore.is_covered(@column() + away * reach))
 }
 
@@ -205,11 +210,18 @@ pub fn Bird.advance(edit self, shore: Shore, seconds: F64) {
   claim if @activity == :running { @front is some(front) and @facing != front.side }
   claim @has_heeded(old self, shore, seconds)
 
-  // It doesn't turn again within a quarter of a second except to run, or land as soon as that.
+  // Within a quarter of a second it turns again only to run, and only once, and it doesn't land.
   claim if @facing == old @facing {
     identical(@facing_time, old @facing_time + seconds)
+      and @has_turned_to_run == old @has_turned_to_run
   } else {
-    @facing_time == 0.0 and (@activity == :running or not old @facing_time + seconds < 0.25)
+    @facing_time == 0.0
+      and @has_turned_to_run == (@activity == :running)
+      and if @has_turned_to_run {
+        not (old @has_turned_to_run and old @facing_time < 0.25)
+      } else {
+        not old @facing_time + seconds < 0.25
+      }
   }
 
   claim if old @activity == :flying and old @activity_time < 0.25 { @activity == :flying }
@@ -233,6 +245,7 @@ fn Bird.turn_to(edit self, side: Side) {
   if side == @facing or (@facing_time < resolve_time and @activity != :running) { return }
   @facing = side
   @facing_time = 0.0
+  @has_turned_to_run = @activity == :running
 }
 
 fn Bird.heading(self, shore: Shore) -> Side {
