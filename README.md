@@ -10,30 +10,11 @@ from the next. The waves come from a small fluid simulation, drawn on a 2D canva
 
 It's written in Stet, whose pages are experimental. It has been tried only in Chromium.
 
-## Questions for the owner
-
-The spec doesn't settle these. Each says what the page does now, and then the alternative.
-
-1. **Should a droplet count as covering the sand?** It doesn't, so birds feed among falling spray. In
-   rough handling a feeding bird has a droplet within three cells of its feet nearly half the time.
-   Counting droplets would keep the birds from feeding for some seconds after each breaker.
-2. **Should a bird watch both sides?** It watches only the nearest water that it can see. With a still
-   pool 16 columns behind it, a timid bird lets a wave come within 13 columns, where it would
-   otherwise run at 27. It could keep a front and a speed for each side.
-3. **Should a bird see water that's high overhead?** A lip more than six cells above dry sand isn't a
-   front until it comes lower. Counting it would make birds flee from all high spray too.
-4. **May water make a pool away from the sea?** A droplet of water that's over 12.5 seconds old melts
-   where it touches the sand, which is how a hollow fills. Otherwise it would lie there as a bead
-   until a wave fetched it.
-5. **Should birds land on a very small island?** They need 19 dry columns, or 10 against the base,
-   and fly for as long as there are fewer. They could settle for their own length, which is 7.
-6. **Does the keyboard need a way to jostle the bottle?** It can tip, shake and shape, but only a
-   pointer can slide the bottle sideways or hold it at part of a tilt.
-
 ## How to use it
 
 - **Tip** it by dragging either end up or down, or by holding ← or →. Drag sideways to jostle it, or
-  press **Shake**. When you let go, the **cradle** rocks it, from Still to Storm.
+  press **Shake**. When you let go, the **cradle** rocks it, from Still to Storm. Only a pointer
+  can jostle it or hold it at part of a tilt. The keyboard needs no jostle, since it has Shake.
 - **Shape sand** draws the sand toward your pointer. With this tool ← and → move a trowel instead,
   and ↑ and ↓ heap or dig where it stands. There are also four ready-made beaches.
 - **Close-up** follows the birds. **What birds see** draws each one's line of sight, and a flag where
@@ -84,8 +65,9 @@ some indexes and sums are checked at run time.
 
 Sand counts as covered when at least half of the liquid is water in any of the six cells from its
 surface up, which are those that a bird stands in. A loose droplet doesn't cover it, and nor does the
-last film of a wave as it drains through the sand. Where there's less than 0.7 of a cell of sand,
-the glass counts as bare, and a bird only paces about on it.
+last film of a wave as it drains through the sand, so birds feed among falling spray. A lip that's
+more than six cells above dry sand isn't a front until it comes lower. Where there's less than 0.7 of
+a cell of sand, the glass counts as bare, and a bird only paces about on it.
 
 - Proved: the survey that the birds go by is always of the water and sand that are in the bottle
   now. It marks just the covered columns, and each crest is the top of that column's highest water,
@@ -99,6 +81,9 @@ the glass counts as bare, and a bird only paces about on it.
   outline, that a bill is never over drawn water while it feeds, and that the birds do chase and eat.
 
 **Waves steepen on the slope, curl, and break into droplets that slowly rejoin their own side.**
+
+Old water may pool in a hollow, away from the sea: a droplet of it that's over 12.5 seconds old melts
+where it touches the sand.
 
 - Proved: a drifting droplet never melts in its first third of a second, and then only into a cell
   that's mostly its own liquid. The one exception is water that's over 12.5 seconds old. All its
