@@ -38,8 +38,9 @@ some indexes and sums are checked at run time.
 - Proved: no cell holds less than nothing, no droplet is empty, and no solid cell holds any liquid.
 - Only tested: that the page prints those totals, that the water's outline follows the cells, and
   that droplets stay inside the glass and above the sand. One picture of a shaken sea is compared
-  with its outline and with the droplets of both liquids, apart from the very smallest and any that
-  something else overlaps.
+  with its outline. That and one of the opening surf are compared with their droplets, of both
+  liquids and every size, apart from any that are near the glass or the beach, or that something
+  else overlaps.
 
 **Each bird decides when to run from the wave front that it can see.**
 

@@ -79,30 +79,41 @@ fn is_in_the_open(scene: Scene, point: Vector) -> Bool {
     and scene.water_edges.all(edge => edge.all(corner => (corner - point).length() > 0.9))
 }
 
-// A point on each droplet that's away from its glint, and another near the rim of a large one. The
-// very smallest droplets are too few pixels across to have a color of their own.
+// A point on each droplet that's away from its glint, and another near the rim of a large one.
 fn points_on(scene: Scene, droplets: [Droplet]) -> List<Vector> {
   var points = List<Vector>()
   for droplet in droplets {
     to_rim = Vector { x: 0.6, y: -0.8 } * droplet.radius()
-    if droplet.radius() > 0.2 { points.push(droplet.position + to_rim * 0.25) }
+    points.push(droplet.position + to_rim * 0.25)
     if droplet.radius() > 0.4 { points.push(droplet.position + to_rim * 0.7) }
   }
 
   points.filter(point => is_in_the_open(scene, point) and droplets_near(scene, point) == 1)
 }
 
-test "a shaken sea is drawn with both kinds of droplet, and is blue just where there's water" {
-  set_time_limit(240s)
-  (tab, scene) = open_after("Shake", 4s, (edit bottle) => bottle.shake())
+// Checks every droplet that's in the open, of any size. Returns how many points it looked at on
+// each liquid, and how many of them are on droplets with a radius of 0.2 or less.
+fn expect_droplets_drawn(tab: BrowserTab, scene: Scene) -> (Int, Int, Int) {
+  // At this size, even the smallest has whole pixels of its own color.
+  tab.resize(3200, 2000, pixel_ratio: 2.0)
+  wait(100ms)
 
   // A droplet stands out only against the other liquid.
   on_water =
     points_on(scene, scene.water_droplets).filter(point => not is_under_water(scene, point))
   on_oil = points_on(scene, scene.oil_droplets).filter(point => is_under_water(scene, point))
-  expect on_water.size > 40 and on_oil.size > 20
   for point in on_water { expect is_blue(color_of(tab, scene, point)) }
   for point in on_oil { expect is_oily(color_of(tab, scene, point)) }
+  tiny = (scene.water_droplets + scene.oil_droplets).filter(droplet => droplet.radius() <= 0.2)
+  on_tiny = points_on(scene, tiny).count(point => on_water.has(point) or on_oil.has(point))
+  (on_water.size, on_oil.size, on_tiny)
+}
+
+test "a shaken sea is drawn with both kinds of droplet, and is blue just where there's water" {
+  set_time_limit(240s)
+  (tab, scene) = open_after("Shake", 4s, (edit bottle) => bottle.shake())
+  (on_water, on_oil, on_tiny) = expect_droplets_drawn(tab, scene)
+  expect on_water > 40 and on_oil > 20 and on_tiny > 5
 
   var wet = 0, dry = 0
   for x in 6..145 by 4 {
@@ -133,6 +144,13 @@ fn open_in_surf(time: Duration) -> (BrowserTab, Scene) {
   scene = catch_up(tab, edit bottle, :surf, time.ms() * 30 / 1000 + 2)
     else panic("no moment has the page's figures")
   (tab, scene)
+}
+
+test "the opening surf is drawn with its droplets, down to the smallest" {
+  set_time_limit(240s)
+  (tab, scene) = open_in_surf(one_left_behind)
+  (_, _, on_tiny) = expect_droplets_drawn(tab, scene)
+  expect on_tiny > 0
 }
 
 test "each bird is drawn with its head the way that it faces" {
