@@ -7,6 +7,7 @@ import ./shore { Spot }
 const frame = 1.0 / 60.0
 const bold = Temper { margin: 5, lead_time: 0.3, probe_time: 0.6 }
 const timid = Temper { margin: 12, lead_time: 0.8, probe_time: 0.6 }
+const wick = Temper { margin: 16, lead_time: 0.6, probe_time: 0.7 }
 
 fn bird_at(x: F64, temper: Temper) -> Bird { Bird { temper, position: Vector { x, y: 10.0 } } }
 
@@ -221,4 +222,26 @@ test "no bird dithers, whatever waves come at it, on a ridge or in a hollow" (
 test "a bird doesn't dither when it stops running from one wave just as it meets another" {
   (left, right) = (Wave { gap: 24, speed: 8, wobble: 3 }, Wave { gap: 39, speed: 23, wobble: 2 })
   expect_no_dithering(steps_between(7, left, right, 6))
+}
+
+// A bird is held at column 140, and a wave comes at it from 70 columns off. On its other side there
+// may be a pool, six columns wide. Returns how far off the wave is when the bird first flees.
+fn gap_at_alarm(temper: Temper, side: Side, speed: Int, pool_gap: Int?) -> Int {
+  var bird = bird_at(140.5, temper), step = 0
+  loop {
+    gap = 70 - speed * step / 120
+    shore = flat_shore(column => {
+      ahead = (column - 140) * side.step
+      ahead >= gap or (pool_gap is some(behind) and behind <= -ahead < behind + 6)
+    })
+
+    bird = bird.looking(shore, 1.0 / 120.0)
+    if bird.choose(shore) is :running | :flying { return gap }
+    step += 1
+  }
+}
+
+test "a still pool behind Wick doesn't keep it from seeing a wave" {
+  expect gap_at_alarm(wick, :left, 15, none) == 26
+  expect gap_at_alarm(wick, :left, 15, 18) == 26
 }
