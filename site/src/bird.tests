@@ -245,3 +245,19 @@ test "a still pool behind Wick doesn't keep it from seeing a wave" {
   expect gap_at_alarm(wick, :left, 15, none) == 26
   expect gap_at_alarm(wick, :left, 15, 18) == 26
 }
+
+type Approach = Int where 3 <= it <= 40
+
+test "water on the other side never makes a bird flee a wave any later" (
+  margin: Margin,
+  side: Side,
+  speed: Approach,
+  pool_gap: Gap,
+) {
+  temper = Temper { ..wick, margin }
+  (alone, with_pool) =
+    (gap_at_alarm(temper, side, speed, none), gap_at_alarm(temper, side, speed, pool_gap))
+
+  // A pool that's within the margin may alarm the bird by itself.
+  expect if pool_gap > margin { with_pool == alone } else { with_pool >= alone }
+}
