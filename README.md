@@ -17,8 +17,8 @@ It's written in Stet, whose pages are experimental. It has been tried only in Ch
   can jostle it or hold it at part of a tilt. The keyboard needs no jostle, since it has Shake.
 - **Shape sand** draws the sand toward your pointer. With this tool ← and → move a trowel instead,
   and ↑ and ↓ heap or dig where it stands. There are also four ready-made beaches.
-- **Close-up** follows the birds. **What birds see** draws each one's line of sight, and a flag where
-  the water would make it run. **About** lists the keys.
+- **Close-up** follows the birds. **What birds see** draws a line of sight to each front that a bird
+  sees, and a flag where that water would make it run. **About** lists the keys.
 
 Sound is off until you ask for it. If your device asks for less motion, the cradle starts still.
 Anything that you do to the bottle ends a pause. Nothing is saved, so a reload gives a new bottle.
@@ -47,13 +47,15 @@ some indexes and sums are checked at run time.
 - Proved: an eye sees covered sand on either side just when that's within 60 columns, and no sand in
   between rises above the straight line from the eye to the water's crest.
 - Proved, for each of the world's birds at each step:
-  - Its front is the nearest water that it can see, and it has no front if it sees none.
-  - It runs only when that front is within its own alarm distance, and then it always runs or flies.
-    That distance is always more than the bird's reach.
-  - It runs with its back to the front, and gets further from it.
+  - Its front on each side is the nearest water that it can see there, and it has none on a side
+    where it sees none.
+  - It runs or flies whenever a front is within its alarm distance for that front, and it flies if
+    both are. That distance is always more than the bird's reach, and nothing that it sees on the
+    other side enters into it.
+  - It runs only from such a front, with its back to it, and gets further from it.
   - It flies if water covers the place where it stood as it looked. Only that or an alarm makes it
     take off.
-- Proved, of the choice that a bird makes: one that takes alarm on the ground runs and doesn't fly,
+- Proved, of the choice that a bird makes: one that stands and takes alarm on just one side runs,
   if it has dry sand under it and for three columns behind, is clear of the beach's ends, and
   hasn't turned in the last quarter of a second to run from water on that side.
 - Proved, of a bird's own step: it doesn't turn again within a quarter of a second, except once to

@@ -15,7 +15,8 @@ pub view About(on.close) {
     </p>
     <p>
       "The sandpipers feed on what a wave leaves behind. Each one watches the nearest water that it"
-      " can see, and decides for itself when to run. Pip is the boldest, and Moth the most timid."
+      " can see on each side, and decides for itself when to run. Pip is the boldest, and Moth the"
+      " most timid."
     </p>
     <h3>"Keys"</h3>
     <p>"Hold " <kbd>"←"</kbd> " or " <kbd>"→"</kbd> " to tip that end down."</p>

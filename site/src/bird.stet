@@ -32,6 +32,19 @@ pub table Activity | speed: F64 {
 pub type Margin = Int where reach < it <= 30
 pub data Temper { margin: Margin, lead_time: F64, probe_time: F64 }
 
+// What a bird knows of one side: the front that it sees there, and how fast that's coming.
+pub data Lookout { front: Front? = none, speed: F64 = 0.0 }
+
+fn Lookout.seeing(self, front: Front?, side: Side, seconds: F64) -> Lookout {
+  var glimpsed_speed = 0.0
+  if front is some(now) and @front is some(before) {
+    // A long jump is another patch of water, and says little about the speed of either.
+    glimpsed_speed = F64(((before.column - now.column) * side.step).clamp(-2, 2)) / seconds
+  }
+
+  Lookout { front, speed: @speed + (glimpsed_speed - @speed) * min(4.0 * seconds, 1.0) }
+}
+
 pub data Bird {
   temper: Temper,
   position: Vector,
@@ -44,9 +57,9 @@ pub data Bird {
   // This rises toward 1 in flight. A weary bird settles for less room, such as a small island.
   weariness: F64 = 0.0,
 
-  // All that it knows of the waves: the front that it sees, and how fast that's coming.
-  front: Front? = none,
-  front_speed: F64 = 0.0,
+  // This is all that it knows of the waves.
+  left: Lookout = Lookout {},
+  right: Lookout = Lookout {},
 }
 
 pub fn Bird.column(self) -> Column { column_at(@position.x) }
@@ -55,21 +68,35 @@ pub fn Bird.is_on_dry_sand(self, shore: Shore) -> Bool {
   shore.is_dry_around(@column(), reach) and shore.is_sandy_around(@column(), reach)
 }
 
-// How near the front may come before the bird flees. One that's already fleeing wants more room.
-pub fn Bird.alarm_distance(self) -> Int {
+pub fn Bird.lookout(self, side: Side) -> Lookout {
+  if side == :left { @left } else { @right }
+}
+
+pub fn Bird.front(self, side: Side) -> Front? { @lookout(side).front }
+
+// How near the front on one side may come before the bird flees. It wants more room from water that
+// it's already fleeing.
+pub fn Bird.alarm_distance(self, side: Side) -> Int {
   claim result > reach
 
-  lead = (@front_speed * @temper.lead_time).to_int_clamped(-@temper.margin / 2, 40)
-  wanted = min(@temper.margin + lead, @share_of_sand())
+  lead = (@lookout(side).speed * @temper.lead_time).to_int_clamped(-@temper.margin / 2, 40)
+  wanted = min(@temper.margin + lead, @share_of_sand(side))
   settled_for = (F64(wanted) * (1.0 - @weariness)).round().to_int_clamped(0, 100)
-  max(settled_for, reach + 1) + if @activity is :running | :flying { 4 } else { 0 }
+  is_fleeing = @activity == :flying or (@activity == :running and @facing != side)
+  max(settled_for, reach + 1) + if is_fleeing { 4 } else { 0 }
+}
+
+// Whatever a bird sees on one side, it judges the other just the same.
+pub proof fn judges_each_side_alone(bird: Bird, other: Lookout) {
+  claim Bird { ..bird, right: other }.alarm_distance(:left) == bird.alarm_distance(:left)
+  claim Bird { ..bird, left: other }.alarm_distance(:right) == bird.alarm_distance(:right)
 }
 
 // As the dry sand runs short every bird lets the water come closer, so that they spread out over
 // what's left and don't all pile up against the glass.
-fn Bird.share_of_sand(self) -> Int {
-  front = @front else return shore.sight_range
-  far_end = if front.side == :left { rightmost } else { leftmost }
+fn Bird.share_of_sand(self, side: Side) -> Int {
+  front = @front(side) else return shore.sight_range
+  far_end = if side == :left { rightmost } else { leftmost }
   sand_left = (column_at(far_end) - front.column).abs()
 
   // The most timid bird that there could be would want all of it.
@@ -77,32 +104,46 @@ fn Bird.share_of_sand(self) -> Int {
 }
 
 // This is given no shore, so water that the bird can't see can't alarm it.
-pub fn Bird.is_alarmed(self) -> Bool {
-  @front is some(front) and front.distance <= @alarm_distance()
+pub fn Bird.is_alarmed_from(self, side: Side) -> Bool {
+  claim result == @sees_too_near(side)
+
+  @slack(side) is some(slack) and slack <= 0
 }
 
-// The bird after it has looked for the waves.
-pub fn Bird.looking(self, shore: Shore, seconds: F64) -> Bird {
-  front = shore.front_seen(@column(), tenths(@position.y + eye_height))
-  var glimpsed_speed = 0.0
-  if front is some(now) and @front is some(before) and now.side == before.side {
-    // A long jump is another patch of water, and says little about the speed of either.
-    glimpsed_speed = F64(((before.column - now.column) * now.side.step).clamp(-2, 2)) / seconds
-  }
+// How many columns nearer the front on one side would have to be to alarm it.
+fn Bird.slack(self, side: Side) -> Int? { (try @front(side)).distance - @alarm_distance(side) }
 
-  front_speed = @front_speed + (glimpsed_speed - @front_speed) * min(4.0 * seconds, 1.0)
-  Bird { ..self, front, front_speed }
+// The front that's nearest to alarming a bird, which is the one that it attends to.
+data Worry { side: Side, slack: Int }
+
+fn Bird.worry(self) -> Worry? {
+  match (@slack(:left), @slack(:right)) {
+    (some(left), some(right)) if right < left => Worry { side: :right, slack: right }
+    (some(slack), _) => Worry { side: :left, slack }
+    (none, some(slack)) => Worry { side: :right, slack }
+    (none, none) => none
+  }
+}
+
+// The bird after it has looked both ways for the waves.
+pub fn Bird.looking(self, shore: Shore, seconds: F64) -> Bird {
+  eye = tenths(@position.y + eye_height)
+  Bird {
+    ..self,
+    left: @left.seeing(shore.front_seen(@column(), eye, :left), :left, seconds),
+    right: @right.seeing(shore.front_seen(@column(), eye, :right), :right, seconds),
+  }
+}
+
+spec fn Bird.sees_too_near(self, side: Side) -> Bool {
+  @front(side) is some(front) and front.distance <= @alarm_distance(side)
 }
 
 pub fn Bird.choose(self, shore: Shore) -> Activity {
-  // It runs only from a front that it sees, and one that's too near always makes it run or fly.
-  claim if result == :running {
-    @front is some(front) and front.distance <= @alarm_distance()
-  }
-
-  claim if @front is some(front) and front.distance <= @alarm_distance() {
-    result is :running | :flying
-  }
+  // It runs only from a front that it sees, and one that's too near always makes it run or fly. Two
+  // make it fly.
+  claim if result == :running { @sees_too_near(:left) != @sees_too_near(:right) }
+  claim if @sees_too_near(:left) or @sees_too_near(:right) { result is :running | :flying }
 
   claim if result == :feeding { @is_on_dry_sand(shore) }
 
@@ -111,18 +152,22 @@ pub fn Bird.choose(self, shore: Shore) -> Activity {
 
   // Water that it can't see never makes it take off, unless that's over its own feet.
   claim if result == :flying and @activity != :flying {
-    shore.is_covered(@column()) or @is_alarmed()
+    shore.is_covered(@column()) or @sees_too_near(:left) or @sees_too_near(:right)
   }
 
   // If it's standing with a clear beach behind it, it runs and doesn't fly.
-  claim if @is_alarmed() and @activity is not :running | :flying and @has_room_behind(shore) {
-    result == :running
+  claim every side: Side {
+    if @sees_too_near(side)
+        and @activity is not :running | :flying
+        and @has_room_behind(side, shore) {
+      result == :running
+    }
   }
 
   if shore.is_covered(@column()) { return :flying }
   if @activity == :flying and not @has_landed(shore) { return :flying }
-  if @is_alarmed() {
-    return if @has_way_out(shore) { :running } else { :flying }
+  if @worry() is some(worry) and worry.slack <= 0 {
+    return if @has_way_out(worry.side, shore) { :running } else { :flying }
   }
 
   if not shore.is_dry_around(@column(), reach) { return :watching }
@@ -134,11 +179,11 @@ pub fn Bird.choose(self, shore: Shore) -> Activity {
 }
 
 // A wave that it has only just turned to run from is still behind it.
-spec fn Bird.has_room_behind(self, shore: Shore) -> Bool {
-  front = @front else return false
+spec fn Bird.has_room_behind(self, side: Side, shore: Shore) -> Bool {
   leftmost + 2.0 <= @position.x <= rightmost - 2.0
-    and not (@has_turned_to_run and @facing_time < 0.25 and @facing == front.side)
-    and every behind in 0..=reach { not shore.is_covered(@column() - front.side.step * behind) }
+    and not @sees_too_near(side.opposite())
+    and not (@has_turned_to_run and @facing_time < 0.25 and @facing == side)
+    and every behind in 0..=reach { not shore.is_covered(@column() - side.step * behind) }
 }
 
 fn Bird.has_just_bolted(self) -> Bool { @has_turned_to_run and @facing_time < resolve_time }
@@ -147,12 +192,12 @@ fn Bird.has_landed(self, shore: Shore) -> Bool {
   @activity_time >= resolve_time and tenths(@position.y) <= shore.spots[@column()].sand + 2
 }
 
-fn Bird.has_way_out(self, shore: Shore) -> Bool {
-  front = @front else return true
-  away = front.side.opposite().step
-  is_cornered = not leftmost < @position.x + F64(away) < rightmost
-  is_between_waves = (@activity == :running or @has_just_bolted()) and @facing == front.side
-  not (is_cornered or is_between_waves or shore.is_covered(@column() + away * reach))
+fn Bird.has_way_out(self, from: Side, shore: Shore) -> Bool {
+  away = from.opposite()
+  is_cornered = not leftmost < @position.x + F64(away.step) < rightmost
+  has_run_into_it = (@activity == :running or @has_just_bolted()) and @facing == from
+  is_between_waves = has_run_into_it or @is_alarmed_from(away)
+  not (is_cornered or is_between_waves or shore.is_covered(@column() + away.step * reach))
 }
 
 // What a bird does while it feels safe.
@@ -163,12 +208,12 @@ fn Bird.pastime(self) -> Activity {
 
   // It goes after a wave in short dashes, with a stab at the sand between them.
   if @activity == :chasing and @activity_time > 1.2 * @temper.probe_time { return :feeding }
-  if @front is some(front) {
-    slack = front.distance - @alarm_distance()
-    (is_surging, is_spent) = (@front_speed > 6.0, @front_speed < 2.0)
+  if @worry() is some(worry) {
+    speed = @lookout(worry.side).speed
+    (is_surging, is_spent) = (speed > 6.0, speed < 2.0)
     worth_chasing = if @activity == :chasing { 2 } else { 7 }
-    if is_surging and slack < 10 { return :watching }
-    if is_spent and slack > worth_chasing { return :chasing }
+    if is_surging and worry.slack < 10 { return :watching }
+    if is_spent and worry.slack > worth_chasing { return :chasing }
   }
 
   match @activity {
@@ -182,13 +227,18 @@ fn Bird.pastime(self) -> Activity {
 
 // The whole rule about running, for a bird that was `before` and has since looked at this shore.
 pub spec fn Bird.has_heeded(self, before: Bird, shore: Shore, seconds: F64) -> Bool {
-  alarm_distance = before.looking(shore, seconds).alarm_distance()
-  is_too_near = @front is some(front) and front.distance <= alarm_distance
+  looked = before.looking(shore, seconds)
+  is_too_near = looked.sees_too_near(:left) or looked.sees_too_near(:right)
   is_caught = shore.is_covered(before.column())
-  @front == shore.front_seen(before.column(), tenths(before.position.y + eye_height))
+  eye = tenths(before.position.y + eye_height)
+  @left.front == shore.front_seen(before.column(), eye, :left)
+    and @right.front == shore.front_seen(before.column(), eye, :right)
     and identical(@temper, before.temper)
     and match @activity {
-      :running => is_too_near and not is_caught and @has_gained_ground(before, seconds)
+      :running => looked.sees_too_near(@facing.opposite())
+        and not looked.sees_too_near(@facing)
+        and not is_caught
+        and @has_gained_ground(before, seconds)
       :flying => is_too_near or is_caught or before.activity == :flying
       else => not is_too_near and not is_caught
     }
@@ -202,12 +252,15 @@ spec fn Bird.has_gained_ground(self, before: Bird, seconds: F64) -> Bool {
 
 pub fn Bird.advance(edit self, shore: Shore, seconds: F64) {
   spec looked = (old self).looking(shore, seconds)
-  claim @front == shore.front_seen(old @column(), tenths(old @position.y + eye_height))
+  claim every side: Side {
+    @front(side) == shore.front_seen(old @column(), tenths(old @position.y + eye_height), side)
+  }
+
   claim @activity == looked.choose(shore)
   claim if @activity == :feeding { @is_on_dry_sand(shore) }
 
   // It never runs facing the water that it's running from.
-  claim if @activity == :running { @front is some(front) and @facing != front.side }
+  claim if @activity == :running { looked.sees_too_near(@facing.opposite()) }
   claim @has_heeded(old self, shore, seconds)
 
   // Within a quarter of a second it turns again only to run, and only once, and it doesn't land.
@@ -231,13 +284,13 @@ pub fn Bird.advance(edit self, shore: Shore, seconds: F64) {
   )
 
   self = @looking(shore, seconds)
-  activity = @choose(shore)
+  (activity, worry) = (@choose(shore), @worry())
   @activity_time = if activity == @activity { @activity_time + seconds } else { 0.0 }
   @activity = activity
   tiring = if activity == :flying { 0.08 } else { -0.03 }
   @weariness = (@weariness + tiring * seconds).clamp(0.0, 1.0)
   @facing_time += seconds
-  if activity == :flying { @fly(shore, seconds) } else { @walk(shore, seconds) }
+  if activity == :flying { @fly(shore, seconds) } else { @walk(worry, shore, seconds) }
 }
 
 // Only an alarm makes a bird turn again at once.
@@ -248,16 +301,15 @@ fn Bird.turn_to(edit self, side: Side) {
   @has_turned_to_run = @activity == :running
 }
 
-fn Bird.heading(self, shore: Shore) -> Side {
+fn Bird.heading(self, worry: Worry?, shore: Shore) -> Side {
   is_pausing = @activity == :watching and @activity_time < resolve_time
   if @activity == :feeding or is_pausing { return @facing }
-  front = @front else return shore.downhill_from(@column())
-  is_too_near = front.distance < @alarm_distance() + 4
+  Worry { side, slack } = worry else return shore.downhill_from(@column())
   match @activity {
-    :running => front.side.opposite()
+    :running => side.opposite()
     :strolling if @activity_time > 0.0 => @facing
-    :strolling if is_too_near => front.side.opposite()
-    else => front.side
+    :strolling if slack < 4 => side.opposite()
+    else => side
   }
 }
 
@@ -280,8 +332,8 @@ pub fn Bird.sidestepping(self, distance: F64) -> Bird {
   Bird { ..self, position: Vector { ..@position, x } }
 }
 
-fn Bird.walk(edit self, shore: Shore, seconds: F64) {
-  heading = @heading(shore)
+fn Bird.walk(edit self, worry: Worry?, shore: Shore, seconds: F64) {
+  heading = @heading(worry, shore)
   @turn_to(heading)
   if @facing == heading and @activity.speed > 0.0 { @go_forward(seconds) }
   @position.y = @ground(shore)
@@ -291,7 +343,8 @@ fn Bird.walk(edit self, shore: Shore, seconds: F64) {
 // to and fro above the waves.
 fn Bird.fly(edit self, shore: Shore, seconds: F64) {
   (first, last) = (column_at(leftmost), column_at(rightmost))
-  refuge = shore.nearest_dry(@column(), @alarm_distance() + 1, first, last)
+  (left, right) = (@alarm_distance(:left) + 1, @alarm_distance(:right) + 1)
+  refuge = shore.nearest_dry(@column(), left, right, first, last)
   gap = refuge.map(column => column - @column())
   var heading = @facing
   if gap is some(columns) {

@@ -22,7 +22,7 @@ fn distance_at_alarm(temper: Temper, side: Side) -> Int {
     shore = if side == :left { water_up_to(100 + tick / 3) } else { water_from(143 - tick / 3) }
     bird.advance(shore, frame)
     if bird.activity == :running {
-      return bird.front?.distance else panic("it ran from nothing")
+      return bird.front(side)?.distance else panic("it ran from nothing")
     }
   }
 
@@ -39,21 +39,23 @@ test "each bird judges a wave for itself, by its margin and the wave's speed" {
 
 test "a bird dares go nearer to a wave that's going out, and wants more room once it's running" {
   watcher = bird_at(120.5, timid).looking(water_up_to(100), frame)
-  expect watcher.alarm_distance() == 12
+  expect watcher.alarm_distance(:left) == 12
 
   // That's 0.8 × 5 columns nearer, but it never gives up more than half of its margin.
-  expect Bird { ..watcher, front_speed: -5.0 }.alarm_distance() == 8
-  expect Bird { ..watcher, front_speed: -50.0 }.alarm_distance() == 6
-  expect Bird { ..watcher, activity: :running }.alarm_distance() == 16
+  expect Bird { ..watcher, left: Lookout { ..watcher.left, speed: -5.0 } }.alarm_distance(:left)
+    == 8
+  expect Bird { ..watcher, left: Lookout { ..watcher.left, speed: -50.0 } }.alarm_distance(:left)
+    == 6
+  expect Bird { ..watcher, activity: :running, facing: :right }.alarm_distance(:left) == 16
 }
 
 test "a bird lets the water come closer when there's little sand left" {
   // With 60 columns left it wants its whole margin of 12, and with 16 it makes do with half of
   // them.
-  expect bird_at(195.0, timid).looking(water_up_to(141), frame).alarm_distance() == 12
-  expect bird_at(195.0, timid).looking(water_up_to(185), frame).alarm_distance() == 8
-  expect bird_at(48.0, timid).looking(water_from(102), frame).alarm_distance() == 12
-  expect bird_at(48.0, timid).looking(water_from(58), frame).alarm_distance() == 8
+  expect bird_at(195.0, timid).looking(water_up_to(141), frame).alarm_distance(:left) == 12
+  expect bird_at(195.0, timid).looking(water_up_to(185), frame).alarm_distance(:left) == 8
+  expect bird_at(48.0, timid).looking(water_from(102), frame).alarm_distance(:right) == 12
+  expect bird_at(48.0, timid).looking(water_from(58), frame).alarm_distance(:right) == 8
 }
 
 test "a bird outruns a wave, and keeps its feet dry" {
@@ -87,11 +89,11 @@ test "a bird's eye is four cells up, so it sees over a ridge that's below its li
   // The line falls from 140 tenths to the water's 120, so it's at 130 half way.
   var shore = water_up_to(100)
   shore.spots[105].sand = 130
-  expect bird_at(110.5, timid).looking(shore, frame).front?.column == 100
+  expect bird_at(110.5, timid).looking(shore, frame).front(:left)?.column == 100
 
   // The lines to the next two columns pass the ridge at 130.9 and 131.7.
   shore.spots[105].sand = 131
-  expect bird_at(110.5, timid).looking(shore, frame).front?.column == 98
+  expect bird_at(110.5, timid).looking(shore, frame).front(:left)?.column == 98
 }
 
 test "a bird runs to the left from a wave on its right" {
@@ -111,7 +113,8 @@ test "a bird stops feeding when water comes within its reach unseen, but it does
   var bird = Bird { ..bird_at(110.5, bold), activity: :feeding }
   edge = each(106, 107)
   bird.advance(with_dune(water_up_to(edge), 108), frame)
-  expect bird.front is none and bird.activity == if edge == 106 { :feeding } else { :watching }
+  expect bird.front(:left) is none
+    and bird.activity == if edge == 106 { :feeding } else { :watching }
 }
 
 test "a bird feeds only with sand all the way under it, and crosses bare glass to chase a wave" {
@@ -260,4 +263,33 @@ test "water on the other side never makes a bird flee a wave any later" (
 
   // A pool that's within the margin may alarm the bird by itself.
   expect if pool_gap > margin { with_pool == alone } else { with_pool >= alone }
+}
+
+test "a bird flies when waves close in from both sides, and runs if a dune hides one of them" {
+  hidden: Side? = each(none, Side.left, Side.right)
+  var bird = bird_at(140.5, wick), step = 0
+  while bird.activity is not :running | :flying {
+    var shore = flat_shore(column => (column - 140).abs() >= 50 - step / 8)
+    if hidden is some(side) { shore = with_dune(shore, 140 + side.step * 8) }
+    bird.position.x = 140.5
+    bird.advance(shore, 1.0 / 120.0)
+    step += 1
+  }
+
+  if hidden is some(side) {
+    expect bird.front(side) is none and bird.front(side.opposite())?.distance == 26
+    expect bird.activity == :running and bird.facing == side
+  } else {
+    expect bird.front(:left)?.distance == 26 and bird.front(:right)?.distance == 26
+    expect bird.activity == :flying
+  }
+}
+
+test "a bird runs from the front that alarms it, even toward water that's nearer" {
+  var bird = Bird { ..bird_at(140.5, wick), left: Lookout { speed: 20.0 } }
+  for _ in 0..2 {
+    bird.advance(flat_shore(column => column <= 116 or column >= 158), frame)
+  }
+
+  expect bird.activity == :running and bird.position.x > 141.0
 }

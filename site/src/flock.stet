@@ -41,9 +41,8 @@ pub type Flock {
   // A bird runs only with its back to water that's really there.
   claim every member in @members {
     member.bird.activity != :running
-      or (member.bird.front is some(front)
-        and @shore.is_covered(front.column)
-        and member.bird.facing != front.side)
+      or (member.bird.front(member.bird.facing.opposite()) is some(front)
+        and @shore.is_covered(front.column))
   }
 
 pub fn Flock.new(shore: Shore) -> Flock {
@@ -55,7 +54,7 @@ pub fn Flock.new(shore: Shore) -> Flock {
 }
 
 fn newcomer(name: Name, shore: Shore) -> Member {
-  column = shore.nearest_dry(0, name.margin + 4, 60, 200) else 200
+  column = shore.nearest_dry(0, name.margin + 4, name.margin + 4, 60, 200) else 200
   temper = Temper { margin: name.margin, lead_time: name.lead_time, probe_time: name.probe_time }
   position = Vector { x: F64(column), y: F64(shore.spots[column].sand) / 10.0 }
   Member { name, bird: Bird { temper, position } }

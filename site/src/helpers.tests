@@ -61,5 +61,5 @@ pub fn expect_no_dithering(steps: [Bird]) {
     if now.activity != :flying and before.activity == :flying { expect step - took_off > 24 }
   }
 
-  for turn in 2..turns.size { expect turns[turn] - turns[turn - 2] > 24 }
+  expect every turn in 2..turns.size { turns[turn] - turns[turn - 2] > 24 }
 }

@@ -23,7 +23,7 @@ pub fn Side.opposite(self) -> Side {
 }
 
 // The near edge of some water, and how many columns away it is.
-pub data Front { column: Column, side: Side, distance: Int }
+pub data Front { column: Column, distance: Int }
 
 pub const sight_range = 60
 
@@ -107,13 +107,20 @@ pub fn Shore.is_sandy_around(self, column: Column, reach: Int) -> Bool {
   }
 }
 
-// The nearest column from `first` to `last` that has dry sand for `reach` columns on each side.
-pub fn Shore.nearest_dry(self, from: Column, reach: Int, first: Column, last: Column) -> Column? {
+// The nearest column from `first` to `last` that has this many dry columns to its left and right.
+pub fn Shore.nearest_dry(
+  self,
+  from: Column,
+  left: Int,
+  right: Int,
+  first: Column,
+  last: Column,
+) -> Column? {
   var nearest: Column? = none, dry_run = 0
-  for edge in first - reach..=last + reach {
+  for edge in first - left..=last + right {
     dry_run = if @is_covered(edge) { 0 } else { dry_run + 1 }
-    if dry_run <= 2 * reach { continue }
-    middle = edge - reach
+    if dry_run <= left + right { continue }
+    middle = edge - right
     if nearest is some(best) and (best - from).abs() <= (middle - from).abs() { break }
     nearest = middle
   }
@@ -179,28 +186,24 @@ pub fn Shore.shows_water(self, from: Column, eye: Tenths, to: Int) -> Bool {
   }
 }
 
-// The nearest water that an eye can see.
-pub fn Shore.front_seen(self, from: Column, eye: Tenths) -> Front? {
+// The nearest water that an eye can see on one side. Water that's right under it is on both.
+pub fn Shore.front_seen(self, from: Column, eye: Tenths, side: Side) -> Front? {
   claim if result is some(front) {
     @shows_water(from, eye, front.column)
       and front.distance >= 0
-      and front.column == from + front.side.step * front.distance
+      and front.column == from + side.step * front.distance
   }
 
   claim every other in 0..columns {
-    if @shows_water(from, eye, other) {
+    is_on_side = if side == :left { other <= from } else { other >= from }
+    if is_on_side and @shows_water(from, eye, other) {
       result is some(front) and front.distance <= (other - from).abs()
     }
   }
 
   for distance in 0..=sight_range {
-    if @shows_water(from, eye, from - distance) {
-      return Front { column: from - distance, side: :left, distance }
-    }
-
-    if @shows_water(from, eye, from + distance) {
-      return Front { column: from + distance, side: :right, distance }
-    }
+    column = from + side.step * distance
+    if @shows_water(from, eye, column) { return Front { column, distance } }
   }
 
   none

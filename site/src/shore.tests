@@ -34,35 +34,37 @@ test "the survey and the picture agree on which cells are water" (water: u16, oi
   expect sea.is_mostly_water(cell) == (sea.wetness(cell) >= 0.5)
 }
 
-test "the nearer of two fronts is the one that's seen" {
+test "the nearest water on each side is seen, whichever is nearer" {
   shore = flat_shore(column => column <= 100 or column >= 140)
-  expect shore.front_seen(110, eye) == Front { column: 100, side: :left, distance: 10 }
-  expect shore.front_seen(135, eye) == Front { column: 140, side: :right, distance: 5 }
+  expect shore.front_seen(110, eye, :left) == Front { column: 100, distance: 10 }
+  expect shore.front_seen(110, eye, :right) == Front { column: 140, distance: 30 }
+  expect shore.front_seen(135, eye, :left) == Front { column: 100, distance: 35 }
+  expect shore.front_seen(135, eye, :right) == Front { column: 140, distance: 5 }
 }
 
 test "water that's too far off isn't seen" {
   shore = flat_shore(column => column <= 100)
-  expect shore.front_seen(160, eye) is not none and shore.front_seen(161, eye) is none
+  expect shore.front_seen(160, eye, :left) is not none and shore.front_seen(161, eye, :left) is none
 }
 
 test "a dune hides low water, but not a wave that towers over it" {
   var shore = with_dune(flat_shore(column => column <= 100), 105)
-  expect shore.front_seen(110, eye) is none
+  expect shore.front_seen(110, eye, :left) is none
 
   // The line from the eye over the dune rises 6 tenths a column, so it's at 220 by column 95.
   shore.spots[95].crest = 219
-  expect shore.front_seen(110, eye) is none
+  expect shore.front_seen(110, eye, :left) is none
   shore.spots[95].crest = 220
-  expect shore.front_seen(110, eye)?.column == 95
+  expect shore.front_seen(110, eye, :left)?.column == 95
 }
 
 test "a dune on the right hides just what one on the left does" {
   var shore = with_dune(flat_shore(column => column >= 120), 115)
-  expect shore.front_seen(110, eye) is none
+  expect shore.front_seen(110, eye, :right) is none
   shore.spots[125].crest = 219
-  expect shore.front_seen(110, eye) is none
+  expect shore.front_seen(110, eye, :right) is none
   shore.spots[125].crest = 220
-  expect shore.front_seen(110, eye) == Front { column: 125, side: :right, distance: 15 }
+  expect shore.front_seen(110, eye, :right) == Front { column: 125, distance: 15 }
 }
 
 test "on the island, an eye on either slope sees the water's edge at the foot of that slope" {
@@ -71,8 +73,8 @@ test "on the island, an eye on either slope sees the water's edge at the foot of
   first_dry = (shore.spots[42..].find_where(spot => not spot.is_covered) else panic("no sand")) + 42
   last_dry = shore.spots[..200].find_last_where(spot => not spot.is_covered) else panic("no sand")
   (left, right) = (first_dry + 12, last_dry - 12)
-  expect shore.front_seen(left, shore.spots[left].sand + 40)?.column == first_dry - 1
-  expect shore.front_seen(right, shore.spots[right].sand + 40)?.column == last_dry + 1
+  expect shore.front_seen(left, shore.spots[left].sand + 40, :left)?.column == first_dry - 1
+  expect shore.front_seen(right, shore.spots[right].sand + 40, :right)?.column == last_dry + 1
 
   // The top of the island is between each eye and the other shore.
   expect not shore.shows_water(left, shore.spots[left].sand + 40, last_dry + 1)
@@ -81,8 +83,9 @@ test "on the island, an eye on either slope sees the water's edge at the foot of
 
 test "the nearest dry sand has room on both sides" {
   shore = flat_shore(column => column <= 100 or 108 <= column <= 120)
-  expect shore.nearest_dry(90, 3, 42, 200) == 104
-  expect shore.nearest_dry(90, 4, 42, 200) == 125
-  expect shore.nearest_dry(150, 4, 42, 200) == 150
-  expect flat_shore(_ => true).nearest_dry(90, 4, 42, 200) is none
+  expect shore.nearest_dry(90, 3, 3, 42, 200) == 104
+  expect shore.nearest_dry(90, 4, 4, 42, 200) == 125
+  expect shore.nearest_dry(90, 4, 2, 42, 200) == 105
+  expect shore.nearest_dry(150, 4, 4, 42, 200) == 150
+  expect flat_shore(_ => true).nearest_dry(90, 4, 4, 42, 200) is none
 }

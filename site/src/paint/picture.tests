@@ -176,8 +176,8 @@ test "each bird's flag is at its alarm distance, and the front is red once it's 
   tab.click("What birds see")
   wait(100ms)
   for member in scene.members {
-    front = member.bird.front else panic("it can't see the wave")
-    column = member.bird.column() + front.side.step * member.bird.alarm_distance()
+    expect member.bird.front(:left) is not none
+    column = member.bird.column() - member.bird.alarm_distance(:left)
     pennant = Vector {
       x: F64(column) + 1.2,
       y: scene.sand[column] + 5.1 + F64(member.name.margin) / 4.0,
@@ -189,14 +189,14 @@ test "each bird's flag is at its alarm distance, and the front is red once it's 
 
   // The last bird's mark is painted over the others'.
   last = scene.members.last()?.bird else panic("there are no birds")
-  front = last.front else panic("it can't see the wave")
+  front = last.front(:left) else panic("it can't see the wave")
   color = color_of(tab, scene, Vector {
     x: F64(front.column) + 0.5,
     y: F64(scene.shore.spots[front.column].crest) / 10.0,
   })
 
-  expect last.is_alarmed() == (time == all_running)
-  expect color.g < 100 and (color.r > 200) == last.is_alarmed()
+  expect last.is_alarmed_from(:left) == (time == all_running)
+  expect color.g < 100 and (color.r > 200) == last.is_alarmed_from(:left)
 }
 
 test "birds whose beach sinks into the sea are drawn flying above it" {

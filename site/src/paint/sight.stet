@@ -1,10 +1,11 @@
-// What each bird can see: a line from its eye to the wave front that it's watching, and a flag
+// What each bird can see: a line from its eye to each wave front that it's watching, and a flag
 // where that front would make it run.
 import browser
 import ../bird { Bird, eye_height }
+import ../flock { Member }
 import ../grid { columns }
 import ../scene { Scene }
-import ../shore { Front }
+import ../shore { Front, Side }
 import ../vector { Vector }
 import ./drawing { Pen, apart, dot, fill_shape, line_through, stroke }
 
@@ -13,21 +14,25 @@ const alarmed = "#e0332b"
 
 pub fn paint(pen: Pen, scene: Scene) {
   for member in scene.members {
-    front = member.bird.front else continue
-    paint_line(pen, member.bird, front, F64(scene.shore.spots[front.column].crest) / 10.0)
-    column =
-      (member.bird.column() + front.side.step * member.bird.alarm_distance()).clamp(0, columns - 1)
-    apart(pen, () => {
-      pen.translate(F64(column) + 0.5, scene.sand[column])
-      paint_flag(pen, 6.0 + 0.25 * F64(member.name.margin), member.name.plumage)
-    })
+    for side in Side.all { paint_side(pen, scene, member, side) }
   }
 }
 
-fn paint_line(pen: Pen, bird: Bird, front: Front, crest: F64) {
+fn paint_side(pen: Pen, scene: Scene, member: Member, side: Side) {
+  bird = member.bird
+  front = bird.front(side) else return
+  color = if bird.is_alarmed_from(side) { alarmed } else { calm }
+  paint_line(pen, bird, front, F64(scene.shore.spots[front.column].crest) / 10.0, color)
+  column = (bird.column() + side.step * bird.alarm_distance(side)).clamp(0, columns - 1)
+  apart(pen, () => {
+    pen.translate(F64(column) + 0.5, scene.sand[column])
+    paint_flag(pen, 6.0 + 0.25 * F64(member.name.margin), member.name.plumage)
+  })
+}
+
+fn paint_line(pen: Pen, bird: Bird, front: Front, crest: F64, color: Str) {
   eye = bird.position + Vector { y: eye_height }
   target = Vector { x: F64(front.column) + 0.5, y: crest }
-  color = if bird.is_alarmed() { alarmed } else { calm }
   stroke(pen, line_through([eye, target]), color, 0.14)
   dot(pen, target.x, target.y, 0.6, color)
 }
