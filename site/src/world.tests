@@ -1,5 +1,5 @@
 import random
-import ./bird { Activity }
+import ./bird { Activity, Bird }
 import ./flock { Member }
 import ./glass
 import ./grid { cell_at, center_of, column_at }
@@ -203,6 +203,35 @@ test "the birds don't dither in the surf, or when their beach sinks between two 
   }
 
   for i in 0..5 { expect_no_dithering(flocks.map(members => members[i].bird)) }
+}
+
+fn wait(edit world: World, controls: Controls, seconds: Int) {
+  for _ in 0..seconds * 60 { world.advance(controls, frame) }
+}
+
+// The birds at each step of the next few seconds.
+fn follow_birds(edit world: World, swell: Swell, seconds: Int) -> List<List<Bird>> {
+  List.filled_by(seconds * 120, _ => {
+    world.advance(Controls { swell }, step_time)
+    world.flock.members.map(member => member.bird)
+  })
+}
+
+fn share_spent(steps: [List<Bird>], activity: Activity) -> F64 {
+  F64(steps.sum(birds => birds.count(bird => bird.activity == activity))) / F64(5 * steps.size)
+}
+
+test "the birds settle and feed on an island that's been flattened to a few dry columns" {
+  set_time_limit(600s)
+  (height, dry_columns) = each((28.0, 16), (27.0, 13))
+  var world = new_world()
+  world.choose_beach(:island)
+  wait(edit world, Controls {}, 4)
+  wait(edit world, Controls { finger: Vector { x: 132.0, y: height } }, 12)
+  wait(edit world, Controls {}, 120)
+  steps = follow_birds(edit world, :still, 30)
+  expect world.flock.shore.spots[100..200].count(spot => not spot.is_covered) == dry_columns
+  expect share_spent(steps, :flying) == 0.0 and share_spent(steps, :feeding) > 0.1
 }
 
 test "no bird feeds in a pit that's been dug down to the glass" {
