@@ -293,3 +293,43 @@ test "a bird runs from the front that alarms it, even toward water that's nearer
 
   expect bird.activity == :running and bird.position.x > 141.0
 }
+
+// Dry sand in a calm sea, which may lie against the base. It rises from each shore at its own rate,
+// in tenths of a cell a column.
+type Width = Int where 12 <= it <= 70
+type Rise = Int where 0 <= it <= 7
+type Place = Int where 0 <= it <= 90
+data Islet { width: Width, from_base: Place, left_rise: Rise = 0, right_rise: Rise = 0 }
+
+fn Islet.shore(self) -> Shore {
+  right_edge = 206 - @from_base
+  left_edge = right_edge - @width - 1
+  var shore = flat_shore(column => column <= left_edge or right_edge <= column < 206)
+  for column in left_edge + 1..right_edge {
+    sand = 120 + min(@left_rise * (column - left_edge), @right_rise * (right_edge - column))
+    shore.spots[column] = Spot { sand, crest: sand, is_covered: false }
+  }
+
+  shore
+}
+
+// A bird that's caught in the sea has half a minute to settle, and is then watched for a minute.
+fn expect_to_settle(margin: Margin, shore: Shore) -> Bird {
+  var bird = bird_at(44.0, Temper { ..wick, margin }), frames_feeding = 0
+  for _ in 0..30 * 60 { bird.advance(shore, frame) }
+  for _ in 0..60 * 60 {
+    bird.advance(shore, frame)
+    expect bird.activity is not :running | :flying
+    if bird.activity == :feeding { frames_feeding += 1 }
+  }
+
+  expect frames_feeding > 20 * 60
+  bird
+}
+
+test "any bird settles on any calm stretch of 12 columns or more, and stays there and feeds" (
+  margin: Margin,
+  islet: Islet,
+) {
+  _ = expect_to_settle(margin, islet.shore())
+}
