@@ -64,6 +64,13 @@ some indexes and sums are checked at run time.
   its eye, the sidestep that it takes from its neighbors before it looks, and how it flies and
   lands. So are the way that it's drawn facing, and its flag.
 
+**When there's nothing better, birds settle on a small island.**
+
+The narrowest that they'll use has 11 dry columns, or 10 against the base. They take one of under 19
+only if there's no roomier sand, after up to 12.5 seconds in the air. They then put up with calm water
+five columns off, until they have room to spare again. Water that comes at more than 6 columns a
+second is a wave, and is judged as it would be on any beach. All of this is only tested.
+
 **A bird feeds only on uncovered sand.**
 
 Sand counts as covered when at least half of the liquid is water in any of the six cells from its

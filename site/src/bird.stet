@@ -1,7 +1,7 @@
 // One sandpiper. It looks, then it decides, and then it moves. Times are in seconds.
 import ./glass
 import ./grid { Column, column_at }
-import ./shore { Front, Shore, Side, tenths }
+import ./shore { Front, Shore, Side, Tenths, tenths }
 import ./vector { Vector }
 
 // A bird, from its tail to the tip of its bill, spans this many columns on each side of its feet.
@@ -35,15 +35,15 @@ pub data Temper { margin: Margin, lead_time: F64, probe_time: F64 }
 // What a bird knows of one side: the front that it sees there, and how fast that's coming.
 pub data Lookout { front: Front? = none, speed: F64 = 0.0 }
 
-fn Lookout.seeing(self, front: Front?, side: Side, seconds: F64) -> Lookout {
-  var glimpsed_speed = 0.0
-  if front is some(now) and @front is some(before) {
-    // A long jump is another patch of water, and says little about the speed of either.
-    glimpsed_speed = F64(((before.column - now.column) * side.step).clamp(-2, 2)) / seconds
-  }
+fn Lookout.is_surging(self) -> Bool { @speed > 6.0 }
 
-  Lookout { front, speed: @speed + (glimpsed_speed - @speed) * min(4.0 * seconds, 1.0) }
+// Whether it's still water whose near edge is under a brow. A bird that chased that would be
+// startled back from the brow, over and over.
+fn Lookout.is_lying_in_wait(self, side: Side, shore: Shore) -> Bool {
+  @speed.abs() < 0.1 and @front is some(front) and shore.is_covered(front.column - side.step)
 }
+
+pub data Eye { column: Column = 0, height: Tenths = 0 }
 
 pub data Bird {
   temper: Temper,
@@ -54,12 +54,16 @@ pub data Bird {
   activity: Activity = :watching,
   activity_time: F64 = 0.0,
 
-  // This rises toward 1 in flight. A weary bird settles for less room, such as a small island.
+  // This rises toward 1 in flight. A weary bird settles for less room.
   weariness: F64 = 0.0,
+
+  // This does the same for calm water, but it doesn't wear off while the bird has no room to spare.
+  tolerance: F64 = 0.0,
 
   // This is all that it knows of the waves.
   left: Lookout = Lookout {},
   right: Lookout = Lookout {},
+  last_eye: Eye = Eye {},
 }
 
 pub fn Bird.column(self) -> Column { column_at(@position.x) }
@@ -75,15 +79,18 @@ pub fn Bird.lookout(self, side: Side) -> Lookout {
 pub fn Bird.front(self, side: Side) -> Front? { @lookout(side).front }
 
 // How near the front on one side may come before the bird flees. It wants more room from water that
-// it's already fleeing.
+// it's already fleeing, unless that's calm and it has come to tolerate all that it can.
 pub fn Bird.alarm_distance(self, side: Side) -> Int {
   claim result > reach
 
   lead = (@lookout(side).speed * @temper.lead_time).to_int_clamped(-@temper.margin / 2, 40)
   wanted = min(@temper.margin + lead, @share_of_sand(side))
-  settled_for = (F64(wanted) * (1.0 - @weariness)).round().to_int_clamped(0, 100)
+  is_calm = not @lookout(side).is_surging()
+  given_up = if is_calm { @tolerance } else { @weariness }
+  settled_for = (F64(wanted) * (1.0 - given_up)).round().to_int_clamped(0, 100)
   is_fleeing = @activity == :flying or (@activity == :running and @facing != side)
-  max(settled_for, reach + 1) + if is_fleeing { 4 } else { 0 }
+  max(settled_for, reach + 1)
+    + if is_fleeing and not (is_calm and @tolerance == 1.0) { 4 } else { 0 }
 }
 
 // Whatever a bird sees on one side, it judges the other just the same.
@@ -127,11 +134,29 @@ fn Bird.worry(self) -> Worry? {
 
 // The bird after it has looked both ways for the waves.
 pub fn Bird.looking(self, shore: Shore, seconds: F64) -> Bird {
-  eye = tenths(@position.y + eye_height)
+  eye = Eye { column: @column(), height: tenths(@position.y + eye_height) }
   Bird {
     ..self,
-    left: @left.seeing(shore.front_seen(@column(), eye, :left), :left, seconds),
-    right: @right.seeing(shore.front_seen(@column(), eye, :right), :right, seconds),
+    left: @look_to(:left, eye, shore, seconds),
+    right: @look_to(:right, eye, shore, seconds),
+    last_eye: eye,
+  }
+}
+
+fn Bird.look_to(self, side: Side, eye: Eye, shore: Shore, seconds: F64) -> Lookout {
+  // Speed is judged from where it last looked, or still water would seem to rush at a bird that
+  // flew over it or topped a dune.
+  moved = shore.front_seen(@last_eye.column, @last_eye.height, side)
+  var glimpsed_speed = 0.0
+  if moved is some(now) and @front(side) is some(before) {
+    // A long jump is another patch of water, and says little about the speed of either.
+    glimpsed_speed = F64(((before.column - now.column) * side.step).clamp(-2, 2)) / seconds
+  }
+
+  speed = @lookout(side).speed
+  Lookout {
+    front: shore.front_seen(eye.column, eye.height, side),
+    speed: speed + (glimpsed_speed - speed) * min(4.0 * seconds, 1.0),
   }
 }
 
@@ -171,7 +196,7 @@ pub fn Bird.choose(self, shore: Shore) -> Activity {
   }
 
   if not shore.is_dry_around(@column(), reach) { return :watching }
-  pastime = @pastime()
+  pastime = @pastime(shore)
   if pastime != :feeding or @is_on_dry_sand(shore) { return pastime }
 
   // There's nothing to probe for in bare glass, so it paces about.
@@ -201,7 +226,7 @@ fn Bird.has_way_out(self, from: Side, shore: Shore) -> Bool {
 }
 
 // What a bird does while it feels safe.
-fn Bird.pastime(self) -> Activity {
+fn Bird.pastime(self, shore: Shore) -> Activity {
   claim result is not :running | :flying
 
   if @activity == :feeding and @activity_time < @temper.probe_time { return :feeding }
@@ -209,10 +234,10 @@ fn Bird.pastime(self) -> Activity {
   // It goes after a wave in short dashes, with a stab at the sand between them.
   if @activity == :chasing and @activity_time > 1.2 * @temper.probe_time { return :feeding }
   if @worry() is some(worry) {
-    speed = @lookout(worry.side).speed
-    (is_surging, is_spent) = (speed > 6.0, speed < 2.0)
+    lookout = @lookout(worry.side)
+    is_spent = lookout.speed < 2.0 and not lookout.is_lying_in_wait(worry.side, shore)
     worth_chasing = if @activity == :chasing { 2 } else { 7 }
-    if is_surging and worry.slack < 10 { return :watching }
+    if lookout.is_surging() and worry.slack < 10 { return :watching }
     if is_spent and worry.slack > worth_chasing { return :chasing }
   }
 
@@ -287,10 +312,26 @@ pub fn Bird.advance(edit self, shore: Shore, seconds: F64) {
   (activity, worry) = (@choose(shore), @worry())
   @activity_time = if activity == @activity { @activity_time + seconds } else { 0.0 }
   @activity = activity
-  tiring = if activity == :flying { 0.08 } else { -0.03 }
-  @weariness = (@weariness + tiring * seconds).clamp(0.0, 1.0)
+  @tire_or_rest(shore, seconds)
   @facing_time += seconds
   if activity == :flying { @fly(shore, seconds) } else { @walk(worry, shore, seconds) }
+}
+
+fn Bird.tire_or_rest(edit self, shore: Shore, seconds: F64) {
+  change = seconds * if @activity == :flying { 0.08 } else { -0.03 }
+  @weariness = (@weariness + change).clamp(0.0, 1.0)
+  if @activity == :flying or @has_room_to_spare(shore) {
+    @tolerance = (@tolerance + change).clamp(0.0, 1.0)
+  }
+}
+
+// Whether the sand that it's on is wide enough that a run from one shore would stop well short of
+// alarm at the other.
+fn Bird.has_room_to_spare(self, shore: Shore) -> Bool {
+  first = max(@column() - 10, column_at(leftmost))
+  last = min(@column() + 10, column_at(rightmost))
+  (left, right) = (@alarm_distance(:left) + 6, @alarm_distance(:right) + 6)
+  shore.nearest_dry(@column(), left, right, first, last) is not none
 }
 
 // Only an alarm makes a bird turn again at once.
@@ -335,17 +376,25 @@ pub fn Bird.sidestepping(self, distance: F64) -> Bird {
 fn Bird.walk(edit self, worry: Worry?, shore: Shore, seconds: F64) {
   heading = @heading(worry, shore)
   @turn_to(heading)
-  if @facing == heading and @activity.speed > 0.0 { @go_forward(seconds) }
+
+  // It doesn't wander so near to water that it would have to flee.
+  is_at_limit = @activity != :running and @slack(heading) is some(slack) and slack <= 1
+  if @facing == heading and @activity.speed > 0.0 and not is_at_limit { @go_forward(seconds) }
   @position.y = @ground(shore)
 }
 
-// A bird in the air makes for the nearest sand where it would feel safe. If there's none, it flies
-// to and fro above the waves.
-fn Bird.fly(edit self, shore: Shore, seconds: F64) {
+// The nearest sand where a bird would feel safe. It takes a stretch of under 19 columns only if
+// there's nothing better.
+fn Bird.refuge(self, shore: Shore) -> Column? {
   (first, last) = (column_at(leftmost), column_at(rightmost))
   (left, right) = (@alarm_distance(:left) + 1, @alarm_distance(:right) + 1)
-  refuge = shore.nearest_dry(@column(), left, right, first, last)
-  gap = refuge.map(column => column - @column())
+  roomy = shore.nearest_dry(@column(), max(left, 9), max(right, 9), first, last)
+  roomy else shore.nearest_dry(@column(), left, right, first, last)
+}
+
+// A bird in the air makes for a refuge. If there's none, it flies to and fro above the waves.
+fn Bird.fly(edit self, shore: Shore, seconds: F64) {
+  gap = @refuge(shore).map(column => column - @column())
   var heading = @facing
   if gap is some(columns) {
     if columns != 0 {

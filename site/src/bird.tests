@@ -318,8 +318,16 @@ fn expect_to_settle(margin: Margin, shore: Shore) -> Bird {
   var bird = bird_at(44.0, Temper { ..wick, margin }), frames_feeding = 0
   for _ in 0..30 * 60 { bird.advance(shore, frame) }
   for _ in 0..60 * 60 {
+    before = copy bird
     bird.advance(shore, frame)
-    expect bird.activity is not :running | :flying
+    expect bird.activity != :flying
+
+    // It may be startled into a run, but only by water that a ridge was hiding until now.
+    if bird.activity == :running and before.activity != :running {
+      behind = bird.facing.opposite()
+      expect bird.front(behind)?.column != before.front(behind)?.column
+    }
+
     if bird.activity == :feeding { frames_feeding += 1 }
   }
 
@@ -332,4 +340,49 @@ test "any bird settles on any calm stretch of 12 columns or more, and stays ther
   islet: Islet,
 ) {
   _ = expect_to_settle(margin, islet.shore())
+}
+
+test "the narrowest island that a bird uses has 11 columns, or 10 against the base" {
+  margin: Margin = each(4, 30)
+  (width, from_base) = each((11, 40), (10, 0))
+  (first, end) = (206 - from_base - width, 206 - from_base)
+  _ = expect_to_settle(margin, flat_shore(column => column < first or end <= column < 206))
+
+  var bird = bird_at(44.0, Temper { ..wick, margin })
+  narrower = flat_shore(column => column <= first or end <= column < 206)
+  for _ in 0..30 * 60 {
+    bird.advance(narrower, frame)
+    expect bird.activity == :flying
+  }
+}
+
+test "a bird doesn't take calm water for a wave as it tops a ridge" {
+  _ = expect_to_settle(5, Islet { width: 17, from_base: 5, left_rise: 2, right_rise: 7 }.shore())
+}
+
+test "a bird isn't kept from feeding by calm water that comes into view at a brow" {
+  _ = expect_to_settle(25, Islet { width: 35, from_base: 0, left_rise: 4, right_rise: 2 }.shore())
+}
+
+test "even a worn-out bird passes over a small island if there's a beach" {
+  var bird = Bird { ..bird_at(80.0, wick), weariness: 1.0, tolerance: 1.0 }
+  shore = flat_shore(column => column < 100 or 114 <= column < 170)
+  while bird.column() == 80 or bird.activity == :flying { bird.advance(shore, frame) }
+  expect bird.column() > 170
+
+  // There it gets back its whole margin.
+  for _ in 0..45 * 60 { bird.advance(shore, frame) }
+  expect bird.alarm_distance(:left) == 16
+}
+
+test "on a small island, a bird flees a wave at once, and is up before it's caught" {
+  (margin, side) = (each(4, 12, 20), each(Side.left, Side.right))
+  var bird = expect_to_settle(margin, flat_shore(column => (column - 150).abs() > 6)), step = 0
+  while bird.activity != :flying {
+    shore = flat_shore(column => not -6 <= (column - 150) * side.step <= 5 - step / 8)
+    expect not shore.is_covered(bird.column())
+    bird.advance(shore, 1.0 / 120.0)
+    step += 1
+    expect step < 24 or bird.activity is :running | :flying
+  }
 }
