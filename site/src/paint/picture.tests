@@ -1,11 +1,12 @@
 // Nothing in the world is random. So these tests pause the page, play its steps again to get the
 // scene that it's showing, and compare that with the pixels.
 import test_tabs { BrowserTab, TestColor, wait }
+import ../flock { Name }
 import ../glass
 import ../helpers { is_under_water }
 import ../liquid { Droplet }
 import ../motion { Swell }
-import ../page { color_of_cell, figures_of, figures_on, open_calm, open_small }
+import ../page { color_of_cell, figures_of, figures_on, open_calm, open_small, point_at_cell }
 import ../scene { Controls }
 import ../world { World }
 
@@ -58,6 +59,8 @@ fn open_after(button: Str, time: Duration, act: fn(edit World)) -> (BrowserTab, 
 fn color_of(tab: BrowserTab, scene: Scene, point: Vector) -> TestColor {
   color_of_cell(tab, point.x, point.y, pose: scene.pose)
 }
+
+fn in_hex(color: TestColor) -> Text { "#{color.r.hex(2)}{color.g.hex(2)}{color.b.hex(2)}" }
 
 fn is_blue(color: TestColor) -> Bool { color.b > color.r + 100 }
 
@@ -183,8 +186,7 @@ test "each bird's flag is at its alarm distance, and the front is red once it's 
       y: scene.sand[column] + 5.1 + F64(member.name.margin) / 4.0,
     }
 
-    color = color_of(tab, scene, pennant)
-    expect "#{color.r.hex(2)}{color.g.hex(2)}{color.b.hex(2)}" == member.name.plumage
+    expect in_hex(color_of(tab, scene, pennant)) == member.name.plumage
   }
 
   // The last bird's mark is painted over the others'.
@@ -207,5 +209,36 @@ test "birds whose beach sinks into the sea are drawn flying above it" {
     expect bird.activity == :flying and bird.position.y > scene.sand[bird.column()] + 4.0
     body = color_of(tab, scene, bird.position + Vector { y: 2.6 })
     expect body.a == 255 and not is_blue(body)
+  }
+}
+
+// Columns 147 to 162 are left dry, a little above a sea that's 29 cells deep.
+test "each bird on a small island has a line of sight and a flag on both sides" {
+  set_time_limit(600s)
+  tab = open_calm()
+  tab.click("Island")
+  wait(4s)
+  tab.click("Shape sand")
+  point_at_cell(tab, 132.0, 28.0)
+  tab.pointer_down()
+  wait(12s)
+  tab.pointer_up()
+  wait(60s)
+  tab.click("What birds see")
+  pause_and_enlarge(tab)
+  expect not figures_on(tab).has("flying")
+  for front in [146.5, 163.5] {
+    mark = color_of_cell(tab, front, 29.0)
+    expect mark.r < 100 and mark.g < 100 and mark.b < 120
+  }
+
+  // A bird's two flags are four columns to each side of it.
+  for name in Name.all {
+    height = 34.35 + F64(name.margin) / 4.0
+    has_flag = List.filled_by(16, column => {
+      in_hex(color_of_cell(tab, 148.0 + F64(column), height)) == name.plumage
+    })
+
+    expect any column in 0..8 { has_flag[column] and has_flag[column + 8] }
   }
 }
