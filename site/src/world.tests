@@ -234,6 +234,15 @@ test "the birds settle and feed on an island that's been flattened to a few dry 
   expect share_spent(steps, :flying) == 0.0 and share_spent(steps, :feeding) > 0.1
 }
 
+test "on an island in lapping water, the birds are mostly on the ground" {
+  set_time_limit(600s)
+  var world = new_world()
+  world.nudge()
+  world.choose_beach(:island)
+  wait(edit world, Controls { swell: :lapping }, 15)
+  expect share_spent(follow_birds(edit world, :lapping, 60), :flying) <= 0.35
+}
+
 test "no bird feeds in a pit that's been dug down to the glass" {
   set_time_limit(240s)
   var world = new_world(), frames_on_glass = 0
