@@ -1,4 +1,4 @@
-import ./bird { Bird }
+import ./bird { Activity, Bird }
 import ./grid { Column, columns, rows }
 import ./liquid { units_per_cell }
 import ./scene { Scene }
@@ -62,4 +62,13 @@ pub fn expect_no_dithering(steps: [Bird]) {
   }
 
   expect every turn in 2..turns.size { turns[turn] - turns[turn - 2] > 24 }
+}
+
+// Whether two birds that are each doing one of these things are under so many columns apart.
+pub fn has_pair_within(birds: [Bird], gap: F64, activities: [Activity]) -> Bool {
+  chosen = birds.filter(bird => activities.has(bird.activity))
+  places = chosen.map(bird => bird.position.x)
+  any i in 0..places.size {
+    any j in 0..i { (places[i] - places[j]).abs() < gap }
+  }
 }

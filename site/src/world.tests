@@ -3,7 +3,7 @@ import ./bird { Activity, Bird }
 import ./flock { Member }
 import ./glass
 import ./grid { cell_at, center_of, column_at }
-import ./helpers { expect_no_dithering, face_slope, is_under_water }
+import ./helpers { expect_no_dithering, face_slope, has_pair_within, is_under_water }
 import ./motion { Pose, Swell }
 import ./shore { Side }
 
@@ -241,6 +241,20 @@ test "on an island in lapping water, the birds are mostly on the ground" {
   world.choose_beach(:island)
   wait(edit world, Controls { swell: :lapping }, 15)
   expect share_spent(follow_birds(edit world, :lapping, 60), :flying) <= 0.35
+}
+
+test "on the opening beach the birds seldom stand inside each other, and never feed so" {
+  set_time_limit(600s)
+  (swell, most_percent) = each((Swell.lapping, 10), (Swell.surf, 25))
+  var world = new_world()
+  world.nudge()
+  wait(edit world, Controls { swell }, 15)
+  steps = follow_birds(edit world, swell, 60)
+  in_a_lump = steps.count(birds => has_pair_within(birds, 3.0, [:feeding, :watching]))
+  expect 100 * in_a_lump / steps.size < most_percent
+  expect not steps.any(birds => has_pair_within(birds, 4.0, [:feeding]))
+  expect world.flock.members.sum(member => member.morsels) >= 70
+  for i in 0..5 { expect_no_dithering(steps.map(birds => birds[i])) }
 }
 
 test "no bird feeds in a pit that's been dug down to the glass" {
