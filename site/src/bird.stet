@@ -72,6 +72,11 @@ pub fn Bird.is_on_dry_sand(self, shore: Shore) -> Bool {
   shore.is_dry_around(@column(), reach) and shore.is_sandy_around(@column(), reach)
 }
 
+pub spec fn Bird.is_feeding_clear_of(self, other: Bird) -> Bool {
+  if @activity != :feeding or other.activity != :feeding { return true }
+  @position.x - other.position.x >= 4.0 or other.position.x - @position.x >= 4.0
+}
+
 pub fn Bird.lookout(self, side: Side) -> Lookout {
   if side == :left { @left } else { @right }
 }

@@ -38,6 +38,10 @@ pub type Flock {
   claim every member in @members {
     member.bird.activity != :feeding or member.bird.is_on_dry_sand(@shore)
   }
+  // No two birds ever feed less than four columns apart.
+  claim every i, one in @members {
+    every j, other in @members { i == j or one.bird.is_feeding_clear_of(other.bird) }
+  }
   // A bird runs only with its back to water that's really there.
   claim every member in @members {
     member.bird.activity != :running

@@ -1,4 +1,4 @@
-import ./helpers { flat_shore }
+import ./helpers { expect_no_dithering, flat_shore, has_pair_within }
 import ./shore { Side }
 
 const frame = 1.0 / 60.0
@@ -74,4 +74,49 @@ test "each bird of the flock has its own temper" {
 test "birds edge apart, even from the very same spot, unless they're hemmed in" {
   places = [100.0, 100.0, 120.0, 124.0, 128.0, 150.0]
   expect List.filled_by(6, index => crowding(places, index)) == [-6.5, 6.5, -6.5, 0.0, 6.5, 0.0]
+}
+
+// In quarters of a column.
+type Offset = Int where 0 <= it <= 24
+
+fn huddled_at(x: F64, offsets: [Offset; 5]) -> Flock {
+  var flock = new_flock()
+  for i, edit member in flock.members { member.bird.position.x = x + F64(offsets[i]) / 4.0 }
+  flock
+}
+
+// The last few put the sea out of sight.
+type Edge = Int where 95 <= it <= 145
+
+test "birds that are huddled on open sand step apart without dithering, and all feed" (
+  offsets: [Offset; 5],
+  edge: Edge,
+) {
+  var flock = huddled_at(170.0, offsets), steps = List<List<Bird>>()
+  shore = flat_shore(column => column <= edge)
+  for _ in 0..6 * 120 {
+    flock.advance(shore, 1.0 / 120.0)
+    steps.push(flock.members.map(member => member.bird))
+  }
+
+  expect not steps.any(birds => has_pair_within(birds, 4.0, [:feeding, :watching]))
+  for i in 0..5 {
+    expect steps.any(birds => birds[i].activity == :feeding)
+    expect_no_dithering(steps.map(birds => birds[i]))
+  }
+}
+
+test "a bird in a huddle escapes a wave just as it would alone" (offsets: [Offset; 5], side: Side) {
+  var flock = huddled_at(120.0, offsets)
+  for step in 0..300 {
+    shore = flat_shore(column => (column - 123) * side.step >= 40 - step / 2)
+    before = copy flock
+    flock.advance(shore, frame)
+    for i, member in flock.members {
+      var alone = Flock { ..before, members: [before.members[i]] }
+      alone.advance(shore, frame)
+      birds = [member.bird, alone.members[0].bird]
+      if birds.any(bird => bird.activity is :running | :flying) { expect birds[0] == birds[1] }
+    }
+  }
 }
