@@ -61,8 +61,8 @@ some indexes and sums are checked at run time.
 - Proved, of a bird's own step: it doesn't turn again within a quarter of a second, except once to
   run, and no flight is shorter than that. Ahead of a steady wave it runs in short dashes.
 - Only tested: how the alarm distance follows a bird's temper and the wave's speed, the height of
-  its eye, the sidestep that it takes from its neighbors before it looks, and how it flies and
-  lands. So are the way that it's drawn facing, and its flag.
+  its eye, how it judges that speed, and how it flies and lands. So are the way that it's drawn
+  facing, and its flags and the ends of its lines of sight.
 
 **When there's nothing better, birds settle on a small island.**
 
@@ -89,6 +89,17 @@ a cell of sand, the glass counts as bare, and a bird only paces about on it.
 - Only tested: the rounding of a place to its column, row and tenths of a cell, and the shape of the
   glass, which these claims share with the code. So are that the survey agrees with the water's
   outline, that a bill is never over drawn water while it feeds, and that the birds do chase and eat.
+
+**Birds keep apart.**
+
+One that would stop under four columns from another steps aside, if there's clearer sand that's dry
+and wouldn't alarm it. It doesn't step toward a wave that's about to. Birds pass each other on the
+move, and where there's no room they crowd and take turns to feed.
+
+- Proved: no two birds in a scene are feeding less than four columns apart.
+- Proved, of a bird's own step: it runs or flies just when it would with no other bird about, and
+  moves just as it would then.
+- Only tested: that they do step apart, and that each still gets to feed.
 
 **Waves steepen on the slope, curl, and break into droplets that slowly rejoin their own side.**
 
@@ -122,7 +133,7 @@ It's all in site/src. The first three groups have no vars or views, and run as W
 |-|-|
 | The counts | `liquid` and `sea` make every move of every unit. The physics only proposes them. |
 | The physics | `current` is the flow, `boundary` carries the liquids with it, and `spray` makes the droplets. `beach`, `glass` and `motion` are the sand, the bottle and its rocking. |
-| The birds | `shore` is what can be seen, `bird` decides, and `flock` feeds them. |
+| The birds | `shore` is what can be seen, `bird` decides, `spacing` finds it room, and `flock` feeds them. |
 | One frame | `world` steps it all 120 times a second and gives a `scene`, with help from `outline`, `light` and `foam`. |
 | The page | `state` has what a person can do, with `grip` and `trowel`, `stage` has the frame loop, and paint/ draws. |
 

@@ -2,6 +2,7 @@
 import ./glass
 import ./grid { Column, column_at }
 import ./shore { Front, Shore, Side, Tenths, tenths }
+import ./spacing { Room, elbow_room }
 import ./vector { Vector }
 
 // A bird, from its tail to the tip of its bill, spans this many columns on each side of its feet.
@@ -16,6 +17,9 @@ pub const rightmost = glass.base - 5.0
 
 // A bird keeps to a choice for this long, or it would buzz between two that are nearly as good.
 const resolve_time = 0.25
+
+// This is enough columns to get past all four of the other birds.
+const furthest_aside = 25
 
 pub table Activity | speed: F64 {
   watching         | 0.0
@@ -53,6 +57,9 @@ pub data Bird {
   has_turned_to_run: Bool = false,
   activity: Activity = :watching,
   activity_time: F64 = 0.0,
+
+  // The column that it's strolling to, if it's stepping aside from another bird.
+  goal: Int? = none,
 
   // This rises toward 1 in flight. A weary bird settles for less room.
   weariness: F64 = 0.0,
@@ -169,13 +176,13 @@ spec fn Bird.sees_too_near(self, side: Side) -> Bool {
   @front(side) is some(front) and front.distance <= @alarm_distance(side)
 }
 
-pub fn Bird.choose(self, shore: Shore) -> Activity {
+pub fn Bird.choose(self, shore: Shore, others: [Bird] = []) -> Activity {
   // It runs only from a front that it sees, and one that's too near always makes it run or fly. Two
   // make it fly.
   claim if result == :running { @sees_too_near(:left) != @sees_too_near(:right) }
   claim if @sees_too_near(:left) or @sees_too_near(:right) { result is :running | :flying }
 
-  claim if result == :feeding { @is_on_dry_sand(shore) }
+  claim if result == :feeding { @is_on_dry_sand(shore) and @has_room_to_feed(others) }
 
   // It never just stands there under a wave.
   claim if shore.is_covered(@column()) { result == :flying }
@@ -200,12 +207,74 @@ pub fn Bird.choose(self, shore: Shore) -> Activity {
     return if @has_way_out(worry.side, shore) { :running } else { :flying }
   }
 
-  if not shore.is_dry_around(@column(), reach) { return :watching }
-  pastime = @pastime(shore)
-  if pastime != :feeding or @is_on_dry_sand(shore) { return pastime }
+  @activity_at_ease(shore, others)
+}
+
+// What a bird that has nothing to flee does, given the sand that it's on and the other birds.
+fn Bird.activity_at_ease(self, shore: Shore, others: [Bird]) -> Activity {
+  claim result is not :running | :flying
+  claim if result == :feeding { @is_on_dry_sand(shore) and @has_room_to_feed(others) }
+
+  taken = places_taken(others)
+  pastime = if shore.is_dry_around(@column(), reach) { @pastime(shore, taken) } else { :watching }
+
+  // It doesn't stop on top of another bird, but once it's feeding it holds its ground.
+  is_stopping = pastime == :watching or (pastime == :feeding and @activity != :feeding)
+  if is_stopping and @place_aside(shore, taken) is not none { return :strolling }
+
+  if pastime != :feeding { return pastime }
+  if @is_on_dry_sand(shore) {
+    return if @has_room_to_feed(others) { :feeding } else { :watching }
+  }
 
   // There's nothing to probe for in bare glass, so it paces about.
   if @activity == :strolling { :watching } else { :strolling }
+}
+
+pub fn Bird.has_room_to_feed(self, others: [Bird]) -> Bool {
+  others.all(other => other.activity != :feeding or @is_clear_of(other))
+}
+
+fn Bird.is_clear_of(self, other: Bird) -> Bool {
+  @position.x - other.position.x >= elbow_room or other.position.x - @position.x >= elbow_room
+}
+
+// Where the others stand, or are stepping aside to. Those that are in a hurry will pass.
+fn places_taken(others: [Bird]) -> List<F64> {
+  others
+    .filter(other => other.activity is :watching | :feeding | :strolling)
+    .map(other => if other.goal is some(column) { F64(column) + 0.5 } else { other.position.x })
+}
+
+// Safe sand that's clearer of the others. It keeps to one that it has chosen, while that's safe.
+fn Bird.place_aside(self, shore: Shore, taken: [F64]) -> Int? {
+  room = Room { left: @safe_columns(:left, shore), right: @safe_columns(:right, shore) }
+  clearer = try spacing.clearer_column(@position.x, @facing, room, taken)
+  goal = @goal else return clearer
+  if goal != @column() and -room.left <= goal - @column() <= room.right { goal } else { clearer }
+}
+
+// How far it could step aside, on dry sand, without coming to be alarmed or going to meet a wave.
+fn Bird.safe_columns(self, side: Side, shore: Shore) -> Int {
+  if @is_wary_of(side) { return 0 }
+  furthest = if @slack(side) is some(slack) {
+    min(slack - 1, furthest_aside)
+  } else {
+    furthest_aside
+  }
+
+  for distance in 1..=furthest {
+    column = @column() + side.step * distance
+    is_on_beach = column_at(leftmost) <= column <= column_at(rightmost)
+    if not is_on_beach or shore.is_covered(column + side.step * reach) { return distance - 1 }
+  }
+
+  furthest
+}
+
+// Whether a wave on one side is about to alarm it.
+fn Bird.is_wary_of(self, side: Side) -> Bool {
+  @lookout(side).is_surging() and @slack(side) is some(slack) and slack < 10
 }
 
 // A wave that it has only just turned to run from is still behind it.
@@ -231,19 +300,22 @@ fn Bird.has_way_out(self, from: Side, shore: Shore) -> Bool {
 }
 
 // What a bird does while it feels safe.
-fn Bird.pastime(self, shore: Shore) -> Activity {
+fn Bird.pastime(self, shore: Shore, taken: [F64]) -> Activity {
   claim result is not :running | :flying
 
   if @activity == :feeding and @activity_time < @temper.probe_time { return :feeding }
 
   // It goes after a wave in short dashes, with a stab at the sand between them.
   if @activity == :chasing and @activity_time > 1.2 * @temper.probe_time { return :feeding }
+  if @is_wary_of(:left) or @is_wary_of(:right) { return :watching }
   if @worry() is some(worry) {
     lookout = @lookout(worry.side)
     is_spent = lookout.speed < 2.0 and not lookout.is_lying_in_wait(worry.side, shore)
-    worth_chasing = if @activity == :chasing { 2 } else { 7 }
-    if lookout.is_surging() and worry.slack < 10 { return :watching }
-    if is_spent and worry.slack > worth_chasing { return :chasing }
+    dash = spacing.longest_dash(@position.x, worry.side, worry.slack - 2, taken)
+    worth_chasing = if @activity == :chasing { 0 } else { 5 }
+
+    // One that's stepping aside feeds before it chases again, or it could go to and fro unfed.
+    if is_spent and dash > worth_chasing and @goal is none { return :chasing }
   }
 
   match @activity {
@@ -280,14 +352,14 @@ spec fn Bird.has_gained_ground(self, before: Bird, seconds: F64) -> Bool {
   if @facing == :right { @position.x > before.position.x } else { @position.x < before.position.x }
 }
 
-pub fn Bird.advance(edit self, shore: Shore, seconds: F64) {
+pub fn Bird.advance(edit self, shore: Shore, seconds: F64, others: [Bird] = []) {
   spec looked = (old self).looking(shore, seconds)
   claim every side: Side {
     @front(side) == shore.front_seen(old @column(), tenths(old @position.y + eye_height), side)
   }
 
-  claim @activity == looked.choose(shore)
-  claim if @activity == :feeding { @is_on_dry_sand(shore) }
+  claim @activity == looked.choose(shore, others: others)
+  claim if @activity == :feeding { @is_on_dry_sand(shore) and @has_room_to_feed(others) }
 
   // It never runs facing the water that it's running from.
   claim if @activity == :running { looked.sees_too_near(@facing.opposite()) }
@@ -314,12 +386,33 @@ pub fn Bird.advance(edit self, shore: Shore, seconds: F64) {
   )
 
   self = @looking(shore, seconds)
-  (activity, worry) = (@choose(shore), @worry())
+  (activity, worry) = (@choose(shore, others: others), @worry())
+  taken = places_taken(others)
+  @goal = if activity == :strolling { @place_aside(shore, taken) } else { none }
   @activity_time = if activity == @activity { @activity_time + seconds } else { 0.0 }
   @activity = activity
   @tire_or_rest(shore, seconds)
   @facing_time += seconds
-  if activity == :flying { @fly(shore, seconds) } else { @walk(worry, shore, seconds) }
+  if activity == :flying {
+    @fly(shore, seconds)
+  } else {
+    @walk(@heading(worry, shore, taken), shore, taken, seconds)
+  }
+}
+
+// A bird flees at the same step with others about as it would alone, and goes just as far.
+pub proof fn escapes_as_if_alone(bird: Bird, shore: Shore, seconds: F64, others: [Bird]) {
+  spec among = bird.advanced(shore, seconds, others)
+  spec alone = bird.advanced(shore, seconds, [])
+  claim if among.activity is :running | :flying or alone.activity is :running | :flying {
+    identical(among, alone)
+  }
+}
+
+spec fn Bird.advanced(self, shore: Shore, seconds: F64, others: [Bird]) -> Bird {
+  var bird = self
+  bird.advance(shore, seconds, others: others)
+  bird
 }
 
 fn Bird.tire_or_rest(edit self, shore: Shore, seconds: F64) {
@@ -347,14 +440,18 @@ fn Bird.turn_to(edit self, side: Side) {
   @has_turned_to_run = @activity == :running
 }
 
-fn Bird.heading(self, worry: Worry?, shore: Shore) -> Side {
+fn Bird.heading(self, worry: Worry?, shore: Shore, taken: [F64]) -> Side {
   is_pausing = @activity == :watching and @activity_time < resolve_time
   if @activity == :feeding or is_pausing { return @facing }
+  if @goal is some(goal) {
+    return if goal < @column() { :left } else { :right }
+  }
+
   Worry { side, slack } = worry else return shore.downhill_from(@column())
   match @activity {
     :running => side.opposite()
     :strolling if @activity_time > 0.0 => @facing
-    :strolling if slack < 4 => side.opposite()
+    :strolling if slack < 4 or (slack < 6 and @is_held_back(side, taken)) => side.opposite()
     else => side
   }
 }
@@ -369,22 +466,19 @@ fn Bird.go_forward(edit self, seconds: F64) {
   @position.x = (@position.x + stride).clamp(leftmost, rightmost)
 }
 
-// A bird that's standing or feeding holds its ground.
-pub fn Bird.sidestepping(self, distance: F64) -> Bird {
-  claim identical(result, Bird { ..self, position: Vector { ..@position, x: result.position.x } })
-
-  if @activity.speed == 0.0 { return self }
-  x = (@position.x + distance).clamp(leftmost, rightmost)
-  Bird { ..self, position: Vector { ..@position, x } }
+// A bird doesn't wander so near to water that it would have to flee, or idly into another bird.
+fn Bird.is_held_back(self, side: Side, taken: [F64]) -> Bool {
+  if @activity == :running { return false }
+  if @slack(side) is some(slack) and slack <= 1 { return true }
+  @activity == :strolling and @goal is none and spacing.is_blocked(@position.x, side, taken)
 }
 
-fn Bird.walk(edit self, worry: Worry?, shore: Shore, seconds: F64) {
-  heading = @heading(worry, shore)
+fn Bird.walk(edit self, heading: Side, shore: Shore, taken: [F64], seconds: F64) {
   @turn_to(heading)
+  if @facing == heading and @activity.speed > 0.0 and not @is_held_back(heading, taken) {
+    @go_forward(seconds)
+  }
 
-  // It doesn't wander so near to water that it would have to flee.
-  is_at_limit = @activity != :running and @slack(heading) is some(slack) and slack <= 1
-  if @facing == heading and @activity.speed > 0.0 and not is_at_limit { @go_forward(seconds) }
   @position.y = @ground(shore)
 }
 

@@ -13,8 +13,6 @@ pub table Name | title: Str | plumage: Literal | margin: Margin | lead_time: F64
   moth         | "Moth"     | "#a8968c"        | 20             | 0.7            | 0.55
 }
 
-const elbow_room = 6.0
-
 // A wave strands a morsel in each column, which burrows out of reach once the sand has dried.
 const drying_time = 13.0
 
@@ -64,12 +62,11 @@ fn newcomer(name: Name, shore: Shore) -> Member {
   Member { name, bird: Bird { temper, position } }
 }
 
-// Whether each bird edged away from its neighbors, looked at the shore from there, and heeded it.
+// Whether each bird looked at the shore from where it was, and heeded it.
 pub spec fn Flock.has_heeded(self, before: Flock, seconds: F64) -> Bool {
-  places = before.members.map(member => member.bird.position.x)
   @members.size == before.members.size and every i, member in @members {
-    looker = before.members[i].bird.sidestepping(crowding(places, i) * seconds)
-    member.name == before.members[i].name and member.bird.has_heeded(looker, @shore, seconds)
+    earlier = before.members[i]
+    member.name == earlier.name and member.bird.has_heeded(earlier.bird, @shore, seconds)
   }
 }
 
@@ -90,31 +87,26 @@ pub fn Flock.advance(edit self, shore: Shore, seconds: F64) {
   }
 
   for column, edit patch in @patches { patch.advance(shore.is_covered(column), seconds) }
-  places = @members.map(member => member.bird.position.x)
-  for i, edit member in @members {
-    member.bird = member.bird.sidestepping(crowding(places, i) * seconds)
-    member.advance(shore, edit @patches, seconds)
+
+  // They go in turn, so two can't both take the same place to feed.
+  for i in 0..@members.size {
+    var others = @members.map(member => member.bird)
+    others.remove(i)
+    @members[i].advance(shore, others, edit @patches, seconds)
   }
 
   @shore = shore
 }
 
-// How fast, and which way, a bird edges away from any others that are on top of it.
-fn crowding(places: [F64], index: Int) -> F64 {
-  claim result.abs() <= 6.5
-
-  var push = 0.0
-  for other, place in places {
-    gap = places[index] - place
-    if other == index or gap.abs() >= elbow_room { continue }
-    push += if gap > 0.0 or (gap == 0.0 and index > other) { 1.0 } else { -1.0 }
-  }
-
-  6.5 * push.clamp(-1.0, 1.0)
-}
-
-fn Member.advance(edit self, shore: Shore, edit patches: List<Patch>, seconds: F64) {
+fn Member.advance(
+  edit self,
+  shore: Shore,
+  others: [Bird],
+  edit patches: List<Patch>,
+  seconds: F64,
+) {
   claim @bird.activity != :feeding or @bird.is_on_dry_sand(shore)
+  claim @bird.activity != :feeding or @bird.has_room_to_feed(others)
   claim @morsels == old @morsels or @bird.is_on_dry_sand(shore)
   claim @name == old @name and @bird.has_heeded(old @bird, shore, seconds)
 
@@ -135,7 +127,7 @@ fn Member.advance(edit self, shore: Shore, edit patches: List<Patch>, seconds: F
     identical(patch, old patches[column]) or not shore.is_covered(column)
   }
 
-  @bird.advance(shore, seconds)
+  @bird.advance(shore, seconds, others: others)
   is_probing_deep = @bird.activity == :feeding and @bird.activity_time >= 0.25
   bill = @bird.column() + @bird.facing.step * bird.reach
   if is_probing_deep and patches[bill].has_morsel {

@@ -43,7 +43,7 @@ test "a bird takes the morsel that's three columns ahead of its feet" {
   var member = newcomer(:dot, shore), patches = List.filled(columns, Patch { has_morsel: true })
   member.bird = Bird { ..member.bird, facing, activity: :feeding, activity_time: 0.25 }
   member.bird.position.x = 120.5
-  member.advance(shore, edit patches, frame)
+  member.advance(shore, [], edit patches, frame)
   expect member.morsels == 1 and patches.count(patch => not patch.has_morsel) == 1
   expect not patches[if facing == :left { 117 } else { 123 }].has_morsel
 }
@@ -69,11 +69,6 @@ test "each bird of the flock has its own temper" {
     expect temper
       == Temper { margin: name.margin, lead_time: name.lead_time, probe_time: name.probe_time }
   }
-}
-
-test "birds edge apart, even from the very same spot, unless they're hemmed in" {
-  places = [100.0, 100.0, 120.0, 124.0, 128.0, 150.0]
-  expect List.filled_by(6, index => crowding(places, index)) == [-6.5, 6.5, -6.5, 0.0, 6.5, 0.0]
 }
 
 // In quarters of a column.
@@ -118,5 +113,24 @@ test "a bird in a huddle escapes a wave just as it would alone" (offsets: [Offse
       birds = [member.bird, alone.members[0].bird]
       if birds.any(bird => bird.activity is :running | :flying) { expect birds[0] == birds[1] }
     }
+  }
+}
+
+type Width = Int where 12 <= it <= 30
+
+test "on a small island the flock stays down, doesn't dither, and takes turns to feed" (
+  width: Width,
+) {
+  var flock = huddled_at(60.0, [0; 5]), steps = List<List<Bird>>()
+  shore = flat_shore(column => not 150 <= column < 150 + width)
+  for step in 0..45 * 120 {
+    flock.advance(shore, 1.0 / 120.0)
+    if step >= 20 * 120 { steps.push(flock.members.map(member => member.bird)) }
+  }
+
+  expect not steps.any(birds => birds.any(bird => bird.activity is :running | :flying))
+  for i in 0..5 {
+    expect steps.any(birds => birds[i].activity == :feeding)
+    expect_no_dithering(steps.map(birds => birds[i]))
   }
 }

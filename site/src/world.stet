@@ -151,6 +151,11 @@ export fn World.scene(self) -> Scene {
     }
   }
 
+  // Nor within four columns of another that's feeding.
+  claim every i, one in result.members {
+    every j, other in result.members { i == j or one.bird.is_feeding_clear_of(other.bird) }
+  }
+
   wetness = List.filled_by(@sea.is_open.size, cell => @sea.wetness(cell))
   Scene {
     seconds: F64(@steps) * step_time,

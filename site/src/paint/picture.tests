@@ -8,6 +8,7 @@ import ../liquid { Droplet }
 import ../motion { Swell }
 import ../page { color_of_cell, figures_of, figures_on, open_calm, open_small, point_at_cell }
 import ../scene { Controls }
+import ../shore { Side }
 import ../world { World }
 
 with test_tabs
@@ -132,11 +133,11 @@ test "a shaken sea is drawn with both kinds of droplet, and is blue just where t
   expect wet > 50 and dry > 50
 }
 
-// A wave is on its way up. At the first time one bird has yet to turn and run, at the second all
+// A wave is on its way up. At the first time one bird has looked up at it, at the second all
 // are running, and at the third some have stopped to watch.
-const one_left_behind = 3400ms
+const one_watching = 3334ms
 const all_running = 3900ms
-const some_watching = 4200ms
+const some_watching = 4534ms
 
 fn open_in_surf(time: Duration) -> (BrowserTab, Scene) {
   tab = open_small()
@@ -151,17 +152,18 @@ fn open_in_surf(time: Duration) -> (BrowserTab, Scene) {
 
 test "the opening surf is drawn with its droplets, down to the smallest" {
   set_time_limit(240s)
-  (tab, scene) = open_in_surf(one_left_behind)
+  (tab, scene) = open_in_surf(one_watching)
   (_, _, on_tiny) = expect_droplets_drawn(tab, scene)
   expect on_tiny > 0
 }
 
 test "each bird is drawn with its head the way that it faces" {
   set_time_limit(240s)
-  (tab, scene) = open_in_surf(one_left_behind)
-  expect Set.of(scene.members.map(member => member.bird.facing)).size == 2
-  for member in scene.members {
-    bird = member.bird
+  (time, facing) = each((one_watching, Side.left), (some_watching, Side.right))
+  (tab, scene) = open_in_surf(time)
+  upright = scene.members.map(member => member.bird).filter(bird => bird.activity != :feeding)
+  expect upright.any(bird => bird.facing == facing)
+  for bird in upright {
     feet = Vector { x: bird.position.x, y: scene.sand[bird.column()] }
 
     // It leans with the beach. The oil lets the sky through, and a bird doesn't.
@@ -174,7 +176,7 @@ test "each bird is drawn with its head the way that it faces" {
 
 test "each bird's flag is at its alarm distance, and the front is red once it's alarmed" {
   set_time_limit(240s)
-  time = each(all_running, some_watching)
+  time = each(all_running, one_watching)
   (tab, scene) = open_in_surf(time)
   tab.click("What birds see")
   wait(100ms)
