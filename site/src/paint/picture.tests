@@ -116,9 +116,6 @@ fn expect_droplets_drawn(tab: BrowserTab, scene: Scene) -> (Int, Int, Int) {
 test "a shaken sea is drawn with both kinds of droplet, and is blue just where there's water" {
   set_time_limit(240s)
   (tab, scene) = open_after("Shake", 4s, (edit bottle) => bottle.shake())
-  (on_water, on_oil, on_tiny) = expect_droplets_drawn(tab, scene)
-  expect on_water > 40 and on_oil > 20 and on_tiny > 5
-
   var wet = 0, dry = 0
   for x in 6..145 by 4 {
     for y in 8..46 by 3 {
@@ -131,6 +128,8 @@ test "a shaken sea is drawn with both kinds of droplet, and is blue just where t
   }
 
   expect wet > 50 and dry > 50
+  (on_water, on_oil, on_tiny) = expect_droplets_drawn(tab, scene)
+  expect on_water > 40 and on_oil > 20 and on_tiny > 5
 }
 
 // A wave is on its way up. At the first time one bird has looked up at it, at the second all
