@@ -50,8 +50,8 @@ some indexes and sums are checked at run time.
   - Its front on each side is the nearest water that it can see there, and it has none on a side
     where it sees none.
   - It runs or flies whenever a front is within its alarm distance for that front, and it flies if
-    both are. That distance is always more than the bird's reach, and nothing that it sees on the
-    other side enters into it.
+    both are. That distance is always more than the bird's reach. Given the front's speed and how
+    tired the bird is, it's the same whatever the bird sees on the other side.
   - It runs only from such a front, with its back to it, and gets further from it.
   - It flies if water covers the place where it stood as it looked. Only that or an alarm makes it
     take off.
@@ -68,8 +68,10 @@ some indexes and sums are checked at run time.
 
 The narrowest that they'll use has 11 dry columns, or 10 against the base. They take one of under 19
 only if there's no roomier sand, after up to 12.5 seconds in the air. They then put up with calm water
-five columns off, until they have room to spare again. Water that comes at more than 6 columns a
-second is a wave, and is judged as it would be on any beach. All of this is only tested.
+five columns off, until they have room to spare again. Water that a bird judges to be coming at more
+than 6 columns a second is a wave, and alarms it as it would on any beach. Slower water counts as
+calm, so a cramped bird lets that creep closer than a bird with room would. All of this is only
+tested.
 
 **A bird feeds only on uncovered sand.**
 
