@@ -17,11 +17,15 @@ It's written in Stet, whose pages are experimental. It has been tried only in Ch
   can jostle it or hold it at part of a tilt. The keyboard needs no jostle, since it has Shake.
 - **Shape sand** draws the sand toward your pointer. With this tool ← and → move a trowel instead,
   and ↑ and ↓ heap or dig where it stands. There are also four ready-made beaches.
-- **Close-up** follows the birds. **What birds see** draws a line of sight to each front that a bird
-  sees, and a flag where that water would make it run. **About** lists the keys.
+- **Build castle** turns out a sandcastle where you press. An outline shows whether it would fit,
+  and if it's refused, the hint says why. With this tool ← and → move the outline, and ↑ builds.
+- **Close-up** follows the birds. An upright screen has a second picture, which shows the birds, or
+  the whole bottle while Close-up is on. **What birds see** draws a line of sight to each front that
+  a bird sees, and a flag where that water would make it run. **About** lists the keys.
 
 Sound is off until you ask for it. If your device asks for less motion, the cradle starts still.
-Anything that you do to the bottle ends a pause. Nothing is saved, so a reload gives a new bottle.
+Anything that you do to the bottle ends a pause, but a castle that's refused doesn't. Nothing is
+saved, so a reload gives a new bottle.
 
 ## The rules
 
@@ -115,6 +119,26 @@ where it touches the sand.
   wave is taller and steeper there than the same wave with no sand. So are that waves run up the
   beach, that sliding layers curl, that droplets form and do find their way back, that a level sea
   sheds none, and that old water makes a pool only when it's lying on the sand.
+
+**A castle is built only where it fits.**
+
+It's 9 columns wide, and its flat top is 6 cells above the highest sand under it. Its sand comes from
+the rest of the beach. A press is refused, and changes nothing, for the first of these that applies:
+three castles are standing; water covers one of its columns; one is bare glass, off the beach or
+under another castle; its top would be above height 47.
+
+**A castle is solid.** No liquid, droplet or bird is ever inside one. It hides water as a dune does.
+Birds hop over it and may watch from it, but feed only where their column and the three to each side
+are clear of castles.
+
+**A castle never gains sand, and loses it only to moving water, unless you level it.**
+
+Faster water wears it more, starting on the side that's struck, and what it loses settles around its
+foot. With a quarter or less left, it slumps into ordinary sand. The surf moves no other sand. A wave
+counts when moving water touches it after a second or more with none.
+
+Shaping in a castle's columns levels it, and a ready-made beach levels them all. Shaping elsewhere
+leaves it riding on the sand under it, unless that lifts its top above 47, which levels it too.
 
 **The amount of sand stays the same.** It's proved that no method of the sea changes the number of
 solid cells. That the beach which is drawn keeps its area, and that the cells follow it, are only
