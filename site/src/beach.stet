@@ -1,18 +1,22 @@
-// The shape of the sand. The bottle is sealed, so sand that's piled up in one place has to come
-// from the rest of the beach.
+// The shape of the sand, and the castles on it. The bottle is sealed, so sand that's piled up in
+// one place has to come from the rest of the beach.
+import ./castle { Castle, Flag, in_cells }
 import ./glass
-import ./grid { columns }
+import ./grid { Column, column_at, columns }
 import ./vector { Vector }
 
-// The area under the sand's surface, in cells.
+// The area under the sand's surface, in cells, with that of the castles.
 const sand_area = 3200.0
 
-// The birds need room to fly over the tallest dune.
-const tallest_dune = 47.0
+// The birds need room to fly over the tallest dune, or castle.
+pub const tallest_dune = 47.0
 
 // Sand slides down anything steeper than this.
 const steepest_slope = 0.75
 const brush_radius = 13.0
+
+// A castle that slumps spreads at least this far from its middle.
+const mound_radius = 8.0
 
 // Each outline gives heights at even steps from the shoulder to the base.
 pub table Shape | label: Str | outline: [F64; 12] {
@@ -22,8 +26,11 @@ pub table Shape | label: Str | outline: [F64; 12] {
   island        | "Island"   | [2.0, 2.0, 8.0, 17.0, 26.0, 34.0, 39.0, 37.0, 29.0, 20.0, 10.0, 3.0]
 }
 
-// The height of the sand at the middle of each column, or of the glass where that's bare.
-pub type Beach { pub readonly heights: List<F64> }
+pub type Beach {
+  // The height of the ordinary sand at the middle of each column, or of the glass if that's bare.
+  pub readonly heights: List<F64>,
+  pub readonly castles: List<Castle> = [],
+}
   claim @heights.size == columns
 
 pub fn Beach.new(shape: Shape) -> Beach {
@@ -49,8 +56,79 @@ pub fn Beach.height_at(self, x: F64) -> F64 {
 
 pub fn Beach.slope_at(self, x: F64) -> F64 { (@height_at(x + 1.0) - @height_at(x - 1.0)) / 2.0 }
 
+pub fn Beach.has_castle(self, column: Int) -> Bool {
+  @castles.any(castle => castle.stands_on(column))
+}
+
+// The top of a column's castle, or of its sand if it has none.
+pub fn Beach.top_of(self, column: Column) -> F64 {
+  if not @has_castle(column) { return @heights[column] }
+  @heights[column] + in_cells(@castles.sum(castle => castle.grains_in(column)))
+}
+
+pub fn Beach.build(edit self, middle: Int) {
+  flag = Flag.all.first_where(flag => @castles.all(castle => castle.flag != flag))
+    else panic("there's a flag for each castle that may stand")
+  @castles.push(Castle(flag, middle, @heights))
+  @make_up_area((_, depth) => depth, -1.0)
+}
+
+// Turns each of these castles into a mound of ordinary sand.
+pub fn Beach.level(edit self, is_doomed: fn(Castle) -> Bool) {
+  for i in reverse 0..@castles.size {
+    if is_doomed(@castles[i]) { @heap_around(@castles.remove(i).middle, mound_radius) }
+  }
+}
+
+fn Beach.level_lifted(edit self) {
+  sand = copy @heights
+  @level(castle => castle.rises_above(tallest_dune, sand))
+}
+
+// Lays down the sand that a castle has just given up. A deeper heap spreads further.
+fn Beach.heap_around(edit self, middle: Int, radius: F64) {
+  center = Vector { x: F64(middle) + 0.5 }
+  @make_up_area((column, depth) => depth * nearness(column, center, radius + 2.0 * depth), 1.0)
+}
+
+// Adds a layer of sand, or takes one off if `way` is -1, that's just deep enough to leave the right
+// amount. `layer` gives its thickness in a column, for a depth.
+fn Beach.make_up_area(edit self, layer: fn(Int, F64) -> F64, way: F64) {
+  var low = 0.0, high = tallest_dune
+  for _ in 0..30 {
+    depth = (low + high) / 2.0
+    area = area_under(@with_layer(column => layer(column, depth), way))
+    if (area - @ordinary_area()) * way < 0.0 { low = depth } else { high = depth }
+  }
+
+  @heights = @with_layer(column => layer(column, high), way)
+
+  // If it's as steep as it can be all around the castles, they have to rise or sink with it.
+  if high == tallest_dune { @settle() }
+}
+
+// The layer leaves the sand under the castles alone, and thins out where it would be too steep.
+fn Beach.with_layer(self, thickness: fn(Int) -> F64, way: F64) -> List<F64> {
+  var heights = List.filled_by(columns, column => {
+    if @has_castle(column) { return @heights[column] }
+    (@heights[column] + way * thickness(column)).clamp(lowest[column], highest[column])
+  })
+
+  for step in [1, -1] {
+    for i in 1..columns {
+      column = if step == 1 { i } else { columns - 1 - i }
+      (bare, laid) = (@heights[column], heights[column])
+      steepest = heights[column - step] + way * steepest_slope
+      heights[column] = steepest.clamp(min(bare, laid), max(bare, laid))
+    }
+  }
+
+  heights
+}
+
 // Draws the sand near a finger a little way toward it.
 pub fn Beach.pull_toward(edit self, finger: Vector) {
+  @level(castle => castle.stands_on(column_at(finger.x)))
   goal = finger.y.clamp(0.0, tallest_dune)
   for column, edit height in @heights {
     pull = ((goal - height) * 0.2).clamp(-0.6, 0.6)
@@ -59,6 +137,7 @@ pub fn Beach.pull_toward(edit self, finger: Vector) {
 
   @smooth(column => nearness(column, finger, 3.5 * brush_radius))
   @settle()
+  @level_lifted()
 }
 
 // This is 1 at the finger, and fades to 0 at the radius.
@@ -68,7 +147,11 @@ fn nearness(column: Int, finger: Vector, radius: F64) -> F64 {
 }
 
 // Returns true once the beach has taken the other one's shape.
-pub fn Beach.drift_toward(edit self, goal: Beach) -> Bool {
+pub fn Beach.drift_toward(edit self, other: Beach) -> Bool {
+  // A castle that's built on the way keeps its sand.
+  var goal = Beach { heights: other.heights, castles: @castles }
+  if not @castles.is_empty() { goal.settle() }
+
   var widest_gap = 0.0
   for column, height in @heights {
     widest_gap = max(widest_gap, (goal.heights[column] - height).abs())
@@ -76,6 +159,7 @@ pub fn Beach.drift_toward(edit self, goal: Beach) -> Bool {
 
   share = 0.15 / max(widest_gap, 0.15)
   for column, edit height in @heights { height = blend(height, goal.heights[column], share) }
+  @level_lifted()
   share == 1.0
 }
 
@@ -102,10 +186,14 @@ fn Beach.settle(edit self) {
   var low = -tallest_dune, high = tallest_dune
   for _ in 0..30 {
     middle = (low + high) / 2.0
-    if area_under(@raised_by(middle)) < sand_area { low = middle } else { high = middle }
+    if area_under(@raised_by(middle)) < @ordinary_area() { low = middle } else { high = middle }
   }
 
   @heights = @raised_by(high)
+}
+
+fn Beach.ordinary_area(self) -> F64 {
+  sand_area - in_cells(@castles.sum(castle => castle.grains.sum()))
 }
 
 fn area_under(heights: [F64]) -> F64 { heights[first_sandy_column..base_column].sum() }
