@@ -2,7 +2,7 @@
 // one place has to come from the rest of the beach.
 import ./castle { Castle, Flag, in_cells }
 import ./glass
-import ./grid { Column, column_at, columns }
+import ./grid { Column, Row, column_at, columns, rows }
 import ./vector { Vector }
 
 // The area under the sand's surface, in cells, with that of the castles.
@@ -64,6 +64,11 @@ pub fn Beach.has_castle(self, column: Int) -> Bool {
 pub fn Beach.top_of(self, column: Column) -> F64 {
   if not @has_castle(column) { return @heights[column] }
   @heights[column] + in_cells(@castles.sum(castle => castle.grains_in(column)))
+}
+
+// How many of a column's cells, from the bottom, have to be solid for its castle to fill no others.
+pub fn Beach.walled_rows(self, column: Column) -> Row {
+  if @has_castle(column) { @top_of(column).ceil().to_int_clamped(0, rows - 1) } else { 0 }
 }
 
 pub fn Beach.build(edit self, middle: Int) {

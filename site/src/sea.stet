@@ -165,9 +165,18 @@ fn Sea.trade(edit self, one: Cell, other: Cell) {
 
 fn Sea.next_slide(self, beach: Beach) -> (Cell, Cell)? {
   var from: Cell = 0, to: Cell = 0, most = F64.min_value(), least = F64.max_value()
+  var is_wall_unfinished = false
   for column in first_sandy_column..base_column {
     floor = @floor_of(column)
-    excess = F64(floor) - bed_under(beach, column)
+    var excess = F64(floor) - bed_under(beach, column)
+
+    // A castle has exactly the cells that it needs, and the rest of the beach shares the others.
+    if beach.has_castle(column) {
+      if floor == beach.walled_rows(column) { continue }
+      is_wall_unfinished = true
+      excess = F64(rows * (floor - beach.walled_rows(column)))
+    }
+
     if excess > most and glass.holds(cell_at(column, floor - 1)) {
       (from, most) = (cell_at(column, floor - 1), excess)
     }
@@ -175,7 +184,7 @@ fn Sea.next_slide(self, beach: Beach) -> (Cell, Cell)? {
     if excess < least { (to, least) = (cell_at(column, floor), excess) }
   }
 
-  if most - least > 1.05 { (from, to) } else { none }
+  if is_wall_unfinished or most - least > 1.05 { (from, to) } else { none }
 }
 
 // The sand trades places with the liquid that was in its way.

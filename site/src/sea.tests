@@ -121,3 +121,19 @@ test "a wave is taller and steeper on the slope than the same wave in a bottle w
   expect on_slope.height > 1.3 * in_the_deep.height
   expect on_slope.steepness > 1.3 * in_the_deep.steepness
 }
+
+test "a castle's columns are solid to its top and no further, until it's levelled" {
+  var beach = Beach(:strand), sea = Sea(beach)
+  beach.build(165)
+  while sea.follow(beach) {}
+
+  // Its top is at 40.3.
+  for column in 161..=169 { expect sea.floor_of(column) == 41 }
+  expect sea.floor_of(160) < 31 and sea.floor_of(170) < 34
+
+  beach.level(_ => true)
+  while sea.follow(beach) {}
+  for column in 80..197 {
+    expect F64(sea.floor_of(column)).is_near(beach.heights[column] - 1.4, 0.75)
+  }
+}

@@ -3,7 +3,7 @@
 import ./beach { Beach }
 import ./current { Current }
 import ./glass
-import ./grid { Cell, across, cell_count, cell_under, center_of, up }
+import ./grid { Cell, across, cell_at, cell_count, center_of, column_at, columns, row_at, up }
 import ./liquid { Droplet }
 import ./sea { Kind, Sea }
 import ./vector { Vector }
@@ -19,6 +19,9 @@ const shortest_level_edge = 6
 // that's stranded in a hollow in the end joins any other there to make a pool.
 const youngest_to_rejoin = 40
 const oldest_stranded = 1500
+
+// A droplet can't get to a wall that's more columns away than this in one step.
+const wall_range = 3
 
 const around = [-across - up, -across, up - across, -up, up, across - up, across, across + up]
 
@@ -83,7 +86,9 @@ pub fn drift(edit sea: Sea, kind: Kind, current: Current, beach: Beach, down: Ve
     position = next_position(droplet, current, beach, homeward)
     sea.move_droplet(kind, index, position)
 
-    cell = cell_under(position)
+    // One that lies on a castle may be in the solid cell that has the castle's top.
+    column = column_at(position.x)
+    cell = cell_at(column, max(row_at(position.y), beach.walled_rows(column)))
     is_own_side = 10 * sea.liquid(kind).cells[cell] > 7 * sea.units_in(cell)
     is_home = droplet.age >= youngest_to_rejoin and is_own_side
     is_stranded = kind == :water and droplet.age >= oldest_stranded and is_aground(droplet, beach)
@@ -99,11 +104,27 @@ fn next_position(droplet: Droplet, current: Current, beach: Beach, homeward: Vec
     position.x += 0.3 * (homeward.x + homeward.y * beach.slope_at(position.x))
   }
 
-  x = position.x.clamp(glass.cork + 1.0, glass.base - 1.0)
+  x = kept_from_walls(droplet, position.x, beach).clamp(glass.cork + 1.0, glass.base - 1.0)
   Vector { x, y: position.y.clamp(resting_height(beach, x, radius), glass.top_at(x) - 1.0) }
 }
 
-fn resting_height(beach: Beach, x: F64, radius: F64) -> F64 { beach.height_at(x) + radius * 0.7 }
+// As near to `x` as a droplet can get, between any castle walls that rise above it.
+fn kept_from_walls(droplet: Droplet, x: F64, beach: Beach) -> F64 {
+  here = column_at(droplet.position.x)
+  var least = F64.min_value(), most = F64.max_value()
+  for column in max(here - wall_range, 0)..min(here + wall_range + 1, columns) {
+    if not beach.has_castle(column) or beach.top_of(column) <= droplet.position.y { continue }
+    if column < here { least = F64(column + 1) + droplet.radius() }
+    if column > here { most = min(most, F64(column) - droplet.radius()) }
+  }
+
+  if least <= most { x.clamp(least, most) } else { droplet.position.x }
+}
+
+fn resting_height(beach: Beach, x: F64, radius: F64) -> F64 {
+  if beach.has_castle(column_at(x)) { return beach.top_of(column_at(x)) + radius }
+  beach.height_at(x) + radius * 0.7
+}
 
 fn is_aground(droplet: Droplet, beach: Beach) -> Bool {
   droplet.position.y < resting_height(beach, droplet.position.x, droplet.radius()) + 0.2

@@ -1,4 +1,3 @@
-import ./grid { cell_at }
 import ./sea { sea_level }
 
 const down = Vector { y: -1.0 }
@@ -77,4 +76,46 @@ test "an old droplet of oil that touches the sea bed still rises to the oil" {
   gainers =
     List.filled_by(cell_count, cell => cell).filter(cell => sea.oil.cells[cell] > before[cell])
   expect gainers.size == 1 and center_of(gainers[0]).y > sea_level
+}
+
+// It stands on columns 171 to 179, with its top at 43.5.
+fn build_castle(edit sea: Sea) -> Beach {
+  var beach = Beach(:strand)
+  beach.build(175)
+  while sea.follow(beach) {}
+  beach
+}
+
+test "a droplet that rolls down to a castle stops at its wall, and in the end makes a pool" {
+  var sea = sea_with_wisps(cell_at(190, 46)), last = Vector {}
+  beach = build_castle(edit sea)
+  current = Current(sea.is_open)
+  while sea.water.droplets.first() is some(droplet) {
+    expect droplet.position.x - droplet.radius() > 179.999
+    last = droplet.position
+    drift(edit sea, :water, current, beach, down)
+  }
+
+  expect last.x < 180.5 and sea.water.cells[cell_at(180, 0)..cell_at(181, 0)].sum() == 3000
+}
+
+test "a droplet that's where a castle is built is lifted onto it, and rolls home" {
+  var sea = sea_with_wisps(cell_at(176, 40)), steps = 0
+  beach = build_castle(edit sea)
+  current = Current(sea.is_open)
+  drift(edit sea, :water, current, beach, down)
+  while sea.water.droplets.first() is some(droplet) {
+    expect droplet.position.x < 171.0 or droplet.position.y > 43.5
+    drift(edit sea, :water, current, beach, down)
+    steps += 1
+  }
+
+  expect 100 < steps < oldest_stranded and sea.water.cells[cell_at(155, 0)..].sum() < 1000
+}
+
+test "an old droplet that lies on a castle melts into the cell above it" {
+  var sea = sea_with_old_droplet(:water, Vector { x: 175.5, y: 43.6 })
+  beach = build_castle(edit sea)
+  drift(edit sea, :water, Current(sea.is_open), beach, down)
+  expect sea.water.droplets.is_empty() and sea.water.cells[cell_at(175, 44)] == 3000
 }
