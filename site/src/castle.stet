@@ -17,13 +17,13 @@ pub table Flag | title: Str | color: Literal {
   purple       | "Purple"   | "#8a56c4"
 }
 
-pub type Castle {
-  pub readonly flag: Flag,
-  pub readonly middle: Int,
+pub data Castle {
+  flag: Flag,
+  middle: Int,
 
   // The grains that each column was built with, and those that it has now, from the left.
-  pub readonly built: [Int; width],
-  pub readonly grains: [Int; width],
+  built: [Int; width],
+  grains: [Int; width],
 }
 
 // `sand` has the height of the beach in each column of the bottle.

@@ -1,4 +1,5 @@
 // What passes between the page and the world in the bottle, once a frame.
+import ./castle { Castle }
 import ./flock { Member, Patch }
 import ./foam { Fleck }
 import ./liquid { Droplet }
@@ -26,7 +27,11 @@ pub spec fn Count.tallies(self, droplets: [Droplet]) -> Bool {
 pub data Scene {
   seconds: F64,
   pose: Pose,
+
+  // The height of the ordinary sand in each column, and of that with any castle that's on it.
   sand: List<F64>,
+  ground: List<F64>,
+  castles: List<Castle>,
   water_edges: List<List<Vector>>,
   water_colors: List<u8>,
   water_droplets: List<Droplet>,

@@ -9,8 +9,9 @@ pub type Tenths = Int where 0 <= it <= rows * 10
 
 pub fn tenths(height: F64) -> Tenths { (height * 10.0).round().to_int_clamped(0, rows * 10) }
 
-// The crest is the top of the column's water, or of its sand if it has none.
-pub data Spot { sand: Tenths, crest: Tenths, is_covered: Bool }
+// A castle counts as its column's sand. The crest is the top of the column's water, or of its sand
+// if it has none.
+pub data Spot { sand: Tenths, crest: Tenths, is_covered: Bool, has_castle: Bool = false }
 pub data Shore { spots: [Spot; columns] }
 
 pub table Side | step: Int {
@@ -62,14 +63,21 @@ spec fn Spot.describes(self, sea: Sea, column: Column, sand: F64) -> Bool {
 }
 
 pub spec fn Shore.describes(self, sea: Sea, beach: Beach) -> Bool {
-  every column, spot in @spots { spot.describes(sea, column, beach.heights[column]) }
+  every column, spot in @spots {
+    spot.describes(sea, column, beach.top_of(column))
+      and spot.has_castle == beach.has_castle(column)
+  }
 }
 
 pub fn Shore.survey(sea: Sea, beach: Beach) -> Shore {
   claim result.describes(sea, beach)
 
   var spots = [Spot { sand: 0, crest: 0, is_covered: false }; columns]
-  for column in 0..columns { spots[column] = spot_at(sea, column, beach.heights[column]) }
+  for column in 0..columns {
+    spot = spot_at(sea, column, beach.top_of(column))
+    spots[column] = Spot { ..spot, has_castle: beach.has_castle(column) }
+  }
+
   Shore { spots }
 }
 
@@ -105,6 +113,10 @@ pub fn Shore.is_sandy_around(self, column: Column, reach: Int) -> Bool {
   every other in max(column - reach, 0)..min(column + reach + 1, columns) {
     @spots[other].sand >= tenths(glass.bottom_at(F64(other) + 0.5)) + thinnest_sand
   }
+}
+
+pub fn Shore.has_castle_near(self, column: Column, reach: Int) -> Bool {
+  any other in max(column - reach, 0)..min(column + reach + 1, columns) { @spots[other].has_castle }
 }
 
 // The nearest column from `first` to `last` that has this many dry columns to its left and right.

@@ -89,3 +89,15 @@ test "the nearest dry sand has room on both sides" {
   expect shore.nearest_dry(150, 4, 4, 42, 200) == 150
   expect flat_shore(_ => true).nearest_dry(90, 4, 4, 42, 200) is none
 }
+
+test "a castle hides the sea from an eye behind it, but not from one on top" {
+  var beach = Beach(:strand), sea = Sea(beach)
+  open = Shore.survey(sea, beach)
+  expect open.front_seen(174, open.spots[174].sand + 40, :left)?.column == 147
+
+  beach.build(165)
+  while sea.follow(beach) {}
+  shore = Shore.survey(sea, beach)
+  expect shore.front_seen(174, shore.spots[174].sand + 40, :left) is none
+  expect shore.spots[161].sand == 403 and shore.front_seen(161, 443, :left) is not none
+}

@@ -11,6 +11,7 @@ import ./light
 import ./liquid { Liquid }
 import ./motion { Motion }
 import ./outline
+import ./plot { Plot, Refusal }
 import ./scene { Controls, Count, Scene }
 import ./sea { Kind, Sea }
 import ./shore { Shore, has_water, tenths }
@@ -69,6 +70,26 @@ export fn World.choose_beach(edit self, shape: Shape) {
   claim identical(@sea, old @sea)
 
   @next_beach = Beach(shape)
+  if @beach.castles.is_empty() { return }
+  @beach.level(_ => true)
+  @flock.advance(Shore.survey(@sea, @beach), step_time)
+}
+
+export fn World.plot_at(self, middle: Int) -> Plot { Plot(middle, @beach, @flock.shore) }
+
+// Turns out a castle around this column, or says why not.
+export fn World.build(edit self, middle: Int) -> Refusal? {
+  claim if result is not none { identical(self, old self) }
+
+  if @plot_at(middle).refusal is some(refusal) { return refusal }
+  @beach.build(middle)
+  fit_to_sand(edit @sea, edit @current, @beach)
+
+  // The droplets and the birds take a step at once, which lifts any that were in its way.
+  down = @motion.gravity().limited_to(1.0)
+  for kind in Kind.all { spray.drift(edit @sea, kind, @current, @beach, down) }
+  @flock.advance(Shore.survey(@sea, @beach), step_time)
+  none
 }
 
 export fn World.advance(edit self, controls: Controls, seconds: F64) {
@@ -86,8 +107,7 @@ fn World.step(edit self, controls: Controls) {
 
   @motion.advance(controls.held, controls.swell, step_time)
   if @steps % 2 == 0 and shape_sand(edit @beach, edit @next_beach, controls.finger) {
-    while @sea.follow(@beach) {}
-    @current.fit_to(@sea.is_open)
+    fit_to_sand(edit @sea, edit @current, @beach)
   }
 
   @boundary.measure(@sea)
@@ -106,6 +126,11 @@ fn World.step(edit self, controls: Controls) {
   // The birds go last, so that they're drawn beside the very water that they saw.
   @flock.advance(Shore.survey(@sea, @beach), step_time)
   @steps += 1
+}
+
+fn fit_to_sand(edit sea: Sea, edit current: Current, beach: Beach) {
+  while sea.follow(beach) {}
+  current.fit_to(sea.is_open)
 }
 
 // Returns false if there's nothing to move the sand.
@@ -161,6 +186,8 @@ export fn World.scene(self) -> Scene {
     seconds: F64(@steps) * step_time,
     pose: @motion.pose,
     sand: @beach.heights,
+    ground: List.filled_by(columns, column => @beach.top_of(column)),
+    castles: @beach.castles,
     water_edges: outline.trace(wetness, @sea.is_open),
     water_colors: light.water_colors(wetness, @sea.is_open),
     water_droplets: @sea.water.droplets,

@@ -44,7 +44,7 @@ fn is_in_outline(scene: Scene, center: Vector) -> Bool {
 // drawn in one of its six cells.
 fn expect_survey_matches_outline(scene: Scene) {
   for column in 42..205 {
-    (x, sand) = (F64(column) + 0.5, scene.sand[column])
+    (x, sand) = (F64(column) + 0.5, scene.ground[column])
     if scene.shore.is_covered(column) {
       expect any row in 0..6 {
         is_in_outline(scene, Vector { x, y: sand.floor() + F64(row) + 0.5 })
@@ -279,4 +279,118 @@ test "the world keeps time at any frame rate, and skips a long gap" {
   expect world.scene().seconds.is_near(0.5, 0.01)
   world.advance(Controls {}, 3600.0)
   expect world.scene().seconds < 0.55
+}
+
+fn with_castles(middles: [Int]) -> World {
+  var world = new_world()
+  for middle in middles { expect world.build(middle) is none }
+  world
+}
+
+fn middles_of(world: World) -> List<Int> { world.beach.castles.map(castle => castle.middle) }
+
+fn is_whole(world: World) -> Bool {
+  world.beach.castles.all(castle => castle.grains == castle.built)
+}
+
+fn expect_same_amounts(scene: Scene) {
+  expect scene.water.total() == 26_183_508 and scene.oil.total() == 71_856_492
+  expect scene.ground[42..206].sum().is_near(3200.0, 0.001)
+}
+
+// This goes by the heights that are drawn, and not by which cells are solid.
+fn expect_nothing_in_castles(world: World, scene: Scene) {
+  for column in 0..columns {
+    if scene.ground[column] == scene.sand[column] { continue }
+    for row in 0..=row_at(scene.ground[column] - 1e-9) {
+      expect world.sea.units_in(cell_at(column, row)) == 0
+    }
+  }
+
+  places = (scene.water_droplets + scene.oil_droplets).map(droplet => droplet.position)
+    + scene.members.map(member => member.bird.position + Vector { y: 0.05 })
+  for place in places {
+    column = column_at(place.x)
+    expect scene.ground[column] == scene.sand[column] or place.y >= scene.ground[column]
+  }
+}
+
+test "a castle on a calm strand stands where it's built, and is as it was a minute later" {
+  set_time_limit(240s)
+  var world = with_castles([165])
+  built = world.scene()
+  for column in 0..columns {
+    expect (built.ground[column] > built.sand[column]) == (161 <= column <= 169)
+  }
+
+  expect built.ground[161..=169].all(top => top.is_near(40.3, 0.02))
+  expect_same_amounts(built)
+  wait(edit world, Controls {}, 60)
+  expect world.scene().castles == built.castles and world.scene().ground == built.ground
+  expect_same_amounts(world.scene())
+}
+
+test "a bird that's standing where a castle is built ends up on top" {
+  world = with_castles([165])
+  scene = world.scene()
+  expect scene.members.count(member => member.bird.position.y == 40.3) == 2
+  expect_nothing_in_castles(world, scene)
+}
+
+fn expect_refusal(edit world: World, middle: Int, refusal: Refusal) {
+  before = world.scene()
+  expect world.plot_at(middle).refusal == refusal and world.build(middle) == refusal
+  expect world.scene() == before
+}
+
+test "a castle is refused for the first reason that applies, and nothing changes" {
+  var world = new_world()
+  for middle in [150, 151, 20, 0] { expect_refusal(edit world, middle, :under_water) }
+  for middle in [202, 207, 300, -30] { expect_refusal(edit world, middle, :no_clear_sand) }
+  for middle in [196, 187, 201] { expect_refusal(edit world, middle, :too_high) }
+  expect world.plot_at(152).refusal is none and world.plot_at(186).refusal is none
+
+  expect world.build(165) is none
+  for middle in [173, 165, 157] { expect_refusal(edit world, middle, :no_clear_sand) }
+  expect world.build(174) is none and world.build(183) is none
+  for middle in [140, 165, 196, 155] { expect_refusal(edit world, middle, :too_many) }
+  expect middles_of(world) == [165, 174, 183]
+  expect_same_amounts(world.scene())
+}
+
+test "a castle is refused on bare glass, and for water before another castle" {
+  set_time_limit(240s)
+  var world = with_castles([152])
+  expect_refusal(edit world, 146, :under_water)
+  wait(edit world, Controls { finger: Vector { x: 190.0, y: 0.0 } }, 8)
+  scene = world.scene()
+  expect scene.sand[190] < 2.7 and scene.shore.is_dry_around(190, 4)
+  expect_refusal(edit world, 190, :no_clear_sand)
+}
+
+test "castles ride on sand that's shaped elsewhere, and a finger or a new beach levels them" {
+  set_time_limit(240s)
+  var world = with_castles([172, 183])
+  before = world.scene()
+  wait(edit world, Controls { finger: Vector { x: 70.0, y: 6.0 } }, 1)
+  sunk = world.scene()
+  expect sunk.castles == before.castles
+  for column in [168, 176, 179, 187] {
+    drop = before.sand[column] - sunk.sand[column]
+    expect drop > 0.3 and sunk.ground[column].is_near(before.ground[column] - drop, 1e-9)
+  }
+
+  expect_nothing_in_castles(world, sunk)
+  for _ in 0..12 {
+    world.advance(Controls { finger: Vector { x: 172.0, y: 34.0 } }, frame)
+  }
+
+  expect middles_of(world) == [183] and is_whole(world)
+  expect_same_amounts(world.scene())
+
+  world.choose_beach(:bank)
+  expect middles_of(world) == []
+  play(edit world, Controls {}, 3, scene => expect_same_amounts(scene))
+  bank = Beach(:bank)
+  for column, height in world.scene().ground { expect height.is_near(bank.heights[column], 1e-9) }
 }
