@@ -1,6 +1,6 @@
 // The shape of the sand, and the castles on it. The bottle is sealed, so sand that's piled up in
 // one place has to come from the rest of the beach.
-import ./castle { Castle, Flag, in_cells }
+import ./castle { Blow, Castle, Flag, in_cells }
 import ./glass
 import ./grid { Column, Row, column_at, columns, rows }
 import ./vector { Vector }
@@ -15,8 +15,10 @@ pub const tallest_dune = 47.0
 const steepest_slope = 0.75
 const brush_radius = 13.0
 
-// A castle that slumps spreads at least this far from its middle.
-const mound_radius = 8.0
+// A castle that slumps spreads at least this far from its middle, and sand that's washed off one
+// settles this far.
+const mound_radius = 4.0
+const apron_radius = 24.0
 
 // Each outline gives heights at even steps from the shoulder to the base.
 pub table Shape | label: Str | outline: [F64; 12] {
@@ -30,6 +32,9 @@ pub type Beach {
   // The height of the ordinary sand at the middle of each column, or of the glass if that's bare.
   pub readonly heights: List<F64>,
   pub readonly castles: List<Castle> = [],
+
+  // The most waves that any castle has met, even one that's gone.
+  pub readonly most_waves: Int = 0,
 }
   claim @heights.size == columns
 
@@ -76,6 +81,18 @@ pub fn Beach.build(edit self, middle: Int) {
     else panic("there's a flag for each castle that may stand")
   @castles.push(Castle(flag, middle, @heights))
   @make_up_area((_, depth) => depth, -1.0)
+}
+
+// Gives each castle its blows for one step. Returns false if that moved no sand.
+pub fn Beach.weather(edit self, blows: [List<Blow>]) -> Bool {
+  for i in 0..@castles.size {
+    @castles[i].weather(blows[i])
+    @most_waves = max(@most_waves, @castles[i].waves)
+    if not blows[i].is_empty() { @heap_around(@castles[i].middle, apron_radius) }
+  }
+
+  @level(castle => castle.is_spent())
+  blows.any(on_one => not on_one.is_empty())
 }
 
 // Turns each of these castles into a mound of ordinary sand.

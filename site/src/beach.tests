@@ -117,9 +117,12 @@ test "castles sink with a beach that's too steep to give sand from anywhere else
 }
 
 type Middle = Int where 50 <= it <= 200
-type Move = build(Middle) | stroke(Across, Height) | level_all
+type Move = build(Middle) | stroke(Across, Height) | level_all | strike(u16, Bool)
 
-test "building, shaping and levelling keep the sand's amount" (shape: Shape, moves: [Move; 8]) {
+test "building, shaping, wearing and levelling keep the sand's amount" (
+  shape: Shape,
+  moves: [Move; 8],
+) {
   var beach = Beach(shape)
   for move in moves {
     match move {
@@ -130,6 +133,21 @@ test "building, shaping and levelling keep the sand's amount" (shape: Shape, mov
       }
       :stroke(x, y) => {
         for _ in 0..10 { beach.pull_toward(Vector { x: F64(x), y: F64(y) }) }
+      }
+      :strike(force, is_from_left) => {
+        before = copy beach
+        _ = beach.weather(before.castles.map(castle => {
+          (column, inward) = if is_from_left { (castle.first(), 1) } else { (castle.last(), -1) }
+          [Blow { column, inward, grains: 4 * Int(force) + 1 }]
+        }))
+
+        // No ordinary sand is taken away, and no castle that's still standing is lifted.
+        for column, height in beach.heights {
+          expect height >= before.heights[column] - 1e-9
+          expect not beach.has_castle(column) or height == before.heights[column]
+        }
+
+        expect steepest_of(beach) <= max(steepest_of(before), 0.75) + 1e-9
       }
       :level_all => {
         steepest = max(steepest_of(beach), 0.75)

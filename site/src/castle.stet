@@ -10,6 +10,12 @@ pub const wall_height = 6.0
 // Its sand is counted in whole grains.
 pub const grains_per_cell = 10_000
 
+// After this many steps with no moving water, which is a second, the next is a new wave.
+const lull = 120
+
+// A blow on a wall is shared by this many columns, so that it crumbles to a slope.
+const blow_depth = 3
+
 // Each castle that's standing flies a different one.
 pub table Flag | title: Str | color: Literal {
   red          | "Red"      | "#d8433b"
@@ -24,7 +30,12 @@ pub data Castle {
   // The grains that each column was built with, and those that it has now, from the left.
   built: [Int; width],
   grains: [Int; width],
+  waves: Int = 0,
+  quiet_steps: Int = lull,
 }
+
+// Moving water against one column. `inward` is 1 on its left side, -1 on its right and 0 on top.
+pub data Blow { column: Int, inward: Int, grains: Int }
 
 // `sand` has the height of the beach in each column of the bottle.
 pub fn Castle.new(flag: Flag, middle: Int, sand: [F64]) -> Castle {
@@ -51,6 +62,7 @@ pub fn top_for(middle: Int, sand: [F64]) -> F64 {
 pub fn in_cells(grains: Int) -> F64 { F64(grains) / F64(grains_per_cell) }
 
 pub fn Castle.first(self) -> Int { @middle - wing }
+pub fn Castle.last(self) -> Int { @middle + wing }
 
 pub fn Castle.grains_in(self, column: Int) -> Int {
   if 0 <= column - @first() < width { @grains[column - @first()] } else { 0 }
@@ -61,4 +73,31 @@ pub fn Castle.stands_on(self, column: Int) -> Bool { @grains_in(column) > 0 }
 
 pub fn Castle.rises_above(self, height: F64, sand: [F64]) -> Bool {
   any i, grains in @grains { sand[@first() + i] + in_cells(grains) > height }
+}
+
+pub fn Castle.is_spent(self) -> Bool { 4 * @grains.sum() <= @built.sum() }
+
+// It's rounded up, so that 25 means fallen, but it's 100 only while the castle is whole.
+pub fn Castle.percent_left(self) -> Int {
+  if @grains == @built { 100 } else { min((100 * @grains.sum()).ceil_div(@built.sum()), 99) }
+}
+
+// Takes one step's blows, of which there may be none.
+pub fn Castle.weather(edit self, blows: [Blow]) {
+  if blows.is_empty() {
+    @quiet_steps = min(@quiet_steps + 1, lull)
+    return
+  }
+
+  if @quiet_steps == lull { @waves += 1 }
+  @quiet_steps = 0
+  for blow in blows {
+    // Each column takes half as much as the one before it.
+    for depth in 0..blow_depth {
+      i = blow.column + depth * blow.inward - @first()
+      if 0 <= i < width {
+        @grains[i] -= min(blow.grains.ceil_div(2 << depth), @grains[i])
+      }
+    }
+  }
 }

@@ -32,6 +32,7 @@ pub data Scene {
   sand: List<F64>,
   ground: List<F64>,
   castles: List<Castle>,
+  most_waves: Int,
   water_edges: List<List<Vector>>,
   water_colors: List<u8>,
   water_droplets: List<Droplet>,

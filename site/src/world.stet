@@ -17,6 +17,7 @@ import ./sea { Kind, Sea }
 import ./shore { Shore, has_water, tenths }
 import ./spray
 import ./vector { Vector }
+import ./wash
 
 const step_time = 1.0 / 120.0
 
@@ -106,9 +107,10 @@ fn World.step(edit self, controls: Controls) {
   claim @flock.has_heeded(old @flock, step_time)
 
   @motion.advance(controls.held, controls.swell, step_time)
-  if @steps % 2 == 0 and shape_sand(edit @beach, edit @next_beach, controls.finger) {
-    fit_to_sand(edit @sea, edit @current, @beach)
-  }
+  blows = @beach.castles.map(castle => wash.blows_on(castle, @beach, @sea, @current))
+  is_worn = @beach.weather(blows)
+  is_shaped = @steps % 2 == 0 and shape_sand(edit @beach, edit @next_beach, controls.finger)
+  if is_worn or is_shaped { fit_to_sand(edit @sea, edit @current, @beach) }
 
   @boundary.measure(@sea)
   gravity = @motion.gravity()
@@ -188,6 +190,7 @@ export fn World.scene(self) -> Scene {
     sand: @beach.heights,
     ground: List.filled_by(columns, column => @beach.top_of(column)),
     castles: @beach.castles,
+    most_waves: @beach.most_waves,
     water_edges: outline.trace(wetness, @sea.is_open),
     water_colors: light.water_colors(wetness, @sea.is_open),
     water_droplets: @sea.water.droplets,

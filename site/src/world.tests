@@ -394,3 +394,103 @@ test "castles ride on sand that's shaped elsewhere, and a finger or a new beach 
   bank = Beach(:bank)
   for column, height in world.scene().ground { expect height.is_near(bank.heights[column], 1e-9) }
 }
+
+fn percent_left(world: World) -> Int { world.beach.castles.first()?.percent_left() else 0 }
+
+data Siege { seconds: Int, left_at_40: Int }
+
+// Rocks a castle at column 170 until it falls, or the time is up.
+fn besiege(edit world: World, swell: Swell, most_seconds: Int) -> Siege {
+  var steps = 0, left_at_40 = 0
+  while steps < most_seconds * 120 and world.beach.castles.first() is some(standing) {
+    before = copy standing
+    world.advance(Controls { swell }, step_time)
+    steps += 1
+    if steps == 40 * 120 { left_at_40 = percent_left(world) }
+    expect percent_left(world) <= before.percent_left()
+    expect world.beach.most_waves >= before.waves
+    if steps % 120 == 0 { expect_same_amounts(world.scene()) }
+
+    // The first wave takes sand from the seaward wall, and leaves the far one whole.
+    if before.grains == before.built and world.beach.castles.first() is some(castle) {
+      expect castle.grains[3..] == castle.built[3..]
+      expect castle.waves == if castle.grains[0] < castle.built[0] { 1 } else { 0 }
+    }
+  }
+
+  Siege { seconds: steps / 120, left_at_40 }
+}
+
+test "surf wears a castle down to a mound, a storm does so sooner, and lapping water is gentler" {
+  set_time_limit(600s)
+  var world = with_castles([170]), stormy = with_castles([170]), gentle = with_castles([170])
+  before = world.scene().sand
+  in_surf = besiege(edit world, :surf, 120)
+  after = world.scene()
+  expect after.castles.is_empty() and after.most_waves >= 3
+  expect_same_amounts(after)
+  for column in 43..200 {
+    rise = after.ground[column] - before[column]
+    expect if (column - 170).abs() <= 10 { rise > 1.0 } else { rise >= 0.0 }
+    expect (column - 170).abs() <= 25 or rise == 0.0
+    expect (after.ground[column] - after.ground[column - 1]).abs() <= 0.75 + 1e-9
+  }
+
+  expect besiege(edit stormy, :storm, 120).seconds < in_surf.seconds
+  expect besiege(edit gentle, :lapping, 40).left_at_40 > in_surf.left_at_40 > 25
+
+  // A new castle starts from no waves, and the record stays.
+  wait(edit world, Controls { held: Pose { tilt: 0.2 } }, 4)
+  expect world.build(180) is none
+  expect world.scene().castles[0].waves == 0 and world.scene().most_waves == after.most_waves
+}
+
+fn steps_until_covered(edit world: World, column: Int) -> Int {
+  for step in 0..20 * 120 {
+    if world.flock.shore.is_covered(column) { return step }
+    world.advance(Controls { swell: :surf }, step_time)
+  }
+
+  20 * 120
+}
+
+test "a castle holds back the surf, and nothing gets inside it even in a shake" {
+  set_time_limit(600s)
+  var open = new_world(), world = with_castles([165])
+  for _ in 0..=steps_until_covered(edit open, 172) + 60 {
+    world.advance(Controls { swell: :surf }, step_time)
+    expect not world.flock.shore.is_covered(172)
+  }
+
+  var steps_standing = 0
+  for step in 0..12 * 120 {
+    if step == 4 * 120 { world.shake() }
+    world.advance(Controls { swell: :surf }, step_time)
+    scene = world.scene()
+    expect_nothing_in_castles(world, scene)
+    expect_same_amounts(scene)
+    expect_survey_matches_outline(scene)
+    expect_diners_are_dry(scene)
+    if not scene.castles.is_empty() { steps_standing += 1 }
+  }
+
+  expect steps_standing > 8 * 120 and percent_left(world) < 100
+}
+
+test "a castle that stands in still water loses nothing" {
+  set_time_limit(240s)
+  var beach = Beach(:strand)
+  beach.build(140)
+  var sea = Sea(beach)
+  while sea.follow(beach) {}
+  (boundary, current) = (Boundary(sea), Current(sea.is_open))
+  var world = World { flock: Flock(Shore.survey(sea, beach)), boundary, current, sea, beach }
+
+  // Making room for it stirs the sea a little.
+  wait(edit world, Controls {}, 20)
+  settled = copy world.beach.castles[0]
+  wait(edit world, Controls {}, 10)
+  expect world.sea.is_mostly_water(cell_at(135, 25)) and world.sea.is_mostly_water(cell_at(145, 26))
+  expect world.beach.castles[0].grains == settled.grains
+  expect world.beach.castles[0].waves == settled.waves
+}
