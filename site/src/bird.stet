@@ -21,6 +21,12 @@ const resolve_time = 0.25
 // This is enough columns to get past all four of the other birds.
 const furthest_aside = 25
 
+// This is enough to get past three castles as well, and the sand beside them where it can't feed.
+const furthest_past_castles = furthest_aside + 45
+
+// A hop rises or falls no faster than this, in cells a second.
+const hop_speed = 90.0
+
 pub table Activity | speed: F64 {
   watching         | 0.0
   feeding          | 0.0
@@ -76,8 +82,12 @@ pub data Bird {
 pub fn Bird.column(self) -> Column { column_at(@position.x) }
 
 pub fn Bird.is_on_dry_sand(self, shore: Shore) -> Bool {
-  shore.is_dry_around(@column(), reach) and shore.is_sandy_around(@column(), reach)
+  shore.is_dry_around(@column(), reach)
+    and shore.is_sandy_around(@column(), reach)
+    and not @is_by_castle(shore)
 }
+
+pub fn Bird.is_by_castle(self, shore: Shore) -> Bool { shore.has_castle_near(@column(), reach) }
 
 pub spec fn Bird.is_feeding_clear_of(self, other: Bird) -> Bool {
   if @activity != :feeding or other.activity != :feeding { return true }
@@ -218,7 +228,8 @@ fn Bird.activity_at_ease(self, shore: Shore, others: [Bird]) -> Activity {
   taken = places_taken(others)
   pastime = if shore.is_dry_around(@column(), reach) { @pastime(shore, taken) } else { :watching }
 
-  // It doesn't stop on top of another bird, but once it's feeding it holds its ground.
+  // It doesn't stop on top of another bird or by a castle, but once it's feeding it holds its
+  // ground.
   is_stopping = pastime == :watching or (pastime == :feeding and @activity != :feeding)
   if is_stopping and @place_aside(shore, taken) is not none { return :strolling }
 
@@ -227,7 +238,7 @@ fn Bird.activity_at_ease(self, shore: Shore, others: [Bird]) -> Activity {
     return if @has_room_to_feed(others) { :feeding } else { :watching }
   }
 
-  // There's nothing to probe for in bare glass, so it paces about.
+  // There's nothing to probe for in bare glass or a castle, so it paces about.
   if @activity == :strolling { :watching } else { :strolling }
 }
 
@@ -246,23 +257,42 @@ fn places_taken(others: [Bird]) -> List<F64> {
     .map(other => if other.goal is some(column) { F64(column) + 0.5 } else { other.position.x })
 }
 
+fn Bird.has_come_to_castle(self, shore: Shore) -> Bool {
+  shore.has_castle_near(@column(), reach + 1)
+}
+
+// It can't feed by a castle, so it keeps clear of those too, unless it has a wave to watch.
+fn Bird.places_avoided(self, shore: Shore, taken: [F64]) -> List<F64> {
+  if @is_wary_of(:left) or @is_wary_of(:right) { taken } else { taken + shore.castle_places() }
+}
+
 // Safe sand that's clearer of the others. It keeps to one that it has chosen, while that's safe.
 fn Bird.place_aside(self, shore: Shore, taken: [F64]) -> Int? {
-  room = Room { left: @safe_columns(:left, shore), right: @safe_columns(:right, shore) }
-  clearer = try spacing.clearer_column(@position.x, @facing, room, taken)
+  // One that has come up to a castle goes on over it if it can, or none would ever cross.
+  turning_cost = if @has_come_to_castle(shore) {
+    furthest_past_castles
+  } else {
+    spacing.usual_turning_cost
+  }
+
+  most = if shore.spots.any(spot => spot.has_castle) {
+    furthest_past_castles
+  } else {
+    furthest_aside
+  }
+
+  room = Room { left: @safe_columns(:left, most, shore), right: @safe_columns(:right, most, shore) }
+  avoided = @places_avoided(shore, taken)
+  clearer =
+    try spacing.clearer_column(@position.x, @facing, room, avoided, turning_cost: turning_cost)
   goal = @goal else return clearer
   if goal != @column() and -room.left <= goal - @column() <= room.right { goal } else { clearer }
 }
 
 // How far it could step aside, on dry sand, without coming to be alarmed or going to meet a wave.
-fn Bird.safe_columns(self, side: Side, shore: Shore) -> Int {
+fn Bird.safe_columns(self, side: Side, most: Int, shore: Shore) -> Int {
   if @is_wary_of(side) { return 0 }
-  furthest = if @slack(side) is some(slack) {
-    min(slack - 1, furthest_aside)
-  } else {
-    furthest_aside
-  }
-
+  furthest = if @slack(side) is some(slack) { min(slack - 1, most) } else { most }
   for distance in 1..=furthest {
     column = @column() + side.step * distance
     is_on_beach = column_at(leftmost) <= column <= column_at(rightmost)
@@ -311,7 +341,8 @@ fn Bird.pastime(self, shore: Shore, taken: [F64]) -> Activity {
   if @worry() is some(worry) {
     lookout = @lookout(worry.side)
     is_spent = lookout.speed < 2.0 and not lookout.is_lying_in_wait(worry.side, shore)
-    dash = spacing.longest_dash(@position.x, worry.side, worry.slack - 2, taken)
+    avoided = @places_avoided(shore, taken)
+    dash = spacing.longest_dash(@position.x, worry.side, worry.slack - 2, avoided)
     worth_chasing = if @activity == :chasing { 0 } else { 5 }
 
     // One that's stepping aside feeds before it chases again, or it could go to and fro unfed.
@@ -447,7 +478,9 @@ fn Bird.heading(self, worry: Worry?, shore: Shore, taken: [F64]) -> Side {
     return if goal < @column() { :left } else { :right }
   }
 
-  Worry { side, slack } = worry else return shore.downhill_from(@column())
+  // A castle's wall isn't a slope, and doesn't turn it back.
+  Worry { side, slack } = worry
+    else return if @has_come_to_castle(shore) { @facing } else { shore.downhill_from(@column()) }
   match @activity {
     :running => side.opposite()
     :strolling if @activity_time > 0.0 => @facing
@@ -456,7 +489,29 @@ fn Bird.heading(self, worry: Worry?, shore: Shore, taken: [F64]) -> Side {
   }
 }
 
-fn Bird.ground(self, shore: Shore) -> F64 { F64(shore.spots[@column()].sand) / 10.0 }
+pub fn Bird.ground(self, shore: Shore) -> F64 { F64(shore.spots[@column()].sand) / 10.0 }
+
+// The lowest that its feet can be after a step. On the move it hops in an arc that clears a
+// castle's wall, and if it stops partway it drops back.
+fn Bird.footing(self, shore: Shore, is_moving: Bool, seconds: F64) -> F64 {
+  ground = @ground(shore)
+  if not @is_by_castle(shore) { return ground }
+  arc = if is_moving { @arc_over_castles(shore) } else { ground }
+  max(arc.clamp(@position.y - hop_speed * seconds, @position.y + hop_speed * seconds), ground)
+}
+
+fn Bird.arc_over_castles(self, shore: Shore) -> F64 {
+  ground = @ground(shore)
+  var highest = ground
+  for column in max(@column() - reach, 0)..min(@column() + reach + 1, grid.columns) {
+    if not shore.spots[column].has_castle { continue }
+    gap = max((F64(column) + 0.5 - @position.x).abs() - 0.5, 0.0) / F64(reach)
+    wall = F64(shore.spots[column].sand) / 10.0 - ground
+    highest = max(highest, ground + wall * (1.0 - gap * gap))
+  }
+
+  highest
+}
 
 fn Bird.go_forward(edit self, seconds: F64) {
   spec has_room = leftmost < old @position.x + F64(old @facing.step) < rightmost
@@ -475,11 +530,9 @@ fn Bird.is_held_back(self, side: Side, taken: [F64]) -> Bool {
 
 fn Bird.walk(edit self, heading: Side, shore: Shore, taken: [F64], seconds: F64) {
   @turn_to(heading)
-  if @facing == heading and @activity.speed > 0.0 and not @is_held_back(heading, taken) {
-    @go_forward(seconds)
-  }
-
-  @position.y = @ground(shore)
+  is_moving = @facing == heading and @activity.speed > 0.0 and not @is_held_back(heading, taken)
+  if is_moving { @go_forward(seconds) }
+  @position.y = @footing(shore, is_moving, seconds)
 }
 
 // The nearest sand where a bird would feel safe. It takes a stretch of under 19 columns only if
@@ -507,11 +560,13 @@ fn Bird.fly(edit self, shore: Shore, seconds: F64) {
 
   // It hovers until it can turn.
   @turn_to(heading)
-  if @facing == heading and gap != 0 { @go_forward(seconds) }
+  is_moving = @facing == heading and gap != 0
+  if is_moving { @go_forward(seconds) }
   is_landing = gap is some(columns) and columns.abs() <= reach
   climb = if is_landing { -13.0 } else { @climb_over_waves(shore) }
   ceiling = glass.top_at(@position.x) - 7.0
-  @position.y = max(min(@position.y + climb * seconds, ceiling), @ground(shore))
+  @position.y =
+    max(min(@position.y + climb * seconds, ceiling), @footing(shore, is_moving, seconds))
 }
 
 fn Bird.climb_over_waves(self, shore: Shore) -> F64 {

@@ -1,6 +1,6 @@
 import ./beach { Beach }
 import ./grid { cell_at, cell_under }
-import ./helpers { expect_no_dithering, flat_shore, with_dune }
+import ./helpers { expect_no_dithering, flat_shore, with_castle, with_dune }
 import ./sea { Sea }
 import ./shore { Spot }
 
@@ -385,4 +385,49 @@ test "on a small island, a bird flees a wave at once, and is up before it's caug
     step += 1
     expect step < 24 or bird.activity is :running | :flying
   }
+}
+
+test "a bird that's running from a wave hops up a castle without slowing or taking off" {
+  side = each(Side.left, Side.right)
+  var bird = bird_at(F64(150 + side.step * 9) + 0.5, wick), step = 0
+  while bird.column() != 150 + side.step * 3 {
+    water = flat_shore(column => (column - 150) * side.step >= 22 - step / 8)
+    shore = with_castle(water, 150)
+    before = copy bird
+    bird.advance(shore, 1.0 / 120.0)
+    expect bird.activity == :running and bird.position.y >= bird.ground(shore)
+    expect (before.position.x - bird.position.x).is_near(F64(side.step) * 25.0 / 120.0, 1e-9)
+    expect (bird.position.y - before.position.y).abs() < 0.76
+    step += 1
+  }
+
+  expect bird.position.y == 16.0
+}
+
+test "a bird feeds only with three clear columns between it and a castle" {
+  shore = with_castle(flat_shore(_ => false), 150)
+  column = each(142, 143, 150, 157, 158)
+  var bird = Bird { ..bird_at(F64(column) + 0.5, bold), activity: :feeding }
+  bird.advance(shore, frame)
+  expect (bird.activity == :feeding) == (column is 142 | 158)
+}
+
+test "a bird on a castle stays there to watch a wave that's coming" {
+  var bird = Bird { ..bird_at(146.5, wick), left: Lookout { speed: 12.0 } }
+  for step in 0..30 {
+    bird.advance(with_castle(water_up_to(116 + step / 10), 150), 1.0 / 120.0)
+    expect bird.activity == :watching and bird.position == Vector { x: 146.5, y: 16.0 }
+  }
+}
+
+test "a bird that's behind a row of castles crosses them all, and feeds by the sea" {
+  var shore = water_up_to(110), bird = bird_at(190.0, bold)
+  for middle in [160, 169, 178] { shore = with_castle(shore, middle) }
+  for _ in 0..20 * 60 {
+    bird.advance(shore, frame)
+    expect bird.activity is not :running | :flying and bird.position.y >= bird.ground(shore)
+    expect bird.activity != :feeding or not 153 <= bird.column() <= 185
+  }
+
+  expect bird.column() < 125
 }

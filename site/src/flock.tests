@@ -1,4 +1,4 @@
-import ./helpers { expect_no_dithering, flat_shore, has_pair_within }
+import ./helpers { expect_no_dithering, flat_shore, has_pair_within, with_castle }
 import ./shore { Side }
 
 const frame = 1.0 / 60.0
@@ -132,5 +132,34 @@ test "on a small island the flock stays down, doesn't dither, and takes turns to
   for i in 0..5 {
     expect steps.any(birds => birds[i].activity == :feeding)
     expect_no_dithering(steps.map(birds => birds[i]))
+  }
+}
+
+// The gaps are between the sea and the first castle, and then between one castle and the next.
+type Gap = Int where 0 <= it <= 16
+type Castles = Int where 1 <= it <= 3
+
+test "wherever castles stand, no bird dithers or flies from a calm sea, and each gets to feed" (
+  gaps: [Gap; 3],
+  castles: Castles,
+  offsets: [Offset; 5],
+) {
+  var shore = flat_shore(column => column <= 105), last = 105
+  for gap in gaps[..castles] {
+    shore = with_castle(shore, last + gap + 5)
+    last += gap + 9
+  }
+
+  var flock = huddled_at(F64(last), offsets), steps = List<List<Bird>>()
+  for step in 0..30 * 120 {
+    flock.advance(shore, 1.0 / 120.0)
+    if step >= 5 * 120 { steps.push(flock.members.map(member => member.bird)) }
+  }
+
+  for i in 0..5 {
+    path = steps.map(birds => birds[i])
+    expect path.all(bird => bird.activity != :flying and bird.position.y >= bird.ground(shore))
+    expect path.count(bird => bird.activity == :feeding) > 120
+    expect_no_dithering(path)
   }
 }

@@ -23,6 +23,15 @@ pub fn with_dune(take shore: Shore, column: Int) -> Shore {
   shore
 }
 
+// Its top is six cells above a flat shore.
+pub fn with_castle(take shore: Shore, middle: Int) -> Shore {
+  for column in middle - 4..=middle + 4 {
+    shore.spots[column] = Spot { sand: 160, crest: 160, is_covered: false, has_castle: true }
+  }
+
+  shore
+}
+
 // How high a column's water would stand if it all lay on the bed.
 pub fn level_at(sea: Sea, column: Column) -> F64 {
   water = sea.water.cells[column * rows..(column + 1) * rows].sum()

@@ -119,6 +119,16 @@ pub fn Shore.has_castle_near(self, column: Column, reach: Int) -> Bool {
   any other in max(column - reach, 0)..min(column + reach + 1, columns) { @spots[other].has_castle }
 }
 
+// The middle of each column that a castle stands on.
+pub fn Shore.castle_places(self) -> List<F64> {
+  var places = List<F64>()
+  for column, spot in @spots {
+    if spot.has_castle { places.push(F64(column) + 0.5) }
+  }
+
+  places
+}
+
 // The nearest column from `first` to `last` that has this many dry columns to its left and right.
 pub fn Shore.nearest_dry(
   self,

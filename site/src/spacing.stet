@@ -9,7 +9,7 @@ pub const elbow_room = 4.0
 const half_column = 0.5
 
 // A bird would go this much further on, sooner than turn around.
-const turning_cost = 2
+pub const usual_turning_cost = 2
 
 // How many columns a bird can safely go to each side.
 pub data Room { left: Int, right: Int }
@@ -23,7 +23,13 @@ fn clearance(x: F64, taken: [F64]) -> F64 {
 fn clearance_of(column: Int, taken: [F64]) -> F64 { clearance(F64(column) + half_column, taken) }
 
 // The nearest of the clearest columns, or none if it's about as clear here.
-pub fn clearer_column(x: F64, facing: Side, room: Room, taken: [F64]) -> Int? {
+pub fn clearer_column(
+  x: F64,
+  facing: Side,
+  room: Room,
+  taken: [F64],
+  turning_cost: Int = usual_turning_cost,
+) -> Int? {
   here = clearance(x, taken)
   if here >= elbow_room { return none }
   var clearest = here + half_column, least_effort = 0, best: Int? = none

@@ -494,3 +494,41 @@ test "a castle that stands in still water loses nothing" {
   expect world.beach.castles[0].grains == settled.grains
   expect world.beach.castles[0].waves == settled.waves
 }
+
+test "in lapping water every bird feeds, on both sides of a castle and never beside it" {
+  set_time_limit(600s)
+  var world = with_castles([165]), steps = List<List<Bird>>(), places = Set<Int>()
+  for _ in 0..60 * 120 {
+    world.advance(Controls { swell: :lapping }, step_time)
+    birds = world.flock.members.map(member => member.bird)
+    for bird in birds.filter(bird => bird.activity == :feeding) { places.add(bird.column()) }
+    steps.push(birds)
+  }
+
+  // It's been worn, but it still stands on all of its columns.
+  expect every column in 161..=169 { world.beach.has_castle(column) }
+  expect every column in 158..=172 { not places.has(column) }
+  expect (any column in 42..158 { places.has(column) })
+    and any column in 173..206 { places.has(column) }
+  for i in 0..5 {
+    expect steps.any(birds => birds[i].activity == :feeding)
+    expect_no_dithering(steps.map(birds => birds[i]))
+  }
+}
+
+test "a bird at the foot of a castle on the strand runs up its wall from a wave" {
+  set_time_limit(240s)
+  world = with_castles([165])
+  var shore = copy world.flock.shore, bird = copy world.flock.members[2].bird, step = 0
+  bird.position = Vector { x: 156.5, y: world.beach.heights[156] }
+  while bird.column() < 161 {
+    shore.spots[148 + step / 8].is_covered = true
+    shore.spots[148 + step / 8].crest = 330
+    before = bird.position.x
+    bird.advance(shore, step_time)
+    expect bird.activity == :running and (bird.position.x - before).is_near(25.0 * step_time, 1e-9)
+    step += 1
+  }
+
+  expect bird.position.y == 40.3
+}
