@@ -35,7 +35,7 @@ canvas { position: absolute; inset: 0; width: 100%; height: 100% }
 .stage.inset { display: none }
 .tool-tip { cursor: grab }
 .tool-tip.gripped { cursor: grabbing }
-.tool-shape { cursor: crosshair }
+.tool-shape, .tool-build { cursor: crosshair }
 
 /* A press goes through the header to the picture, except on its buttons. */
 .stage header {
@@ -64,6 +64,8 @@ h1 { margin: 0; font-size: 1.9rem; font-weight: 500; font-style: italic; color: 
   pointer-events: none;
   user-select: none;
 }
+
+.hint.refused { background: rgb(150 36 28 / 0.92) }
 
 .toolbar { display: flex; gap: 0.4rem; pointer-events: auto }
 

@@ -12,6 +12,7 @@ const config = site.Config { base: "./", wasm: ["site/src/world"] }
 
 table hint(tool: Tool, shows_sight: Bool) -> Str {
   :shape | _     => "Drag the sand up or down, or use the arrow keys."
+  :build | _     => "Press on dry sand to build a castle, or use the arrow keys."
   :tip   | true  => "A bird runs when the water it sees reaches its flag."
   :tip   | false => "Drag either end up or down to send a wave."
 }
@@ -25,7 +26,9 @@ view Page() {
         <h1>"Surf in a Bottle"</h1>
         <Toolbar/>
       </header>
-      <p class="hint">{hint(state.tool, state.shows_sight)}</p>
+      <p class="hint" class.refused={state.refusal is not none} role="status">
+        {state.refusal?.hint else hint(state.tool, state.shows_sight)}
+      </p>
     </div>
     <CloseUp/>
     <div class="sill">

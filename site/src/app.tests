@@ -1,5 +1,8 @@
 import test_tabs { css, wait }
-import ./page { is_chosen, on_picture, open_calm, open_small, picture, point_at_cell, stuff_at }
+import ./page {
+  build_castles, hint_on, is_chosen, on_picture, open_calm, open_small, picture, point_at_cell,
+  press_column, stuff_at,
+}
 
 with test_tabs
 
@@ -133,4 +136,41 @@ test "the sand follows a finger, and a ready-made beach takes its place" {
   wait(2500ms)
   expect is_chosen(tab, "Bank")
   expect stuff_at(tab, 100.0, 10.0) == :water and stuff_at(tab, 160.0, 34.0) == :sand
+}
+
+test "the hint gives the first reason that a castle is refused, until one is built" {
+  set_time_limit(120s)
+  tab = open_calm()
+  tab.click("Build castle")
+  usual = "Press on dry sand to build a castle, or use the arrow keys."
+  for (column, hint) in [
+    (150, "Not there: water covers some of that sand."),
+    (196, "Too high there: its top would be above height 47."),
+    (165, usual),
+    (173, "Not on bare glass, off the beach or on another castle."),
+    (174, usual),
+    (183, usual),
+    (140, "No more for now: three castles are standing."),
+  ] {
+    press_column(tab, column)
+    expect hint_on(tab) == hint
+  }
+
+  tab.click("Tip")
+  expect hint_on(tab) == "Drag either end up or down to send a wave."
+}
+
+test "building ends a pause and leaves the cradle rocking, and a refused press changes nothing" {
+  set_time_limit(120s)
+  tab = open_calm()
+  tab.click("Pause")
+  build_castles(tab, [150])
+  expect tab.is_visible("Play")
+  point_at_cell(tab, 165.5, 50.0)
+  tab.pointer_down()
+  wait(100ms)
+  expect tab.is_visible("Pause")
+  tab.press_in("Storm", "enter")
+  wait(1s)
+  expect tab.name_of(picture) != level
 }

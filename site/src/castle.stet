@@ -1,4 +1,5 @@
 // One sandcastle. It's a depth of sand in each of its columns, which rides on the beach under it.
+import ./vector { Vector }
 
 // It spans this many columns on each side of its middle one.
 pub const wing = 4
@@ -33,6 +34,9 @@ pub data Castle {
   waves: Int = 0,
   quiet_steps: Int = lull,
 }
+
+// The flag of a castle that has just slumped, which is only for the eye. Its age runs from 0 to 1.
+pub data FallenFlag { flag: Flag, foot: Vector, age: F64 = 0.0 }
 
 // Moving water against one column. `inward` is 1 on its left side, -1 on its right and 0 on top.
 pub data Blow { column: Int, inward: Int, grains: Int }
@@ -73,6 +77,18 @@ pub fn Castle.stands_on(self, column: Int) -> Bool { @grains_in(column) > 0 }
 
 pub fn Castle.rises_above(self, height: F64, sand: [F64]) -> Bool {
   any i, grains in @grains { sand[@first() + i] + in_cells(grains) > height }
+}
+
+// The flag stands at an average that favors the soundest columns, so it keeps to what's left.
+pub fn Castle.flag_foot(self, sand: [F64]) -> Vector {
+  var sum = Vector {}, weights = 0.0
+  for i, grains in @grains {
+    (column, weight) = (@first() + i, (F64(grains) / F64(@built[i])).powi(4))
+    sum += Vector { x: F64(column) + 0.5, y: sand[column] + in_cells(grains) } * weight
+    weights += weight
+  }
+
+  sum / weights
 }
 
 pub fn Castle.is_spent(self) -> Bool { 4 * @grains.sum() <= @built.sum() }

@@ -14,6 +14,9 @@ pub view Controls() {
       <button aria-pressed={state.tool == :shape} on.click={state.choose_tool(:shape)}>
         <Icon name={icons.shovel}/>"Shape sand"
       </button>
+      <button aria-pressed={state.tool == :build} on.click={state.choose_tool(:build)}>
+        <Icon name={icons.castle}/>"Build castle"
+      </button>
     </Group>
     <button class="primary" on.click={state.shake()}><Icon name={icons.vibrate}/>"Shake"</button>
     <Group label="Cradle">

@@ -1,9 +1,9 @@
 // A press on the picture, from when it begins until it's let go.
-import ./camera { Camera, in_bottle }
+import ./camera { Camera, Shot, in_bottle }
 import ./motion { Pose, within_reach }
 import ./vector { Vector }
 
-pub type Tool = tip | shape
+pub type Tool = tip | shape | build
 
 // Near the pivot a tiny drag would swing the bottle wildly, so it acts as if it were this far out.
 const shortest_lever = 60.0
@@ -26,4 +26,12 @@ pub fn Grip.held_pose(self) -> Pose {
 // further than it can be held.
 pub fn Grip.finger(self) -> Vector? {
   if @tool == :shape { in_bottle(@camera.in_room(@now), within_reach(@pose)) } else { none }
+}
+
+// Where a pointer is over the picture, whether or not it's pressed.
+pub data Hover { point: Vector, canvas_size: Vector }
+
+// The column that's drawn under it, which may be outside the bottle.
+pub fn Hover.column(self, shot: Shot, pose: Pose) -> Int {
+  in_bottle(Camera(shot, @canvas_size).in_room(@point), pose).x.floor().to_int_clamped(-999, 999)
 }

@@ -33,10 +33,29 @@ pub fn point_at_cell(tab: BrowserTab, x: F64, y: F64) {
   tab.point_at(picture, point.x, point.y)
 }
 
+pub fn press_column(tab: BrowserTab, column: Int) {
+  point_at_cell(tab, F64(column) + 0.5, 50.0)
+  tab.pointer_down()
+  tab.pointer_up()
+  wait(70ms)
+}
+
+// The pointer is then taken off the picture, with its outline.
+pub fn build_castles(tab: BrowserTab, middles: [Int]) {
+  tab.click("Build castle")
+  for middle in middles { press_column(tab, middle) }
+  tab.hover("Shake")
+  wait(70ms)
+}
+
+pub fn hint_on(tab: BrowserTab) -> Text { tab.texts(css(".hint")).join("") }
+
 pub fn color_of_cell(tab: BrowserTab, x: F64, y: F64, pose: Pose = Pose {}) -> TestColor {
   point = on_picture(tab, x, y, pose: pose)
   tab.color_at(picture, point.x, point.y)
 }
+
+pub fn in_hex(color: TestColor) -> Text { "#{color.r.hex(2)}{color.g.hex(2)}{color.b.hex(2)}" }
 
 pub type Stuff = water | sand | oil
 

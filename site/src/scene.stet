@@ -1,5 +1,5 @@
 // What passes between the page and the world in the bottle, once a frame.
-import ./castle { Castle }
+import ./castle { Castle, FallenFlag }
 import ./flock { Member, Patch }
 import ./foam { Fleck }
 import ./liquid { Droplet }
@@ -32,6 +32,7 @@ pub data Scene {
   sand: List<F64>,
   ground: List<F64>,
   castles: List<Castle>,
+  fallen_flags: List<FallenFlag>,
   most_waves: Int,
   water_edges: List<List<Vector>>,
   water_colors: List<u8>,

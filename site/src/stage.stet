@@ -16,7 +16,12 @@ task animate {
     last_frame = now
     if not state.is_paused { hush.play(scene) }
     (shot, close_up) = (state.viewpoint.shot(scene.pose), state.viewpoint.close_up(scene.pose))
-    marks = picture.Marks { shows_sight: state.shows_sight, trowel: state.trowel }
+    marks = picture.Marks {
+      shows_sight: state.shows_sight,
+      trowel: state.trowel,
+      outline: state.outline,
+    }
+
     painter.paint(document.element("canvas#bottle"), scene, shot, marks)
     painter.paint(document.element("canvas#close-up"), scene, close_up, marks)
   }
@@ -39,6 +44,7 @@ pub view Picture() {
     on.pointerdown={state.press(event)}
     on.pointermove={state.drag(event)}
     on.pointerup={state.release(event)}
+    on.pointerleave={state.leave()}
     on.pointercancel={state.release(event)}
   ></canvas>
 }

@@ -1,9 +1,11 @@
 // What the page knows, and everything that a person can do to it.
 import ./beach { Shape }
 import ./camera { Camera }
+import ./castle { Flag }
 import ./flock { Member }
-import ./grip { Grip, Tool }
+import ./grip { Grip, Hover, Tool }
 import ./motion { Pose, Swell }
+import ./plot { Plot, Refusal }
 import ./scene { Controls, Count, Scene }
 import ./trowel { Trowel }
 import ./vector { Vector }
@@ -13,6 +15,7 @@ import ./world { World }
 // The world stays in Wasm, where a var can't hold it, so these wait for the next frame.
 var wants_shake = false
 var wanted_shape: Shape? = none
+var wanted_castles: List<Int> = []
 
 pub var pose = Pose {}
 
@@ -45,6 +48,11 @@ pub var viewpoint = Viewpoint {}
 pub var shape: Shape? = :strand
 
 pub var grip: Grip? = none
+var hover: Hover? = none
+
+// Where a castle would be built, and why the last one wasn't.
+pub var outline: Plot? = none
+pub var refusal: Refusal? = none
 
 pub table Arrow | key: Str     | x: F64 | y: F64 {
   left          | "ArrowLeft"  | -1.0   | 0.0
@@ -61,6 +69,11 @@ pub var trowel: Trowel? = none
 pub fn advance(edit bottle: World, seconds: F64) -> Scene {
   if replace(edit @wants_shake, false) { bottle.shake() }
   if @wanted_shape.take() is some(wanted) { bottle.choose_beach(wanted) }
+  for middle in replace(edit @wanted_castles, []) {
+    @refusal = bottle.build(middle)
+    if @refusal is none { @is_paused = false }
+  }
+
   if controls().finger is not none { @shape = none }
   if not @is_paused {
     if edit @trowel is some(trowel) { trowel.slide(arrows_push(), seconds) }
@@ -72,6 +85,9 @@ pub fn advance(edit bottle: World, seconds: F64) -> Scene {
 
   // The camera keeps still under a pointer, or the sand would be shaped in the wrong place.
   if @grip is none { @viewpoint.follow(latest, @is_close, seconds) }
+  @outline = none
+  if aimed_column() is some(middle) { @outline = bottle.plot_at(middle) }
+  if @refusal == :too_many and latest.castles.size < Flag.all.size { @refusal = none }
   is_due = @report.members.is_empty() or latest.seconds >= @report.seconds + report_interval
   if is_due or @is_paused { @report = report_of(latest) }
   latest
@@ -79,6 +95,11 @@ pub fn advance(edit bottle: World, seconds: F64) -> Scene {
 
 fn report_of(latest: Scene) -> Report {
   Report { seconds: latest.seconds, water: latest.water, oil: latest.oil, members: latest.members }
+}
+
+fn aimed_column() -> Int? {
+  if @tool != :build { return none }
+  (try @hover).column(@viewpoint.shot(@pose), @pose)
 }
 
 fn controls() -> Controls {
@@ -90,7 +111,7 @@ fn controls() -> Controls {
     return Controls { swell: @swell, finger: trowel.finger(arrows_push()) }
   }
 
-  if @tool == :shape or @held_arrows.is_empty() { return Controls { swell: @swell } }
+  if @tool != :tip or @held_arrows.is_empty() { return Controls { swell: @swell } }
   Controls { held: Pose { tilt: -arrows_push().x * motion.steepest_tilt } }
 }
 
@@ -120,12 +141,15 @@ pub fn choose_beach(chosen: Shape) {
   @is_paused = false
   @shape = chosen
   @wanted_shape = chosen
+  @wanted_castles = []
+  @refusal = none
 }
 
 // The arrows mean something else to each tool, so a change lets go of them.
 pub fn choose_tool(chosen: Tool) {
   if chosen == @tool { return }
   @tool = chosen
+  @refusal = none
   @trowel = none
   @held_arrows = Set<Arrow>()
 }
@@ -134,14 +158,37 @@ pub fn choose_tool(chosen: Tool) {
 // menu can swallow its release.
 pub fn press(event: PointerEvent) {
   if event.button != 0 or (@grip is some(held) and held.pointer != event.id) { return }
-  @is_paused = false
   @trowel = none
-  start = Vector { x: event.x, y: event.y }
-  lens = Camera(@viewpoint.shot(@pose), Vector { x: event.width, y: event.height })
+  here = hover_of(event)
+  @hover = here
+
+  // Building doesn't take hold of the bottle, so the cradle goes on rocking it.
+  if @tool == :build {
+    @grip = none
+    ask_for_castle()
+    return
+  }
+
+  @is_paused = false
+  (start, lens) = (here.point, Camera(@viewpoint.shot(@pose), here.canvas_size))
   @grip = Grip { pointer: event.id, tool: @tool, camera: lens, pose: @pose, start, now: start }
 }
 
+fn ask_for_castle() {
+  if aimed_column() is some(middle) { @wanted_castles.push(middle) }
+}
+
+fn hover_of(event: PointerEvent) -> Hover {
+  Hover {
+    point: Vector { x: event.x, y: event.y },
+    canvas_size: Vector { x: event.width, y: event.height },
+  }
+}
+
+pub fn leave() { @hover = none }
+
 pub fn drag(event: PointerEvent) {
+  @hover = hover_of(event)
   if edit @grip is some(grip) and grip.pointer == event.id {
     grip.now = Vector { x: event.x, y: event.y }
   }

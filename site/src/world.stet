@@ -2,6 +2,7 @@
 import ./beach { Beach, Shape }
 import ./bird
 import ./boundary { Boundary }
+import ./castle { Castle, FallenFlag }
 import ./current { Current }
 import ./flock { Flock }
 import ./foam { Foam }
@@ -27,6 +28,9 @@ const most_steps_a_frame = 4
 // The water is so little heavier than the oil that it falls this slowly, in cells a step squared.
 const weight_of_water = 0.005
 
+// A castle's flag is gone this many seconds after it falls.
+const fallen_flag_time = 3.0
+
 pub unique type World {
   sea: Sea,
   beach: Beach,
@@ -35,6 +39,7 @@ pub unique type World {
   flock: Flock,
   foam: Foam = Foam(),
   motion: Motion = Motion(),
+  fallen_flags: List<FallenFlag> = [],
 
   // The shape that the sand is sliding into, if one was chosen.
   next_beach: Beach? = none,
@@ -107,8 +112,9 @@ fn World.step(edit self, controls: Controls) {
   claim @flock.has_heeded(old @flock, step_time)
 
   @motion.advance(controls.held, controls.swell, step_time)
-  blows = @beach.castles.map(castle => wash.blows_on(castle, @beach, @sea, @current))
-  is_worn = @beach.weather(blows)
+  standing = copy @beach.castles
+  is_worn = @beach.weather(standing.map(castle => wash.blows_on(castle, @beach, @sea, @current)))
+  drop_flags(edit @fallen_flags, standing, @beach)
   is_shaped = @steps % 2 == 0 and shape_sand(edit @beach, edit @next_beach, controls.finger)
   if is_worn or is_shaped { fit_to_sand(edit @sea, edit @current, @beach) }
 
@@ -128,6 +134,15 @@ fn World.step(edit self, controls: Controls) {
   // The birds go last, so that they're drawn beside the very water that they saw.
   @flock.advance(Shore.survey(@sea, @beach), step_time)
   @steps += 1
+}
+
+fn drop_flags(edit fallen: List<FallenFlag>, were_standing: [Castle], beach: Beach) {
+  for edit flag in fallen { flag.age += step_time / fallen_flag_time }
+  fallen.retain(flag => flag.age < 1.0)
+  for castle in were_standing {
+    if beach.castles.any(other => other.flag == castle.flag) { continue }
+    fallen.push(FallenFlag { flag: castle.flag, foot: castle.flag_foot(beach.heights) })
+  }
 }
 
 fn fit_to_sand(edit sea: Sea, edit current: Current, beach: Beach) {
@@ -190,6 +205,7 @@ export fn World.scene(self) -> Scene {
     sand: @beach.heights,
     ground: List.filled_by(columns, column => @beach.top_of(column)),
     castles: @beach.castles,
+    fallen_flags: @fallen_flags,
     most_waves: @beach.most_waves,
     water_edges: outline.trace(wetness, @sea.is_open),
     water_colors: light.water_colors(wetness, @sea.is_open),

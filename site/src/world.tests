@@ -428,6 +428,7 @@ test "surf wears a castle down to a mound, a storm does so sooner, and lapping w
   in_surf = besiege(edit world, :surf, 120)
   after = world.scene()
   expect after.castles.is_empty() and after.most_waves >= 3
+  expect after.fallen_flags.map(fallen => fallen.flag) == [:red]
   expect_same_amounts(after)
   for column in 43..200 {
     rise = after.ground[column] - before[column]
@@ -441,7 +442,7 @@ test "surf wears a castle down to a mound, a storm does so sooner, and lapping w
 
   // A new castle starts from no waves, and the record stays.
   wait(edit world, Controls { held: Pose { tilt: 0.2 } }, 4)
-  expect world.build(180) is none
+  expect world.scene().fallen_flags.is_empty() and world.build(180) is none
   expect world.scene().castles[0].waves == 0 and world.scene().most_waves == after.most_waves
 }
 

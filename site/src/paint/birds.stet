@@ -14,19 +14,21 @@ const hip = Vector { x: -0.1, y: 2.2 }
 pub fn paint(pen: Pen, scene: Scene) {
   for member in scene.members.reversed() {
     apart(pen, () => {
-      place(pen, member.bird, scene.sand)
+      place(pen, member.bird, scene)
       paint_bird(pen, member, scene.seconds + member.bird.temper.probe_time * 7.0)
     })
   }
 }
 
 // A bird knows the sand's height only column by column, so its feet are set on the smooth surface.
-fn place(pen: Pen, bird: Bird, sand: [F64]) {
+fn place(pen: Pen, bird: Bird, scene: Scene) {
   (column, x) = (min(bird.column(), columns - 2), bird.position.x)
-  slope = (sand[column + 1] - sand[column - 1]) / 2.0
-  ground = sand[column] + slope * (x - F64(column) - 0.5)
+  is_on_castle = scene.shore.spots[column].has_castle
+  slope = if is_on_castle { 0.0 } else { (scene.sand[column + 1] - scene.sand[column - 1]) / 2.0 }
+  ground = scene.ground[column] + slope * (x - F64(column) - 0.5)
+  hop = bird.position.y - bird.ground(scene.shore)
   is_flying = bird.activity == :flying
-  pen.translate(x, if is_flying { max(bird.position.y, ground) } else { ground })
+  pen.translate(x, if is_flying { max(bird.position.y, ground) } else { ground + hop })
   if not is_flying { pen.rotate(slope.atan() * 0.7) }
   pen.scale(F64(bird.facing.step), 1)
 }

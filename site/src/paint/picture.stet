@@ -2,11 +2,13 @@
 import browser
 import ../camera { Camera, Shot, pivot }
 import ../grid
+import ../plot { Plot }
 import ../scene { Scene }
 import ../trowel { Trowel }
 import ../vector { Vector }
 import ./bottle
 import ./birds
+import ./castles
 import ./cradle
 import ./dunes
 import ./drawing { Pen, apart }
@@ -18,7 +20,7 @@ import ./water
 const finest_pixel_ratio = 2.0
 
 // What's drawn to help the person, and isn't in the bottle.
-pub data Marks { shows_sight: Bool, trowel: Trowel? }
+pub data Marks { shows_sight: Bool, trowel: Trowel?, outline: Plot? }
 
 // What's made once, and kept from frame to frame.
 pub type Painter { swatch: OffscreenCanvas, grains: sand.Grains }
@@ -44,10 +46,13 @@ pub fn Painter.paint(self, canvas: HTMLCanvasElement, scene: Scene, shot: Shot, 
     pen.clip(bottle.inside())
     dunes.paint(pen, scene)
     water.paint(pen, scene, @swatch)
+    castles.paint(pen, scene)
     sand.paint(pen, scene, @grains)
+    castles.paint_fallen_flags(pen, scene)
     if marks.shows_sight { sight.paint(pen, scene) }
     birds.paint(pen, scene)
     if marks.trowel is some(trowel) { sand.paint_trowel(pen, scene, trowel.x) }
+    if marks.outline is some(plot) { castles.paint_outline(pen, plot, scene.sand) }
   })
 
   bottle.paint_front(pen)

@@ -6,7 +6,9 @@ import ../glass
 import ../helpers { is_under_water }
 import ../liquid { Droplet }
 import ../motion { Swell }
-import ../page { color_of_cell, figures_of, figures_on, open_calm, open_small, point_at_cell }
+import ../page {
+  color_of_cell, figures_of, figures_on, in_hex, open_calm, open_small, point_at_cell,
+}
 import ../scene { Controls }
 import ../shore { Side }
 import ../world { World }
@@ -60,8 +62,6 @@ fn open_after(button: Str, time: Duration, act: fn(edit World)) -> (BrowserTab, 
 fn color_of(tab: BrowserTab, scene: Scene, point: Vector) -> TestColor {
   color_of_cell(tab, point.x, point.y, pose: scene.pose)
 }
-
-fn in_hex(color: TestColor) -> Text { "#{color.r.hex(2)}{color.g.hex(2)}{color.b.hex(2)}" }
 
 fn is_blue(color: TestColor) -> Bool { color.b > color.r + 100 }
 

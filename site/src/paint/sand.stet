@@ -53,7 +53,7 @@ pub fn paint(pen: Pen, scene: Scene, grains: Grains) {
 // It stands with its point in the sand.
 pub fn paint_trowel(pen: Pen, scene: Scene, x: F64) {
   apart(pen, () => {
-    pen.translate(x, scene.sand[column_at(x)])
+    pen.translate(x, scene.ground[column_at(x)])
     blade = Path2D("M0 -0.5 L2.2 4 Q0 5.6 -2.2 4 Z")
     stroke(pen, Path2D("M0 4 V9"), "#523020", 1.2)
     stroke(pen, blade, "#fffdf7", 0.6)

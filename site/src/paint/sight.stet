@@ -25,7 +25,7 @@ fn paint_side(pen: Pen, scene: Scene, member: Member, side: Side) {
   paint_line(pen, bird, front, F64(scene.shore.spots[front.column].crest) / 10.0, color)
   column = (bird.column() + side.step * bird.alarm_distance(side)).clamp(0, columns - 1)
   apart(pen, () => {
-    pen.translate(F64(column) + 0.5, scene.sand[column])
+    pen.translate(F64(column) + 0.5, scene.ground[column])
     paint_flag(pen, 6.0 + 0.25 * F64(member.name.margin), member.name.plumage)
   })
 }
