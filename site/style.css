@@ -124,9 +124,19 @@ h1 { margin: 0; font-size: 1.9rem; font-weight: 500; font-style: italic; color: 
 .counts dd { margin: 0 }
 .detail { flex-basis: 100%; padding-left: 1.1rem; color: var(--faded) }
 
+/* This row is there before any castle is, so that building one doesn't resize the picture. */
+.castles, .castles ul { display: flex; flex-wrap: wrap; justify-content: center; gap: 0.3rem 1rem }
+.castles { flex-basis: 100%; margin-bottom: -0.4rem }
+.castles ul { margin: 0; padding: 0 }
+.castles ul:empty { display: none }
+.castles li { display: flex; flex-wrap: wrap; align-items: center; gap: 0 0.4rem; min-width: 14.5rem; margin: 0 }
+.castles b { font-weight: 600; color: inherit }
+.record { margin: 0; font-size: inherit; color: var(--faded) }
+
 .swatch { width: 0.7rem; height: 0.7rem; border-radius: 50% }
 .water .swatch { background: #1fa0dc }
 .oil .swatch { background: #ffe9bd }
+.swatch.pennant { border-radius: 0; clip-path: polygon(0 0, 100% 50%, 0 100%) }
 
 .about { width: min(34rem, 100% - 1.5rem); background: var(--wood); color: var(--cream) }
 .about p { color: inherit }
@@ -153,6 +163,10 @@ h1 { margin: 0; font-size: 1.9rem; font-weight: 500; font-style: italic; color: 
   .counts { grid-template-columns: repeat(auto-fit, minmax(10.4rem, 1fr)) }
   .flock { grid-template-columns: repeat(auto-fit, minmax(6.9rem, 1fr)) }
   .counts > div, .flock li { width: auto }
+  .castles { justify-content: start; margin: 0 }
+  .castles ul { display: grid; grid-template-columns: repeat(3, 1fr); gap: 0; width: 100% }
+  .castles li { min-width: 0 }
+  .wear { flex-basis: 100% }
 }
 
 /* On a phone that's turned sideways the bottle fills the screen, and the rest is below it. */

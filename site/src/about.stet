@@ -18,12 +18,19 @@ pub view About(on.close) {
       " can see on each side, and decides for itself when to run. Pip is the boldest, and Moth the"
       " most timid."
     </p>
+    <p>
+      "Build castle turns out a sandcastle on dry sand, and up to three can stand at once. Moving"
+      " water wears a castle away, the faster the more, and with a quarter of its sand left it"
+      " slumps. Its caption counts the waves that it has met. The birds hop over it, and can't see"
+      " through it. To level one, shape the sand where it stands, or choose a beach."
+    </p>
     <h3>"Keys"</h3>
     <p>"Hold " <kbd>"←"</kbd> " or " <kbd>"→"</kbd> " to tip that end down."</p>
     <p>
       "With Shape sand, those move a trowel. Hold " <kbd>"↑"</kbd> " to heap the sand there, or "
       <kbd>"↓"</kbd> " to dig."
     </p>
+    <p>"With Build castle, they move the outline, and " <kbd>"↑"</kbd> " builds."</p>
     <shortcuts.Sheet commands={keys.commands}/>
     <footer><button class="primary" on.click={on.close()}>"Back to the shore"</button></footer>
   </dialog.Dialog>

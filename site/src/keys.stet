@@ -1,4 +1,5 @@
-// The keyboard. The arrows act for as long as they're held, and the other keys at a press.
+// The keyboard. The arrows act for as long as they're held, except to build, and the other keys at
+// a press.
 import widgets/shortcuts { Command }
 import ./hush
 import ./state { Arrow }
@@ -7,7 +8,7 @@ pub type Action = shake | switch_tool | close_up | sight | sound | pause | about
 
 pub const commands: List<Command<Action>> = [
   Command { id: :shake, label: "Shake", keys: "s" },
-  Command { id: :switch_tool, label: "Switch between tipping and shaping", keys: "t" },
+  Command { id: :switch_tool, label: "Next tool: tip, shape or build", keys: "t" },
   Command { id: :close_up, label: "Close-up", keys: "c" },
   Command { id: :sight, label: "What birds see", keys: "b" },
   Command { id: :sound, label: "Sound", keys: "m" },
@@ -23,7 +24,7 @@ pub fn press(event: KeyEvent) {
   // With a modifier a key is the browser's, as for going back.
   if event.alt or event.ctrl or event.meta { return }
   if arrow_of(event) is some(arrow) {
-    if state.hold_arrow(arrow) { event.prevent_default() }
+    if state.hold_arrow(arrow, event.repeat) { event.prevent_default() }
   } else if not event.repeat and @listener.press(event, commands) is some(chosen) {
     run(chosen)
   }
@@ -36,7 +37,7 @@ pub fn release(event: KeyEvent) {
 fn run(chosen: Action) {
   match chosen {
     :shake => state.shake()
-    :switch_tool => state.choose_tool(if state.tool == :tip { :shape } else { :tip })
+    :switch_tool => state.choose_next_tool()
     :close_up => state.toggle_close_up()
     :sight => state.toggle_sight()
     :sound => hush.toggle()

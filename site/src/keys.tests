@@ -1,14 +1,19 @@
-import test_tabs { wait }
-import ./page { color_of_cell, is_chosen, open_calm, picture, stuff_at }
+import test_tabs { BrowserTab, css, wait }
+import ./page { color_of_cell, hint_on, is_chosen, open_calm, picture, point_at_cell, stuff_at }
 
 with test_tabs
 
 test "each key does what its button does, and only once if it's held" {
   set_time_limit(120s)
   tab = open_calm()
-  for (key, button) in [
-    ("t", "Shape sand"), ("c", "Close-up"), ("b", "What birds see"), ("m", "Sound"),
-  ] {
+  for tool in ["Shape sand", "Build castle", "Tip"] {
+    tab.key_down("t")
+    tab.key_repeat("t")
+    tab.key_up("t")
+    expect ["Tip", "Shape sand", "Build castle"].filter(button => is_chosen(tab, button)) == [tool]
+  }
+
+  for (key, button) in [("c", "Close-up"), ("b", "What birds see"), ("m", "Sound")] {
     tab.key_down(key)
     tab.key_repeat(key)
     tab.key_up(key)
@@ -67,7 +72,7 @@ test "the keys can heap sand up or dig it away, on either side, and don't tip th
   expect (stuff_at(tab, x + 3.0, y) == :sand) == (key == "up")
 }
 
-test "the trowel shows where the keys will shape the sand, until the other tool is chosen" {
+test "the trowel shows where the keys will shape the sand, until another tool is chosen" {
   set_time_limit(120s)
   tab = open_calm()
   tab.press("t")
@@ -78,4 +83,55 @@ test "the trowel shows where the keys will shape the sand, until the other tool 
   tab.press("t")
   wait(100ms)
   expect stuff_at(tab, 104.0, 13.8) == :water
+}
+
+fn slide_outline(tab: BrowserTab, way: Str, time: Duration) {
+  tab.key_down(way)
+  wait(time)
+  tab.key_up(way)
+}
+
+// The outline starts at column 124, in the sea, and moves 40 columns a second.
+test "a castle can be built with only a keyboard, and holding the key builds just one" {
+  set_time_limit(120s)
+  tab = open_calm()
+  tab.press("t")
+  tab.press("t")
+  wait(100ms)
+  expect color_of_cell(tab, 124.5, 22.3).r > 200
+  tab.press("up")
+  wait(100ms)
+  expect hint_on(tab) == "Not there: water covers some of that sand."
+
+  slide_outline(tab, "right", 1400ms)
+  expect stuff_at(tab, 178.0, 42.0) == :oil
+  tab.key_down("up")
+  wait(100ms)
+  expect stuff_at(tab, 178.0, 42.0) == :sand
+  slide_outline(tab, "left", 400ms)
+  for _ in 0..5 {
+    tab.key_repeat("up")
+    wait(100ms)
+  }
+
+  tab.key_up("up")
+  expect tab.count(css(".castles li")) == 1 and hint_on(tab).starts_with("Press on dry sand")
+  expect tab.name_of(picture) == "The bottle, lying level" and is_chosen(tab, "Strand")
+}
+
+test "the up arrow builds where the pointer's outline is, but not from behind About" {
+  set_time_limit(120s)
+  tab = open_calm()
+  tab.click("Build castle")
+  point_at_cell(tab, 180.5, 20.0)
+  tab.press("down")
+  tab.press("up")
+  slide_outline(tab, "left", 400ms)
+  expect stuff_at(tab, 178.0, 42.0) == :sand
+
+  tab.press("?")
+  tab.press("up")
+  wait(100ms)
+  expect tab.has_text(css(".about"), "Build castle turns out a sandcastle")
+  expect tab.count(css(".castles li")) == 1
 }

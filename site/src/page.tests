@@ -33,9 +33,10 @@ pub fn point_at_cell(tab: BrowserTab, x: F64, y: F64) {
   tab.point_at(picture, point.x, point.y)
 }
 
-pub fn press_column(tab: BrowserTab, column: Int) {
-  point_at_cell(tab, F64(column) + 0.5, 50.0)
+pub fn press_column(tab: BrowserTab, column: Int, held_for: Duration = 0s) {
+  point_at_cell(tab, F64(column) + 0.5, 34.0)
   tab.pointer_down()
+  wait(held_for)
   tab.pointer_up()
   wait(70ms)
 }

@@ -1,10 +1,18 @@
-// The figures under the controls: the count of each liquid, and what each bird is up to.
+// The figures under the controls: how the castles are faring, the count of each liquid, and what
+// each bird is up to.
+import ./castle { Castle }
 import ./flock { Member }
 import ./scene { Count }
 import ./state
 
 pub view Readout() {
   <div class="readout">
+    <div class="castles">
+      <ul aria-label="The castles">
+        for castle in state.report.castles key castle.flag { <Caption castle={castle}/> }
+      </ul>
+      <p class="record">"Most waves met by a castle: {state.report.most_waves}"</p>
+    </div>
     <dl class="counts">
       <Tally name="Water" tone="water" count={state.report.water}/>
       <Tally name="Oil" tone="oil" count={state.report.oil}/>
@@ -13,6 +21,16 @@ pub view Readout() {
       for member in state.report.members key member.name { <Sandpiper member={member}/> }
     </ul>
   </div>
+}
+
+view Caption(castle: Castle) {
+  <li>
+    <span class="swatch pennant" style.background-color={castle.flag.color}></span>
+    <b>"{castle.flag.title} castle"</b>
+    <span class="wear">
+      "{castle.percent_left()}% left, {castle.waves.with_noun("wave", "waves")}"
+    </span>
+  </li>
 }
 
 view Tally(name: Str, tone: Literal, count: Count) {

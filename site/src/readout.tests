@@ -1,6 +1,6 @@
 import test_tabs { BrowserTab, css, wait }
 import ./beach { Beach }
-import ./page { color_of_cell, figures_of, figures_on, open_calm, open_small }
+import ./page { build_castles, color_of_cell, figures_of, figures_on, open_calm, open_small }
 import ./scene { Controls, Scene }
 import ./world
 import ./sea { Sea }
@@ -57,4 +57,46 @@ test "a paused page shows the droplets and the birds of the moment when it stopp
   largest = scene.water_droplets.max_by(droplet => droplet.units) else panic("there's no droplet")
   color = color_of_cell(tab, largest.position.x, largest.position.y, pose: scene.pose)
   expect color.b > color.r + 50
+}
+
+fn captions(tab: BrowserTab) -> List<Text> { tab.texts(css(".castles b, .wear, .record")) }
+
+test "each castle has a caption until it's levelled, and the totals stay the same" {
+  set_time_limit(120s)
+  tab = open_calm()
+  picture_size = tab.bounding_box(css("#bottle"))
+  expect captions(tab) == ["Most waves met by a castle: 0"]
+  build_castles(tab, [172, 183])
+  whole = "100% left, 0 waves"
+  expect captions(tab)
+    == ["Red castle", whole, "Green castle", whole, "Most waves met by a castle: 0"]
+  expect totals(tab) == ["26,183,508 units", "71,856,492 units"]
+  expect tab.bounding_box(css("#bottle")) == picture_size
+
+  tab.click("Shape sand")
+  page.press_column(tab, 172, held_for: 200ms)
+  expect captions(tab) == ["Green castle", whole, "Most waves met by a castle: 0"]
+  tab.click("Bank")
+  wait(100ms)
+  expect captions(tab) == ["Most waves met by a castle: 0"]
+  expect totals(tab) == ["26,183,508 units", "71,856,492 units"]
+}
+
+test "a caption follows its castle through a storm, and the record keeps its waves when it falls" {
+  set_time_limit(240s)
+  tab = open_calm()
+  build_castles(tab, [170])
+  tab.click("Storm")
+  var percents: List<Int> = [100], waves = 0
+  while tab.texts(css(".wear")).first() is some(caption) {
+    [percent, _, count, _] =
+      caption.replace("%", "").split(' ').list() else panic("it says {caption}")
+    percents.push(percent.to_int() else panic("it says {caption}"))
+    waves = count.to_int() else panic("it says {caption}")
+    expect captions(tab).last() == "Most waves met by a castle: {waves}" and percents.size < 240
+    wait(250ms)
+  }
+
+  expect percents == percents.sorted().reversed() and 25 < percents[percents.size - 1] < 50
+  expect waves >= 2 and captions(tab) == ["Most waves met by a castle: {waves}"]
 }

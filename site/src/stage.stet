@@ -18,7 +18,7 @@ task animate {
     (shot, close_up) = (state.viewpoint.shot(scene.pose), state.viewpoint.close_up(scene.pose))
     marks = picture.Marks {
       shows_sight: state.shows_sight,
-      trowel: state.trowel,
+      trowel: if state.tool == :shape { state.trowel } else { none },
       outline: state.outline,
     }
 

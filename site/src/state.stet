@@ -1,8 +1,9 @@
 // What the page knows, and everything that a person can do to it.
 import ./beach { Shape }
 import ./camera { Camera }
-import ./castle { Flag }
+import ./castle { Castle, Flag }
 import ./flock { Member }
+import ./grid { column_at }
 import ./grip { Grip, Hover, Tool }
 import ./motion { Pose, Swell }
 import ./plot { Plot, Refusal }
@@ -27,6 +28,8 @@ pub data Report {
   water: Count = Count {},
   oil: Count = Count {},
   members: List<Member> = [],
+  castles: List<Castle> = [],
+  most_waves: Int = 0,
 }
 
 pub var report = Report {}
@@ -54,6 +57,9 @@ var hover: Hover? = none
 pub var outline: Plot? = none
 pub var refusal: Refusal? = none
 
+// The outline would hide a castle that's just been built, so it goes until it's next moved.
+var has_just_built = false
+
 pub table Arrow | key: Str     | x: F64 | y: F64 {
   left          | "ArrowLeft"  | -1.0   | 0.0
   right         | "ArrowRight" | 1.0    | 0.0
@@ -64,6 +70,7 @@ pub table Arrow | key: Str     | x: F64 | y: F64 {
 var held_arrows = Set<Arrow>()
 
 // This shows once an arrow has been pressed with the shaping tool, until the pointer takes over.
+// With the building tool it isn't drawn, but carries the outline.
 pub var trowel: Trowel? = none
 
 pub fn advance(edit bottle: World, seconds: F64) -> Scene {
@@ -71,14 +78,18 @@ pub fn advance(edit bottle: World, seconds: F64) -> Scene {
   if @wanted_shape.take() is some(wanted) { bottle.choose_beach(wanted) }
   for middle in replace(edit @wanted_castles, []) {
     @refusal = bottle.build(middle)
-    if @refusal is none { @is_paused = false }
+    @has_just_built = @refusal is none
+    if @has_just_built { @is_paused = false }
   }
 
   if controls().finger is not none { @shape = none }
-  if not @is_paused {
-    if edit @trowel is some(trowel) { trowel.slide(arrows_push(), seconds) }
-    bottle.advance(controls(), seconds)
+
+  // An outline can be lined up in a pause.
+  if (@tool == :build or not @is_paused) and edit @trowel is some(trowel) {
+    trowel.slide(arrows_push(), seconds)
   }
+
+  if not @is_paused { bottle.advance(controls(), seconds) }
 
   latest = bottle.scene()
   @pose = latest.pose
@@ -86,19 +97,28 @@ pub fn advance(edit bottle: World, seconds: F64) -> Scene {
   // The camera keeps still under a pointer, or the sand would be shaped in the wrong place.
   if @grip is none { @viewpoint.follow(latest, @is_close, seconds) }
   @outline = none
-  if aimed_column() is some(middle) { @outline = bottle.plot_at(middle) }
+  if not @has_just_built and aimed_column() is some(middle) { @outline = bottle.plot_at(middle) }
   if @refusal == :too_many and latest.castles.size < Flag.all.size { @refusal = none }
   is_due = @report.members.is_empty() or latest.seconds >= @report.seconds + report_interval
-  if is_due or @is_paused { @report = report_of(latest) }
+  has_castle_news = latest.castles.size != @report.castles.size
+  if is_due or has_castle_news or @is_paused { @report = report_of(latest) }
   latest
 }
 
 fn report_of(latest: Scene) -> Report {
-  Report { seconds: latest.seconds, water: latest.water, oil: latest.oil, members: latest.members }
+  Report {
+    seconds: latest.seconds,
+    water: latest.water,
+    oil: latest.oil,
+    members: latest.members,
+    castles: latest.castles,
+    most_waves: latest.most_waves,
+  }
 }
 
 fn aimed_column() -> Int? {
   if @tool != :build { return none }
+  if @trowel is some(trowel) { return column_at(trowel.x) }
   (try @hover).column(@viewpoint.shot(@pose), @pose)
 }
 
@@ -107,7 +127,7 @@ fn controls() -> Controls {
     return Controls { held: grip.held_pose(), finger: grip.finger() }
   }
 
-  if @trowel is some(trowel) {
+  if @tool == :shape and @trowel is some(trowel) {
     return Controls { swell: @swell, finger: trowel.finger(arrows_push()) }
   }
 
@@ -149,9 +169,16 @@ pub fn choose_beach(chosen: Shape) {
 pub fn choose_tool(chosen: Tool) {
   if chosen == @tool { return }
   @tool = chosen
+  @has_just_built = false
   @refusal = none
   @trowel = none
   @held_arrows = Set<Arrow>()
+}
+
+// Someone who has no pointer over the picture still needs to see where ↑ would build.
+pub fn choose_next_tool() {
+  choose_tool(Tool.all[(Int(@tool) + 1) % Tool.all.size])
+  if @tool == :build and @hover is none { @trowel = Trowel {} }
 }
 
 // A second finger is ignored until the first lets go. The same pointer may press again, since a
@@ -189,6 +216,8 @@ pub fn leave() { @hover = none }
 
 pub fn drag(event: PointerEvent) {
   @hover = hover_of(event)
+  @has_just_built = false
+  if @tool == :build and @held_arrows.is_empty() { @trowel = none }
   if edit @grip is some(grip) and grip.pointer == event.id {
     grip.now = Vector { x: event.x, y: event.y }
   }
@@ -199,10 +228,29 @@ pub fn release(event: PointerEvent) {
 }
 
 // Returns false if the tool has no use for this arrow.
-pub fn hold_arrow(arrow: Arrow) -> Bool {
+pub fn hold_arrow(arrow: Arrow, is_repeat: Bool) -> Bool {
+  if @tool == :build { return aim_or_build(arrow, is_repeat) }
   if @tool == :tip and arrow is :up | :down { return false }
   if @tool == :shape and @trowel is none { @trowel = Trowel {} }
   @is_paused = false
+  @held_arrows.add(arrow)
+  true
+}
+
+// The keys take the outline on from wherever the pointer has it. While About is open they scroll
+// it.
+fn aim_or_build(arrow: Arrow, is_repeat: Bool) -> Bool {
+  if arrow == :down or @shows_about { return false }
+  if @trowel is none {
+    @trowel = if aimed_column() is some(column) {
+      Trowel { x: F64(column) + 0.5 }
+    } else {
+      Trowel {}
+    }
+  }
+
+  if arrow == :up and not is_repeat { ask_for_castle() }
+  if arrow != :up { @has_just_built = false }
   @held_arrows.add(arrow)
   true
 }
