@@ -15,7 +15,7 @@ task animate {
     scene = state.advance(edit bottle, (now - last_frame) / 1000.0)
     last_frame = now
     if not state.is_paused { hush.play(scene) }
-    (shot, close_up) = (state.viewpoint.shot(scene.pose), state.viewpoint.close_up(scene.pose))
+    (shot, other) = (state.viewpoint.shot(scene.pose), state.viewpoint.other_shot(scene.pose))
     marks = picture.Marks {
       shows_sight: state.shows_sight,
       trowel: if state.tool == :shape { state.trowel } else { none },
@@ -23,7 +23,7 @@ task animate {
     }
 
     painter.paint(document.element("canvas#bottle"), scene, shot, marks)
-    painter.paint(document.element("canvas#close-up"), scene, close_up, marks)
+    painter.paint(document.element("canvas#close-up"), scene, other, marks)
   }
 }
 
@@ -52,6 +52,10 @@ pub view Picture() {
 // The style sheet shows this only on an upright screen, where the whole bottle is small.
 pub view CloseUp() {
   <div class="stage inset">
-    <canvas id="close-up" role="img" aria-label="The birds at the water's edge"></canvas>
+    <canvas
+      id="close-up"
+      role="img"
+      aria-label={if state.is_close { "The whole bottle" } else { "The birds at the water's edge" }}
+    ></canvas>
   </div>
 }

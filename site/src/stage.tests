@@ -1,5 +1,8 @@
 import test_tabs { BrowserTab, TestColor, css, wait }
-import ./page { color_of_cell, is_chosen, open_calm, picture }
+import ./camera { Camera, in_room, whole_bottle }
+import ./motion { Pose }
+import ./vector { Vector }
+import ./page { build_castles, color_of_cell, is_chosen, open_calm, picture }
 
 with test_tabs
 
@@ -48,4 +51,43 @@ test "the birds' lines of sight end at the water's edge, and show only when they
   wait(100ms)
   expect color_of_cell(tab, 147.5, 27.0).g < 100
   expect tab.is_visible("A bird runs when the water it sees reaches its flag.")
+}
+
+// Whether the cork, the sea and the far end of the beach are each where the whole bottle has them.
+fn shows_whole_bottle(tab: BrowserTab, canvas: Str) -> Bool {
+  box = tab.bounding_box(canvas)
+  camera = Camera(whole_bottle, Vector { x: box.width, y: box.height })
+  colors = [(-8.0, 34.0), (60.0, 15.0), (200.0, 25.0), (100.0, 45.0)].map(((x, y)) => {
+    point = camera.on_canvas(in_room(Vector { x, y }, Pose {}))
+    tab.color_at(canvas, point.x, point.y)
+  })
+
+  colors[0].a == 255
+    and not is_blue(colors[0])
+    and is_blue(colors[1])
+    and is_sandy(colors[2])
+    and colors[3].a < 255
+}
+
+test "a phone fits three castles, and its lower picture has the whole bottle during a close-up" {
+  set_time_limit(120s)
+  tab = open_calm()
+  tab.resize(390, 800)
+  wait(100ms)
+  build_castles(tab, [165, 174, 183, 140])
+  expect tab.count(css(".castles li")) == 3 and not tab.overflows_horizontally(css("html"))
+  for part in ["Build castle", css(".castles ul"), css(".record"), css(".hint")] {
+    box = tab.bounding_box(part)
+    expect box.x >= 0.0 and box.x + box.width <= 390.0 and not tab.overflows_horizontally(part)
+  }
+
+  lower = css("#close-up")
+  expect shows_whole_bottle(tab, picture) and not shows_whole_bottle(tab, lower)
+  tab.click("Close-up")
+  wait(1500ms)
+  expect shows_whole_bottle(tab, lower) and not shows_whole_bottle(tab, picture)
+  expect tab.name_of(lower) == "The whole bottle"
+  tab.click("Close-up")
+  wait(1500ms)
+  expect shows_whole_bottle(tab, picture) and not shows_whole_bottle(tab, lower)
 }

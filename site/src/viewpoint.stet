@@ -21,10 +21,15 @@ pub fn Viewpoint.follow(edit self, scene: Scene, is_close: Bool, seconds: F64) {
 
 fn eased(seconds: F64, time_constant: F64) -> F64 { 1.0 - (-seconds / time_constant).exp() }
 
-pub fn Viewpoint.close_up(self, pose: Pose) -> Shot {
+fn Viewpoint.close_up(self, pose: Pose) -> Shot {
   Shot { center: in_room(@focus, pose), size: close_up_size }
 }
 
 pub fn Viewpoint.shot(self, pose: Pose) -> Shot {
   whole_bottle + (@close_up(pose) - whole_bottle) * @closeness
+}
+
+// An upright screen's second picture shows whichever of the two the first doesn't.
+pub fn Viewpoint.other_shot(self, pose: Pose) -> Shot {
+  @close_up(pose) + (whole_bottle - @close_up(pose)) * @closeness
 }
