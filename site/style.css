@@ -140,7 +140,7 @@ h1 { margin: 0; font-size: 1.9rem; font-weight: 500; font-style: italic; color: 
 
 .about { width: min(34rem, 100% - 1.5rem); background: var(--wood); color: var(--cream) }
 .about p { color: inherit }
-.about h2 { font-size: 1.5rem; font-style: italic; font-weight: 500 }
+.about h2 { font-size: 1.5rem; font-style: italic; font-weight: 500; outline: none }
 
 @media (orientation: portrait) {
   main { grid-template-rows: calc(47vw + 5rem) minmax(13rem, 1fr) auto }

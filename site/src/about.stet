@@ -4,7 +4,8 @@ import ./keys
 
 pub view About(on.close) {
   <dialog.Dialog class="about" aria-label="About this bottle" on.close={on.close()}>
-    <h2>"About this bottle"</h2>
+    // The focus starts here, or a small screen would open scrolled down to the button.
+    <h2 tabindex="-1" autofocus>"About this bottle"</h2>
     <p>
       "It's full to the cork with blue water and clear oil. The water is only a little heavier, so"
       " its waves move in slow motion. Rock it in time with the slosh, and they'll grow."

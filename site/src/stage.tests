@@ -91,3 +91,14 @@ test "a phone fits three castles, and its lower picture has the whole bottle dur
   wait(1500ms)
   expect shows_whole_bottle(tab, picture) and not shows_whole_bottle(tab, lower)
 }
+
+test "About opens at its top on a phone, though it's longer than the screen" {
+  set_time_limit(120s)
+  tab = open_calm()
+  tab.resize(390, 800)
+  tab.click("About")
+  wait(300ms)
+  expect 0.0 < tab.bounding_box(css(".about h2")).y < 100.0
+  tab.click("Back to the shore")
+  expect not tab.is_visible("Back to the shore")
+}
