@@ -22,14 +22,15 @@ fn waterline(scene: Scene) -> Int {
 
 fn droplets_in(scene: Scene) -> Int { scene.water.droplets + scene.oil.droplets }
 
-// A bill is drawn 3.7 cells from the feet, so its tip can be over the fourth column.
+// A bill is drawn 3.7 cells from the feet, so its tip can be over the fourth column. That may have
+// a castle, whose inside the water's outline says nothing about.
 fn expect_diners_are_dry(scene: Scene) {
   for member in scene.members {
     if member.bird.activity != :feeding { continue }
     for column in member.bird.column() - 4..=member.bird.column() + 4 {
       expect not is_under_water(scene, Vector {
         x: F64(column) + 0.51,
-        y: scene.sand[column] + 0.6,
+        y: scene.ground[column] + 0.6,
       })
     }
   }
@@ -532,4 +533,38 @@ test "a bird at the foot of a castle on the strand runs up its wall from a wave"
   }
 
   expect bird.position.y == 40.3
+}
+
+// Returns how many castles were built.
+fn handle_roughly(edit world: World, seed: Int, rounds: Int) -> Int {
+  var rng = random.new(seed), built = 0
+  for _ in 0..rounds {
+    for _ in 0..6 {
+      if world.build(40 + rng.below(170)) is none { built += 1 }
+      expect_nothing_in_castles(world, world.scene())
+    }
+
+    if rng.chance(0.15) { world.shake() }
+    if rng.chance(0.1) { world.choose_beach(Shape.all[rng.below(4)]) }
+    finger = Vector { x: 30.0 + 190.0 * rng.float(), y: 60.0 * rng.float() }
+    held = Pose { tilt: 0.6 * rng.float() - 0.3 }
+    controls = Controls { held, finger: if rng.chance(0.3) { finger } else { none } }
+    for _ in 0..60 {
+      world.advance(controls, frame)
+      scene = world.scene()
+      expect_nothing_in_castles(world, scene)
+      expect_same_amounts(scene)
+      expect_diners_are_dry(scene)
+      expect_survey_matches_outline(scene)
+      expect scene.castles.size <= 3 and scene.ground.all(top => top <= 47.0)
+    }
+  }
+
+  built
+}
+
+test "through rough handling, castles keep everything out, and every amount stays the same" {
+  set_time_limit(600s)
+  var world = new_world()
+  expect handle_roughly(edit world, each(1, 2), 12) >= 3
 }
