@@ -37,6 +37,16 @@ pub type Beach {
   pub readonly most_waves: Int = 0,
 }
   claim @heights.size == columns
+  // No castle ever gains sand, even by a method that's added later.
+  claim every method except [build] {
+    @castles.size <= old @castles.size and every castle in @castles {
+      any was in old @castles { castle.is_remnant_of(was) }
+    }
+  }
+  // Only the weather takes sand from a castle and leaves it standing.
+  claim every method except [build, weather] {
+    every castle in @castles { old @castles.has(castle) }
+  }
 
 pub fn Beach.new(shape: Shape) -> Beach {
   var beach = Beach { heights: List.filled_by(columns, column => outline_at(shape, column)) }
@@ -77,29 +87,69 @@ pub fn Beach.walled_rows(self, column: Column) -> Row {
 }
 
 pub fn Beach.build(edit self, middle: Int) {
+  claim @castles.size == old @castles.size + 1 and @castles[..old @castles.size] == old @castles
+
   flag = Flag.all.first_where(flag => @castles.all(castle => castle.flag != flag))
     else panic("there's a flag for each castle that may stand")
   @castles.push(Castle(flag, middle, @heights))
   @make_up_area((_, depth) => depth, -1.0)
 }
 
-// Gives each castle its blows for one step. Returns false if that moved no sand.
-pub fn Beach.weather(edit self, blows: [List<Blow>]) -> Bool {
-  for i in 0..@castles.size {
-    @castles[i].weather(blows[i])
-    @most_waves = max(@most_waves, @castles[i].waves)
-    if not blows[i].is_empty() { @heap_around(@castles[i].middle, apron_radius) }
+// Gives each castle its blows for one step.
+pub fn Beach.weather(edit self, blows: [List<Blow>]) {
+  require blows.size == @castles.size
+  claim every castle in @castles {
+    any i, was in old @castles {
+      castle.is_remnant_of(was) and (castle.has_all_sand_of(was) or not blows[i].is_empty())
+    }
   }
 
-  @level(castle => castle.is_spent())
-  blows.any(on_one => not on_one.is_empty())
+  claim every i, was in old @castles {
+    not blows[i].is_empty() or any castle in @castles { castle.has_all_sand_of(was) }
+  }
+
+  // With no blows, no sand moves at all.
+  claim if blows.all(on_one => on_one.is_empty()) { identical(@heights, old @heights) }
+
+  for i in reverse 0..@castles.size {
+    invariant @castles.size >= i and @castles[..i] == old @castles[..i]
+    invariant every castle in @castles[i..] {
+      any j, was in old @castles {
+        castle.is_remnant_of(was) and (castle.has_all_sand_of(was) or not blows[j].is_empty())
+      }
+    }
+
+    invariant every j in i..blows.size {
+      not blows[j].is_empty()
+        or any castle in @castles[i..] { castle.has_all_sand_of(old @castles[j]) }
+    }
+
+    @castles[i].weather(blows[i])
+    @most_waves = max(@most_waves, @castles[i].waves)
+    if blows[i].is_empty() { continue }
+    @heap_around(@castles[i].middle, apron_radius)
+    if @castles[i].is_spent() { @slump(i) }
+  }
 }
 
 // Turns each of these castles into a mound of ordinary sand.
 pub fn Beach.level(edit self, is_doomed: fn(Castle) -> Bool) {
   for i in reverse 0..@castles.size {
-    if is_doomed(@castles[i]) { @heap_around(@castles.remove(i).middle, mound_radius) }
+    if is_doomed(@castles[i]) { @slump(i) }
   }
+}
+
+pub fn Beach.level_all(edit self) {
+  claim @castles.is_empty()
+
+  while not @castles.is_empty() { @slump(0) }
+}
+
+fn Beach.slump(edit self, index: Int) {
+  require 0 <= index < @castles.size
+  claim @castles == old @castles[..index] + old @castles[index + 1..]
+
+  @heap_around(@castles.remove(index).middle, mound_radius)
 }
 
 fn Beach.level_lifted(edit self) {
@@ -109,6 +159,8 @@ fn Beach.level_lifted(edit self) {
 
 // Lays down the sand that a castle has just given up. A deeper heap spreads further.
 fn Beach.heap_around(edit self, middle: Int, radius: F64) {
+  claim @castles == old @castles
+
   center = Vector { x: F64(middle) + 0.5 }
   @make_up_area((column, depth) => depth * nearness(column, center, radius + 2.0 * depth), 1.0)
 }

@@ -136,7 +136,7 @@ test "building, shaping, wearing and levelling keep the sand's amount" (
       }
       :strike(force, is_from_left) => {
         before = copy beach
-        _ = beach.weather(before.castles.map(castle => {
+        beach.weather(before.castles.map(castle => {
           (column, inward) = if is_from_left { (castle.first(), 1) } else { (castle.last(), -1) }
           [Blow { column, inward, grains: 4 * Int(force) + 1 }]
         }))
@@ -151,7 +151,7 @@ test "building, shaping, wearing and levelling keep the sand's amount" (
       }
       :level_all => {
         steepest = max(steepest_of(beach), 0.75)
-        beach.level(_ => true)
+        beach.level_all()
         expect beach.castles.is_empty() and steepest_of(beach) <= steepest + 1e-9
       }
     }

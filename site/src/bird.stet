@@ -89,6 +89,10 @@ pub fn Bird.is_on_dry_sand(self, shore: Shore) -> Bool {
 
 pub fn Bird.is_by_castle(self, shore: Shore) -> Bool { shore.has_castle_near(@column(), reach) }
 
+pub spec fn Bird.is_in_castle(self, shore: Shore) -> Bool {
+  shore.spots[@column()].has_castle and @position.y < F64(shore.spots[@column()].sand) / 10.0
+}
+
 pub spec fn Bird.is_feeding_clear_of(self, other: Bird) -> Bool {
   if @activity != :feeding or other.activity != :feeding { return true }
   @position.x - other.position.x >= 4.0 or other.position.x - @position.x >= 4.0
@@ -391,6 +395,8 @@ pub fn Bird.advance(edit self, shore: Shore, seconds: F64, others: [Bird] = []) 
 
   claim @activity == looked.choose(shore, others: others)
   claim if @activity == :feeding { @is_on_dry_sand(shore) and @has_room_to_feed(others) }
+
+  claim not @is_in_castle(shore)
 
   // It never runs facing the water that it's running from.
   claim if @activity == :running { looked.sees_too_near(@facing.opposite()) }

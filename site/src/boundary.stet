@@ -51,7 +51,7 @@ inline fn Boundary.beside(self, sea: Sea, cell: Int, stride: Int) -> F64 {
 }
 
 pub fn Boundary.carry(self, edit sea: Sea, current: Current) {
-  claim sea.sealed() == old sea.sealed()
+  claim sea.sealed() == old sea.sealed() and sea.is_open == old sea.is_open
 
   for cell in across..cell_count - across {
     if not sea.is_open[cell] { continue }

@@ -1,4 +1,5 @@
 // One sandcastle. It's a depth of sand in each of its columns, which rides on the beach under it.
+import ./beach { base_column, first_sandy_column }
 import ./vector { Vector }
 
 // It spans this many columns on each side of its middle one.
@@ -24,13 +25,17 @@ pub table Flag | title: Str | color: Literal {
   purple       | "Purple"   | "#8a56c4"
 }
 
+// All of a castle is on the beach, between the bottle's shoulder and its base.
+pub type Middle = Int where first_sandy_column + wing <= it < base_column - wing
+pub type Grains = Int where it >= 0
+
 pub data Castle {
   flag: Flag,
-  middle: Int,
+  middle: Middle,
 
   // The grains that each column was built with, and those that it has now, from the left.
-  built: [Int; width],
-  grains: [Int; width],
+  built: [Grains; width],
+  grains: [Grains; width],
   waves: Int = 0,
   quiet_steps: Int = lull,
 }
@@ -39,12 +44,12 @@ pub data Castle {
 pub data FallenFlag { flag: Flag, foot: Vector, age: F64 = 0.0 }
 
 // Moving water against one column. `inward` is 1 on its left side, -1 on its right and 0 on top.
-pub data Blow { column: Int, inward: Int, grains: Int }
+pub data Blow { column: Int, inward: Int, grains: Grains }
 
 // `sand` has the height of the beach in each column of the bottle.
 pub fn Castle.new(flag: Flag, middle: Int, sand: [F64]) -> Castle {
   top = top_for(middle, sand)
-  var built = [0; width]
+  var built: [Grains; width] = [0; width]
   for i in 0..width {
     depth = top - sand[middle - wing + i]
     built[i] = (depth * F64(grains_per_cell)).floor().to_int() else panic("sand has a height")
@@ -98,8 +103,23 @@ pub fn Castle.percent_left(self) -> Int {
   if @grains == @built { 100 } else { min((100 * @grains.sum()).ceil_div(@built.sum()), 99) }
 }
 
+// Whether it's the same castle as an earlier one, with no more sand in any column.
+pub spec fn Castle.is_remnant_of(self, was: Castle) -> Bool {
+  @flag == was.flag
+    and @middle == was.middle
+    and @built == was.built
+    and every i in 0..width { @grains[i] <= was.grains[i] }
+}
+
+pub spec fn Castle.has_all_sand_of(self, was: Castle) -> Bool {
+  @is_remnant_of(was) and @grains == was.grains
+}
+
 // Takes one step's blows, of which there may be none.
 pub fn Castle.weather(edit self, blows: [Blow]) {
+  claim @is_remnant_of(old self)
+  claim if blows.is_empty() { @has_all_sand_of(old self) and @waves == old @waves }
+
   if blows.is_empty() {
     @quiet_steps = min(@quiet_steps + 1, lull)
     return

@@ -36,6 +36,8 @@ pub type Flock {
   claim every member in @members {
     member.bird.activity != :feeding or member.bird.is_on_dry_sand(@shore)
   }
+  // No bird is ever inside a castle.
+  claim every member in @members { not member.bird.is_in_castle(@shore) }
   // No two birds ever feed less than four columns apart.
   claim every i, one in @members {
     every j, other in @members { i == j or one.bird.is_feeding_clear_of(other.bird) }
@@ -56,10 +58,13 @@ pub fn Flock.new(shore: Shore) -> Flock {
 }
 
 fn newcomer(name: Name, shore: Shore) -> Member {
+  claim result.bird.activity == :watching and not result.bird.is_in_castle(shore)
+
   column = shore.nearest_dry(0, name.margin + 4, name.margin + 4, 60, 200) else 200
   temper = Temper { margin: name.margin, lead_time: name.lead_time, probe_time: name.probe_time }
-  position = Vector { x: F64(column), y: F64(shore.spots[column].sand) / 10.0 }
-  Member { name, bird: Bird { temper, position } }
+  var bird = Bird { temper, position: Vector { x: F64(column) } }
+  bird.position.y = bird.ground(shore)
+  Member { name, bird }
 }
 
 // Whether each bird looked at the shore from where it was, and heeded it.
@@ -107,6 +112,7 @@ fn Member.advance(
 ) {
   claim @bird.activity != :feeding or @bird.is_on_dry_sand(shore)
   claim @bird.activity != :feeding or @bird.has_room_to_feed(others)
+  claim not @bird.is_in_castle(shore)
   claim @morsels == old @morsels or @bird.is_on_dry_sand(shore)
   claim @name == old @name and @bird.has_heeded(old @bird, shore, seconds)
 

@@ -1,7 +1,7 @@
 // What's in each cell of the bottle: sand, or else some water and some oil.
 import ./beach { Beach, base_column, first_sandy_column }
 import ./glass
-import ./grid { Cell, Column, Row, cell_at, cell_count, center_of, rows }
+import ./grid { Cell, Column, Row, cell_at, cell_count, center_of, columns, rows }
 import ./liquid { Liquid, units_per_cell }
 import ./vector { Vector }
 
@@ -123,15 +123,25 @@ pub fn Sea.rejoin(edit self, kind: Kind, index: Int, cell: Cell) {
 
 // The lowest open row of a column. A column with none is solid to the top.
 pub fn Sea.floor_of(self, column: Column) -> Row {
+  claim every below in 0..result { not @is_open[cell_at(column, below)] }
+
   var row: Row = 0
   while row < rows - 1 and not @is_open[cell_at(column, row)] { row += 1 }
   row
+}
+
+// Whether every cell that a castle reaches into is solid, as well as all those under it.
+pub spec fn Sea.has_walls_of(self, beach: Beach) -> Bool {
+  every column in 0..columns {
+    every row in 0..beach.walled_rows(column) { not @is_open[cell_at(column, row)] }
+  }
 }
 
 // Moves one cell of sand from where the beach has sunk most to where it has risen most. Returns
 // false if the cells are already as near to the beach's shape as they can be.
 pub fn Sea.follow(edit self, beach: Beach) -> Bool {
   claim @sealed() == old @sealed()
+  claim result or @has_walls_of(beach)
 
   (from, to) = @next_slide(beach) else return false
   @move_sand(from, to)
@@ -164,9 +174,15 @@ fn Sea.trade(edit self, one: Cell, other: Cell) {
 }
 
 fn Sea.next_slide(self, beach: Beach) -> (Cell, Cell)? {
+  claim result is not none or @has_walls_of(beach)
+
   var from: Cell = 0, to: Cell = 0, most = F64.min_value(), least = F64.max_value()
   var is_wall_unfinished = false
   for column in first_sandy_column..base_column {
+    invariant is_wall_unfinished or every done in 0..column {
+      every row in 0..beach.walled_rows(done) { not @is_open[cell_at(done, row)] }
+    }
+
     floor = @floor_of(column)
     var excess = F64(floor) - bed_under(beach, column)
 

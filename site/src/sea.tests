@@ -131,7 +131,7 @@ test "a castle's columns are solid to its top and no further, until it's levelle
   for column in 161..=169 { expect sea.floor_of(column) == 41 }
   expect sea.floor_of(160) < 31 and sea.floor_of(170) < 34
 
-  beach.level(_ => true)
+  beach.level_all()
   while sea.follow(beach) {}
   for column in 80..197 {
     expect F64(sea.floor_of(column)).is_near(beach.heights[column] - 1.4, 0.75)

@@ -30,7 +30,8 @@ fn share_of(kind: Kind, wetness: F64) -> F64 {
 }
 
 pub fn bead_up(edit sea: Sea, wetness: [F64], kind: Kind) {
-  claim sea.sealed() == old sea.sealed()
+  claim sea.sealed() == old sea.sealed() and sea.is_open == old sea.is_open
+  claim kind == :water or identical(sea.water, old sea.water)
 
   for cell in across + up..cell_count - across - up {
     if not faintest_wisp < share_of(kind, wetness[cell]) < thickest_wisp { continue }
@@ -65,9 +66,20 @@ fn patch_around(cell: Cell) -> List<Cell> {
   patch
 }
 
+// Whether a point is below the top of a castle, in one of its columns.
+pub spec fn is_in_castle(point: Vector, beach: Beach) -> Bool {
+  beach.has_castle(column_at(point.x)) and point.y < beach.top_of(column_at(point.x))
+}
+
+pub spec fn are_clear_of_castles(droplets: [Droplet], beach: Beach) -> Bool {
+  every droplet in droplets { not is_in_castle(droplet.position, beach) }
+}
+
 // `down` has a length of 1.
 pub fn drift(edit sea: Sea, kind: Kind, current: Current, beach: Beach, down: Vector) {
-  claim sea.sealed() == old sea.sealed()
+  claim sea.sealed() == old sea.sealed() and sea.is_open == old sea.is_open
+  claim are_clear_of_castles(sea.liquid(kind).droplets, beach)
+  claim kind == :water or identical(sea.water.droplets, old sea.water.droplets)
 
   // A droplet melts only into its own liquid, and never at once. Only water can be trapped away
   // from its own side, so only water may start a new pool, and not until it's old.
@@ -82,6 +94,13 @@ pub fn drift(edit sea: Sea, kind: Kind, current: Current, beach: Beach, down: Ve
 
   homeward = if kind == :water { down } else { down * -1.0 }
   for index in reverse 0..sea.liquid(kind).droplets.size {
+    invariant index <= sea.liquid(kind).droplets.size
+    invariant every done in index..sea.liquid(kind).droplets.size {
+      not is_in_castle(sea.liquid(kind).droplets[done].position, beach)
+    }
+
+    invariant kind == :water or identical(sea.water.droplets, old sea.water.droplets)
+
     droplet = copy sea.liquid(kind).droplets[index]
     position = next_position(droplet, current, beach, homeward)
     sea.move_droplet(kind, index, position)
@@ -97,6 +116,8 @@ pub fn drift(edit sea: Sea, kind: Kind, current: Current, beach: Beach, down: Ve
 }
 
 fn next_position(droplet: Droplet, current: Current, beach: Beach, homeward: Vector) -> Vector {
+  claim not is_in_castle(result, beach)
+
   radius = droplet.radius()
   var position = droplet.position + current.velocity_at(droplet.position)
   position += homeward * (0.018 + 0.03 * radius)

@@ -48,6 +48,17 @@ pub unique type World {
 }
   // The birds always go by the water and the sand that are in the bottle now.
   claim @flock.shore.describes(@sea, @beach)
+  // No liquid is ever inside a castle, since a solid cell holds none, and nor is any droplet.
+  claim @sea.has_walls_of(@beach)
+  claim spray.are_clear_of_castles(@sea.water.droplets, @beach)
+    and spray.are_clear_of_castles(@sea.oil.droplets, @beach)
+  claim @beach.castles.size <= 3
+  // No castle ever gains sand.
+  claim every method except [build] {
+    every castle in @beach.castles {
+      any was in old @beach.castles { castle.is_remnant_of(was) }
+    }
+  }
   // Nothing that's done to the bottle changes how much of either liquid it has.
   claim every method { @sea.sealed() == old @sea.sealed() }
 
@@ -77,7 +88,7 @@ export fn World.choose_beach(edit self, shape: Shape) {
 
   @next_beach = Beach(shape)
   if @beach.castles.is_empty() { return }
-  @beach.level(_ => true)
+  @beach.level_all()
   @flock.advance(Shore.survey(@sea, @beach), step_time)
 }
 
@@ -86,6 +97,14 @@ export fn World.plot_at(self, middle: Int) -> Plot { Plot(middle, @beach, @flock
 // Turns out a castle around this column, or says why not.
 export fn World.build(edit self, middle: Int) -> Refusal? {
   claim if result is not none { identical(self, old self) }
+  claim @beach.castles[..old @beach.castles.size] == old @beach.castles
+  claim if result is none {
+    every column in middle - 4..=middle + 4 {
+      42 <= column < 206
+        and not old @flock.shore.is_covered(column)
+        and not old @beach.has_castle(column)
+    }
+  }
 
   if @plot_at(middle).refusal is some(refusal) { return refusal }
   @beach.build(middle)
@@ -111,19 +130,38 @@ fn World.step(edit self, controls: Controls) {
   claim @sea.sealed() == old @sea.sealed()
   claim @flock.has_heeded(old @flock, step_time)
 
+  // A castle that's still standing has lost sand only if moving water was touching it.
+  claim every castle in @beach.castles {
+    any was in old @beach.castles {
+      castle.is_remnant_of(was)
+        and (castle.has_all_sand_of(was) or wash.is_washed(was, old @beach, old @sea, old @current))
+    }
+  }
+
+  // Nor does one fall otherwise, unless the person is moving the sand.
+  claim if controls.finger is none and old @next_beach is none {
+    every was in old @beach.castles {
+      wash.is_washed(was, old @beach, old @sea, old @current)
+        or any castle in @beach.castles { castle.has_all_sand_of(was) }
+    }
+  }
+
   @motion.advance(controls.held, controls.swell, step_time)
   standing = copy @beach.castles
-  is_worn = @beach.weather(standing.map(castle => wash.blows_on(castle, @beach, @sea, @current)))
+  @beach.weather(standing.map(castle => wash.blows_on(castle, @beach, @sea, @current)))
   drop_flags(edit @fallen_flags, standing, @beach)
   is_shaped = @steps % 2 == 0 and shape_sand(edit @beach, edit @next_beach, controls.finger)
-  if is_worn or is_shaped { fit_to_sand(edit @sea, edit @current, @beach) }
+  if is_shaped or not standing.is_empty() { fit_to_sand(edit @sea, edit @current, @beach) }
 
   @boundary.measure(@sea)
   gravity = @motion.gravity()
   unrest = (gravity - Vector { y: -1.0 }).length()
   @current.advance(@boundary.wetness, gravity * weight_of_water, unrest: unrest * weight_of_water)
   @boundary.carry(edit @sea, @current)
-  for kind in Kind.all {
+  for i, kind in Kind.all {
+    invariant i < 1 or spray.are_clear_of_castles(@sea.water.droplets, @beach)
+    invariant i < 2 or spray.are_clear_of_castles(@sea.oil.droplets, @beach)
+
     if @steps % 4 == 0 { spray.bead_up(edit @sea, @boundary.wetness, kind) }
     spray.drift(edit @sea, kind, @current, @beach, gravity.limited_to(1.0))
   }
@@ -146,12 +184,17 @@ fn drop_flags(edit fallen: List<FallenFlag>, were_standing: [Castle], beach: Bea
 }
 
 fn fit_to_sand(edit sea: Sea, edit current: Current, beach: Beach) {
+  claim sea.sealed() == old sea.sealed() and sea.has_walls_of(beach)
+
+  if not sea.follow(beach) { return }
   while sea.follow(beach) {}
   current.fit_to(sea.is_open)
 }
 
 // Returns false if there's nothing to move the sand.
 fn shape_sand(edit beach: Beach, edit next_beach: Beach?, finger: Vector?) -> Bool {
+  claim result or identical(beach, old beach)
+
   if finger is some(point) {
     next_beach = none
     beach.pull_toward(point)
@@ -193,7 +236,16 @@ export fn World.scene(self) -> Scene {
     }
   }
 
-  // Nor within four columns of another that's feeding.
+  // The page gets the real castles, and no bird is feeding within three columns of one.
+  claim identical(result.castles, @beach.castles)
+  claim every member in result.members {
+    member.bird.activity != :feeding or every column in 0..columns {
+      (column - member.bird.column()).abs() > 3
+        or every castle in result.castles { not castle.stands_on(column) }
+    }
+  }
+
+  // Nor within four columns of another bird that's feeding.
   claim every i, one in result.members {
     every j, other in result.members { i == j or one.bird.is_feeding_clear_of(other.bird) }
   }
