@@ -2,7 +2,8 @@
 
 A sealed bottle of blue water and clear oil rocks on a city windowsill. Slow breakers climb a tiny
 beach inside it, curl over and burst into droplets, and five sandpipers chase each wave out and run
-from the next. The waves come from a small fluid simulation, drawn on a 2D canvas.
+from the next. Build a sandcastle, and see how long it lasts. The waves come from a small fluid
+simulation, drawn on a 2D canvas.
 
     stet run --watch    # serves it at http://127.0.0.1:8080
     stet test           # the page tests need Chromium
@@ -71,19 +72,19 @@ some indexes and sums are checked at run time.
 **When there's nothing better, birds settle on a small island.**
 
 The narrowest that they'll use has 11 dry columns, or 10 against the base. They take one of under 19
-only if there's no roomier sand, after up to 12.5 seconds in the air. They then put up with calm water
-five columns off, until they have room to spare again. Water that a bird judges to be coming at more
-than 6 columns a second is a wave, and alarms it as it would on any beach. Slower water counts as
-calm, so a cramped bird lets that creep closer than a bird with room would. All of this is only
-tested.
+only if there's no roomier sand, after up to 12.5 seconds in the air. They then put up with calm
+water five columns off, until they have room to spare again. Water that a bird judges to be coming
+at more than 6 columns a second is a wave, and alarms it as it would on any beach. Slower water
+counts as calm, so a cramped bird lets that creep closer than a bird with room would. All of this is
+only tested.
 
 **A bird feeds only on uncovered sand.**
 
 Sand counts as covered when at least half of the liquid is water in any of the six cells from its
-surface up, which are those that a bird stands in. A loose droplet doesn't cover it, and nor does the
-last film of a wave as it drains through the sand, so birds feed among falling spray. A lip that's
-more than six cells above dry sand isn't a front until it comes lower. Where there's less than 0.7 of
-a cell of sand, the glass counts as bare, and a bird only paces about on it.
+surface up, which are those that a bird stands in. A loose droplet doesn't cover it, and nor does
+the last film of a wave as it drains through the sand, so birds feed among falling spray. A lip
+that's more than six cells above dry sand isn't a front until it comes lower. Where there's less
+than 0.7 of a cell of sand, the glass counts as bare, and a bird only paces about on it.
 
 - Proved: the survey that the birds go by is always of the water and sand that are in the bottle
   now. It marks just the covered columns, and each crest is the top of that column's highest water,
@@ -94,7 +95,8 @@ a cell of sand, the glass counts as bare, and a bird only paces about on it.
   the water. A bird's own step takes each one from an uncovered column within that reach.
 - Only tested: the rounding of a place to its column, row and tenths of a cell, and the shape of the
   glass, which these claims share with the code. So are that the survey agrees with the water's
-  outline, that a bill is never over drawn water while it feeds, and that the birds do chase and eat.
+  outline, that a bill is never over drawn water while it feeds, and that the birds do chase and
+  eat.
 
 **Birds keep apart.**
 
@@ -109,8 +111,8 @@ move, and where there's no room they crowd and take turns to feed.
 
 **Waves steepen on the slope, curl, and break into droplets that slowly rejoin their own side.**
 
-Old water may pool in a hollow, away from the sea: a droplet of it that's over 12.5 seconds old melts
-where it touches the sand.
+Old water may pool in a hollow, away from the sea: a droplet of it that's over 12.5 seconds old
+melts where it touches the sand.
 
 - Proved: a drifting droplet never melts in its first third of a second, and then only into a cell
   that's mostly its own liquid. The one exception is water that's over 12.5 seconds old. All its
@@ -122,27 +124,58 @@ where it touches the sand.
 
 **A castle is built only where it fits.**
 
-It's 9 columns wide, and its flat top is 6 cells above the highest sand under it. Its sand comes from
-the rest of the beach. A press is refused, and changes nothing, for the first of these that applies:
-three castles are standing; water covers one of its columns; one is bare glass, off the beach or
-under another castle; its top would be above height 47.
+It's 9 columns wide, and its flat top is 6 cells above the highest sand under it. Its sand comes
+from the rest of the beach. A press is refused for the first of these that applies: three castles
+are standing; water covers one of its columns; one is bare glass, off the beach or under another
+castle; its top would be above height 47. A column that's been worn right away is ordinary beach
+again, for building, shaping and feeding.
 
-**A castle is solid.** No liquid, droplet or bird is ever inside one. It hides water as a dune does.
-Birds hop over it and may watch from it, but feed only where their column and the three to each side
-are clear of castles.
+- Proved: a refused press changes nothing in the bottle. No more than three castles stand, and none
+  is built where a column is covered, off the beach or under another.
+- Only tested: its shape, the refusals for glass and height, which reason is given, and that a
+  castle which fits is built.
+
+**A castle is solid.**
+
+It hides water as a dune does, since the birds' survey counts it as sand. Birds hop over it, and
+stay on top only to watch a wave, or if there's nowhere safe to feed.
+
+- Proved: no cell that a castle reaches into holds any liquid, and no droplet's center is inside
+  one.
+- Proved: no bird's feet are inside one, to the nearest tenth of a cell, and no bird feeds with a
+  castle in its column or the three to each side. The rules above about running hold with castles
+  too.
+- Only tested: the working out of a castle's top from its sand, which those claims share with the
+  code. So are that birds hop at full speed, cross and get to feed, and that waves are held back.
 
 **A castle never gains sand, and loses it only to moving water, unless you level it.**
 
-Faster water wears it more, starting on the side that's struck, and what it loses settles around its
-foot. With a quarter or less left, it slumps into ordinary sand. The surf moves no other sand. A wave
-counts when moving water touches it after a second or more with none.
+Water is **touching** a castle if a cell that's at least half water is right on top of one of its
+columns, or against a wall, from the beach's surface up. It's **moving** if the current in that cell
+is over 3 cells a second. Droplets don't count. Each such cell takes sand in proportion to the
+square of its speed, from the columns on its side, and that sand settles within about 24 columns.
+With a quarter or less left, the castle slumps into a mound. In Surf, one at column 170 lasts about
+75 seconds.
+
+A wave counts when moving water touches it after a second or more with none. A caption's percentage
+is rounded up, but it says 100 only for a castle that's whole.
 
 Shaping in a castle's columns levels it, and a ready-made beach levels them all. Shaping elsewhere
-leaves it riding on the sand under it, unless that lifts its top above 47, which levels it too.
+leaves it riding on the sand under it, so its top may lean, unless that lifts it above 47, which
+levels it too. The lighthouse and the grass go by the ordinary sand alone, and stand behind any
+castle.
+
+- Proved: no column of a castle ever gains sand, and building one takes none from the others.
+- Proved, at each step: a castle that's still standing has lost sand only if moving water was
+  touching it. None falls without that either, unless sand is being shaped or is sliding to a chosen
+  beach.
+- Only tested: the current's speed in a cell, that moving water does wear a castle, by how much and
+  where, when it falls, and the count of waves. So are where the lost sand settles, that it's no
+  steeper than a dune, that the surf moves no other sand, and which castles shaping levels.
 
 **The amount of sand stays the same.** It's proved that no method of the sea changes the number of
-solid cells. That the beach which is drawn keeps its area, and that the cells follow it, are only
-tested.
+solid cells. That the beach and the castles which are drawn keep their area between them, and that
+the beach's cells follow it, are only tested.
 
 **The controls** are only tested, and how it all looks was judged by eye. The sound is tested only
 for playing without an error, and nobody has listened to it.
@@ -153,12 +186,13 @@ chosen again.
 
 ## The code
 
-It's all in site/src. The first three groups have no vars or views, and run as Wasm.
+It's all in site/src. The first four groups have no vars or views, and run as Wasm.
 
 | Part | Files |
 |-|-|
 | The counts | `liquid` and `sea` make every move of every unit. The physics only proposes them. |
 | The physics | `current` is the flow, `boundary` carries the liquids with it, and `spray` makes the droplets. `beach`, `glass` and `motion` are the sand, the bottle and its rocking. |
+| The castles | `castle` is one of them, and `beach` carries them. `plot` says where one fits, and `wash` finds the water that wears it. |
 | The birds | `shore` is what can be seen, `bird` decides, `spacing` finds it room, and `flock` feeds them. |
 | One frame | `world` steps it all 120 times a second and gives a `scene`, with help from `outline`, `light` and `foam`. |
 | The page | `state` has what a person can do, with `grip` and `trowel`, `stage` has the frame loop, and paint/ draws. |
@@ -168,5 +202,6 @@ fixed unevenness along the bottle gives curls somewhere to start. Foam is only d
 frames a second, the surf slows down.
 
 It uses Stet's look, icons, dialog and shortcuts. It leaves extra/zoomable and extra/gestures, which
-turn a drag into a pan, because here a drag tips the bottle and the close-up steers itself. It leaves
-extra/data_table because the five birds are a row of captions, with nothing to sort or filter.
+turn a drag into a pan, because here a drag tips the bottle and the close-up steers itself. It
+leaves extra/data_table because the birds and the castles are rows of captions, with nothing to sort
+or filter.

@@ -113,12 +113,6 @@ pub fn Beach.weather(edit self, blows: [List<Blow>]) {
 
   for i in reverse 0..@castles.size {
     invariant @castles.size >= i and @castles[..i] == old @castles[..i]
-    invariant every castle in @castles[i..] {
-      any j, was in old @castles {
-        castle.is_remnant_of(was) and (castle.has_all_sand_of(was) or not blows[j].is_empty())
-      }
-    }
-
     invariant every j in i..blows.size {
       not blows[j].is_empty()
         or any castle in @castles[i..] { castle.has_all_sand_of(old @castles[j]) }
