@@ -265,6 +265,16 @@ fn Bird.has_come_to_castle(self, shore: Shore) -> Bool {
   shore.has_castle_near(@column(), reach + 1)
 }
 
+// How far it would have to go on to be past any castles that it has come to.
+fn Bird.columns_to_cross(self, shore: Shore) -> Int {
+  var column = @column()
+  while 0 < column < grid.columns - 1 and shore.has_castle_near(column, reach + 1) {
+    column += @facing.step
+  }
+
+  (column - @column()).abs()
+}
+
 // It can't feed by a castle, so it keeps clear of those too, unless it has a wave to watch.
 fn Bird.places_avoided(self, shore: Shore, taken: [F64]) -> List<F64> {
   if @is_wary_of(:left) or @is_wary_of(:right) { taken } else { taken + shore.castle_places() }
@@ -272,13 +282,8 @@ fn Bird.places_avoided(self, shore: Shore, taken: [F64]) -> List<F64> {
 
 // Safe sand that's clearer of the others. It keeps to one that it has chosen, while that's safe.
 fn Bird.place_aside(self, shore: Shore, taken: [F64]) -> Int? {
-  // One that has come up to a castle goes on over it if it can, or none would ever cross.
-  turning_cost = if @has_come_to_castle(shore) {
-    furthest_past_castles
-  } else {
-    spacing.usual_turning_cost
-  }
-
+  // One that has come up to a castle would rather go on over it, or none would ever cross.
+  turning_cost = spacing.usual_turning_cost + @columns_to_cross(shore)
   most = if shore.spots.any(spot => spot.has_castle) {
     furthest_past_castles
   } else {

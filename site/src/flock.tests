@@ -139,13 +139,9 @@ test "on a small island the flock stays down, doesn't dither, and takes turns to
 type Gap = Int where 0 <= it <= 16
 type Castles = Int where 1 <= it <= 3
 
-test "wherever castles stand, no bird dithers or flies from a calm sea, and each gets to feed" (
-  gaps: [Gap; 3],
-  castles: Castles,
-  offsets: [Offset; 5],
-) {
+fn expect_to_feed_among_castles(gaps: [Gap], offsets: [Offset; 5]) {
   var shore = flat_shore(column => column <= 105), last = 105
-  for gap in gaps[..castles] {
+  for gap in gaps {
     shore = with_castle(shore, last + gap + 5)
     last += gap + 9
   }
@@ -162,4 +158,16 @@ test "wherever castles stand, no bird dithers or flies from a calm sea, and each
     expect path.count(bird => bird.activity == :feeding) > 120
     expect_no_dithering(path)
   }
+}
+
+test "wherever castles stand, no bird dithers or flies from a calm sea, and each gets to feed" (
+  gaps: [Gap; 3],
+  castles: Castles,
+  offsets: [Offset; 5],
+) {
+  expect_to_feed_among_castles(gaps[..castles], offsets)
+}
+
+test "a bird doesn't trek past every castle for a place to feed, when there's one just behind it" {
+  expect_to_feed_among_castles([8, 14, 15], [0; 5])
 }
