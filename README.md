@@ -137,8 +137,9 @@ again, for building, shaping and feeding.
 
 **A castle is solid.**
 
-It hides water as a dune does, since the birds' survey counts it as sand. Birds hop over it, and
-stay on top only to watch a wave, or if there's nowhere safe to feed.
+It hides water as a dune does, since the birds' survey counts it as sand. Birds hop over it. One
+that finds the far side too near the water watches from the top for about four seconds, or longer
+while a wave is close, and then turns back to feed behind it.
 
 - Proved: no cell that a castle reaches into holds any liquid, and no droplet's center is inside
   one.

@@ -24,6 +24,9 @@ const furthest_aside = 25
 // This is enough to get past three castles as well, and the sand beside them where it can't feed.
 const furthest_past_castles = furthest_aside + 45
 
+// A bird waits this long on a castle for the water to go out, which is most of a wave.
+const patience = 4.0
+
 // A hop rises or falls no faster than this, in cells a second.
 const hop_speed = 90.0
 
@@ -87,6 +90,7 @@ pub fn Bird.is_on_dry_sand(self, shore: Shore) -> Bool {
     and not @is_by_castle(shore)
 }
 
+pub fn Bird.is_on_castle(self, shore: Shore) -> Bool { shore.spots[@column()].has_castle }
 pub fn Bird.is_by_castle(self, shore: Shore) -> Bool { shore.has_castle_near(@column(), reach) }
 
 pub spec fn Bird.is_in_castle(self, shore: Shore) -> Bool {
@@ -235,7 +239,9 @@ fn Bird.activity_at_ease(self, shore: Shore, others: [Bird]) -> Activity {
   // It doesn't stop on top of another bird or by a castle, but once it's feeding it holds its
   // ground.
   is_stopping = pastime == :watching or (pastime == :feeding and @activity != :feeding)
-  if is_stopping and @place_aside(shore, taken) is not none { return :strolling }
+  if is_stopping and @place_aside(shore, taken) is some(place) {
+    return if @would_keep_watch(place, shore, taken) { :watching } else { :strolling }
+  }
 
   if pastime != :feeding { return pastime }
   if @is_on_dry_sand(shore) {
@@ -244,6 +250,17 @@ fn Bird.activity_at_ease(self, shore: Shore, others: [Bird]) -> Activity {
 
   // There's nothing to probe for in bare glass or a castle, so it paces about.
   if @activity == :strolling { :watching } else { :strolling }
+}
+
+// On a castle, a bird watches the water for a while before it will make for a place further inland.
+fn Bird.would_keep_watch(self, place: Int, shore: Shore, taken: [F64]) -> Bool {
+  side = @worry()?.side else return false
+  is_leaving = @goal is some(goal) and (goal - @column()) * side.step < 0
+  @is_on_castle(shore)
+    and (place - @column()) * side.step < 0
+    and not is_leaving
+    and (@activity != :watching or @activity_time < patience)
+    and taken.all(other => (other - @position.x).abs() >= elbow_room)
 }
 
 pub fn Bird.has_room_to_feed(self, others: [Bird]) -> Bool {
@@ -261,10 +278,6 @@ fn places_taken(others: [Bird]) -> List<F64> {
     .map(other => if other.goal is some(column) { F64(column) + 0.5 } else { other.position.x })
 }
 
-fn Bird.has_come_to_castle(self, shore: Shore) -> Bool {
-  shore.has_castle_near(@column(), reach + 1)
-}
-
 // How far it would have to go on to be past any castles that it has come to.
 fn Bird.columns_to_cross(self, shore: Shore) -> Int {
   var column = @column()
@@ -275,9 +288,11 @@ fn Bird.columns_to_cross(self, shore: Shore) -> Int {
   (column - @column()).abs()
 }
 
-// It can't feed by a castle, so it keeps clear of those too, unless it has a wave to watch.
+// It can't feed by a castle, so it keeps clear of those too, unless it's on one with a wave to
+// watch.
 fn Bird.places_avoided(self, shore: Shore, taken: [F64]) -> List<F64> {
-  if @is_wary_of(:left) or @is_wary_of(:right) { taken } else { taken + shore.castle_places() }
+  is_lookout = @is_on_castle(shore) and (@is_wary_of(:left) or @is_wary_of(:right))
+  if is_lookout { taken } else { taken + shore.castle_places() }
 }
 
 // Safe sand that's clearer of the others. It keeps to one that it has chosen, while that's safe.
@@ -489,9 +504,7 @@ fn Bird.heading(self, worry: Worry?, shore: Shore, taken: [F64]) -> Side {
     return if goal < @column() { :left } else { :right }
   }
 
-  // A castle's wall isn't a slope, and doesn't turn it back.
-  Worry { side, slack } = worry
-    else return if @has_come_to_castle(shore) { @facing } else { shore.downhill_from(@column()) }
+  Worry { side, slack } = worry else return shore.downhill_from(@column())
   match @activity {
     :running => side.opposite()
     :strolling if @activity_time > 0.0 => @facing

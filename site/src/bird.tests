@@ -431,3 +431,17 @@ test "a bird that's behind a row of castles crosses them all, and feeds by the s
 
   expect bird.column() < 125
 }
+
+test "a bird waits on a castle for the water to go out, and after four seconds turns back" {
+  goes_out = each(false, true)
+  var bird = bird_at(146.5, timid), step = 0
+  while bird.activity != :feeding {
+    edge = if goes_out and step > 240 { max(130 - (step - 240) / 12, 115) } else { 130 }
+    bird.advance(with_castle(water_up_to(edge), 150), 1.0 / 120.0)
+    step += 1
+    if step < (if goes_out { 240 } else { 475 }) { expect bird.activity == :watching }
+    expect step < 800
+  }
+
+  expect if goes_out { bird.column() <= 142 } else { bird.column() >= 158 }
+}

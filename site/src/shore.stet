@@ -159,8 +159,11 @@ pub fn Shore.highest_crest_near(self, column: Column) -> Tenths {
   highest
 }
 
+// A castle's wall isn't a slope, or birds that were behind one would never go back over it.
 pub fn Shore.downhill_from(self, column: Column) -> Side {
-  (before, after) = (max(column - 4, 0), min(column + 4, columns - 1))
+  var before = max(column - 4, 0), after = min(column + 4, columns - 1)
+  if @spots[before].has_castle { before = column }
+  if @spots[after].has_castle { after = column }
   if @spots[after].sand < @spots[before].sand { :right } else { :left }
 }
 

@@ -1,4 +1,4 @@
-import ./helpers { flat_shore, with_dune }
+import ./helpers { flat_shore, with_castle, with_dune }
 import ./vector { Vector }
 
 const eye = 130
@@ -100,4 +100,10 @@ test "a castle hides the sea from an eye behind it, but not from one on top" {
   shore = Shore.survey(sea, beach)
   expect shore.front_seen(174, shore.spots[174].sand + 40, :left) is none
   expect shore.spots[161].sand == 403 and shore.front_seen(161, 443, :left) is not none
+}
+
+test "the way downhill from behind a castle is back over it" {
+  var slope = flat_shore(_ => false)
+  for column, edit spot in slope.spots { spot.sand = column / 2 }
+  expect with_castle(slope, 150).downhill_from(each(142, 158)) == :left
 }

@@ -507,6 +507,12 @@ test "in lapping water every bird feeds, on both sides of a castle and never bes
     steps.push(birds)
   }
 
+  // They don't stay shut behind it, but come back over for what the waves have left.
+  expect steps[30 * 120..].any(
+    birds => birds.any(bird => bird.activity == :feeding and bird.column() < 158)
+  )
+  expect world.flock.members.sum(member => member.morsels) >= 5
+
   // It's been worn, but it still stands on all of its columns.
   expect every column in 161..=169 { world.beach.has_castle(column) }
   expect every column in 158..=172 { not places.has(column) }
