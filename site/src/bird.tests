@@ -445,3 +445,9 @@ test "a bird waits on a castle for the water to go out, and after four seconds t
 
   expect if goes_out { bird.column() <= 142 } else { bird.column() >= 158 }
 }
+
+test "a bird at the back of a castle sets off over it, whether the hidden water is in or out" {
+  var bird = bird_at(156.5, bold)
+  bird.advance(with_castle(water_up_to(each(110, 145)), 150), frame)
+  expect bird.front(:left) is none and bird.position.x < 156.5
+}
