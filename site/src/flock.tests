@@ -1,4 +1,6 @@
-import ./helpers { expect_no_dithering, flat_shore, has_pair_within, with_castle }
+import ./helpers {
+  expect_no_dithering, flat_shore, has_pair_within, sloping_shore, up_from, with_castle,
+}
 import ./shore { Side }
 
 const frame = 1.0 / 60.0
@@ -170,4 +172,44 @@ test "wherever castles stand, no bird dithers or flies from a calm sea, and each
 
 test "a bird doesn't trek past every castle for a place to feed, when there's one just behind it" {
   expect_to_feed_among_castles([8, 14, 15], [0; 5])
+}
+
+// From one to three castles on a sloping beach. The first one's foot is 90 columns inland.
+data Fort { sea: Side, count: Castles, gaps: [Gap; 2] }
+
+const foot = 90
+
+fn Fort.middles(self) -> List<Int> {
+  List.filled_by(@count, i => foot + 4 + 9 * i + @gaps[..i].sum())
+}
+
+fn Fort.back(self) -> Int { foot + 9 * @count + @gaps[..@count - 1].sum() }
+fn Fort.shore(self, edge: Int) -> Shore { sloping_shore(@sea, edge, @middles()) }
+
+fn Fort.flock_behind(self, offsets: [Offset; 5]) -> Flock {
+  var flock = new_flock()
+  for i, edit member in flock.members {
+    member.bird.position.x = F64(up_from(@sea, @back() + offsets[i] / 2)) + 0.5
+    member.bird.position.y = member.bird.ground(@shore(0))
+  }
+
+  flock
+}
+
+// How many columns short of the castles the water stops.
+type Shortfall = Int where 1 <= it <= 60
+
+test "until a bird sees the water behind some castles, where it is makes no difference" (
+  fort: Fort,
+  offsets: [Offset; 5],
+  shortfalls: [Shortfall; 2],
+) {
+  shores = shortfalls.map(shortfall => fort.shore(foot - shortfall))
+  var flocks = List.filled(2, fort.flock_behind(offsets))
+  for _ in 0..10 * 60 {
+    for i, edit flock in flocks { flock.advance(shores[i], frame) }
+    birds = flocks.map(flock => flock.members.map(member => member.bird))
+    if (birds[0] + birds[1]).any(bird => bird.front(fort.sea) is not none) { return }
+    expect birds[0] == birds[1]
+  }
 }

@@ -3,7 +3,7 @@ import ./grid { Column, columns, rows }
 import ./liquid { units_per_cell }
 import ./scene { Scene }
 import ./sea { Sea }
-import ./shore { Shore, Spot }
+import ./shore { Shore, Side, Spot }
 import ./vector { Vector }
 
 // Level sand ten cells up, under two cells of water wherever `is_covered` says.
@@ -31,6 +31,27 @@ pub fn with_castle(take shore: Shore, middle: Int) -> Shore {
 
   shore
 }
+
+// The column that's so far up a beach whose sea is on this side.
+pub fn up_from(sea: Side, inland: Int) -> Int { if sea == :left { 42 + inland } else { 201 - inland } }
+
+// A beach that's about as steep as the strand, with castles, and a level sea that comes up to
+// `edge`. Those places are all counted inland.
+pub fn sloping_shore(sea: Side, edge: Int, castles: [Int]) -> Shore {
+  var shore = flat_shore(_ => false)
+  for column, edit spot in shore.spots {
+    inland = (up_from(sea, 0) - column) * sea.step
+    middle = castles.first_where(other => (other - inland).abs() <= 4)
+    sand = if middle is some(under) { sand_at(under + 4) + 60 } else { sand_at(inland) }
+    is_covered = inland <= edge
+    crest = if is_covered { sand_at(edge) + 5 } else { sand }
+    spot = Spot { sand, crest, is_covered, has_castle: middle is not none }
+  }
+
+  shore
+}
+
+fn sand_at(inland: Int) -> Int { 40 + 3 * max(inland - 20, 0) }
 
 // How high a column's water would stand if it all lay on the bed.
 pub fn level_at(sea: Sea, column: Column) -> F64 {
