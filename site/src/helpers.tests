@@ -33,7 +33,9 @@ pub fn with_castle(take shore: Shore, middle: Int) -> Shore {
 }
 
 // The column that's so far up a beach whose sea is on this side.
-pub fn up_from(sea: Side, inland: Int) -> Int { if sea == :left { 42 + inland } else { 201 - inland } }
+pub fn up_from(sea: Side, inland: Int) -> Int {
+  if sea == :left { 42 + inland } else { 201 - inland }
+}
 
 // A beach that's about as steep as the strand, with castles, and a level sea that comes up to
 // `edge`. Those places are all counted inland.
@@ -101,4 +103,10 @@ pub fn has_pair_within(birds: [Bird], gap: F64, activities: [Activity]) -> Bool 
   any i in 0..places.size {
     any j in 0..i { (places[i] - places[j]).abs() < gap }
   }
+}
+
+// Whether a bird is chasing water that it can see going out on this side.
+pub fn is_chasing_out(bird: Bird, sea: Side) -> Bool {
+  is_going_out = bird.front(sea) is not none and bird.lookout(sea).speed < -2.0
+  bird.activity == :chasing and bird.facing == sea and is_going_out
 }

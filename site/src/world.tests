@@ -3,7 +3,9 @@ import ./bird { Activity, Bird }
 import ./flock { Member }
 import ./glass
 import ./grid { cell_at, center_of, column_at }
-import ./helpers { expect_no_dithering, face_slope, has_pair_within, is_under_water }
+import ./helpers {
+  expect_no_dithering, face_slope, has_pair_within, is_chasing_out, is_under_water,
+}
 import ./motion { Pose, Swell }
 import ./shore { Side }
 
@@ -539,6 +541,88 @@ test "a bird at the foot of a castle on the strand runs up its wall from a wave"
   }
 
   expect bird.position.y == 40.3
+}
+
+// What the birds did in ten rockings of the cradle. Each rocking has the birds at each of its
+// steps.
+data Outing { rockings: List<List<List<Bird>>>, morsels: List<Int> }
+
+fn rock_ten_times(edit world: World, swell: Swell) -> Outing {
+  before = world.flock.members.map(member => member.morsels)
+  rockings = follow_birds(edit world, swell, 68).chunks(816).map(steps => steps.list())
+  morsels = List.filled_by(5, i => world.flock.members[i].morsels - before[i])
+  Outing { rockings, morsels }
+}
+
+// The sea is on the left of every beach that this is asked about.
+fn has_chase(steps: [List<Bird>]) -> Bool {
+  steps.any(birds => birds.any(bird => is_chasing_out(bird, :left)))
+}
+
+test "with a castle in the surf, the birds chase most waves, all eat, and seldom fly" {
+  set_time_limit(600s)
+  var world = with_castles([each(175, 180, 185)])
+  outing = rock_ten_times(edit world, :surf)
+  expect outing.rockings.count(has_chase) >= 8
+  expect outing.morsels.sum() >= 30 and outing.morsels.all(caught => caught >= 1)
+  steps = outing.rockings.flat_map(rocking => rocking)
+  expect share_spent(steps, :flying) <= 0.1
+  for i in 0..5 { expect_no_dithering(steps.map(birds => birds[i])) }
+}
+
+test "the birds keep coming back over two castles to chase the surf, and feed beyond both" {
+  set_time_limit(600s)
+  var world = with_castles([170, 183])
+  rockings = rock_ten_times(edit world, :surf).rockings
+  expect every first in 0..8 { rockings[first..first + 3].any(has_chase) }
+  expect middles_of(world) == [170, 183]
+  expect rockings[5..]
+    .flat_map(rocking => rocking)
+    .any(birds => birds.any(bird => bird.activity == :feeding and bird.column() < 166))
+}
+
+test "a castle that the water never reaches doesn't keep the birds from it" {
+  set_time_limit(600s)
+  var world = with_castles([185])
+  outing = rock_ten_times(edit world, :lapping)
+  expect is_whole(world) and outing.rockings.count(has_chase) >= 9 and outing.morsels.sum() >= 40
+}
+
+fn calm_beach_with_castle(shape: Shape, middle: Int) -> World {
+  var world = new_world()
+  world.choose_beach(shape)
+  wait(edit world, Controls {}, 34)
+  expect world.build(middle) is none
+  world
+}
+
+test "the birds chase the surf past a castle on the bank" {
+  set_time_limit(600s)
+  var world = calm_beach_with_castle(:bank, 158)
+  expect rock_ten_times(edit world, :surf).rockings.count(has_chase) >= 8
+}
+
+test "birds by the island's quiet pool cross a castle on its crest, to the side that has waves" {
+  set_time_limit(600s)
+  var world = calm_beach_with_castle(:island, 132)
+  expect world.flock.members.all(member => member.bird.column() > 150)
+  outing = rock_ten_times(edit world, :lapping)
+  expect outing.rockings.count(has_chase) >= 8 and outing.morsels.sum() >= 30
+}
+
+test "beside a calm sea a castle hides the water, and the birds stay down and mostly feed" {
+  set_time_limit(600s)
+  var world = with_castles([165])
+  steps = follow_birds(edit world, :still, 60)
+  expect share_spent(steps, :flying) == 0.0 and share_spent(steps, :feeding) >= 0.4
+  behind = steps.flat_map(birds => birds.filter(bird => bird.last_eye.column == 174))
+  expect not behind.is_empty() and behind.all(bird => bird.front(:left) is none)
+}
+
+test "with no castle, each bird catches just what it always has in ten rockings of surf" {
+  set_time_limit(600s)
+  var world = new_world()
+  expect rock_ten_times(edit world, :surf).morsels == [19, 16, 11, 13, 10]
 }
 
 // Returns how many castles were built.
