@@ -1,5 +1,7 @@
+import math { tau }
 import ./helpers {
-  expect_no_dithering, flat_shore, has_pair_within, sloping_shore, up_from, with_castle,
+  expect_no_dithering, flat_shore, has_pair_within, is_chasing_out, sloping_shore, up_from,
+  with_castle,
 }
 import ./shore { Side }
 
@@ -189,7 +191,7 @@ fn Fort.shore(self, edge: Int) -> Shore { sloping_shore(@sea, edge, @middles()) 
 fn Fort.flock_behind(self, offsets: [Offset; 5]) -> Flock {
   var flock = new_flock()
   for i, edit member in flock.members {
-    member.bird.position.x = F64(up_from(@sea, @back() + offsets[i] / 2)) + 0.5
+    member.bird.position.x = F64(up_from(@sea, @back() + offsets[i] / 3)) + 0.5
     member.bird.position.y = member.bird.ground(@shore(0))
   }
 
@@ -212,4 +214,53 @@ test "until a bird sees the water behind some castles, where it is makes no diff
     if (birds[0] + birds[1]).any(bird => bird.front(fort.sea) is not none) { return }
     expect birds[0] == birds[1]
   }
+}
+
+// The sea comes up to the castles or stops short of them, and goes out by its run. Its period is in
+// tenths of a second, and it starts so many tenths of the way through one.
+type Short = Int where 1 <= it <= 15
+type Run = Int where 45 <= it <= 70
+type Period = Int where 60 <= it <= 90
+type Phase = Int where 0 <= it <= 9
+data Surf { shortfall: Short, run: Run, period: Period, phase: Phase }
+
+fn Surf.edge_at(self, step: Int) -> Int {
+  turns = F64(step) / F64(6 * @period) + F64(@phase) / 10.0
+  foot - @shortfall - (F64(@run) * (0.5 - 0.5 * (tau * turns).cos())).round().to_int_clamped()
+}
+
+// What the flock did in one wave, and who fed on the seaward side of every castle.
+data Showing { has_chased: Bool = false, diners: Set<Name> = Set() }
+
+fn meet_wave(edit flock: Flock, fort: Fort, surf: Surf) -> Showing {
+  var showing = Showing {}
+  for step in 0..6 * surf.period {
+    flock.advance(fort.shore(surf.edge_at(step)), frame)
+    for member in flock.members {
+      bird = member.bird
+      expect bird.activity != :flying
+      if is_chasing_out(bird, fort.sea) { showing.has_chased = true }
+      is_seaward = (bird.column() - up_from(fort.sea, foot)) * fort.sea.step > 0
+      if is_seaward and bird.activity == :feeding { showing.diners.add(member.name) }
+    }
+  }
+
+  showing
+}
+
+fn expect_to_follow_surf(fort: Fort, surf: Surf, offsets: [Offset; 5]) {
+  var flock = fort.flock_behind(offsets)
+  waves = List.filled_by(10, _ => meet_wave(edit flock, fort, surf))
+  expect waves.count(wave => wave.has_chased and not wave.diners.is_empty()) >= 8
+  expect Name.all.all(name => waves.any(wave => wave.diners.has(name)))
+  expect flock.members.sum(member => member.morsels) >= 30
+}
+
+test "wherever castles stand, the birds come over them on foot to chase each wave and feed" (
+  fort: Fort,
+  surf: Surf,
+  offsets: [Offset; 5],
+) {
+  set_time_limit(120s)
+  expect_to_follow_surf(fort, surf, offsets)
 }
