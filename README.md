@@ -137,9 +137,7 @@ again, for building, shaping and feeding.
 
 **A castle is solid.**
 
-It hides water as a dune does, since the birds' survey counts it as sand. Birds hop over it. One
-that finds the far side too near the water watches from the top for about four seconds, or longer
-while a wave is close, and then turns back to feed behind it.
+It hides water as a dune does, since the birds' survey counts it as sand. Birds hop over it.
 
 - Proved: no cell that a castle reaches into holds any liquid, and no droplet's center is inside
   one.
@@ -147,7 +145,23 @@ while a wave is close, and then turns back to feed behind it.
   castle in its column or the three to each side. The rules above about running hold with castles
   too.
 - Only tested: the working out of a castle's top from its sand, which those claims share with the
-  code. So are that birds hop at full speed, cross and get to feed, and that waves are held back.
+  code. So are that birds hop at full speed, and that waves are held back.
+
+**Birds come back over a castle to chase the waves.**
+
+A bird that's behind castles dashes over them all, if it has seen a wave on that side in the last
+ten seconds, sees water there, or finds that the sand falls away beyond them. Its caption says
+**scouting** until it has seen the water going out, and then **chasing**. It doesn't stop to feed
+until it's past the last castle, and the bold go further, which leaves the nearest sand for the
+timid. Water that a castle hides has no say in where it walks.
+
+One that finds the far side too near the water watches from the top for about four seconds, or
+longer while a wave is close, and turns back to feed behind it. It leaves sooner if it's alarmed or
+crowded. It tries again after a second if it has lately seen a wave, or when it sees water going
+out. Otherwise it rests for 16 to 20 seconds, so a bird may miss the first few waves after a calm.
+
+- Only tested: all of this, in the real surf and with made-up waves on either side of up to three
+  castles. So is that with no castle the birds catch just what they always have.
 
 **A castle never gains sand, and loses it only to moving water, unless you level it.**
 

@@ -1,7 +1,7 @@
 // One sandpiper. It looks, then it decides, and then it moves. Times are in seconds.
 import ./glass
 import ./grid { Column, column_at }
-import ./shore { Front, Shore, Side, Tenths, tenths }
+import ./shore { Front, Shore, Side, Tenths, sight_range, tenths }
 import ./spacing { Room, elbow_room }
 import ./vector { Vector }
 
@@ -27,6 +27,19 @@ const furthest_past_castles = furthest_aside + 45
 // A bird waits this long on a castle for the water to go out, which is most of a wave.
 const patience = 4.0
 
+// A bird expects more waves for this long after it has seen one. A ripple makes a front skip a
+// column or two, which passes for 8 columns a second, so a wave has to be faster than that.
+const wave_memory = 10.0
+const wave_speed = 9.0
+
+// A bird that has turned back on a castle waits this long to try again, if there's surf.
+const shelter_time = 1.0
+
+// Otherwise it takes a short rest and a long one by turns. At an even pace, each look could come
+// just as a wave stood still at its height, and it would never learn that the sea wasn't calm.
+const short_rest = 16.0
+const long_rest = 19.5
+
 // A hop rises or falls no faster than this, in cells a second.
 const hop_speed = 90.0
 
@@ -34,6 +47,7 @@ pub table Activity | speed: F64 {
   watching         | 0.0
   feeding          | 0.0
   strolling        | 7.0
+  scouting         | 17.0
   chasing          | 17.0
   running          | 25.0
   flying           | 24.0
@@ -45,10 +59,25 @@ pub table Activity | speed: F64 {
 pub type Margin = Int where reach < it <= 30
 pub data Temper { margin: Margin, lead_time: F64, probe_time: F64 }
 
-// What a bird knows of one side: the front that it sees there, and how fast that's coming.
-pub data Lookout { front: Front? = none, speed: F64 = 0.0 }
+// What a bird knows of one side: the front that it sees there, and how fast that's coming. It also
+// recalls when it last saw a wave there, and when it last turned its back on that side at a castle.
+pub data Lookout {
+  front: Front? = none,
+  speed: F64 = 0.0,
+  since_wave: F64 = wave_memory,
+  since_turning_back: F64 = long_rest,
+  is_rest_long: Bool = true,
+}
 
 fn Lookout.is_surging(self) -> Bool { @speed > 6.0 }
+fn Lookout.is_ebbing(self) -> Bool { @speed < -6.0 }
+fn Lookout.has_surf(self) -> Bool { @since_wave < wave_memory }
+
+// Whether it's too soon to go over a castle to this side again.
+fn Lookout.is_put_off(self) -> Bool {
+  rest = if @is_rest_long { long_rest } else { short_rest }
+  not @is_ebbing() and @since_turning_back < if @has_surf() { shelter_time } else { rest }
+}
 
 // Whether it's still water whose near edge is under a brow. A bird that chased that would be
 // startled back from the brow, over and over.
@@ -67,7 +96,7 @@ pub data Bird {
   activity: Activity = :watching,
   activity_time: F64 = 0.0,
 
-  // The column that it's strolling to, if it's stepping aside from another bird.
+  // The column that it's making for, if it's stepping aside or dashing over a castle.
   goal: Int? = none,
 
   // This rises toward 1 in flight. A weary bird settles for less room.
@@ -132,7 +161,7 @@ pub proof fn judges_each_side_alone(bird: Bird, other: Lookout) {
 // As the dry sand runs short every bird lets the water come closer, so that they spread out over
 // what's left and don't all pile up against the glass.
 fn Bird.share_of_sand(self, side: Side) -> Int {
-  front = @front(side) else return shore.sight_range
+  front = @front(side) else return sight_range
   far_end = if side == :left { rightmost } else { leftmost }
   sand_left = (column_at(far_end) - front.column).abs()
 
@@ -183,10 +212,17 @@ fn Bird.look_to(self, side: Side, eye: Eye, shore: Shore, seconds: F64) -> Looko
     glimpsed_speed = F64(((before.column - now.column) * side.step).clamp(-2, 2)) / seconds
   }
 
-  speed = @lookout(side).speed
+  was = @lookout(side)
+
+  // A hop at the foot of a wall may show it the water, and it may turn back from there too.
+  has_had_a_look = @is_on_castle(shore) or (@is_by_castle(shore) and was.front is not none)
+  has_turned_back = has_had_a_look and @facing != side
   Lookout {
     front: shore.front_seen(eye.column, eye.height, side),
-    speed: speed + (glimpsed_speed - speed) * min(4.0 * seconds, 1.0),
+    speed: was.speed + (glimpsed_speed - was.speed) * min(4.0 * seconds, 1.0),
+    since_wave: if was.speed.abs() > wave_speed { 0.0 } else { was.since_wave + seconds },
+    since_turning_back: if has_turned_back { 0.0 } else { was.since_turning_back + seconds },
+    is_rest_long: was.is_rest_long != (has_turned_back and was.since_turning_back > shelter_time),
   }
 }
 
@@ -234,6 +270,7 @@ fn Bird.activity_at_ease(self, shore: Shore, others: [Bird]) -> Activity {
   claim if result == :feeding { @is_on_dry_sand(shore) and @has_room_to_feed(others) }
 
   taken = places_taken(others)
+  if @place_past_castles(shore, taken) is some(place) { return @gait_to(place) }
   pastime = if shore.is_dry_around(@column(), reach) { @pastime(shore, taken) } else { :watching }
 
   // It doesn't stop on top of another bird or by a castle, but once it's feeding it holds its
@@ -252,13 +289,73 @@ fn Bird.activity_at_ease(self, shore: Shore, others: [Bird]) -> Activity {
   if @activity == :strolling { :watching } else { :strolling }
 }
 
+// Where a bird dashes to, if castles stand between it and the sea. A wave is out for only a few
+// seconds, so it can't stroll over them, or wait behind them until it happens to see it go.
+fn Bird.place_past_castles(self, shore: Shore, taken: [F64]) -> Int? {
+  if @is_probing() or @is_wary_of(:left) or @is_wary_of(:right) { return none }
+  if @place_past_castles_on(@facing, shore, taken) is some(place) { return place }
+  @place_past_castles_on(@facing.opposite(), shore, taken)
+}
+
+fn Bird.place_past_castles_on(self, side: Side, shore: Shore, taken: [F64]) -> Int? {
+  last_castle = try @last_castle(side, shore)
+  (lookout, is_under_way) = (@lookout(side), @is_dashing_to(side))
+  if not is_under_way and not @would_cross(side, last_castle, shore) { return none }
+
+  // The bold go further, which leaves the nearest sand for the timid.
+  wanted = max(last_castle + reach + 1 + max(10 - @temper.margin / 2, 0), 0)
+  most = @safe_columns(side, sight_range, shore)
+  avoided = taken + shore.castle_places()
+  clear = spacing.shortest_dash(@position.x, side, min(wanted, most), most, avoided)
+
+  // With no place to stop yet, it still goes up for a look, or follows a wave as far as it dares.
+  is_climbing = is_under_way and last_castle > 0 and not @is_on_castle(shore)
+  is_following = lookout.is_ebbing() or (is_under_way and lookout.has_surf())
+  distance = clear else if lookout.front is none or is_climbing or is_following { most } else { 0 }
+  if distance > 0 { @column() + side.step * distance } else { none }
+}
+
+// How far it is to the last column of castle before the water that it sees on one side. That's
+// negative if the bird has already passed it.
+fn Bird.last_castle(self, side: Side, shore: Shore) -> Int? {
+  for distance in reverse -sight_range..=(@front(side)?.distance else grid.columns) {
+    if shore.has_castle(@column() + side.step * distance) { return distance }
+  }
+
+  none
+}
+
+// It goes where it has lately seen a wave. If it has seen none, it goes to water that it sees, or
+// where the sand falls away as if there might be some.
+fn Bird.would_cross(self, side: Side, last_castle: Int, shore: Shore) -> Bool {
+  lookout = @lookout(side)
+  if last_castle < 0 or lookout.is_put_off() { return false }
+  if @left.has_surf() or @right.has_surf() { return lookout.has_surf() }
+  beyond = column_at(@position.x + F64(side.step * (last_castle + reach + 1)))
+  lookout.front is not none or shore.downhill_from(beyond) == side
+}
+
+fn Bird.is_dashing_to(self, side: Side) -> Bool {
+  @activity is :scouting | :chasing and @has_goal_on(side)
+}
+
+fn Bird.has_goal_on(self, side: Side) -> Bool {
+  @goal is some(goal) and (goal - @column()) * side.step > 0
+}
+
+// It's only scouting until it has seen the water going out.
+fn Bird.gait_to(self, place: Int) -> Activity {
+  side: Side = if place < @column() { :left } else { :right }
+  is_chasing = @lookout(side).is_ebbing() or (@activity == :chasing and @is_dashing_to(side))
+  if is_chasing { :chasing } else { :scouting }
+}
+
 // On a castle, a bird watches the water for a while before it will make for a place further inland.
 fn Bird.would_keep_watch(self, place: Int, shore: Shore, taken: [F64]) -> Bool {
   side = @worry()?.side else return false
-  is_leaving = @goal is some(goal) and (goal - @column()) * side.step < 0
   @is_on_castle(shore)
     and (place - @column()) * side.step < 0
-    and not is_leaving
+    and not @has_goal_on(side.opposite())
     and (@activity != :watching or @activity_time < patience)
     and taken.all(other => (other - @position.x).abs() >= elbow_room)
 }
@@ -278,16 +375,6 @@ fn places_taken(others: [Bird]) -> List<F64> {
     .map(other => if other.goal is some(column) { F64(column) + 0.5 } else { other.position.x })
 }
 
-// How far it would have to go on to be past any castles that it has come to.
-fn Bird.columns_to_cross(self, shore: Shore) -> Int {
-  var column = @column()
-  while 0 < column < grid.columns - 1 and shore.has_castle_near(column, reach + 1) {
-    column += @facing.step
-  }
-
-  (column - @column()).abs()
-}
-
 // It can't feed by a castle, so it keeps clear of those too, unless it's on one with a wave to
 // watch.
 fn Bird.places_avoided(self, shore: Shore, taken: [F64]) -> List<F64> {
@@ -297,8 +384,6 @@ fn Bird.places_avoided(self, shore: Shore, taken: [F64]) -> List<F64> {
 
 // Safe sand that's clearer of the others. It keeps to one that it has chosen, while that's safe.
 fn Bird.place_aside(self, shore: Shore, taken: [F64]) -> Int? {
-  // One that has come up to a castle would rather go on over it, or none would ever cross.
-  turning_cost = spacing.usual_turning_cost + @columns_to_cross(shore)
   most = if shore.spots.any(spot => spot.has_castle) {
     furthest_past_castles
   } else {
@@ -307,8 +392,7 @@ fn Bird.place_aside(self, shore: Shore, taken: [F64]) -> Int? {
 
   room = Room { left: @safe_columns(:left, most, shore), right: @safe_columns(:right, most, shore) }
   avoided = @places_avoided(shore, taken)
-  clearer =
-    try spacing.clearer_column(@position.x, @facing, room, avoided, turning_cost: turning_cost)
+  clearer = try spacing.clearer_column(@position.x, @facing, room, avoided)
   goal = @goal else return clearer
   if goal != @column() and -room.left <= goal - @column() <= room.right { goal } else { clearer }
 }
@@ -317,10 +401,15 @@ fn Bird.place_aside(self, shore: Shore, taken: [F64]) -> Int? {
 fn Bird.safe_columns(self, side: Side, most: Int, shore: Shore) -> Int {
   if @is_wary_of(side) { return 0 }
   furthest = if @slack(side) is some(slack) { min(slack - 1, most) } else { most }
+
+  // From a castle on, it goes only by the front that it sees, which its slack allows for.
+  var has_met_castle = any ahead in 0..=reach { shore.has_castle(@column() + side.step * ahead) }
   for distance in 1..=furthest {
     column = @column() + side.step * distance
+    bill = column + side.step * reach
+    has_met_castle = has_met_castle or shore.has_castle(bill)
     is_on_beach = column_at(leftmost) <= column <= column_at(rightmost)
-    if not is_on_beach or shore.is_covered(column + side.step * reach) { return distance - 1 }
+    if not is_on_beach or (shore.is_covered(bill) and not has_met_castle) { return distance - 1 }
   }
 
   furthest
@@ -353,11 +442,15 @@ fn Bird.has_way_out(self, from: Side, shore: Shore) -> Bool {
   not (is_cornered or is_between_waves or shore.is_covered(@column() + away.step * reach))
 }
 
+fn Bird.is_probing(self) -> Bool {
+  @activity == :feeding and @activity_time < @temper.probe_time
+}
+
 // What a bird does while it feels safe.
 fn Bird.pastime(self, shore: Shore, taken: [F64]) -> Activity {
   claim result is not :running | :flying
 
-  if @activity == :feeding and @activity_time < @temper.probe_time { return :feeding }
+  if @is_probing() { return :feeding }
 
   // It goes after a wave in short dashes, with a stab at the sand between them.
   if @activity == :chasing and @activity_time > 1.2 * @temper.probe_time { return :feeding }
@@ -369,8 +462,11 @@ fn Bird.pastime(self, shore: Shore, taken: [F64]) -> Activity {
     dash = spacing.longest_dash(@position.x, worry.side, worry.slack - 2, avoided)
     worth_chasing = if @activity == :chasing { 0 } else { 5 }
 
+    // A short dash would end on top of any castle that's in the way.
+    is_open = not (@last_castle(worry.side, shore) is some(distance) and distance >= 0)
+
     // One that's stepping aside feeds before it chases again, or it could go to and fro unfed.
-    if is_spent and dash > worth_chasing and @goal is none { return :chasing }
+    if is_spent and is_open and dash > worth_chasing and @goal is none { return :chasing }
   }
 
   match @activity {
@@ -445,7 +541,12 @@ pub fn Bird.advance(edit self, shore: Shore, seconds: F64, others: [Bird] = []) 
   self = @looking(shore, seconds)
   (activity, worry) = (@choose(shore, others: others), @worry())
   taken = places_taken(others)
-  @goal = if activity == :strolling { @place_aside(shore, taken) } else { none }
+  @goal = match activity {
+    :strolling => @place_aside(shore, taken)
+    :scouting | :chasing => @place_past_castles(shore, taken)
+    else => none
+  }
+
   @activity_time = if activity == @activity { @activity_time + seconds } else { 0.0 }
   @activity = activity
   @tire_or_rest(shore, seconds)

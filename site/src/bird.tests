@@ -451,3 +451,26 @@ test "a bird at the back of a castle sets off over it, whether the hidden water 
   bird.advance(with_castle(water_up_to(each(110, 145)), 150), frame)
   expect bird.front(:left) is none and bird.position.x < 156.5
 }
+
+test "a bird scouts over a castle, and is chasing only once it has seen the water go out" {
+  is_ebbing = each(false, true)
+  var bird = bird_at(160.5, bold), gaits = List<Activity>()
+  for step in 0..90 {
+    bird.advance(with_castle(water_up_to(if is_ebbing { 125 - step / 3 } else { 110 }), 150), frame)
+    if bird.is_on_castle(with_castle(water_up_to(0), 150)) or gaits.is_empty() {
+      if gaits.last() != bird.activity { gaits.push(bird.activity) }
+    }
+  }
+
+  expect gaits == if is_ebbing { [:scouting, :chasing] } else { [:scouting] }
+  expect bird.column() <= 142
+}
+
+test "a bird looks over a castle where the sand falls away, unless it has surf on its own side" {
+  has_surf = each(false, true)
+  var shore = with_castle(water_up_to(100), 150), bird = bird_at(125.5, bold)
+  for column in 155..170 { shore.spots[column].sand = 255 - column }
+  if has_surf { bird.left.since_wave = 0.0 }
+  bird.advance(shore, frame)
+  expect (bird.activity == :scouting) == not has_surf
+}

@@ -264,3 +264,12 @@ test "wherever castles stand, the birds come over them on foot to chase each wav
   set_time_limit(120s)
   expect_to_follow_surf(fort, surf, offsets)
 }
+
+test "a bird sets off over castles that reach further than it can see" {
+  fort = Fort { sea: each(Side.left, Side.right), count: 3, gaps: [15, 12] }
+  expect_to_follow_surf(fort, Surf { shortfall: 6, run: 50, period: 78, phase: 7 }, [24; 5])
+}
+
+test "a bird that glimpses a calm sea as it hops at a wall doesn't keep hopping there unfed" {
+  expect_to_feed_among_castles([0, 6], [0; 5])
+}

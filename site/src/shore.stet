@@ -102,6 +102,10 @@ pub fn Shore.is_covered(self, column: Int) -> Bool {
   0 <= column < columns and @spots[column].is_covered
 }
 
+pub fn Shore.has_castle(self, column: Int) -> Bool {
+  0 <= column < columns and @spots[column].has_castle
+}
+
 pub fn Shore.is_dry_around(self, column: Column, reach: Int) -> Bool {
   claim result
     == every other, spot in @spots { (other - column).abs() > reach or not spot.is_covered }

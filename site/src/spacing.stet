@@ -9,7 +9,7 @@ pub const elbow_room = 4.0
 const half_column = 0.5
 
 // A bird would go this much further on, sooner than turn around.
-pub const usual_turning_cost = 2
+const turning_cost = 2
 
 // How many columns a bird can safely go to each side.
 pub data Room { left: Int, right: Int }
@@ -22,14 +22,12 @@ fn clearance(x: F64, taken: [F64]) -> F64 {
 
 fn clearance_of(column: Int, taken: [F64]) -> F64 { clearance(F64(column) + half_column, taken) }
 
+fn is_clear(column: Int, taken: [F64]) -> Bool {
+  clearance_of(column, taken) >= elbow_room + half_column
+}
+
 // The nearest of the clearest columns, or none if it's about as clear here.
-pub fn clearer_column(
-  x: F64,
-  facing: Side,
-  room: Room,
-  taken: [F64],
-  turning_cost: Int = usual_turning_cost,
-) -> Int? {
+pub fn clearer_column(x: F64, facing: Side, room: Room, taken: [F64]) -> Int? {
   here = clearance(x, taken)
   if here >= elbow_room { return none }
   var clearest = here + half_column, least_effort = 0, best: Int? = none
@@ -50,12 +48,19 @@ pub fn clearer_column(
 // The furthest that a bird can go, up to `most` columns, and stop clear of the others.
 pub fn longest_dash(x: F64, side: Side, most: Int, taken: [F64]) -> Int {
   for distance in reverse 1..=most {
-    if clearance_of(column_at(x) + side.step * distance, taken) >= elbow_room + half_column {
-      return distance
-    }
+    if is_clear(column_at(x) + side.step * distance, taken) { return distance }
   }
 
   0
+}
+
+// The least that a bird can go, from `least` to `most` columns, and stop clear of the others.
+pub fn shortest_dash(x: F64, side: Side, least: Int, most: Int, taken: [F64]) -> Int? {
+  for distance in least..=most {
+    if is_clear(column_at(x) + side.step * distance, taken) { return distance }
+  }
+
+  none
 }
 
 // Whether a few steps to one side would take a bird too near to another.
@@ -81,4 +86,10 @@ test "a dash stops short of a bird that it couldn't get clear past" {
   expect longest_dash(100.5, :right, 12, [108.5]) == 3
   expect longest_dash(100.5, :right, 13, [108.5]) == 13
   expect longest_dash(100.5, :left, 6, [96.5]) == 0
+}
+
+test "a dash that has to go so far goes on past a bird that's in the way, if it can" {
+  expect shortest_dash(100.5, :right, 3, 20, [108.5]) == 3
+  expect shortest_dash(100.5, :right, 4, 20, [108.5]) == 13
+  expect shortest_dash(100.5, :left, 4, 12, [92.5]) is none
 }

@@ -51,7 +51,7 @@ fn pitch(bird: Bird, seconds: F64) -> F64 {
       stoop = min(min(bird.activity_time, bird.temper.probe_time - bird.activity_time) * 9.0, 1.0)
       -max(stoop, 0.0) * (0.88 + 0.1 * (seconds * 30.0).sin())
     }
-    :running | :chasing | :flying => -0.2
+    :running | :scouting | :chasing | :flying => -0.2
     :watching => 0.1 + 0.06 * (seconds * 7.0).sin()
     :strolling => -0.05
   }
