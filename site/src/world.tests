@@ -658,3 +658,10 @@ test "through rough handling, castles keep everything out, and every amount stay
   var world = new_world()
   expect handle_roughly(edit world, each(1, 2), 12) >= 3
 }
+
+test "beside a calm sea, birds that three castles leave little room don't keep trekking over them" {
+  set_time_limit(600s)
+  var world = with_castles([165, 174, 183])
+  steps = follow_birds(edit world, :still, 60)
+  expect share_spent(steps, :flying) == 0.0 and share_spent(steps, :feeding) >= 0.3
+}
