@@ -180,6 +180,7 @@ test "a bird doesn't trek past every castle for a place to feed, when there's on
 data Fort { sea: Side, count: Castles, gaps: [Gap; 2] }
 
 const foot = 90
+const beach_length = 159
 
 fn Fort.middles(self) -> List<Int> {
   List.filled_by(@count, i => foot + 4 + 9 * i + @gaps[..i].sum())
@@ -272,4 +273,35 @@ test "a bird sets off over castles that reach further than it can see" {
 
 test "a bird that glimpses a calm sea as it hops at a wall doesn't keep hopping there unfed" {
   expect_to_feed_among_castles([0, 6], [0; 5])
+}
+
+// How many columns of beach there are behind the last castle.
+type Yard = Int where 11 <= it <= 30
+
+test "beside a calm sea, the flock spends under a quarter of its time walking on castles" (
+  fort: Fort,
+  yard: Yard,
+  shortfall: Short,
+  offsets: [Offset; 5],
+) {
+  set_time_limit(120s)
+  shift = beach_length - yard - fort.back()
+  middles = fort.middles().map(middle => middle + shift)
+  shore = sloping_shore(fort.sea, foot + shift - shortfall, middles)
+  var flock = new_flock(), frames_pacing = 0
+  for i, edit member in flock.members {
+    member.bird.position.x = F64(up_from(fort.sea, beach_length - offsets[i] / 3)) + 0.5
+    member.bird.position.y = member.bird.ground(shore)
+  }
+
+  for _ in 0..60 * 60 {
+    flock.advance(shore, frame)
+    for member in flock.members {
+      bird = member.bird
+      expect bird.activity != :flying
+      if bird.is_on_castle(shore) and bird.activity.speed > 0.0 { frames_pacing += 1 }
+    }
+  }
+
+  expect 4 * frames_pacing < 5 * 60 * 60
 }
