@@ -101,8 +101,9 @@ than 0.7 of a cell of sand, the glass counts as bare, and a bird only paces abou
 **Birds keep apart.**
 
 One that would stop under four columns from another steps aside, if there's clearer sand that's dry
-and wouldn't alarm it. It doesn't step toward a wave that's about to. Birds pass each other on the
-move, and where there's no room they crowd and take turns to feed.
+and wouldn't alarm it. It doesn't step toward a wave that's about to, or over a castle that it's
+resting from. Birds pass each other on the move, and where there's no room they crowd and take turns
+to feed.
 
 - Proved: no two birds in a scene are feeding less than four columns apart.
 - Proved, of a bird's own step: it runs or flies just when it would with no other bird about, and
@@ -149,19 +150,21 @@ It hides water as a dune does, since the birds' survey counts it as sand. Birds 
 
 **Birds come back over a castle to chase the waves.**
 
-A bird that's behind castles dashes over them all, if it has seen a wave on that side in the last
-ten seconds, sees water there, or finds that the sand falls away beyond them. Its caption says
-**scouting** until it has seen the water going out, and then **chasing**. It doesn't stop to feed
-until it's past the last castle, and the bold go further, which leaves the nearest sand for the
-timid. Water that a castle hides has no say in where it walks.
+A bird that's behind castles dashes over them all if it has seen a wave on that side in the last ten
+seconds. If it has seen none on either side, it goes to water that it can see, or where the sand
+falls away beyond them. Its caption says **scouting** until it has seen the water going out, and
+then **chasing**. It makes for the sand past the last castle, and the bold go further, which leaves
+the nearest for the timid. Water that a castle hides has no say in where it walks, though a bird in
+the air still knows where there's dry sand to land on.
 
 One that finds the far side too near the water watches from the top for about four seconds, or
 longer while a wave is close, and turns back to feed behind it. It leaves sooner if it's alarmed or
-crowded. It tries again after a second if it has lately seen a wave, or when it sees water going
-out. Otherwise it rests for 16 to 20 seconds, so a bird may miss the first few waves after a calm.
+crowded. It tries again when it sees water going out, or after a second if it has lately seen a
+wave. Otherwise it rests for 16 to 20 seconds, and would sooner be crowded than climb again. So a
+bird may miss the first few waves after a calm.
 
-- Only tested: all of this, in the real surf and with made-up waves on either side of up to three
-  castles. So is that with no castle the birds catch just what they always have.
+- Only tested: all of this, in the real surf and with made-up seas on either side of up to three
+  castles. So is that each bird's catch in the surf with no castle is what it has always been.
 
 **A castle never gains sand, and loses it only to moving water, unless you level it.**
 

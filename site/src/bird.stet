@@ -384,17 +384,33 @@ fn Bird.places_avoided(self, shore: Shore, taken: [F64]) -> List<F64> {
 
 // Safe sand that's clearer of the others. It keeps to one that it has chosen, while that's safe.
 fn Bird.place_aside(self, shore: Shore, taken: [F64]) -> Int? {
-  most = if shore.spots.any(spot => spot.has_castle) {
-    furthest_past_castles
-  } else {
-    furthest_aside
-  }
-
-  room = Room { left: @safe_columns(:left, most, shore), right: @safe_columns(:right, most, shore) }
+  room = Room { left: @room_aside(:left, shore), right: @room_aside(:right, shore) }
   avoided = @places_avoided(shore, taken)
   clearer = try spacing.clearer_column(@position.x, @facing, room, avoided)
   goal = @goal else return clearer
   if goal != @column() and -room.left <= goal - @column() <= room.right { goal } else { clearer }
+}
+
+fn Bird.room_aside(self, side: Side, shore: Shore) -> Int {
+  has_castles = shore.spots.any(spot => spot.has_castle)
+  room =
+    @safe_columns(side, if has_castles { furthest_past_castles } else { furthest_aside }, shore)
+  if not @is_resting_from(side, shore) { return room }
+  for distance in 1..=room {
+    if shore.has_castle(@column() + side.step * distance) { return distance - 1 }
+  }
+
+  room
+}
+
+// In a calm, a bird that has come down from a castle would sooner be crowded than climb it again,
+// so long as there's sand to feed on where it is, and no water at its back.
+fn Bird.is_resting_from(self, side: Side, shore: Shore) -> Bool {
+  lookout = @lookout(side)
+  if not lookout.is_put_off() or lookout.has_surf() or @has_goal_on(side) { return false }
+  @front(side.opposite()) is none and any back in 0..=@safe_columns(side.opposite(), reach, shore) {
+    not shore.has_castle_near(@column() - side.step * back, reach)
+  }
 }
 
 // How far it could step aside, on dry sand, without coming to be alarmed or going to meet a wave.

@@ -305,3 +305,9 @@ test "beside a calm sea, the flock spends under a quarter of its time walking on
 
   expect 4 * frames_pacing < 5 * 60 * 60
 }
+
+test "a bird whose looks keep falling at high water still finds out that there are waves" {
+  fort = Fort { sea: :left, count: 1, gaps: [0, 0] }
+  surf = Surf { shortfall: each(7, 10), run: each(46, 51), period: each(85, 87), phase: each(8, 9) }
+  expect_to_follow_surf(fort, surf, [24, 7, 13, 24, 5])
+}
