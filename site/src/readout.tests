@@ -100,3 +100,18 @@ test "a caption follows its castle through a storm, and the record keeps its wav
   expect percents == percents.sorted().reversed() and 25 < percents[percents.size - 1] < 50
   expect waves >= 2 and captions(tab) == ["Most waves met by a castle: {waves}"]
 }
+
+test "with a castle in the surf, the captions show birds scouting, chasing and catching morsels" {
+  set_time_limit(240s)
+  tab = open_calm()
+  build_castles(tab, [180])
+  tab.click("Surf")
+  var shown = Set<Text>()
+  for _ in 0..80 {
+    wait(250ms)
+    for activity in tab.texts(css(".activity")) { shown.add(activity) }
+  }
+
+  expect shown.has("scouting") and shown.has("chasing")
+  expect tab.texts(css(".flock .detail")).count(detail => detail != "0 morsels") >= 3
+}
