@@ -16,6 +16,8 @@ It's written in Stet, whose pages are experimental. It has been tried only in Ch
 - **Tip** it by dragging either end up or down, or by holding ← or →. Drag sideways to jostle it, or
   press **Shake**. When you let go, the **cradle** rocks it, from Still to Storm. Only a pointer
   can jostle it or hold it at part of a tilt. The keyboard needs no jostle, since it has Shake.
+- **Calm**, or Q, sets the cradle to Still, ends any shake, and settles the sea within two seconds.
+  Choosing Still by itself lets the waves die away slowly.
 - **Shape sand** draws the sand toward your pointer. With this tool ← and → move a trowel instead,
   and ↑ and ↓ heap or dig where it stands. There are also four ready-made beaches.
 - **Build castle** turns out a sandcastle where you press. An outline shows whether it would fit,
@@ -25,8 +27,8 @@ It's written in Stet, whose pages are experimental. It has been tried only in Ch
   a bird sees, and a flag where that water would make it run. **About** lists the keys.
 
 Sound is off until you ask for it. If your device asks for less motion, the cradle starts still.
-Anything that you do to the bottle ends a pause, but a castle that's refused doesn't. Nothing is
-saved, so a reload gives a new bottle.
+Anything that you do to the bottle ends a pause, but a castle that's refused doesn't, and nor does a
+press of Calm that's ignored. Nothing is saved, so a reload gives a new bottle.
 
 ## The rules
 
@@ -190,6 +192,20 @@ castle.
 - Only tested: the current's speed in a cell, that moving water does wear a castle, by how much and
   where, when it falls, and the count of waves. So are where the lost sand settles, that it's no
   steeper than a dune, that the surf moves no other sand, and which castles shaping levels.
+
+**Calm settles the sea within two seconds, and it stays calm until you do something to the bottle.**
+
+The bottle comes level, and the sea lies flat and still, water below and oil above, with no droplets
+or foam. Its glitter stays, as in a new bottle. Calming moves no sand and wears no castle, and the
+birds carry on. If a ready-made beach is sliding into place, the two seconds count from when it
+stops, and no castle is worn in the meantime either.
+
+A pool that's cut off by a dune or a castle keeps its own water, up to a cell below the solid top of
+what holds it in, and a dry hollow stays dry unless the water beside it spills over.
+
+A press is ignored while the bottle is held or sand is being shaped by hand. A second press doesn't
+start the two seconds again. Tipping, shaking, shaping, building a castle, or choosing a beach or a
+rocking cradle ends the calm, even partway. A castle that's refused doesn't.
 
 **The amount of sand stays the same.** It's proved that no method of the sea changes the number of
 solid cells. That the beach and the castles which are drawn keep their area between them, and that
