@@ -35,7 +35,12 @@ pub fn Sea.new(beach: Beach) -> Sea {
     glass.holds(cell) and center_of(cell).y > bed_under(beach, cell / rows)
   })
 
-  water = List.filled_by(cell_count, cell => if is_open[cell] { calm_water(cell) } else { 0 })
+  water = List.filled_by(cell_count, cell => if is_open[cell] {
+    calm_water(cell % rows, sea_level)
+  } else {
+    0
+  })
+
   oil = List.filled_by(cell_count, cell => if is_open[cell] {
     units_per_cell - water[cell]
   } else {
@@ -49,8 +54,9 @@ pub fn Sea.new(beach: Beach) -> Sea {
 // of a wave drains away through the top of the sand.
 fn bed_under(beach: Beach, column: Column) -> F64 { beach.heights[column] - 1.4 }
 
-fn calm_water(cell: Cell) -> Int {
-  share = 1.0 / (1.0 + ((center_of(cell).y - sea_level) / boundary_thickness).exp())
+// The units of water in each cell of a row, where the sea lies still at this level.
+pub fn calm_water(row: Row, level: F64) -> Int {
+  share = 1.0 / (1.0 + ((F64(row) + 0.5 - level) / boundary_thickness).exp())
   (share * F64(units_per_cell)).round().to_int_clamped(0, units_per_cell)
 }
 

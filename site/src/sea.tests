@@ -56,7 +56,7 @@ test "moving the sand leaves each column with the water that it had" {
 }
 
 // A sea at rest, whose surface has this height at each place along the bottle.
-fn sea_up_to(is_open: List<Bool>, level: fn(F64) -> F64) -> Sea {
+pub fn sea_up_to(is_open: List<Bool>, level: fn(F64) -> F64) -> Sea {
   water = List.filled_by(cell_count, cell => {
     center = center_of(cell)
     share = 1.0 / (1.0 + ((center.y - level(center.x)) / boundary_thickness).exp())
