@@ -91,6 +91,9 @@ h1 { margin: 0; font-size: 1.9rem; font-weight: 500; font-style: italic; color: 
 }
 
 .group { display: grid; gap: 0.25rem }
+.pair { display: flex; gap: 0.4rem }
+.pair button:not(.primary) { background: rgb(255 255 255 / 0.08); color: var(--cream) }
+.pair button:not(.primary):hover { background: rgb(255 255 255 / 0.16) }
 
 .caption {
   font-size: 0.7rem;

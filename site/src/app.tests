@@ -1,7 +1,7 @@
 import test_tabs { css, wait }
 import ./page {
-  build_castles, hint_on, is_chosen, on_picture, open_calm, open_small, picture, point_at_cell,
-  press_column, stuff_at,
+  build_castles, hint_on, is_chosen, morsels_on, on_picture, open_calm, open_small, picture,
+  point_at_cell, press_column, shows_calm_strand, stuff_at,
 }
 
 with test_tabs
@@ -173,4 +173,18 @@ test "building ends a pause and leaves the cradle rocking, and a refused press c
   tab.press_in("Storm", "enter")
   wait(1s)
   expect tab.name_of(picture) != level
+}
+
+test "Calm stills the cradle, levels the bottle and ends a pause, and the birds keep their morsels" {
+  set_time_limit(240s)
+  tab = open_small()
+  wait(20s)
+  tab.click("Pause")
+  wait(100ms)
+  before = morsels_on(tab)
+  expect before.sum() > 0 and not shows_calm_strand(tab)
+  tab.click("Calm")
+  wait(2s)
+  expect tab.is_visible("Pause") and shows_calm_strand(tab)
+  for i, morsels in morsels_on(tab) { expect morsels >= before[i] }
 }

@@ -18,7 +18,10 @@ pub view Controls() {
         <Icon name={icons.castle}/>"Build castle"
       </button>
     </Group>
-    <button class="primary" on.click={state.shake()}><Icon name={icons.vibrate}/>"Shake"</button>
+    <div class="pair">
+      <button class="primary" on.click={state.shake()}><Icon name={icons.vibrate}/>"Shake"</button>
+      <button on.click={state.calm_down()}><Icon name={icons.feather}/>"Calm"</button>
+    </div>
     <Group label="Cradle">
       for swell in Swell.all {
         <button aria-pressed={state.swell == swell} on.click={state.choose_swell(swell)}>

@@ -11,6 +11,10 @@ const most_flecks = 1000.0
 // A smooth wave spins less than this, and a breaking one spins more.
 const foaming_spin = 0.055
 
+// How much a fleck ages in a step.
+const foam_aging = 0.004
+const glitter_aging = 0.0012
+
 // A fleck's age runs from 0 to 1.
 pub data Fleck { position: Vector, size: F64, aging: F64, age: F64 = 0.0 }
 
@@ -30,6 +34,13 @@ pub fn Foam.drift(edit self, wetness: [F64], current: Current) {
   @flecks.retain(fleck => fleck.age < 1.0)
 }
 
+// Has the foam that there is now be gone within this many steps. Even a calm sea has its glitter.
+pub fn Foam.fade_within(edit self, steps: Int) {
+  for edit fleck in @flecks {
+    if fleck.aging > glitter_aging { fleck.aging = 1.0 / F64(steps - 1) }
+  }
+}
+
 pub fn Foam.whip_up(edit self, wetness: [F64], current: Current) {
   room = 1.0 - F64(@flecks.size) / most_flecks
   for cell in 0..cell_count {
@@ -37,9 +48,9 @@ pub fn Foam.whip_up(edit self, wetness: [F64], current: Current) {
     churn = if wetness[cell] < 0.95 { current.spin_at(cell).abs() - foaming_spin } else { 0.0 }
     if churn > 0.0 and @rng.chance(churn * 3.0 * room) {
       size = 0.14 + 0.36 * @rng.float() * @rng.float()
-      @flecks.push(Fleck { position: @somewhere_in(cell), size, aging: 0.004 })
+      @flecks.push(Fleck { position: @somewhere_in(cell), size, aging: foam_aging })
     } else if @rng.chance(0.00015) {
-      @flecks.push(Fleck { position: @somewhere_in(cell), size: 0.11, aging: 0.0012 })
+      @flecks.push(Fleck { position: @somewhere_in(cell), size: 0.11, aging: glitter_aging })
     }
   }
 }

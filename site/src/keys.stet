@@ -4,10 +4,11 @@ import widgets/shortcuts { Command }
 import ./hush
 import ./state { Arrow }
 
-pub type Action = shake | switch_tool | close_up | sight | sound | pause | about
+pub type Action = shake | calm | switch_tool | close_up | sight | sound | pause | about
 
 pub const commands: List<Command<Action>> = [
   Command { id: :shake, label: "Shake", keys: "s" },
+  Command { id: :calm, label: "Calm", keys: "q" },
   Command { id: :switch_tool, label: "Next tool: tip, shape or build", keys: "t" },
   Command { id: :close_up, label: "Close-up", keys: "c" },
   Command { id: :sight, label: "What birds see", keys: "b" },
@@ -37,6 +38,7 @@ pub fn release(event: KeyEvent) {
 fn run(chosen: Action) {
   match chosen {
     :shake => state.shake()
+    :calm => state.calm_down()
     :switch_tool => state.choose_next_tool()
     :close_up => state.toggle_close_up()
     :sight => state.toggle_sight()

@@ -96,3 +96,18 @@ pub fn figures_of(scene: Scene) -> List<Text> {
 }
 
 pub fn figures_on(tab: BrowserTab) -> List<Text> { tab.texts(css(".detail, .flock b, .activity")) }
+
+pub fn morsels_on(tab: BrowserTab) -> List<Int> {
+  tab.texts(css(".flock .detail")).map(text => text.cut(' ').0.to_int() else panic("it says {text}"))
+}
+
+// The calm sea is 27 cells deep, and meets the sand at column 147.
+pub fn shows_calm_strand(tab: BrowserTab) -> Bool {
+  is_chosen(tab, "Still")
+    and tab.name_of(picture) == "The bottle, lying level"
+    and tab.texts(css(".counts .detail")) == ["none in droplets", "none in droplets"]
+    and [30.0, 70.0, 110.0, 140.0].all(x => {
+      stuff_at(tab, x, 26.0) == :water and stuff_at(tab, x, 28.0) == :oil
+    })
+    and stuff_at(tab, 151.0, 30.0) == :oil
+}

@@ -11,6 +11,8 @@ import ./vector { Vector }
 // one.
 pub data Controls { swell: Swell = :still, held: Pose? = none, finger: Vector? = none }
 
+pub fn Controls.has_hand_on(self) -> Bool { @held is not none or @finger is not none }
+
 // The units of one liquid, as they were just counted.
 pub data Count { in_layer: Int = 0, in_droplets: Int = 0, droplets: Int = 0 }
 

@@ -86,6 +86,17 @@ pub fn Sea.pour(edit self, from: Cell, to: Cell, total: Int, water: Int) {
   @oil.pour(from, to, total - possible)
 }
 
+// Sends one liquid alone from one cell to another.
+pub fn Sea.send(edit self, kind: Kind, from: Cell, to: Cell, units: Int) {
+  claim @sealed() == old @sealed() and @is_open == old @is_open
+
+  if from == to or not @is_open[from] or not @is_open[to] { return }
+  match kind {
+    :water => @water.pour(from, to, units)
+    :oil => @oil.pour(from, to, units)
+  }
+}
+
 pub fn Sea.liquid(self, kind: Kind) -> read Liquid {
   match kind {
     :water => @water
@@ -133,6 +144,13 @@ pub fn Sea.floor_of(self, column: Column) -> Row {
 
   var row: Row = 0
   while row < rows - 1 and not @is_open[cell_at(column, row)] { row += 1 }
+  row
+}
+
+// The highest open row of a column, or its lowest row if none is open.
+pub fn Sea.ceiling_of(self, column: Column) -> Row {
+  var row: Row = rows - 1
+  while row > 0 and not @is_open[cell_at(column, row)] { row -= 1 }
   row
 }
 

@@ -15,6 +15,7 @@ import ./world { World }
 
 // The world stays in Wasm, where a var can't hold it, so these wait for the next frame.
 var wants_shake = false
+var wants_calm = false
 var wanted_shape: Shape? = none
 var wanted_castles: List<Int> = []
 
@@ -82,6 +83,8 @@ pub fn advance(edit bottle: World, seconds: F64) -> Scene {
     if @has_just_built { @is_paused = false }
   }
 
+  // This comes last, or a beach or a castle that was asked for just before would cut it short.
+  if replace(edit @wants_calm, false) { bottle.calm_down() }
   if controls().finger is not none { @shape = none }
 
   // An outline can be lined up in a pause.
@@ -150,6 +153,13 @@ pub fn toggle_sight() { @shows_sight = not @shows_sight }
 pub fn shake() {
   @is_paused = false
   @wants_shake = true
+  @wants_calm = false
+}
+
+pub fn calm_down() {
+  if controls().has_hand_on() { return }
+  choose_swell(:still)
+  @wants_calm = true
 }
 
 pub fn choose_swell(chosen: Swell) {

@@ -2,6 +2,7 @@
 import ./beach { Beach, Shape }
 import ./bird
 import ./boundary { Boundary }
+import ./calm { Settling, settling_steps }
 import ./castle { Castle, FallenFlag }
 import ./current { Current }
 import ./flock { Flock }
@@ -31,6 +32,9 @@ const weight_of_water = 0.005
 // A castle's flag is gone this many seconds after it falls.
 const fallen_flag_time = 3.0
 
+// The sea flows until it's told to calm, and then only until the sand has stopped sliding.
+type Calm = off | awaited | begun(Settling)
+
 pub unique type World {
   sea: Sea,
   beach: Beach,
@@ -43,6 +47,7 @@ pub unique type World {
 
   // The shape that the sand is sliding into, if one was chosen.
   next_beach: Beach? = none,
+  calm: Calm = :off,
   steps: Int = 0,
   unspent_time: F64 = 0.0,
 }
@@ -74,18 +79,30 @@ export fn new_world() -> World {
 export fn World.nudge(edit self) {
   claim identical(@sea, old @sea)
 
+  @calm = :off
   @current.advance(@boundary.wetness, Vector { x: -0.26 }, unrest: 0.55)
 }
 
 export fn World.shake(edit self) {
   claim identical(@sea, old @sea)
 
+  @calm = :off
   @motion.shake()
+}
+
+// Settles the sea, and keeps it still until something is done to the bottle. A second press doesn't
+// start it again.
+export fn World.calm_down(edit self) {
+  claim identical(@sea, old @sea)
+
+  @motion.end_shake()
+  if @calm is :off { @calm = :awaited }
 }
 
 export fn World.choose_beach(edit self, shape: Shape) {
   claim identical(@sea, old @sea)
 
+  @calm = :off
   @next_beach = Beach(shape)
   if @beach.castles.is_empty() { return }
   @beach.level_all()
@@ -107,6 +124,7 @@ export fn World.build(edit self, middle: Int) -> Refusal? {
   }
 
   if @plot_at(middle).refusal is some(refusal) { return refusal }
+  @calm = :off
   @beach.build(middle)
   fit_to_sand(edit @sea, edit @current, @beach)
 
@@ -146,24 +164,27 @@ fn World.step(edit self, controls: Controls) {
     }
   }
 
+  if controls.has_hand_on() or controls.swell != :still { @calm = :off }
+  if @calm is :awaited and @next_beach is none {
+    @calm = :begun(Settling(@sea))
+    @current = Current(@sea.is_open)
+    @foam.fade_within(settling_steps)
+  }
+
   @motion.advance(controls.held, controls.swell, step_time)
   standing = copy @beach.castles
-  @beach.weather(standing.map(castle => wash.blows_on(castle, @beach, @sea, @current)))
+  @beach.weather(standing.map(castle => {
+    if @calm is :off { wash.blows_on(castle, @beach, @sea, @current) } else { [] }
+  }))
+
   drop_flags(edit @fallen_flags, standing, @beach)
-  is_shaped = @steps % 2 == 0 and shape_sand(edit @beach, edit @next_beach, controls.finger)
-  if is_shaped or not standing.is_empty() { fit_to_sand(edit @sea, edit @current, @beach) }
-
-  @boundary.measure(@sea)
-  gravity = @motion.gravity()
-  unrest = (gravity - Vector { y: -1.0 }).length()
-  @current.advance(@boundary.wetness, gravity * weight_of_water, unrest: unrest * weight_of_water)
-  @boundary.carry(edit @sea, @current)
-  for i, kind in Kind.all {
-    invariant i < 1 or spray.are_clear_of_castles(@sea.water.droplets, @beach)
-    invariant i < 2 or spray.are_clear_of_castles(@sea.oil.droplets, @beach)
-
-    if @steps % 4 == 0 { spray.bead_up(edit @sea, @boundary.wetness, kind) }
-    spray.drift(edit @sea, kind, @current, @beach, gravity.limited_to(1.0))
+  if edit @calm is :begun(settling) {
+    settling.advance(edit @sea)
+    @boundary.measure(@sea)
+  } else {
+    is_shaped = @steps % 2 == 0 and shape_sand(edit @beach, edit @next_beach, controls.finger)
+    if is_shaped or not standing.is_empty() { fit_to_sand(edit @sea, edit @current, @beach) }
+    flow(edit @sea, edit @boundary, edit @current, @beach, @motion.gravity(), @steps)
   }
 
   if @steps % 4 == 2 { @foam.whip_up(@boundary.wetness, @current) }
@@ -172,6 +193,32 @@ fn World.step(edit self, controls: Controls) {
   // The birds go last, so that they're drawn beside the very water that they saw.
   @flock.advance(Shore.survey(@sea, @beach), step_time)
   @steps += 1
+}
+
+// One step of the liquids' physics.
+fn flow(
+  edit sea: Sea,
+  edit boundary: Boundary,
+  edit current: Current,
+  beach: Beach,
+  gravity: Vector,
+  steps: Int,
+) {
+  claim sea.sealed() == old sea.sealed() and sea.is_open == old sea.is_open
+  claim spray.are_clear_of_castles(sea.water.droplets, beach)
+    and spray.are_clear_of_castles(sea.oil.droplets, beach)
+
+  boundary.measure(sea)
+  unrest = (gravity - Vector { y: -1.0 }).length()
+  current.advance(boundary.wetness, gravity * weight_of_water, unrest: unrest * weight_of_water)
+  boundary.carry(edit sea, current)
+  for i, kind in Kind.all {
+    invariant i < 1 or spray.are_clear_of_castles(sea.water.droplets, beach)
+    invariant i < 2 or spray.are_clear_of_castles(sea.oil.droplets, beach)
+
+    if steps % 4 == 0 { spray.bead_up(edit sea, boundary.wetness, kind) }
+    spray.drift(edit sea, kind, current, beach, gravity.limited_to(1.0))
+  }
 }
 
 fn drop_flags(edit fallen: List<FallenFlag>, were_standing: [Castle], beach: Beach) {

@@ -11,18 +11,18 @@ import ./shore { Side }
 
 const frame = 1.0 / 60.0
 
-fn play(edit world: World, controls: Controls, seconds: Int, watch: fn(Scene)) {
+pub fn play(edit world: World, controls: Controls, seconds: Int, watch: fn(Scene)) {
   for _ in 0..seconds * 60 {
     world.advance(controls, frame)
     watch(world.scene())
   }
 }
 
-fn waterline(scene: Scene) -> Int {
+pub fn waterline(scene: Scene) -> Int {
   scene.shore.spots.find_last_where(spot => spot.is_covered) else 0
 }
 
-fn droplets_in(scene: Scene) -> Int { scene.water.droplets + scene.oil.droplets }
+pub fn droplets_in(scene: Scene) -> Int { scene.water.droplets + scene.oil.droplets }
 
 // A bill is drawn 3.7 cells from the feet, so its tip can be over the fourth column. That may have
 // a castle, whose inside the water's outline says nothing about.
@@ -208,12 +208,12 @@ test "the birds don't dither in the surf, or when their beach sinks between two 
   for i in 0..5 { expect_no_dithering(flocks.map(members => members[i].bird)) }
 }
 
-fn wait(edit world: World, controls: Controls, seconds: Int) {
+pub fn wait(edit world: World, controls: Controls, seconds: Int) {
   for _ in 0..seconds * 60 { world.advance(controls, frame) }
 }
 
 // The birds at each step of the next few seconds.
-fn follow_birds(edit world: World, swell: Swell, seconds: Int) -> List<List<Bird>> {
+pub fn follow_birds(edit world: World, swell: Swell, seconds: Int) -> List<List<Bird>> {
   List.filled_by(seconds * 120, _ => {
     world.advance(Controls { swell }, step_time)
     world.flock.members.map(member => member.bird)
@@ -284,7 +284,7 @@ test "the world keeps time at any frame rate, and skips a long gap" {
   expect world.scene().seconds < 0.55
 }
 
-fn with_castles(middles: [Int]) -> World {
+pub fn with_castles(middles: [Int]) -> World {
   var world = new_world()
   for middle in middles { expect world.build(middle) is none }
   world
@@ -296,7 +296,7 @@ fn is_whole(world: World) -> Bool {
   world.beach.castles.all(castle => castle.grains == castle.built)
 }
 
-fn expect_same_amounts(scene: Scene) {
+pub fn expect_same_amounts(scene: Scene) {
   expect scene.water.total() == 26_183_508 and scene.oil.total() == 71_856_492
   expect scene.ground[42..206].sum().is_near(3200.0, 0.001)
 }

@@ -1,0 +1,73 @@
+// Settles the sea quickly, in place of the physics. The droplets melt, the highest water that's out
+// of place fills the lowest gaps, and the oil does the opposite. So crests sink as troughs rise.
+import ./grid { Cell, cell_at, cell_count, column_at, columns, rows }
+import ./liquid { units_per_cell }
+import ./pools
+import ./sea { Kind, Sea }
+
+// That's a second and a quarter, which leaves time for the page's figures to catch up.
+pub const settling_steps = 150
+
+// The droplets are gone after this many of those steps.
+const melting_steps = 50
+
+const bottom_up = List.filled_by(cell_count, i => cell_at(i % columns, i / columns))
+const top_down = bottom_up.reversed()
+
+// `water` is how many units each cell is to end with.
+pub type Settling { water: List<Int>, pub readonly steps_done: Int = 0 }
+
+pub fn Settling.new(sea: Sea) -> Settling { Settling { water: pools.resting_water(sea) } }
+
+pub fn Settling.is_done(self) -> Bool { @steps_done >= settling_steps }
+
+// Once it's done, it leaves the sea just as it is.
+pub fn Settling.advance(edit self, edit sea: Sea) {
+  if @is_done() { return }
+  for kind in Kind.all {
+    melt_droplets(edit sea, kind, max(melting_steps - @steps_done, 1))
+    @move_into_place(edit sea, kind)
+  }
+
+  @steps_done += 1
+}
+
+// Each goes to its own side of its column, where it's out of sight until it's moved into place.
+fn melt_droplets(edit sea: Sea, kind: Kind, steps_left: Int) {
+  count = sea.liquid(kind).droplets.size
+  for index in reverse count - count.ceil_div(steps_left)..count {
+    column = column_at(sea.liquid(kind).droplets[index].position.x)
+    row = if kind == :water { sea.floor_of(column) } else { sea.ceiling_of(column) }
+    sea.rejoin(kind, index, cell_at(column, row))
+  }
+}
+
+// How many more units of a liquid a cell has than it's to end with.
+fn Settling.excess(self, sea: Sea, kind: Kind, cell: Cell) -> Int {
+  if not sea.is_open[cell] { return 0 }
+  wanted = if kind == :water { @water[cell] } else { units_per_cell - @water[cell] }
+  sea.liquid(kind).cells[cell] - wanted
+}
+
+fn Settling.move_into_place(self, edit sea: Sea, kind: Kind) {
+  sources = if kind == :water { top_down[..] } else { bottom_up[..] }
+  sinks = if kind == :water { bottom_up[..] } else { top_down[..] }
+  misplaced = sources.sum(cell => max(@excess(sea, kind, cell), 0))
+
+  // It slows as it goes, and the last step moves all that's left.
+  var allowance = (3 * misplaced).ceil_div(settling_steps - @steps_done + 2)
+  var source = 0, sink = 0
+  while allowance > 0 and source < cell_count and sink < cell_count {
+    spare = @excess(sea, kind, sources[source])
+    lack = -@excess(sea, kind, sinks[sink])
+    if spare <= 0 {
+      source += 1
+    } else if lack <= 0 {
+      sink += 1
+    } else {
+      units = min(min(spare, lack), allowance)
+      sea.send(kind, sources[source], sinks[sink], units)
+      allowance -= units
+    }
+  }
+}
