@@ -1,8 +1,12 @@
+import random
+import ./beach { Beach, Shape }
 import ./helpers { is_chasing_out }
-import ./motion { Swell }
+import ./motion { Pose, Swell }
 import ./scene { Controls, Scene }
+import ./vector { Vector }
 import ./world {
-  World, droplets_in, expect_same_amounts, follow_birds, new_world, play, wait, waterline,
+  World, droplets_in, expect_diners_are_dry, expect_droplets_in_view, expect_same_amounts,
+  expect_survey_matches_outline, new_world, play, wait, waterline, with_castles,
 }
 
 // The page opens with a nudge, unless the device asks for less motion.
@@ -96,4 +100,165 @@ test "pressing Calm again doesn't put off the calm" {
   }
 
   expect_calm_strand(edit world, 0)
+}
+
+// The height of the water's surface at each place where it's drawn above the ground.
+fn surface_of(scene: Scene) -> List<Vector> {
+  scene.water_edges.flat_map(edge => edge).filter(point => {
+    column = column_at(point.x)
+    3 < column < 204
+      and every near in column - 1..=column + 1 { point.y > scene.ground[near] + 0.5 }
+  })
+}
+
+// Water that's side by side is at one height, and none is drawn above any other.
+fn expect_flat(scene: Scene) {
+  surface = surface_of(scene).sorted_by(point => column_at(point.x))
+  expect surface.size > 30
+  for i in 1..surface.size {
+    if surface[i].x - surface[i - 1].x < 1.5 { expect surface[i].y.is_near(surface[i - 1].y, 0.01) }
+  }
+}
+
+fn expect_same_sand(scene: Scene, before: Scene) {
+  expect scene.ground == before.ground and scene.most_waves == before.most_waves
+  expect scene.castles.map(castle => (castle.grains, castle.waves))
+    == before.castles.map(castle => (castle.grains, castle.waves))
+}
+
+// A beach that's been shaped and built on at random, in a storm that may have been shaken too.
+fn tossed_about(seed: Int) -> World {
+  var world = new_world(), rng = random.new(seed)
+  world.choose_beach(Shape.all[seed % 4])
+  wait(edit world, Controls {}, 4)
+  for _ in 0..rng.below(4) {
+    finger = Vector { x: 42.0 + 164.0 * rng.float(), y: 50.0 * rng.float() }
+    wait(edit world, Controls { finger }, 1)
+  }
+
+  for _ in 0..rng.below(12) { _ = world.build(60 + rng.below(140)) }
+  if rng.chance(0.5) { world.shake() }
+  wait(edit world, Controls { swell: :storm }, 1 + rng.below(7))
+  world
+}
+
+test "Calm works on any beach, moves no sand, wears no castle, and lasts" {
+  set_time_limit(600s)
+  var world = tossed_about(each(0..12))
+  before = world.scene()
+  world.calm_down()
+  play(edit world, Controls {}, 2, scene => {
+    expect_same_amounts(scene)
+    expect_same_sand(scene, before)
+    expect_diners_are_dry(scene)
+    expect_survey_matches_outline(scene)
+    expect_droplets_in_view(scene)
+  })
+
+  calmed = world.scene()
+  expect_flat(calmed)
+  expect_level_and_clear(calmed)
+  wait(edit world, Controls {}, 5)
+  expect_level_and_clear(world.scene())
+  expect_same_sand(world.scene(), before)
+  expect world.scene().water_edges == calmed.water_edges
+  for i, member in calmed.members { expect member.morsels >= before.members[i].morsels }
+}
+
+// Stops just as a wave first bites the one castle.
+fn rock_until_worn(edit world: World) {
+  before = world.scene().castles[0].grains
+  while world.scene().castles[0].grains == before {
+    world.advance(Controls { swell: :surf }, 1.0 / 60.0)
+  }
+}
+
+test "a wave that's breaking on a castle takes no more of it, and the next wave counts as new" {
+  set_time_limit(240s)
+  var world = with_castles([152])
+  rock_until_worn(edit world)
+  before = world.scene()
+  calm_for_two_seconds(edit world)
+  expect_same_sand(world.scene(), before)
+  rock_until_worn(edit world)
+  expect before.castles[0].waves == 1 and world.scene().castles[0].waves == 2
+}
+
+// Returns the sand as it lies once it has stopped.
+fn finish_sliding(edit world: World) -> List<F64> {
+  var sand = List<F64>()
+  while world.scene().sand != sand {
+    sand = world.scene().sand
+    world.advance(Controls {}, 1.0 / 60.0)
+  }
+
+  sand
+}
+
+test "a beach that's sliding into place finishes, and the sea is calm two seconds later" {
+  set_time_limit(240s)
+  var world = after_opening(:storm, 6)
+  world.choose_beach(:island)
+  world.calm_down()
+  island = Beach(:island)
+  for column, height in finish_sliding(edit world) {
+    expect height.is_near(island.heights[column], 1e-9)
+  }
+
+  wait(edit world, Controls {}, 2)
+  expect_flat(world.scene())
+  expect_level_and_clear(world.scene())
+}
+
+test "the waves spare a castle from the press on, even while its beach is still sliding" {
+  set_time_limit(240s)
+  var world = after_opening(:still, 0)
+  world.choose_beach(:sandbar)
+  expect world.build(160) is none
+  is_calmed = each(false, true)
+  if is_calmed { world.calm_down() }
+  wait(edit world, Controls {}, 6)
+  expect (world.scene().castles[0].percent_left() == 100) == is_calmed
+}
+
+type Touch = tip | shake | shape | build | beach | rock
+
+test "whatever is done to the bottle sets a calmed sea moving, or one that's still settling" {
+  set_time_limit(600s)
+  var world = after_opening(:surf, 4)
+  world.calm_down()
+  for _ in 0..each(20, 120) { world.advance(Controls {}, 1.0 / 60.0) }
+  var controls = Controls {}
+  match each(Touch.all) {
+    :tip => controls.held = Pose { tilt: 0.2 }
+    :shake => world.shake()
+    :shape => controls.finger = Vector { x: 100.0, y: 24.0 }
+    :build => expect world.build(184) is none
+    :beach => world.choose_beach(:bank)
+    :rock => controls.swell = :lapping
+  }
+
+  wait(edit world, controls, 1)
+  wait(edit world, Controls {}, 1)
+  before = world.scene()
+  play(edit world, Controls {}, 1, scene => expect_same_amounts(scene))
+  expect world.scene().water_edges != before.water_edges
+}
+
+test "a castle that's refused doesn't cut the calming short" {
+  set_time_limit(240s)
+  var world = after_opening(:surf, 4)
+  world.calm_down()
+  wait(edit world, Controls {}, 1)
+  expect world.build(100) == :under_water
+  wait(edit world, Controls {}, 1)
+  expect_calm_strand(edit world, 0)
+}
+
+test "with Still and no Calm, the waves die away slowly" {
+  set_time_limit(240s)
+  var world = after_opening(:surf, 10), edges = Set<Int>()
+  wait(edit world, Controls {}, 5)
+  play(edit world, Controls {}, 5, scene => _ = edges.add(waterline(scene)))
+  expect edges.size > 5
 }

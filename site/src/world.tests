@@ -26,7 +26,7 @@ pub fn droplets_in(scene: Scene) -> Int { scene.water.droplets + scene.oil.dropl
 
 // A bill is drawn 3.7 cells from the feet, so its tip can be over the fourth column. That may have
 // a castle, whose inside the water's outline says nothing about.
-fn expect_diners_are_dry(scene: Scene) {
+pub fn expect_diners_are_dry(scene: Scene) {
   for member in scene.members {
     if member.bird.activity != :feeding { continue }
     for column in member.bird.column() - 4..=member.bird.column() + 4 {
@@ -45,7 +45,7 @@ fn is_in_outline(scene: Scene, center: Vector) -> Bool {
 
 // Sand that's drawn under more than a film of water is covered, and sand that's covered has water
 // drawn in one of its six cells.
-fn expect_survey_matches_outline(scene: Scene) {
+pub fn expect_survey_matches_outline(scene: Scene) {
   for column in 42..205 {
     (x, sand) = (F64(column) + 0.5, scene.ground[column])
     if scene.shore.is_covered(column) {
@@ -144,7 +144,7 @@ test "layers that slide past each other curl over, and layers at rest don't" {
 }
 
 // The sand is painted over the droplets, and the glass cuts them off.
-fn expect_droplets_in_view(scene: Scene) {
+pub fn expect_droplets_in_view(scene: Scene) {
   for droplet in scene.water_droplets + scene.oil_droplets {
     (x, y) = (droplet.position.x, droplet.position.y)
     expect glass.cork < x < glass.base and glass.bottom_at(x) < y < glass.top_at(x)
@@ -213,7 +213,7 @@ pub fn wait(edit world: World, controls: Controls, seconds: Int) {
 }
 
 // The birds at each step of the next few seconds.
-pub fn follow_birds(edit world: World, swell: Swell, seconds: Int) -> List<List<Bird>> {
+fn follow_birds(edit world: World, swell: Swell, seconds: Int) -> List<List<Bird>> {
   List.filled_by(seconds * 120, _ => {
     world.advance(Controls { swell }, step_time)
     world.flock.members.map(member => member.bird)
