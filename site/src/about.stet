@@ -10,6 +10,7 @@ pub view About(on.close) {
       "It's full to the cork with blue water and clear oil. The water is only a little heavier, so"
       " its waves move in slow motion. Rock it in time with the slosh, and they'll grow."
     </p>
+    <p>"Still lets the waves die away slowly, and Calm settles the sea within two seconds."</p>
     <p>
       "Nothing gets in or out. Each liquid keeps its exact count of units, droplets and all, and"
       " the sand that you pile up comes from the rest of the beach."

@@ -1,5 +1,8 @@
 import test_tabs { BrowserTab, css, wait }
-import ./page { color_of_cell, hint_on, is_chosen, open_calm, picture, point_at_cell, stuff_at }
+import ./page {
+  color_of_cell, hint_on, is_chosen, open_calm, open_small, picture, point_at_cell,
+  shows_calm_strand, stuff_at,
+}
 
 with test_tabs
 
@@ -134,4 +137,64 @@ test "the up arrow builds where the pointer's outline is, but not from behind Ab
   wait(100ms)
   expect tab.has_text(css(".about"), "Build castle turns out a sandcastle")
   expect tab.count(css(".castles li")) == 1
+}
+
+test "Q calms a storm that's being shaken" {
+  set_time_limit(240s)
+  tab = open_small()
+  tab.click("Storm")
+  wait(30s)
+  tab.click("Shake")
+  wait(1s)
+  expect not tab.is_visible("none in droplets")
+  tab.press("q")
+  wait(2s)
+  expect shows_calm_strand(tab)
+}
+
+test "of Shake and Calm, the later wins, even within one frame" {
+  set_time_limit(120s)
+  tab = open_calm()
+  (first, last) = each(("s", "q"), ("q", "s"))
+  tab.press(first)
+  tab.press(last)
+  wait(2s)
+  expect shows_calm_strand(tab) == (last == "q")
+}
+
+test "Q does nothing while an arrow holds the bottle, then or afterwards" {
+  set_time_limit(120s)
+  tab = open_small()
+  tab.key_down("right")
+  wait(1s)
+  tab.press("q")
+  for _ in 0..2 {
+    wait(1s)
+    expect tab.name_of(picture) == "The bottle, with its base tipped down 14°"
+    expect is_chosen(tab, "Surf")
+  }
+
+  tab.press("p")
+  tab.press("q")
+  tab.key_up("right")
+  expect tab.is_visible("Play")
+  tab.press("p")
+  wait(2s)
+  expect is_chosen(tab, "Surf") and tab.name_of(picture) != "The bottle, lying level"
+}
+
+test "Q does nothing while a pointer holds the bottle, or sand is being shaped" {
+  set_time_limit(120s)
+  tab = open_small()
+  (tool, key) = each(("Tip", ""), ("Shape sand", ""), ("Shape sand", "up"))
+  tab.click(tool)
+  point_at_cell(tab, 100.0, 24.0)
+  if key == "" { tab.pointer_down() } else { tab.key_down(key) }
+  wait(100ms)
+  tab.press("q")
+  wait(100ms)
+  expect is_chosen(tab, "Surf")
+  if key == "" { tab.pointer_up() } else { tab.key_up(key) }
+  tab.press("q")
+  expect is_chosen(tab, "Still")
 }

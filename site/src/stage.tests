@@ -102,3 +102,27 @@ test "About opens at its top on a phone, though it's longer than the screen" {
   tab.click("Back to the shore")
   expect not tab.is_visible("Back to the shore")
 }
+
+test "Calm is beside Shake on a desk and on a phone, every label fits, and About lists its key" {
+  set_time_limit(120s)
+  tab = open_calm()
+  (width, height) = each((1280, 800), (360, 740))
+  tab.resize(width, height)
+  wait(100ms)
+  (shake, calm) = (tab.bounding_box("Shake"), tab.bounding_box("Calm"))
+  expect calm.y == shake.y and 0.0 < calm.x - (shake.x + shake.width) < 10.0
+  expect not tab.overflows_horizontally(css("html"))
+  labels = tab.texts(css(".controls button"))
+  expect labels.size == 13
+  for label in labels {
+    box = tab.bounding_box(label)
+    expect box.x >= 0.0
+      and box.x + box.width <= F64(width)
+      and not tab.overflows_horizontally(label)
+    expect labels.all(other => other == label or not tab.bounding_box(other).overlaps(box))
+  }
+
+  tab.click("About")
+  wait(300ms)
+  expect tab.screen().contains("\nCalm\nQ\n")
+}
