@@ -77,8 +77,8 @@ pub fn Beach.has_castle(self, column: Int) -> Bool {
 
 // The top of a column's castle, or of its sand if it has none.
 pub fn Beach.top_of(self, column: Column) -> F64 {
-  if not @has_castle(column) { return @heights[column] }
-  @heights[column] + in_cells(@castles.sum(castle => castle.grains_in(column)))
+  standing = @castles.first_where(castle => castle.stands_on(column)) else return @heights[column]
+  @heights[column] + in_cells(standing.grains_in(column))
 }
 
 // How many of a column's cells, from the bottom, have to be solid for its castle to fill no others.
@@ -95,6 +95,24 @@ pub fn Beach.build(edit self, middle: Int) {
   @make_up_area((_, depth) => depth, -1.0)
 }
 
+// Whether it has the same sand, and the same castles with the same figures.
+pub spec fn Beach.has_shape_of(self, was: Beach) -> Bool {
+  identical(@heights, was.heights)
+    and @castles.size == was.castles.size
+    and every i, castle in @castles {
+      castle.has_all_sand_of(was.castles[i]) and castle.waves == was.castles[i].waves
+    }
+}
+
+// Whether each castle that's standing has the figures that it had.
+pub spec fn Beach.has_spared(self, was: Beach) -> Bool {
+  every castle in @castles {
+    any earlier in was.castles {
+      castle.has_all_sand_of(earlier) and castle.waves == earlier.waves
+    }
+  }
+}
+
 // Gives each castle its blows for one step.
 pub fn Beach.weather(edit self, blows: [List<Blow>]) {
   require blows.size == @castles.size
@@ -109,7 +127,7 @@ pub fn Beach.weather(edit self, blows: [List<Blow>]) {
   }
 
   // With no blows, no sand moves at all.
-  claim if blows.all(on_one => on_one.is_empty()) { identical(@heights, old @heights) }
+  claim if blows.all(on_one => on_one.is_empty()) { @has_shape_of(old self) }
 
   for i in reverse 0..@castles.size {
     invariant @castles.size >= i and @castles[..i] == old @castles[..i]

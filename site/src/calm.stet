@@ -16,14 +16,28 @@ const top_down = bottom_up.reversed()
 
 // `water` is how many units each cell is to end with.
 pub type Settling { water: List<Int>, pub readonly steps_done: Int = 0 }
+  claim 0 <= @steps_done <= settling_steps
 
-pub fn Settling.new(sea: Sea) -> Settling { Settling { water: pools.resting_water(sea) } }
+pub fn Settling.new(sea: Sea) -> Settling {
+  claim result.steps_done == 0
 
-pub fn Settling.is_done(self) -> Bool { @steps_done >= settling_steps }
+  Settling { water: pools.resting_water(sea) }
+}
 
 // Once it's done, it leaves the sea just as it is.
 pub fn Settling.advance(edit self, edit sea: Sea) {
-  if @is_done() { return }
+  claim sea.sealed() == old sea.sealed() and sea.is_open == old sea.is_open
+  claim @steps_done == min(old @steps_done + 1, settling_steps)
+  claim old @steps_done < settling_steps or identical(sea, old sea)
+
+  // It makes no droplet, and moves none.
+  claim every kind: Kind {
+    every droplet in sea.liquid(kind).droplets {
+      any was in old sea.liquid(kind).droplets { identical(droplet, was) }
+    }
+  }
+
+  if @steps_done >= settling_steps { return }
   for kind in Kind.all {
     melt_droplets(edit sea, kind, max(melting_steps - @steps_done, 1))
     @move_into_place(edit sea, kind)

@@ -74,7 +74,7 @@ pub fn Castle.first(self) -> Int { @middle - wing }
 pub fn Castle.last(self) -> Int { @middle + wing }
 
 pub fn Castle.grains_in(self, column: Int) -> Int {
-  if 0 <= column - @first() < width { @grains[column - @first()] } else { 0 }
+  if @first() <= column <= @last() { @grains[column - @first()] } else { 0 }
 }
 
 // A column that has been worn right away is ordinary beach again.

@@ -98,7 +98,8 @@ pub fn figures_of(scene: Scene) -> List<Text> {
 pub fn figures_on(tab: BrowserTab) -> List<Text> { tab.texts(css(".detail, .flock b, .activity")) }
 
 pub fn morsels_on(tab: BrowserTab) -> List<Int> {
-  tab.texts(css(".flock .detail")).map(text => text.cut(' ').0.to_int() else panic("it says {text}"))
+  tab.texts(css(".flock .detail"))
+    .map(text => text.cut(' ').0.to_int() else panic("it says {text}"))
 }
 
 // The calm sea is 27 cells deep, and meets the sand at column 147.

@@ -8,7 +8,7 @@ import ./current { Current }
 import ./flock { Flock }
 import ./foam { Foam }
 import ./glass
-import ./grid { columns, row_at, rows }
+import ./grid { Column, columns, row_at, rows }
 import ./light
 import ./liquid { Liquid }
 import ./motion { Motion }
@@ -34,6 +34,10 @@ const fallen_flag_time = 3.0
 
 // The sea flows until it's told to calm, and then only until the sand has stopped sliding.
 type Calm = off | awaited | begun(Settling)
+
+spec fn Calm.steps_done(self) -> Int {
+  if self is :begun(settling) { settling.steps_done } else { 0 }
+}
 
 pub unique type World {
   sea: Sea,
@@ -93,7 +97,9 @@ export fn World.shake(edit self) {
 // Settles the sea, and keeps it still until something is done to the bottle. A second press doesn't
 // start it again.
 export fn World.calm_down(edit self) {
-  claim identical(@sea, old @sea)
+  claim identical(@sea, old @sea) and identical(@beach, old @beach)
+  claim identical(@flock, old @flock) and identical(@next_beach, old @next_beach)
+  claim @calm is not :off and (old @calm is :off or identical(@calm, old @calm))
 
   @motion.end_shake()
   if @calm is :off { @calm = :awaited }
@@ -164,60 +170,125 @@ fn World.step(edit self, controls: Controls) {
     }
   }
 
+  // Calming goes on just until the bottle is held, shaped or rocked, and never begins by itself.
+  spec is_calming = old @calm is not :off
+    and controls.held is none
+    and controls.finger is none
+    and controls.swell == :still
+  claim (@calm is not :off) == is_calming
+
+  // It wears no castle, and counts no wave.
+  claim if is_calming { @beach.has_spared(old @beach) }
+
+  // Unless a chosen beach is still sliding, all the sand and every castle stay as they were.
+  claim if is_calming and old @next_beach is none {
+    @beach.has_shape_of(old @beach) and @sea.is_open == old @sea.is_open and @next_beach is none
+  }
+
+  // After a second and a quarter of that, no unit of either liquid moves again.
+  claim if is_calming and old @next_beach is none {
+    @calm.steps_done() == min(old @calm.steps_done() + 1, 150)
+      and (old @calm.steps_done() < 150 or identical(@sea, old @sea))
+  }
+
   if controls.has_hand_on() or controls.swell != :still { @calm = :off }
-  if @calm is :awaited and @next_beach is none {
+  @motion.advance(controls.held, controls.swell, step_time)
+  if @calm is :off or @next_beach is not none { @flow(controls.finger) } else { @settle() }
+  if @steps % 4 == 2 { @foam.whip_up(@boundary.wetness, @current) }
+  @foam.drift(@boundary.wetness, @current)
+  @steps += 1
+}
+
+// A step of the sand, the liquids and the birds, by the physics.
+fn World.flow(edit self, finger: Vector?) {
+  claim @flock.has_heeded(old @flock, step_time) and identical(@calm, old @calm)
+  claim if @calm is not :off { @beach.has_spared(old @beach) }
+  claim every castle in @beach.castles {
+    any was in old @beach.castles {
+      castle.is_remnant_of(was)
+        and (castle.has_all_sand_of(was) or wash.is_washed(was, old @beach, old @sea, old @current))
+    }
+  }
+
+  claim if finger is none and old @next_beach is none {
+    every was in old @beach.castles {
+      wash.is_washed(was, old @beach, old @sea, old @current)
+        or any castle in @beach.castles { castle.has_all_sand_of(was) }
+    }
+  }
+
+  standing = copy @beach.castles
+  if @calm is :off {
+    @beach.weather(standing.map(castle => wash.blows_on(castle, @beach, @sea, @current)))
+  } else {
+    shelter(edit @beach)
+  }
+
+  drop_flags(edit @fallen_flags, standing, @beach)
+  is_shaped = @steps % 2 == 0 and shape_sand(edit @beach, edit @next_beach, finger)
+  if is_shaped or not standing.is_empty() { fit_to_sand(edit @sea, edit @current, @beach) }
+
+  @boundary.measure(@sea)
+  gravity = @motion.gravity()
+  unrest = (gravity - Vector { y: -1.0 }).length()
+  @current.advance(@boundary.wetness, gravity * weight_of_water, unrest: unrest * weight_of_water)
+  @boundary.carry(edit @sea, @current)
+  for i, kind in Kind.all {
+    invariant i < 1 or spray.are_clear_of_castles(@sea.water.droplets, @beach)
+    invariant i < 2 or spray.are_clear_of_castles(@sea.oil.droplets, @beach)
+
+    if @steps % 4 == 0 { spray.bead_up(edit @sea, @boundary.wetness, kind) }
+    spray.drift(edit @sea, kind, @current, @beach, gravity.limited_to(1.0))
+  }
+
+  // The birds go last, so that they're drawn beside the very water that they saw.
+  @flock.advance(Shore.survey(@sea, @beach), step_time)
+}
+
+// The same for a sea that's being calmed, or has been. It has no current.
+fn World.settle(edit self) {
+  claim @flock.has_heeded(old @flock, step_time) and identical(@next_beach, old @next_beach)
+  claim @beach.has_shape_of(old @beach) and @sea.is_open == old @sea.is_open
+  claim @calm.steps_done() == min(old @calm.steps_done() + 1, settling_steps)
+  claim old @calm.steps_done() < settling_steps or identical(@sea, old @sea)
+
+  if @calm is not :begun(_) {
     @calm = :begun(Settling(@sea))
     @current = Current(@sea.is_open)
     @foam.fade_within(settling_steps)
   }
 
-  @motion.advance(controls.held, controls.swell, step_time)
-  standing = copy @beach.castles
-  @beach.weather(standing.map(castle => {
-    if @calm is :off { wash.blows_on(castle, @beach, @sea, @current) } else { [] }
-  }))
-
-  drop_flags(edit @fallen_flags, standing, @beach)
-  if edit @calm is :begun(settling) {
-    settling.advance(edit @sea)
-    @boundary.measure(@sea)
-  } else {
-    is_shaped = @steps % 2 == 0 and shape_sand(edit @beach, edit @next_beach, controls.finger)
-    if is_shaped or not standing.is_empty() { fit_to_sand(edit @sea, edit @current, @beach) }
-    flow(edit @sea, edit @boundary, edit @current, @beach, @motion.gravity(), @steps)
-  }
-
-  if @steps % 4 == 2 { @foam.whip_up(@boundary.wetness, @current) }
-  @foam.drift(@boundary.wetness, @current)
-
-  // The birds go last, so that they're drawn beside the very water that they saw.
+  shelter(edit @beach)
+  drop_flags(edit @fallen_flags, @beach.castles, @beach)
+  if edit @calm is :begun(settling) { settling.advance(edit @sea) }
+  @boundary.measure(@sea)
   @flock.advance(Shore.survey(@sea, @beach), step_time)
-  @steps += 1
 }
 
-// One step of the liquids' physics.
-fn flow(
-  edit sea: Sea,
-  edit boundary: Boundary,
-  edit current: Current,
-  beach: Beach,
-  gravity: Vector,
-  steps: Int,
-) {
-  claim sea.sealed() == old sea.sealed() and sea.is_open == old sea.is_open
-  claim spray.are_clear_of_castles(sea.water.droplets, beach)
-    and spray.are_clear_of_castles(sea.oil.droplets, beach)
+// A step with no blows, which counts toward the lull before a castle's next wave.
+fn shelter(edit beach: Beach) {
+  claim beach.has_shape_of(old beach)
+  claim every column in 0..columns {
+    beach.has_castle(column) == old beach.has_castle(column)
+      and identical(beach.top_of(column), old beach.top_of(column))
+  }
 
-  boundary.measure(sea)
-  unrest = (gravity - Vector { y: -1.0 }).length()
-  current.advance(boundary.wetness, gravity * weight_of_water, unrest: unrest * weight_of_water)
-  boundary.carry(edit sea, current)
-  for i, kind in Kind.all {
-    invariant i < 1 or spray.are_clear_of_castles(sea.water.droplets, beach)
-    invariant i < 2 or spray.are_clear_of_castles(sea.oil.droplets, beach)
+  beach.weather(beach.castles.map(_ => []))
+  prove every column in 0..columns {
+    beach.has_castle(column) == old beach.has_castle(column)
+      and identical(beach.top_of(column), old beach.top_of(column))
+  } by {
+    has_same_top(beach, old beach, column)
+  }
+}
 
-    if steps % 4 == 0 { spray.bead_up(edit sea, boundary.wetness, kind) }
-    spray.drift(edit sea, kind, current, beach, gravity.limited_to(1.0))
+proof fn has_same_top(beach: Beach, was: Beach, column: Column) {
+  require beach.has_shape_of(was)
+  claim beach.has_castle(column) == was.has_castle(column)
+  claim identical(beach.top_of(column), was.top_of(column))
+
+  prove every i, castle in beach.castles {
+    castle.grains_in(column) == was.castles[i].grains_in(column)
   }
 }
 
