@@ -94,7 +94,6 @@ pub fn drift(edit sea: Sea, kind: Kind, current: Current, beach: Beach, down: Ve
 
   homeward = if kind == :water { down } else { down * -1.0 }
   for index in reverse 0..sea.liquid(kind).droplets.size {
-    invariant index <= sea.liquid(kind).droplets.size
     invariant every done in index..sea.liquid(kind).droplets.size {
       not is_in_castle(sea.liquid(kind).droplets[done].position, beach)
     }

@@ -286,10 +286,6 @@ proof fn has_same_top(beach: Beach, was: Beach, column: Column) {
   require beach.has_shape_of(was)
   claim beach.has_castle(column) == was.has_castle(column)
   claim identical(beach.top_of(column), was.top_of(column))
-
-  prove every i, castle in beach.castles {
-    castle.grains_in(column) == was.castles[i].grains_in(column)
-  }
 }
 
 fn drop_flags(edit fallen: List<FallenFlag>, were_standing: [Castle], beach: Beach) {
