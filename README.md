@@ -119,7 +119,8 @@ melts where it touches the sand.
 
 - Proved: a drifting droplet never melts in its first third of a second, and then only into a cell
   that's mostly its own liquid. The one exception is water that's over 12.5 seconds old. All its
-  units go into that cell. Counting its age is only tested.
+  units go into that cell. Counting its age is only tested. Calm melts droplets wherever they are,
+  and they don't drift while it does.
 - Only tested: that the cradle's wave is gentle in deep water and steep on the slope, and that a
   wave is taller and steeper there than the same wave with no sand. So are that waves run up the
   beach, that sliding layers curl, that droplets form and do find their way back, that a level sea
@@ -189,9 +190,10 @@ castle.
 - Proved, at each step: a castle that's still standing has lost sand only if moving water was
   touching it. None falls without that either, unless sand is being shaped or is sliding to a chosen
   beach.
-- Only tested: the current's speed in a cell, that moving water does wear a castle, by how much and
-  where, when it falls, and the count of waves. So are where the lost sand settles, that it's no
-  steeper than a dune, that the surf moves no other sand, and which castles shaping levels.
+- Only tested: the current's speed in a cell, that moving water does wear a castle unless the sea is
+  being calmed, by how much and where, when it falls, and the count of waves. So are where the lost
+  sand settles, that it's no steeper than a dune, that the surf moves no other sand, and which
+  castles shaping levels.
 
 **Calm settles the sea within two seconds, and it stays calm until you do something to the bottle.**
 
@@ -207,6 +209,19 @@ A press is ignored while the bottle is held or sand is being shaped by hand. A s
 start the two seconds again. Tipping, shaking, shaping, building a castle, or choosing a beach or a
 rocking cradle ends the calm, even partway. A castle that's refused doesn't.
 
+While it's calming or calm, the liquids' physics is set aside. If you then touch the bottle, a small
+puddle may bead up into droplets again.
+
+- Proved: the press itself changes no liquid, sand, castle or bird, and a second one doesn't start
+  the calming again. The rules above about the counts, the castles and the birds hold throughout.
+- Proved, at each step: calming goes on just until the bottle is held, shaped or rocked, and never
+  begins by itself. No castle that's standing loses sand or counts a wave during it.
+- Proved, at each such step with no beach sliding: all the sand and every castle stay as they were,
+  and after a second and a quarter of those steps, no unit of either liquid moves again.
+- Only tested: that by then the sea is flat, with no droplets or foam, and that the bottle comes
+  level. On the Strand it's compared with the sea that a still page opens with. So are the pools'
+  levels, that a shake, a castle or a beach ends the calm, and when a press is ignored.
+
 **The amount of sand stays the same.** It's proved that no method of the sea changes the number of
 solid cells. That the beach and the castles which are drawn keep their area between them, and that
 the beach's cells follow it, are only tested.
@@ -220,12 +235,13 @@ chosen again.
 
 ## The code
 
-It's all in site/src. The first four groups have no vars or views, and run as Wasm.
+It's all in site/src. The first five groups have no vars or views, and run as Wasm.
 
 | Part | Files |
 |-|-|
 | The counts | `liquid` and `sea` make every move of every unit. The physics only proposes them. |
 | The physics | `current` is the flow, `boundary` carries the liquids with it, and `spray` makes the droplets. `beach`, `glass` and `motion` are the sand, the bottle and its rocking. |
+| Calming | `pools` finds where the water would lie at rest, and `calm` moves it there. |
 | The castles | `castle` is one of them, and `beach` carries them. `plot` says where one fits, and `wash` finds the water that wears it. |
 | The birds | `shore` is what can be seen, `bird` decides, `spacing` finds it room, and `flock` feeds them. |
 | One frame | `world` steps it all 120 times a second and gives a `scene`, with help from `outline`, `light` and `foam`. |
