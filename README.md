@@ -207,7 +207,8 @@ what holds it in, and a dry hollow stays dry unless the water beside it spills o
 
 A press is ignored while the bottle is held or sand is being shaped by hand. A second press doesn't
 start the two seconds again. Tipping, shaking, shaping, building a castle, or choosing a beach or a
-rocking cradle ends the calm, even partway. A castle that's refused doesn't.
+rocking cradle ends the calm, even partway. A castle that's refused doesn't. After a calm the cradle
+starts by dipping the beach, as it does in a new bottle.
 
 While it's calming or calm, the liquids' physics is set aside. If you then touch the bottle, a small
 puddle may bead up into droplets again.
@@ -220,7 +221,8 @@ puddle may bead up into droplets again.
   and after a second and a quarter of those steps, no unit of either liquid moves again.
 - Only tested: that by then the sea is flat, with no droplets or foam, and that the bottle comes
   level. On the Strand it's compared with the sea that a still page opens with. So are the pools'
-  levels, that a shake, a castle or a beach ends the calm, and when a press is ignored.
+  levels, that a shake, a castle or a beach ends the calm, how the cradle starts again, and when a
+  press is ignored.
 
 **The amount of sand stays the same.** It's proved that no method of the sea changes the number of
 solid cells. That the beach and the castles which are drawn keep their area between them, and that

@@ -57,15 +57,18 @@ test "Calm ends a shake in a storm" {
   expect_calm_strand(edit world, 5)
 }
 
-test "once the surf is calmed, a castle can be built by the water, or the surf started again" {
+test "once the surf is calmed, a castle can be built by the water" {
   set_time_limit(240s)
   var world = after_opening(:surf, 30)
   calm_for_two_seconds(edit world)
-  if each(false, true) {
-    expect world.build(155) is none
-    return
-  }
+  expect world.build(155) is none
+}
 
+test "surf that's chosen after a calm soon runs up the beach, however long the calm was" {
+  set_time_limit(240s)
+  var world = after_opening(:surf, 30)
+  calm_for_two_seconds(edit world)
+  wait(edit world, Controls {}, each(0, 4))
   var is_covered = false, has_chased = false
   for second in 0..14 {
     play(edit world, Controls { swell: :surf }, 1, scene => {

@@ -37,7 +37,9 @@ pub type Motion {
 pub fn Motion.new() -> Motion { Motion {} }
 
 pub fn Motion.shake(edit self) { @shake_left = shake_time }
-pub fn Motion.end_shake(edit self) { @shake_left = 0.0 }
+
+// Ends any shake, and has the cradle's next rocking start as its first did, by dipping the beach.
+pub fn Motion.stop(edit self) { (@shake_left, @rocking_time) = (0.0, 0.0) }
 
 // The bottle follows a hand if one is holding it, and otherwise its cradle.
 pub fn Motion.advance(edit self, held: Pose?, swell: Swell, seconds: F64) {

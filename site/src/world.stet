@@ -32,7 +32,8 @@ const weight_of_water = 0.005
 // A castle's flag is gone this many seconds after it falls.
 const fallen_flag_time = 3.0
 
-// The sea flows until it's told to calm, and then only until the sand has stopped sliding.
+// A calm that's been asked for begins once the sand has stopped sliding. It then lasts, with the
+// sea settled, until something is done to the bottle.
 type Calm = off | awaited | begun(Settling)
 
 spec fn Calm.steps_done(self) -> Int {
@@ -101,7 +102,7 @@ export fn World.calm_down(edit self) {
   claim identical(@flock, old @flock) and identical(@next_beach, old @next_beach)
   claim @calm is not :off and (old @calm is :off or identical(@calm, old @calm))
 
-  @motion.end_shake()
+  @motion.stop()
   if @calm is :off { @calm = :awaited }
 }
 
@@ -258,6 +259,7 @@ fn World.settle(edit self) {
     @foam.fade_within(settling_steps)
   }
 
+  @motion.stop()
   shelter(edit @beach)
   drop_flags(edit @fallen_flags, @beach.castles, @beach)
   if edit @calm is :begun(settling) { settling.advance(edit @sea) }
