@@ -32,14 +32,21 @@ press of Calm that's ignored. Nothing is saved, so a reload gives a new bottle.
 
 ## The rules
 
-The proofs reach as far as the scene that the world hands to the page for each frame. What the page
-then prints and paints is only tested. It isn't proved that a step ends or that it never panics, and
-some indexes and sums are checked at run time.
+The bottle moves on in steps, 120 to a second, and hands the page a scene to draw for each frame.
+The proofs are about those steps and scenes, and they all share these gaps:
+
+- It's only tested that your presses reach the bottle, that steps keep time with the clock, and that
+  the page prints and paints what it's handed.
+- It isn't proved that a step ends or that it never panics. Some indexes and sums are checked at run
+  time.
+- Where a rule is proved "of one bird", it's only tested that the flock moves each bird by it.
+
+REVIEWS.md has cases in which the page breaks a part of a rule that's only tested.
 
 **Oil and water each keep their exact count of units, including the droplets.**
 
-- Proved: each liquid's cells and droplets always add up to what the bottle was sealed with, and no
-  method of the world alters that amount. The totals that are handed to the page equal it.
+- Proved: each liquid's cells and droplets always add up to what the bottle was sealed with, and
+  nothing that you do alters that amount. The totals that are handed to the page equal it.
 - Proved: every droplet is handed to the page as its own liquid, and the figures for droplets count
   just those.
 - Proved: no cell holds less than nothing, no droplet is empty, and no solid cell holds any liquid.
@@ -53,7 +60,7 @@ some indexes and sums are checked at run time.
 
 - Proved: an eye sees covered sand on either side just when that's within 60 columns, and no sand in
   between rises above the straight line from the eye to the water's crest.
-- Proved, for each of the world's birds at each step:
+- Proved, of every bird at each step:
   - Its front on each side is the nearest water that it can see there, and it has none on a side
     where it sees none.
   - It runs or flies whenever a front is within its alarm distance for that front, and it flies if
@@ -62,14 +69,16 @@ some indexes and sums are checked at run time.
   - It runs only from such a front, with its back to it, and gets further from it.
   - It flies if water covers the place where it stood as it looked. Only that or an alarm makes it
     take off.
-- Proved, of the choice that a bird makes: one that stands and takes alarm on just one side runs,
-  if it has dry sand under it and for three columns behind, is clear of the beach's ends, and
-  hasn't turned in the last quarter of a second to run from water on that side.
-- Proved, of a bird's own step: it doesn't turn again within a quarter of a second, except once to
-  run, and no flight is shorter than that. Ahead of a steady wave it runs in short dashes.
+- Proved, of one bird: if it's standing and takes alarm on just one side, it runs and doesn't fly.
+  For that it needs dry sand under it and for three columns behind, and to be clear of the beach's
+  ends. It also mustn't have turned to run toward that side in the last quarter of a second.
+- Proved, of one bird: it doesn't turn again within a quarter of a second, except once to run, and
+  no flight is shorter than that. This doesn't stop it turning to and fro for good, a little slower.
 - Only tested: how the alarm distance follows a bird's temper and the wave's speed, the height of
   its eye, how it judges that speed, and how it flies and lands. So are the way that it's drawn
   facing, and its flags and the ends of its lines of sight.
+
+Ahead of a steady wave, a bird runs in short dashes.
 
 **When there's nothing better, birds settle on a small island.**
 
@@ -94,7 +103,8 @@ than 0.7 of a cell of sand, the glass counts as bare, and a bird only paces abou
 - Proved: whenever a bird is feeding, its column and the three to each side are uncovered, and none
   of them is bare glass.
 - Proved: a bird catches a morsel only while it's feeding, and no morsel is ever taken from under
-  the water. A bird's own step takes each one from an uncovered column within that reach.
+  the water.
+- Proved, of one bird: it takes each morsel from an uncovered column within three of its own.
 - Only tested: the rounding of a place to its column, row and tenths of a cell, and the shape of the
   glass, which these claims share with the code. So are that the survey agrees with the water's
   outline, that a bill is never over drawn water while it feeds, and that the birds do chase and
@@ -108,9 +118,10 @@ resting from. Birds pass each other on the move, and where there's no room they 
 to feed.
 
 - Proved: no two birds in a scene are feeding less than four columns apart.
-- Proved, of a bird's own step: it runs or flies just when it would with no other bird about, and
-  moves just as it would then.
-- Only tested: that they do step apart, and that each still gets to feed.
+- Proved, of one bird: it runs or flies just when it would with no other bird about, and moves just
+  as it would then.
+- Only tested: that they do step apart, and that each still gets to feed. Nothing proves that a bird
+  ever feeds, and beside a calm sea one can get stuck and go without.
 
 **Waves steepen on the slope, curl, and break into droplets that slowly rejoin their own side.**
 
@@ -121,6 +132,8 @@ melts where it touches the sand.
   that's mostly its own liquid. The one exception is water that's over 12.5 seconds old. All its
   units go into that cell. Counting its age is only tested. Calm melts droplets wherever they are,
   and they don't drift while it does.
+- Nothing proves that a droplet ever rejoins. In a still bottle, some can lie at a castle's foot
+  until you press Calm.
 - Only tested: that the cradle's wave is gentle in deep water and steep on the slope, and that a
   wave is taller and steeper there than the same wave with no sand. So are that waves run up the
   beach, that sliding layers curl, that droplets form and do find their way back, that a level sea
@@ -134,10 +147,10 @@ are standing; water covers one of its columns; one is bare glass, off the beach 
 castle; its top would be above height 47. A column that's been worn right away is ordinary beach
 again, for building, shaping and feeding.
 
-- Proved: a refused press changes nothing in the bottle. No more than three castles stand, and none
-  is built where a column is covered, off the beach or under another.
-- Only tested: its shape, the refusals for glass and height, which reason is given, and that a
-  castle which fits is built.
+- Proved: a refused press changes nothing in the bottle, and no more than three castles stand. A
+  press is refused if any of its nine columns is covered, off the beach or under another castle.
+- Only tested: that a castle which fits is built, that it stands on those nine columns, and its
+  shape. So are the refusals for glass and height, and which reason is given.
 
 **A castle is solid.**
 
@@ -190,6 +203,9 @@ castle.
 - Proved, at each step: a castle that's still standing has lost sand only if moving water was
   touching it. None falls without that either, unless sand is being shaped or is sliding to a chosen
   beach.
+- Those proofs count any water that's fast enough as moving, even a puddle in a still bottle. So
+  they don't promise that a castle is safe under Still, and one can go on wearing and counting waves
+  there. Calm stops that.
 - Only tested: the current's speed in a cell, that moving water does wear a castle unless the sea is
   being calmed, by how much and where, when it falls, and the count of waves. So are where the lost
   sand settles, that it's no steeper than a dune, that the surf moves no other sand, and which
@@ -200,7 +216,7 @@ castle.
 The bottle comes level, and the sea lies flat and still, water below and oil above, with no droplets
 or foam. Its glitter stays, as in a new bottle. Calming moves no sand and wears no castle, and the
 birds carry on. If a ready-made beach is sliding into place, the two seconds count from when it
-stops, and no castle is worn in the meantime either.
+stops. No castle is worn in the meantime, but the beach still levels one that it lifts above 47.
 
 A pool that's cut off by a dune or a castle keeps its own water, up to a cell below the solid top of
 what holds it in, and a dry hollow stays dry unless the water beside it spills over.
@@ -215,18 +231,18 @@ puddle may bead up into droplets again.
 
 - Proved: the press itself changes no liquid, sand, castle or bird, and a second one doesn't start
   the calming again. The rules above about the counts, the castles and the birds hold throughout.
-- Proved, at each step: calming goes on just until the bottle is held, shaped or rocked, and never
-  begins by itself. No castle that's standing loses sand or counts a wave during it.
-- Proved, at each such step with no beach sliding: all the sand and every castle stay as they were,
-  and after a second and a quarter of those steps, no unit of either liquid moves again.
+- Proved: a calm never begins or ends just because time passes. Holding the bottle, shaping the sand
+  or a rocking cradle ends it. While it lasts, no standing castle loses sand or counts a wave.
+- Proved, while a calm lasts and no beach is sliding: all the sand and every castle stay as they
+  are, and after a second and a quarter no unit of either liquid moves again.
 - Only tested: that by then the sea is flat, with no droplets or foam, and that the bottle comes
   level. On the Strand it's compared with the sea that a still page opens with. So are the pools'
   levels, that a shake, a castle or a beach ends the calm, how the cradle starts again, and when a
   press is ignored.
 
-**The amount of sand stays the same.** It's proved that no method of the sea changes the number of
-solid cells. That the beach and the castles which are drawn keep their area between them, and that
-the beach's cells follow it, are only tested.
+**The amount of sand stays the same.** It's proved that moving sand or liquid from cell to cell
+never changes the number of solid cells. It's only tested that the beach and the castles that you
+see keep their area between them, and that the solid cells follow their shape.
 
 **The controls** are only tested, and how it all looks was judged by eye. The sound is tested only
 for playing without an error, and nobody has listened to it.
