@@ -74,3 +74,87 @@ then clicks and waits.
   above height 47. The ticket says both that the beach finishes and that castles stay as they are.
 - **Should Calm keep to two seconds on a very slow device?** It slows with the surf. The Strand
   looked calm within two seconds at 15 frames a second, and took 2.2 at 10.
+
+## 2027-01-09, at 38f5d61
+
+The last review stayed mostly in a still bottle, so this one looked at castles in minutes of surf,
+at hollows and dunes that are shaped by hand, and at the pointer. I didn't try its bugs again.
+
+I drove `World` through about 160 runs of Lapping or Surf, on all four beaches and with up to three
+castles, then 260 hand-shaped beaches followed by Calm, and 170 rough sessions. Nothing panicked or
+hung. In the rough sessions the sand kept its area, and nothing stood above height 47. The sea
+settled after 25 minutes of Storm, and after a minute of shaking.
+
+On the page in Chromium, I found nothing wrong with a drag that's let go off the picture or behind
+About, building and shaping by touch in the close-up, a tab that's hidden during a press, a calm
+that's cut short, or 144 frames a second. None of nine screens from 320 to 2,560 pixels wide
+scrolled sideways.
+
+Each input below is a page test that begins with `tab = open_calm()` and `tab.resize(500, 400)`, and
+builds with `build_castles`. "The chasing ticket" is TICKET.md at 22d046a.
+
+### Bugs, worst first
+
+**1. A puddle behind a castle cuts the whole flock off from the surf.**
+
+- Input: build at 152 and 161, choose Surf, and touch nothing.
+- Right answer: the birds come back over the castle, chase the waves and eat. SPEC.md has them chase
+  each retreating wave, README.md says that they come back over a castle to do so, and the chasing
+  ticket says that a castle is never meant to trap one.
+- What it did: the first castle fell, and a puddle about three columns wide was left behind the
+  second. All five birds ended up inland of it, pecking at dry sand or dashing at the puddle, while
+  the surf went on. They caught nothing in the last 204 seconds that I watched.
+
+  | Seconds of Surf | 68 | 136 | 204 | 272 | 340 | 408 |
+  |-|-|-|-|-|-|-|
+  | The flock's morsels | 25 | 49 | 50 | 50 | 50 | 50 |
+  | Waves that the second castle has met | 8 | 21 | 30 | 39 | 49 | 59 |
+
+  It doesn't pass, since the castle stays at 54%. The captions still say "chasing" now and then, but
+  in `World` no bird went seaward of column 174 after 136 seconds. With no castle, the flock catches
+  60 or more in each 68 seconds.
+- How often: in `World` I built at each column from 152 to 157, with a second castle 9, 11 or 13
+  further on. In 7 of those 18, no bird caught anything from 204 to 272 seconds. It didn't happen in
+  ten runs with one castle on the Strand.
+
+**2. One castle at the water's edge leaves the flock almost nothing to eat.**
+
+- Input: choose Sandbar, wait 34 seconds, build at 162, choose Surf, and wait 204 seconds.
+- Right answer: the chasing ticket says that the birds feed on the sand that a wave has left, that
+  the timid ones get something too, and that "this goes for any beach". On the Strand it asks for at
+  least 30 morsels in 68 seconds, and one for every bird.
+- What it did: some bird was "chasing" in all 30 rockings, but Pip caught 6 morsels, and the other
+  four caught none. Nobody caught any in the last 68 seconds. With no castle, the flock caught 146.
+- In `World`, 204 seconds of Lapping gave no morsel at all with a castle at 161 on the Sandbar (79
+  with no castle), and 2 with one at 146 on the Bank (91 with none).
+
+**3. A still sea leaks through a low dune, and the count of droplets climbs for minutes.**
+
+- Input: choose Shape sand, and `point_at_cell(tab, 172.0, 25.0)`. Fourteen times, press for 100 ms
+  and wait 3 seconds. Then touch nothing. That leaves a dry hollow, behind a dune that's drawn about
+  two cells above the sea. There's no castle, and the cradle is never started.
+- Right answer: "none in droplets" before long, and the hollow stays dry. README.md says that a
+  level sea sheds no droplets, and SPEC.md that droplets rejoin their own side.
+- What it did: the sea lay flat, and no water was drawn on the dune, but the droplets went up.
+
+  | Minutes | 1 | 2 | 3 | 4 | 5 | 6 |
+  |-|-|-|-|-|-|-|
+  | Water droplets | 20 | 34 | 48 | 59 | 73 | 84 |
+
+  The 84 held 303,776 units, which is 30 cells of water. They lay on top of each other in the
+  hollow, so that even the close-up showed only two or three beads.
+- How often: five of ten such hollows had droplets for minutes in `World`. In two of them the beads
+  had become a pool, 13 columns wide or more, by the sixth minute.
+
+### For the owner to decide
+
+- **Should Calm flood a dry hollow through a dune that's above the sea?** After the six minutes of
+  bug 3, press Calm. The hollow fills to the sea's level, about three cells deep, though the dune is
+  still drawn two cells higher. With a castle at 169 in the hollow, the water comes up against its
+  wall. README.md allows it, since a pool is held only to a cell below the "solid top", but nobody
+  can see where that is.
+- **Should birds behind a dune ever go and look for the sea?** Hold Shape sand at (150, 47) for two
+  seconds, wait 20, and choose Surf. In 204 seconds Pip and Skiff caught 145 morsels. Dot, Wick and
+  Moth caught none, and in `World` the birds behind that dune didn't move from their columns. It's
+  what the chasing ticket complains of with a castle, but that ticket also says that with no castle
+  the birds stay as they are.
