@@ -110,3 +110,8 @@ pub fn is_chasing_out(bird: Bird, sea: Side) -> Bool {
   is_going_out = bird.front(sea) is not none and bird.lookout(sea).speed < -2.0
   bird.activity == :chasing and bird.facing == sea and is_going_out
 }
+
+// Whether four birds are within two columns of one of them.
+pub fn is_piled_up(birds: [Bird]) -> Bool {
+  birds.any(bird => birds.count(other => (other.column() - bird.column()).abs() <= 2) >= 4)
+}

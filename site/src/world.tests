@@ -4,7 +4,7 @@ import ./flock { Member }
 import ./glass
 import ./grid { cell_at, center_of, column_at }
 import ./helpers {
-  expect_no_dithering, face_slope, has_pair_within, is_chasing_out, is_under_water,
+  expect_no_dithering, face_slope, has_pair_within, is_chasing_out, is_piled_up, is_under_water,
 }
 import ./motion { Pose, Swell }
 import ./shore { Side }
@@ -664,4 +664,41 @@ test "beside a calm sea, birds that three castles leave little room don't keep t
   var world = with_castles([165, 174, 183])
   steps = follow_birds(edit world, :still, 60)
   expect share_spent(steps, :flying) == 0.0 and share_spent(steps, :feeding) >= 0.3
+}
+
+fn morsels_in(world: World) -> Int { world.flock.members.sum(member => member.morsels) }
+
+test "the puddle that surf leaves behind two castles doesn't cut the flock off from it" {
+  set_time_limit(600s)
+  var world = with_castles([152, 161]), steps_flying = 0
+  for _ in 0..4 {
+    before = morsels_in(world)
+    var has_fed_seaward = false
+    for _ in 0..68 * 120 {
+      world.advance(Controls { swell: :surf }, step_time)
+      for member in world.flock.members {
+        is_seaward = world.beach.castles.all(castle => member.bird.column() < castle.first())
+        if is_seaward and member.bird.activity == :feeding { has_fed_seaward = true }
+        if member.bird.activity == :flying { steps_flying += 1 }
+      }
+    }
+
+    expect morsels_in(world) >= before + 10 and has_fed_seaward
+  }
+
+  expect steps_flying <= 5 * 272 * 120 / 5
+}
+
+test "with a puddle between two castles, the birds go on eating, and don't pile up on the second" {
+  set_time_limit(600s)
+  var world = with_castles([162, 174]), last_catch = 0, steps_piled = 0
+  for step in 0..136 * 120 {
+    before = morsels_in(world)
+    world.advance(Controls { swell: :surf }, step_time)
+    if morsels_in(world) > before { last_catch = step }
+    expect step - last_catch < 35 * 120
+    if is_piled_up(world.flock.members.map(member => member.bird)) { steps_piled += 1 }
+  }
+
+  expect steps_piled <= 136 * 120 / 10
 }
