@@ -311,3 +311,14 @@ test "a bird whose looks keep falling at high water still finds out that there a
   surf = Surf { shortfall: each(7, 10), run: each(46, 51), period: each(85, 87), phase: each(8, 9) }
   expect_to_follow_surf(fort, surf, [24, 7, 13, 24, 5])
 }
+
+// The boldest stands at this column, and the rest are in a row to its right.
+pub fn flock_from(column: Int, shore: Shore) -> Flock {
+  var flock = Flock(shore)
+  for i, edit member in flock.members {
+    member.bird.position.x = F64(column + 2 * i) + 0.5
+    member.bird.position.y = member.bird.ground(shore)
+  }
+
+  flock
+}

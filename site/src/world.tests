@@ -1,12 +1,13 @@
 import random
 import ./bird { Activity, Bird }
-import ./flock { Member }
+import ./flock { Member, flock_from }
 import ./glass
 import ./grid { cell_at, center_of, column_at }
 import ./helpers {
   expect_no_dithering, face_slope, has_pair_within, is_chasing_out, is_piled_up, is_under_water,
 }
 import ./motion { Pose, Swell }
+import ./sea { sea_up_to }
 import ./shore { Side }
 
 const frame = 1.0 / 60.0
@@ -701,4 +702,57 @@ test "with a puddle between two castles, the birds go on eating, and don't pile 
   }
 
   expect steps_piled <= 136 * 120 / 10
+}
+
+// A strand that has a hollow well above the sea, behind a castle or dug by hand, with the flock on
+// its far side. It's none if the hollow's bottom is too flat to hold so narrow a puddle.
+fn behind_puddle(place: Int, most_columns: Int, has_castle: Bool) -> World? {
+  var beach = Beach(:strand)
+  if has_castle {
+    beach.build(place - 5)
+  } else {
+    finger = Vector { x: F64(place), y: beach.heights[place] - 4.5 }
+    for _ in 0..12 { beach.pull_toward(finger) }
+  }
+
+  var sea = Sea(beach), brow = place - 1
+  while sea.follow(beach) {}
+  while beach.top_of(brow) <= beach.top_of(brow - 1) { brow -= 1 }
+  var level = beach.top_of(brow)
+  loop {
+    sea = sea_up_to(copy sea.is_open, x => if x < F64(brow) { 27.0 } else { level })
+    shore = Shore.survey(sea, beach)
+    width = shore.spots[brow..].count(spot => spot.is_covered)
+    if width == 0 { return none }
+    if width <= most_columns {
+      (boundary, current) = (Boundary(sea), Current(sea.is_open))
+      return World { flock: flock_from(192, shore), boundary, current, sea, beach }
+    }
+
+    level -= 0.1
+  }
+}
+
+fn behind_any_puddle(edit rng: random.Rng, has_castle: Bool) -> (World, Int) {
+  loop {
+    place = 170 + rng.below(10)
+    if take behind_puddle(place, 3 + rng.below(7), has_castle) is some(world) {
+      return (world, place)
+    }
+  }
+}
+
+test "no water that's as narrow as a castle keeps the flock from the waves, wherever it lies" {
+  set_time_limit(600s)
+  seed = each(0..8)
+  var rng = random.new(seed), diners = Set<Int>()
+  var (world, place) = behind_any_puddle(edit rng, seed % 2 == 0)
+  for birds in follow_birds(edit world, :lapping, 27) {
+    for i, bird in birds {
+      if bird.activity == :feeding and bird.column() < place - 9 { diners.add(i) }
+    }
+  }
+
+  // The most timid may find too little room between a castle and the sea.
+  expect diners.size >= 4 and morsels_in(world) >= 10
 }
