@@ -139,6 +139,17 @@ melts where it touches the sand.
   beach, that sliding layers curl, that droplets form and do find their way back, that a level sea
   sheds none, and that old water makes a pool only when it's lying on the sand.
 
+**Cut-off water that's no wider than a castle drains away, so it can't keep the birds from the waves.**
+
+Water that covers nine columns or fewer soaks through the sand and back to the open water, within a
+second or two, if it's in a hollow or within four columns of a castle. A wider pool stays, and may
+stop the birds. So does water that's within six columns of one, or of the sea. A lagoon that lies
+against the base and below the sea's level, as the Island's does, stays however small it is. Nothing
+drains while the sea is calming or calm.
+
+- Only tested: all of this, and that the birds then chase and eat. The rule above about the counts
+  holds throughout.
+
 **A castle is built only where it fits.**
 
 It's 9 columns wide, and its flat top is 6 cells above the highest sand under it. Its sand comes

@@ -14,6 +14,7 @@ import ./liquid { Liquid }
 import ./motion { Motion }
 import ./outline
 import ./plot { Plot, Refusal }
+import ./puddles
 import ./scene { Controls, Count, Scene }
 import ./sea { Kind, Sea }
 import ./shore { Shore, has_water, tenths }
@@ -229,6 +230,7 @@ fn World.flow(edit self, finger: Vector?) {
   is_shaped = @steps % 2 == 0 and shape_sand(edit @beach, edit @next_beach, finger)
   if is_shaped or not standing.is_empty() { fit_to_sand(edit @sea, edit @current, @beach) }
 
+  if @steps % 4 == 1 { puddles.drain(edit @sea, @flock.shore) }
   @boundary.measure(@sea)
   gravity = @motion.gravity()
   unrest = (gravity - Vector { y: -1.0 }).length()

@@ -485,7 +485,7 @@ test "a castle holds back the surf, and nothing gets inside it even in a shake" 
 test "a castle that stands in still water loses nothing" {
   set_time_limit(240s)
   var beach = Beach(:strand)
-  beach.build(140)
+  beach.build(128)
   var sea = Sea(beach)
   while sea.follow(beach) {}
   (boundary, current) = (Boundary(sea), Current(sea.is_open))
@@ -495,7 +495,7 @@ test "a castle that stands in still water loses nothing" {
   wait(edit world, Controls {}, 20)
   settled = copy world.beach.castles[0]
   wait(edit world, Controls {}, 10)
-  expect world.sea.is_mostly_water(cell_at(135, 25)) and world.sea.is_mostly_water(cell_at(145, 26))
+  expect world.sea.is_mostly_water(cell_at(123, 25)) and world.sea.is_mostly_water(cell_at(133, 25))
   expect world.beach.castles[0].grains == settled.grains
   expect world.beach.castles[0].waves == settled.waves
 }
@@ -755,4 +755,12 @@ test "no water that's as narrow as a castle keeps the flock from the waves, wher
 
   // The most timid may find too little room between a castle and the sea.
   expect diners.size >= 4 and morsels_in(world) >= 10
+}
+
+test "the water that's left behind the Island as it rises gathers into a lagoon, and stays" {
+  set_time_limit(240s)
+  var world = new_world()
+  world.choose_beach(:island)
+  wait(edit world, Controls {}, 30)
+  expect every column in 192..206 { world.flock.shore.is_covered(column) }
 }

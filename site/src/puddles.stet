@@ -1,0 +1,73 @@
+// Water that's cut off by a castle or in a hollow drains away through the sand, unless it's wider
+// than a castle. If it stayed, the birds would take it for the edge of the sea.
+import ./beach { base_column, first_sandy_column }
+import ./bird
+import ./castle
+import ./grid { Cell, Column, Row, cell_at, column_at, columns, rows }
+import ./sea { Sea, sea_level }
+import ./shore { Shore }
+
+// A puddle's column loses this many units at a time. That's done 30 times a second, so it sinks by
+// 6 cells a second, and is gone while the wave that left it is still going out.
+const seepage = 2000
+
+// Open water reaches this many columns further than it's drawn, as a film under the top of the
+// sand.
+const fringe = 6
+
+pub fn drain(edit sea: Sea, shore: Shore) {
+  claim sea.sealed() == old sea.sealed() and sea.is_open == old sea.is_open
+
+  floors: List<Row> = List.filled_by(columns, column => sea.floor_of(column))
+  outlets = open_water(shore)
+  for column in first_sandy_column..base_column {
+    // A puddle's own film goes too, or the least ripple would bring it back into view.
+    is_wet = shore.is_covered(column) or sea.is_mostly_water(cell_at(column, floors[column]))
+    if not is_wet or outlets.any(outlet => (outlet - column).abs() <= fringe) { continue }
+    if shore.has_castle_near(column, castle.wing) or is_in_hollow(column, floors) {
+      soak_away(edit sea, column, shore, outlets)
+    }
+  }
+}
+
+// The columns of each stretch of water that's wider than a castle.
+fn open_water(shore: Shore) -> List<Column> {
+  var found = List<Column>(), first = 0
+  for end in 0..=columns {
+    if shore.is_covered(end) { continue }
+    if end - first > castle.width {
+      for column in first..end { found.push(column) }
+    }
+
+    first = end + 1
+  }
+
+  found
+}
+
+// A lagoon against the base, such as the Island's, is behind a dune and in no bird's way. So the
+// glass is a hollow's side only where the sand meets it above the sea.
+fn is_in_hollow(column: Column, floors: [Row]) -> Bool {
+  last_perch = column_at(bird.rightmost)
+  end = if F64(floors[last_perch]) < sea_level { last_perch } else { columns }
+  (any left in first_sandy_column..column { floors[left] > floors[column] })
+    and any right in column..end { floors[right] > floors[column] }
+}
+
+// The water goes from its faint top edge down. It trades places with oil from all along the surface
+// of the open water, so that it makes no ripple there.
+fn soak_away(edit sea: Sea, column: Column, shore: Shore, outlets: [Column]) {
+  floor = sea.floor_of(column)
+  var row = min(shore.spots[column].crest / 10 + 1, rows - 1)
+  for outlet in outlets {
+    while row > floor and sea.water.cells[cell_at(column, row)] == 0 { row -= 1 }
+    sea.pour(cell_at(column, row), surface_of(sea, outlet), 0, seepage.ceil_div(outlets.size))
+  }
+}
+
+// The first cell up from a column's floor that isn't mostly water.
+fn surface_of(sea: Sea, column: Column) -> Cell {
+  var cell = cell_at(column, sea.floor_of(column))
+  while sea.is_mostly_water(cell) { cell += 1 }
+  cell
+}

@@ -1,0 +1,48 @@
+import ./beach { Beach, Shape }
+import ./helpers { flat_shore }
+import ./liquid { units_per_cell }
+import ./sea { sea_up_to }
+
+// The sea is on the left of a castle at column 165, and a pool stands this high on its right.
+fn with_pool(level: F64) -> (Sea, Beach) {
+  var beach = Beach(:strand), sea = Sea(beach)
+  beach.build(165)
+  while sea.follow(beach) {}
+  (sea_up_to(sea.is_open, x => if x < 165.0 { 27.0 } else { level }), beach)
+}
+
+fn width_of_pool(sea: Sea, beach: Beach) -> Int {
+  Shore.survey(sea, beach).spots[170..].count(spot => spot.is_covered)
+}
+
+test "a puddle that's nine columns wide is in the sea within two seconds, and a wider one stays" {
+  (level, width) = each((37.0, 9), (38.0, 12))
+  (before, beach) = with_pool(level)
+  expect width_of_pool(before, beach) == width
+  var sea = copy before
+  for _ in 0..60 { drain(edit sea, Shore.survey(sea, beach)) }
+  expect width_of_pool(sea, beach) == if width == 9 { 0 } else { 12 }
+  expect (sea == before) == (width == 12)
+  expect sea.water.cells[155 * rows..170 * rows] == before.water.cells[155 * rows..170 * rows]
+  expect every cell, is_open in sea.is_open { not is_open or sea.units_in(cell) == units_per_cell }
+}
+
+test "nothing drains from a new sea, on any beach" {
+  beach = Beach(each(Shape.all))
+  var sea = Sea(beach)
+  drain(edit sea, Shore.survey(sea, beach))
+  expect sea == Sea(beach)
+}
+
+test "water that's left on a slope is left to run back by itself" {
+  beach = Beach(:strand)
+  before = sea_up_to(Sea(beach).is_open, x => if 170.0 < x < 175.0 { 38.0 } else { 27.0 })
+  var sea = copy before
+  drain(edit sea, Shore.survey(sea, beach))
+  expect sea == before and width_of_pool(sea, beach) == 5
+}
+
+test "ten columns of water are open water, and nine aren't" {
+  width = each(9, 10)
+  expect open_water(flat_shore(column => 150 <= column < 150 + width)).size == width / 10 * 10
+}
