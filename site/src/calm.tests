@@ -6,7 +6,7 @@ import ./scene { Controls, Scene }
 import ./vector { Vector }
 import ./world {
   World, droplets_in, expect_diners_are_dry, expect_droplets_in_view, expect_same_amounts,
-  expect_survey_matches_outline, new_world, play, wait, waterline, with_castles,
+  expect_survey_matches_outline, follow_birds, new_world, play, wait, waterline, with_castles,
 }
 
 // The page opens with a nudge, unless the device asks for less motion.
@@ -264,4 +264,17 @@ test "with Still and no Calm, the waves die away slowly" {
   wait(edit world, Controls {}, 5)
   play(edit world, Controls {}, 5, scene => _ = edges.add(waterline(scene)))
   expect edges.size > 5
+}
+
+test "once the surf at a castle has been calmed, every bird feeds in every minute" {
+  set_time_limit(600s)
+  (middle, swell, seconds) = each((158, Swell.surf, 23), (175, Swell.storm, 17))
+  var world = with_castles([middle])
+  wait(edit world, Controls { swell }, seconds)
+  world.calm_down()
+  wait(edit world, Controls {}, 20)
+  for _ in 0..2 {
+    steps = follow_birds(edit world, :still, 60)
+    expect every i in 0..5 { steps.any(birds => birds[i].activity == :feeding) }
+  }
 }

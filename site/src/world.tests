@@ -214,7 +214,7 @@ pub fn wait(edit world: World, controls: Controls, seconds: Int) {
 }
 
 // The birds at each step of the next few seconds.
-fn follow_birds(edit world: World, swell: Swell, seconds: Int) -> List<List<Bird>> {
+pub fn follow_birds(edit world: World, swell: Swell, seconds: Int) -> List<List<Bird>> {
   List.filled_by(seconds * 120, _ => {
     world.advance(Controls { swell }, step_time)
     world.flock.members.map(member => member.bird)
