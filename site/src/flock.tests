@@ -3,7 +3,7 @@ import ./helpers {
   expect_no_dithering, flat_shore, has_pair_within, is_chasing_out, sloping_shore, up_from,
   with_castle,
 }
-import ./shore { Side }
+import ./shore { Side, Spot }
 
 const frame = 1.0 / 60.0
 
@@ -321,4 +321,50 @@ pub fn flock_from(column: Int, shore: Shore) -> Flock {
   }
 
   flock
+}
+
+// How many columns of water lie behind a castle, and how far inland a bird starts from the sea.
+type Puddle = Int where 0 <= it <= 14
+type Start = Int where 0 <= it <= 80
+
+fn Fort.shore_with_puddles(self, edge: Int, puddles: [Puddle; 3]) -> Shore {
+  var shore = @shore(edge)
+  for i, middle in @middles() {
+    crest = sloping_shore(@sea, middle + 4 + puddles[i], []).spots[up_from(@sea, middle)].crest
+    for inland in middle + 5..middle + 5 + puddles[i] {
+      edit spot = shore.spots[up_from(@sea, inland)]
+      if spot.has_castle { break }
+      spot = Spot { ..spot, crest, is_covered: true }
+    }
+  }
+
+  shore
+}
+
+test "beside any calm sea, castles and pools, each bird feeds every minute if there's sand for it" (
+  fort: Fort,
+  shortfall: Short,
+  puddles: [Puddle; 3],
+  starts: [Start; 5],
+) {
+  set_time_limit(120s)
+  shore = fort.shore_with_puddles(foot - shortfall, puddles)
+  var flock = new_flock(), last_fed = [0; 5]
+  for i, edit member in flock.members {
+    inland = min(foot - shortfall + starts[i], beach_length)
+    member.bird.position.x = F64(up_from(fort.sea, inland)) + 0.5
+    member.bird.position.y = member.bird.ground(shore)
+  }
+
+  has_sand = any column in 42..=201 {
+    shore.is_dry_around(column, 5) and not shore.has_castle_near(column, 3)
+  }
+
+  for tick in 0..90 * 60 {
+    flock.advance(shore, frame)
+    for i, member in flock.members {
+      if member.bird.activity == :feeding { last_fed[i] = tick }
+      expect tick - last_fed[i] < 60 * 60 or not has_sand
+    }
+  }
 }
