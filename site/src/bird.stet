@@ -40,6 +40,10 @@ const shelter_time = 1.0
 const short_rest = 16.0
 const long_rest = 19.5
 
+// In a calm, a bird keeps in mind for this long some water that it can no longer see. That's less
+// than a rest, so it's free to go and look again.
+const water_memory = 15.0
+
 // A hop rises or falls no faster than this, in cells a second.
 const hop_speed = 90.0
 
@@ -59,6 +63,9 @@ pub table Activity | speed: F64 {
 pub type Margin = Int where reach < it <= 30
 pub data Temper { margin: Margin, lead_time: F64, probe_time: F64 }
 
+// A column of water that a bird has seen, or had within reach of its bill, so many seconds ago.
+pub data Sighting { column: Int, age: F64 = 0.0 }
+
 // What a bird knows of one side: the front that it sees there, and how fast that's coming. It also
 // recalls when it last saw a wave there, and when it last turned its back on that side at a castle.
 pub data Lookout {
@@ -67,6 +74,9 @@ pub data Lookout {
   since_wave: F64 = wave_memory,
   since_turning_back: F64 = long_rest,
   is_rest_long: Bool = true,
+
+  // The nearest water that it knows of there, which a castle or a brow may be hiding by now.
+  water: Sighting? = none,
 }
 
 fn Lookout.is_surging(self) -> Bool { @speed > 6.0 }
@@ -217,14 +227,42 @@ fn Bird.look_to(self, side: Side, eye: Eye, shore: Shore, seconds: F64) -> Looko
   // A hop at the foot of a wall may show it the water, and it may turn back from there too.
   has_had_a_look = @is_on_castle(shore) or (@is_by_castle(shore) and was.front is not none)
   has_turned_back = has_had_a_look and @facing != side
+  front = shore.front_seen(eye.column, eye.height, side)
   Lookout {
-    front: shore.front_seen(eye.column, eye.height, side),
+    front,
+    water: @nearest_water(side, front, shore, seconds),
     speed: was.speed + (glimpsed_speed - was.speed) * min(4.0 * seconds, 1.0),
     since_wave: if was.speed.abs() > wave_speed { 0.0 } else { was.since_wave + seconds },
     since_turning_back: if has_turned_back { 0.0 } else { was.since_turning_back + seconds },
     is_rest_long: was.is_rest_long != (has_turned_back and was.since_turning_back > shelter_time),
   }
 }
+
+// Without its memory, a bird would set off for sand that's under a hidden puddle, turn back at the
+// sight of that, and set off again as soon as it was out of sight.
+fn Bird.nearest_water(self, side: Side, front: Front?, shore: Shore, seconds: F64) -> Sighting? {
+  var column = front?.column
+  for distance in reverse 0..=reach {
+    beside = @column() + side.step * distance
+    if shore.is_covered(beside) { column = beside }
+  }
+
+  if @recollection(side) is some(earlier)
+      and not (column is some(now) and (now - earlier.column) * side.step <= 0) {
+    return Sighting { ..earlier, age: earlier.age + seconds }
+  }
+
+  Sighting { column: try column }
+}
+
+// Waves move the water, and a flight may end on other sand.
+fn Bird.recollection(self, side: Side) -> Sighting? {
+  if @has_seen_surf() or @activity == :flying { return none }
+  water = try @lookout(side).water
+  if water.age < water_memory { water } else { none }
+}
+
+fn Bird.has_seen_surf(self) -> Bool { @left.has_surf() or @right.has_surf() }
 
 spec fn Bird.sees_too_near(self, side: Side) -> Bool {
   @front(side) is some(front) and front.distance <= @alarm_distance(side)
@@ -330,7 +368,7 @@ fn Bird.last_castle(self, side: Side, shore: Shore) -> Int? {
 fn Bird.would_cross(self, side: Side, last_castle: Int, shore: Shore) -> Bool {
   lookout = @lookout(side)
   if last_castle < 0 or lookout.is_put_off() { return false }
-  if @left.has_surf() or @right.has_surf() { return lookout.has_surf() }
+  if @has_seen_surf() { return lookout.has_surf() }
   beyond = column_at(@position.x + F64(side.step * (last_castle + reach + 1)))
   lookout.front is not none or shore.downhill_from(beyond) == side
 }
@@ -416,9 +454,12 @@ fn Bird.is_resting_from(self, side: Side, shore: Shore) -> Bool {
 // How far it could step aside, on dry sand, without coming to be alarmed or going to meet a wave.
 fn Bird.safe_columns(self, side: Side, most: Int, shore: Shore) -> Int {
   if @is_wary_of(side) { return 0 }
-  furthest = if @slack(side) is some(slack) { min(slack - 1, most) } else { most }
+  var furthest = most
+  if @lookout(side).water is some(water) {
+    furthest = ((water.column - @column()) * side.step - @alarm_distance(side) - 1).clamp(0, most)
+  }
 
-  // From a castle on, it goes only by the front that it sees, which its slack allows for.
+  // From a castle on, it goes only by the water that it knows of.
   var has_met_castle = any ahead in 0..=reach { shore.has_castle(@column() + side.step * ahead) }
   for distance in 1..=furthest {
     column = @column() + side.step * distance

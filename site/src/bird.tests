@@ -474,3 +474,13 @@ test "a bird looks over a castle where the sand falls away, unless it has surf o
   bird.advance(shore, frame)
   expect (bird.activity == :scouting) == not has_surf
 }
+
+test "a bird that has seen a puddle behind a castle doesn't make for it again once it's hidden" {
+  shore = with_castle(flat_shore(column => column <= 110 or 155 <= column <= 160), 150)
+  var bird = Bird { temper: bold, position: Vector { x: 153.5, y: 16.0 } }.looking(shore, frame)
+  bird.position = Vector { x: 141.5, y: 10.0 }
+  seconds = each(14, 16)
+  for _ in 0..seconds * 60 { bird = bird.looking(shore, frame) }
+  expect bird.front(:right) is none
+  expect bird.safe_columns(:right, 40, shore) == if seconds == 14 { 8 } else { 40 }
+}
