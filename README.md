@@ -68,7 +68,7 @@ REVIEWS.md has cases in which the page breaks a part of a rule that's only teste
     tired the bird is, it's the same whatever the bird sees on the other side.
   - It runs only from such a front, with its back to it, and gets further from it.
   - It flies if water covers the place where it stood as it looked. Only that or an alarm makes it
-    take off.
+    take off, unless it's hungry and has nowhere to feed short of the water that it has met.
 - Proved, of one bird: if it's standing and takes alarm on just one side, it runs and doesn't fly.
   For that it needs dry sand under it and for three columns behind, and to be clear of the beach's
   ends. It also mustn't have turned to run toward that side in the last quarter of a second.
@@ -83,7 +83,7 @@ Ahead of a steady wave, a bird runs in short dashes.
 **When there's nothing better, birds settle on a small island.**
 
 The narrowest that they'll use has 11 dry columns, or 10 against the base. They take one of under 19
-only if there's no roomier sand, after up to 12.5 seconds in the air. They then put up with calm
+only if there's no roomier sand or they're hungry, after up to 12 seconds in the air. They then put up with calm
 water five columns off, until they have room to spare again. Water that a bird judges to be coming
 at more than 6 columns a second is a wave, and alarms it as it would on any beach. Slower water
 counts as calm, so a cramped bird lets that creep closer than a bird with room would. All of this is
@@ -120,8 +120,18 @@ to feed.
 - Proved: no two birds in a scene are feeding less than four columns apart.
 - Proved, of one bird: it runs or flies just when it would with no other bird about, and moves just
   as it would then.
-- Only tested: that they do step apart, and that each still gets to feed. Nothing proves that a bird
-  ever feeds, and beside a calm sea one can get stuck and go without.
+- Only tested: that they do step apart, and that each still gets to feed.
+
+**Beside a calm sea, every bird feeds in every minute, if the dry sand that it can reach has room.**
+
+In a calm, a bird remembers for 15 seconds the nearest water that it has seen on each side, and
+doesn't step aside or scout so far as to be alarmed by it. One that goes 12 seconds with no feeding
+and no wave is **hungry**. It then forgets nothing, puts up with water five columns off, and walks to
+the nearest sand where it can feed. Its neighbors let it have its turn. If water cuts it off from all
+such sand, it flies to the nearest that has five dry columns on each side.
+
+- Only tested: all of this, after real surf and with made-up pools behind up to three castles.
+  Nothing proves that a bird ever feeds.
 
 **Waves steepen on the slope, curl, and break into droplets that slowly rejoin their own side.**
 

@@ -41,8 +41,11 @@ const short_rest = 16.0
 const long_rest = 19.5
 
 // In a calm, a bird keeps in mind for this long some water that it can no longer see. That's less
-// than a rest, so it's free to go and look again.
+// than a rest, so it's free to go and look again. A hungry one forgets nothing.
 const water_memory = 15.0
+
+// Beside calm water, a bird that has gone this long without feeding thinks of nothing else.
+const longest_fast = 12.0
 
 // A hop rises or falls no faster than this, in cells a second.
 const hop_speed = 90.0
@@ -115,6 +118,9 @@ pub data Bird {
   // This does the same for calm water, but it doesn't wear off while the bird has no room to spare.
   tolerance: F64 = 0.0,
 
+  // How long it is since it last fed, or had waves to think about.
+  fasting_time: F64 = 0.0,
+
   // This is all that it knows of the waves.
   left: Lookout = Lookout {},
   right: Lookout = Lookout {},
@@ -128,6 +134,8 @@ pub fn Bird.is_on_dry_sand(self, shore: Shore) -> Bool {
     and shore.is_sandy_around(@column(), reach)
     and not @is_by_castle(shore)
 }
+
+fn Bird.is_hungry(self) -> Bool { @fasting_time >= longest_fast }
 
 pub fn Bird.is_on_castle(self, shore: Shore) -> Bool { shore.spots[@column()].has_castle }
 pub fn Bird.is_by_castle(self, shore: Shore) -> Bool { shore.has_castle_near(@column(), reach) }
@@ -259,7 +267,7 @@ fn Bird.nearest_water(self, side: Side, front: Front?, shore: Shore, seconds: F6
 fn Bird.recollection(self, side: Side) -> Sighting? {
   if @has_seen_surf() or @activity == :flying { return none }
   water = try @lookout(side).water
-  if water.age < water_memory { water } else { none }
+  if water.age < water_memory or @is_hungry() { water } else { none }
 }
 
 fn Bird.has_seen_surf(self) -> Bool { @left.has_surf() or @right.has_surf() }
@@ -279,9 +287,13 @@ pub fn Bird.choose(self, shore: Shore, others: [Bird] = []) -> Activity {
   // It never just stands there under a wave.
   claim if shore.is_covered(@column()) { result == :flying }
 
-  // Water that it can't see never makes it take off, unless that's over its own feet.
+  // Water that it can't see never makes it take off, unless that's over its own feet, or it's
+  // hungry and has already found its way barred by that water.
   claim if result == :flying and @activity != :flying {
-    shore.is_covered(@column()) or @sees_too_near(:left) or @sees_too_near(:right)
+    shore.is_covered(@column())
+      or @sees_too_near(:left)
+      or @sees_too_near(:right)
+      or @is_marooned(shore)
   }
 
   // If it's standing with a clear beach behind it, it runs and doesn't fly.
@@ -299,13 +311,64 @@ pub fn Bird.choose(self, shore: Shore, others: [Bird] = []) -> Activity {
     return if @has_way_out(worry.side, shore) { :running } else { :flying }
   }
 
+  if @is_hungry() and @place_to_feed(shore) is none and @feeding_ground(shore) is not none {
+    return :flying
+  }
+
   @activity_at_ease(shore, others)
 }
 
-// What a bird that has nothing to flee does, given the sand that it's on and the other birds.
+// Whether it has gone unfed for 12 seconds, and there's nowhere to feed that's five columns or more
+// short of the water that it has met on each side.
+spec fn Bird.is_marooned(self, shore: Shore) -> Bool {
+  @fasting_time >= 12.0 and every column in column_at(leftmost)..=column_at(rightmost) {
+    not shore.is_fit_to_probe(column, reach)
+      or (@left.water is some(water) and column < water.column + 5)
+      or (@right.water is some(water) and column > water.column - 5)
+  }
+}
+
+// The nearest sand that a hungry bird could walk to and feed on, as far as it knows. It pays the
+// others no heed, since they pause between stabs and it can take its turn then.
+fn Bird.place_to_feed(self, shore: Shore) -> Column? {
+  first = if @left.water is some(water) { water.column + reach + 2 } else { 0 }
+  last = if @right.water is some(water) { water.column - reach - 2 } else { grid.columns }
+  @nearest_column(column => first <= column <= last and shore.is_fit_to_probe(column, reach))
+}
+
+// The nearest that it could fly to, and land on without taking alarm.
+fn Bird.feeding_ground(self, shore: Shore) -> Column? {
+  @nearest_column(
+    column => shore.is_dry_around(column, reach + 2) and shore.is_fit_to_probe(column, reach)
+  )
+}
+
+fn Bird.nearest_column(self, is_wanted: fn(Column) -> Bool) -> Column? {
+  var nearest: Column? = none
+  for column in column_at(leftmost)..=column_at(rightmost) {
+    invariant nearest is not none
+      or every done in column_at(leftmost)..column { not is_wanted(done) }
+
+    if nearest is some(best) and (best - @column()).abs() <= (column - @column()).abs() { break }
+    if is_wanted(column) { nearest = column }
+  }
+
+  nearest
+}
+
+// What a bird that has nothing to flee does, given the sand that it's on and the other birds. A
+// hungry one goes straight to feed, and the others let it have its turn.
 fn Bird.activity_at_ease(self, shore: Shore, others: [Bird]) -> Activity {
   claim result is not :running | :flying
   claim if result == :feeding { @is_on_dry_sand(shore) and @has_room_to_feed(others) }
+
+  if @is_hungry() {
+    if @is_on_dry_sand(shore) {
+      return if @has_room_to_feed(others) { :feeding } else { :watching }
+    }
+
+    if @place_to_feed(shore) is not none { return :strolling }
+  }
 
   taken = places_taken(others)
   if @place_past_castles(shore, taken) is some(place) { return @gait_to(place) }
@@ -320,7 +383,8 @@ fn Bird.activity_at_ease(self, shore: Shore, others: [Bird]) -> Activity {
 
   if pastime != :feeding { return pastime }
   if @is_on_dry_sand(shore) {
-    return if @has_room_to_feed(others) { :feeding } else { :watching }
+    is_its_turn = @activity == :feeding or not others.any(other => other.is_waiting_on(self, shore))
+    return if is_its_turn and @has_room_to_feed(others) { :feeding } else { :watching }
   }
 
   // There's nothing to probe for in bare glass or a castle, so it paces about.
@@ -400,6 +464,10 @@ fn Bird.would_keep_watch(self, place: Int, shore: Shore, taken: [F64]) -> Bool {
 
 pub fn Bird.has_room_to_feed(self, others: [Bird]) -> Bool {
   others.all(other => other.activity != :feeding or @is_clear_of(other))
+}
+
+fn Bird.is_waiting_on(self, other: Bird, shore: Shore) -> Bool {
+  @is_hungry() and @is_on_dry_sand(shore) and not @is_clear_of(other)
 }
 
 fn Bird.is_clear_of(self, other: Bird) -> Bool {
@@ -549,7 +617,7 @@ pub spec fn Bird.has_heeded(self, before: Bird, shore: Shore, seconds: F64) -> B
         and not looked.sees_too_near(@facing)
         and not is_caught
         and @has_gained_ground(before, seconds)
-      :flying => is_too_near or is_caught or before.activity == :flying
+      :flying => is_too_near or is_caught or before.activity == :flying or looked.is_marooned(shore)
       else => not is_too_near and not is_caught
     }
 }
@@ -599,6 +667,7 @@ pub fn Bird.advance(edit self, shore: Shore, seconds: F64, others: [Bird] = []) 
   (activity, worry) = (@choose(shore, others: others), @worry())
   taken = places_taken(others)
   @goal = match activity {
+    :strolling if @is_hungry() and @place_to_feed(shore) is some(place) => place
     :strolling => @place_aside(shore, taken)
     :scouting | :chasing => @place_past_castles(shore, taken)
     else => none
@@ -636,6 +705,11 @@ fn Bird.tire_or_rest(edit self, shore: Shore, seconds: F64) {
   if @activity == :flying or @has_room_to_spare(shore) {
     @tolerance = (@tolerance + change).clamp(0.0, 1.0)
   }
+
+  // Hunger makes it put up with calm water too.
+  is_fasting = @activity != :feeding and not @has_seen_surf()
+  @fasting_time = if is_fasting { @fasting_time + seconds } else { 0.0 }
+  if @is_hungry() { @tolerance = 1.0 }
 }
 
 // Whether the sand that it's on is wide enough that a run from one shore would stop well short of
@@ -718,8 +792,9 @@ fn Bird.walk(edit self, heading: Side, shore: Shore, taken: [F64], seconds: F64)
 }
 
 // The nearest sand where a bird would feel safe. It takes a stretch of under 19 columns only if
-// there's nothing better.
+// there's nothing better, or it's hungry.
 fn Bird.refuge(self, shore: Shore) -> Column? {
+  if @is_hungry() and @feeding_ground(shore) is some(column) { return column }
   (first, last) = (column_at(leftmost), column_at(rightmost))
   (left, right) = (@alarm_distance(:left) + 1, @alarm_distance(:right) + 1)
   roomy = shore.nearest_dry(@column(), max(left, 9), max(right, 9), first, last)

@@ -123,6 +123,11 @@ pub fn Shore.has_castle_near(self, column: Column, reach: Int) -> Bool {
   any other in max(column - reach, 0)..min(column + reach + 1, columns) { @spots[other].has_castle }
 }
 
+// Whether a bird could feed here, if it were dry.
+pub fn Shore.is_fit_to_probe(self, column: Column, reach: Int) -> Bool {
+  @is_sandy_around(column, reach) and not @has_castle_near(column, reach)
+}
+
 // The middle of each column that a castle stands on.
 pub fn Shore.castle_places(self) -> List<F64> {
   var places = List<F64>()
