@@ -278,3 +278,46 @@ test "once the surf at a castle has been calmed, every bird feeds in every minut
     expect every i in 0..5 { steps.any(birds => birds[i].activity == :feeding) }
   }
 }
+
+// It's watched from three minutes until five.
+fn expect_to_come_to_rest(edit world: World) {
+  wait(edit world, Controls {}, 180)
+  rested = world.scene()
+  for _ in 0..120 {
+    scene = world.scene()
+    expect droplets_in(scene) == 0
+    expect_same_amounts(scene)
+    expect_same_sand(scene, rested)
+    wait(edit world, Controls {}, 1)
+  }
+}
+
+test "three minutes after Still, a castle or its mound has no droplets by it, and isn't wearing" {
+  set_time_limit(600s)
+  (middle, swell, seconds, standing) =
+    each((160, Swell.surf, 15, 1), (165, Swell.storm, 6, 0), (170, Swell.surf, 35, 1))
+  var world = with_castles([middle])
+  wait(edit world, Controls { swell }, seconds)
+  expect_to_come_to_rest(edit world)
+  expect world.scene().castles.size == standing
+}
+
+// Presses at column 172 and height 25 for a tenth of a second at a time.
+fn with_hollow(presses: Int) -> World {
+  var world = new_world()
+  for _ in 0..presses {
+    for _ in 0..6 {
+      world.advance(Controls { finger: Vector { x: 172.0, y: 25.0 } }, 1.0 / 60.0)
+    }
+
+    wait(edit world, Controls {}, 3)
+  }
+
+  world
+}
+
+test "three minutes after a hollow is dug behind a low dune, the sea is shedding no droplets" {
+  set_time_limit(600s)
+  var world = with_hollow(14)
+  expect_to_come_to_rest(edit world)
+}
