@@ -63,6 +63,10 @@ pub fn calm_water(row: Row, level: F64) -> Int {
 // What the bottle was sealed with. Each Liquid's own claim says that it still has just that.
 pub fn Sea.sealed(self) -> (Int, Int) { (@water.sealed, @oil.sealed) }
 
+pub spec fn Sea.has_no_droplets(self) -> Bool {
+  @water.droplets.is_empty() and @oil.droplets.is_empty()
+}
+
 pub inline fn Sea.units_in(self, cell: Int) -> Int { @water.cells[cell] + @oil.cells[cell] }
 
 // The share of a cell's liquid that's water.

@@ -54,6 +54,9 @@ pub unique type World {
   // The shape that the sand is sliding into, if one was chosen.
   next_beach: Beach? = none,
   calm: Calm = :off,
+
+  // The steps since anything was done to the bottle, other than calming it, or its sand last slid.
+  steps_alone: Int = 0,
   steps: Int = 0,
   unspent_time: F64 = 0.0,
 }
@@ -64,6 +67,9 @@ pub unique type World {
   claim spray.are_clear_of_castles(@sea.water.droplets, @beach)
     and spray.are_clear_of_castles(@sea.oil.droplets, @beach)
   claim @beach.castles.size <= 3
+  claim @next_beach is none or @steps_alone == 0
+  // A bottle that's been left alone for two and a half minutes has no droplets.
+  claim @steps_alone < 150 * 120 or @sea.has_no_droplets()
   // No castle ever gains sand.
   claim every method except [build] {
     every castle in @beach.castles {
@@ -80,19 +86,21 @@ export fn new_world() -> World {
   World { flock: Flock(Shore.survey(sea, beach)), boundary, current, sea, beach }
 }
 
+fn World.disturb(edit self) { (@calm, @steps_alone) = (:off, 0) }
+
 // One sharp push along the bottle, as if it had just been set down. The layers slide, and the whole
 // surface rolls up toward the beach.
 export fn World.nudge(edit self) {
   claim identical(@sea, old @sea)
 
-  @calm = :off
+  @disturb()
   @current.advance(@boundary.wetness, Vector { x: -0.26 }, unrest: 0.55)
 }
 
 export fn World.shake(edit self) {
   claim identical(@sea, old @sea)
 
-  @calm = :off
+  @disturb()
   @motion.shake()
 }
 
@@ -101,6 +109,7 @@ export fn World.shake(edit self) {
 export fn World.calm_down(edit self) {
   claim identical(@sea, old @sea) and identical(@beach, old @beach)
   claim identical(@flock, old @flock) and identical(@next_beach, old @next_beach)
+  claim @steps_alone == old @steps_alone
   claim @calm is not :off and (old @calm is :off or identical(@calm, old @calm))
 
   @motion.stop()
@@ -110,7 +119,7 @@ export fn World.calm_down(edit self) {
 export fn World.choose_beach(edit self, shape: Shape) {
   claim identical(@sea, old @sea)
 
-  @calm = :off
+  @disturb()
   @next_beach = Beach(shape)
   if @beach.castles.is_empty() { return }
   @beach.level_all()
@@ -132,7 +141,7 @@ export fn World.build(edit self, middle: Int) -> Refusal? {
   }
 
   if @plot_at(middle).refusal is some(refusal) { return refusal }
-  @calm = :off
+  @disturb()
   @beach.build(middle)
   fit_to_sand(edit @sea, edit @current, @beach)
 
@@ -173,10 +182,8 @@ fn World.step(edit self, controls: Controls) {
   }
 
   // Calming goes on just until the bottle is held, shaped or rocked, and never begins by itself.
-  spec is_calming = old @calm is not :off
-    and controls.held is none
-    and controls.finger is none
-    and controls.swell == :still
+  spec is_untouched = controls.held is none and controls.finger is none and controls.swell == :still
+  spec is_calming = old @calm is not :off and is_untouched
   claim (@calm is not :off) == is_calming
 
   // It wears no castle, and counts no wave.
@@ -193,12 +200,24 @@ fn World.step(edit self, controls: Controls) {
       and (old @calm.steps_done() < 150 or identical(@sea, old @sea))
   }
 
-  if controls.has_hand_on() or controls.swell != :still { @calm = :off }
+  // Nothing but a hand, the cradle or a sliding beach stops the time from counting as left alone.
+  claim @steps_alone
+    == if is_untouched and old @next_beach is none { old @steps_alone + 1 } else { 0 }
+
+  // After two and a half minutes of that, no liquid or sand moves, and no castle counts a wave.
+  claim if is_untouched and old @steps_alone >= 150 * 120 {
+    identical(@sea, old @sea) and @beach.has_shape_of(old @beach)
+  }
+
+  is_handled = controls.has_hand_on() or controls.swell != :still
+  is_sliding = @next_beach is not none
+  if is_handled { @disturb() }
   @motion.advance(controls.held, controls.swell, step_time)
-  if @calm is :off or @next_beach is not none { @flow(controls.finger) } else { @settle() }
+  if @calm is :off or is_sliding { @flow(controls.finger) } else { @settle() }
   if @steps % 4 == 2 { @foam.whip_up(@boundary.wetness, @current) }
   @foam.drift(@boundary.wetness, @current)
   @steps += 1
+  if not is_handled and not is_sliding { @steps_alone += 1 }
 }
 
 // A step of the sand, the liquids and the birds, by the physics.
