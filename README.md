@@ -17,7 +17,8 @@ It's written in Stet, whose pages are experimental. It has been tried only in Ch
   press **Shake**. When you let go, the **cradle** rocks it, from Still to Storm. Only a pointer
   can jostle it or hold it at part of a tilt. The keyboard needs no jostle, since it has Shake.
 - **Calm**, or Q, sets the cradle to Still, ends any shake, and settles the sea within two seconds.
-  Choosing Still by itself lets the waves die away slowly.
+  Choosing Still by itself lets the waves die away slowly, and the bottle is at rest within three
+  minutes.
 - **Shape sand** draws the sand toward your pointer. With this tool ← and → move a trowel instead,
   and ↑ and ↓ heap or dig where it stands. There are also four ready-made beaches.
 - **Build castle** turns out a sandcastle where you press. An outline shows whether it would fit,
@@ -41,7 +42,7 @@ The proofs are about those steps and scenes, and they all share these gaps:
   time.
 - Where a rule is proved "of one bird", it's only tested that the flock moves each bird by it.
 
-REVIEWS.md has cases in which the page breaks a part of a rule that's only tested.
+REVIEWS.md has what past reviews found. Each point there has since been mended, or is under Limits.
 
 **Oil and water each keep their exact count of units, including the droplets.**
 
@@ -83,11 +84,11 @@ Ahead of a steady wave, a bird runs in short dashes.
 **When there's nothing better, birds settle on a small island.**
 
 The narrowest that they'll use has 11 dry columns, or 10 against the base. They take one of under 19
-only if there's no roomier sand or they're hungry, after up to 12 seconds in the air. They then put up with calm
-water five columns off, until they have room to spare again. Water that a bird judges to be coming
-at more than 6 columns a second is a wave, and alarms it as it would on any beach. Slower water
-counts as calm, so a cramped bird lets that creep closer than a bird with room would. All of this is
-only tested.
+only if there's no roomier sand or they're hungry, after up to 12 seconds in the air. They then put
+up with calm water five columns off, until they have room to spare again. Water that a bird judges
+to be coming at more than 6 columns a second is a wave, and alarms it as it would on any beach.
+Slower water counts as calm, so a cramped bird lets that creep closer than a bird with room would.
+All of this is only tested.
 
 **A bird feeds only on uncovered sand.**
 
@@ -126,9 +127,9 @@ to feed.
 
 In a calm, a bird remembers for 15 seconds the nearest water that it has seen on each side, and
 doesn't step aside or scout so far as to be alarmed by it. One that goes 12 seconds with no feeding
-and no wave is **hungry**. It then forgets nothing, puts up with water five columns off, and walks to
-the nearest sand where it can feed. Its neighbors let it have its turn. If water cuts it off from all
-such sand, it flies to the nearest that has five dry columns on each side.
+and no wave is **hungry**. It then forgets nothing, puts up with water five columns off, and walks
+to the nearest sand where it can feed. Its neighbors let it have its turn. If water cuts it off from
+all such sand, it flies to the nearest that has five dry columns on each side.
 
 - Only tested: all of this, after real surf and with made-up pools behind up to three castles.
   Nothing proves that a bird ever feeds.
@@ -140,22 +141,23 @@ melts where it touches the sand.
 
 - Proved: a drifting droplet never melts in its first third of a second, and then only into a cell
   that's mostly its own liquid. The one exception is water that's over 12.5 seconds old. All its
-  units go into that cell. Counting its age is only tested. Calm melts droplets wherever they are,
-  and they don't drift while it does.
-- Nothing proves that a droplet ever rejoins. In a still bottle, some can lie at a castle's foot
-  until you press Calm.
+  units go into that cell. Counting its age is only tested. Calm, and a bottle that's coming to
+  rest, melt droplets wherever they are, and they don't drift meanwhile.
+- Nothing proves that a drifting droplet ever rejoins. Some can lie at a castle's foot or in a
+  hollow until the bottle comes to rest, or you press Calm.
 - Only tested: that the cradle's wave is gentle in deep water and steep on the slope, and that a
   wave is taller and steeper there than the same wave with no sand. So are that waves run up the
   beach, that sliding layers curl, that droplets form and do find their way back, that a level sea
   sheds none, and that old water makes a pool only when it's lying on the sand.
 
-**Cut-off water that's no wider than a castle drains away, so it can't keep the birds from the waves.**
+**Cut-off water that's no wider than a castle drains away, so it can't keep the birds from the
+waves.**
 
 Water that covers nine columns or fewer soaks through the sand and back to the open water, within a
 second or two, if it's in a hollow or within four columns of a castle. A wider pool stays, and may
 stop the birds. So does water that's within six columns of one, or of the sea. A lagoon that lies
 against the base and below the sea's level, as the Island's does, stays however small it is. Nothing
-drains while the sea is calming or calm.
+drains while the sea is settling or settled.
 
 - Only tested: all of this, and that the birds then chase and eat. The rule above about the counts
   holds throughout.
@@ -224,9 +226,8 @@ castle.
 - Proved, at each step: a castle that's still standing has lost sand only if moving water was
   touching it. None falls without that either, unless sand is being shaped or is sliding to a chosen
   beach.
-- Those proofs count any water that's fast enough as moving, even a puddle in a still bottle. So
-  they don't promise that a castle is safe under Still, and one can go on wearing and counting waves
-  there. Calm stops that.
+- Those proofs count any water that's fast enough as moving, even a puddle in a still bottle. So a
+  castle can go on wearing under Still until the bottle comes to rest, or you press Calm.
 - Only tested: the current's speed in a cell, that moving water does wear a castle unless the sea is
   being calmed, by how much and where, when it falls, and the count of waves. So are where the lost
   sand settles, that it's no steeper than a dune, that the surf moves no other sand, and which
@@ -252,14 +253,33 @@ puddle may bead up into droplets again.
 
 - Proved: the press itself changes no liquid, sand, castle or bird, and a second one doesn't start
   the calming again. The rules above about the counts, the castles and the birds hold throughout.
-- Proved: a calm never begins or ends just because time passes. Holding the bottle, shaping the sand
-  or a rocking cradle ends it. While it lasts, no standing castle loses sand or counts a wave.
+- Proved: this quick calm begins only at a press, and never ends just because time passes. Holding
+  the bottle, shaping the sand or a rocking cradle ends it. While it lasts, no standing castle loses
+  sand or counts a wave.
 - Proved, while a calm lasts and no beach is sliding: all the sand and every castle stay as they
   are, and after a second and a quarter no unit of either liquid moves again.
 - Only tested: that by then the sea is flat, with no droplets or foam, and that the bottle comes
   level. On the Strand it's compared with the sea that a still page opens with. So are the pools'
   levels, that a shake, a castle or a beach ends the calm, how the cradle starts again, and when a
   press is ignored.
+
+**A bottle that's left still comes to rest, with no droplets and no wear.**
+
+Two minutes after the last thing was done to it, by when even a storm has died away, the sea settles
+as it does for Calm, but over 20 seconds. It then stays so until you do something to the bottle, and
+Calm hurries it. If a ready-made beach is sliding, the time counts from when it stops.
+
+To keep a hollow dry, with Calm or without, **a dune must be drawn four cells above the sea**, or
+five while castles stand, since the sand's solid cells stop short of its drawn top. Three is usually
+enough. Behind a lower dune, the hollow may gather droplets, and then fills as the sea settles.
+
+- Proved: once the bottle has been left alone for two and a half minutes, neither liquid has a
+  droplet, no liquid or sand moves, and no castle loses sand or counts a wave. That's on any beach,
+  whatever was done before. Every step with no hand on it, a still cradle and no sliding beach
+  counts toward that time. That each droplet has an open cell to melt into is checked on every call.
+- Proved: unless you press Calm, the settling doesn't begin in the first two minutes.
+- Only tested: that a sliding beach stops, that the record of waves stays as it is, that the waves
+  die away slowly until then, and the heights of dunes.
 
 **The amount of sand stays the same.** It's proved that moving sand or liquid from cell to cell
 never changes the number of solid cells. It's only tested that the beach and the castles that you
@@ -272,6 +292,17 @@ The surf is chaotic, and the tests in world.tests, readout.tests and paint/pictu
 particular moments of it. After retuning the physics or the birds, those moments may have to be
 chosen again.
 
+## Limits
+
+These are meant to be as they are.
+
+- A castle at the water's edge may leave the birds little wet sand to feed on.
+- On cramped sand, a bird may go without its turn.
+- Birds behind a dune needn't look for a sea that they can't see.
+- A sliding beach may level a castle, even after Calm.
+- Calm slows with the surf on a very slow device. So does the coming to rest, which can take over
+  three minutes below 24 frames a second.
+
 ## The code
 
 It's all in site/src. The first five groups have no vars or views, and run as Wasm.
@@ -279,8 +310,8 @@ It's all in site/src. The first five groups have no vars or views, and run as Wa
 | Part | Files |
 |-|-|
 | The counts | `liquid` and `sea` make every move of every unit. The physics only proposes them. |
-| The physics | `current` is the flow, `boundary` carries the liquids with it, and `spray` makes the droplets. `beach`, `glass` and `motion` are the sand, the bottle and its rocking. |
-| Calming | `pools` finds where the water would lie at rest, and `calm` moves it there. |
+| The physics | `current` is the flow, `boundary` carries the liquids with it, `spray` makes the droplets, and `puddles` drains what's cut off. `beach`, `glass` and `motion` are the sand, the bottle and its rocking. |
+| Calm and rest | `pools` finds where the water would lie at rest, and `calm` moves it there. |
 | The castles | `castle` is one of them, and `beach` carries them. `plot` says where one fits, and `wash` finds the water that wears it. |
 | The birds | `shore` is what can be seen, `bird` decides, `spacing` finds it room, and `flock` feeds them. |
 | One frame | `world` steps it all 120 times a second and gives a `scene`, with help from `outline`, `light` and `foam`. |

@@ -9,7 +9,7 @@ import ./sea { Kind, Sea }
 pub const settling_steps = 150
 
 // The droplets are gone after this many of those steps.
-const melting_steps = 50
+pub const melting_steps = 50
 
 const bottom_up = List.filled_by(cell_count, i => cell_at(i % columns, i / columns))
 const top_down = bottom_up.reversed()
@@ -30,6 +30,10 @@ pub fn Settling.advance(edit self, edit sea: Sea) {
   claim @steps_done == min(old @steps_done + 1, settling_steps)
   claim old @steps_done < settling_steps or identical(sea, old sea)
 
+  claim if @steps_done >= melting_steps and old @steps_done < settling_steps {
+    sea.has_no_droplets()
+  }
+
   // It makes no droplet, and moves none.
   claim every kind: Kind {
     every droplet in sea.liquid(kind).droplets {
@@ -48,10 +52,15 @@ pub fn Settling.advance(edit self, edit sea: Sea) {
 
 // Each goes to its own side of its column, where it's out of sight until it's moved into place.
 fn melt_droplets(edit sea: Sea, kind: Kind, steps_left: Int) {
+  claim steps_left > 1 or sea.liquid(kind).droplets.is_empty()
+
   count = sea.liquid(kind).droplets.size
   for index in reverse count - count.ceil_div(steps_left)..count {
+    invariant sea.liquid(kind).droplets.size == index
+
     column = column_at(sea.liquid(kind).droplets[index].position.x)
     row = if kind == :water { sea.floor_of(column) } else { sea.ceiling_of(column) }
+    if not sea.is_open[cell_at(column, row)] { panic("no sand reaches the top of the glass") }
     sea.rejoin(kind, index, cell_at(column, row))
   }
 }

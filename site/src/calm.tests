@@ -1,6 +1,6 @@
 import random
 import ./beach { Beach, Shape }
-import ./helpers { is_chasing_out }
+import ./helpers { is_chasing_out, is_under_water }
 import ./motion { Pose, Swell }
 import ./scene { Controls, Scene }
 import ./vector { Vector }
@@ -302,12 +302,12 @@ test "three minutes after Still, a castle or its mound has no droplets by it, an
   expect world.scene().castles.size == standing
 }
 
-// Presses at column 172 and height 25 for a tenth of a second at a time.
-fn with_hollow(presses: Int) -> World {
+// Presses at this place and height 25 fourteen times, for a tenth of a second each.
+fn with_hollow(x: F64) -> World {
   var world = new_world()
-  for _ in 0..presses {
+  for _ in 0..14 {
     for _ in 0..6 {
-      world.advance(Controls { finger: Vector { x: 172.0, y: 25.0 } }, 1.0 / 60.0)
+      world.advance(Controls { finger: Vector { x, y: 25.0 } }, 1.0 / 60.0)
     }
 
     wait(edit world, Controls {}, 3)
@@ -318,6 +318,35 @@ fn with_hollow(presses: Int) -> World {
 
 test "three minutes after a hollow is dug behind a low dune, the sea is shedding no droplets" {
   set_time_limit(600s)
-  var world = with_hollow(14)
+  var world = with_hollow(172.0)
   expect_to_come_to_rest(edit world)
+
+  // That dune is under three cells above the sea, and the hollow has filled where it can be seen.
+  expect is_under_water(world.scene(), Vector { x: 169.5, y: world.scene().sand[169] + 1.0 })
+  expect_flat(world.scene())
+}
+
+test "on the strand, a dune three cells above the sea keeps a hollow dry, with Calm or without" {
+  set_time_limit(600s)
+  var world = with_hollow(176.0)
+  if each(false, true) { world.calm_down() }
+  wait(edit world, Controls {}, 145)
+  scene = world.scene()
+  level = surface_of(scene).first_where(point => point.x < 100.0)?.y else panic("there's a sea")
+  expect 3.0 <= (scene.sand[145..170].max() else 0.0) - level < 3.2
+    and scene.sand[174] < level - 2.0
+  expect waterline(scene) < 150 and droplets_in(scene) == 0
+}
+
+test "a storm has died away before the bottle rests, and Calm or a touch still works on it then" {
+  set_time_limit(600s)
+  var world = after_opening(:storm, 20), edges = Set<Int>()
+  wait(edit world, Controls {}, 115)
+  play(edit world, Controls {}, 6, scene => _ = edges.add(waterline(scene)))
+  expect edges.all(edge => (edge - 147).abs() <= 2)
+  calm_for_two_seconds(edit world)
+  expect_calm_strand(edit world, 0)
+  wait(edit world, Controls { swell: :surf }, 3)
+  wait(edit world, Controls {}, 1)
+  expect waterline(world.scene()) > 155
 }

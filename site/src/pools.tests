@@ -89,3 +89,30 @@ test "on any beach, resting water is all there, lies under the oil, and has no s
     }
   }
 }
+
+test "a dune holds back a sea that's four cells lower, or five with castles about" (seed: u16) {
+  var rng = random.new(seed), beach = Beach(:island)
+  for _ in 0..rng.below(4) {
+    finger = Vector { x: 42.0 + 164.0 * rng.float(), y: 40.0 * rng.float() }
+    for _ in 0..20 { beach.pull_toward(finger) }
+  }
+
+  for middle in [175, 184, 193][..rng.below(4)] {
+    if castle.top_for(middle, beach.heights) < 47.0 { beach.build(middle) }
+  }
+
+  var brow = 60
+  for column in 60..170 {
+    if beach.heights[column] > beach.heights[brow] { brow = column }
+  }
+
+  level = beach.heights[brow] - if beach.castles.is_empty() { 4.0 } else { 5.0 }
+
+  // The solid cells are those that the bottle was sealed with.
+  var sealed = Sea(Beach(:strand))
+  while sealed.follow(beach) {}
+  sea = sea_up_to(sealed.is_open, x => if x < F64(brow) { level } else { -10.0 })
+
+  // A dune's flat top may have the faint edge of the sea on it.
+  expect resting_water(sea)[brow * rows..].all(units => units < units_per_cell / 10)
+}

@@ -2,7 +2,7 @@
 import ./beach { Beach, Shape }
 import ./bird
 import ./boundary { Boundary }
-import ./calm { Settling, settling_steps }
+import ./calm { Settling, melting_steps, settling_steps }
 import ./castle { Castle, FallenFlag }
 import ./current { Current }
 import ./flock { Flock }
@@ -33,13 +33,12 @@ const weight_of_water = 0.005
 // A castle's flag is gone this many seconds after it falls.
 const fallen_flag_time = 3.0
 
-// A calm that's been asked for begins once the sand has stopped sliding. It then lasts, with the
-// sea settled, until something is done to the bottle.
-type Calm = off | awaited | begun(Settling)
-
-spec fn Calm.steps_done(self) -> Int {
-  if self is :begun(settling) { settling.steps_done } else { 0 }
-}
+// The physics never quite stops by itself, since a stranded bead of water melts and forms again
+// without end. So a bottle that's been left alone for two minutes, by when the biggest waves have
+// died away, settles as it does for Calm. It takes this many times as long, so as not to be
+// noticed.
+const steps_before_rest = 120 * 120
+const rest_slowness = 16
 
 pub unique type World {
   sea: Sea,
@@ -53,7 +52,11 @@ pub unique type World {
 
   // The shape that the sand is sliding into, if one was chosen.
   next_beach: Beach? = none,
-  calm: Calm = :off,
+
+  // The settling begins once the sand has stopped sliding. It and the wish for it then last until
+  // something is done to the bottle.
+  wants_calm: Bool = false,
+  settling: Settling? = none,
 
   // The steps since anything was done to the bottle, other than calming it, or its sand last slid.
   steps_alone: Int = 0,
@@ -68,6 +71,12 @@ pub unique type World {
     and spray.are_clear_of_castles(@sea.oil.droplets, @beach)
   claim @beach.castles.size <= 3
   claim @next_beach is none or @steps_alone == 0
+  // The sea settles only when it's asked to or has been left alone, and then it keeps to its pace.
+  claim @settling is none
+    or (@next_beach is none and (@wants_calm or @steps_alone >= steps_before_rest))
+  claim @steps_settled() == settling_steps
+    or @steps_alone <= steps_before_rest + rest_slowness * @steps_settled()
+  claim @steps_settled() < melting_steps or @sea.has_no_droplets()
   // A bottle that's been left alone for two and a half minutes has no droplets.
   claim @steps_alone < 150 * 120 or @sea.has_no_droplets()
   // No castle ever gains sand.
@@ -86,7 +95,9 @@ export fn new_world() -> World {
   World { flock: Flock(Shore.survey(sea, beach)), boundary, current, sea, beach }
 }
 
-fn World.disturb(edit self) { (@calm, @steps_alone) = (:off, 0) }
+spec fn World.steps_settled(self) -> Int { @settling?.steps_done else 0 }
+
+fn World.disturb(edit self) { (@wants_calm, @settling, @steps_alone) = (false, none, 0) }
 
 // One sharp push along the bottle, as if it had just been set down. The layers slide, and the whole
 // surface rolls up toward the beach.
@@ -109,11 +120,10 @@ export fn World.shake(edit self) {
 export fn World.calm_down(edit self) {
   claim identical(@sea, old @sea) and identical(@beach, old @beach)
   claim identical(@flock, old @flock) and identical(@next_beach, old @next_beach)
-  claim @steps_alone == old @steps_alone
-  claim @calm is not :off and (old @calm is :off or identical(@calm, old @calm))
+  claim @wants_calm and identical(@settling, old @settling) and @steps_alone == old @steps_alone
 
   @motion.stop()
-  if @calm is :off { @calm = :awaited }
+  @wants_calm = true
 }
 
 export fn World.choose_beach(edit self, shape: Shape) {
@@ -183,8 +193,8 @@ fn World.step(edit self, controls: Controls) {
 
   // Calming goes on just until the bottle is held, shaped or rocked, and never begins by itself.
   spec is_untouched = controls.held is none and controls.finger is none and controls.swell == :still
-  spec is_calming = old @calm is not :off and is_untouched
-  claim (@calm is not :off) == is_calming
+  spec is_calming = old @wants_calm and is_untouched
+  claim @wants_calm == is_calming
 
   // It wears no castle, and counts no wave.
   claim if is_calming { @beach.has_spared(old @beach) }
@@ -196,13 +206,16 @@ fn World.step(edit self, controls: Controls) {
 
   // After a second and a quarter of that, no unit of either liquid moves again.
   claim if is_calming and old @next_beach is none {
-    @calm.steps_done() == min(old @calm.steps_done() + 1, 150)
-      and (old @calm.steps_done() < 150 or identical(@sea, old @sea))
+    @steps_settled() == min(old @steps_settled() + 1, 150)
+      and (old @steps_settled() < 150 or identical(@sea, old @sea))
   }
 
   // Nothing but a hand, the cradle or a sliding beach stops the time from counting as left alone.
   claim @steps_alone
     == if is_untouched and old @next_beach is none { old @steps_alone + 1 } else { 0 }
+
+  // Unless it's being calmed, the sea is left to the physics for two minutes of that.
+  claim if not is_calming and old @steps_alone < 120 * 120 { @settling is none }
 
   // After two and a half minutes of that, no liquid or sand moves, and no castle counts a wave.
   claim if is_untouched and old @steps_alone >= 150 * 120 {
@@ -213,7 +226,8 @@ fn World.step(edit self, controls: Controls) {
   is_sliding = @next_beach is not none
   if is_handled { @disturb() }
   @motion.advance(controls.held, controls.swell, step_time)
-  if @calm is :off or is_sliding { @flow(controls.finger) } else { @settle() }
+  is_settling = not is_sliding and (@wants_calm or @steps_alone >= steps_before_rest)
+  if is_settling { @settle() } else { @flow(controls.finger) }
   if @steps % 4 == 2 { @foam.whip_up(@boundary.wetness, @current) }
   @foam.drift(@boundary.wetness, @current)
   @steps += 1
@@ -222,8 +236,11 @@ fn World.step(edit self, controls: Controls) {
 
 // A step of the sand, the liquids and the birds, by the physics.
 fn World.flow(edit self, finger: Vector?) {
-  claim @flock.has_heeded(old @flock, step_time) and identical(@calm, old @calm)
-  claim if @calm is not :off { @beach.has_spared(old @beach) }
+  proved require @settling is none
+  claim @flock.has_heeded(old @flock, step_time) and @settling is none
+  claim @wants_calm == old @wants_calm and @steps_alone == old @steps_alone
+  claim old @next_beach is not none or @next_beach is none
+  claim if @wants_calm { @beach.has_spared(old @beach) }
   claim every castle in @beach.castles {
     any was in old @beach.castles {
       castle.is_remnant_of(was)
@@ -239,10 +256,10 @@ fn World.flow(edit self, finger: Vector?) {
   }
 
   standing = copy @beach.castles
-  if @calm is :off {
-    @beach.weather(standing.map(castle => wash.blows_on(castle, @beach, @sea, @current)))
-  } else {
+  if @wants_calm {
     shelter(edit @beach)
+  } else {
+    @beach.weather(standing.map(castle => wash.blows_on(castle, @beach, @sea, @current)))
   }
 
   drop_flags(edit @fallen_flags, standing, @beach)
@@ -267,15 +284,22 @@ fn World.flow(edit self, finger: Vector?) {
   @flock.advance(Shore.survey(@sea, @beach), step_time)
 }
 
-// The same for a sea that's being calmed, or has been. It has no current.
+// The same for a sea that's settling, or has settled. It has no current.
 fn World.settle(edit self) {
+  proved require @next_beach is none and (@wants_calm or @steps_alone >= steps_before_rest)
   claim @flock.has_heeded(old @flock, step_time) and identical(@next_beach, old @next_beach)
   claim @beach.has_shape_of(old @beach) and @sea.is_open == old @sea.is_open
-  claim @calm.steps_done() == min(old @calm.steps_done() + 1, settling_steps)
-  claim old @calm.steps_done() < settling_steps or identical(@sea, old @sea)
+  claim @wants_calm == old @wants_calm and @steps_alone == old @steps_alone
+  claim if @wants_calm {
+    @steps_settled() == min(old @steps_settled() + 1, settling_steps)
+  }
 
-  if @calm is not :begun(_) {
-    @calm = :begun(Settling(@sea))
+  claim @steps_settled() == settling_steps
+    or @steps_alone < steps_before_rest + rest_slowness * @steps_settled()
+  claim old @steps_settled() < settling_steps or identical(@sea, old @sea)
+
+  if @settling is none {
+    @settling = Settling(@sea)
     @current = Current(@sea.is_open)
     @foam.fade_within(settling_steps)
   }
@@ -283,7 +307,11 @@ fn World.settle(edit self) {
   @motion.stop()
   shelter(edit @beach)
   drop_flags(edit @fallen_flags, @beach.castles, @beach)
-  if edit @calm is :begun(settling) { settling.advance(edit @sea) }
+  if edit @settling is some(settling) {
+    is_due = @steps_alone >= steps_before_rest + rest_slowness * settling.steps_done
+    if @wants_calm or is_due { settling.advance(edit @sea) }
+  }
+
   @boundary.measure(@sea)
   @flock.advance(Shore.survey(@sea, @beach), step_time)
 }

@@ -624,6 +624,13 @@ test "with no castle, each bird catches just what it always has in ten rockings 
   set_time_limit(600s)
   var world = new_world()
   expect rock_ten_times(edit world, :surf).morsels == [19, 16, 11, 13, 10]
+  expect droplets_in(world.scene()) > 0
+
+  // Still then lets the waves die away slowly.
+  var edges = Set<Int>()
+  wait(edit world, Controls {}, 20)
+  play(edit world, Controls {}, 4, scene => _ = edges.add(waterline(scene)))
+  expect edges.size > 5
 }
 
 // Returns how many castles were built.
