@@ -125,11 +125,12 @@ to feed.
 
 **Beside a calm sea, every bird feeds in every minute, if the dry sand that it can reach has room.**
 
-In a calm, a bird remembers for 15 seconds the nearest water that it has seen on each side, and
-doesn't step aside or scout so far as to be alarmed by it. One that goes 12 seconds with no feeding
-and no wave is **hungry**. It then forgets nothing, puts up with water five columns off, and walks
-to the nearest sand where it can feed. Its neighbors let it have its turn. If water cuts it off from
-all such sand, it flies to the nearest that has five dry columns on each side.
+In a calm, a bird remembers for 15 seconds the nearest water that it has met on each side, unless it
+watches that go. It doesn't step aside or scout so far as to be alarmed by it. One that goes 12
+seconds with no feeding and no wave is **hungry**. It then remembers for as long as it takes, puts
+up with water five columns off, and walks to the nearest sand where it can feed. Its neighbors let
+it have its turn. If water cuts it off from all such sand, it flies to the nearest that has five dry
+columns on each side.
 
 - Only tested: all of this, after real surf and with made-up pools behind up to three castles.
   Nothing proves that a bird ever feeds.
@@ -143,21 +144,21 @@ melts where it touches the sand.
   that's mostly its own liquid. The one exception is water that's over 12.5 seconds old. All its
   units go into that cell. Counting its age is only tested. Calm, and a bottle that's coming to
   rest, melt droplets wherever they are, and they don't drift meanwhile.
-- Nothing proves that a drifting droplet ever rejoins. Some can lie at a castle's foot or in a
-  hollow until the bottle comes to rest, or you press Calm.
+- Nothing proves that a drifting droplet ever rejoins. Some can lie on the sand until the bottle
+  comes to rest, or you press Calm.
 - Only tested: that the cradle's wave is gentle in deep water and steep on the slope, and that a
   wave is taller and steeper there than the same wave with no sand. So are that waves run up the
   beach, that sliding layers curl, that droplets form and do find their way back, that a level sea
   sheds none, and that old water makes a pool only when it's lying on the sand.
 
-**Cut-off water that's no wider than a castle drains away, so it can't keep the birds from the
-waves.**
+**Cut-off water that's no wider than a castle drains away, and lets the birds get to the waves.**
 
 Water that covers nine columns or fewer soaks through the sand and back to the open water, within a
 second or two, if it's in a hollow or within four columns of a castle. A wider pool stays, and may
-stop the birds. So does water that's within six columns of one, or of the sea. A lagoon that lies
-against the base and below the sea's level, as the Island's does, stays however small it is. Nothing
-drains while the sea is settling or settled.
+stop the birds. Water that's within nine columns of one, or of the sea, stays too. A lagoon that
+lies against the base and below the sea's level, as the Island's does, stays however small it is.
+Droplets that melt where a puddle would drain soak away too, a little at a time. Nothing drains
+while the sea is settling or settled.
 
 - Only tested: all of this, and that the birds then chase and eat. The rule above about the counts
   holds throughout.
@@ -193,8 +194,9 @@ A bird that's behind castles dashes over them all if it has seen a wave on that 
 seconds. If it has seen none on either side, it goes to water that it can see, or where the sand
 falls away beyond them. Its caption says **scouting** until it has seen the water going out, and
 then **chasing**. It makes for the sand past the last castle, and the bold go further, which leaves
-the nearest for the timid. Water that a castle hides has no say in where it walks, though a bird in
-the air still knows where there's dry sand to land on.
+the nearest for the timid. One with another at its heels sprints, so that they string out. Water
+that a castle has always hidden from it has no say in where it walks, though a bird in the air still
+knows where there's dry sand to land on.
 
 One that finds the far side too near the water watches from the top for about four seconds, or
 longer while a wave is close, and turns back to feed behind it. It leaves sooner if it's alarmed or

@@ -41,7 +41,7 @@ const short_rest = 16.0
 const long_rest = 19.5
 
 // In a calm, a bird keeps in mind for this long some water that it can no longer see. That's less
-// than a rest, so it's free to go and look again. A hungry one forgets nothing.
+// than a rest, so it's free to go and look again. A hungry one remembers for as long as it takes.
 const water_memory = 15.0
 
 // Beside calm water, a bird that has gone this long without feeding thinks of nothing else.
@@ -238,7 +238,7 @@ fn Bird.look_to(self, side: Side, eye: Eye, shore: Shore, seconds: F64) -> Looko
   front = shore.front_seen(eye.column, eye.height, side)
   Lookout {
     front,
-    water: @nearest_water(side, front, shore, seconds),
+    water: @nearest_water(side, front, @recollection(side, moved), shore, seconds),
     speed: was.speed + (glimpsed_speed - was.speed) * min(4.0 * seconds, 1.0),
     since_wave: if was.speed.abs() > wave_speed { 0.0 } else { was.since_wave + seconds },
     since_turning_back: if has_turned_back { 0.0 } else { was.since_turning_back + seconds },
@@ -248,14 +248,21 @@ fn Bird.look_to(self, side: Side, eye: Eye, shore: Shore, seconds: F64) -> Looko
 
 // Without its memory, a bird would set off for sand that's under a hidden puddle, turn back at the
 // sight of that, and set off again as soon as it was out of sight.
-fn Bird.nearest_water(self, side: Side, front: Front?, shore: Shore, seconds: F64) -> Sighting? {
+fn Bird.nearest_water(
+  self,
+  side: Side,
+  front: Front?,
+  recalled: Sighting?,
+  shore: Shore,
+  seconds: F64,
+) -> Sighting? {
   var column = front?.column
   for distance in reverse 0..=reach {
     beside = @column() + side.step * distance
     if shore.is_covered(beside) { column = beside }
   }
 
-  if @recollection(side) is some(earlier)
+  if recalled is some(earlier)
       and not (column is some(now) and (now - earlier.column) * side.step <= 0) {
     return Sighting { ..earlier, age: earlier.age + seconds }
   }
@@ -263,11 +270,13 @@ fn Bird.nearest_water(self, side: Side, front: Front?, shore: Shore, seconds: F6
   Sighting { column: try column }
 }
 
-// Waves move the water, and a flight may end on other sand.
-fn Bird.recollection(self, side: Side) -> Sighting? {
+// Waves move the water, and a flight may end on other sand. Nor does it go on believing in water
+// that it has just watched go. `moved` is the front as it now looks from where the bird last was.
+fn Bird.recollection(self, side: Side, moved: Front?) -> Sighting? {
   if @has_seen_surf() or @activity == :flying { return none }
   water = try @lookout(side).water
-  if water.age < water_memory or @is_hungry() { water } else { none }
+  has_gone = @front(side)?.column == water.column and moved?.column != water.column
+  if not has_gone and (water.age < water_memory or @is_hungry()) { water } else { none }
 }
 
 fn Bird.has_seen_surf(self) -> Bool { @left.has_surf() or @right.has_surf() }
@@ -431,7 +440,8 @@ fn Bird.last_castle(self, side: Side, shore: Shore) -> Int? {
 // where the sand falls away as if there might be some.
 fn Bird.would_cross(self, side: Side, last_castle: Int, shore: Shore) -> Bool {
   lookout = @lookout(side)
-  if last_castle < 0 or lookout.is_put_off() { return false }
+  is_barred = lookout.water is some(water) and (water.column - @column()) * side.step < last_castle
+  if last_castle < 0 or is_barred or lookout.is_put_off() { return false }
   if @has_seen_surf() { return lookout.has_surf() }
   beyond = column_at(@position.x + F64(side.step * (last_castle + reach + 1)))
   lookout.front is not none or shore.downhill_from(beyond) == side
@@ -680,7 +690,7 @@ pub fn Bird.advance(edit self, shore: Shore, seconds: F64, others: [Bird] = []) 
   if activity == :flying {
     @fly(shore, seconds)
   } else {
-    @walk(@heading(worry, shore, taken), shore, taken, seconds)
+    @walk(@heading(worry, shore, taken), shore, others, seconds)
   }
 }
 
@@ -769,11 +779,11 @@ fn Bird.arc_over_castles(self, shore: Shore) -> F64 {
   highest
 }
 
-fn Bird.go_forward(edit self, seconds: F64) {
+fn Bird.go_forward(edit self, pace: F64, seconds: F64) {
   spec has_room = leftmost < old @position.x + F64(old @facing.step) < rightmost
-  claim if @activity == :running and has_room { @has_gained_ground(old self, seconds) }
+  claim if pace == Activity.running.speed and has_room { @has_gained_ground(old self, seconds) }
 
-  stride = F64(@facing.step) * @activity.speed * seconds
+  stride = F64(@facing.step) * pace * seconds
   @position.x = (@position.x + stride).clamp(leftmost, rightmost)
 }
 
@@ -784,10 +794,23 @@ fn Bird.is_held_back(self, side: Side, taken: [F64]) -> Bool {
   @activity == :strolling and @goal is none and spacing.is_blocked(@position.x, side, taken)
 }
 
-fn Bird.walk(edit self, heading: Side, shore: Shore, taken: [F64], seconds: F64) {
+// Birds set off over a castle at one moment from one spot. So one that has another at its heels
+// sprints, or they'd go the whole way in a lump.
+fn Bird.pace_among(self, others: [Bird]) -> F64 {
+  is_pressed = @is_dashing_to(@facing) and others.any(other => {
+    lead = (@position.x - other.position.x) * F64(@facing.step)
+    other.is_dashing_to(@facing) and 0.0 <= lead < elbow_room
+  })
+
+  if is_pressed { Activity.running.speed } else { @activity.speed }
+}
+
+fn Bird.walk(edit self, heading: Side, shore: Shore, others: [Bird], seconds: F64) {
   @turn_to(heading)
-  is_moving = @facing == heading and @activity.speed > 0.0 and not @is_held_back(heading, taken)
-  if is_moving { @go_forward(seconds) }
+  is_moving = @facing == heading
+    and @activity.speed > 0.0
+    and not @is_held_back(heading, places_taken(others))
+  if is_moving { @go_forward(@pace_among(others), seconds) }
   @position.y = @footing(shore, is_moving, seconds)
 }
 
@@ -818,7 +841,7 @@ fn Bird.fly(edit self, shore: Shore, seconds: F64) {
   // It hovers until it can turn.
   @turn_to(heading)
   is_moving = @facing == heading and gap != 0
-  if is_moving { @go_forward(seconds) }
+  if is_moving { @go_forward(@activity.speed, seconds) }
   is_landing = gap is some(columns) and columns.abs() <= reach
   climb = if is_landing { -13.0 } else { @climb_over_waves(shore) }
   ceiling = glass.top_at(@position.x) - 7.0

@@ -515,3 +515,13 @@ test "a hungry bird with nowhere to fly to stays down" {
     expect bird.activity != :flying
   }
 }
+
+test "a bird doesn't scout toward a puddle that it remembers, unless it has watched that go" {
+  has_gone = each(false, true)
+  wet = with_castle(flat_shore(column => 155 <= column <= 160), 150)
+  var bird = bird_at(170.5, bold).looking(wet, frame)
+  dry = with_castle(flat_shore(_ => false), 150)
+  bird.position.x = 177.5
+  bird.advance(with_dune(if has_gone { dry } else { wet }, 173), frame)
+  expect bird.front(:left) is none and (bird.activity == :scouting) == has_gone
+}

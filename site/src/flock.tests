@@ -1,7 +1,7 @@
 import math { tau }
 import ./helpers {
-  expect_no_dithering, flat_shore, has_pair_within, is_chasing_out, sloping_shore, up_from,
-  with_castle,
+  expect_no_dithering, flat_shore, has_pair_within, is_chasing_out, is_piled_up, sloping_shore,
+  up_from, with_castle,
 }
 import ./shore { Side, Spot }
 
@@ -367,4 +367,14 @@ test "beside any calm sea, castles and pools, each bird feeds every minute if th
       expect tick - last_fed[i] < 60 * 60 or not has_sand
     }
   }
+}
+
+test "birds that set off over a castle in a lump soon string out" {
+  shore = sloping_shore(:left, 30, [foot + 4])
+  var flock = flock_from(160, shore)
+  start = flock.members[0].bird.position
+  for edit member in flock.members { member.bird.position = start }
+  for _ in 0..60 { flock.advance(shore, frame) }
+  birds = flock.members.map(member => member.bird)
+  expect birds.all(bird => bird.activity == :scouting) and not is_piled_up(birds)
 }

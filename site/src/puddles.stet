@@ -4,16 +4,17 @@ import ./beach { base_column, first_sandy_column }
 import ./bird
 import ./castle
 import ./grid { Cell, Column, Row, cell_at, column_at, columns, rows }
+import ./liquid { units_per_cell }
 import ./sea { Sea, sea_level }
 import ./shore { Shore }
 
 // A puddle's column loses this many units at a time. That's done 30 times a second, so it sinks by
-// 6 cells a second, and is gone while the wave that left it is still going out.
-const seepage = 2000
+// 7.5 cells a second, and is gone while the wave that left it is still going out.
+const seepage = 2500
 
 // Open water reaches this many columns further than it's drawn, as a film under the top of the
 // sand.
-const fringe = 6
+const fringe = 9
 
 pub fn drain(edit sea: Sea, shore: Shore) {
   claim sea.sealed() == old sea.sealed() and sea.is_open == old sea.is_open
@@ -21,9 +22,15 @@ pub fn drain(edit sea: Sea, shore: Shore) {
   floors: List<Row> = List.filled_by(columns, column => sea.floor_of(column))
   outlets = open_water(shore)
   for column in first_sandy_column..base_column {
-    // A puddle's own film goes too, or the least ripple would bring it back into view.
-    is_wet = shore.is_covered(column) or sea.is_mostly_water(cell_at(column, floors[column]))
-    if not is_wet or outlets.any(outlet => (outlet - column).abs() <= fringe) { continue }
+    if outlets.any(outlet => (outlet - column).abs() <= fringe) { continue }
+
+    // Thin water goes too, or a ripple would bring it into view, and droplets that melted here
+    // would form again and pile up.
+    is_wet = any row in floors[column]..=top_row(column, shore) {
+      sea.water.cells[cell_at(column, row)] >= units_per_cell / 10
+    }
+
+    if not is_wet { continue }
     if shore.has_castle_near(column, castle.wing) or is_in_hollow(column, floors) {
       soak_away(edit sea, column, shore, outlets)
     }
@@ -54,11 +61,16 @@ fn is_in_hollow(column: Column, floors: [Row]) -> Bool {
     and any right in column..end { floors[right] > floors[column] }
 }
 
-// The water goes from its faint top edge down. It trades places with oil from all along the surface
+// This takes in the faint edge that's over a column's water, or on its sand.
+fn top_row(column: Column, shore: Shore) -> Row {
+  min(shore.spots[column].crest / 10 + 1, rows - 1)
+}
+
+// The water goes from the top down. It trades places with oil from all along the surface
 // of the open water, so that it makes no ripple there.
 fn soak_away(edit sea: Sea, column: Column, shore: Shore, outlets: [Column]) {
   floor = sea.floor_of(column)
-  var row = min(shore.spots[column].crest / 10 + 1, rows - 1)
+  var row = top_row(column, shore)
   for outlet in outlets {
     while row > floor and sea.water.cells[cell_at(column, row)] == 0 { row -= 1 }
     sea.pour(cell_at(column, row), surface_of(sea, outlet), 0, seepage.ceil_div(outlets.size))

@@ -1,6 +1,5 @@
 import ./beach { Beach, Shape }
 import ./helpers { flat_shore }
-import ./liquid { units_per_cell }
 import ./sea { sea_up_to }
 
 // The sea is on the left of a castle at column 165, and a pool stands this high on its right.
@@ -45,4 +44,12 @@ test "water that's left on a slope is left to run back by itself" {
 test "ten columns of water are open water, and nine aren't" {
   width = each(9, 10)
   expect open_water(flat_shore(column => 150 <= column < 150 + width)).size == width / 10 * 10
+}
+
+test "a droplet that has melted behind a castle drains too, though it covers no sand" {
+  (dry_sea, beach) = with_pool(0.0)
+  var sea = copy dry_sea
+  sea.pour(cell_at(60, 10), cell_at(170, 35), 0, 2000)
+  drain(edit sea, Shore.survey(sea, beach))
+  expect sea.water.cells[170 * rows..].sum() == 0
 }

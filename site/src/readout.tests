@@ -115,3 +115,23 @@ test "with a castle in the surf, the captions show birds scouting, chasing and c
   expect shown.has("scouting") and shown.has("chasing")
   expect tab.texts(css(".flock .detail")).count(detail => detail != "0 morsels") >= 3
 }
+
+test "three minutes after Still, the page shows no droplets, and a castle's figures stay as they are" {
+  set_time_limit(600s)
+  tab = open_calm()
+  tab.resize(500, 400)
+  build_castles(tab, [160])
+  tab.click("Surf")
+  wait(15s)
+  tab.click("Still")
+  wait(10s)
+  expect tab.texts(css(".counts .detail"))[0] != "none in droplets"
+  wait(170s)
+  shown = captions(tab)
+  for _ in 0..5 {
+    expect tab.texts(css(".counts .detail")) == ["none in droplets", "none in droplets"]
+    expect totals(tab) == ["26,183,508 units", "71,856,492 units"]
+    expect captions(tab) == shown and shown[0] == "Red castle"
+    wait(3s)
+  }
+}

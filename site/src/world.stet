@@ -33,7 +33,7 @@ const weight_of_water = 0.005
 // A castle's flag is gone this many seconds after it falls.
 const fallen_flag_time = 3.0
 
-// The physics never quite stops by itself, since a stranded bead of water melts and forms again
+// The physics never quite stops by itself, since a bead of water can melt and form again
 // without end. So a bottle that's been left alone for two minutes, by when the biggest waves have
 // died away, settles as it does for Calm. It takes this many times as long, so as not to be
 // noticed.
@@ -266,7 +266,8 @@ fn World.flow(edit self, finger: Vector?) {
   is_shaped = @steps % 2 == 0 and shape_sand(edit @beach, edit @next_beach, finger)
   if is_shaped or not standing.is_empty() { fit_to_sand(edit @sea, edit @current, @beach) }
 
-  if @steps % 4 == 1 { puddles.drain(edit @sea, @flock.shore) }
+  // This comes just before the beading, so that it gets to a droplet that has melted in a hollow.
+  if @steps % 4 == 0 { puddles.drain(edit @sea, @flock.shore) }
   @boundary.measure(@sea)
   gravity = @motion.gravity()
   unrest = (gravity - Vector { y: -1.0 }).length()
