@@ -85,7 +85,9 @@ test "each castle has a caption until it's levelled, and the totals stay the sam
 test "a caption follows its castle through a storm, and the record keeps its waves when it falls" {
   set_time_limit(240s)
   tab = open_calm()
-  build_castles(tab, [170])
+
+  // This one falls over half a second after its last wave arrives, so a look is sure to see that.
+  build_castles(tab, [171])
   tab.click("Storm")
   var percents: List<Int> = [100], waves = 0
   while tab.texts(css(".wear")).first() is some(caption) {
