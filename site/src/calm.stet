@@ -42,7 +42,10 @@ pub fn Settling.advance(edit self, edit sea: Sea) {
   }
 
   if @steps_done >= settling_steps { return }
-  for kind in Kind.all {
+  for i, kind in Kind.all {
+    invariant i < 1 or @steps_done < melting_steps - 1 or sea.water.droplets.is_empty()
+    invariant i < 2 or @steps_done < melting_steps - 1 or sea.oil.droplets.is_empty()
+
     melt_droplets(edit sea, kind, max(melting_steps - @steps_done, 1))
     @move_into_place(edit sea, kind)
   }
@@ -53,6 +56,7 @@ pub fn Settling.advance(edit self, edit sea: Sea) {
 // Each goes to its own side of its column, where it's out of sight until it's moved into place.
 fn melt_droplets(edit sea: Sea, kind: Kind, steps_left: Int) {
   claim steps_left > 1 or sea.liquid(kind).droplets.is_empty()
+  claim kind == :water or identical(sea.water, old sea.water)
 
   count = sea.liquid(kind).droplets.size
   for index in reverse count - count.ceil_div(steps_left)..count {
@@ -73,6 +77,9 @@ fn Settling.excess(self, sea: Sea, kind: Kind, cell: Cell) -> Int {
 }
 
 fn Settling.move_into_place(self, edit sea: Sea, kind: Kind) {
+  claim identical(sea.water.droplets, old sea.water.droplets)
+    and identical(sea.oil.droplets, old sea.oil.droplets)
+
   sources = if kind == :water { top_down[..] } else { bottom_up[..] }
   sinks = if kind == :water { bottom_up[..] } else { top_down[..] }
   misplaced = sources.sum(cell => max(@excess(sea, kind, cell), 0))

@@ -66,8 +66,8 @@ fn top_row(column: Column, shore: Shore) -> Row {
   min(shore.spots[column].crest / 10 + 1, rows - 1)
 }
 
-// The water goes from the top down. It trades places with oil from all along the surface
-// of the open water, so that it makes no ripple there.
+// The water goes from the top down. It trades places with oil from all along the surface of the
+// open water, so that it makes no ripple there.
 fn soak_away(edit sea: Sea, column: Column, shore: Shore, outlets: [Column]) {
   floor = sea.floor_of(column)
   var row = top_row(column, shore)
