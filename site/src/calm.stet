@@ -42,10 +42,7 @@ pub fn Settling.advance(edit self, edit sea: Sea) {
   }
 
   if @steps_done >= settling_steps { return }
-  for i, kind in Kind.all {
-    invariant i < 1 or @steps_done < melting_steps - 1 or sea.water.droplets.is_empty()
-    invariant i < 2 or @steps_done < melting_steps - 1 or sea.oil.droplets.is_empty()
-
+  for kind in Kind.all {
     melt_droplets(edit sea, kind, max(melting_steps - @steps_done, 1))
     @move_into_place(edit sea, kind)
   }
@@ -56,7 +53,15 @@ pub fn Settling.advance(edit self, edit sea: Sea) {
 // Each goes to its own side of its column, where it's out of sight until it's moved into place.
 fn melt_droplets(edit sea: Sea, kind: Kind, steps_left: Int) {
   claim steps_left > 1 or sea.liquid(kind).droplets.is_empty()
-  claim kind == :water or identical(sea.water, old sea.water)
+  claim if kind == :water {
+    identical(sea.oil, old sea.oil)
+  } else {
+    identical(sea.water, old sea.water)
+  }
+
+  claim every droplet in sea.liquid(kind).droplets {
+    any was in old sea.liquid(kind).droplets { identical(droplet, was) }
+  }
 
   count = sea.liquid(kind).droplets.size
   for index in reverse count - count.ceil_div(steps_left)..count {
