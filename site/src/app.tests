@@ -7,6 +7,7 @@ import ./page {
 with test_tabs
 
 const level = "The bottle, lying level"
+const building_hint = "Press on dry sand to build a castle, or use the arrow keys."
 
 test "a calm bottle shows water up to its level, oil above that, and sand at the base" {
   set_time_limit(120s)
@@ -32,6 +33,16 @@ test "someone who asks for less motion has to start the cradle" {
   tab.click("Storm")
   wait(1s)
   expect tab.name_of(picture) == "The bottle, with its base tipped down 11°"
+}
+
+test "Lapping dips the base by 3°, and half a rocking later the neck" {
+  set_time_limit(120s)
+  tab = open_calm()
+  tab.click("Lapping")
+  wait(2s)
+  expect tab.name_of(picture) == "The bottle, with its base tipped down 3°"
+  wait(3400ms)
+  expect tab.name_of(picture) == "The bottle, with its neck tipped down 3°"
 }
 
 test "dragging the base down sends the water up the beach, and letting go levels the bottle" {
@@ -142,14 +153,13 @@ test "the hint gives the first reason that a castle is refused, until one is bui
   set_time_limit(120s)
   tab = open_calm()
   tab.click("Build castle")
-  usual = "Press on dry sand to build a castle, or use the arrow keys."
   for (column, hint) in [
     (150, "Not there: water covers some of that sand."),
     (196, "Too high there: its top would be above height 47."),
-    (165, usual),
+    (165, building_hint),
     (173, "Not on bare glass, off the beach or on another castle."),
-    (174, usual),
-    (183, usual),
+    (174, building_hint),
+    (183, building_hint),
     (140, "No more for now: three castles are standing."),
   ] {
     press_column(tab, column)
@@ -158,6 +168,30 @@ test "the hint gives the first reason that a castle is refused, until one is bui
 
   tab.click("Tip")
   expect hint_on(tab) == "Drag either end up or down to send a wave."
+}
+
+test "the hint that three castles are standing stays until one falls" {
+  set_time_limit(240s)
+  tab = open_calm()
+  build_castles(tab, [156, 174, 183, 165])
+  tab.click("Storm")
+  var quarter_seconds = 0
+  while tab.is_visible("Red castle") {
+    expect hint_on(tab) == "No more for now: three castles are standing." and quarter_seconds < 60
+    wait(250ms)
+    quarter_seconds += 1
+  }
+
+  expect quarter_seconds > 52 and hint_on(tab) == building_hint
+}
+
+test "choosing a beach puts back the usual hint for building" {
+  set_time_limit(120s)
+  tab = open_calm()
+  build_castles(tab, [150])
+  expect hint_on(tab) == "Not there: water covers some of that sand."
+  tab.click("Bank")
+  expect hint_on(tab) == building_hint
 }
 
 test "building ends a pause and leaves the cradle rocking, and a refused press changes nothing" {

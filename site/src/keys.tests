@@ -31,6 +31,20 @@ test "each key does what its button does, and only once if it's held" {
   expect tab.is_visible("Pause")
 }
 
+test "a key that Tip has no use for, or that comes with a modifier, doesn't end a pause" {
+  set_time_limit(120s)
+  tab = open_calm()
+  tab.click("Pause")
+  for key in ["up", "down", "ctrl+s", "alt+q", "ctrl+t"] {
+    tab.press(key)
+    wait(100ms)
+    expect tab.is_visible("Play") and is_chosen(tab, "Tip")
+  }
+
+  tab.press("s")
+  expect tab.is_visible("Pause")
+}
+
 test "an arrow that's let go while About is open doesn't leave the bottle tipped" {
   set_time_limit(120s)
   tab = open_calm()

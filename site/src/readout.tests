@@ -1,6 +1,9 @@
 import test_tabs { BrowserTab, css, wait }
 import ./beach { Beach }
-import ./page { build_castles, color_of_cell, figures_of, figures_on, open_calm, open_small }
+import ./page {
+  build_castles, color_of_cell, figures_of, figures_on, hint_on, open_calm, open_small,
+  press_column,
+}
 import ./scene { Controls, Scene }
 import ./world
 import ./sea { Sea }
@@ -74,12 +77,26 @@ test "each castle has a caption until it's levelled, and the totals stay the sam
   expect tab.bounding_box(css("#bottle")) == picture_size
 
   tab.click("Shape sand")
-  page.press_column(tab, 172, held_for: 200ms)
+  press_column(tab, 172, held_for: 200ms)
   expect captions(tab) == ["Green castle", whole, "Most waves met by a castle: 0"]
   tab.click("Bank")
   wait(100ms)
   expect captions(tab) == ["Most waves met by a castle: 0"]
   expect totals(tab) == ["26,183,508 units", "71,856,492 units"]
+}
+
+test "a new castle takes the flag that's free, and its caption comes last" {
+  set_time_limit(120s)
+  tab = open_calm()
+  build_castles(tab, [165, 174, 183])
+  names = css(".castles b")
+  expect tab.texts(names) == ["Red castle", "Green castle", "Purple castle"]
+  tab.click("Shape sand")
+  press_column(tab, 174, held_for: 100ms)
+  expect tab.texts(names) == ["Red castle", "Purple castle"]
+  build_castles(tab, [174])
+  expect tab.texts(names) == ["Red castle", "Purple castle", "Green castle"]
+  expect tab.texts(css(".wear")) == List.filled(3, "100% left, 0 waves")
 }
 
 test "a caption follows its castle through a storm, and the record keeps its waves when it falls" {
@@ -136,4 +153,39 @@ test "three minutes after Still, the page shows no droplets, and a castle's figu
     expect captions(tab) == shown and shown[0] == "Red castle"
     wait(3s)
   }
+}
+
+fn droplets_on(tab: BrowserTab) -> List<Text> { tab.texts(css(".counts .detail")) }
+
+// The sea would start to settle 20 seconds after this.
+fn open_nearly_at_rest() -> BrowserTab {
+  tab = open_calm()
+  tab.resize(500, 400)
+  build_castles(tab, [160])
+  tab.click("Surf")
+  wait(15s)
+  tab.click("Still")
+  wait(100s)
+  expect droplets_on(tab)[0] != "none in droplets"
+  tab
+}
+
+test "neither a refused castle nor choosing Still again puts off the rest" {
+  set_time_limit(600s)
+  tab = open_nearly_at_rest()
+  press_column(tab, 100)
+  expect hint_on(tab) == "Not there: water covers some of that sand."
+  tab.click("Still")
+  wait(35s)
+  expect droplets_on(tab) == ["none in droplets", "none in droplets"]
+}
+
+test "building a castle starts the wait for rest again" {
+  set_time_limit(600s)
+  tab = open_nearly_at_rest()
+  press_column(tab, 183)
+  wait(50s)
+  expect droplets_on(tab)[0] != "none in droplets"
+  wait(100s)
+  expect droplets_on(tab) == ["none in droplets", "none in droplets"]
 }
