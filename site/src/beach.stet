@@ -16,12 +16,12 @@ const steepest_slope = 0.75
 const brush_radius = 13.0
 
 // A castle that slumps spreads at least this far from its middle, and sand that's washed off one
-// settles this far.
+// spreads this far.
 const mound_radius = 4.0
 const apron_radius = 24.0
 
-// Each outline gives heights at even steps from the shoulder to the base.
-pub table Shape | label: Str | outline: [F64; 12] {
+// Each profile gives heights at even steps from the shoulder to the base.
+pub table Shape | label: Str | profile: [F64; 12] {
   strand        | "Strand"   | [2.0, 2.0, 2.0, 4.0, 9.0, 15.0, 21.0, 26.5, 31.5, 36.5, 41.0, 44.0]
   bank          | "Bank"     | [2.0, 2.0, 2.0, 2.0, 2.0, 9.0, 20.0, 31.0, 38.0, 41.0, 43.0, 45.0]
   sandbar       | "Sandbar"  | [2.0, 2.0, 7.0, 18.0, 13.0, 8.0, 13.0, 22.0, 29.0, 35.0, 40.0, 44.0]
@@ -49,16 +49,16 @@ pub type Beach {
   }
 
 pub fn Beach.new(shape: Shape) -> Beach {
-  var beach = Beach { heights: List.filled_by(columns, column => outline_at(shape, column)) }
+  var beach = Beach { heights: List.filled_by(columns, column => profile_at(shape, column)) }
   for _ in 0..12 { beach.smooth(_ => 1.0) }
-  beach.settle()
+  beach.rebalance()
   beach
 }
 
-fn outline_at(shape: Shape, column: Int) -> F64 {
+fn profile_at(shape: Shape, column: Int) -> F64 {
   place = max(F64(column) - glass.shoulder, 0.0) / (F64(columns) - glass.shoulder) * 11.0
   before = place.floor().to_int_clamped(0, 10)
-  blend(shape.outline[before], shape.outline[before + 1], place - F64(before))
+  blend(shape.profile[before], shape.profile[before + 1], place - F64(before))
 }
 
 fn blend(from: F64, to: F64, share: F64) -> F64 { from + (to - from) * share }
@@ -190,7 +190,7 @@ fn Beach.make_up_area(edit self, layer: fn(Int, F64) -> F64, way: F64) {
   @heights = @with_layer(column => layer(column, high), way)
 
   // If it's as steep as it can be all around the castles, they have to rise or sink with it.
-  if high == tallest_dune { @settle() }
+  if high == tallest_dune { @rebalance() }
 }
 
 // The layer leaves the sand under the castles alone, and thins out where it would be too steep.
@@ -222,7 +222,7 @@ pub fn Beach.pull_toward(edit self, finger: Vector) {
   }
 
   @smooth(column => nearness(column, finger, 3.5 * brush_radius))
-  @settle()
+  @rebalance()
   @level_lifted()
 }
 
@@ -236,7 +236,7 @@ fn nearness(column: Int, finger: Vector, radius: F64) -> F64 {
 pub fn Beach.drift_toward(edit self, other: Beach) -> Bool {
   // A castle that's built on the way keeps its sand.
   var goal = Beach { heights: other.heights, castles: @castles }
-  if not @castles.is_empty() { goal.settle() }
+  if not @castles.is_empty() { goal.rebalance() }
 
   var widest_gap = 0.0
   for column, height in @heights {
@@ -259,7 +259,7 @@ fn Beach.smooth(edit self, strength: fn(Int) -> F64) {
 }
 
 // Lets steep sand slide, and then raises or lowers the whole beach to the right amount of sand.
-fn Beach.settle(edit self) {
+fn Beach.rebalance(edit self) {
   for _ in 0..12 {
     for column in first_sandy_column..columns {
       drop = @heights[column] - @heights[column - 1]

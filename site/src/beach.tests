@@ -111,7 +111,7 @@ test "castles sink with a beach that's too steep to give sand from anywhere else
   })
 
   var beach = Beach { heights }
-  beach.settle()
+  beach.rebalance()
   for middle in [121, 139, 130] { beach.build(middle) }
   expect area_under(tops_of(beach)).is_near(sand_area, 0.01)
 }

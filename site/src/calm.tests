@@ -2,24 +2,24 @@ import random
 import ./beach { Beach, Shape }
 import ./helpers { is_chasing_out, is_under_water }
 import ./motion { Pose, Swell }
-import ./scene { Controls, Scene }
+import ./scene { Handling, Scene }
 import ./vector { Vector }
 import ./world {
   World, droplets_in, expect_diners_are_dry, expect_droplets_in_view, expect_same_amounts,
-  expect_survey_matches_outline, follow_birds, new_world, play, wait, waterline, with_castles,
+  expect_survey_matches_edges, follow_birds, new_world, play, wait, waterline, with_castles,
 }
 
 // The page opens with a nudge, unless the device asks for less motion.
 fn after_opening(swell: Swell, seconds: Int) -> World {
   var world = new_world()
   world.nudge()
-  wait(edit world, Controls { swell }, seconds)
+  wait(edit world, Handling { swell }, seconds)
   world
 }
 
 fn calm_for_two_seconds(edit world: World) {
   world.calm_down()
-  play(edit world, Controls {}, 2, scene => expect_same_amounts(scene))
+  play(edit world, Handling {}, 2, scene => expect_same_amounts(scene))
 }
 
 // Glitter is smaller than any foam.
@@ -35,7 +35,7 @@ fn expect_calm_strand(edit world: World, seconds: Int) {
     expect_level_and_clear(scene)
     expect waterline(scene) == 147 and scene.sand == opening.sand
     expect scene.water_edges == opening.water_edges and scene.water_colors == opening.water_colors
-    wait(edit world, Controls {}, 1)
+    wait(edit world, Handling {}, 1)
   }
 }
 
@@ -51,7 +51,7 @@ test "Calm ends a shake in a storm" {
   set_time_limit(240s)
   var world = after_opening(:storm, 30)
   world.shake()
-  wait(edit world, Controls { swell: :storm }, 1)
+  wait(edit world, Handling { swell: :storm }, 1)
   expect world.scene().flecks.count(fleck => fleck.size > 0.12) > 100
   calm_for_two_seconds(edit world)
   expect_calm_strand(edit world, 5)
@@ -68,10 +68,10 @@ test "surf that's chosen after a calm soon runs up the beach, however long the c
   set_time_limit(240s)
   var world = after_opening(:surf, 30)
   calm_for_two_seconds(edit world)
-  wait(edit world, Controls {}, each(0, 4))
+  wait(edit world, Handling {}, each(0, 4))
   var is_covered = false, has_chased = false
   for second in 0..14 {
-    play(edit world, Controls { swell: :surf }, 1, scene => {
+    play(edit world, Handling { swell: :surf }, 1, scene => {
       if second < 7 and scene.shore.is_covered(160) { is_covered = true }
       if scene.members.any(member => is_chasing_out(member.bird, :left)) { has_chased = true }
     })
@@ -83,10 +83,10 @@ test "surf that's chosen after a calm soon runs up the beach, however long the c
 test "calming a calm strand three times moves no edge, and startles no bird" {
   set_time_limit(240s)
   var world = new_world()
-  wait(edit world, Controls {}, each(0, 3, 20))
+  wait(edit world, Handling {}, each(0, 3, 20))
   for second in 0..13 {
     if second < 3 { world.calm_down() }
-    play(edit world, Controls {}, 1, scene => {
+    play(edit world, Handling {}, 1, scene => {
       expect_level_and_clear(scene)
       expect waterline(scene) == 147
       expect scene.members.all(member => member.bird.activity is not :running | :flying)
@@ -99,7 +99,7 @@ test "pressing Calm again doesn't put off the calm" {
   var world = after_opening(:surf, 5)
   for _ in 0..2 {
     world.calm_down()
-    wait(edit world, Controls {}, 1)
+    wait(edit world, Handling {}, 1)
   }
 
   expect_calm_strand(edit world, 0)
@@ -133,15 +133,15 @@ fn expect_same_sand(scene: Scene, before: Scene) {
 fn tossed_about(seed: Int) -> World {
   var world = new_world(), rng = random.new(seed)
   world.choose_beach(Shape.all[seed % 4])
-  wait(edit world, Controls {}, 4)
+  wait(edit world, Handling {}, 4)
   for _ in 0..rng.below(4) {
     finger = Vector { x: 42.0 + 164.0 * rng.float(), y: 50.0 * rng.float() }
-    wait(edit world, Controls { finger }, 1)
+    wait(edit world, Handling { finger }, 1)
   }
 
   for _ in 0..rng.below(12) { _ = world.build(60 + rng.below(140)) }
   if rng.chance(0.5) { world.shake() }
-  wait(edit world, Controls { swell: :storm }, 1 + rng.below(7))
+  wait(edit world, Handling { swell: :storm }, 1 + rng.below(7))
   world
 }
 
@@ -150,18 +150,18 @@ test "Calm works on any beach, moves no sand, wears no castle, and lasts" {
   var world = tossed_about(each(0..12))
   before = world.scene()
   world.calm_down()
-  play(edit world, Controls {}, 2, scene => {
+  play(edit world, Handling {}, 2, scene => {
     expect_same_amounts(scene)
     expect_same_sand(scene, before)
     expect_diners_are_dry(scene)
-    expect_survey_matches_outline(scene)
+    expect_survey_matches_edges(scene)
     expect_droplets_in_view(scene)
   })
 
   calmed = world.scene()
   expect_flat(calmed)
   expect_level_and_clear(calmed)
-  wait(edit world, Controls {}, 5)
+  wait(edit world, Handling {}, 5)
   expect_level_and_clear(world.scene())
   expect_same_sand(world.scene(), before)
   expect world.scene().water_edges == calmed.water_edges
@@ -172,7 +172,7 @@ test "Calm works on any beach, moves no sand, wears no castle, and lasts" {
 fn rock_until_worn(edit world: World) {
   before = world.scene().castles[0].grains
   while world.scene().castles[0].grains == before {
-    world.advance(Controls { swell: :surf }, 1.0 / 60.0)
+    world.advance(Handling { swell: :surf }, 1.0 / 60.0)
   }
 }
 
@@ -192,7 +192,7 @@ fn finish_sliding(edit world: World) -> List<F64> {
   var sand = List<F64>()
   while world.scene().sand != sand {
     sand = world.scene().sand
-    world.advance(Controls {}, 1.0 / 60.0)
+    world.advance(Handling {}, 1.0 / 60.0)
   }
 
   sand
@@ -208,7 +208,7 @@ test "a beach that's sliding into place finishes, and the sea is calm two second
     expect height.is_near(island.heights[column], 1e-9)
   }
 
-  wait(edit world, Controls {}, 2)
+  wait(edit world, Handling {}, 2)
   expect_flat(world.scene())
   expect_level_and_clear(world.scene())
 }
@@ -220,7 +220,7 @@ test "the waves spare a castle from the press on, even while its beach is still 
   expect world.build(160) is none
   is_calmed = each(false, true)
   if is_calmed { world.calm_down() }
-  wait(edit world, Controls {}, 6)
+  wait(edit world, Handling {}, 6)
   expect (world.scene().castles[0].percent_left() == 100) == is_calmed
 }
 
@@ -230,21 +230,21 @@ test "whatever is done to the bottle sets a calmed sea moving, or one that's sti
   set_time_limit(600s)
   var world = after_opening(:surf, 4)
   world.calm_down()
-  for _ in 0..each(20, 120) { world.advance(Controls {}, 1.0 / 60.0) }
-  var controls = Controls {}
+  for _ in 0..each(20, 120) { world.advance(Handling {}, 1.0 / 60.0) }
+  var handling = Handling {}
   match each(Touch.all) {
-    :tip => controls.held = Pose { tilt: 0.2 }
+    :tip => handling.held = Pose { tilt: 0.2 }
     :shake => world.shake()
-    :shape => controls.finger = Vector { x: 100.0, y: 24.0 }
+    :shape => handling.finger = Vector { x: 100.0, y: 24.0 }
     :build => expect world.build(184) is none
     :beach => world.choose_beach(:bank)
-    :rock => controls.swell = :lapping
+    :rock => handling.swell = :lapping
   }
 
-  wait(edit world, controls, 1)
-  wait(edit world, Controls {}, 1)
+  wait(edit world, handling, 1)
+  wait(edit world, Handling {}, 1)
   before = world.scene()
-  play(edit world, Controls {}, 1, scene => expect_same_amounts(scene))
+  play(edit world, Handling {}, 1, scene => expect_same_amounts(scene))
   expect world.scene().water_edges != before.water_edges
 }
 
@@ -252,17 +252,17 @@ test "a castle that's refused doesn't cut the calming short" {
   set_time_limit(240s)
   var world = after_opening(:surf, 4)
   world.calm_down()
-  wait(edit world, Controls {}, 1)
+  wait(edit world, Handling {}, 1)
   expect world.build(100) == :under_water
-  wait(edit world, Controls {}, 1)
+  wait(edit world, Handling {}, 1)
   expect_calm_strand(edit world, 0)
 }
 
 test "with Still and no Calm, the waves die away slowly" {
   set_time_limit(240s)
   var world = after_opening(:surf, 10), edges = Set<Int>()
-  wait(edit world, Controls {}, 5)
-  play(edit world, Controls {}, 5, scene => _ = edges.add(waterline(scene)))
+  wait(edit world, Handling {}, 5)
+  play(edit world, Handling {}, 5, scene => _ = edges.add(waterline(scene)))
   expect edges.size > 5
 }
 
@@ -270,9 +270,9 @@ test "once the surf at a castle has been calmed, every bird feeds in every minut
   set_time_limit(600s)
   (middle, swell, seconds) = each((158, Swell.surf, 23), (175, Swell.storm, 17))
   var world = with_castles([middle])
-  wait(edit world, Controls { swell }, seconds)
+  wait(edit world, Handling { swell }, seconds)
   world.calm_down()
-  wait(edit world, Controls {}, 20)
+  wait(edit world, Handling {}, 20)
   for _ in 0..2 {
     steps = follow_birds(edit world, :still, 60)
     expect every i in 0..5 { steps.any(birds => birds[i].activity == :feeding) }
@@ -281,14 +281,14 @@ test "once the surf at a castle has been calmed, every bird feeds in every minut
 
 // It's watched from three minutes until five.
 fn expect_to_come_to_rest(edit world: World) {
-  wait(edit world, Controls {}, 180)
+  wait(edit world, Handling {}, 180)
   rested = world.scene()
   for _ in 0..120 {
     scene = world.scene()
     expect droplets_in(scene) == 0
     expect_same_amounts(scene)
     expect_same_sand(scene, rested)
-    wait(edit world, Controls {}, 1)
+    wait(edit world, Handling {}, 1)
   }
 }
 
@@ -297,7 +297,7 @@ test "three minutes after Still, a castle or its mound has no droplets by it, an
   (middle, swell, seconds, standing) =
     each((160, Swell.surf, 15, 1), (165, Swell.storm, 6, 0), (170, Swell.surf, 35, 1))
   var world = with_castles([middle])
-  wait(edit world, Controls { swell }, seconds)
+  wait(edit world, Handling { swell }, seconds)
   expect_to_come_to_rest(edit world)
   expect world.scene().castles.size == standing
 }
@@ -307,10 +307,10 @@ fn with_hollow(x: F64) -> World {
   var world = new_world()
   for _ in 0..14 {
     for _ in 0..6 {
-      world.advance(Controls { finger: Vector { x, y: 25.0 } }, 1.0 / 60.0)
+      world.advance(Handling { finger: Vector { x, y: 25.0 } }, 1.0 / 60.0)
     }
 
-    wait(edit world, Controls {}, 3)
+    wait(edit world, Handling {}, 3)
   }
 
   world
@@ -330,7 +330,7 @@ test "on the strand, a dune three cells above the sea keeps a hollow dry, with C
   set_time_limit(600s)
   var world = with_hollow(176.0)
   if each(false, true) { world.calm_down() }
-  wait(edit world, Controls {}, 145)
+  wait(edit world, Handling {}, 145)
   scene = world.scene()
   level = surface_of(scene).first_where(point => point.x < 100.0)?.y else panic("there's a sea")
   expect 3.0 <= (scene.sand[145..170].max() else 0.0) - level < 3.2
@@ -341,12 +341,12 @@ test "on the strand, a dune three cells above the sea keeps a hollow dry, with C
 test "a storm has died away before the bottle rests, and Calm or a touch still works on it then" {
   set_time_limit(600s)
   var world = after_opening(:storm, 20), edges = Set<Int>()
-  wait(edit world, Controls {}, 115)
-  play(edit world, Controls {}, 6, scene => _ = edges.add(waterline(scene)))
+  wait(edit world, Handling {}, 115)
+  play(edit world, Handling {}, 6, scene => _ = edges.add(waterline(scene)))
   expect edges.all(edge => (edge - 147).abs() <= 2)
   calm_for_two_seconds(edit world)
   expect_calm_strand(edit world, 0)
-  wait(edit world, Controls { swell: :surf }, 3)
-  wait(edit world, Controls {}, 1)
+  wait(edit world, Handling { swell: :surf }, 3)
+  wait(edit world, Handling {}, 1)
   expect waterline(world.scene()) > 155
 }

@@ -4,7 +4,7 @@ import ./page {
   build_castles, color_of_cell, figures_of, figures_on, hint_on, open_calm, open_small,
   press_column,
 }
-import ./scene { Controls, Scene }
+import ./scene { Handling, Scene }
 import ./world
 import ./sea { Sea }
 
@@ -42,7 +42,7 @@ test "a paused page shows the droplets and the birds of the moment when it stopp
   var bottle = world.new_world(), moments = List<Scene>()
   bottle.nudge()
   for step in 0..560 {
-    bottle.advance(Controls { swell: :surf }, 1.0 / 120.0)
+    bottle.advance(Handling { swell: :surf }, 1.0 / 120.0)
     if step >= 530 { moments.push(bottle.scene()) }
   }
 

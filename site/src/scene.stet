@@ -7,11 +7,11 @@ import ./motion { Pose, Swell }
 import ./shore { Shore }
 import ./vector { Vector }
 
-// The cradle rocks the bottle unless it's held. The sand is drawn toward the finger, if there is
-// one.
-pub data Controls { swell: Swell = :still, held: Pose? = none, finger: Vector? = none }
+// What's being done to the bottle. The cradle rocks it unless it's held, and the sand is drawn
+// toward the finger, if there is one.
+pub data Handling { swell: Swell = :still, held: Pose? = none, finger: Vector? = none }
 
-pub fn Controls.has_hand_on(self) -> Bool { @held is not none or @finger is not none }
+pub fn Handling.has_hand_on(self) -> Bool { @held is not none or @finger is not none }
 
 // The units of one liquid, as they were just counted.
 pub data Count { in_layer: Int = 0, in_droplets: Int = 0, droplets: Int = 0 }

@@ -7,7 +7,7 @@ import ./grid { column_at }
 import ./grip { Grip, Hover, Tool }
 import ./motion { Pose, Swell }
 import ./plot { Plot, Refusal }
-import ./scene { Controls, Count, Scene }
+import ./scene { Count, Handling, Scene }
 import ./trowel { Trowel }
 import ./vector { Vector }
 import ./viewpoint { Viewpoint }
@@ -85,14 +85,14 @@ pub fn advance(edit bottle: World, seconds: F64) -> Scene {
 
   // This comes last, or a beach or a castle that was asked for just before would cut it short.
   if replace(edit @wants_calm, false) { bottle.calm_down() }
-  if controls().finger is not none { @shape = none }
+  if handling().finger is not none { @shape = none }
 
   // An outline can be lined up in a pause.
   if (@tool == :build or not @is_paused) and edit @trowel is some(trowel) {
     trowel.slide(arrows_push(), seconds)
   }
 
-  if not @is_paused { bottle.advance(controls(), seconds) }
+  if not @is_paused { bottle.advance(handling(), seconds) }
 
   latest = bottle.scene()
   @pose = latest.pose
@@ -125,17 +125,17 @@ fn aimed_column() -> Int? {
   (try @hover).column(@viewpoint.shot(@pose), @pose)
 }
 
-fn controls() -> Controls {
+fn handling() -> Handling {
   if @grip is some(grip) {
-    return Controls { held: grip.held_pose(), finger: grip.finger() }
+    return Handling { held: grip.held_pose(), finger: grip.finger() }
   }
 
   if @tool == :shape and @trowel is some(trowel) {
-    return Controls { swell: @swell, finger: trowel.finger(arrows_push()) }
+    return Handling { swell: @swell, finger: trowel.finger(arrows_push()) }
   }
 
-  if @tool != :tip or @held_arrows.is_empty() { return Controls { swell: @swell } }
-  Controls { held: Pose { tilt: -arrows_push().x * motion.steepest_tilt } }
+  if @tool != :tip or @held_arrows.is_empty() { return Handling { swell: @swell } }
+  Handling { held: Pose { tilt: -arrows_push().x * motion.steepest_tilt } }
 }
 
 fn arrows_push() -> Vector {
@@ -157,7 +157,7 @@ pub fn shake() {
 }
 
 pub fn calm_down() {
-  if controls().has_hand_on() { return }
+  if handling().has_hand_on() { return }
   choose_swell(:still)
   @wants_calm = true
 }

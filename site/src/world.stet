@@ -12,15 +12,15 @@ import ./grid { Column, columns, row_at, rows }
 import ./light
 import ./liquid { Liquid }
 import ./motion { Motion }
-import ./outline
 import ./plot { Plot, Refusal }
 import ./puddles
-import ./scene { Controls, Count, Scene }
+import ./scene { Count, Handling, Scene }
 import ./sea { Kind, Sea }
 import ./shore { Shore, has_water, tenths }
 import ./spray
 import ./vector { Vector }
 import ./wash
+import ./water_edge
 
 const step_time = 1.0 / 120.0
 
@@ -162,16 +162,16 @@ export fn World.build(edit self, middle: Int) -> Refusal? {
   none
 }
 
-export fn World.advance(edit self, controls: Controls, seconds: F64) {
+export fn World.advance(edit self, handling: Handling, seconds: F64) {
   claim @sea.sealed() == old @sea.sealed()
 
   @unspent_time = min(@unspent_time + seconds, F64(most_steps_a_frame) * step_time)
   steps = (@unspent_time / step_time).round().to_int_clamped(0, most_steps_a_frame)
   @unspent_time -= F64(steps) * step_time
-  for _ in 0..steps { @step(controls) }
+  for _ in 0..steps { @step(handling) }
 }
 
-fn World.step(edit self, controls: Controls) {
+fn World.step(edit self, handling: Handling) {
   claim @sea.sealed() == old @sea.sealed()
   claim @flock.has_heeded(old @flock, step_time)
 
@@ -184,7 +184,7 @@ fn World.step(edit self, controls: Controls) {
   }
 
   // Nor does one fall otherwise, unless the person is moving the sand.
-  claim if controls.finger is none and old @next_beach is none {
+  claim if handling.finger is none and old @next_beach is none {
     every was in old @beach.castles {
       wash.is_washed(was, old @beach, old @sea, old @current)
         or any castle in @beach.castles { castle.has_all_sand_of(was) }
@@ -192,7 +192,7 @@ fn World.step(edit self, controls: Controls) {
   }
 
   // Calming goes on just until the bottle is held, shaped or rocked, and never begins by itself.
-  spec is_untouched = controls.held is none and controls.finger is none and controls.swell == :still
+  spec is_untouched = handling.held is none and handling.finger is none and handling.swell == :still
   spec is_calming = old @wants_calm and is_untouched
   claim @wants_calm == is_calming
 
@@ -222,12 +222,12 @@ fn World.step(edit self, controls: Controls) {
     identical(@sea, old @sea) and @beach.has_shape_of(old @beach)
   }
 
-  is_handled = controls.has_hand_on() or controls.swell != :still
+  is_handled = handling.has_hand_on() or handling.swell != :still
   is_sliding = @next_beach is not none
   if is_handled { @disturb() }
-  @motion.advance(controls.held, controls.swell, step_time)
+  @motion.advance(handling.held, handling.swell, step_time)
   is_settling = not is_sliding and (@wants_calm or @steps_alone >= steps_before_rest)
-  if is_settling { @settle() } else { @flow(controls.finger) }
+  if is_settling { @settle_sea() } else { @flow(handling.finger) }
   if @steps % 4 == 2 { @foam.whip_up(@boundary.wetness, @current) }
   @foam.drift(@boundary.wetness, @current)
   @steps += 1
@@ -286,7 +286,7 @@ fn World.flow(edit self, finger: Vector?) {
 }
 
 // The same for a sea that's settling, or has settled. It has no current.
-fn World.settle(edit self) {
+fn World.settle_sea(edit self) {
   proved require @next_beach is none and (@wants_calm or @steps_alone >= steps_before_rest)
   claim @flock.has_heeded(old @flock, step_time) and identical(@next_beach, old @next_beach)
   claim @beach.has_shape_of(old @beach) and @sea.is_open == old @sea.is_open
@@ -425,7 +425,7 @@ export fn World.scene(self) -> Scene {
     castles: @beach.castles,
     fallen_flags: @fallen_flags,
     most_waves: @beach.most_waves,
-    water_edges: outline.trace(wetness, @sea.is_open),
+    water_edges: water_edge.trace(wetness, @sea.is_open),
     water_colors: light.water_colors(wetness, @sea.is_open),
     water_droplets: @sea.water.droplets,
     oil_droplets: @sea.oil.droplets,

@@ -12,9 +12,9 @@ import ./shore { Side }
 
 const frame = 1.0 / 60.0
 
-pub fn play(edit world: World, controls: Controls, seconds: Int, watch: fn(Scene)) {
+pub fn play(edit world: World, handling: Handling, seconds: Int, watch: fn(Scene)) {
   for _ in 0..seconds * 60 {
-    world.advance(controls, frame)
+    world.advance(handling, frame)
     watch(world.scene())
   }
 }
@@ -26,7 +26,7 @@ pub fn waterline(scene: Scene) -> Int {
 pub fn droplets_in(scene: Scene) -> Int { scene.water.droplets + scene.oil.droplets }
 
 // A bill is drawn 3.7 cells from the feet, so its tip can be over the fourth column. That may have
-// a castle, whose inside the water's outline says nothing about.
+// a castle, whose inside the water's edges say nothing about.
 pub fn expect_diners_are_dry(scene: Scene) {
   for member in scene.members {
     if member.bird.activity != :feeding { continue }
@@ -39,19 +39,19 @@ pub fn expect_diners_are_dry(scene: Scene) {
   }
 }
 
-// The outline goes right through the center of a cell that's exactly half water.
-fn is_in_outline(scene: Scene, center: Vector) -> Bool {
+// An edge goes right through the center of a cell that's exactly half water.
+fn is_inside_edges(scene: Scene, center: Vector) -> Bool {
   is_under_water(scene, center) or scene.water_edges.any(edge => edge.has(center))
 }
 
 // Sand that's drawn under more than a film of water is covered, and sand that's covered has water
 // drawn in one of its six cells.
-pub fn expect_survey_matches_outline(scene: Scene) {
+pub fn expect_survey_matches_edges(scene: Scene) {
   for column in 42..205 {
     (x, sand) = (F64(column) + 0.5, scene.ground[column])
     if scene.shore.is_covered(column) {
       expect any row in 0..6 {
-        is_in_outline(scene, Vector { x, y: sand.floor() + F64(row) + 0.5 })
+        is_inside_edges(scene, Vector { x, y: sand.floor() + F64(row) + 0.5 })
       }
     } else {
       expect not is_under_water(scene, Vector { x, y: sand + 0.6 })
@@ -63,9 +63,9 @@ test "the cradle sends surf up the beach, and the birds chase it, feed and run" 
   set_time_limit(240s)
   var world = new_world()
   var seen = Set<Activity>(), highest = 0, lowest = 999, most_droplets = 0
-  play(edit world, Controls { swell: :surf }, 21, scene => {
+  play(edit world, Handling { swell: :surf }, 21, scene => {
     expect_diners_are_dry(scene)
-    expect_survey_matches_outline(scene)
+    expect_survey_matches_edges(scene)
     expect is_under_water(scene, Vector { x: 60.2, y: 4.0 })
     for member in scene.members { seen.add(member.bird.activity) }
     (lowest, highest) = (min(lowest, waterline(scene)), max(highest, waterline(scene)))
@@ -88,7 +88,7 @@ test "the cradle's wave is gentle in deep water, and steepens on the slope" {
   set_time_limit(240s)
   var world = new_world(), in_the_deep = 0.0, on_slope = 0.0
   for _ in 0..11 * 60 {
-    world.advance(Controls { swell: :surf }, frame)
+    world.advance(Handling { swell: :surf }, frame)
     in_the_deep = max(in_the_deep, steepest_face(world, 50, 80))
     on_slope = max(on_slope, steepest_face(world, 110, 140))
   }
@@ -100,29 +100,29 @@ test "the cradle's wave is gentle in deep water, and steepens on the slope" {
 test "a bottle that nobody touches throws no spray" {
   set_time_limit(240s)
   var world = new_world()
-  play(edit world, Controls {}, 6, scene => { expect droplets_in(scene) == 0 })
+  play(edit world, Handling {}, 6, scene => { expect droplets_in(scene) == 0 })
 }
 
 test "a shake breaks the sea into droplets, and they find their way back" {
   set_time_limit(240s)
   var world = new_world(), most_droplets = 0
   world.shake()
-  play(edit world, Controls {}, 6, scene => most_droplets = max(most_droplets, droplets_in(scene)))
+  play(edit world, Handling {}, 6, scene => most_droplets = max(most_droplets, droplets_in(scene)))
   expect most_droplets > 100 and world.scene().flecks.count(fleck => fleck.size > 0.12) > 100
-  play(edit world, Controls {}, 30, _ => {})
+  play(edit world, Handling {}, 30, _ => {})
   expect droplets_in(world.scene()) < 5
   expect world.scene().flecks.count(fleck => fleck.size > 0.12) < 5
 }
 
-test "the outline of a shaken sea goes around just the cells that are mostly water" {
+test "the edges of a shaken sea go around just the cells that are mostly water" {
   set_time_limit(240s)
   var world = new_world()
   world.shake()
-  play(edit world, Controls {}, 3, _ => {})
+  play(edit world, Handling {}, 3, _ => {})
   scene = world.scene()
   expect scene.water_edges.size > 10
   for cell, is_open in world.sea.is_open {
-    expect not is_open or is_in_outline(scene, center_of(cell)) == world.sea.is_mostly_water(cell)
+    expect not is_open or is_inside_edges(scene, center_of(cell)) == world.sea.is_mostly_water(cell)
   }
 }
 
@@ -140,7 +140,7 @@ test "layers that slide past each other curl over, and layers at rest don't" {
   var world = new_world()
   is_nudged = each(false, true)
   if is_nudged { world.nudge() }
-  play(edit world, Controls {}, 1, _ => {})
+  play(edit world, Handling {}, 1, _ => {})
   expect has_overhang(world) == is_nudged
 }
 
@@ -166,12 +166,12 @@ test "through rough handling, the counts hold and no bird is drawn feeding under
     held = Pose { tilt: rng.float() - 0.5 }
     play(
       edit world,
-      Controls { held, finger: if round % 2 == 1 { finger } else { none } },
+      Handling { held, finger: if round % 2 == 1 { finger } else { none } },
       1,
       scene => {
         expect scene.water.total() == water and scene.oil.total() == oil
         expect_diners_are_dry(scene)
-        expect_survey_matches_outline(scene)
+        expect_survey_matches_edges(scene)
         expect_droplets_in_view(scene)
       },
     )
@@ -182,9 +182,9 @@ test "a chosen beach slides into place, and the birds find the water on both sid
   set_time_limit(240s)
   var world = new_world(), sides = Set<Side>()
   world.choose_beach(:island)
-  play(edit world, Controls { swell: :surf }, 19, scene => {
+  play(edit world, Handling { swell: :surf }, 19, scene => {
     expect_diners_are_dry(scene)
-    expect_survey_matches_outline(scene)
+    expect_survey_matches_edges(scene)
     for member in scene.members {
       if member.bird.activity == :running { sides.add(member.bird.facing) }
     }
@@ -202,21 +202,21 @@ test "the birds don't dither in the surf, or when their beach sinks between two 
   swell = each(Swell.still, Swell.surf)
   if swell == :still { world.choose_beach(:island) }
   for _ in 0..17 * 120 {
-    world.advance(Controls { swell }, step_time)
+    world.advance(Handling { swell }, step_time)
     flocks.push(world.flock.members)
   }
 
   for i in 0..5 { expect_no_dithering(flocks.map(members => members[i].bird)) }
 }
 
-pub fn wait(edit world: World, controls: Controls, seconds: Int) {
-  for _ in 0..seconds * 60 { world.advance(controls, frame) }
+pub fn wait(edit world: World, handling: Handling, seconds: Int) {
+  for _ in 0..seconds * 60 { world.advance(handling, frame) }
 }
 
 // The birds at each step of the next few seconds.
 pub fn follow_birds(edit world: World, swell: Swell, seconds: Int) -> List<List<Bird>> {
   List.filled_by(seconds * 120, _ => {
-    world.advance(Controls { swell }, step_time)
+    world.advance(Handling { swell }, step_time)
     world.flock.members.map(member => member.bird)
   })
 }
@@ -230,9 +230,9 @@ test "the birds settle and feed on an island that's been flattened to a few dry 
   (height, dry_columns) = each((28.0, 16), (27.0, 13))
   var world = new_world()
   world.choose_beach(:island)
-  wait(edit world, Controls {}, 4)
-  wait(edit world, Controls { finger: Vector { x: 132.0, y: height } }, 12)
-  wait(edit world, Controls {}, 120)
+  wait(edit world, Handling {}, 4)
+  wait(edit world, Handling { finger: Vector { x: 132.0, y: height } }, 12)
+  wait(edit world, Handling {}, 120)
   steps = follow_birds(edit world, :still, 30)
   expect world.flock.shore.spots[100..200].count(spot => not spot.is_covered) == dry_columns
   expect share_spent(steps, :flying) == 0.0 and share_spent(steps, :feeding) > 0.1
@@ -243,7 +243,7 @@ test "on an island in lapping water, the birds are mostly on the ground" {
   var world = new_world()
   world.nudge()
   world.choose_beach(:island)
-  wait(edit world, Controls { swell: :lapping }, 15)
+  wait(edit world, Handling { swell: :lapping }, 15)
   expect share_spent(follow_birds(edit world, :lapping, 60), :flying) <= 0.35
 }
 
@@ -252,7 +252,7 @@ test "on the opening beach the birds seldom stand inside each other, and never f
   (swell, most_percent) = each((Swell.lapping, 10), (Swell.surf, 25))
   var world = new_world()
   world.nudge()
-  wait(edit world, Controls { swell }, 15)
+  wait(edit world, Handling { swell }, 15)
   steps = follow_birds(edit world, swell, 60)
   in_a_lump = steps.count(birds => has_pair_within(birds, 3.0, [:feeding, :watching]))
   expect 100 * in_a_lump / steps.size < most_percent
@@ -264,7 +264,7 @@ test "on the opening beach the birds seldom stand inside each other, and never f
 test "no bird feeds in a pit that's been dug down to the glass" {
   set_time_limit(240s)
   var world = new_world(), frames_on_glass = 0
-  play(edit world, Controls { finger: Vector { x: 185.0, y: 0.0 } }, 12, scene => {
+  play(edit world, Handling { finger: Vector { x: 185.0, y: 0.0 } }, 12, scene => {
     for member in scene.members {
       column = member.bird.column()
       is_bare = scene.sand[column] < glass.bottom_at(F64(column) + 0.5) + 0.1
@@ -279,9 +279,9 @@ test "no bird feeds in a pit that's been dug down to the glass" {
 test "the world keeps time at any frame rate, and skips a long gap" {
   var world = new_world()
   rate = each(30, 60, 144)
-  for _ in 0..rate / 2 { world.advance(Controls {}, 1.0 / F64(rate)) }
+  for _ in 0..rate / 2 { world.advance(Handling {}, 1.0 / F64(rate)) }
   expect world.scene().seconds.is_near(0.5, 0.01)
-  world.advance(Controls {}, 3600.0)
+  world.advance(Handling {}, 3600.0)
   expect world.scene().seconds < 0.55
 }
 
@@ -329,7 +329,7 @@ test "a castle on a calm strand stands where it's built, and is as it was a minu
 
   expect built.ground[161..=169].all(top => top.is_near(40.3, 0.02))
   expect_same_amounts(built)
-  wait(edit world, Controls {}, 60)
+  wait(edit world, Handling {}, 60)
   expect world.scene().castles == built.castles and world.scene().ground == built.ground
   expect_same_amounts(world.scene())
 }
@@ -366,7 +366,7 @@ test "a castle is refused on bare glass, and for water before another castle" {
   set_time_limit(240s)
   var world = with_castles([152])
   expect_refusal(edit world, 146, :under_water)
-  wait(edit world, Controls { finger: Vector { x: 190.0, y: 0.0 } }, 8)
+  wait(edit world, Handling { finger: Vector { x: 190.0, y: 0.0 } }, 8)
   scene = world.scene()
   expect scene.sand[190] < 2.7 and scene.shore.is_dry_around(190, 4)
   expect_refusal(edit world, 190, :no_clear_sand)
@@ -376,7 +376,7 @@ test "castles ride on sand that's shaped elsewhere, and a finger or a new beach 
   set_time_limit(240s)
   var world = with_castles([172, 183])
   before = world.scene()
-  wait(edit world, Controls { finger: Vector { x: 70.0, y: 6.0 } }, 1)
+  wait(edit world, Handling { finger: Vector { x: 70.0, y: 6.0 } }, 1)
   sunk = world.scene()
   expect sunk.castles == before.castles
   for column in [168, 176, 179, 187] {
@@ -386,7 +386,7 @@ test "castles ride on sand that's shaped elsewhere, and a finger or a new beach 
 
   expect_nothing_in_castles(world, sunk)
   for _ in 0..12 {
-    world.advance(Controls { finger: Vector { x: 172.0, y: 34.0 } }, frame)
+    world.advance(Handling { finger: Vector { x: 172.0, y: 34.0 } }, frame)
   }
 
   expect middles_of(world) == [183] and is_whole(world)
@@ -394,7 +394,7 @@ test "castles ride on sand that's shaped elsewhere, and a finger or a new beach 
 
   world.choose_beach(:bank)
   expect middles_of(world) == []
-  play(edit world, Controls {}, 3, scene => expect_same_amounts(scene))
+  play(edit world, Handling {}, 3, scene => expect_same_amounts(scene))
   bank = Beach(:bank)
   for column, height in world.scene().ground { expect height.is_near(bank.heights[column], 1e-9) }
 }
@@ -408,7 +408,7 @@ fn besiege(edit world: World, swell: Swell, most_seconds: Int) -> Siege {
   var steps = 0, left_at_40 = 0
   while steps < most_seconds * 120 and world.beach.castles.first() is some(standing) {
     before = copy standing
-    world.advance(Controls { swell }, step_time)
+    world.advance(Handling { swell }, step_time)
     steps += 1
     if steps == 40 * 120 { left_at_40 = percent_left(world) }
     expect percent_left(world) <= before.percent_left()
@@ -445,7 +445,7 @@ test "surf wears a castle down to a mound, a storm does so sooner, and lapping w
   expect besiege(edit gentle, :lapping, 40).left_at_40 > in_surf.left_at_40 > 25
 
   // A new castle starts from no waves, and the record stays.
-  wait(edit world, Controls { held: Pose { tilt: 0.2 } }, 4)
+  wait(edit world, Handling { held: Pose { tilt: 0.2 } }, 4)
   expect world.scene().fallen_flags.is_empty() and world.build(180) is none
   expect world.scene().castles[0].waves == 0 and world.scene().most_waves == after.most_waves
 }
@@ -453,7 +453,7 @@ test "surf wears a castle down to a mound, a storm does so sooner, and lapping w
 fn steps_until_covered(edit world: World, column: Int) -> Int {
   for step in 0..20 * 120 {
     if world.flock.shore.is_covered(column) { return step }
-    world.advance(Controls { swell: :surf }, step_time)
+    world.advance(Handling { swell: :surf }, step_time)
   }
 
   20 * 120
@@ -463,18 +463,18 @@ test "a castle holds back the surf, and nothing gets inside it even in a shake" 
   set_time_limit(600s)
   var open = new_world(), world = with_castles([165])
   for _ in 0..=steps_until_covered(edit open, 172) + 60 {
-    world.advance(Controls { swell: :surf }, step_time)
+    world.advance(Handling { swell: :surf }, step_time)
     expect not world.flock.shore.is_covered(172)
   }
 
   var steps_standing = 0
   for step in 0..12 * 120 {
     if step == 4 * 120 { world.shake() }
-    world.advance(Controls { swell: :surf }, step_time)
+    world.advance(Handling { swell: :surf }, step_time)
     scene = world.scene()
     expect_nothing_in_castles(world, scene)
     expect_same_amounts(scene)
-    expect_survey_matches_outline(scene)
+    expect_survey_matches_edges(scene)
     expect_diners_are_dry(scene)
     if not scene.castles.is_empty() { steps_standing += 1 }
   }
@@ -492,9 +492,9 @@ test "a castle that stands in still water loses nothing" {
   var world = World { flock: Flock(Shore.survey(sea, beach)), boundary, current, sea, beach }
 
   // Making room for it stirs the sea a little.
-  wait(edit world, Controls {}, 20)
+  wait(edit world, Handling {}, 20)
   settled = copy world.beach.castles[0]
-  wait(edit world, Controls {}, 10)
+  wait(edit world, Handling {}, 10)
   expect world.sea.is_mostly_water(cell_at(123, 25)) and world.sea.is_mostly_water(cell_at(133, 25))
   expect world.beach.castles[0].grains == settled.grains
   expect world.beach.castles[0].waves == settled.waves
@@ -504,7 +504,7 @@ test "in lapping water every bird feeds, on both sides of a castle and never bes
   set_time_limit(600s)
   var world = with_castles([165]), steps = List<List<Bird>>(), places = Set<Int>()
   for _ in 0..60 * 120 {
-    world.advance(Controls { swell: :lapping }, step_time)
+    world.advance(Handling { swell: :lapping }, step_time)
     birds = world.flock.members.map(member => member.bird)
     for bird in birds.filter(bird => bird.activity == :feeding) { places.add(bird.column()) }
     steps.push(birds)
@@ -592,7 +592,7 @@ test "a castle that the water never reaches doesn't keep the birds from it" {
 fn calm_beach_with_castle(shape: Shape, middle: Int) -> World {
   var world = new_world()
   world.choose_beach(shape)
-  wait(edit world, Controls {}, 34)
+  wait(edit world, Handling {}, 34)
   expect world.build(middle) is none
   world
 }
@@ -628,8 +628,8 @@ test "with no castle, each bird catches just what it always has in ten rockings 
 
   // Still then lets the waves die away slowly.
   var edges = Set<Int>()
-  wait(edit world, Controls {}, 20)
-  play(edit world, Controls {}, 4, scene => _ = edges.add(waterline(scene)))
+  wait(edit world, Handling {}, 20)
+  play(edit world, Handling {}, 4, scene => _ = edges.add(waterline(scene)))
   expect edges.size > 5
 }
 
@@ -646,14 +646,14 @@ fn handle_roughly(edit world: World, seed: Int, rounds: Int) -> Int {
     if rng.chance(0.1) { world.choose_beach(Shape.all[rng.below(4)]) }
     finger = Vector { x: 30.0 + 190.0 * rng.float(), y: 60.0 * rng.float() }
     held = Pose { tilt: 0.6 * rng.float() - 0.3 }
-    controls = Controls { held, finger: if rng.chance(0.3) { finger } else { none } }
+    handling = Handling { held, finger: if rng.chance(0.3) { finger } else { none } }
     for _ in 0..60 {
-      world.advance(controls, frame)
+      world.advance(handling, frame)
       scene = world.scene()
       expect_nothing_in_castles(world, scene)
       expect_same_amounts(scene)
       expect_diners_are_dry(scene)
-      expect_survey_matches_outline(scene)
+      expect_survey_matches_edges(scene)
       expect scene.castles.size <= 3 and scene.ground.all(top => top <= 47.0)
     }
   }
@@ -683,7 +683,7 @@ test "the puddle that surf leaves behind two castles doesn't cut the flock off f
     before = morsels_in(world)
     var has_fed_seaward = false
     for _ in 0..68 * 120 {
-      world.advance(Controls { swell: :surf }, step_time)
+      world.advance(Handling { swell: :surf }, step_time)
       for member in world.flock.members {
         is_seaward = world.beach.castles.all(castle => member.bird.column() < castle.first())
         if is_seaward and member.bird.activity == :feeding { has_fed_seaward = true }
@@ -702,7 +702,7 @@ test "with a puddle between two castles, the birds go on eating, and don't pile 
   var world = with_castles([162, 174]), last_catch = 0, steps_piled = 0
   for step in 0..136 * 120 {
     before = morsels_in(world)
-    world.advance(Controls { swell: :surf }, step_time)
+    world.advance(Handling { swell: :surf }, step_time)
     if morsels_in(world) > before { last_catch = step }
     expect step - last_catch < 35 * 120
     if is_piled_up(world.flock.members.map(member => member.bird)) { steps_piled += 1 }
@@ -768,6 +768,6 @@ test "the water that's left behind the Island as it rises gathers into a lagoon,
   set_time_limit(240s)
   var world = new_world()
   world.choose_beach(:island)
-  wait(edit world, Controls {}, 30)
+  wait(edit world, Handling {}, 30)
   expect every column in 192..206 { world.flock.shore.is_covered(column) }
 }

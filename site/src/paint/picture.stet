@@ -23,10 +23,10 @@ const finest_pixel_ratio = 2.0
 pub data Marks { shows_sight: Bool, trowel: Trowel?, outline: Plot? }
 
 // What's made once, and kept from frame to frame.
-pub type Painter { swatch: OffscreenCanvas, grains: sand.Grains }
+pub type Painter { swatch: OffscreenCanvas, specks: sand.Specks }
 
 pub fn Painter.new() -> Painter {
-  Painter { swatch: OffscreenCanvas(grid.columns, grid.rows), grains: sand.Grains() }
+  Painter { swatch: OffscreenCanvas(grid.columns, grid.rows), specks: sand.Specks() }
 }
 
 pub fn Painter.paint(self, canvas: HTMLCanvasElement, scene: Scene, shot: Shot, marks: Marks) {
@@ -47,7 +47,7 @@ pub fn Painter.paint(self, canvas: HTMLCanvasElement, scene: Scene, shot: Shot, 
     dunes.paint(pen, scene)
     water.paint(pen, scene, @swatch)
     castles.paint(pen, scene)
-    sand.paint(pen, scene, @grains)
+    sand.paint(pen, scene, @specks)
     castles.paint_fallen_flags(pen, scene)
     if marks.shows_sight { sight.paint(pen, scene) }
     birds.paint(pen, scene)

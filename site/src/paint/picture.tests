@@ -9,7 +9,7 @@ import ../motion { Swell }
 import ../page {
   color_of_cell, figures_of, figures_on, in_hex, open_calm, open_small, point_at_cell,
 }
-import ../scene { Controls }
+import ../scene { Handling }
 import ../shore { Side }
 import ../world { World }
 
@@ -28,7 +28,7 @@ fn pause_and_enlarge(tab: BrowserTab) {
 fn catch_up(tab: BrowserTab, edit bottle: World, swell: Swell, frames: Int) -> Scene? {
   var moments = List<Scene>()
   for played in 0..frames + 4 {
-    bottle.advance(Controls { swell }, frame)
+    bottle.advance(Handling { swell }, frame)
     if played >= frames - 4 { moments.push(bottle.scene()) }
   }
 
@@ -49,7 +49,7 @@ fn open_after(button: Str, time: Duration, act: fn(edit World)) -> (BrowserTab, 
   pause_and_enlarge(tab)
   for calm_frames in [2, 1, 3] {
     var bottle = world.new_world()
-    for _ in 0..calm_frames { bottle.advance(Controls {}, frame) }
+    for _ in 0..calm_frames { bottle.advance(Handling {}, frame) }
     act(edit bottle)
     if catch_up(tab, edit bottle, :still, time.ms() * 30 / 1000) is some(scene) {
       return (tab, scene)

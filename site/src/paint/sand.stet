@@ -11,22 +11,23 @@ import ./drawing {
 
 const first_column = 40
 
-pub data Grains { dark: Path2D, light: Path2D }
+// The dots that are painted on the sand.
+pub data Specks { dark: Path2D, light: Path2D }
 
-pub fn Grains.new() -> Grains {
+pub fn Specks.new() -> Specks {
   var rng = random.new(7)
-  grains = Grains { dark: Path2D(), light: Path2D() }
+  specks = Specks { dark: Path2D(), light: Path2D() }
   for _ in 0..450 {
-    for shade in [grains.dark, grains.light] {
+    for shade in [specks.dark, specks.light] {
       place = Vector { x: 42.0 + 164.0 * rng.float(), y: 2.0 + 45.0 * rng.float() }
       add_circle(shade, place, 0.09 + 0.12 * rng.float())
     }
   }
 
-  grains
+  specks
 }
 
-pub fn paint(pen: Pen, scene: Scene, grains: Grains) {
+pub fn paint(pen: Pen, scene: Scene, specks: Specks) {
   var surface = List<Vector>()
   for column in first_column..columns by 2 {
     surface.push(Vector { x: F64(column) + 0.5, y: scene.sand[column] })
@@ -40,8 +41,8 @@ pub fn paint(pen: Pen, scene: Scene, grains: Grains) {
   apart(pen, () => {
     pen.clip(body)
     paint_layers(pen, surface)
-    fill(pen, grains.dark, "rgb(110 70 30 / 0.4)")
-    fill(pen, grains.light, "rgb(255 250 235 / 0.6)")
+    fill(pen, specks.dark, "rgb(110 70 30 / 0.4)")
+    fill(pen, specks.light, "rgb(255 250 235 / 0.6)")
     paint_shells(pen)
     paint_damp(pen, edge, scene.patches)
     paint_morsels(pen, scene)
