@@ -1,9 +1,8 @@
 // Water that's cut off by a castle or in a hollow drains away through the sand, unless it's wider
 // than a castle. If it stayed, the birds would take it for the edge of the sea.
 import ./beach { base_column, first_sandy_column }
-import ./bird
 import ./castle
-import ./grid { Cell, Column, Row, cell_at, column_at, columns, rows }
+import ./grid { Cell, Column, Row, cell_at, columns, rows }
 import ./liquid { units_per_cell }
 import ./sea { Sea, sea_level }
 import ./shore { Shore }
@@ -15,6 +14,13 @@ const seepage = 2500
 // Open water reaches this many columns further than it's drawn, as a film under the top of the
 // sand.
 const fringe = 9
+
+// Water within this many columns of a castle counts as cut off by it, whether or not it's in a
+// hollow.
+const castle_moat = 4
+
+// From this column on, the glass curves up so steeply that it's more the base than the bottom.
+const foot_of_base = base_column - 5
 
 pub fn drain(edit sea: Sea, shore: Shore) {
   claim sea.sealed() == old sea.sealed() and sea.is_open == old sea.is_open
@@ -31,7 +37,8 @@ pub fn drain(edit sea: Sea, shore: Shore) {
     }
 
     if not is_wet { continue }
-    if shore.has_castle_near(column, castle.wing) or is_in_hollow(column, floors) {
+    if shore.has_castle_near(column, castle_moat)
+        or (is_in_hollow(column, floors) and not is_in_lagoon(column, floors)) {
       soak_away(edit sea, column, shore, outlets)
     }
   }
@@ -52,13 +59,17 @@ fn open_water(shore: Shore) -> List<Column> {
   found
 }
 
-// A lagoon against the base, such as the Island's, is behind a dune and in no bird's way. So the
-// glass is a hollow's side only where the sand meets it above the sea.
+// Whether there's higher ground on both sides, be it sand or glass.
 fn is_in_hollow(column: Column, floors: [Row]) -> Bool {
-  last_perch = column_at(bird.rightmost)
-  end = if F64(floors[last_perch]) < sea_level { last_perch } else { columns }
   (any left in first_sandy_column..column { floors[left] > floors[column] })
-    and any right in column..end { floors[right] > floors[column] }
+    and any right in column..columns { floors[right] > floors[column] }
+}
+
+// A lagoon lies against the base, where the sand is below the sea's level, as it is behind the
+// Island. It's in no bird's way, so it stays however small it is.
+fn is_in_lagoon(column: Column, floors: [Row]) -> Bool {
+  F64(floors[foot_of_base]) < sea_level
+    and every right in column..foot_of_base { floors[right] <= floors[column] }
 }
 
 // This takes in the faint edge that's over a column's water, or on its sand.

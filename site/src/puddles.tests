@@ -53,3 +53,18 @@ test "a droplet that has melted behind a castle drains too, though it covers no 
   drain(edit sea, Shore.survey(sea, beach))
   expect sea.water.cells[170 * rows..].sum() == 0
 }
+
+test "a hollow is a lagoon only if the base holds it in, with the sand there below the sea's level" {
+  (at_base, is_lagoon) = each((26, true), (27, false))
+
+  // There's a dune at column 150, and a hollow on each side of a ridge at 170.
+  floors: List<Row> = List.filled_by(columns, column => match column {
+    150 => 45
+    170 => 40
+    203..=207 => 50
+    else => at_base
+  })
+
+  expect is_in_hollow(160, floors) and not is_in_lagoon(160, floors)
+  expect is_in_hollow(190, floors) and is_in_lagoon(190, floors) == is_lagoon
+}
