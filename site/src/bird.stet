@@ -39,6 +39,10 @@ pub table Activity | speed: F64 {
 pub type Margin = Int where reach < it <= 30
 pub data Temper { margin: Margin, lead_time: F64, probe_time: F64 }
 
+// What a bird chooses to do. It has a goal, which is the column that it's making for, if it's
+// stepping aside, dashing over a castle, or hungry and walking to sand where it can feed.
+pub data Plan { activity: Activity, goal: Int? = none }
+
 pub data Bird {
   temper: Temper,
   position: Vector,
@@ -48,7 +52,7 @@ pub data Bird {
   activity: Activity = :watching,
   activity_time: F64 = 0.0,
 
-  // The column that it's making for, if it's stepping aside or dashing over a castle.
+  // The goal of its latest plan.
   goal: Int? = none,
 
   // This rises toward 1 in flight. A weary bird settles for less room.
@@ -77,20 +81,21 @@ pub fn Bird.is_on_dry_sand(self, shore: Shore) -> Bool {
 pub fn Bird.is_on_castle(self, shore: Shore) -> Bool { shore.spots[@column()].has_castle }
 pub fn Bird.is_by_castle(self, shore: Shore) -> Bool { shore.has_castle_near(@column(), reach) }
 
-pub fn Bird.choose(self, shore: Shore, others: [Bird] = []) -> Activity {
+// Safety comes first, then hunger, and then whatever else there is to do.
+pub fn Bird.choose(self, shore: Shore, others: [Bird] = []) -> Plan {
   // It runs only from a front that it sees, and one that's too near always makes it run or fly. Two
   // make it fly.
-  claim if result == :running { @sees_too_near(:left) != @sees_too_near(:right) }
-  claim if @sees_too_near(:left) or @sees_too_near(:right) { result is :running | :flying }
+  claim if result.activity == :running { @sees_too_near(:left) != @sees_too_near(:right) }
+  claim if @sees_too_near(:left) or @sees_too_near(:right) { result.activity is :running | :flying }
 
-  claim if result == :feeding { @is_on_dry_sand(shore) and @has_room_to_feed(others) }
+  claim if result.activity == :feeding { @is_on_dry_sand(shore) and @has_room_to_feed(others) }
 
   // It never just stands there under a wave.
-  claim if shore.is_covered(@column()) { result == :flying }
+  claim if shore.is_covered(@column()) { result.activity == :flying }
 
   // Water that it can't see never makes it take off, unless that's over its own feet, or it's
   // hungry and has already found its way barred by that water.
-  claim if result == :flying and @activity != :flying {
+  claim if result.activity == :flying and @activity != :flying {
     shore.is_covered(@column())
       or @sees_too_near(:left)
       or @sees_too_near(:right)
@@ -102,21 +107,12 @@ pub fn Bird.choose(self, shore: Shore, others: [Bird] = []) -> Activity {
     if @sees_too_near(side)
         and @activity is not :running | :flying
         and @has_room_behind(side, shore) {
-      result == :running
+      result.activity == :running
     }
   }
 
-  if shore.is_covered(@column()) { return :flying }
-  if @activity == :flying and not @has_landed(shore) { return :flying }
-  if @worry() is some(worry) and worry.slack <= 0 {
-    return if @has_way_out(worry.side, shore) { :running } else { :flying }
-  }
-
-  if @is_hungry() and @place_to_feed(shore) is none and @feeding_ground(shore) is not none {
-    return :flying
-  }
-
-  @activity_at_ease(shore, others)
+  if @way_to_flee(shore) is some(activity) { return Plan { activity } }
+  @plan_for_hunger(shore, others) else @plan_at_ease(shore, others)
 }
 
 pub fn Bird.advance(edit self, shore: Shore, seconds: F64, others: [Bird] = []) {
@@ -125,7 +121,7 @@ pub fn Bird.advance(edit self, shore: Shore, seconds: F64, others: [Bird] = []) 
     @front(side) == shore.front_seen(old @column(), tenths(old @position.y + eye_height), side)
   }
 
-  claim @activity == looked.choose(shore, others: others)
+  claim Plan { activity: @activity, goal: @goal } == looked.choose(shore, others: others)
   claim if @activity == :feeding { @is_on_dry_sand(shore) and @has_room_to_feed(others) }
 
   claim not @is_in_castle(shore)
@@ -155,22 +151,14 @@ pub fn Bird.advance(edit self, shore: Shore, seconds: F64, others: [Bird] = []) 
   )
 
   self = @looking(shore, seconds)
-  (activity, worry) = (@choose(shore, others: others), @worry())
-  taken = places_taken(others)
-  @goal = match activity {
-    :strolling if @is_hungry() and @place_to_feed(shore) is some(place) => place
-    :strolling => @place_aside(shore, taken)
-    :scouting | :chasing => @place_past_castles(shore, taken)
-    else => none
-  }
+  Plan { activity, goal } = @choose(shore, others: others)
 
+  // This is noted first, since what it's doing changes its alarm distances.
+  worry = @worry()
   @activity_time = if activity == @activity { @activity_time + seconds } else { 0.0 }
-  @activity = activity
+  (@activity, @goal) = (activity, goal)
   @tire_or_rest(shore, seconds)
+  @grow_hungry(seconds)
   @facing_time += seconds
-  if activity == :flying {
-    @fly(shore, seconds)
-  } else {
-    @walk(@heading(worry, shore, taken), shore, others, seconds)
-  }
+  if activity == :flying { @fly(shore, seconds) } else { @walk(worry, shore, others, seconds) }
 }

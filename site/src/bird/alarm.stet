@@ -54,6 +54,15 @@ fn Bird.is_wary_of(self, side: Side) -> Bool {
   @lookout(side).is_surging() and @slack(side) is some(slack) and slack < 10
 }
 
+// Whether it has to run or fly, or none if it's safe where it stands.
+fn Bird.way_to_flee(self, shore: Shore) -> Activity? {
+  if shore.is_covered(@column()) { return :flying }
+  if @activity == :flying and not @has_landed(shore) { return :flying }
+  worry = try @worry()
+  if worry.slack > 0 { return none }
+  if @has_way_out(worry.side, shore) { :running } else { :flying }
+}
+
 fn Bird.has_way_out(self, from: Side, shore: Shore) -> Bool {
   away = from.opposite()
   is_cornered = not leftmost < @position.x + F64(away.step) < rightmost
@@ -64,17 +73,13 @@ fn Bird.has_way_out(self, from: Side, shore: Shore) -> Bool {
 
 fn Bird.has_just_bolted(self) -> Bool { @has_turned_to_run and @facing_time < resolve_time }
 
+// Flying makes a bird settle for less room, and on the ground it slowly gets over that.
 fn Bird.tire_or_rest(edit self, shore: Shore, seconds: F64) {
   change = seconds * if @activity == :flying { 0.08 } else { -0.03 }
   @weariness = (@weariness + change).clamp(0.0, 1.0)
   if @activity == :flying or @has_room_to_spare(shore) {
     @tolerance = (@tolerance + change).clamp(0.0, 1.0)
   }
-
-  // Hunger makes it put up with calm water too.
-  is_fasting = @activity != :feeding and not @has_seen_surf()
-  @fasting_time = if is_fasting { @fasting_time + seconds } else { 0.0 }
-  if @is_hungry() { @tolerance = 1.0 }
 }
 
 // Whether the sand that it's on is wide enough that a run from one shore would stop well short of

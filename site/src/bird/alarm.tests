@@ -89,7 +89,7 @@ fn gap_at_alarm(temper: Temper, side: Side, speed: Int, pool_gap: Int?) -> Int {
     })
 
     bird = bird.looking(shore, 1.0 / 120.0)
-    if bird.choose(shore) is :running | :flying { return gap }
+    if bird.choose(shore).activity is :running | :flying { return gap }
     step += 1
   }
 }

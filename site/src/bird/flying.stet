@@ -27,9 +27,9 @@ fn Bird.fly(edit self, shore: Shore, seconds: F64) {
 }
 
 // The nearest sand where a bird would feel safe. It takes a stretch of under 19 columns only if
-// there's nothing better, or it's hungry.
+// there's nothing better, or hunger drives it there.
 fn Bird.refuge(self, shore: Shore) -> Column? {
-  if @is_hungry() and @feeding_ground(shore) is some(column) { return column }
+  if @place_to_land_hungry(shore) is some(column) { return column }
   (first, last) = (column_at(leftmost), column_at(rightmost))
   (left, right) = (@alarm_distance(:left) + 1, @alarm_distance(:right) + 1)
   roomy = shore.nearest_dry(@column(), max(left, 9), max(right, 9), first, last)

@@ -2,7 +2,7 @@
 part of bird
 
 // In a calm, a bird keeps in mind for this long some water that it can no longer see. That's less
-// than a rest, so it's free to go and look again. A hungry one remembers for as long as it takes.
+// than a rest, so it's free to go and look again.
 const water_memory = 15.0
 
 // A column of water that a bird has seen, or had within reach of its bill, so many seconds ago.
@@ -38,5 +38,6 @@ fn Bird.recollection(self, side: Side, moved: Front?) -> Sighting? {
   if @has_seen_surf() or @activity == :flying { return none }
   water = try @lookout(side).water
   has_gone = @front(side)?.column == water.column and moved?.column != water.column
-  if not has_gone and (water.age < water_memory or @is_hungry()) { water } else { none }
+  is_in_mind = water.age < water_memory or @is_too_hungry_to_forget()
+  if is_in_mind and not has_gone { water } else { none }
 }

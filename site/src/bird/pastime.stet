@@ -1,35 +1,34 @@
-// What a bird does when it has nothing to flee.
+// What a bird does when it has nothing to flee, and hunger isn't driving it.
 part of bird
 
-// What a bird that has nothing to flee does, given the sand that it's on and the other birds. A
-// hungry one goes straight to feed, and the others let it have its turn.
-fn Bird.activity_at_ease(self, shore: Shore, others: [Bird]) -> Activity {
-  claim result is not :running | :flying
-  claim if result == :feeding { @is_on_dry_sand(shore) and @has_room_to_feed(others) }
-
-  if @is_hungry() {
-    if @is_on_dry_sand(shore) {
-      return if @has_room_to_feed(others) { :feeding } else { :watching }
-    }
-
-    if @place_to_feed(shore) is not none { return :strolling }
-  }
+// It crosses any castles that are between it and the sea. Otherwise it follows its pastime, as far
+// as the sand that it's on and the other birds allow.
+fn Bird.plan_at_ease(self, shore: Shore, others: [Bird]) -> Plan {
+  claim result.activity is not :running | :flying
+  claim if result.activity == :feeding { @is_on_dry_sand(shore) and @has_room_to_feed(others) }
 
   taken = places_taken(others)
-  if @place_past_castles(shore, taken) is some(place) { return @gait_to(place) }
+  if @place_past_castles(shore, taken) is some(goal) {
+    return Plan { activity: @gait_to(goal), goal }
+  }
+
   pastime = if shore.is_dry_around(@column(), reach) { @pastime(shore, taken) } else { :watching }
+  activity = if pastime == :feeding { @try_to_feed(shore, others) } else { pastime }
 
   // It doesn't stop on top of another bird or by a castle, but once it's feeding it holds its
   // ground.
   is_stopping = pastime == :watching or (pastime == :feeding and @activity != :feeding)
-  if is_stopping and @place_aside(shore, taken) is some(place) {
-    return if @would_keep_watch(place, shore, taken) { :watching } else { :strolling }
-  }
+  if not is_stopping and activity != :strolling { return Plan { activity } }
+  goal = @place_aside(shore, taken) else return Plan { activity }
+  if is_stopping and @would_keep_watch(goal, shore, taken) { return Plan { activity: :watching } }
+  Plan { activity: :strolling, goal }
+}
 
-  if pastime != :feeding { return pastime }
+// What a bird does if it would like to feed where it is.
+fn Bird.try_to_feed(self, shore: Shore, others: [Bird]) -> Activity {
   if @is_on_dry_sand(shore) {
-    is_its_turn = @activity == :feeding or not others.any(other => other.is_waiting_on(self, shore))
-    return if is_its_turn and @has_room_to_feed(others) { :feeding } else { :watching }
+    is_its_turn = @has_room_to_feed(others) and not @gives_way_to_hunger(shore, others)
+    return if is_its_turn { :feeding } else { :watching }
   }
 
   // There's nothing to probe for in bare glass or a castle, so it paces about.

@@ -4,11 +4,11 @@ part of bird
 // A hop rises or falls no faster than this, in cells a second.
 const hop_speed = 90.0
 
-fn Bird.walk(edit self, heading: Side, shore: Shore, others: [Bird], seconds: F64) {
+fn Bird.walk(edit self, worry: Worry?, shore: Shore, others: [Bird], seconds: F64) {
+  taken = places_taken(others)
+  heading = @heading(worry, shore, taken)
   @turn_to(heading)
-  is_moving = @facing == heading
-    and @activity.speed > 0.0
-    and not @is_held_back(heading, places_taken(others))
+  is_moving = @facing == heading and @activity.speed > 0.0 and not @is_held_back(heading, taken)
   if is_moving { @go_forward(@pace_among(others), seconds) }
   @position.y = @footing(shore, is_moving, seconds)
 }
