@@ -1,4 +1,5 @@
-// One sandpiper. It looks, then it decides, and then it moves. Times are in seconds.
+// One sandpiper. It looks, then it decides, and then it moves. Times are in seconds, and a
+// bird's slack is how many columns nearer some water would have to be to alarm it.
 import ./glass
 import ./grid { Column, column_at }
 import ./shore { Front, Shore, Side, Tenths, sight_range, tenths }

@@ -1,6 +1,10 @@
 // How near a bird lets the water come, and whether it can then get away on foot.
 part of bird
 
+// A wave that's within this many columns of alarming a bird will do so before the bird could get
+// far with a stab or a dash, so it starts neither.
+const wary_slack = 10
+
 // How near the front on one side may come before the bird flees. It wants more room from water that
 // it's already fleeing, unless that's calm and it has come to tolerate all that it can.
 pub fn Bird.alarm_distance(self, side: Side) -> Int {
@@ -51,8 +55,10 @@ fn Bird.worry(self) -> Worry? {
 
 // Whether a wave on one side is about to alarm it.
 fn Bird.is_wary_of(self, side: Side) -> Bool {
-  @lookout(side).is_surging() and @slack(side) is some(slack) and slack < 10
+  @lookout(side).is_surging() and @slack(side) is some(slack) and slack < wary_slack
 }
+
+fn Bird.is_wary(self) -> Bool { @is_wary_of(:left) or @is_wary_of(:right) }
 
 // Whether it has to run or fly, or none if it's safe where it stands.
 fn Bird.way_to_flee(self, shore: Shore) -> Activity? {

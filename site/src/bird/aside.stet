@@ -25,7 +25,7 @@ fn places_taken(others: [Bird]) -> List<F64> {
 // It can't feed by a castle, so it keeps clear of those too, unless it's on one with a wave to
 // watch.
 fn Bird.places_avoided(self, shore: Shore, taken: [F64]) -> List<F64> {
-  is_lookout = @is_on_castle(shore) and (@is_wary_of(:left) or @is_wary_of(:right))
+  is_lookout = @is_on_castle(shore) and @is_wary()
   if is_lookout { taken } else { taken + shore.castle_places() }
 }
 

@@ -15,7 +15,7 @@ const long_rest = 19.5
 // Where a bird dashes to, if castles stand between it and the sea. A wave is out for only a few
 // seconds, so it can't stroll over them, or wait behind them until it happens to see it go.
 fn Bird.place_past_castles(self, shore: Shore, taken: [F64]) -> Int? {
-  if @is_probing() or @is_wary_of(:left) or @is_wary_of(:right) { return none }
+  if @is_probing() or @is_wary() { return none }
   if @place_past_castles_on(@facing, shore, taken) is some(place) { return place }
   @place_past_castles_on(@facing.opposite(), shore, taken)
 }

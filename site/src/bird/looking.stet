@@ -6,6 +6,9 @@ part of bird
 const wave_memory = 10.0
 const wave_speed = 9.0
 
+// Water that's slower than this, in columns a second, counts as calm.
+const calm_speed = 6.0
+
 // What a bird knows of one side: the front that it sees there, and how fast that's coming. It also
 // recalls when it last saw a wave there, and when it last turned its back on that side at a castle.
 pub data Lookout {
@@ -19,8 +22,8 @@ pub data Lookout {
   water: Sighting? = none,
 }
 
-fn Lookout.is_surging(self) -> Bool { @speed > 6.0 }
-fn Lookout.is_ebbing(self) -> Bool { @speed < -6.0 }
+fn Lookout.is_surging(self) -> Bool { @speed > calm_speed }
+fn Lookout.is_ebbing(self) -> Bool { @speed < -calm_speed }
 fn Lookout.has_surf(self) -> Bool { @since_wave < wave_memory }
 
 pub data Eye { column: Column = 0, height: Tenths = 0 }

@@ -1,6 +1,17 @@
 // How a bird turns, moves on foot and hops over a castle.
 part of bird
 
+// A bird strolls toward the water, where the food is, unless it's within this many columns of
+// alarm. So it potters to and fro just out of harm's way.
+const strolling_slack = 4
+
+// If another bird is in its way it turns back from a little further off, so as not to be stuck
+// behind that one.
+const blocked_slack = 6
+
+// Within this many columns of alarm, it takes no step toward the water at all.
+const least_slack = 1
+
 // A hop rises or falls no faster than this, in cells a second.
 const hop_speed = 90.0
 
@@ -13,6 +24,7 @@ fn Bird.walk(edit self, worry: Worry?, shore: Shore, others: [Bird], seconds: F6
   @position.y = @footing(shore, is_moving, seconds)
 }
 
+// The way that it wants to face. It keeps to one way for the whole of a stroll.
 fn Bird.heading(self, worry: Worry?, shore: Shore, taken: [F64]) -> Side {
   is_pausing = @activity == :watching and @activity_time < resolve_time
   if @activity == :feeding or is_pausing { return @facing }
@@ -24,7 +36,8 @@ fn Bird.heading(self, worry: Worry?, shore: Shore, taken: [F64]) -> Side {
   match @activity {
     :running => side.opposite()
     :strolling if @activity_time > 0.0 => @facing
-    :strolling if slack < 4 or (slack < 6 and @is_held_back(side, taken)) => side.opposite()
+    :strolling if slack < strolling_slack => side.opposite()
+    :strolling if slack < blocked_slack and @is_held_back(side, taken) => side.opposite()
     else => side
   }
 }
@@ -40,7 +53,7 @@ fn Bird.turn_to(edit self, side: Side) {
 // A bird doesn't wander so near to water that it would have to flee, or idly into another bird.
 fn Bird.is_held_back(self, side: Side, taken: [F64]) -> Bool {
   if @activity == :running { return false }
-  if @slack(side) is some(slack) and slack <= 1 { return true }
+  if @slack(side) is some(slack) and slack <= least_slack { return true }
   @activity == :strolling and @goal is none and spacing.is_blocked(@position.x, side, taken)
 }
 
