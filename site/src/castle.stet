@@ -1,5 +1,6 @@
 // One sandcastle. It's a depth of sand in each of its columns, which rides on the beach under it.
 import ./beach { base_column, first_sandy_column }
+import ./pace { steps_per_second }
 import ./vector { Vector }
 
 // It spans this many columns on each side of its middle one.
@@ -13,7 +14,7 @@ pub const wall_height = 6.0
 pub const grains_per_cell = 10_000
 
 // After this many steps with no moving water, which is a second, the next is a new wave.
-const lull = 120
+const lull = steps_per_second
 
 // A blow on a wall is shared by this many columns, so that it crumbles to a slope.
 const blow_depth = 3

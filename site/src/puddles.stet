@@ -4,12 +4,14 @@ import ./beach { base_column, first_sandy_column }
 import ./castle
 import ./grid { Cell, Column, Row, cell_at, columns, rows }
 import ./liquid { units_per_cell }
+import ./pace { Chore, steps_per_second }
 import ./sea { Sea, sea_level }
 import ./shore { Shore }
 
-// A puddle's column loses this many units at a time. That's done 30 times a second, so it sinks by
-// 7.5 cells a second, and is gone while the wave that left it is still going out.
-const seepage = 2500
+// A puddle sinks by 7.5 cells a second, so it's gone while the wave that left it is still going
+// out. `seepage` is the units that a column loses each time that it's drained.
+const seepage_per_second = units_per_cell * 15 / 2
+const seepage = seepage_per_second * Chore.beading.interval / steps_per_second
 
 // Open water reaches this many columns further than it's drawn, as a film under the top of the
 // sand.

@@ -12,6 +12,7 @@ import ./grid { Column, columns, row_at, rows }
 import ./light
 import ./liquid { Liquid }
 import ./motion { Motion }
+import ./pace { Chore, step_time, steps_in, steps_per_second }
 import ./plot { Plot, Refusal }
 import ./puddles
 import ./scene { Count, Handling, Scene }
@@ -21,8 +22,6 @@ import ./spray
 import ./vector { Vector }
 import ./wash
 import ./water_edge
-
-const step_time = 1.0 / 120.0
 
 // On a device that can't keep up, the surf slows down and the page stays responsive.
 const most_steps_a_frame = 4
@@ -37,7 +36,7 @@ const fallen_flag_time = 3.0
 // without end. So a bottle that's been left alone for two minutes, by when the biggest waves have
 // died away, settles as it does for Calm. It takes this many times as long, so as not to be
 // noticed.
-const steps_before_rest = 120 * 120
+const steps_before_rest = 2 * 60 * steps_per_second
 const rest_slowness = 16
 
 pub unique type World {
@@ -78,7 +77,7 @@ pub unique type World {
     or @steps_alone <= steps_before_rest + rest_slowness * @steps_settled()
   claim @steps_settled() < melting_steps or @sea.has_no_droplets()
   // A bottle that's been left alone for two and a half minutes has no droplets.
-  claim @steps_alone < 150 * 120 or @sea.has_no_droplets()
+  claim @steps_alone < steps_in(2.5m) or @sea.has_no_droplets()
   // No castle ever gains sand.
   claim every method except [build] {
     every castle in @beach.castles {
@@ -206,8 +205,8 @@ fn World.step(edit self, handling: Handling) {
 
   // After a second and a quarter of that, no unit of either liquid moves again.
   claim if is_calming and old @next_beach is none {
-    @steps_settled() == min(old @steps_settled() + 1, 150)
-      and (old @steps_settled() < 150 or identical(@sea, old @sea))
+    @steps_settled() == min(old @steps_settled() + 1, steps_in(1.25s))
+      and (old @steps_settled() < steps_in(1.25s) or identical(@sea, old @sea))
   }
 
   // Nothing but a hand, the cradle or a sliding beach stops the time from counting as left alone.
@@ -215,10 +214,10 @@ fn World.step(edit self, handling: Handling) {
     == if is_untouched and old @next_beach is none { old @steps_alone + 1 } else { 0 }
 
   // Unless it's being calmed, the sea is left to the physics for two minutes of that.
-  claim if not is_calming and old @steps_alone < 120 * 120 { @settling is none }
+  claim if not is_calming and old @steps_alone < steps_in(2m) { @settling is none }
 
   // After two and a half minutes of that, no liquid or sand moves, and no castle counts a wave.
-  claim if is_untouched and old @steps_alone >= 150 * 120 {
+  claim if is_untouched and old @steps_alone >= steps_in(2.5m) {
     identical(@sea, old @sea) and @beach.has_shape_of(old @beach)
   }
 
@@ -228,7 +227,7 @@ fn World.step(edit self, handling: Handling) {
   @motion.advance(handling.held, handling.swell, step_time)
   is_settling = not is_sliding and (@wants_calm or @steps_alone >= steps_before_rest)
   if is_settling { @settle_sea() } else { @flow(handling.finger) }
-  if @steps % 4 == 2 { @foam.whip_up(@boundary.wetness, @current) }
+  if Chore.foaming.is_due(@steps) { @foam.whip_up(@boundary.wetness, @current) }
   @foam.drift(@boundary.wetness, @current)
   @steps += 1
   if not is_handled and not is_sliding { @steps_alone += 1 }
@@ -263,11 +262,12 @@ fn World.flow(edit self, finger: Vector?) {
   }
 
   drop_flags(edit @fallen_flags, standing, @beach)
-  is_shaped = @steps % 2 == 0 and shape_sand(edit @beach, edit @next_beach, finger)
+  is_shaped = Chore.shaping.is_due(@steps) and shape_sand(edit @beach, edit @next_beach, finger)
   if is_shaped or not standing.is_empty() { fit_to_sand(edit @sea, edit @current, @beach) }
 
   // This comes just before the beading, so that it gets to a droplet that has melted in a hollow.
-  if @steps % 4 == 0 { puddles.drain(edit @sea, @flock.shore) }
+  is_beading = Chore.beading.is_due(@steps)
+  if is_beading { puddles.drain(edit @sea, @flock.shore) }
   @boundary.measure(@sea)
   gravity = @motion.gravity()
   unrest = (gravity - Vector { y: -1.0 }).length()
@@ -277,7 +277,7 @@ fn World.flow(edit self, finger: Vector?) {
     invariant i < 1 or spray.are_clear_of_castles(@sea.water.droplets, @beach)
     invariant i < 2 or spray.are_clear_of_castles(@sea.oil.droplets, @beach)
 
-    if @steps % 4 == 0 { spray.bead_up(edit @sea, @boundary.wetness, kind) }
+    if is_beading { spray.bead_up(edit @sea, @boundary.wetness, kind) }
     spray.drift(edit @sea, kind, @current, @beach, gravity.limited_to(1.0))
   }
 
