@@ -313,7 +313,7 @@ It's all in site/src. The first five groups have no vars or views, and run as Wa
 |-|-|
 | The counts | `liquid` and `sea` make every move of every unit. The physics only proposes them. |
 | The physics | `current` is the flow, `boundary` carries the liquids with it, `spray` makes the droplets, and `puddles` drains what's cut off. `beach`, `glass` and `motion` are the sand, the bottle and its rocking. |
-| Calm and rest | `pools` finds where the water would lie at rest, and `calm` moves it there. |
+| Calm and rest | `calm` says when the sea settles and how fast, `pools` finds where the water would lie at rest, and `settling` moves it there. |
 | The castles | `castle` is one of them, and `beach` carries them. `plot` says where one fits, and `wash` finds the water that wears it. |
 | The birds | `shore` is what can be seen, `bird` decides, with a file in bird/ for each of its concerns, `spacing` finds it room, and `flock` feeds them. |
 | One frame | `world` steps it all, as often as `pace` says, and gives a `scene`, with help from `water_edge`, `light` and `foam`. |

@@ -1,108 +1,55 @@
-// Settles the sea quickly, in place of the physics. The droplets melt, the highest water that's out
-// of place fills the lowest gaps, and the oil does the opposite. So crests sink as troughs rise.
-import ./grid { Cell, cell_at, cell_count, column_at, columns, rows }
-import ./liquid { units_per_cell }
-import ./pools
-import ./sea { Kind, Sea }
+// When the sea settles, and how fast. There are two ways that it does. Calm settles it at once and
+// quickly, and a bottle that's left alone comes to rest late and slowly. Either lasts until
+// something is done to the bottle. settling.stet moves the liquids.
+import ./pace { steps_per_second }
+import ./sea { Sea }
+import ./settling { Settling, settling_steps }
 
-// That's a second and a quarter, which leaves time for the page's figures to catch up.
-pub const settling_steps = 150
+// The physics never quite stops by itself, since a bead of water can melt and form again
+// without end. So a bottle that's been left alone for two minutes, by when the biggest waves have
+// died away, settles as it does for Calm. It takes this many times as long, so as not to be
+// noticed.
+const steps_before_rest = 2 * 60 * steps_per_second
+const rest_slowness = 16
 
-// The droplets are gone after this many of those steps.
-pub const melting_steps = 50
+// What has happened since anything was last done to the bottle, other than calming it.
+pub type Stillness {
+  pub readonly wants_calm: Bool = false,
 
-const bottom_up = List.filled_by(cell_count, i => cell_at(i % columns, i / columns))
-const top_down = bottom_up.reversed()
+  // These don't count any in which the sand was still sliding to a chosen beach.
+  pub readonly steps_alone: Int = 0,
+  pub readonly settling: Settling? = none,
+}
+  // The sea settles only when it's asked to or has been left alone, and then it keeps to its pace.
+  claim @settling is none or @should_settle()
+  claim @steps_settled() == settling_steps
+    or @steps_alone <= steps_before_rest + rest_slowness * @steps_settled()
 
-// `water` is how many units each cell is to end with.
-pub type Settling { water: List<Int>, pub readonly steps_done: Int = 0 }
-  claim 0 <= @steps_done <= settling_steps
+pub fn Stillness.new() -> Stillness { Stillness {} }
 
-pub fn Settling.new(sea: Sea) -> Settling {
-  claim result.steps_done == 0
+pub spec fn Stillness.steps_settled(self) -> Int { @settling?.steps_done else 0 }
 
-  Settling { water: pools.resting_water(sea) }
+// A second press doesn't start the settling again.
+pub fn Stillness.ask_for_calm(edit self) { @wants_calm = true }
+
+pub fn Stillness.should_settle(self) -> Bool { @wants_calm or @steps_alone >= steps_before_rest }
+
+// A step in which the bottle is left alone, and its sea is left to the physics.
+pub fn Stillness.wait(edit self) {
+  proved require not @should_settle()
+
+  @steps_alone += 1
 }
 
-// Once it's done, it leaves the sea just as it is.
-pub fn Settling.advance(edit self, edit sea: Sea) {
-  claim sea.sealed() == old sea.sealed() and sea.is_open == old sea.is_open
-  claim @steps_done == min(old @steps_done + 1, settling_steps)
-  claim old @steps_done < settling_steps or identical(sea, old sea)
+// A step in which the bottle is left alone, and its sea is settling or has settled.
+pub fn Stillness.settle(edit self, edit sea: Sea) {
+  proved require @should_settle()
 
-  claim if @steps_done >= melting_steps and old @steps_done < settling_steps {
-    sea.has_no_droplets()
+  if @settling is none { @settling = Settling(sea) }
+  if edit @settling is some(settling) {
+    is_due = @steps_alone >= steps_before_rest + rest_slowness * settling.steps_done
+    if @wants_calm or is_due { settling.advance(edit sea) }
   }
 
-  // It makes no droplet, and moves none.
-  claim every kind: Kind {
-    every droplet in sea.liquid(kind).droplets {
-      any was in old sea.liquid(kind).droplets { identical(droplet, was) }
-    }
-  }
-
-  if @steps_done >= settling_steps { return }
-  for kind in Kind.all {
-    melt_droplets(edit sea, kind, max(melting_steps - @steps_done, 1))
-    @move_into_place(edit sea, kind)
-  }
-
-  @steps_done += 1
-}
-
-// Each goes to its own side of its column, where it's out of sight until it's moved into place.
-fn melt_droplets(edit sea: Sea, kind: Kind, steps_left: Int) {
-  claim steps_left > 1 or sea.liquid(kind).droplets.is_empty()
-  claim if kind == :water {
-    identical(sea.oil, old sea.oil)
-  } else {
-    identical(sea.water, old sea.water)
-  }
-
-  claim every droplet in sea.liquid(kind).droplets {
-    any was in old sea.liquid(kind).droplets { identical(droplet, was) }
-  }
-
-  count = sea.liquid(kind).droplets.size
-  for index in reverse count - count.ceil_div(steps_left)..count {
-    invariant sea.liquid(kind).droplets.size == index
-
-    column = column_at(sea.liquid(kind).droplets[index].position.x)
-    row = if kind == :water { sea.floor_of(column) } else { sea.ceiling_of(column) }
-    if not sea.is_open[cell_at(column, row)] { panic("no sand reaches the top of the glass") }
-    sea.rejoin(kind, index, cell_at(column, row))
-  }
-}
-
-// How many more units of a liquid a cell has than it's to end with.
-fn Settling.excess(self, sea: Sea, kind: Kind, cell: Cell) -> Int {
-  if not sea.is_open[cell] { return 0 }
-  wanted = if kind == :water { @water[cell] } else { units_per_cell - @water[cell] }
-  sea.liquid(kind).cells[cell] - wanted
-}
-
-fn Settling.move_into_place(self, edit sea: Sea, kind: Kind) {
-  claim identical(sea.water.droplets, old sea.water.droplets)
-    and identical(sea.oil.droplets, old sea.oil.droplets)
-
-  sources = if kind == :water { top_down[..] } else { bottom_up[..] }
-  sinks = if kind == :water { bottom_up[..] } else { top_down[..] }
-  misplaced = sources.sum(cell => max(@excess(sea, kind, cell), 0))
-
-  // It slows as it goes, and the last step moves all that's left.
-  var allowance = (3 * misplaced).ceil_div(settling_steps - @steps_done + 2)
-  var source = 0, sink = 0
-  while allowance > 0 and source < cell_count and sink < cell_count {
-    spare = @excess(sea, kind, sources[source])
-    lack = -@excess(sea, kind, sinks[sink])
-    if spare <= 0 {
-      source += 1
-    } else if lack <= 0 {
-      sink += 1
-    } else {
-      units = min(min(spare, lack), allowance)
-      sea.send(kind, sources[source], sinks[sink], units)
-      allowance -= units
-    }
-  }
+  @steps_alone += 1
 }

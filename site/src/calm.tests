@@ -1,5 +1,6 @@
 import random
 import ./beach { Beach, Shape }
+import ./grid { column_at }
 import ./helpers { is_chasing_out, is_under_water }
 import ./motion { Pose, Swell }
 import ./scene { Handling, Scene }

@@ -2,7 +2,7 @@
 import ./beach { Beach, Shape }
 import ./bird
 import ./boundary { Boundary }
-import ./calm { Settling, melting_steps, settling_steps }
+import ./calm { Stillness }
 import ./castle { Castle, FallenFlag }
 import ./current { Current }
 import ./flock { Flock }
@@ -12,11 +12,12 @@ import ./grid { Column, columns, row_at, rows }
 import ./light
 import ./liquid { Liquid }
 import ./motion { Motion }
-import ./pace { Chore, step_time, steps_in, steps_per_second }
+import ./pace { Chore, step_time, steps_in }
 import ./plot { Plot, Refusal }
 import ./puddles
 import ./scene { Count, Handling, Scene }
 import ./sea { Kind, Sea }
+import ./settling { melting_steps, settling_steps }
 import ./shore { Shore, has_water, tenths }
 import ./spray
 import ./vector { Vector }
@@ -32,13 +33,6 @@ const weight_of_water = 0.005
 // A castle's flag is gone this many seconds after it falls.
 const fallen_flag_time = 3.0
 
-// The physics never quite stops by itself, since a bead of water can melt and form again
-// without end. So a bottle that's been left alone for two minutes, by when the biggest waves have
-// died away, settles as it does for Calm. It takes this many times as long, so as not to be
-// noticed.
-const steps_before_rest = 2 * 60 * steps_per_second
-const rest_slowness = 16
-
 pub unique type World {
   sea: Sea,
   beach: Beach,
@@ -51,14 +45,7 @@ pub unique type World {
 
   // The shape that the sand is sliding into, if one was chosen.
   next_beach: Beach? = none,
-
-  // The settling begins once the sand has stopped sliding. It and the wish for it then last until
-  // something is done to the bottle.
-  wants_calm: Bool = false,
-  settling: Settling? = none,
-
-  // The steps since anything was done to the bottle, other than calming it, or its sand last slid.
-  steps_alone: Int = 0,
+  stillness: Stillness = Stillness(),
   steps: Int = 0,
   unspent_time: F64 = 0.0,
 }
@@ -69,15 +56,11 @@ pub unique type World {
   claim spray.are_clear_of_castles(@sea.water.droplets, @beach)
     and spray.are_clear_of_castles(@sea.oil.droplets, @beach)
   claim @beach.castles.size <= 3
-  claim @next_beach is none or @steps_alone == 0
-  // The sea settles only when it's asked to or has been left alone, and then it keeps to its pace.
-  claim @settling is none
-    or (@next_beach is none and (@wants_calm or @steps_alone >= steps_before_rest))
-  claim @steps_settled() == settling_steps
-    or @steps_alone <= steps_before_rest + rest_slowness * @steps_settled()
-  claim @steps_settled() < melting_steps or @sea.has_no_droplets()
+  // While the sand is sliding, the bottle doesn't count as left alone, and the sea doesn't settle.
+  claim @next_beach is none or (@stillness.steps_alone == 0 and @stillness.settling is none)
+  claim @stillness.steps_settled() < melting_steps or @sea.has_no_droplets()
   // A bottle that's been left alone for two and a half minutes has no droplets.
-  claim @steps_alone < steps_in(2.5m) or @sea.has_no_droplets()
+  claim @stillness.steps_alone < steps_in(2.5m) or @sea.has_no_droplets()
   // No castle ever gains sand.
   claim every method except [build] {
     every castle in @beach.castles {
@@ -94,9 +77,7 @@ export fn new_world() -> World {
   World { flock: Flock(Shore.survey(sea, beach)), boundary, current, sea, beach }
 }
 
-spec fn World.steps_settled(self) -> Int { @settling?.steps_done else 0 }
-
-fn World.disturb(edit self) { (@wants_calm, @settling, @steps_alone) = (false, none, 0) }
+fn World.disturb(edit self) { @stillness = Stillness() }
 
 // One sharp push along the bottle, as if it had just been set down. The layers slide, and the whole
 // surface rolls up toward the beach.
@@ -119,10 +100,11 @@ export fn World.shake(edit self) {
 export fn World.calm_down(edit self) {
   claim identical(@sea, old @sea) and identical(@beach, old @beach)
   claim identical(@flock, old @flock) and identical(@next_beach, old @next_beach)
-  claim @wants_calm and identical(@settling, old @settling) and @steps_alone == old @steps_alone
+  claim @stillness.wants_calm and identical(@stillness.settling, old @stillness.settling)
+  claim @stillness.steps_alone == old @stillness.steps_alone
 
   @motion.stop()
-  @wants_calm = true
+  @stillness.ask_for_calm()
 }
 
 export fn World.choose_beach(edit self, shape: Shape) {
@@ -192,8 +174,8 @@ fn World.step(edit self, handling: Handling) {
 
   // Calming goes on just until the bottle is held, shaped or rocked, and never begins by itself.
   spec is_untouched = handling.held is none and handling.finger is none and handling.swell == :still
-  spec is_calming = old @wants_calm and is_untouched
-  claim @wants_calm == is_calming
+  spec is_calming = old @stillness.wants_calm and is_untouched
+  claim @stillness.wants_calm == is_calming
 
   // It wears no castle, and counts no wave.
   claim if is_calming { @beach.has_spared(old @beach) }
@@ -205,41 +187,46 @@ fn World.step(edit self, handling: Handling) {
 
   // After a second and a quarter of that, no unit of either liquid moves again.
   claim if is_calming and old @next_beach is none {
-    @steps_settled() == min(old @steps_settled() + 1, steps_in(1.25s))
-      and (old @steps_settled() < steps_in(1.25s) or identical(@sea, old @sea))
+    @stillness.steps_settled() == min(old @stillness.steps_settled() + 1, steps_in(1.25s))
+      and (old @stillness.steps_settled() < steps_in(1.25s) or identical(@sea, old @sea))
   }
 
   // Nothing but a hand, the cradle or a sliding beach stops the time from counting as left alone.
-  claim @steps_alone
-    == if is_untouched and old @next_beach is none { old @steps_alone + 1 } else { 0 }
+  claim @stillness.steps_alone
+    == if is_untouched and old @next_beach is none { old @stillness.steps_alone + 1 } else { 0 }
 
   // Unless it's being calmed, the sea is left to the physics for two minutes of that.
-  claim if not is_calming and old @steps_alone < steps_in(2m) { @settling is none }
+  claim if not is_calming and old @stillness.steps_alone < steps_in(2m) {
+    @stillness.settling is none
+  }
 
   // After two and a half minutes of that, no liquid or sand moves, and no castle counts a wave.
-  claim if is_untouched and old @steps_alone >= steps_in(2.5m) {
+  claim if is_untouched and old @stillness.steps_alone >= steps_in(2.5m) {
     identical(@sea, old @sea) and @beach.has_shape_of(old @beach)
   }
 
   is_handled = handling.has_hand_on() or handling.swell != :still
-  is_sliding = @next_beach is not none
+  is_alone = not is_handled and @next_beach is none
   if is_handled { @disturb() }
   @motion.advance(handling.held, handling.swell, step_time)
-  is_settling = not is_sliding and (@wants_calm or @steps_alone >= steps_before_rest)
-  if is_settling { @settle_sea() } else { @flow(handling.finger) }
+  if is_alone and @stillness.should_settle() {
+    @settle_sea()
+  } else {
+    @flow(handling.finger)
+    if is_alone { @stillness.wait() }
+  }
+
   if Chore.foaming.is_due(@steps) { @foam.whip_up(@boundary.wetness, @current) }
   @foam.drift(@boundary.wetness, @current)
   @steps += 1
-  if not is_handled and not is_sliding { @steps_alone += 1 }
 }
 
 // A step of the sand, the liquids and the birds, by the physics.
 fn World.flow(edit self, finger: Vector?) {
-  proved require @settling is none
-  claim @flock.has_heeded(old @flock, step_time) and @settling is none
-  claim @wants_calm == old @wants_calm and @steps_alone == old @steps_alone
+  proved require @stillness.settling is none
+  claim @flock.has_heeded(old @flock, step_time) and identical(@stillness, old @stillness)
   claim old @next_beach is not none or @next_beach is none
-  claim if @wants_calm { @beach.has_spared(old @beach) }
+  claim if @stillness.wants_calm { @beach.has_spared(old @beach) }
   claim every castle in @beach.castles {
     any was in old @beach.castles {
       castle.is_remnant_of(was)
@@ -255,7 +242,7 @@ fn World.flow(edit self, finger: Vector?) {
   }
 
   standing = copy @beach.castles
-  if @wants_calm {
+  if @stillness.wants_calm {
     shelter(edit @beach)
   } else {
     @beach.weather(standing.map(castle => wash.blows_on(castle, @beach, @sea, @current)))
@@ -287,20 +274,18 @@ fn World.flow(edit self, finger: Vector?) {
 
 // The same for a sea that's settling, or has settled. It has no current.
 fn World.settle_sea(edit self) {
-  proved require @next_beach is none and (@wants_calm or @steps_alone >= steps_before_rest)
+  proved require @next_beach is none and @stillness.should_settle()
   claim @flock.has_heeded(old @flock, step_time) and identical(@next_beach, old @next_beach)
   claim @beach.has_shape_of(old @beach) and @sea.is_open == old @sea.is_open
-  claim @wants_calm == old @wants_calm and @steps_alone == old @steps_alone
-  claim if @wants_calm {
-    @steps_settled() == min(old @steps_settled() + 1, settling_steps)
+  claim @stillness.wants_calm == old @stillness.wants_calm
+    and @stillness.steps_alone == old @stillness.steps_alone + 1
+  claim if @stillness.wants_calm {
+    @stillness.steps_settled() == min(old @stillness.steps_settled() + 1, settling_steps)
   }
 
-  claim @steps_settled() == settling_steps
-    or @steps_alone < steps_before_rest + rest_slowness * @steps_settled()
-  claim old @steps_settled() < settling_steps or identical(@sea, old @sea)
+  claim old @stillness.steps_settled() < settling_steps or identical(@sea, old @sea)
 
-  if @settling is none {
-    @settling = Settling(@sea)
+  if @stillness.settling is none {
     @current = Current(@sea.is_open)
     @foam.fade_within(settling_steps)
   }
@@ -308,11 +293,7 @@ fn World.settle_sea(edit self) {
   @motion.stop()
   shelter(edit @beach)
   drop_flags(edit @fallen_flags, @beach.castles, @beach)
-  if edit @settling is some(settling) {
-    is_due = @steps_alone >= steps_before_rest + rest_slowness * settling.steps_done
-    if @wants_calm or is_due { settling.advance(edit @sea) }
-  }
-
+  @stillness.settle(edit @sea)
   @boundary.measure(@sea)
   @flock.advance(Shore.survey(@sea, @beach), step_time)
 }
