@@ -97,6 +97,14 @@ pub fn Beach.build(edit self, middle: Int) {
 
 // Whether it has the same sand, and the same castles with the same figures.
 pub spec fn Beach.has_shape_of(self, was: Beach) -> Bool {
+  // Then whatever was clear of the castles still is.
+  claim every column in 0..columns {
+    if result {
+      @has_castle(column) == was.has_castle(column)
+        and identical(@top_of(column), was.top_of(column))
+    }
+  }
+
   identical(@heights, was.heights)
     and @castles.size == was.castles.size
     and every i, castle in @castles {

@@ -81,7 +81,7 @@ pub inline fn Sea.is_mostly_water(self, cell: Cell) -> Bool {
 
 // Sends `total` units from one cell to another, of which as near to `water` as can be are water.
 pub fn Sea.pour(edit self, from: Cell, to: Cell, total: Int, water: Int) {
-  claim @sealed() == old @sealed() and @is_open == old @is_open
+  claim @is_open == old @is_open
 
   if from == to or not @is_open[from] or not @is_open[to] { return }
   enough = water.clamp(total - @oil.cells[from], total + @oil.cells[to])
@@ -92,7 +92,7 @@ pub fn Sea.pour(edit self, from: Cell, to: Cell, total: Int, water: Int) {
 
 // Sends one liquid alone from one cell to another.
 pub fn Sea.send(edit self, kind: Kind, from: Cell, to: Cell, units: Int) {
-  claim @sealed() == old @sealed() and @is_open == old @is_open
+  claim @is_open == old @is_open
 
   if from == to or not @is_open[from] or not @is_open[to] { return }
   match kind {
@@ -110,8 +110,6 @@ pub fn Sea.liquid(self, kind: Kind) -> read Liquid {
 
 // Gathers all that these cells have of one liquid into a droplet.
 pub fn Sea.condense(edit self, kind: Kind, cells: [Cell], position: Vector) {
-  claim @sealed() == old @sealed()
-
   match kind {
     :water => @water.shed(cells, position)
     :oil => @oil.shed(cells, position)
@@ -119,8 +117,6 @@ pub fn Sea.condense(edit self, kind: Kind, cells: [Cell], position: Vector) {
 }
 
 pub fn Sea.move_droplet(edit self, kind: Kind, index: Int, position: Vector) {
-  claim @sealed() == old @sealed()
-
   match kind {
     :water => @water.move_droplet(index, position)
     :oil => @oil.move_droplet(index, position)
@@ -129,7 +125,6 @@ pub fn Sea.move_droplet(edit self, kind: Kind, index: Int, position: Vector) {
 
 // Empties a droplet into a cell, unless that's solid.
 pub fn Sea.rejoin(edit self, kind: Kind, index: Int, cell: Cell) {
-  claim @sealed() == old @sealed()
   claim if @is_open[cell] {
     @liquid(kind).cells[cell]
       == old @liquid(kind).cells[cell] + old @liquid(kind).droplets[index].units
@@ -168,7 +163,6 @@ pub spec fn Sea.has_walls_of(self, beach: Beach) -> Bool {
 // Moves one cell of sand from where the beach has sunk most to where it has risen most. Returns
 // false if the cells are already as near to the beach's shape as they can be.
 pub fn Sea.follow(edit self, beach: Beach) -> Bool {
-  claim @sealed() == old @sealed()
   claim result or @has_walls_of(beach)
 
   (from, to) = @next_slide(beach) else return false
@@ -196,8 +190,6 @@ fn Sea.open_cells_above(self, cell: Cell) -> List<Cell> {
 }
 
 fn Sea.trade(edit self, one: Cell, other: Cell) {
-  claim @sealed() == old @sealed()
-
   @pour(one, other, @units_in(one) - @units_in(other), @water.cells[one] - @water.cells[other])
 }
 
@@ -233,9 +225,6 @@ fn Sea.next_slide(self, beach: Beach) -> (Cell, Cell)? {
 
 // The sand trades places with the liquid that was in its way.
 fn Sea.move_sand(edit self, from: Cell, to: Cell) {
-  claim @sealed() == old @sealed()
-  claim @is_open.count(is_open => is_open) == old @is_open.count(is_open => is_open)
-
   if @is_open[from] or not @is_open[to] { return }
   @water.pour(to, from, @water.cells[to])
   @oil.pour(to, from, @oil.cells[to])

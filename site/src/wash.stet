@@ -26,6 +26,25 @@ pub spec fn is_washed(castle: Castle, beach: Beach, sea: Sea, current: Current) 
   }
 }
 
+// Whether each castle that's standing has all the sand that it had on the beach `before`, or else
+// was being washed then.
+pub spec fn explains_wear(beach: Beach, before: Beach, sea: Sea, current: Current) -> Bool {
+  every castle in beach.castles {
+    any was in before.castles {
+      castle.is_remnant_of(was)
+        and (castle.has_all_sand_of(was) or is_washed(was, before, sea, current))
+    }
+  }
+}
+
+// Whether each castle that stood `before` is still standing as it was, or else was being washed.
+pub spec fn explains_falls(beach: Beach, before: Beach, sea: Sea, current: Current) -> Bool {
+  every was in before.castles {
+    is_washed(was, before, sea, current)
+      or any castle in beach.castles { castle.has_all_sand_of(was) }
+  }
+}
+
 spec fn has_moving_water(sea: Sea, current: Current, column: Column, row: Row) -> Bool {
   has_water(sea, column, row)
     and current.velocity_at(center_of(cell_at(column, row))).length() > 0.025

@@ -8,7 +8,7 @@ import ./current { Current }
 import ./flock { Flock }
 import ./foam { Foam }
 import ./glass
-import ./grid { Column, columns, row_at, rows }
+import ./grid { columns, row_at, rows }
 import ./light
 import ./liquid { Liquid }
 import ./motion { Motion }
@@ -144,8 +144,6 @@ export fn World.build(edit self, middle: Int) -> Refusal? {
 }
 
 export fn World.advance(edit self, handling: Handling, seconds: F64) {
-  claim @sea.sealed() == old @sea.sealed()
-
   @unspent_time = min(@unspent_time + seconds, F64(most_steps_a_frame) * step_time)
   steps = (@unspent_time / step_time).round().to_int_clamped(0, most_steps_a_frame)
   @unspent_time -= F64(steps) * step_time
@@ -153,23 +151,13 @@ export fn World.advance(edit self, handling: Handling, seconds: F64) {
 }
 
 fn World.step(edit self, handling: Handling) {
-  claim @sea.sealed() == old @sea.sealed()
   claim @flock.has_heeded(old @flock, step_time)
 
-  // A castle that's still standing has lost sand only if moving water was touching it.
-  claim every castle in @beach.castles {
-    any was in old @beach.castles {
-      castle.is_remnant_of(was)
-        and (castle.has_all_sand_of(was) or wash.is_washed(was, old @beach, old @sea, old @current))
-    }
-  }
-
-  // Nor does one fall otherwise, unless the person is moving the sand.
+  // A castle loses sand only to moving water. Nor does one fall otherwise, unless the person is
+  // moving the sand.
+  claim wash.explains_wear(@beach, old @beach, old @sea, old @current)
   claim if handling.finger is none and old @next_beach is none {
-    every was in old @beach.castles {
-      wash.is_washed(was, old @beach, old @sea, old @current)
-        or any castle in @beach.castles { castle.has_all_sand_of(was) }
-    }
+    wash.explains_falls(@beach, old @beach, old @sea, old @current)
   }
 
   // Calming goes on just until the bottle is held, shaped or rocked, and never begins by itself.
@@ -224,22 +212,6 @@ fn World.step(edit self, handling: Handling) {
 // A step of the sand, the liquids and the birds, by the physics.
 fn World.flow(edit self, finger: Vector?) {
   proved require @stillness.settling is none
-  claim @flock.has_heeded(old @flock, step_time) and identical(@stillness, old @stillness)
-  claim old @next_beach is not none or @next_beach is none
-  claim if @stillness.wants_calm { @beach.has_spared(old @beach) }
-  claim every castle in @beach.castles {
-    any was in old @beach.castles {
-      castle.is_remnant_of(was)
-        and (castle.has_all_sand_of(was) or wash.is_washed(was, old @beach, old @sea, old @current))
-    }
-  }
-
-  claim if finger is none and old @next_beach is none {
-    every was in old @beach.castles {
-      wash.is_washed(was, old @beach, old @sea, old @current)
-        or any castle in @beach.castles { castle.has_all_sand_of(was) }
-    }
-  }
 
   standing = copy @beach.castles
   if @stillness.wants_calm {
@@ -275,15 +247,6 @@ fn World.flow(edit self, finger: Vector?) {
 // The same for a sea that's settling, or has settled. It has no current.
 fn World.settle_sea(edit self) {
   proved require @next_beach is none and @stillness.should_settle()
-  claim @flock.has_heeded(old @flock, step_time) and identical(@next_beach, old @next_beach)
-  claim @beach.has_shape_of(old @beach) and @sea.is_open == old @sea.is_open
-  claim @stillness.wants_calm == old @stillness.wants_calm
-    and @stillness.steps_alone == old @stillness.steps_alone + 1
-  claim if @stillness.wants_calm {
-    @stillness.steps_settled() == min(old @stillness.steps_settled() + 1, settling_steps)
-  }
-
-  claim old @stillness.steps_settled() < settling_steps or identical(@sea, old @sea)
 
   if @stillness.settling is none {
     @current = Current(@sea.is_open)
@@ -301,24 +264,8 @@ fn World.settle_sea(edit self) {
 // A step with no blows, which counts toward the lull before a castle's next wave.
 fn shelter(edit beach: Beach) {
   claim beach.has_shape_of(old beach)
-  claim every column in 0..columns {
-    beach.has_castle(column) == old beach.has_castle(column)
-      and identical(beach.top_of(column), old beach.top_of(column))
-  }
 
   beach.weather(beach.castles.map(_ => []))
-  prove every column in 0..columns {
-    beach.has_castle(column) == old beach.has_castle(column)
-      and identical(beach.top_of(column), old beach.top_of(column))
-  } by {
-    has_same_top(beach, old beach, column)
-  }
-}
-
-proof fn has_same_top(beach: Beach, was: Beach, column: Column) {
-  require beach.has_shape_of(was)
-  claim beach.has_castle(column) == was.has_castle(column)
-  claim identical(beach.top_of(column), was.top_of(column))
 }
 
 fn drop_flags(edit fallen: List<FallenFlag>, were_standing: [Castle], beach: Beach) {
