@@ -317,7 +317,7 @@ It's all in site/src. The first five groups have no vars or views, and run as Wa
 | The castles | `castle` is one of them, and `beach` carries them. `plot` says where one fits, and `wash` finds the water that wears it. |
 | The birds | `shore` is what can be seen, `bird` decides, with a file in bird/ for each of its concerns, `spacing` finds it room, and `flock` feeds them. |
 | One frame | `world` steps it all, as often as `pace` says, and gives a `scene`, with help from `water_edge`, `light` and `foam`. |
-| The page | `state` has what a person can do, with `grip` and `trowel`, `stage` has the frame loop, and paint/ draws. |
+| The page | `state` has what a person can do, with `grip`, `cursor` and `building`, `stage` has the frame loop, and paint/ draws. |
 
 The liquids share one current, as liquids of nearly equal weight do, and have no surface tension. A
 fixed unevenness along the bottle gives curls somewhere to start. Foam is only decoration. Below 30

@@ -1,4 +1,5 @@
 import site
+import ./building
 import ./controls { Controls, Toolbar }
 import ./grip { Tool }
 import ./readout { Readout }
@@ -26,8 +27,8 @@ view Page() {
         <h1>"Surf in a Bottle"</h1>
         <Toolbar/>
       </header>
-      <p class="hint" class.refused={state.refusal is not none} role="status">
-        {state.refusal?.hint else hint(state.tool, state.shows_sight)}
+      <p class="hint" class.refused={building.refusal is not none} role="status">
+        {building.refusal?.hint else hint(state.tool, state.shows_sight)}
       </p>
     </div>
     <CloseUp/>

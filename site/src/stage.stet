@@ -1,5 +1,6 @@
 // The picture of the bottle, and the loop that keeps it moving.
 import browser
+import ./building
 import ./hush
 import ./paint/picture
 import ./state
@@ -18,8 +19,8 @@ task animate {
     (shot, other) = (state.viewpoint.shot(scene.pose), state.viewpoint.other_shot(scene.pose))
     marks = picture.Marks {
       shows_sight: state.shows_sight,
-      trowel: if state.tool == :shape { state.trowel } else { none },
-      outline: state.outline,
+      trowel: state.trowel,
+      outline: building.outline,
     }
 
     painter.paint(document.element("canvas#bottle"), scene, shot, marks)

@@ -1,14 +1,13 @@
 // What the page knows, and everything that a person can do to it.
 import ./beach { Shape }
+import ./building
 import ./camera { Camera }
-import ./castle { Castle, Flag }
+import ./castle { Castle }
+import ./cursor { Cursor }
 import ./flock { Member }
-import ./grid { column_at }
 import ./grip { Grip, Hover, Tool }
 import ./motion { Pose, Swell }
-import ./plot { Plot, Refusal }
 import ./scene { Count, Handling, Scene }
-import ./trowel { Trowel }
 import ./vector { Vector }
 import ./viewpoint { Viewpoint }
 import ./world { World }
@@ -17,7 +16,6 @@ import ./world { World }
 var wants_shake = false
 var wants_calm = false
 var wanted_shape: Shape? = none
-var wanted_castles: List<Int> = []
 
 pub var pose = Pose {}
 
@@ -54,13 +52,6 @@ pub var shape: Shape? = :strand
 pub var grip: Grip? = none
 var hover: Hover? = none
 
-// Where a castle would be built, and why the last one wasn't.
-pub var outline: Plot? = none
-pub var refusal: Refusal? = none
-
-// The outline would hide a castle that's just been built, so it goes until it's next moved.
-var has_just_built = false
-
 pub table Arrow | key: Str     | x: F64 | y: F64 {
   left          | "ArrowLeft"  | -1.0   | 0.0
   right         | "ArrowRight" | 1.0    | 0.0
@@ -71,45 +62,48 @@ pub table Arrow | key: Str     | x: F64 | y: F64 {
 var held_arrows = Set<Arrow>()
 
 // This shows once an arrow has been pressed with the shaping tool, until the pointer takes over.
-// With the building tool it isn't drawn, but carries the outline.
-pub var trowel: Trowel? = none
+pub var trowel: Cursor? = none
 
+// One frame.
 pub fn advance(edit bottle: World, seconds: F64) -> Scene {
+  pass_on_presses(edit bottle)
+  slide_tools(seconds)
+  if not @is_paused { bottle.advance(handling(), seconds) }
+  latest = bottle.scene()
+  move_camera(latest, seconds)
+  building.refresh(bottle, latest, pointed_column())
+  refresh_report(latest)
+  latest
+}
+
+fn pass_on_presses(edit bottle: World) {
   if replace(edit @wants_shake, false) { bottle.shake() }
   if @wanted_shape.take() is some(wanted) { bottle.choose_beach(wanted) }
-  for middle in replace(edit @wanted_castles, []) {
-    @refusal = bottle.build(middle)
-    @has_just_built = @refusal is none
-    if @has_just_built { @is_paused = false }
-  }
+  if building.build_wanted(edit bottle) { @is_paused = false }
 
   // This comes last, or a beach or a castle that was asked for just before would cut it short.
   if replace(edit @wants_calm, false) { bottle.calm_down() }
   if handling().finger is not none { @shape = none }
+}
 
-  // An outline can be lined up in a pause.
-  if (@tool == :build or not @is_paused) and edit @trowel is some(trowel) {
-    trowel.slide(arrows_push(), seconds)
-  }
+// An outline can be lined up in a pause.
+fn slide_tools(seconds: F64) {
+  building.slide(arrows_push(), seconds)
+  if not @is_paused and edit @trowel is some(trowel) { trowel.slide(arrows_push(), seconds) }
+}
 
-  if not @is_paused { bottle.advance(handling(), seconds) }
-
-  latest = bottle.scene()
+fn move_camera(latest: Scene, seconds: F64) {
   @pose = latest.pose
 
   // The camera keeps still under a pointer, or the sand would be shaped in the wrong place.
   if @grip is none { @viewpoint.follow(latest, @is_close, seconds) }
-  @outline = none
-  if not @has_just_built and aimed_column() is some(middle) { @outline = bottle.plot_at(middle) }
-  if @refusal == :too_many and latest.castles.size < Flag.all.size { @refusal = none }
-  is_due = @report.members.is_empty() or latest.seconds >= @report.seconds + report_interval
-  has_castle_news = latest.castles.size != @report.castles.size
-  if is_due or has_castle_news or @is_paused { @report = report_of(latest) }
-  latest
 }
 
-fn report_of(latest: Scene) -> Report {
-  Report {
+fn refresh_report(latest: Scene) {
+  is_due = @report.members.is_empty() or latest.seconds >= @report.seconds + report_interval
+  has_castle_news = latest.castles.size != @report.castles.size
+  if not (is_due or has_castle_news or @is_paused) { return }
+  @report = Report {
     seconds: latest.seconds,
     water: latest.water,
     oil: latest.oil,
@@ -119,9 +113,9 @@ fn report_of(latest: Scene) -> Report {
   }
 }
 
-fn aimed_column() -> Int? {
+// The column that's under the pointer, if that has the building tool.
+fn pointed_column() -> Int? {
   if @tool != :build { return none }
-  if @trowel is some(trowel) { return column_at(trowel.x) }
   (try @hover).column(@viewpoint.shot(@pose), @pose)
 }
 
@@ -130,7 +124,7 @@ fn handling() -> Handling {
     return Handling { held: grip.held_pose(), finger: grip.finger() }
   }
 
-  if @tool == :shape and @trowel is some(trowel) {
+  if @trowel is some(trowel) {
     return Handling { swell: @swell, finger: trowel.finger(arrows_push()) }
   }
 
@@ -171,16 +165,14 @@ pub fn choose_beach(chosen: Shape) {
   @is_paused = false
   @shape = chosen
   @wanted_shape = chosen
-  @wanted_castles = []
-  @refusal = none
+  building.forget_presses()
 }
 
 // The arrows mean something else to each tool, so a change lets go of them.
 pub fn choose_tool(chosen: Tool) {
   if chosen == @tool { return }
   @tool = chosen
-  @has_just_built = false
-  @refusal = none
+  building.put_away()
   @trowel = none
   @held_arrows = Set<Arrow>()
 }
@@ -188,7 +180,7 @@ pub fn choose_tool(chosen: Tool) {
 // Someone who has no pointer over the picture still needs to see where ↑ would build.
 pub fn choose_next_tool() {
   choose_tool(Tool.all[(Int(@tool) + 1) % Tool.all.size])
-  if @tool == :build and @hover is none { @trowel = Trowel {} }
+  if @tool == :build and @hover is none { building.aim_with_keys(none) }
 }
 
 // A second finger is ignored until the first lets go. The same pointer may press again, since a
@@ -202,17 +194,14 @@ pub fn press(event: PointerEvent) {
   // Building doesn't take hold of the bottle, so the cradle goes on rocking it.
   if @tool == :build {
     @grip = none
-    ask_for_castle()
+    building.aim_with_pointer()
+    building.ask_for_castle(pointed_column())
     return
   }
 
   @is_paused = false
   (start, lens) = (here.point, Camera(@viewpoint.shot(@pose), here.canvas_size))
   @grip = Grip { pointer: event.id, tool: @tool, camera: lens, pose: @pose, start, now: start }
-}
-
-fn ask_for_castle() {
-  if aimed_column() is some(middle) { @wanted_castles.push(middle) }
 }
 
 fn hover_of(event: PointerEvent) -> Hover {
@@ -226,8 +215,8 @@ pub fn leave() { @hover = none }
 
 pub fn drag(event: PointerEvent) {
   @hover = hover_of(event)
-  @has_just_built = false
-  if @tool == :build and @held_arrows.is_empty() { @trowel = none }
+  building.show_outline()
+  if @held_arrows.is_empty() { building.aim_with_pointer() }
   if edit @grip is some(grip) and grip.pointer == event.id {
     grip.now = Vector { x: event.x, y: event.y }
   }
@@ -241,26 +230,18 @@ pub fn release(event: PointerEvent) {
 pub fn hold_arrow(arrow: Arrow, is_repeat: Bool) -> Bool {
   if @tool == :build { return aim_or_build(arrow, is_repeat) }
   if @tool == :tip and arrow is :up | :down { return false }
-  if @tool == :shape and @trowel is none { @trowel = Trowel {} }
+  if @tool == :shape and @trowel is none { @trowel = Cursor {} }
   @is_paused = false
   @held_arrows.add(arrow)
   true
 }
 
-// The keys take the outline on from wherever the pointer has it. While About is open they scroll
-// it.
+// While About is open, the arrows scroll it.
 fn aim_or_build(arrow: Arrow, is_repeat: Bool) -> Bool {
   if arrow == :down or @shows_about { return false }
-  if @trowel is none {
-    @trowel = if aimed_column() is some(column) {
-      Trowel { x: F64(column) + 0.5 }
-    } else {
-      Trowel {}
-    }
-  }
-
-  if arrow == :up and not is_repeat { ask_for_castle() }
-  if arrow != :up { @has_just_built = false }
+  building.aim_with_keys(pointed_column())
+  if arrow == :up and not is_repeat { building.ask_for_castle(pointed_column()) }
+  if arrow != :up { building.show_outline() }
   @held_arrows.add(arrow)
   true
 }

@@ -1,10 +1,10 @@
 // Paints one frame, from the back to the front.
 import browser
 import ../camera { Camera, Shot, pivot }
+import ../cursor { Cursor }
 import ../grid
 import ../plot { Plot }
 import ../scene { Scene }
-import ../trowel { Trowel }
 import ../vector { Vector }
 import ./bottle
 import ./birds
@@ -20,7 +20,7 @@ import ./water
 const finest_pixel_ratio = 2.0
 
 // What's drawn to help the person, and isn't in the bottle.
-pub data Marks { shows_sight: Bool, trowel: Trowel?, outline: Plot? }
+pub data Marks { shows_sight: Bool, trowel: Cursor?, outline: Plot? }
 
 // What's made once, and kept from frame to frame.
 pub type Painter { swatch: OffscreenCanvas, specks: sand.Specks }
