@@ -1,5 +1,5 @@
-import test_tabs { css, wait }
-import ./page {
+import test_tabs { wait }
+import ./helpers/page {
   is_chosen, morsels_on, on_picture, open_calm, open_small, picture, point_at_cell,
   shows_calm_strand, stuff_at,
 }

@@ -1,5 +1,5 @@
 // What the tests in bird/ share, and the tests of settling on an island, which takes all of a bird.
-import ./helpers { flat_shore }
+import ./helpers/shores { flat_shore }
 import ./shore { Spot }
 
 const frame = 1.0 / 60.0

@@ -1,6 +1,6 @@
 import ./beach { Beach }
 import ./grid { cell_at, rows }
-import ./helpers { level_at }
+import ./helpers/seas { level_of }
 import ./vector { Vector }
 
 fn sea_after(steps: Int, gravity: Vector) -> Sea {
@@ -17,12 +17,14 @@ fn sea_after(steps: Int, gravity: Vector) -> Sea {
 
 test "a level sea stays where it is" {
   sea = sea_after(100, Vector { y: -0.005 })
-  for column in 10..140 { expect level_at(sea, column).is_near(27.0, 0.05) }
+  for column in 10..140 {
+    expect level_of(sea.water.cells, sea, column).is_near(27.0, 0.05)
+  }
 }
 
 test "a tipped sea climbs the beach, stays sharp, and leaves no cell short" {
   sea = sea_after(300, Vector { x: 0.001, y: -0.005 })
-  expect level_at(sea, 30) < 24.0 and level_at(sea, 140) > 30.0
+  expect level_of(sea.water.cells, sea, 30) < 24.0 and level_of(sea.water.cells, sea, 140) > 30.0
   expect List.filled_by(rows, row => sea.wetness(cell_at(80, row))).count(wet => 0.05 < wet < 0.95)
     <= 4
   for cell, is_open in sea.is_open {

@@ -1,5 +1,5 @@
 import test_tabs { wait }
-import ./page { build_castles, hint_on, open_calm, picture, point_at_cell, press_column }
+import ./helpers/page { build_castles, hint_on, open_calm, picture, point_at_cell, press_column }
 
 with test_tabs
 

@@ -1,14 +1,16 @@
 import random
 import ./beach { Beach, Shape }
 import ./grid { column_at }
-import ./helpers { is_chasing_out, is_under_water }
+import ./helpers/birds { is_chasing_out }
+import ./helpers/scenes {
+  droplets_in, expect_diners_are_dry, expect_droplets_in_view, expect_same_amounts,
+  expect_survey_matches_edges, is_under_water, waterline,
+}
+import ./helpers/worlds { follow_birds, play, wait, with_castles }
 import ./motion { Pose, Swell }
 import ./scene { Handling, Scene }
 import ./vector { Vector }
-import ./world {
-  World, droplets_in, expect_diners_are_dry, expect_droplets_in_view, expect_same_amounts,
-  expect_survey_matches_edges, follow_birds, new_world, play, wait, waterline, with_castles,
-}
+import ./world { World, new_world }
 
 // The page opens with a nudge, unless the device asks for less motion.
 fn after_opening(swell: Swell, seconds: Int) -> World {

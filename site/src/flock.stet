@@ -49,20 +49,31 @@ pub type Flock {
         and @shore.is_covered(front.column))
   }
 
+// Each bird starts on the first dry sand that has room for its margin.
 pub fn Flock.new(shore: Shore) -> Flock {
+  places = Name.all.map(name => {
+    F64(shore.nearest_dry(0, name.margin + 4, name.margin + 4, 60, 200) else 200)
+  })
+
+  Flock.placed(shore, places)
+}
+
+// Each bird stands on the ground, so far along the bottle. The boldest's place comes first.
+pub fn Flock.placed(shore: Shore, places: [F64]) -> Flock {
+  require places.size == Name.all.size
+
   Flock {
-    members: Name.all.map(name => newcomer(name, shore)),
+    members: Name.all.map(name => newcomer(name, places[Int(name)], shore)),
     shore,
     patches: List.filled(columns, Patch {}),
   }
 }
 
-fn newcomer(name: Name, shore: Shore) -> Member {
+fn newcomer(name: Name, x: F64, shore: Shore) -> Member {
   claim result.bird.activity == :watching and not result.bird.is_in_castle(shore)
 
-  column = shore.nearest_dry(0, name.margin + 4, name.margin + 4, 60, 200) else 200
   temper = Temper { margin: name.margin, lead_time: name.lead_time, probe_time: name.probe_time }
-  var bird = Bird { temper, position: Vector { x: F64(column) } }
+  var bird = Bird { temper, position: Vector { x } }
   bird.position.y = bird.ground(shore)
   Member { name, bird }
 }

@@ -1,8 +1,6 @@
 import math { tau }
-import ./helpers {
-  expect_no_dithering, flat_shore, has_pair_within, is_chasing_out, is_piled_up, sloping_shore,
-  up_from, with_castle,
-}
+import ./helpers/birds { expect_no_dithering, has_pair_within, is_chasing_out, is_piled_up }
+import ./helpers/shores { flat_shore, sloping_shore, up_from, with_castle }
 import ./shore { Side, Spot }
 
 const frame = 1.0 / 60.0
@@ -44,9 +42,9 @@ test "each morsel is eaten once, and the sand that it was in stays damp" {
 
 test "a bird takes the morsel that's three columns ahead of its feet" {
   (shore, facing) = (flat_shore(_ => false), each(Side.left, Side.right))
-  var member = newcomer(:dot, shore), patches = List.filled(columns, Patch { has_morsel: true })
+  var member = newcomer(:dot, 120.5, shore)
+  var patches = List.filled(columns, Patch { has_morsel: true })
   member.bird = Bird { ..member.bird, facing, activity: :feeding, activity_time: 0.25 }
-  member.bird.position.x = 120.5
   member.advance(shore, [], edit patches, frame)
   expect member.morsels == 1 and patches.count(patch => not patch.has_morsel) == 1
   expect not patches[if facing == :left { 117 } else { 123 }].has_morsel
@@ -79,9 +77,7 @@ test "each bird of the flock has its own temper" {
 type Offset = Int where 0 <= it <= 24
 
 fn huddled_at(x: F64, offsets: [Offset; 5]) -> Flock {
-  var flock = new_flock()
-  for i, edit member in flock.members { member.bird.position.x = x + F64(offsets[i]) / 4.0 }
-  flock
+  Flock.placed(flat_shore(_ => false), offsets.map(offset => x + F64(offset) / 4.0))
 }
 
 // The last few put the sea out of sight.
@@ -189,14 +185,13 @@ fn Fort.middles(self) -> List<Int> {
 fn Fort.back(self) -> Int { foot + 9 * @count + @gaps[..@count - 1].sum() }
 fn Fort.shore(self, edge: Int) -> Shore { sloping_shore(@sea, edge, @middles()) }
 
-fn Fort.flock_behind(self, offsets: [Offset; 5]) -> Flock {
-  var flock = new_flock()
-  for i, edit member in flock.members {
-    member.bird.position.x = F64(up_from(@sea, @back() + offsets[i] / 3)) + 0.5
-    member.bird.position.y = member.bird.ground(@shore(0))
-  }
+// Each bird stands in the middle of a column that's so far inland.
+fn Fort.flock_on(self, shore: Shore, inland: [Int]) -> Flock {
+  Flock.placed(shore, inland.map(distance => F64(up_from(@sea, distance)) + 0.5))
+}
 
-  flock
+fn Fort.flock_behind(self, offsets: [Offset; 5]) -> Flock {
+  @flock_on(@shore(0), offsets.map(offset => @back() + offset / 3))
 }
 
 // How many columns short of the castles the water stops.
@@ -288,12 +283,8 @@ test "beside a calm sea, the flock spends under a quarter of its time walking on
   shift = beach_length - yard - fort.back()
   middles = fort.middles().map(middle => middle + shift)
   shore = sloping_shore(fort.sea, foot + shift - shortfall, middles)
-  var flock = new_flock(), frames_pacing = 0
-  for i, edit member in flock.members {
-    member.bird.position.x = F64(up_from(fort.sea, beach_length - offsets[i] / 3)) + 0.5
-    member.bird.position.y = member.bird.ground(shore)
-  }
-
+  var flock = fort.flock_on(shore, offsets.map(offset => beach_length - offset / 3))
+  var frames_pacing = 0
   for _ in 0..60 * 60 {
     flock.advance(shore, frame)
     for member in flock.members {
@@ -310,17 +301,6 @@ test "a bird whose looks keep falling at high water still finds out that there a
   fort = Fort { sea: :left, count: 1, gaps: [0, 0] }
   surf = Surf { shortfall: each(7, 10), run: each(46, 51), period: each(85, 87), phase: each(8, 9) }
   expect_to_follow_surf(fort, surf, [24, 7, 13, 24, 5])
-}
-
-// The boldest stands at this column, and the rest are in a row to its right.
-pub fn flock_from(column: Int, shore: Shore) -> Flock {
-  var flock = Flock(shore)
-  for i, edit member in flock.members {
-    member.bird.position.x = F64(column + 2 * i) + 0.5
-    member.bird.position.y = member.bird.ground(shore)
-  }
-
-  flock
 }
 
 // How many columns of water lie behind a castle, and how far inland a bird starts from the sea.
@@ -349,13 +329,8 @@ test "beside any calm sea, castles and pools, each bird feeds every minute if th
 ) {
   set_time_limit(120s)
   shore = fort.shore_with_puddles(foot - shortfall, puddles)
-  var flock = new_flock(), last_fed = [0; 5]
-  for i, edit member in flock.members {
-    inland = min(foot - shortfall + starts[i], beach_length)
-    member.bird.position.x = F64(up_from(fort.sea, inland)) + 0.5
-    member.bird.position.y = member.bird.ground(shore)
-  }
-
+  inland = starts.map(start => min(foot - shortfall + start, beach_length))
+  var flock = fort.flock_on(shore, inland), last_fed = [0; 5]
   has_sand = any column in 42..=201 {
     shore.is_dry_around(column, 5) and not shore.has_castle_near(column, 3)
   }
@@ -371,9 +346,7 @@ test "beside any calm sea, castles and pools, each bird feeds every minute if th
 
 test "birds that set off over a castle in a lump soon string out" {
   shore = sloping_shore(:left, 30, [foot + 4])
-  var flock = flock_from(160, shore)
-  start = flock.members[0].bird.position
-  for edit member in flock.members { member.bird.position = start }
+  var flock = Flock.placed(shore, [160.5; 5])
   for _ in 0..60 { flock.advance(shore, frame) }
   birds = flock.members.map(member => member.bird)
   expect birds.all(bird => bird.activity == :scouting) and not is_piled_up(birds)

@@ -1,5 +1,5 @@
 import test_tabs { becomes_true, css }
-import ./page { is_chosen, open_calm }
+import ./helpers/page { is_chosen, open_calm }
 
 with test_tabs
 

@@ -1,5 +1,5 @@
 import test_tabs { BrowserTab, css, wait }
-import ./page {
+import ./helpers/page {
   color_of_cell, hint_on, is_chosen, open_calm, open_small, picture, point_at_cell,
   shows_calm_strand, stuff_at,
 }

@@ -1,21 +1,11 @@
 import random
 import ./beach { Beach, Shape }
 import ./castle
+import ./helpers/seas { fit_to, level_of, sea_beside, sea_up_to }
 import ./liquid { units_per_cell }
-import ./sea { sea_up_to }
 import ./vector { Vector }
 
-fn cells_beside(beach: Beach) -> List<Bool> {
-  var sea = Sea(beach)
-  while sea.follow(beach) {}
-  sea.is_open
-}
-
 fn water_in(cells: [Int], first: Int, end: Int) -> Int { cells[first * rows..end * rows].sum() }
-
-fn level_of(cells: [Int], sea: Sea, column: Column) -> F64 {
-  F64(sea.floor_of(column)) + F64(water_in(cells, column, column + 1)) / F64(units_per_cell)
-}
 
 test "a new sea is already at rest, on every beach" {
   sea = Sea(Beach(each(Shape.all)))
@@ -24,7 +14,7 @@ test "a new sea is already at rest, on every beach" {
 }
 
 test "water that's heaped on one side of a sandbar comes to one level, with its droplets" {
-  var sea = sea_up_to(cells_beside(Beach(:sandbar)), x => if x < 88.0 { 45.0 } else { 12.0 })
+  var sea = sea_up_to(sea_beside(Beach(:sandbar)).is_open, x => if x < 88.0 { 45.0 } else { 12.0 })
   sea.condense(:water, [cell_at(60, 30), cell_at(60, 31)], Vector { x: 190.0, y: 55.0 })
   resting = resting_water(sea)
   expect resting.sum() == sea.water.sealed
@@ -33,7 +23,7 @@ test "water that's heaped on one side of a sandbar comes to one level, with its 
 
 test "a pool behind the island keeps its own water, and a dry hollow there stays dry" {
   level = each(0.0, 15.0, 33.0)
-  sea = sea_up_to(cells_beside(Beach(:island)), x => if x < 132.0 { 25.0 } else { level })
+  sea = sea_up_to(sea_beside(Beach(:island)).is_open, x => if x < 132.0 { 25.0 } else { level })
   resting = resting_water(sea)
   expect water_in(resting, 120, columns) == water_in(sea.water.cells, 120, columns)
   expect level_of(resting, sea, 60).is_near(25.0, 0.001)
@@ -41,7 +31,7 @@ test "a pool behind the island keeps its own water, and a dry hollow there stays
 
 test "water that's heaped above the island spills over it, from either side" {
   (full, other) = each((60, 195), (195, 60))
-  sea = sea_up_to(cells_beside(Beach(:island)), x => if (x < 132.0) == (full < 132) {
+  sea = sea_up_to(sea_beside(Beach(:island)).is_open, x => if (x < 132.0) == (full < 132) {
     42.0
   } else {
     0.0
@@ -55,7 +45,7 @@ test "water that's heaped above the island spills over it, from either side" {
 test "a pool behind a castle stands no higher than its wall" {
   var beach = Beach(:strand)
   beach.build(165)
-  sea = sea_up_to(cells_beside(beach), x => if x < 165.0 { 27.0 } else { 50.0 })
+  sea = sea_up_to(sea_beside(beach).is_open, x => if x < 165.0 { 27.0 } else { 50.0 })
   expect 39.0 < level_of(resting_water(sea), sea, 172) < beach.top_of(169)
 }
 
@@ -75,7 +65,7 @@ test "on any beach, resting water is all there, lies under the oil, and has no s
   }
 
   levels = List.filled_by(13, _ => 50.0 * rng.float())
-  sea = sea_up_to(cells_beside(beach), x => levels[column_at(x) / 16])
+  sea = sea_up_to(sea_beside(beach).is_open, x => levels[column_at(x) / 16])
   resting = resting_water(sea)
   expect resting.sum() == sea.water.sealed
   for cell, is_open in sea.is_open {
@@ -110,7 +100,7 @@ test "a dune holds back a sea that's four cells lower, or five with castles abou
 
   // The solid cells are those that the bottle was sealed with.
   var sealed = Sea(Beach(:strand))
-  while sealed.follow(beach) {}
+  fit_to(edit sealed, beach)
   sea = sea_up_to(sealed.is_open, x => if x < F64(brow) { level } else { -10.0 })
 
   // A dune's flat top may have the faint edge of the sea on it.

@@ -1,12 +1,11 @@
 import ./beach { Beach, Shape }
-import ./helpers { flat_shore }
-import ./sea { sea_up_to }
+import ./helpers/seas { build_castle, sea_up_to }
+import ./helpers/shores { flat_shore }
 
 // The sea is on the left of a castle at column 165, and a pool stands this high on its right.
 fn with_pool(level: F64) -> (Sea, Beach) {
-  var beach = Beach(:strand), sea = Sea(beach)
-  beach.build(165)
-  while sea.follow(beach) {}
+  var sea = Sea(Beach(:strand))
+  beach = build_castle(edit sea, 165)
   (sea_up_to(sea.is_open, x => if x < 165.0 { 27.0 } else { level }), beach)
 }
 

@@ -1,12 +1,12 @@
 import test_tabs { BrowserTab, css, wait }
 import ./beach { Beach }
-import ./page {
+import ./helpers/page {
   build_castles, color_of_cell, figures_of, figures_on, hint_on, open_calm, open_small,
   press_column,
 }
 import ./scene { Handling, Scene }
-import ./world
 import ./sea { Sea }
+import ./world
 
 with test_tabs
 

@@ -35,12 +35,14 @@ pub fn Sea.new(beach: Beach) -> Sea {
     glass.holds(cell) and center_of(cell).y > bed_under(beach, cell / rows)
   })
 
-  water = List.filled_by(cell_count, cell => if is_open[cell] {
-    calm_water(cell % rows, sea_level)
-  } else {
-    0
-  })
+  Sea.filled(is_open, List.filled_by(cell_count, cell => calm_water(cell % rows, sea_level)))
+}
 
+// Each open cell has so many units of water, and is topped up with oil.
+pub fn Sea.filled(take is_open: List<Bool>, water_in: [Int]) -> Sea {
+  require is_open.size == cell_count, water_in.size == cell_count
+
+  water = List.filled_by(cell_count, cell => if is_open[cell] { water_in[cell] } else { 0 })
   oil = List.filled_by(cell_count, cell => if is_open[cell] {
     units_per_cell - water[cell]
   } else {

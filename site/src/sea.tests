@@ -1,7 +1,7 @@
 import ./beach { Shape }
 import ./boundary { Boundary }
 import ./current { Current }
-import ./helpers { face_slope, level_at }
+import ./helpers/seas { build_castle, face_slope, fit_to, level_of, sea_up_to }
 import ./spray
 
 const deep = cell_at(60, 10)
@@ -30,7 +30,7 @@ test "nothing can be poured into the sand" {
 test "the cells of sand follow the beach into a new shape" {
   var sea = Sea(Beach(:strand))
   beach = Beach(each(Shape.sandbar, Shape.island))
-  while sea.follow(beach) {}
+  fit_to(edit sea, beach)
   for column in 80..197 {
     expect F64(sea.floor_of(column)).is_near(beach.heights[column] - 1.4, 0.75)
   }
@@ -41,7 +41,7 @@ test "heaping all the sand at one end takes none from the glass" {
   finger = Vector { x: each(75.0, 140.0, 200.0), y: 60.0 }
   for _ in 0..400 {
     beach.pull_toward(finger)
-    while sea.follow(beach) {}
+    fit_to(edit sea, beach)
   }
 
   for cell, is_open in sea.is_open { expect not is_open or glass.holds(cell) }
@@ -50,30 +50,9 @@ test "heaping all the sand at one end takes none from the glass" {
 test "moving the sand leaves each column with the water that it had" {
   var sea = Sea(Beach(:strand))
   before = sea.water.cells.chunks(rows).map(column => column.sum())
-  while sea.follow(Beach(:bank)) {}
+  fit_to(edit sea, Beach(:bank))
   expect sea.water.cells.chunks(rows).map(column => column.sum()) == before
   expect sea.wetness(cell_at(100, 4)) == 1.0
-}
-
-// A sea at rest, whose surface has this height at each place along the bottle.
-pub fn sea_up_to(is_open: List<Bool>, level: fn(F64) -> F64) -> Sea {
-  water = List.filled_by(cell_count, cell => {
-    center = center_of(cell)
-    share = 1.0 / (1.0 + ((center.y - level(center.x)) / boundary_thickness).exp())
-    if is_open[cell] {
-      (share * F64(units_per_cell)).round().to_int_clamped(0, units_per_cell)
-    } else {
-      0
-    }
-  })
-
-  oil = List.filled_by(cell_count, cell => if is_open[cell] {
-    units_per_cell - water[cell]
-  } else {
-    0
-  })
-
-  Sea { is_open, water: Liquid(water), oil: Liquid(oil) }
 }
 
 test "a level sea sheds no droplet, on any beach and wherever in a cell its surface lies" {
@@ -104,7 +83,7 @@ fn wave_from_hump(is_open: List<Bool>) -> Wave {
     current.advance(boundary.wetness, Vector { y: -0.005 })
     boundary.carry(edit sea, current)
     boundary.measure(sea)
-    wave.height = max(wave.height, level_at(sea, 138) - sea_level)
+    wave.height = max(wave.height, level_of(sea.water.cells, sea, 138) - sea_level)
     wave.steepness = max(wave.steepness, face_slope(sea, 138))
   }
 
@@ -123,16 +102,15 @@ test "a wave is taller and steeper on the slope than the same wave in a bottle w
 }
 
 test "a castle's columns are solid to its top and no further, until it's levelled" {
-  var beach = Beach(:strand), sea = Sea(beach)
-  beach.build(165)
-  while sea.follow(beach) {}
+  var sea = Sea(Beach(:strand))
+  var beach = build_castle(edit sea, 165)
 
   // Its top is at 40.3.
   for column in 161..=169 { expect sea.floor_of(column) == 41 }
   expect sea.floor_of(160) < 31 and sea.floor_of(170) < 34
 
   beach.level_all()
-  while sea.follow(beach) {}
+  fit_to(edit sea, beach)
   for column in 80..197 {
     expect F64(sea.floor_of(column)).is_near(beach.heights[column] - 1.4, 0.75)
   }

@@ -1,4 +1,5 @@
-import ./helpers { flat_shore, with_castle, with_dune }
+import ./helpers/seas { build_castle }
+import ./helpers/shores { flat_shore, with_castle, with_dune }
 import ./vector { Vector }
 
 const eye = 130
@@ -91,12 +92,11 @@ test "the nearest dry sand has room on both sides" {
 }
 
 test "a castle hides the sea from an eye behind it, but not from one on top" {
-  var beach = Beach(:strand), sea = Sea(beach)
-  open = Shore.survey(sea, beach)
+  var sea = Sea(Beach(:strand))
+  open = Shore.survey(sea, Beach(:strand))
   expect open.front_seen(174, open.spots[174].sand + 40, :left)?.column == 147
 
-  beach.build(165)
-  while sea.follow(beach) {}
+  beach = build_castle(edit sea, 165)
   shore = Shore.survey(sea, beach)
   expect shore.front_seen(174, shore.spots[174].sand + 40, :left) is none
   expect shore.spots[161].sand == 403 and shore.front_seen(161, 443, :left) is not none

@@ -1,3 +1,4 @@
+import ./helpers/seas { build_castle }
 import ./sea { sea_level }
 
 const down = Vector { y: -1.0 }
@@ -78,17 +79,10 @@ test "an old droplet of oil that touches the sea bed still rises to the oil" {
   expect gainers.size == 1 and center_of(gainers[0]).y > sea_level
 }
 
-// It stands on columns 171 to 179, with its top at 43.5.
-fn build_castle(edit sea: Sea) -> Beach {
-  var beach = Beach(:strand)
-  beach.build(175)
-  while sea.follow(beach) {}
-  beach
-}
-
+// In these tests the castle stands on columns 171 to 179, with its top at 43.5.
 test "a droplet that rolls down to a castle stops at its wall, and in the end makes a pool" {
   var sea = sea_with_wisps(cell_at(190, 46)), last = Vector {}
-  beach = build_castle(edit sea)
+  beach = build_castle(edit sea, 175)
   current = Current(sea.is_open)
   while sea.water.droplets.first() is some(droplet) {
     expect droplet.position.x - droplet.radius() > 179.999
@@ -101,7 +95,7 @@ test "a droplet that rolls down to a castle stops at its wall, and in the end ma
 
 test "a droplet that's where a castle is built is lifted onto it, and rolls home" {
   var sea = sea_with_wisps(cell_at(176, 40)), steps = 0
-  beach = build_castle(edit sea)
+  beach = build_castle(edit sea, 175)
   current = Current(sea.is_open)
   drift(edit sea, :water, current, beach, down)
   while sea.water.droplets.first() is some(droplet) {
@@ -115,7 +109,7 @@ test "a droplet that's where a castle is built is lifted onto it, and rolls home
 
 test "an old droplet that lies on a castle melts into the cell above it" {
   var sea = sea_with_old_droplet(:water, Vector { x: 175.5, y: 43.6 })
-  beach = build_castle(edit sea)
+  beach = build_castle(edit sea, 175)
   drift(edit sea, :water, Current(sea.is_open), beach, down)
   expect sea.water.droplets.is_empty() and sea.water.cells[cell_at(175, 44)] == 3000
 }

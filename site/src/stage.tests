@@ -1,8 +1,8 @@
 import test_tabs { BrowserTab, TestColor, css, wait }
 import ./camera { Camera, in_room, whole_bottle }
+import ./helpers/page { build_castles, color_of_cell, is_chosen, open_calm, picture }
 import ./motion { Pose }
 import ./vector { Vector }
-import ./page { build_castles, color_of_cell, is_chosen, open_calm, picture }
 
 with test_tabs
 

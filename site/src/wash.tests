@@ -1,11 +1,11 @@
 import ./grid { cell_count, rows }
+import ./helpers/seas { build_castle }
 import ./vector { Vector }
 
 // Its walls are at columns 161 and 169, with their feet in rows 31 and 34. Row 40 has its top.
 fn sea_with_castle() -> (Beach, Sea) {
-  var beach = Beach(:strand), sea = Sea(beach)
-  beach.build(165)
-  while sea.follow(beach) {}
+  var sea = Sea(Beach(:strand))
+  beach = build_castle(edit sea, 165)
   (beach, sea)
 }
 

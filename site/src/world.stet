@@ -34,11 +34,11 @@ const weight_of_water = 0.005
 const fallen_flag_time = 3.0
 
 pub unique type World {
-  sea: Sea,
-  beach: Beach,
+  pub readonly sea: Sea,
+  pub readonly beach: Beach,
+  pub readonly flock: Flock,
   boundary: Boundary,
   current: Current,
-  flock: Flock,
   foam: Foam = Foam(),
   motion: Motion = Motion(),
   fallen_flags: List<FallenFlag> = [],
@@ -73,8 +73,17 @@ pub unique type World {
 export fn new_world() -> World {
   beach = Beach(:strand)
   sea = Sea(beach)
+  flock = Flock(Shore.survey(sea, beach))
+  World(sea, beach, flock)
+}
+
+// A level bottle with these in it, and no current.
+pub fn World.new(take sea: Sea, take beach: Beach, take flock: Flock) -> World {
+  proved require flock.shore.describes(sea, beach) and sea.has_walls_of(beach)
+  proved require sea.has_no_droplets() and beach.castles.size <= 3
+
   (boundary, current) = (Boundary(sea), Current(sea.is_open))
-  World { flock: Flock(Shore.survey(sea, beach)), boundary, current, sea, beach }
+  World { sea, beach, flock, boundary, current }
 }
 
 fn World.disturb(edit self) { @stillness = Stillness() }

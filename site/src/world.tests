@@ -1,63 +1,17 @@
 import random
 import ./bird { Activity, Bird }
-import ./flock { Member, flock_from }
+import ./flock { Member }
 import ./glass
 import ./grid { cell_at, center_of, column_at }
-import ./helpers {
-  expect_no_dithering, face_slope, has_pair_within, is_chasing_out, is_piled_up, is_under_water,
+import ./helpers/birds { expect_no_dithering, has_pair_within, is_chasing_out, is_piled_up }
+import ./helpers/scenes {
+  droplets_in, expect_diners_are_dry, expect_droplets_in_view, expect_same_amounts,
+  expect_survey_matches_edges, is_inside_edges, is_under_water, waterline,
 }
+import ./helpers/seas { face_slope, sea_beside, sea_up_to }
+import ./helpers/worlds { follow_birds, frame, play, wait, with_castles }
 import ./motion { Pose, Swell }
-import ./sea { sea_up_to }
 import ./shore { Side }
-
-const frame = 1.0 / 60.0
-
-pub fn play(edit world: World, handling: Handling, seconds: Int, watch: fn(Scene)) {
-  for _ in 0..seconds * 60 {
-    world.advance(handling, frame)
-    watch(world.scene())
-  }
-}
-
-pub fn waterline(scene: Scene) -> Int {
-  scene.shore.spots.find_last_where(spot => spot.is_covered) else 0
-}
-
-pub fn droplets_in(scene: Scene) -> Int { scene.water.droplets + scene.oil.droplets }
-
-// A bill is drawn 3.7 cells from the feet, so its tip can be over the fourth column. That may have
-// a castle, whose inside the water's edges say nothing about.
-pub fn expect_diners_are_dry(scene: Scene) {
-  for member in scene.members {
-    if member.bird.activity != :feeding { continue }
-    for column in member.bird.column() - 4..=member.bird.column() + 4 {
-      expect not is_under_water(scene, Vector {
-        x: F64(column) + 0.51,
-        y: scene.ground[column] + 0.6,
-      })
-    }
-  }
-}
-
-// An edge goes right through the center of a cell that's exactly half water.
-fn is_inside_edges(scene: Scene, center: Vector) -> Bool {
-  is_under_water(scene, center) or scene.water_edges.any(edge => edge.has(center))
-}
-
-// Sand that's drawn under more than a film of water is covered, and sand that's covered has water
-// drawn in one of its six cells.
-pub fn expect_survey_matches_edges(scene: Scene) {
-  for column in 42..205 {
-    (x, sand) = (F64(column) + 0.5, scene.ground[column])
-    if scene.shore.is_covered(column) {
-      expect any row in 0..6 {
-        is_inside_edges(scene, Vector { x, y: sand.floor() + F64(row) + 0.5 })
-      }
-    } else {
-      expect not is_under_water(scene, Vector { x, y: sand + 0.6 })
-    }
-  }
-}
 
 test "the cradle sends surf up the beach, and the birds chase it, feed and run" {
   set_time_limit(240s)
@@ -144,17 +98,6 @@ test "layers that slide past each other curl over, and layers at rest don't" {
   expect has_overhang(world) == is_nudged
 }
 
-// The sand is painted over the droplets, and the glass cuts them off.
-pub fn expect_droplets_in_view(scene: Scene) {
-  for droplet in scene.water_droplets + scene.oil_droplets {
-    (x, y) = (droplet.position.x, droplet.position.y)
-    expect glass.cork < x < glass.base and glass.bottom_at(x) < y < glass.top_at(x)
-
-    // The steepest sand is this much lower at a column's edge than at its middle.
-    expect y + droplet.radius() > scene.sand[column_at(x)] - 0.4
-  }
-}
-
 test "through rough handling, the counts hold and no bird is drawn feeding under water" {
   set_time_limit(240s)
   var world = new_world(), rng = random.new(each(1, 2))
@@ -207,18 +150,6 @@ test "the birds don't dither in the surf, or when their beach sinks between two 
   }
 
   for i in 0..5 { expect_no_dithering(flocks.map(members => members[i].bird)) }
-}
-
-pub fn wait(edit world: World, handling: Handling, seconds: Int) {
-  for _ in 0..seconds * 60 { world.advance(handling, frame) }
-}
-
-// The birds at each step of the next few seconds.
-pub fn follow_birds(edit world: World, swell: Swell, seconds: Int) -> List<List<Bird>> {
-  List.filled_by(seconds * 120, _ => {
-    world.advance(Handling { swell }, step_time)
-    world.flock.members.map(member => member.bird)
-  })
 }
 
 fn share_spent(steps: [List<Bird>], activity: Activity) -> F64 {
@@ -285,21 +216,10 @@ test "the world keeps time at any frame rate, and skips a long gap" {
   expect world.scene().seconds < 0.55
 }
 
-pub fn with_castles(middles: [Int]) -> World {
-  var world = new_world()
-  for middle in middles { expect world.build(middle) is none }
-  world
-}
-
 fn middles_of(world: World) -> List<Int> { world.beach.castles.map(castle => castle.middle) }
 
 fn is_whole(world: World) -> Bool {
   world.beach.castles.all(castle => castle.grains == castle.built)
-}
-
-pub fn expect_same_amounts(scene: Scene) {
-  expect scene.water.total() == 26_183_508 and scene.oil.total() == 71_856_492
-  expect scene.ground[42..206].sum().is_near(3200.0, 0.001)
 }
 
 // This goes by the heights that are drawn, and not by which cells are solid.
@@ -486,10 +406,8 @@ test "a castle that stands in still water loses nothing" {
   set_time_limit(240s)
   var beach = Beach(:strand)
   beach.build(128)
-  var sea = Sea(beach)
-  while sea.follow(beach) {}
-  (boundary, current) = (Boundary(sea), Current(sea.is_open))
-  var world = World { flock: Flock(Shore.survey(sea, beach)), boundary, current, sea, beach }
+  sea = sea_beside(beach)
+  var world = World(sea, beach, Flock(Shore.survey(sea, beach)))
 
   // Making room for it stirs the sea a little.
   wait(edit world, Handling {}, 20)
@@ -722,8 +640,7 @@ fn behind_puddle(place: Int, most_columns: Int, has_castle: Bool) -> World? {
     for _ in 0..12 { beach.pull_toward(finger) }
   }
 
-  var sea = Sea(beach), brow = place - 1
-  while sea.follow(beach) {}
+  var sea = sea_beside(beach), brow = place - 1
   while beach.top_of(brow) <= beach.top_of(brow - 1) { brow -= 1 }
   var level = beach.top_of(brow)
   loop {
@@ -732,8 +649,7 @@ fn behind_puddle(place: Int, most_columns: Int, has_castle: Bool) -> World? {
     width = shore.spots[brow..].count(spot => spot.is_covered)
     if width == 0 { return none }
     if width <= most_columns {
-      (boundary, current) = (Boundary(sea), Current(sea.is_open))
-      return World { flock: flock_from(192, shore), boundary, current, sea, beach }
+      return World(sea, beach, Flock.placed(shore, [192.5, 194.5, 196.5, 198.5, 200.5]))
     }
 
     level -= 0.1

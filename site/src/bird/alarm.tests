@@ -1,6 +1,7 @@
 import ../beach { Beach }
 import ../grid { cell_at, cell_under }
-import ../helpers { flat_shore, with_dune }
+import ../helpers/shores { flat_shore, with_dune }
+import ../helpers/worlds { frame }
 import ../sea { Sea }
 
 // A wave comes in at 20 columns a second, from 50 columns away. Returns how near it gets before the

@@ -1,4 +1,5 @@
-import ../helpers { with_castle }
+import ../helpers/shores { with_castle }
+import ../helpers/worlds { frame }
 
 test "a bird on a castle stays there to watch a wave that's coming" {
   var bird = Bird { ..bird_at(146.5, wick), left: Lookout { speed: 12.0 } }

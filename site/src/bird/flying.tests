@@ -1,4 +1,5 @@
-import ../helpers { flat_shore }
+import ../helpers/shores { flat_shore }
+import ../helpers/worlds { frame }
 
 test "a bird that's caught flies to dry sand and lands" {
   var bird = bird_at(110.0, bold)

@@ -1,4 +1,5 @@
-import ../helpers { flat_shore, with_castle }
+import ../helpers/shores { flat_shore, with_castle }
+import ../helpers/worlds { frame }
 
 // Returns the seconds until it first feeds, and whether it flew.
 fn search_for_food(edit bird: Bird, shore: Shore) -> (Int, Bool) {

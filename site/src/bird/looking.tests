@@ -1,4 +1,5 @@
-import ../helpers { with_dune }
+import ../helpers/shores { with_dune }
+import ../helpers/worlds { frame }
 
 test "a bird doesn't run from water that a dune hides" {
   var hidden = bird_at(110.5, timid), exposed = bird_at(110.5, timid)

@@ -1,4 +1,5 @@
-import ../helpers { flat_shore, with_castle, with_dune }
+import ../helpers/shores { flat_shore, with_castle, with_dune }
+import ../helpers/worlds { frame }
 
 test "a bird that has seen a puddle behind a castle doesn't make for it again once it's hidden" {
   shore = with_castle(flat_shore(column => column <= 110 or 155 <= column <= 160), 150)

@@ -1,4 +1,5 @@
-import ../helpers { flat_shore, with_castle, with_dune }
+import ../helpers/shores { flat_shore, with_castle, with_dune }
+import ../helpers/worlds { frame }
 
 test "a bird chases a wave as it goes out, and feeds where it was" {
   var bird = bird_at(160.0, bold)

@@ -1,4 +1,5 @@
-import ../helpers { expect_no_dithering, flat_shore, with_castle }
+import ../helpers/birds { expect_no_dithering }
+import ../helpers/shores { flat_shore, with_castle }
 import ../shore { Spot }
 
 // Speeds are in columns a second, toward the bird. An edge wobbles by a few columns as it moves.

@@ -1,5 +1,5 @@
 import test_tabs { BrowserTab, wait }
-import ../page { build_castles, color_of_cell, in_hex, open_calm, point_at_cell, stuff_at }
+import ../helpers/page { build_castles, color_of_cell, in_hex, open_calm, point_at_cell, stuff_at }
 
 with test_tabs
 

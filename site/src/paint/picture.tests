@@ -3,12 +3,12 @@
 import test_tabs { BrowserTab, TestColor, wait }
 import ../flock { Name }
 import ../glass
-import ../helpers { is_under_water }
-import ../liquid { Droplet }
-import ../motion { Swell }
-import ../page {
+import ../helpers/page {
   color_of_cell, figures_of, figures_on, in_hex, open_calm, open_small, point_at_cell,
 }
+import ../helpers/scenes { is_under_water }
+import ../liquid { Droplet }
+import ../motion { Swell }
 import ../scene { Handling }
 import ../shore { Side }
 import ../world { World }

@@ -1,9 +1,9 @@
-// Helpers for the tests that open the page.
+// Ways to open the page, to press on its picture, and to read it back.
 import test_tabs { BrowserTab, TestColor, css, open_blank_tab, wait }
-import ./camera { Camera, in_room, whole_bottle }
-import ./motion { Pose }
-import ./scene { Scene }
-import ./vector { Vector }
+import ../camera { Camera, in_room, whole_bottle }
+import ../motion { Pose }
+import ../scene { Scene }
+import ../vector { Vector }
 
 pub const picture = css("#bottle")
 
