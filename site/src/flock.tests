@@ -172,6 +172,10 @@ test "a bird doesn't trek past every castle for a place to feed, when there's on
   expect_to_feed_among_castles([8, 14, 15], [0; 5])
 }
 
+test "a bird that glimpses a calm sea as it hops at a wall doesn't keep hopping there unfed" {
+  expect_to_feed_among_castles([0, 6], [0; 5])
+}
+
 // From one to three castles on a sloping beach. The first one's foot is 90 columns inland.
 data Fort { sea: Side, count: Castles, gaps: [Gap; 2] }
 
@@ -266,8 +270,18 @@ test "a bird sets off over castles that reach further than it can see" {
   expect_to_follow_surf(fort, Surf { shortfall: 6, run: 50, period: 78, phase: 7 }, [24; 5])
 }
 
-test "a bird that glimpses a calm sea as it hops at a wall doesn't keep hopping there unfed" {
-  expect_to_feed_among_castles([0, 6], [0; 5])
+test "a bird whose looks keep falling at high water still finds out that there are waves" {
+  fort = Fort { sea: :left, count: 1, gaps: [0, 0] }
+  surf = Surf { shortfall: each(7, 10), run: each(46, 51), period: each(85, 87), phase: each(8, 9) }
+  expect_to_follow_surf(fort, surf, [24, 7, 13, 24, 5])
+}
+
+test "birds that set off over a castle in a lump soon string out" {
+  shore = sloping_shore(:left, 30, [foot + 4])
+  var flock = Flock.placed(shore, [160.5; 5])
+  for _ in 0..60 { flock.advance(shore, frame) }
+  birds = flock.members.map(member => member.bird)
+  expect birds.all(bird => bird.activity == :scouting) and not is_piled_up(birds)
 }
 
 // How many columns of beach there are behind the last castle.
@@ -295,12 +309,6 @@ test "beside a calm sea, the flock spends under a quarter of its time walking on
   }
 
   expect 4 * frames_pacing < 5 * 60 * 60
-}
-
-test "a bird whose looks keep falling at high water still finds out that there are waves" {
-  fort = Fort { sea: :left, count: 1, gaps: [0, 0] }
-  surf = Surf { shortfall: each(7, 10), run: each(46, 51), period: each(85, 87), phase: each(8, 9) }
-  expect_to_follow_surf(fort, surf, [24, 7, 13, 24, 5])
 }
 
 // How many columns of water lie behind a castle, and how far inland a bird starts from the sea.
@@ -342,12 +350,4 @@ test "beside any calm sea, castles and pools, each bird feeds every minute if th
       expect tick - last_fed[i] < 60 * 60 or not has_sand
     }
   }
-}
-
-test "birds that set off over a castle in a lump soon string out" {
-  shore = sloping_shore(:left, 30, [foot + 4])
-  var flock = Flock.placed(shore, [160.5; 5])
-  for _ in 0..60 { flock.advance(shore, frame) }
-  birds = flock.members.map(member => member.bird)
-  expect birds.all(bird => bird.activity == :scouting) and not is_piled_up(birds)
 }

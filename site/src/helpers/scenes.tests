@@ -75,3 +75,33 @@ pub fn expect_same_amounts(scene: Scene) {
   expect scene.water.total() == 26_183_508 and scene.oil.total() == 71_856_492
   expect scene.ground[42..206].sum().is_near(3200.0, 0.001)
 }
+
+pub fn expect_same_sand(scene: Scene, before: Scene) {
+  expect scene.ground == before.ground and scene.most_waves == before.most_waves
+  expect scene.castles.map(castle => (castle.grains, castle.waves))
+    == before.castles.map(castle => (castle.grains, castle.waves))
+}
+
+// Glitter is smaller than any foam.
+pub fn expect_level_and_clear(scene: Scene) {
+  expect scene.pose.tilt.abs() < 0.0001 and scene.pose.offset.length() < 0.001
+  expect droplets_in(scene) == 0 and scene.flecks.all(fleck => fleck.size < 0.12)
+}
+
+// The height of the water's surface at each place where it's drawn above the ground.
+pub fn surface_of(scene: Scene) -> List<Vector> {
+  scene.water_edges.flat_map(edge => edge).filter(point => {
+    column = column_at(point.x)
+    3 < column < 204
+      and every near in column - 1..=column + 1 { point.y > scene.ground[near] + 0.5 }
+  })
+}
+
+// Water that's side by side is at one height, and none is drawn above any other.
+pub fn expect_flat(scene: Scene) {
+  surface = surface_of(scene).sorted_by(point => column_at(point.x))
+  expect surface.size > 30
+  for i in 1..surface.size {
+    if surface[i].x - surface[i - 1].x < 1.5 { expect surface[i].y.is_near(surface[i - 1].y, 0.01) }
+  }
+}

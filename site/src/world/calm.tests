@@ -1,46 +1,18 @@
+// What a press of Calm does, and what ends it.
 import random
-import ./beach { Beach, Shape }
-import ./grid { column_at }
-import ./helpers/birds { is_chasing_out }
-import ./helpers/scenes {
-  droplets_in, expect_diners_are_dry, expect_droplets_in_view, expect_same_amounts,
-  expect_survey_matches_edges, is_under_water, waterline,
+import ../beach { Beach, Shape }
+import ../helpers/birds { is_chasing_out }
+import ../helpers/scenes {
+  droplets_in, expect_diners_are_dry, expect_droplets_in_view, expect_flat, expect_level_and_clear,
+  expect_same_amounts, expect_same_sand, expect_survey_matches_edges, waterline,
 }
-import ./helpers/worlds { follow_birds, play, wait, with_castles }
-import ./motion { Pose, Swell }
-import ./scene { Handling, Scene }
-import ./vector { Vector }
-import ./world { World, new_world }
-
-// The page opens with a nudge, unless the device asks for less motion.
-fn after_opening(swell: Swell, seconds: Int) -> World {
-  var world = new_world()
-  world.nudge()
-  wait(edit world, Handling { swell }, seconds)
-  world
+import ../helpers/worlds {
+  after_opening, calm_for_two_seconds, expect_calm_strand, frame, play, wait, with_castles,
 }
-
-fn calm_for_two_seconds(edit world: World) {
-  world.calm_down()
-  play(edit world, Handling {}, 2, scene => expect_same_amounts(scene))
-}
-
-// Glitter is smaller than any foam.
-fn expect_level_and_clear(scene: Scene) {
-  expect scene.pose.tilt.abs() < 0.0001 and scene.pose.offset.length() < 0.001
-  expect droplets_in(scene) == 0 and scene.flecks.all(fleck => fleck.size < 0.12)
-}
-
-fn expect_calm_strand(edit world: World, seconds: Int) {
-  opening = new_world().scene()
-  for _ in 0..=seconds {
-    scene = world.scene()
-    expect_level_and_clear(scene)
-    expect waterline(scene) == 147 and scene.sand == opening.sand
-    expect scene.water_edges == opening.water_edges and scene.water_colors == opening.water_colors
-    wait(edit world, Handling {}, 1)
-  }
-}
+import ../motion { Pose }
+import ../scene { Handling }
+import ../vector { Vector }
+import ../world { World, new_world }
 
 test "two seconds after Calm, the surf is the very sea that a still page opens with, and stays so" {
   set_time_limit(240s)
@@ -108,30 +80,6 @@ test "pressing Calm again doesn't put off the calm" {
   expect_calm_strand(edit world, 0)
 }
 
-// The height of the water's surface at each place where it's drawn above the ground.
-fn surface_of(scene: Scene) -> List<Vector> {
-  scene.water_edges.flat_map(edge => edge).filter(point => {
-    column = column_at(point.x)
-    3 < column < 204
-      and every near in column - 1..=column + 1 { point.y > scene.ground[near] + 0.5 }
-  })
-}
-
-// Water that's side by side is at one height, and none is drawn above any other.
-fn expect_flat(scene: Scene) {
-  surface = surface_of(scene).sorted_by(point => column_at(point.x))
-  expect surface.size > 30
-  for i in 1..surface.size {
-    if surface[i].x - surface[i - 1].x < 1.5 { expect surface[i].y.is_near(surface[i - 1].y, 0.01) }
-  }
-}
-
-fn expect_same_sand(scene: Scene, before: Scene) {
-  expect scene.ground == before.ground and scene.most_waves == before.most_waves
-  expect scene.castles.map(castle => (castle.grains, castle.waves))
-    == before.castles.map(castle => (castle.grains, castle.waves))
-}
-
 // A beach that's been shaped and built on at random, in a storm that may have been shaken too.
 fn tossed_about(seed: Int) -> World {
   var world = new_world(), rng = random.new(seed)
@@ -175,7 +123,7 @@ test "Calm works on any beach, moves no sand, wears no castle, and lasts" {
 fn rock_until_worn(edit world: World) {
   before = world.scene().castles[0].grains
   while world.scene().castles[0].grains == before {
-    world.advance(Handling { swell: :surf }, 1.0 / 60.0)
+    world.advance(Handling { swell: :surf }, frame)
   }
 }
 
@@ -195,7 +143,7 @@ fn finish_sliding(edit world: World) -> List<F64> {
   var sand = List<F64>()
   while world.scene().sand != sand {
     sand = world.scene().sand
-    world.advance(Handling {}, 1.0 / 60.0)
+    world.advance(Handling {}, frame)
   }
 
   sand
@@ -233,7 +181,7 @@ test "whatever is done to the bottle sets a calmed sea moving, or one that's sti
   set_time_limit(600s)
   var world = after_opening(:surf, 4)
   world.calm_down()
-  for _ in 0..each(20, 120) { world.advance(Handling {}, 1.0 / 60.0) }
+  for _ in 0..each(20, 120) { world.advance(Handling {}, frame) }
   var handling = Handling {}
   match each(Touch.all) {
     :tip => handling.held = Pose { tilt: 0.2 }
@@ -259,97 +207,4 @@ test "a castle that's refused doesn't cut the calming short" {
   expect world.build(100) == :under_water
   wait(edit world, Handling {}, 1)
   expect_calm_strand(edit world, 0)
-}
-
-test "with Still and no Calm, the waves die away slowly" {
-  set_time_limit(240s)
-  var world = after_opening(:surf, 10), edges = Set<Int>()
-  wait(edit world, Handling {}, 5)
-  play(edit world, Handling {}, 5, scene => _ = edges.add(waterline(scene)))
-  expect edges.size > 5
-}
-
-test "once the surf at a castle has been calmed, every bird feeds in every minute" {
-  set_time_limit(600s)
-  (middle, swell, seconds) = each((158, Swell.surf, 23), (175, Swell.storm, 17))
-  var world = with_castles([middle])
-  wait(edit world, Handling { swell }, seconds)
-  world.calm_down()
-  wait(edit world, Handling {}, 20)
-  for _ in 0..2 {
-    steps = follow_birds(edit world, :still, 60)
-    expect every i in 0..5 { steps.any(birds => birds[i].activity == :feeding) }
-  }
-}
-
-// It's watched from three minutes until five.
-fn expect_to_come_to_rest(edit world: World) {
-  wait(edit world, Handling {}, 180)
-  rested = world.scene()
-  for _ in 0..120 {
-    scene = world.scene()
-    expect droplets_in(scene) == 0
-    expect_same_amounts(scene)
-    expect_same_sand(scene, rested)
-    wait(edit world, Handling {}, 1)
-  }
-}
-
-test "three minutes after Still, a castle or its mound has no droplets by it, and isn't wearing" {
-  set_time_limit(600s)
-  (middle, swell, seconds, standing) =
-    each((160, Swell.surf, 15, 1), (165, Swell.storm, 6, 0), (170, Swell.surf, 35, 1))
-  var world = with_castles([middle])
-  wait(edit world, Handling { swell }, seconds)
-  expect_to_come_to_rest(edit world)
-  expect world.scene().castles.size == standing
-}
-
-// Presses at this place and height 25 fourteen times, for a tenth of a second each.
-fn with_hollow(x: F64) -> World {
-  var world = new_world()
-  for _ in 0..14 {
-    for _ in 0..6 {
-      world.advance(Handling { finger: Vector { x, y: 25.0 } }, 1.0 / 60.0)
-    }
-
-    wait(edit world, Handling {}, 3)
-  }
-
-  world
-}
-
-test "three minutes after a hollow is dug behind a low dune, the sea is shedding no droplets" {
-  set_time_limit(600s)
-  var world = with_hollow(172.0)
-  expect_to_come_to_rest(edit world)
-
-  // That dune is under three cells above the sea, and the hollow has filled where it can be seen.
-  expect is_under_water(world.scene(), Vector { x: 169.5, y: world.scene().sand[169] + 1.0 })
-  expect_flat(world.scene())
-}
-
-test "on the strand, a dune three cells above the sea keeps a hollow dry, with Calm or without" {
-  set_time_limit(600s)
-  var world = with_hollow(176.0)
-  if each(false, true) { world.calm_down() }
-  wait(edit world, Handling {}, 145)
-  scene = world.scene()
-  level = surface_of(scene).first_where(point => point.x < 100.0)?.y else panic("there's a sea")
-  expect 3.0 <= (scene.sand[145..170].max() else 0.0) - level < 3.2
-    and scene.sand[174] < level - 2.0
-  expect waterline(scene) < 150 and droplets_in(scene) == 0
-}
-
-test "a storm has died away before the bottle rests, and Calm or a touch still works on it then" {
-  set_time_limit(600s)
-  var world = after_opening(:storm, 20), edges = Set<Int>()
-  wait(edit world, Handling {}, 115)
-  play(edit world, Handling {}, 6, scene => _ = edges.add(waterline(scene)))
-  expect edges.all(edge => (edge - 147).abs() <= 2)
-  calm_for_two_seconds(edit world)
-  expect_calm_strand(edit world, 0)
-  wait(edit world, Handling { swell: :surf }, 3)
-  wait(edit world, Handling {}, 1)
-  expect waterline(world.scene()) > 155
 }
