@@ -1,8 +1,8 @@
 import test_tabs { BrowserTab, css, wait }
 import ./beach { Beach }
 import ./helpers/page {
-  build_castles, color_of_cell, figures_of, figures_on, hint_on, open_calm, open_small,
-  press_column,
+  build_castles, color_of_cell, droplets_on, figures_of, figures_on, hint_on, is_bluish, open_calm,
+  open_small, press_column,
 }
 import ./scene { Handling, Scene }
 import ./sea { Sea }
@@ -18,7 +18,7 @@ test "the counts are those of a new bottle, and a shake and a new beach don't ch
   sealed = [sea.water, sea.oil].map(liquid => "{liquid.cells.sum().with_commas()} units")
   tab = open_calm()
   expect totals(tab) == sealed
-  expect tab.texts(css(".counts .detail")) == ["none in droplets", "none in droplets"]
+  expect droplets_on(tab) == ["none in droplets", "none in droplets"]
 
   tab.click("Shake")
   tab.click("Island")
@@ -27,7 +27,7 @@ test "the counts are those of a new bottle, and a shake and a new beach don't ch
     expect totals(tab) == sealed
   }
 
-  expect tab.texts(css(".counts .detail")).all(detail => not detail.starts_with("none"))
+  expect droplets_on(tab).all(detail => not detail.starts_with("none"))
 }
 
 // Nothing in the world is random, so the page's steps can be played again here.
@@ -58,8 +58,7 @@ test "a paused page shows the droplets and the birds of the moment when it stopp
   }
 
   largest = scene.water_droplets.max_by(droplet => droplet.units) else panic("there's no droplet")
-  color = color_of_cell(tab, largest.position.x, largest.position.y, pose: scene.pose)
-  expect color.b > color.r + 50
+  expect is_bluish(color_of_cell(tab, largest.position.x, largest.position.y, pose: scene.pose))
 }
 
 fn captions(tab: BrowserTab) -> List<Text> { tab.texts(css(".castles b, .wear, .record")) }
@@ -144,18 +143,16 @@ test "three minutes after Still, the page shows no droplets, and a castle's figu
   wait(15s)
   tab.click("Still")
   wait(10s)
-  expect tab.texts(css(".counts .detail"))[0] != "none in droplets"
+  expect droplets_on(tab)[0] != "none in droplets"
   wait(170s)
   shown = captions(tab)
   for _ in 0..5 {
-    expect tab.texts(css(".counts .detail")) == ["none in droplets", "none in droplets"]
+    expect droplets_on(tab) == ["none in droplets", "none in droplets"]
     expect totals(tab) == ["26,183,508 units", "71,856,492 units"]
     expect captions(tab) == shown and shown[0] == "Red castle"
     wait(3s)
   }
 }
-
-fn droplets_on(tab: BrowserTab) -> List<Text> { tab.texts(css(".counts .detail")) }
 
 // The sea would start to settle 20 seconds after this.
 fn open_nearly_at_rest() -> BrowserTab {

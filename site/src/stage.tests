@@ -1,12 +1,11 @@
 import test_tabs { BrowserTab, TestColor, css, wait }
 import ./camera { Camera, in_room, whole_bottle }
-import ./helpers/page { build_castles, color_of_cell, is_chosen, open_calm, picture }
+import ./helpers/page { build_castles, color_of_cell, is_bluish, is_chosen, open_calm, picture }
 import ./motion { Pose }
 import ./vector { Vector }
 
 with test_tabs
 
-fn is_blue(color: TestColor) -> Bool { color.b > color.r + 50 }
 fn is_sandy(color: TestColor) -> Bool { color.a == 255 and color.r > color.b + 50 }
 
 fn color_in(tab: BrowserTab, canvas: Str, across: F64, down: F64) -> TestColor {
@@ -15,7 +14,7 @@ fn color_in(tab: BrowserTab, canvas: Str, across: F64, down: F64) -> TestColor {
 }
 
 fn shows_the_waters_edge(tab: BrowserTab, canvas: Str) -> Bool {
-  is_blue(color_in(tab, canvas, 0.1, 0.8)) and is_sandy(color_in(tab, canvas, 0.8, 0.8))
+  is_bluish(color_in(tab, canvas, 0.1, 0.8)) and is_sandy(color_in(tab, canvas, 0.8, 0.8))
 }
 
 test "the close-up fills the picture with the water's edge, even in a pause, and can be left" {
@@ -63,8 +62,8 @@ fn shows_whole_bottle(tab: BrowserTab, canvas: Str) -> Bool {
   })
 
   colors[0].a == 255
-    and not is_blue(colors[0])
-    and is_blue(colors[1])
+    and not is_bluish(colors[0])
+    and is_bluish(colors[1])
     and is_sandy(colors[2])
     and colors[3].a < 255
 }

@@ -21,6 +21,12 @@ pub fn open_small(wants_less_motion: Bool = false) -> BrowserTab {
 // The cradle starts still for someone who asks for less motion.
 pub fn open_calm() -> BrowserTab { open_small(wants_less_motion: true) }
 
+// A cell is then about twelve pixels wide.
+pub fn enlarge(tab: BrowserTab) {
+  tab.resize(1600, 1000, pixel_ratio: 2.0)
+  wait(100ms)
+}
+
 // Where a cell is drawn. The bottle is level unless a pose is given.
 pub fn on_picture(tab: BrowserTab, x: F64, y: F64, pose: Pose = Pose {}) -> Vector {
   box = tab.bounding_box(picture)
@@ -58,11 +64,16 @@ pub fn color_of_cell(tab: BrowserTab, x: F64, y: F64, pose: Pose = Pose {}) -> T
 
 pub fn in_hex(color: TestColor) -> Text { "#{color.r.hex(2)}{color.g.hex(2)}{color.b.hex(2)}" }
 
+// The first tells water from sand and sky. The second also tells it from a droplet of oil that's
+// drawn over water.
+pub fn is_bluish(color: TestColor) -> Bool { color.b > color.r + 50 }
+pub fn is_vivid_blue(color: TestColor) -> Bool { color.b > color.r + 100 }
+
 pub type Stuff = water | sand | oil
 
 pub fn stuff_at(tab: BrowserTab, x: F64, y: F64) -> Stuff {
   color = color_of_cell(tab, x, y)
-  if color.b > color.r + 50 {
+  if is_bluish(color) {
     :water
   } else if color.r > color.b + 72 or color.b < 150 {
     :sand
@@ -97,6 +108,8 @@ pub fn figures_of(scene: Scene) -> List<Text> {
 
 pub fn figures_on(tab: BrowserTab) -> List<Text> { tab.texts(css(".detail, .flock b, .activity")) }
 
+pub fn droplets_on(tab: BrowserTab) -> List<Text> { tab.texts(css(".counts .detail")) }
+
 pub fn morsels_on(tab: BrowserTab) -> List<Int> {
   tab.texts(css(".flock .detail"))
     .map(text => text.cut(' ').0.to_int() else panic("it says {text}"))
@@ -106,7 +119,7 @@ pub fn morsels_on(tab: BrowserTab) -> List<Int> {
 pub fn shows_calm_strand(tab: BrowserTab) -> Bool {
   is_chosen(tab, "Still")
     and tab.name_of(picture) == "The bottle, lying level"
-    and tab.texts(css(".counts .detail")) == ["none in droplets", "none in droplets"]
+    and droplets_on(tab) == ["none in droplets", "none in droplets"]
     and [30.0, 70.0, 110.0, 140.0].all(x => {
       stuff_at(tab, x, 26.0) == :water and stuff_at(tab, x, 28.0) == :oil
     })

@@ -1,13 +1,9 @@
 import test_tabs { BrowserTab, wait }
-import ../helpers/page { build_castles, color_of_cell, in_hex, open_calm, point_at_cell, stuff_at }
+import ../helpers/page {
+  build_castles, color_of_cell, enlarge, in_hex, open_calm, point_at_cell, stuff_at,
+}
 
 with test_tabs
-
-// A cell is then about twelve pixels wide.
-fn enlarge(tab: BrowserTab) {
-  tab.resize(1600, 1000, pixel_ratio: 2.0)
-  wait(100ms)
-}
 
 fn hex_at(tab: BrowserTab, x: F64, y: F64) -> Text { in_hex(color_of_cell(tab, x, y)) }
 

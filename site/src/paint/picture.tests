@@ -4,7 +4,8 @@ import test_tabs { BrowserTab, TestColor, wait }
 import ../flock { Name }
 import ../glass
 import ../helpers/page {
-  color_of_cell, figures_of, figures_on, in_hex, open_calm, open_small, point_at_cell,
+  color_of_cell, enlarge, figures_of, figures_on, in_hex, is_vivid_blue, open_calm, open_small,
+  point_at_cell,
 }
 import ../helpers/scenes { is_under_water }
 import ../liquid { Droplet }
@@ -16,13 +17,6 @@ import ../world { World }
 with test_tabs
 
 const frame = 1.0 / 30.0
-
-// A cell is then about twelve pixels wide.
-fn pause_and_enlarge(tab: BrowserTab) {
-  tab.click("Pause")
-  tab.resize(1600, 1000, pixel_ratio: 2.0)
-  wait(100ms)
-}
 
 // Plays about this many frames, and returns the one that has the page's figures.
 fn catch_up(tab: BrowserTab, edit bottle: World, swell: Swell, frames: Int) -> Scene? {
@@ -46,7 +40,8 @@ fn open_after(button: Str, time: Duration, act: fn(edit World)) -> (BrowserTab, 
   tab = open_calm()
   tab.click(button)
   wait(time)
-  pause_and_enlarge(tab)
+  tab.click("Pause")
+  enlarge(tab)
   for calm_frames in [2, 1, 3] {
     var bottle = world.new_world()
     for _ in 0..calm_frames { bottle.advance(Handling {}, frame) }
@@ -62,8 +57,6 @@ fn open_after(button: Str, time: Duration, act: fn(edit World)) -> (BrowserTab, 
 fn color_of(tab: BrowserTab, scene: Scene, point: Vector) -> TestColor {
   color_of_cell(tab, point.x, point.y, pose: scene.pose)
 }
-
-fn is_blue(color: TestColor) -> Bool { color.b > color.r + 100 }
 
 // Oil that's drawn over water is pale, and less blue than foam is.
 fn is_oily(color: TestColor) -> Bool { color.r > 170 and color.g > color.r and color.b < 225 }
@@ -106,7 +99,7 @@ fn expect_droplets_drawn(tab: BrowserTab, scene: Scene) -> (Int, Int, Int) {
   on_water =
     points_on(scene, scene.water_droplets).filter(point => not is_under_water(scene, point))
   on_oil = points_on(scene, scene.oil_droplets).filter(point => is_under_water(scene, point))
-  for point in on_water { expect is_blue(color_of(tab, scene, point)) }
+  for point in on_water { expect is_vivid_blue(color_of(tab, scene, point)) }
   for point in on_oil { expect is_oily(color_of(tab, scene, point)) }
   tiny = (scene.water_droplets + scene.oil_droplets).filter(droplet => droplet.radius() <= 0.2)
   on_tiny = points_on(scene, tiny).count(point => on_water.has(point) or on_oil.has(point))
@@ -122,7 +115,7 @@ test "a shaken sea is drawn with both kinds of droplet, and is blue just where t
       point = Vector { x: F64(x), y: F64(y) }
       if not is_in_the_open(scene, point) or droplets_near(scene, point) > 0 { continue }
       is_wet = is_under_water(scene, point)
-      expect is_blue(color_of(tab, scene, point)) == is_wet
+      expect is_vivid_blue(color_of(tab, scene, point)) == is_wet
       if is_wet { wet += 1 } else { dry += 1 }
     }
   }
@@ -141,7 +134,8 @@ const some_watching = 4534ms
 fn open_in_surf(time: Duration) -> (BrowserTab, Scene) {
   tab = open_small()
   wait(time)
-  pause_and_enlarge(tab)
+  tab.click("Pause")
+  enlarge(tab)
   var bottle = world.new_world()
   bottle.nudge()
   scene = catch_up(tab, edit bottle, :surf, time.ms() * 30 / 1000 + 2)
@@ -209,7 +203,7 @@ test "birds whose beach sinks into the sea are drawn flying above it" {
     bird = member.bird
     expect bird.activity == :flying and bird.position.y > scene.sand[bird.column()] + 4.0
     body = color_of(tab, scene, bird.position + Vector { y: 2.6 })
-    expect body.a == 255 and not is_blue(body)
+    expect body.a == 255 and not is_vivid_blue(body)
   }
 }
 
@@ -226,7 +220,8 @@ test "each bird on a small island has a line of sight and a flag on both sides" 
   tab.pointer_up()
   wait(60s)
   tab.click("What birds see")
-  pause_and_enlarge(tab)
+  tab.click("Pause")
+  enlarge(tab)
   expect not figures_on(tab).has("flying")
   for front in [146.5, 163.5] {
     mark = color_of_cell(tab, front, 29.0)
