@@ -1,6 +1,6 @@
-import test_tabs { wait }
+import test_tabs { becomes_true, css, wait }
 import ./helpers/page {
-  is_chosen, morsels_on, on_picture, open_calm, open_small, picture, point_at_cell,
+  build_castles, is_chosen, morsels_on, on_picture, open_calm, open_small, picture, point_at_cell,
   shows_calm_strand, stuff_at,
 }
 
@@ -160,4 +160,27 @@ test "Calm stills the cradle, levels the bottle and ends a pause, and the birds 
   wait(2s)
   expect tab.is_visible("Pause") and shows_calm_strand(tab)
   for i, morsels in morsels_on(tab) { expect morsels >= before[i] }
+}
+
+test "README's example goes as it says, from a first wave to a first castle" {
+  set_time_limit(240s)
+  tab = open_small()
+  wait(3s)
+  tab.click("Calm")
+  wait(2s)
+  expect shows_calm_strand(tab)
+
+  tab.key_down("right")
+  wait(2s)
+  tab.key_up("right")
+  expect becomes_true(2s, () => tab.texts(css(".activity")).has("running"))
+
+  tab.click("Calm")
+  wait(2s)
+  build_castles(tab, [167])
+  expect tab.texts(css(".castles b, .wear")) == ["Red castle", "100% left, 0 waves"]
+
+  tab.click("Surf")
+  expect becomes_true(10s, () => tab.texts(css(".wear"))[0].ends_with("left, 1 wave"))
+  expect not tab.texts(css(".wear"))[0].starts_with("100%")
 }
