@@ -21,7 +21,7 @@ pub type Stillness {
   pub readonly settling: Settling? = none,
 }
   // The sea settles only when it's asked to or has been left alone, and then it keeps to its pace.
-  claim @settling is none or @should_settle()
+  claim @settling is none or @wants_calm or @steps_alone >= steps_before_rest
   claim @steps_settled() == settling_steps
     or @steps_alone <= steps_before_rest + rest_slowness * @steps_settled()
 
